@@ -1,0 +1,16 @@
+// A drawing as the customer sends it.
+import json { Json }
+import ./geometry { Mm, Point }
+
+pub const max_segments = 10_000
+
+pub type Name = Text where 1 <= it.size <= 200
+pub type Thickness = Mm where 0.001 <= it <= 1_000
+pub type Kind = cut | bend
+
+pub data Segment { kind: Kind, from: Point, to: Point }
+
+pub type Segments = List<Segment> where 1 <= it.size <= max_segments
+
+pub data Drawing { name: Name, thickness: Thickness, segments: Segments }
+pub Drawing is Json
