@@ -4,6 +4,120 @@ import json { Json }
 
 pub type Mm = Decimal(3)
 pub type Coordinate = Mm where -100_000 <= it <= 100_000
+pub type Length = Mm where 0 <= it <= 100_000
 
 pub data Point { x: Coordinate, y: Coordinate }
 pub Point is Json
+
+// In square micrometers.
+pub fn Point.squared_distance(self, other: Point) -> Int {
+  (dx, dy) = (other.x.units - @x.units, other.y.units - @y.units)
+  dx * dx + dy * dy
+}
+
+pub fn Point.is_near(self, other: Point, reach: Length) -> Bool {
+  @squared_distance(other) <= reach.units * reach.units
+}
+
+// A rectangle that includes its border, in micrometers.
+pub data Bounds { left: Int, bottom: Int, right: Int, top: Int }
+
+pub fn Point.bounds(self) -> Bounds {
+  Bounds { left: @x.units, bottom: @y.units, right: @x.units, top: @y.units }
+}
+
+pub fn Bounds.joined(self, other: Bounds) -> Bounds {
+  Bounds {
+    left: min(@left, other.left),
+    bottom: min(@bottom, other.bottom),
+    right: max(@right, other.right),
+    top: max(@top, other.top),
+  }
+}
+
+pub fn Bounds.grown(self, margin: Length) -> Bounds {
+  step = margin.units
+  Bounds { left: @left - step, bottom: @bottom - step, right: @right + step, top: @top + step }
+}
+
+pub fn Bounds.overlaps(self, other: Bounds) -> Bool {
+  @left <= other.right and other.left <= @right and @bottom <= other.top and other.bottom <= @top
+}
+
+pub data Line { from: Point, to: Point }
+
+pub fn Line.bounds(self) -> Bounds { @from.bounds().joined(@to.bounds()) }
+
+pub fn Line.squared_length(self) -> Int { @from.squared_distance(@to) }
+
+// How far the point is to the left of the line, times the line's length.
+pub fn Line.across(self, point: Point) -> Int {
+  (dx, dy) = (@to.x.units - @from.x.units, @to.y.units - @from.y.units)
+  dx * (point.y.units - @from.y.units) - dy * (point.x.units - @from.x.units)
+}
+
+// How far the point is along the line from its start, times the line's length.
+pub fn Line.along(self, point: Point) -> Int {
+  (dx, dy) = (@to.x.units - @from.x.units, @to.y.units - @from.y.units)
+  dx * (point.x.units - @from.x.units) + dy * (point.y.units - @from.y.units)
+}
+
+fn Line.has_on_one_side(self, other: Line) -> Bool {
+  (first, second) = (@across(other.from), @across(other.to))
+  (first > 0 and second > 0) or (first < 0 and second < 0)
+}
+
+// Whether the two lines have any point in common.
+pub fn Line.touches(self, other: Line) -> Bool {
+  @bounds().overlaps(other.bounds())
+    and not @has_on_one_side(other)
+    and not other.has_on_one_side(self)
+}
+
+// The square of the distance to the point, as a numerator and a denominator.
+fn Line.squared_distance(self, point: Point) -> (i128, Int) {
+  along = @along(point)
+  if along <= 0 { return (@from.squared_distance(point), 1) }
+  if along >= @squared_length() { return (@to.squared_distance(point), 1) }
+  across = i128(@across(point))
+  (across * across, @squared_length())
+}
+
+pub fn Line.is_near(self, point: Point, reach: Length) -> Bool {
+  (numerator, denominator) = @squared_distance(point)
+  numerator <= i128(reach.units * reach.units) * denominator
+}
+
+// This is rounded down, so it's less than a limit exactly when the true distance is.
+pub fn Line.distance(self, point: Point) -> Mm {
+  (numerator, denominator) = @squared_distance(point)
+  Mm.units(Int(numerator / denominator).isqrt())
+}
+
+// The point that's `part / whole` of the way along the line, to within a micrometer.
+pub fn Line.point_at(self, part: Int, whole: Int) -> Point {
+  require 0 <= part <= whole and whole > 0
+
+  dx = i128(@to.x.units - @from.x.units) * part / whole
+  dy = i128(@to.y.units - @from.y.units) * part / whole
+  Point { x: @from.x + Mm.units(Int(dx)), y: @from.y + Mm.units(Int(dy)) }
+}
+
+pub fn Line.middle(self) -> Point { @point_at(1, 2) }
+
+// A point that two touching lines have in common, to within a micrometer.
+pub fn Line.meeting_point(self, other: Line) -> Point {
+  require @touches(other)
+
+  (before, after) = (other.across(@from).abs(), other.across(@to).abs())
+  if before + after > 0 { return @point_at(before, before + after) }
+
+  // They lie along each other.
+  if @is_near(other.from, 0) {
+    other.from
+  } else if @is_near(other.to, 0) {
+    other.to
+  } else {
+    @from
+  }
+}

@@ -1,0 +1,16 @@
+// Short ways to write geometry in tests.
+import ./geometry { Coordinate, Line, Mm, Point }
+
+pub fn at(x: Coordinate, y: Coordinate) -> Point { Point { x, y } }
+
+pub fn line(x1: Coordinate, y1: Coordinate, x2: Coordinate, y2: Coordinate) -> Line {
+  Line { from: at(x1, y1), to: at(x2, y2) }
+}
+
+// Points on a small grid, so that generated lines often meet, overlap or have no length.
+pub type Step = Int where 0 <= it <= 4
+pub data Peg { x: Step, y: Step }
+
+pub fn Peg.point(self) -> Point { at(Mm(@x), Mm(@y)) }
+
+pub fn between(from: Peg, to: Peg) -> Line { Line { from: from.point(), to: to.point() } }
