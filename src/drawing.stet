@@ -1,6 +1,6 @@
 // A drawing as the customer sends it.
 import json { Json }
-import ./geometry { Mm, Point }
+import ./geometry { Line, Mm, Point }
 
 pub const max_segments = 10_000
 
@@ -10,7 +10,15 @@ pub type Kind = cut | bend
 
 pub data Segment { kind: Kind, from: Point, to: Point }
 
+pub fn Segment.line(self) -> Line { Line { from: @from, to: @to } }
+
 pub type Segments = List<Segment> where 1 <= it.size <= max_segments
 
 pub data Drawing { name: Name, thickness: Thickness, segments: Segments }
 pub Drawing is Json
+
+// A segment on its way into a part. Its ends may have been moved, or swapped. `segment` is its
+// position in the drawing.
+pub data Edge { segment: Size, from: Point, to: Point }
+
+pub fn Edge.line(self) -> Line { Line { from: @from, to: @to } }

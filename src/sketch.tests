@@ -1,4 +1,5 @@
 // Short ways to write geometry in tests.
+import ./drawing { Edge, Segment }
 import ./geometry { Coordinate, Line, Mm, Point }
 
 pub fn at(x: Coordinate, y: Coordinate) -> Point { Point { x, y } }
@@ -14,3 +15,19 @@ pub data Peg { x: Step, y: Step }
 pub fn Peg.point(self) -> Point { at(Mm(@x), Mm(@y)) }
 
 pub fn between(from: Peg, to: Peg) -> Line { Line { from: from.point(), to: to.point() } }
+
+pub fn cut(x1: Coordinate, y1: Coordinate, x2: Coordinate, y2: Coordinate) -> Segment {
+  Segment { kind: :cut, from: at(x1, y1), to: at(x2, y2) }
+}
+
+pub fn bend(x1: Coordinate, y1: Coordinate, x2: Coordinate, y2: Coordinate) -> Segment {
+  Segment { kind: :bend, from: at(x1, y1), to: at(x2, y2) }
+}
+
+pub fn edges_of(segments: [Segment]) -> List<Edge> {
+  List.filled_by(segments.size, i => Edge {
+    segment: i,
+    from: segments[i].from,
+    to: segments[i].to,
+  })
+}

@@ -1,0 +1,30 @@
+import ./sketch { bend, cut }
+
+fn is_double(extra: Segment) -> Bool {
+  find_originals([cut(0, 0, 10, 0), extra], 0.1) == [none, some(0)]
+}
+
+test "a double may be exact, reversed, a little off or only a piece" {
+  expect is_double(cut(0, 0, 10, 0)) and is_double(cut(10, 0, 0, 0))
+  expect is_double(cut(0, 0.1, 10, 0.1)) and is_double(cut(2, 0, 6, 0))
+  expect is_double(cut(2, 0, 2.01, 0))
+}
+
+test "a segment that adds something isn't a double" {
+  expect not is_double(cut(0, 0.101, 10, 0.101)) and not is_double(cut(5, 0, 10.101, 0))
+  expect not is_double(bend(0, 0, 10, 0))
+}
+
+test "a tiny segment isn't a double of the one that it joins" {
+  expect not is_double(cut(10, 0, 10.02, 0.01))
+}
+
+test "the longest is kept, wherever it comes" {
+  expect find_originals([cut(0, 0, 4, 0), cut(4, 0, 10, 0), cut(0, 0, 10, 0)], 0.1)
+    == [some(2), some(2), none]
+}
+
+test "a double of a double is kept if it's too far from the original" {
+  lines = [cut(0, 0, 10, 0), cut(0, 0.08, 10, 0.08), cut(0, 0.16, 10, 0.16)]
+  expect find_originals(lines, 0.1) == [none, some(0), none]
+}

@@ -1,0 +1,68 @@
+// Closes the tiny gaps between edges.
+import ./drawing { Edge }
+import ./geometry { Length, Line, Point }
+import ./nearby { Nearby }
+
+// Pairs up loose ends that are within the tolerance, nearest first, and moves one of each pair onto
+// the other. An end moves at most once, so moves can't add up, and ends that already meet stay put.
+pub fn close_gaps(edges: [Edge], tolerance: Length) -> List<Edge> {
+  // Edge n has ends 2n and 2n + 1.
+  ends = List.filled_by(2 * edges.size, end => if end % 2 == 0 {
+    edges[end / 2].from
+  } else {
+    edges[end / 2].to
+  })
+
+  index = Nearby(ends.map(point => point.bounds()))
+  var is_loose = find_loose(ends), moved = copy ends
+
+  var gaps = List<(Int, Int)>()
+  for end in 0..ends.size {
+    partner = find_partner(ends, index, is_loose, end, tolerance) else continue
+    gaps.push((ends[end].squared_distance(ends[partner]), end))
+  }
+
+  for (_, end) in gaps.sorted() {
+    partner = find_partner(ends, index, is_loose, end, tolerance) else continue
+
+    // A line that fell short or ran over is better stretched than its neighbor is tilted.
+    if tilt(edges[end / 2].line(), ends[partner]) <= tilt(edges[partner / 2].line(), ends[end]) {
+      moved[end] = ends[partner]
+    } else {
+      moved[partner] = ends[end]
+    }
+
+    is_loose[end] = false
+    is_loose[partner] = false
+  }
+
+  List.filled_by(edges.size, at => Edge { ..edges[at], from: moved[2 * at], to: moved[2 * at + 1] })
+}
+
+fn find_loose(ends: [Point]) -> List<Bool> {
+  var counts = Map<Point, Int>()
+  for point in ends { counts.increment(point) }
+  ends.map(point => counts.get(point) == 1)
+}
+
+// If this end is loose, the nearest loose end of another edge that's within the tolerance.
+fn find_partner(
+  ends: [Point],
+  index: Nearby,
+  is_loose: [Bool],
+  end: Size,
+  tolerance: Length,
+) -> Size? {
+  if not is_loose[end] { return none }
+  point = ends[end]
+  index.overlapping(point.bounds().grown(tolerance))
+    .filter(
+      other => is_loose[other] and other / 2 != end / 2 and point.is_near(ends[other], tolerance)
+    )
+    .min_by(other => (point.squared_distance(ends[other]), other))
+}
+
+// How far sideways an end of the line would have to go to reach the target.
+fn tilt(line: Line, target: Point) -> F64 {
+  F64(line.across(target).abs()) / F64(line.squared_length()).sqrt()
+}
