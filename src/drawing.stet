@@ -22,3 +22,8 @@ pub Drawing is Json
 pub data Edge { segment: Size, from: Point, to: Point }
 
 pub fn Edge.line(self) -> Line { Line { from: @from, to: @to } }
+
+pub fn Edge.reversed(self) -> Edge { Edge { segment: @segment, from: @to, to: @from } }
+
+// Edges in order, each of which starts where the one before it ends.
+pub type Chain = List<Edge> where it.size > 0

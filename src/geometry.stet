@@ -48,6 +48,8 @@ pub data Line { from: Point, to: Point }
 
 pub fn Line.bounds(self) -> Bounds { @from.bounds().joined(@to.bounds()) }
 
+pub fn Line.reversed(self) -> Line { Line { from: @to, to: @from } }
+
 pub fn Line.squared_length(self) -> Int { @from.squared_distance(@to) }
 
 // How far the point is to the left of the line, times the line's length.
@@ -72,6 +74,11 @@ pub fn Line.touches(self, other: Line) -> Bool {
   @bounds().overlaps(other.bounds())
     and not @has_on_one_side(other)
     and not other.has_on_one_side(self)
+}
+
+// Whether the next line starts where this one ends, and doesn't run back over it.
+pub fn Line.leads_into(self, next: Line) -> Bool {
+  @to == next.from and (@across(next.to) != 0 or next.along(@from) < 0)
 }
 
 // The square of the distance to the point, as a numerator and a denominator.

@@ -31,3 +31,19 @@ pub fn edges_of(segments: [Segment]) -> List<Edge> {
     to: segments[i].to,
   })
 }
+
+pub fn polygon(corners: [(Coordinate, Coordinate)]) -> List<Segment> {
+  List.filled_by(corners.size, i => {
+    (from, to) = (corners[i], corners[(i + 1) % corners.size])
+    cut(from.0, from.1, to.0, to.1)
+  })
+}
+
+pub fn rectangle(
+  left: Coordinate,
+  bottom: Coordinate,
+  right: Coordinate,
+  top: Coordinate,
+) -> List<Segment> {
+  polygon([(left, bottom), (right, bottom), (right, top), (left, top)])
+}

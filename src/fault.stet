@@ -1,0 +1,22 @@
+// The errors that are found in a drawing.
+import ./drawing { Edge }
+import ./geometry { Mm, Point }
+
+pub table Code | message: Str {
+  open_end     | "The cut stops here, and no other loose end is within the tolerance."
+  branch       | "More than two cuts meet here."
+  crossing     | "Cuts cross, touch or overlap here."
+}
+
+// `segments` are the ones that meet at the place, by their positions in the drawing. If a limit
+// was broken, `measured` is what fell short of it.
+pub data Fault {
+  code: Code,
+  at: Point,
+  segments: List<Size>,
+  measured: Mm? = none,
+  limit: Mm? = none,
+}
+
+// Edges that can't go into any part, and the reasons.
+pub data Scrap { edges: List<Edge>, faults: List<Fault> } where faults.size > 0

@@ -1,0 +1,101 @@
+// Joins cuts into closed loops.
+import ./drawing { Chain, Edge }
+import ./fault { Fault, Scrap }
+import ./geometry { Line, Point }
+import ./nearby { Nearby }
+
+// No loop touches itself, another loop or a broken cut.
+pub data Joined { loops: List<Chain> = [], broken: List<Scrap> = [] }
+
+// Cuts that touch, directly or through others, stand or fall together: they make exactly one loop,
+// or they're all broken.
+pub fn join_cuts(cuts: [Edge]) -> Joined {
+  index = Nearby(cuts.map(cut => cut.line().bounds()))
+  var joined = Joined {}, is_seen = List.filled(cuts.size, false)
+  for start in 0..cuts.size {
+    if is_seen[start] { continue }
+    (group, crossings) = gather(cuts, index, start, edit is_seen)
+    corners = edges_by_corner(group)
+    faults = corner_faults(corners) + crossings
+    if faults.is_empty() {
+      joined.loops.push(walk_around(group[0], corners))
+    } else {
+      joined.broken.push(Scrap { edges: group, faults })
+    }
+  }
+
+  joined
+}
+
+// Returns all the cuts that can be reached from `start`, and where they cross. A cut that crosses
+// many others reports one, so that a scribble doesn't make millions of errors.
+fn gather(
+  cuts: [Edge],
+  index: Nearby,
+  start: Size,
+  edit is_seen: [Bool],
+) -> (List<Edge>, List<Fault>) {
+  var members: List<Size> = [start], crossings = List<Fault>(), reported = Set<Size>(), done = 0
+  is_seen[start] = true
+  while done < members.size {
+    at = members[done]
+    done += 1
+    line = cuts[at].line()
+    touching = index.overlapping(line.bounds())
+      .filter(other => other != at and line.touches(cuts[other].line()))
+    for other in touching {
+      if not is_seen[other] { members.push(other) }
+      is_seen[other] = true
+    }
+
+    if reported.has(at) { continue }
+    other =
+      touching.filter(each => not meet_end_to_end(line, cuts[each].line())).min() else continue
+    reported.add(other)
+    crossings.push(Fault {
+      code: :crossing,
+      at: line.meeting_point(cuts[other].line()),
+      segments: [cuts[at].segment, cuts[other].segment],
+    })
+  }
+
+  (members.sorted().map(member => cuts[member]), crossings)
+}
+
+fn meet_end_to_end(a: Line, b: Line) -> Bool {
+  a.leads_into(b) or b.leads_into(a) or a.leads_into(b.reversed()) or a.reversed().leads_into(b)
+}
+
+// For each corner, the edges that meet there, turned so that they lead away from it.
+pub fn edges_by_corner(edges: [Edge]) -> Map<Point, List<Edge>> {
+  var corners = Map<Point, List<Edge>>()
+  for edge in edges {
+    corners.get_or_insert(edge.from, []).push(edge)
+    corners.get_or_insert(edge.to, []).push(edge.reversed())
+  }
+
+  corners
+}
+
+fn corner_faults(corners: Map<Point, List<Edge>>) -> List<Fault> {
+  corners.filter_map((corner, edges) => {
+    if edges.size == 2 { return none }
+    Fault {
+      code: if edges.size == 1 { :open_end } else { :branch },
+      at: corner,
+      segments: edges.map(edge => edge.segment),
+    }
+  })
+}
+
+// Exactly two edges have to meet at each corner.
+fn walk_around(first: Edge, corners: Map<Point, List<Edge>>) -> Chain {
+  var chain: List<Edge> = [first], last = first
+  while last.to != first.from {
+    choices = corners.get(last.to) else panic("each end of an edge is a corner")
+    last = if choices[0].segment == last.segment { choices[1] } else { choices[0] }
+    chain.push(last)
+  }
+
+  chain
+}
