@@ -2,10 +2,11 @@
 import ./drawing { Edge }
 import ./geometry { Mm, Point }
 
-pub table Code | message: Str {
-  open_end     | "The cut stops here, and no other loose end is within the tolerance."
-  branch       | "More than two cuts meet here."
-  crossing     | "Cuts cross, touch or overlap here."
+pub table Code   | message: Str {
+  open_end       | "The cut stops here, and no other loose end is within the tolerance."
+  branch         | "More than two cuts meet here."
+  crossing       | "Cuts cross, touch or overlap here."
+  hole_too_close | "This hole is too close to another hole, the outline or a bend."
 }
 
 // `segments` are the ones that meet at the place, by their positions in the drawing. If a limit

@@ -44,6 +44,10 @@ pub fn Bounds.overlaps(self, other: Bounds) -> Bool {
   @left <= other.right and other.left <= @right and @bottom <= other.top and other.bottom <= @top
 }
 
+pub fn Bounds.contains(self, other: Bounds) -> Bool {
+  @left <= other.left and other.right <= @right and @bottom <= other.bottom and other.top <= @top
+}
+
 pub data Line { from: Point, to: Point }
 
 pub fn Line.bounds(self) -> Bounds { @from.bounds().joined(@to.bounds()) }
@@ -81,6 +85,13 @@ pub fn Line.leads_into(self, next: Line) -> Bool {
   @to == next.from and (@across(next.to) != 0 or next.along(@from) < 0)
 }
 
+// Whether a ray that goes right from the point crosses the line. A line's top end doesn't count, so
+// a ray that goes through a corner crosses one of its two lines.
+pub fn Line.is_right_of(self, point: Point) -> Bool {
+  (@from.y <= point.y < @to.y and @across(point) > 0)
+    or (@to.y <= point.y < @from.y and @across(point) < 0)
+}
+
 // The square of the distance to the point, as a numerator and a denominator.
 fn Line.squared_distance(self, point: Point) -> (i128, Int) {
   along = @along(point)
@@ -93,6 +104,21 @@ fn Line.squared_distance(self, point: Point) -> (i128, Int) {
 pub fn Line.is_near(self, point: Point, reach: Length) -> Bool {
   (numerator, denominator) = @squared_distance(point)
   numerator <= i128(reach.units * reach.units) * denominator
+}
+
+pub fn Line.keeps_from(self, point: Point, gap: Length) -> Bool {
+  (numerator, denominator) = @squared_distance(point)
+  numerator >= i128(gap.units * gap.units) * denominator
+}
+
+// Whether the lines are at least `gap` apart. Lines that don't touch are nearest at an end of one.
+pub fn Line.is_clear_of(self, other: Line, gap: Length) -> Bool {
+  not @bounds().grown(gap).overlaps(other.bounds())
+    or (not @touches(other)
+      and @keeps_from(other.from, gap)
+      and @keeps_from(other.to, gap)
+      and other.keeps_from(@from, gap)
+      and other.keeps_from(@to, gap))
 }
 
 // This is rounded down, so it's less than a limit exactly when the true distance is.
@@ -127,4 +153,16 @@ pub fn Line.meeting_point(self, other: Line) -> Point {
   } else {
     @from
   }
+}
+
+// The distance between two lines, and the point of one of them where they're that close.
+pub fn Line.closest_approach(self, other: Line) -> (Mm, Point) {
+  if @touches(other) { return (0, @meeting_point(other)) }
+  ends = [
+    (other.distance(@from), @from),
+    (other.distance(@to), @to),
+    (@distance(other.from), other.from),
+    (@distance(other.to), other.to),
+  ]
+  ends.min_by(((distance, _)) => distance) else panic("there are four ends")
 }

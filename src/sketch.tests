@@ -1,6 +1,8 @@
 // Short ways to write geometry in tests.
 import ./drawing { Edge, Segment }
 import ./geometry { Coordinate, Line, Mm, Point }
+import ./loops { join_cuts }
+import ./shape { Shape, nest }
 
 pub fn at(x: Coordinate, y: Coordinate) -> Point { Point { x, y } }
 
@@ -46,4 +48,10 @@ pub fn rectangle(
   top: Coordinate,
 ) -> List<Segment> {
   polygon([(left, bottom), (right, bottom), (right, top), (left, top)])
+}
+
+// The one shape that these cuts make.
+pub fn shape_of(cuts: [Segment]) -> Shape {
+  [found] = nest(join_cuts(edges_of(cuts)).loops) else panic("the cuts should make one shape")
+  found.shape
 }
