@@ -2,11 +2,14 @@
 import ./drawing { Edge }
 import ./geometry { Mm, Point }
 
-pub table Code   | message: Str {
-  open_end       | "The cut stops here, and no other loose end is within the tolerance."
-  branch         | "More than two cuts meet here."
-  crossing       | "Cuts cross, touch or overlap here."
-  hole_too_close | "This hole is too close to another hole, the outline or a bend."
+pub table Code      | message: Str {
+  open_end          | "The cut stops here, and no other loose end is within the tolerance."
+  branch            | "More than two cuts meet here."
+  crossing          | "Cuts cross, touch or overlap here."
+  bend_end_off_edge | "This end of the bend isn't on an edge of its part."
+  bend_crosses_cut  | "The bend crosses a cut here. Draw it only where there's metal."
+  bend_off_metal    | "The bend doesn't run across any part's metal."
+  hole_too_close    | "This hole is too close to another hole, the outline or a bend."
 }
 
 // `segments` are the ones that meet at the place, by their positions in the drawing. If a limit

@@ -1,0 +1,123 @@
+// Joins the pieces of each bend, and finds the part that it belongs to.
+import ./drawing { Chain, Edge }
+import ./fault { Fault, Scrap }
+import ./geometry { Length, Line, Point }
+import ./loops { edges_by_corner }
+import ./nearby { Nearby }
+import ./shape { Shape, bounds_of }
+import ./spacing { Cuts }
+
+// The line from the start of a run of edges to its end.
+pub fn span_of(run: Chain) -> Line { Line { from: run[0].from, to: run[run.size - 1].to } }
+
+// Joins pieces that carry straight on from each other. Bends that meet at an angle stay apart.
+pub fn straight_runs(pieces: [Edge], tolerance: Length) -> List<Chain> {
+  corners = edges_by_corner(pieces)
+  var runs = List<Chain>(), taken = Set<Size>()
+  for piece in pieces {
+    if taken.has(piece.segment) { continue }
+    taken.add(piece.segment)
+    backward = extended([piece.reversed()], corners, edit taken, tolerance)
+    runs.push(
+      extended(backward.reversed().map(edge => edge.reversed()), corners, edit taken, tolerance)
+    )
+  }
+
+  runs
+}
+
+fn extended(
+  take run: Chain,
+  corners: Map<Point, List<Edge>>,
+  edit taken: Set<Size>,
+  tolerance: Length,
+) -> Chain {
+  loop {
+    choices = corners.get(span_of(run).to) else panic("each end of a piece is a corner")
+    next = choices.first_where(
+      edge => not taken.has(edge.segment) and carries_on(run, edge, tolerance)
+    ) else return run
+    taken.add(next.segment)
+    run.push(next)
+  }
+}
+
+fn carries_on(run: Chain, next: Edge, tolerance: Length) -> Bool {
+  span = Line { from: run[0].from, to: next.to }
+  span.squared_length() > span_of(run).squared_length()
+    and run.all(edge => span.is_near(edge.to, tolerance))
+}
+
+// A bend that runs across a shape's metal. `anchors` says which of `Shape.loops` each end is on.
+pub data Bend { run: Chain, anchors: (Size, Size) }
+
+pub fn Bend.line(self) -> Line { span_of(@run) }
+
+// `bends` has a list for each shape.
+pub data Placed { bends: List<List<Bend>>, strays: List<Scrap> = [] }
+
+pub fn place_bends(runs: [Chain], shapes: [Shape], tolerance: Length) -> Placed {
+  cuts = shapes.map(shape => Cuts(shape))
+  index = Nearby(shapes.map(shape => bounds_of(shape.outline)))
+  var placed = Placed { bends: List.filled(shapes.size, List<Bend>()) }
+  for run in runs {
+    middle = span_of(run).middle()
+    var reason = Fault { code: :bend_off_metal, at: middle, segments: [run[0].segment] }
+    var is_placed = false
+    for at in index.overlapping(middle.bounds()).sorted() {
+      bend = fit(run, shapes[at], cuts[at], tolerance) catch fault {
+        reason = fault
+        continue
+      }
+
+      placed.bends[at].push(bend)
+      is_placed = true
+      break
+    }
+
+    if not is_placed { placed.strays.push(Scrap { edges: run, faults: [reason] }) }
+  }
+
+  placed
+}
+
+// A bend has to stay on the metal, from one edge to another. Its ends aren't moved onto those
+// edges, and may miss them by the tolerance.
+fn fit(run: Chain, shape: Shape, cuts: Cuts, tolerance: Length) -> Bend {
+  (line, first, last) = (span_of(run), run[0], run[run.size - 1])
+  anchors = (anchor(first, cuts, tolerance), anchor(last.reversed(), cuts, tolerance))
+  for at in cuts.index.overlapping(line.bounds()) {
+    cut = cuts.edges[at]
+    if crosses(line, cut.line(), tolerance) {
+      fail Fault {
+        code: :bend_crosses_cut,
+        at: line.meeting_point(cut.line()),
+        segments: [first.segment, cut.segment],
+      }
+    }
+  }
+
+  // Both ends of a very short bend may be near the same point of an edge.
+  is_speck = line.squared_length() <= (2 * tolerance.units).pow(2)
+  if is_speck or not shape.has_metal_at(line.middle()) {
+    fail Fault { code: :bend_off_metal, at: line.middle(), segments: [first.segment] }
+  }
+
+  Bend { run, anchors }
+}
+
+// The loop that the piece starts on.
+fn anchor(piece: Edge, cuts: Cuts, tolerance: Length) -> Size {
+  nearest = cuts.index.overlapping(piece.from.bounds().grown(tolerance))
+      .filter(at => cuts.edges[at].line().is_near(piece.from, tolerance))
+      .min_by(at => cuts.edges[at].line().distance(piece.from))
+    else fail Fault { code: :bend_end_off_edge, at: piece.from, segments: [piece.segment] }
+  cuts.loop_of[nearest]
+}
+
+// Whether a bend touches a line that it doesn't end on.
+pub fn crosses(bend: Line, other: Line, tolerance: Length) -> Bool {
+  bend.touches(other)
+    and not other.is_near(bend.from, tolerance)
+    and not other.is_near(bend.to, tolerance)
+}
