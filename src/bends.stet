@@ -53,6 +53,17 @@ pub data Bend { run: Chain, anchors: (Size, Size) }
 
 pub fn Bend.line(self) -> Line { span_of(@run) }
 
+// A bend's flanges end at the outline, and at a hole that it ends on. Any other hole is a hole in a
+// flange.
+pub fn Bend.is_bordered_by(self, loop_number: Size) -> Bool {
+  loop_number == 0 or loop_number == @anchors.0 or loop_number == @anchors.1
+}
+
+// An error names a bend by its first piece.
+pub fn Bend.as_edge(self) -> Edge {
+  Edge { segment: @run[0].segment, from: @line().from, to: @line().to }
+}
+
 // `bends` has a list for each shape.
 pub data Placed { bends: List<List<Bend>>, strays: List<Scrap> = [] }
 

@@ -10,6 +10,9 @@ pub table Code      | message: Str {
   bend_crosses_cut  | "The bend crosses a cut here. Draw it only where there's metal."
   bend_off_metal    | "The bend doesn't run across any part's metal."
   hole_too_close    | "This hole is too close to another hole, the outline or a bend."
+  bends_cross       | "Two bends cross or overlap here."
+  bend_incomplete   | "The bend stops at a hole, and doesn't carry on beyond it."
+  flange_too_narrow | "The bent edge is too narrow here."
 }
 
 // `segments` are the ones that meet at the place, by their positions in the drawing. If a limit

@@ -1,0 +1,132 @@
+// Checks that a part's bends can be made. A flange is the metal on one side of a bend.
+import ./bends { Bend, crosses }
+import ./drawing { Edge }
+import ./fault { Fault }
+import ./geometry { Length, Line, Mm, Point }
+import ./shape { Shape }
+import ./shop { Sheet }
+import ./spacing { Cuts }
+
+pub fn bend_faults(shape: Shape, bends: [Bend], sheet: Sheet, tolerance: Length) -> List<Fault> {
+  cuts = Cuts(shape)
+  var faults = List<Fault>()
+  for at, bend in bends {
+    // A flange ends at a cut or at the next bend.
+    var borders = List<Edge>()
+    for i, edge in cuts.edges {
+      if bend.is_bordered_by(cuts.loop_of[i]) { borders.push(edge) }
+    }
+
+    for i, other in bends {
+      if i != at { borders.push(other.as_edge()) }
+    }
+
+    found = [
+      crossing(bend, bends[..at], tolerance),
+      dead_end(bend, bends, tolerance),
+      narrow_flange(bend, borders, sheet.min_flange_width, tolerance),
+      cuts.crowding(
+        [bend.as_edge()],
+        sheet.min_hole_spacing,
+        each => not bend.is_bordered_by(each),
+      ),
+    ]
+    faults.append(found.filter_map(fault => fault))
+  }
+
+  faults
+}
+
+fn crossing(bend: Bend, others: [Bend], tolerance: Length) -> Fault? {
+  line = bend.line()
+  other = try others.first_where(
+    each => crosses(line, each.line(), tolerance) or crosses(each.line(), line, tolerance)
+  )
+  Fault {
+    code: :bends_cross,
+    at: line.meeting_point(other.line()),
+    segments: [bend.run[0].segment, other.run[0].segment],
+  }
+}
+
+// Metal only folds along a line that divides it. So the bends in one straight line have to leave
+// each hole as often as they reach it.
+fn dead_end(bend: Bend, bends: [Bend], tolerance: Length) -> Fault? {
+  if bend.anchors.0 == bend.anchors.1 { return none }
+  line = bend.line()
+  anchors = bends.filter_map(other => if are_in_line(line, other.line(), tolerance) {
+    other.anchors
+  } else {
+    none
+  })
+
+  for (hole, at) in [(bend.anchors.0, line.from), (bend.anchors.1, line.to)] {
+    ends = anchors.count(each => each.0 == hole) + anchors.count(each => each.1 == hole)
+    if hole != 0 and ends % 2 == 1 {
+      return Fault { code: :bend_incomplete, at, segments: [bend.run[0].segment] }
+    }
+  }
+
+  none
+}
+
+fn are_in_line(a: Line, b: Line, tolerance: Length) -> Bool {
+  var span = a
+  for end in [b.from, b.to] {
+    if a.along(end) < a.along(span.from) { span.from = end }
+    if a.along(end) > a.along(span.to) { span.to = end }
+  }
+
+  [a.from, a.to, b.from, b.to].all(end => span.is_near(end, tolerance))
+}
+
+fn narrow_flange(bend: Bend, borders: [Edge], limit: Length, tolerance: Length) -> Fault? {
+  line = bend.line()
+
+  // A mitered or rounded corner narrows to nothing at the end of its bend, so each end is left out.
+  // The margin lets a 45 degree miter pass, but the middle half is always measured.
+  whole = line.squared_length()
+  margin = min((limit + tolerance * 2).units * whole.isqrt(), whole / 4)
+
+  var worst: Fault? = none, narrowest: Mm = limit
+  for border in borders {
+    (width, at) = width_to(line, border.line(), margin, whole - margin) else continue
+    if width >= narrowest { continue }
+    narrowest = width
+    worst = Fault {
+      code: :flange_too_narrow,
+      at,
+      segments: [bend.run[0].segment, border.segment],
+      measured: width,
+      limit,
+    }
+  }
+
+  worst
+}
+
+// The least distance from the bend to the border, at right angles to the bend, and the border's
+// point there. It covers the stretch from `low` to `high`, which are in the units of `Line.along`.
+fn width_to(bend: Line, border: Line, low: Int, high: Int) -> (Mm, Point)? {
+  side = if bend.along(border.from) <= bend.along(border.to) { border } else { border.reversed() }
+  (start, end) = (bend.along(side.from), bend.along(side.to))
+  if end < low or start > high { return none }
+
+  // The stretch of the side that's measured, in parts of `whole`.
+  (first, last, whole) = if start == end {
+    (0, 1, 1)
+  } else {
+    (max(low, start) - start, min(high, end) - start, end - start)
+  }
+
+  (offset, rise) =
+    (i128(bend.across(side.from)), i128(bend.across(side.to) - bend.across(side.from)))
+  (at_first, at_last) = (Int(offset + rise * first / whole), Int(offset + rise * last / whole))
+  if at_first.sign() * at_last.sign() < 0 {
+    return (0, side.point_at(bend.across(side.from).abs(), Int(rise).abs()))
+  }
+
+  (across, part) = if at_first.abs() <= at_last.abs() { (at_first, first) } else { (at_last, last) }
+  width = Int(i128(across) * across / bend.squared_length()).isqrt()
+  (Mm.units(width), side.point_at(part, whole))
+}

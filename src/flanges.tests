@@ -1,0 +1,99 @@
+import ./bends { place_bends, straight_runs }
+import ./drawing { Segment }
+import ./fault { Code }
+import ./geometry { Coordinate }
+import ./sketch { at, bend, edges_of, polygon, rectangle, shape_of }
+
+const sheet = Sheet { thickness: 2, min_hole_spacing: 4, min_flange_width: 8 }
+const plate = rectangle(0, 0, 100, 50)
+
+fn faults_in(cuts: [Segment], pieces: [Segment]) -> List<Fault> {
+  shape = shape_of(cuts)
+  placed = place_bends(straight_runs(edges_of(pieces), 0.1), [shape], 0.1)
+  expect placed.strays.is_empty()
+  bend_faults(shape, placed.bends[0], sheet, 0.1)
+}
+
+fn codes(cuts: [Segment], pieces: [Segment]) -> List<Code> {
+  faults_in(cuts, pieces).map(fault => fault.code)
+}
+
+fn widths(cuts: [Segment], pieces: [Segment]) -> List<Mm> {
+  faults_in(cuts, pieces).map(fault => fault.measured else panic("only a limit should be broken"))
+}
+
+test "a flange on either side may be exactly the limit" {
+  expect widths(plate, [bend(8, 0, 8, 50), bend(92, 0, 92, 50)]).is_empty()
+  expect widths(plate, [bend(7.999, 0, 7.999, 50), bend(95, 0, 95, 50)]) == [7.999, 5]
+}
+
+test "a flange ends at the next bend" {
+  expect widths(plate, [bend(40, 0, 40, 50), bend(48, 0, 48, 50)]).is_empty()
+  expect widths(plate, [bend(40, 0, 40, 50), bend(46, 0, 46, 50)]) == [6, 6]
+}
+
+test "a notch narrows a flange, and the error is at its tip" {
+  notched = polygon([(0, 0), (45, 0), (50, 7), (55, 0), (100, 0), (100, 50), (0, 50)])
+  [fault] = faults_in(notched, [bend(0, 10, 100, 10)]) else panic("there should be one")
+  expect fault.code == :flange_too_narrow and fault.at == at(50, 7) and fault.measured == 3
+}
+
+test "a mitered flange passes, and a long taper doesn't" {
+  mitered = polygon([(8, 0), (92, 0), (100, 8), (100, 50), (0, 50), (0, 8)])
+  expect widths(mitered, [bend(0, 8, 100, 8)]).is_empty()
+  tapered = polygon([(16, 0), (100, 0), (100, 50), (0, 50), (0, 8)])
+  expect widths(tapered, [bend(0, 8, 100, 8)]) == [4.1]
+}
+
+test "a narrow tab is measured too" {
+  tab = polygon([(0, 0), (50, 0), (50, 20), (53, 20), (53, 24), (50, 24), (50, 50), (0, 50)])
+  expect widths(tab, [bend(50, 20, 50, 24)]) == [3]
+}
+
+test "a slanted flange is measured at right angles" {
+  slanted = polygon([(0, 0), (80, 60), (50, 100), (-30, 40)])
+  expect widths(slanted, [bend(-4.8, 6.4, 75.2, 66.4)]).is_empty()
+  expect widths(slanted, [bend(-3, 4, 77, 64)]) == [5]
+}
+
+test "a tray's four bends may meet at its corners" {
+  corners: List<(Coordinate, Coordinate)> = [
+    (10, 0),
+    (90, 0),
+    (90, 10),
+    (100, 10),
+    (100, 40),
+    (90, 40),
+    (90, 50),
+    (10, 50),
+    (10, 40),
+    (0, 40),
+    (0, 10),
+    (10, 10),
+  ]
+  expect codes(polygon(corners), rectangle(10, 10, 90, 40)).is_empty()
+}
+
+test "bends may not cross" {
+  expect codes(plate, [bend(50, 0, 50, 50), bend(0, 25, 100, 25)]).has(:bends_cross)
+}
+
+test "a hole keeps its spacing from a bend" {
+  expect codes(plate + rectangle(24, 20, 30, 30), [bend(20, 0, 20, 50)]).is_empty()
+  expect codes(plate + rectangle(23.999, 20, 30, 30), [bend(20, 0, 20, 50)])
+    == [Code.hole_too_close]
+}
+
+test "a bend that reaches a hole has to carry straight on" {
+  (slotted, lower) = (plate + rectangle(40, 20, 60, 30), bend(45, 0, 45, 20))
+  expect codes(slotted, [lower, bend(45, 30, 45, 50)]).is_empty()
+  expect codes(slotted, [lower]) == [Code.bend_incomplete]
+  expect codes(slotted, [lower, bend(55, 30, 55, 50)])
+    == [Code.bend_incomplete, Code.bend_incomplete]
+}
+
+test "a tab inside a window ends at the window" {
+  window = polygon([(30, 10), (60, 10), (60, 40), (30, 40), (30, 35), (50, 35), (50, 15), (30, 15)])
+  expect widths(plate + window, [bend(42, 15, 42, 35)]).is_empty()
+  expect widths(plate + window, [bend(45, 15, 45, 35)]) == [5]
+}

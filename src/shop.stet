@@ -1,0 +1,6 @@
+// What the shop can cut and bend.
+import ./drawing { Thickness }
+import ./geometry { Length }
+
+// The limits for one thickness of metal.
+pub data Sheet { thickness: Thickness, min_hole_spacing: Length, min_flange_width: Length }
