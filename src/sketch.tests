@@ -3,6 +3,7 @@ import ./drawing { Edge, Segment }
 import ./geometry { Coordinate, Line, Mm, Point }
 import ./loops { join_cuts }
 import ./shape { Shape, nest }
+import ./shop { Limits, Sheet }
 
 pub fn at(x: Coordinate, y: Coordinate) -> Point { Point { x, y } }
 
@@ -54,4 +55,9 @@ pub fn rectangle(
 pub fn shape_of(cuts: [Segment]) -> Shape {
   [found] = nest(join_cuts(edges_of(cuts)).loops) else panic("the cuts should make one shape")
   found.shape
+}
+
+pub const usual_limits = Limits {
+  tolerance: 0.1,
+  sheet: Sheet { thickness: 2, min_hole_spacing: 4, min_flange_width: 8 },
 }

@@ -1,0 +1,143 @@
+// Takes a drawing's segments through every step, from a jumble to checked parts.
+import ./bends { Bend, place_bends, straight_runs }
+import ./doubles { find_originals }
+import ./drawing { Edge, Kind, Segment }
+import ./fault { Code, Fault, Scrap }
+import ./flanges { bend_faults }
+import ./gaps { close_gaps }
+import ./geometry { Bounds, Length }
+import ./loops { join_cuts }
+import ./report { Fate, Move, Part, Report }
+import ./shape { Shape, bounds_of, nest }
+import ./shop { Limits }
+import ./spacing { spacing_faults }
+
+pub fn inspect(segments: [Segment], limits: Limits) -> Report {
+  tolerance = limits.tolerance
+  originals = find_originals(segments, tolerance)
+  cuts = close_gaps(kept_edges(segments, originals, :cut), tolerance)
+  pieces = close_gaps(kept_edges(segments, originals, :bend), tolerance)
+
+  var pile = ScrapPile {}
+  shapes = find_shapes(cuts, edit pile)
+  placed = place_bends(straight_runs(pieces, tolerance), shapes, tolerance)
+  for stray in placed.strays { pile.add(stray) }
+  parts =
+    List.filled_by(shapes.size, at => checked_part(shapes[at], placed.bends[at], pile, limits))
+
+  (fates, errors) = account(segments, originals, parts, pile.scraps)
+  used = (cuts + pieces).filter(edge => fates[edge.segment] is :used(_))
+  Report { parts, errors, fates, moves: moves_in(used, segments) }
+}
+
+fn kept_edges(segments: [Segment], originals: [Size?], kind: Kind) -> List<Edge> {
+  var edges = List<Edge>()
+  for at, segment in segments {
+    if segment.kind == kind and originals[at] is none and segment.from != segment.to {
+      edges.push(Edge { segment: at, from: segment.from, to: segment.to })
+    }
+  }
+
+  edges
+}
+
+// A faulty line may have been meant for any part that it's near, and that part would be made
+// without it. So each one casts a shadow, in which no part is good.
+data Shadow { area: Bounds, cause: Fault }
+data ScrapPile { scraps: List<Scrap> = [], shadows: List<Shadow> = [] }
+
+fn ScrapPile.add(edit self, scrap: Scrap) {
+  @shadows.push(Shadow { area: bounds_of(scrap.edges), cause: scrap.faults[0] })
+  @scraps.push(scrap)
+}
+
+fn find_shapes(cuts: [Edge], edit pile: ScrapPile) -> List<Shape> {
+  joined = join_cuts(cuts)
+  for scrap in joined.broken { pile.add(scrap) }
+
+  // The broken cuts may all be pieces of one outline, whose holes would then look like parts.
+  broken_area = joined.broken.first().map(first => Shadow {
+    area: bounds_of(joined.broken.flat_map(scrap => copy scrap.edges)),
+    cause: first.faults[0],
+  })
+
+  if broken_area is some(shadow) { pile.shadows.push(shadow) }
+
+  var shapes = List<Shape>()
+  for found in nest(joined.loops) {
+    for island in found.islands { pile.add(scrapped(island, :inside_hole)) }
+    if broken_area is some(shadow) and shadow.area.contains(bounds_of(found.shape.outline)) {
+      for chain in found.shape.loops() { pile.add(scrapped(chain, :among_broken_cuts)) }
+    } else {
+      shapes.push(found.shape)
+    }
+  }
+
+  shapes
+}
+
+fn scrapped(edges: [Edge], code: Code) -> Scrap {
+  Scrap { edges, faults: [Fault { code, at: edges[0].from, segments: [edges[0].segment] }] }
+}
+
+fn checked_part(shape: Shape, bends: [Bend], pile: ScrapPile, limits: Limits) -> Part {
+  var errors = List<Fault>()
+  area = bounds_of(shape.outline).grown(limits.tolerance)
+  if pile.shadows.first_where(each => each.area.overlaps(area)) is some(shadow) {
+    errors.push(Fault {
+      code: :faulty_segments,
+      at: shadow.cause.at,
+      segments: shadow.cause.segments.first_items(1),
+    })
+  }
+
+  if limits.sheet is some(sheet) {
+    errors.append(spacing_faults(shape, sheet.min_hole_spacing))
+    errors.append(bend_faults(shape, bends, sheet, limits.tolerance))
+  } else {
+    errors.push(Fault { code: :unknown_thickness, at: shape.outline[0].from, segments: [] })
+  }
+
+  Part { shape, bends: bends.map(bend => bend.run), errors }
+}
+
+// Returns each segment's fate, and the errors that the faulty ones refer to.
+fn account(
+  segments: [Segment],
+  originals: [Size?],
+  parts: [Part],
+  scraps: [Scrap],
+) -> (List<Fate>, List<Fault>) {
+  var fates = List<Fate?>.filled(segments.size, none), errors = List<Fault>()
+  for at, part in parts {
+    for edge in part.edges() { fates[edge.segment] = :used(at) }
+  }
+
+  for scrap in scraps {
+    for edge in scrap.edges { fates[edge.segment] = :faulty(errors.size) }
+    errors.extend(scrap.faults)
+  }
+
+  for at, segment in segments {
+    if originals[at] is some(original) { fates[at] = :duplicate(original) }
+    if segment.from == segment.to {
+      fates[at] = :faulty(errors.size)
+      errors.push(Fault { code: :no_length, at: segment.from, segments: [at] })
+    }
+  }
+
+  (fates.map(fate => fate else panic("no step loses a segment")), errors)
+}
+
+// The edges have to run the way that they were drawn.
+fn moves_in(edges: [Edge], segments: [Segment]) -> List<Move> {
+  var moves = List<Move>()
+  for edge in edges.sorted_by(each => each.segment) {
+    drawn = segments[edge.segment]
+    for (from, to) in [(drawn.from, edge.from), (drawn.to, edge.to)] {
+      if from != to { moves.push(Move { segment: edge.segment, from, to }) }
+    }
+  }
+
+  moves
+}
