@@ -1,4 +1,5 @@
 // Takes a drawing's segments through every step, from a jumble to checked parts.
+import ./audit
 import ./bends { Bend, place_bends, straight_runs }
 import ./doubles { find_originals }
 import ./drawing { Edge, Kind, Segment }
@@ -13,6 +14,14 @@ import ./shop { Limits }
 import ./spacing { spacing_faults }
 
 pub fn inspect(segments: [Segment], limits: Limits) -> Report {
+  claim audit.passes(result, segments, limits)
+
+  report = assemble(segments, limits)
+  if not audit.passes(report, segments, limits) { panic("a report failed its audit") }
+  report
+}
+
+fn assemble(segments: [Segment], limits: Limits) -> Report {
   tolerance = limits.tolerance
   originals = find_originals(segments, tolerance)
   cuts = close_gaps(kept_edges(segments, originals, :cut), tolerance)
