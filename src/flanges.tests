@@ -2,7 +2,7 @@ import ./bends { place_bends, straight_runs }
 import ./drawing { Segment }
 import ./fault { Code }
 import ./geometry { Coordinate }
-import ./sketch { at, bend, edges_of, polygon, rectangle, shape_of }
+import ./sketch { Peg, at, bend, between, edges_of, polygon, rectangle, shape_of }
 
 const sheet = Sheet { thickness: 2, min_hole_spacing: 4, min_flange_width: 8 }
 const plate = rectangle(0, 0, 100, 50)
@@ -96,4 +96,25 @@ test "a tab inside a window ends at the window" {
   window = polygon([(30, 10), (60, 10), (60, 40), (30, 40), (30, 35), (50, 35), (50, 15), (30, 15)])
   expect widths(plate + window, [bend(42, 15, 42, 35)]).is_empty()
   expect widths(plate + window, [bend(45, 15, 45, 35)]) == [5]
+}
+
+test "a width is that of the nearest of many points along the border" (
+  a: Peg,
+  b: Peg,
+  c: Peg,
+  d: Peg,
+) {
+  (fold, border) = (between(a, b), between(c, d))
+  if a == b { return }
+  (low, high) = (fold.squared_length() / 4, fold.squared_length() * 3 / 4)
+  samples = List.filled_by(1001, i => border.point_at(i, 1000))
+  nearest = samples
+    .filter(point => low <= fold.along(point) <= high)
+    .map(point => fold.distance(point))
+    .min()
+  found = width_to(fold, border, low, high)
+  expect (found is none) == (nearest is none)
+  if found is some((width, point)) and nearest is some(expected) {
+    expect (width - expected).abs() <= 0.01 and (fold.distance(point) - width).abs() <= 0.002
+  }
 }

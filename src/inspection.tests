@@ -1,4 +1,7 @@
-import ./sketch { at, bend, cut, polygon, rectangle, usual_limits }
+import random
+import ./geometry { Mm, Point }
+import ./shop { Sheet }
+import ./sketch { Peg, at, bend, cut, polygon, rectangle, usual_limits }
 
 const plate = rectangle(0, 0, 100, 50)
 
@@ -70,4 +73,96 @@ test "a bad part doesn't spoil another in the same drawing" {
 test "no part is good at a thickness that the shop doesn't list" {
   report = inspect(plate, Limits { tolerance: 0.1, sheet: none })
   expect codes(report.parts[0].errors) == [Code.unknown_thickness]
+}
+
+type Tolerance = Length where it <= 1.5
+type Nudge = Mm where -0.035 <= it <= 0.035
+data Scribble { kind: Kind, from: Peg, to: Peg, nudge: Nudge }
+
+// `inspect` panics unless its report passes the audit.
+test "any scribble gets a report that keeps the rules" (
+  scribbles: List<Scribble>,
+  tolerance: Tolerance,
+  is_framed: Bool,
+) {
+  var segments = if is_framed { rectangle(0, 0, 4, 4) } else { [] }
+  for each in scribbles {
+    to = each.to.point()
+    segments.push(Segment {
+      kind: each.kind,
+      from: each.from.point(),
+      to: at(to.x + each.nudge, to.y),
+    })
+  }
+
+  sheet = Sheet { thickness: 1, min_hole_spacing: 1, min_flange_width: 1 }
+  expect inspect(segments, Limits { tolerance, sheet }).fates.size == segments.size
+}
+
+// A triangle, or a bend along its first side, on a grid that spans the whole range of coordinates.
+data Figure { kind: Kind, a: Peg, b: Peg, c: Peg }
+
+test "any closed figures get a report that keeps the rules" (
+  figures: List<Figure>,
+  tolerance: Length,
+  spacing: Length,
+  flange: Length,
+) {
+  var segments = rectangle(-100_000, -100_000, 100_000, 100_000)
+  for figure in figures.first_items(4) {
+    corners = [figure.a, figure.b, figure.c].map(
+      peg => at(Mm(peg.x * 50_000 - 100_000), Mm(peg.y * 50_000 - 100_000))
+    )
+    for i in 0..if figure.kind == :cut { 3 } else { 1 } {
+      segments.push(Segment { kind: figure.kind, from: corners[i], to: corners[(i + 1) % 3] })
+    }
+  }
+
+  sheet = Sheet { thickness: 1, min_hole_spacing: spacing, min_flange_width: flange }
+  expect inspect(segments, Limits { tolerance, sheet }).fates.size == segments.size
+}
+
+// Turns a point about the origin, and then shifts it by up to 0.03 each way.
+fn roughly_turned(point: Point, angle: F64, edit rng: random.Rng) -> Point {
+  (x, y) = (F64(point.x), F64(point.y))
+  turned = [x * angle.cos() - y * angle.sin(), x * angle.sin() + y * angle.cos()]
+  [new_x, new_y] = turned.map(
+    value => Mm.units((value * 1000.0).round().to_int() else panic("it's small"))
+  ) else panic("there are two")
+  at(new_x + Mm.units(rng.below(61) - 30), new_y + Mm.units(rng.below(61) - 30))
+}
+
+// A service that refused everything would pass the audit, but not this.
+test "a good part is found however it's turned, shuffled, doubled and left gaping" (seed: u64) {
+  outline = polygon([(10, 0), (90, 0), (100, 10), (100, 60), (0, 60), (0, 10)])
+  holes = rectangle(40, 35, 60, 45) + polygon([(10, 20), (22, 20), (10, 25)])
+  bends = [bend(0, 10, 100, 10), bend(0, 40, 20, 40), bend(20, 40, 40, 40), bend(60, 40, 100, 40)]
+
+  var rng = random.new(seed), segments = List<Segment>(), doubled = 0
+  angle = rng.float() * 6.3
+  for drawn in outline + holes + bends {
+    rough = Segment {
+      kind: drawn.kind,
+      from: roughly_turned(drawn.from, angle, edit rng),
+      to: roughly_turned(drawn.to, angle, edit rng),
+    }
+
+    copies = 1 + rng.below(3)
+    doubled += copies - 1
+    for _ in 0..copies {
+      segments.push(
+        if rng.below(2) == 0 { rough } else { Segment { ..rough, from: rough.to, to: rough.from } }
+      )
+    }
+  }
+
+  rng.shuffle(edit segments)
+  report = inspect(segments, usual_limits)
+  [part] = report.parts else panic("there should be one part")
+  expect part.errors == [] and report.errors == []
+  expect part.shape.outline.size == 6 and part.shape.holes.size == 2 and part.bends.size == 3
+  expect report.fates.count(fate => fate is :duplicate(_)) == doubled
+
+  // Each of 13 corners may be 0.044 off, and each is on two edges.
+  expect (part.cut_length() - 398.284).abs() <= 1.144
 }
