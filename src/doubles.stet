@@ -18,6 +18,13 @@ pub fn doubles(extra: Segment, original: Segment, tolerance: Length) -> Bool {
 // For each segment, the one that's kept in its place, or none if it's kept itself. The longest is
 // kept, and of equals the first.
 pub fn find_originals(segments: [Segment], tolerance: Length) -> List<Size?> {
+  claim result.size == segments.size
+  claim every at in 0..segments.size {
+    if result[at] is some(original) {
+      original < segments.size and doubles(segments[at], segments[original], tolerance)
+    }
+  }
+
   index = Nearby(segments.map(segment => segment.line().bounds()))
   var longest_first = List.filled_by(segments.size, at => at)
   longest_first.sort_by_int(at => -segments[at].line().squared_length())

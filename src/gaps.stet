@@ -6,6 +6,13 @@ import ./nearby { Nearby }
 // Pairs up loose ends that are within the tolerance, nearest first, and moves one of each pair onto
 // the other. An end moves at most once, so moves can't add up, and ends that already meet stay put.
 pub fn close_gaps(edges: [Edge], tolerance: Length) -> List<Edge> {
+  claim result.size == edges.size
+  claim every at in 0..edges.size {
+    result[at].segment == edges[at].segment
+      and edges[at].from.is_near(result[at].from, tolerance)
+      and edges[at].to.is_near(result[at].to, tolerance)
+  }
+
   // Edge n has ends 2n and 2n + 1.
   ends = List.filled_by(2 * edges.size, end => if end % 2 == 0 {
     edges[end / 2].from
@@ -23,6 +30,9 @@ pub fn close_gaps(edges: [Edge], tolerance: Length) -> List<Edge> {
   }
 
   for (_, end) in gaps.sorted() {
+    invariant moved.size == ends.size
+    invariant every at in 0..ends.size { ends[at].is_near(moved[at], tolerance) }
+
     partner = find_partner(ends, index, is_loose, end, tolerance) else continue
 
     // A line that fell short or ran over is better stretched than its neighbor is tilted.
@@ -53,6 +63,10 @@ fn find_partner(
   end: Size,
   tolerance: Length,
 ) -> Size? {
+  claim if result is some(other) {
+    other < ends.size and ends[end].is_near(ends[other], tolerance)
+  }
+
   if not is_loose[end] { return none }
   point = ends[end]
   index.overlapping(point.bounds().grown(tolerance))

@@ -16,6 +16,10 @@ pub fn Point.squared_distance(self, other: Point) -> Int {
 }
 
 pub fn Point.is_near(self, other: Point, reach: Length) -> Bool {
+  claim result
+    == ((other.x.units - @x.units).power(2) + (other.y.units - @y.units).power(2)
+      <= reach.units.power(2))
+
   @squared_distance(other) <= reach.units * reach.units
 }
 
@@ -165,4 +169,59 @@ pub fn Line.closest_approach(self, other: Line) -> (Mm, Point) {
     (@distance(other.to), other.to),
   ]
   ends.min_by(((distance, _)) => distance) else panic("there are four ends")
+}
+
+// The coordinate that's `part / whole` of the way from one to another, times `whole`.
+spec fn blend(from: Int, to: Int, part: Int, whole: Int) -> Int {
+  (whole - part) * from + part * to
+}
+
+// Whether the point that's `s / n` of the way along `a` is also `t / n` of the way along `b`.
+spec fn share_a_point(a: Line, b: Line, s: Int, t: Int, n: Int) -> Bool {
+  n > 0
+    and 0 <= s <= n
+    and 0 <= t <= n
+    and blend(a.from.x.units, a.to.x.units, s, n) == blend(b.from.x.units, b.to.x.units, t, n)
+    and blend(a.from.y.units, a.to.y.units, s, n) == blend(b.from.y.units, b.to.y.units, t, n)
+}
+
+// The audit relies on `touches`, so this shows from first principles that it misses no crossing.
+pub proof fn no_crossing_is_missed(a: Line, b: Line, s: Int, t: Int, n: Int) {
+  require share_a_point(a, b, s, t, n)
+  claim a.touches(b)
+
+  spans_overlap(a.from.x.units, a.to.x.units, b.from.x.units, b.to.x.units, s, t, n)
+  spans_overlap(a.from.y.units, a.to.y.units, b.from.y.units, b.to.y.units, s, t, n)
+  straddles(a, b, s, t, n)
+  straddles(b, a, t, s, n)
+}
+
+proof fn blend_is_between(from: Int, to: Int, part: Int, whole: Int) {
+  require 0 <= part <= whole
+  claim min(from, to) * whole <= blend(from, to, part, whole) <= max(from, to) * whole
+}
+
+proof fn spans_overlap(a1: Int, a2: Int, b1: Int, b2: Int, s: Int, t: Int, n: Int) {
+  require n > 0, 0 <= s <= n, 0 <= t <= n, blend(a1, a2, s, n) == blend(b1, b2, t, n)
+  claim min(a1, a2) <= max(b1, b2) and min(b1, b2) <= max(a1, a2)
+
+  blend_is_between(a1, a2, s, n)
+  blend_is_between(b1, b2, t, n)
+}
+
+// The shared point is on `a`, so its offset from `a` is zero, and that's a blend of the offsets of
+// the ends of `b`.
+proof fn straddles(a: Line, b: Line, s: Int, t: Int, n: Int) {
+  require share_a_point(a, b, s, t, n)
+  claim not a.has_on_one_side(b)
+
+  spec dx = a.to.x.units - a.from.x.units
+  spec dy = a.to.y.units - a.from.y.units
+  prove blend(a.across(b.from), a.across(b.to), t, n)
+    == dx * (blend(b.from.y.units, b.to.y.units, t, n) - n * a.from.y.units)
+      - dy * (blend(b.from.x.units, b.to.x.units, t, n) - n * a.from.x.units)
+  prove blend(b.from.y.units, b.to.y.units, t, n) - n * a.from.y.units == s * dy
+  prove blend(b.from.x.units, b.to.x.units, t, n) - n * a.from.x.units == s * dx
+  prove blend(a.across(b.from), a.across(b.to), t, n) == 0
+  blend_is_between(a.across(b.from), a.across(b.to), t, n)
 }

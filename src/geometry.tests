@@ -36,3 +36,17 @@ test "a distance is that of the nearest of many points along the line" (a: Peg, 
   nearest = samples.min() else panic("there are samples")
   expect (nearest - measured.distance(point).units).abs() <= 5
 }
+
+test "lines are clear by a gap when all the points along them are" (
+  a: Peg,
+  b: Peg,
+  c: Peg,
+  d: Peg,
+) {
+  (first, second) = (between(a, b), between(c, d))
+  samples = List.filled_by(1001, i => second.distance(first.point_at(i, 1000)))
+  nearest = samples.min() else panic("there are samples")
+  expect not first.is_clear_of(second, nearest + 0.005)
+  if nearest > 0.005 { expect first.is_clear_of(second, nearest - 0.005) }
+  expect (first.closest_approach(second).0 - nearest).abs() <= 0.005
+}
