@@ -3,7 +3,24 @@ import server/access_test { Customer }
 import server/request_search
 import server/scenarios { Reply, TestClient, anonymous, as_user, kill, start }
 
-fn with_server(scenario: fn()) { scenarios.run(main, scenario) }
+const usual_shop = `{"tolerance":0.1,"sheets":[`
+  + `{"thickness":2,"min_hole_spacing":4,"min_flange_width":8},`
+  + `{"thickness":5,"min_hole_spacing":10,"min_flange_width":20}]}`
+
+fn with_new_server(scenario: fn()) {
+  scenarios.run(main, settings: ["OWNER_NAME=olga", "OWNER_PASSWORD=olga password"], scenario)
+}
+
+// Olga owns the shop, and Ed is its estimator.
+fn with_server(scenario: fn()) {
+  with_new_server(() => {
+    olga = log_in("olga")
+    _ = sign_up("ed")
+    expect olga.put("/shop", usual_shop).status() == 200
+    expect olga.put("/estimators/ed", "").status() == 204
+    scenario()
+  })
+}
 
 fn sign_up(name: Str) -> TestClient {
   as_user(name).with_login(anonymous().post("/join", "name={name}&password={name}+password", :form))
@@ -45,15 +62,45 @@ test "a coordinate is refused unless it's in range and in whole micrometers" wit
   })
 }
 
+test "only the owner sets the limits, and any customer can read them" with scenarios {
+  with_server(() => {
+    (ann, olga) = (sign_up("ann"), log_in("olga"))
+    looser = usual_shop.replace("0.1", "0.5")
+    for client in [ann, log_in("ed")] { expect client.put("/shop", looser).status() == 403 }
+    expect olga.put("/shop", looser).status() == 200
+    expect ann.get("/shop").json_at("tolerance") == "0.500"
+
+    twice = usual_shop.replace("]", `,{"thickness":2.0,"min_hole_spacing":1,"min_flange_width":1}]`)
+    for bad in [twice, usual_shop.replace("0.1", "-0.1")] {
+      expect olga.put("/shop", bad).status() == 400
+    }
+  })
+}
+
+test "only the owner appoints estimators, and can't be demoted" with scenarios {
+  with_server(() => {
+    (ann, olga) = (sign_up("ann"), log_in("olga"))
+    for client in [ann, log_in("ed")] { expect client.put("/estimators/ann", "").status() == 403 }
+    expect olga.put("/estimators/nobody", "").status() == 404
+    expect olga.delete("/estimators/olga").status() == 403
+  })
+}
+
 fn set_up_customer(name: Str) -> Customer {
   (owner, spare) = (sign_up(name), log_in(name))
   expect owner.post("/orders", one_line("5").replace("job", "{name}'s job")).status() == 201
-  Customer { people: [owner], leavers: [(spare, spare.new_request("POST", "/logout", ""))] }
+  expect log_in("olga").put("/shop", usual_shop).status() == 200
+  Customer {
+    people: [owner],
+    staff: [log_in("olga"), log_in("ed")],
+    staff_only: ["PUT /shop", "/estimators/*"],
+    leavers: [(spare, spare.new_request("POST", "/logout", ""))],
+  }
 }
 
 test "each route keeps customers apart" with scenarios {
   set_time_limit(5m)
-  access_test.run(with_server, set_up_customer)
+  access_test.run(with_server, set_up_customer, [:shared_reply("GET /shop")])
 }
 
 // This sends generated requests, and fails if one breaks a rule in state.stet, panics or gets

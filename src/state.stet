@@ -2,9 +2,13 @@
 import server/private_rows { Private }
 import server/saved_state { Tx }
 import server/store
+import ./access
 import ./order { Order }
+import ./shop { Shop }
 
 pub type State {
+  pub shop: Shop? = none,  // none until the owner has set the limits
+
   // By id. A row's owner is the customer. Orders are large and are kept for good, so they're on
   // disk.
   pub orders: store.Table<Text, Private<Order>, store.OnDisk> = store.Table(),
@@ -19,7 +23,12 @@ pub State is saved_state.Stored {
 
   fn rules(before: State, after: State, edit tx: Tx) {
     // A new table won't compile until it's listed here.
-    State { orders } = after
+    State { shop, orders } = after
+
+    tx.guard_rule(
+      "only the owner sets the shop's limits",
+      shop == before.shop or tx.role >= access.owner_role,
+    )
 
     true_owner = orders.all_new_values(before.orders, row => row.owner, id => id == tx.user_id)
     tx.guard_rule("an order belongs to the customer who sent it", true_owner)
