@@ -1,4 +1,6 @@
 // Who may do what. Anyone who signs up is a customer, and each role includes those below it.
+import server/http { SignedIn }
+import server/private_rows { Private }
 import server/verbs
 
 pub const customer_role = 0
@@ -6,3 +8,12 @@ pub const estimator_role = 1
 pub const owner_role = 2
 
 pub type Owner = verbs.HasRole<Text, owner_role>
+
+// A customer sees their own rows, and an estimator sees everyone's.
+pub fn read_row<T>(caller: SignedIn<Text>, stored: Private<T>) -> read T? {
+  claim if result is not none { stored.owner == caller.id or caller.role >= estimator_role }
+
+  stored.read(
+    private_rows.read_as(if caller.role >= estimator_role { stored.owner } else { caller.id })
+  )
+}

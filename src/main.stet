@@ -8,6 +8,7 @@ import server/auth
 import server/config
 import server/http
 import server/members
+import server/private_rows
 import server/saved_state
 import server/saved_state_disk
 import ./access
@@ -15,6 +16,9 @@ import ./accounts
 import ./order_routes
 import ./shop_routes
 import ./state { database }
+
+// An order can only be read for its customer or an estimator, given the claim on `read_row`.
+claim never uses private_rows.read_as except [access.read_row]
 
 fn add_routes(edit router: http.Router<Text>) {
   accounts.add_routes(edit router)

@@ -1,7 +1,11 @@
 // These tests run the real server on a simulated network, disk and clock.
+import json
 import server/access_test { Customer }
 import server/request_search
 import server/scenarios { Reply, TestClient, anonymous, as_user, kill, start }
+import server/two_worlds
+import ./drawing { Drawing, Segment }
+import ./sketch { bend, cut, rectangle }
 
 const usual_shop = `{"tolerance":0.1,"sheets":[`
   + `{"thickness":2,"min_hole_spacing":4,"min_flange_width":8},`
@@ -35,6 +39,70 @@ fn log_in(name: Str) -> TestClient {
 fn one_line(x: Str) -> Text {
   segment = `{"kind":"cut","from":{"x":0,"y":0},"to":{"x":X,"y":0}}`.replace("X", x)
   `{"reference":"job","drawings":[{"name":"a","thickness":2,"segments":[S]}]}`.replace("S", segment)
+}
+
+const plate = rectangle(0, 0, 100, 50)
+
+// A good part with a gap and a double, a part with a crowded hole, an open outline and a clean
+// plate.
+fn mixed_order(reference: Str) -> Text {
+  bracket =
+    plate[1..] + [cut(0, 0, 99.95, 0), plate[1], bend(20, 0, 20, 50)] + rectangle(40, 20, 50, 30)
+  drawings: List<Drawing> = [
+    Drawing { name: "bracket", thickness: 2, segments: bracket },
+    Drawing { name: "crowded", thickness: 5, segments: plate + rectangle(5, 20, 15, 30) },
+    Drawing { name: "open", thickness: 2, segments: copy plate[..3] },
+    Drawing { name: "plain", thickness: 2, segments: plate },
+  ]
+  json.object().put("reference", reference).put("drawings", drawings).finish()
+}
+
+// Returns the new order's path.
+fn send_order(client: TestClient) -> Text {
+  "/orders/{client.post("/orders", mixed_order("job")).text_at("id")}"
+}
+
+test "a customer gets cut lengths, repairs, located errors and each segment's fate" with scenarios {
+  with_server(() => {
+    ann = sign_up("ann")
+    order = ann.get(send_order(ann))
+    expect order.text_at("drawings.0.parts.0.status") == "good"
+    expect order.json_at("drawings.0.parts.0.cut_length") == "340.000"
+    expect order.json_at("drawings.0.repairs.duplicates") == "[4]"
+    expect order.json_at("drawings.0.repairs.moves")
+      == `[{"segment":3,"from":{"x":99.950,"y":0.000},"to":{"x":100.000,"y":0.000}}]`
+    expect order.int_at("drawings.0.segments.size") == 10
+    expect order.text_at("drawings.0.segments.3.status") == "used"
+    expect order.text_at("drawings.0.segments.4.status") == "duplicate"
+    expect order.int_at("drawings.0.segments.4.duplicate_of") == 0
+
+    expect order.text_at("drawings.1.parts.0.status") == "rejected"
+    expect order.text_at("drawings.1.parts.0.errors.0.code") == "hole_too_close"
+    expect order.json_at("drawings.1.parts.0.errors.0.measured") == "5.000"
+    expect order.json_at("drawings.1.parts.0.errors.0.limit") == "10.000"
+
+    expect order.int_at("drawings.2.parts.size") == 0
+    expect order.text_at("drawings.2.segments.1.status") == "faulty"
+    expect order.text_at("drawings.2.errors.1.code") == "open_end"
+    expect order.json_at("drawings.2.errors.1.at") == `{"x":0.000,"y":50.000}`
+  })
+}
+
+test "an order is seen by its customer, and by an estimator until they're dismissed"
+    with scenarios {
+  with_server(() => {
+    (path, ed) = (send_order(sign_up("ann")), log_in("ed"))
+    expect sign_up("bo").get(path).status() == 404 and anonymous().get(path).status() == 401
+    expect ed.get(path).text_at("customer") == "ann"
+    expect log_in("olga").delete("/estimators/ed").status() == 204
+    expect ed.get(path).status() == 404
+  })
+}
+
+test "no order is taken until the shop has its limits" with scenarios {
+  with_new_server(() => {
+    expect sign_up("ann").post("/orders", one_line("5")).text_at("error") == "shop_not_set_up"
+  })
 }
 
 test "an order is saved once for each idempotency key, and survives a crash" with scenarios {
@@ -88,7 +156,7 @@ test "only the owner appoints estimators, and can't be demoted" with scenarios {
 
 fn set_up_customer(name: Str) -> Customer {
   (owner, spare) = (sign_up(name), log_in(name))
-  expect owner.post("/orders", one_line("5").replace("job", "{name}'s job")).status() == 201
+  expect owner.post("/orders", mixed_order("{name}'s job")).status() == 201
   expect log_in("olga").put("/shop", usual_shop).status() == 200
   Customer {
     people: [owner],
@@ -107,4 +175,17 @@ test "each route keeps customers apart" with scenarios {
 // a 500.
 test "no sequence of requests breaks a rule" (seed: request_search.Seed) with scenarios {
   request_search.run(with_server, seed, set_up_customer)
+}
+
+// Ann sends her order in only one of two worlds, and the others have to see the same in both.
+test "nobody else can tell that Ann has an order" with scenarios {
+  set_time_limit(5m)
+  two_worlds.run(with_server, worlds => {
+    (ann, bo) = (set_up_customer("ann").people[0], set_up_customer("bo").people[0])
+    _ = worlds.secretly(
+      owner: ann,
+      outsiders: [bo, anonymous()],
+      () => ann.post("/orders", one_line("5")),
+    )
+  })
 }

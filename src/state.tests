@@ -9,7 +9,13 @@ fn is_allowed(before: State, user_id: Str, role: Int, make_edit: fn(edit State))
 }
 
 test "an order belongs to the customer who sent it" {
-  row = Private("ann", Order { reference: "job", received_at: Moment.epoch(), drawings: [] })
+  row = Private("ann", Order {
+    reference: "job",
+    customer: "ann",
+    received_at: Moment.epoch(),
+    drawings: [],
+  })
+
   expect is_allowed(State {}, "ann", 0, state => state.orders.insert("1", row))
   expect not is_allowed(State {}, "bo", 0, state => state.orders.insert("1", row))
 }
