@@ -7,6 +7,7 @@ pub const customer_role = 0
 pub const estimator_role = 1
 pub const owner_role = 2
 
+pub type Estimator = verbs.HasRole<Text, estimator_role>
 pub type Owner = verbs.HasRole<Text, owner_role>
 
 // A customer sees their own rows, and an estimator sees everyone's.

@@ -17,8 +17,9 @@ import ./order_routes
 import ./shop_routes
 import ./state { database }
 
-// An order can only be read for its customer or an estimator, given the claim on `read_row`.
-claim never uses private_rows.read_as except [access.read_row]
+// An order can only be read for its customer or an estimator, given the claim on `read_row`. The
+// rules read every order that changes, and send nothing.
+claim never uses private_rows.read_as except [access.read_row, state.State.rules]
 
 fn add_routes(edit router: http.Router<Text>) {
   accounts.add_routes(edit router)

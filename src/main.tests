@@ -1,8 +1,9 @@
 // These tests run the real server on a simulated network, disk and clock.
 import json
+import tasks
 import server/access_test { Customer }
 import server/request_search
-import server/scenarios { Reply, TestClient, anonymous, as_user, kill, start }
+import server/scenarios { Reply, TestClient, anonymous, as_user, kill, power_loss, start }
 import server/two_worlds
 import ./drawing { Drawing, Segment }
 import ./sketch { bend, cut, rectangle }
@@ -99,6 +100,69 @@ test "an order is seen by its customer, and by an estimator until they're dismis
   })
 }
 
+const accept_both =
+  `{"approve_repairs":[0],"accept":[{"drawing":0,"part":0},{"drawing":3,"part":0}]}`
+
+const accept_none = `{"approve_repairs":[],"accept":[],"note":"We're booked up."}`
+
+fn accept_one(drawing: Int, part: Int) -> Text {
+  `{"approve_repairs":[],"accept":[{"drawing":D,"part":P}]}`
+    .replace("D", "{drawing}")
+    .replace("P", "{part}")
+}
+
+test "an estimator approves the repairs and accepts the good parts, for good" with scenarios {
+  with_server(() => {
+    (ann, ed) = (sign_up("ann"), log_in("ed"))
+    path = send_order(ann)
+    expect ann.post("{path}/decision", accept_both).status() == 403
+    expect ed.post("{path}/decision", accept_both).int_at("accepted_parts") == 2
+    expect ed.post("{path}/decision", accept_none).text_at("error") == "already_decided"
+
+    power_loss()
+    start([])
+    order = ann.get(path)
+    expect order.text_at("status") == "decided" and order.text_at("decision.estimator") == "ed"
+    expect order.json_at("decision.accepted_cut_length") == "640.000"
+    expect order.json_at("drawings.0.repairs.approved") == "true"
+    expect order.text_at("drawings.0.parts.0.status") == "accepted"
+    expect order.text_at("drawings.1.parts.0.status") == "rejected"
+  })
+}
+
+test "a part with errors or unapproved repairs can't be accepted, and a good one can be declined"
+    with scenarios {
+  with_server(() => {
+    (path, ed) = (send_order(sign_up("ann")), log_in("ed"))
+    for (body, code) in [
+      (accept_one(0, 0), "repairs_not_approved"),
+      (accept_one(1, 0), "part_rejected"),
+      (accept_one(2, 0), "no_such_part"),
+      (accept_one(4, 0), "no_such_drawing"),
+      (accept_both.replace("[0]", "[0,4]"), "no_such_drawing"),
+    ] {
+      expect ed.post("{path}/decision", body).text_at("error") == code
+    }
+
+    twice = `{"approve_repairs":[],"accept":[{"drawing":3,"part":0},{"drawing":3,"part":0}]}`
+    expect ed.post("{path}/decision", twice).json_at("accepted_cut_length") == "300.000"
+    expect ed.get(path).text_at("drawings.0.parts.0.status") == "declined"
+  })
+}
+
+test "when two estimators decide at once, one decision stands" with scenarios {
+  with_server(() => {
+    (path, ed, olga) = (send_order(sign_up("ann")), log_in("ed"), log_in("olga"))
+    calls = [
+      ed.new_request("POST", "{path}/decision", accept_both),
+      olga.new_request("POST", "{path}/decision", accept_none),
+    ]
+    statuses = simulate(only: [], () => tasks.map_index(2, i => calls[i].send().status()))
+    expect statuses.sorted() == [200, 409]
+    expect ed.get(path).int_at("decision.accepted_parts") == if statuses[0] == 200 { 2 } else { 0 }
+  })
+}
+
 test "no order is taken until the shop has its limits" with scenarios {
   with_new_server(() => {
     expect sign_up("ann").post("/orders", one_line("5")).text_at("error") == "shop_not_set_up"
@@ -157,11 +221,12 @@ test "only the owner appoints estimators, and can't be demoted" with scenarios {
 fn set_up_customer(name: Str) -> Customer {
   (owner, spare) = (sign_up(name), log_in(name))
   expect owner.post("/orders", mixed_order("{name}'s job")).status() == 201
+  expect log_in("ed").post("{send_order(owner)}/decision", accept_both).status() == 200
   expect log_in("olga").put("/shop", usual_shop).status() == 200
   Customer {
     people: [owner],
     staff: [log_in("olga"), log_in("ed")],
-    staff_only: ["PUT /shop", "/estimators/*"],
+    staff_only: ["PUT /shop", "/estimators/*", "POST /orders/:id/decision"],
     leavers: [(spare, spare.new_request("POST", "/logout", ""))],
   }
 }

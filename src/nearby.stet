@@ -16,6 +16,9 @@ pub fn Nearby.new(items: [Bounds]) -> Nearby {
 fn add_tree(edit nodes: List<Node>, items: [Bounds], edit members: [Int]) {
   require members.size > 0
 
+  // allow(deep-input): each call gets half of the members.
+  claim terminates
+
   var bounds = items[members[0]]
   for member in members { bounds = bounds.joined(items[member]) }
   root = nodes.size

@@ -2,6 +2,7 @@
 import server/store
 import ./audit
 import ./drawing { Drawing, Name }
+import ./geometry { Mm }
 import ./inspection { inspect }
 import ./report { Report }
 import ./shop { Limits, Shop }
@@ -25,4 +26,112 @@ pub fn Checked.new(take drawing: Drawing, shop: Shop) -> Checked {
   Checked { drawing, limits, report }
 }
 
-pub data Order { reference: Name, customer: Text, received_at: Moment, drawings: List<Checked> }
+pub fn Checked.is_current(self, shop: Shop) -> Bool {
+  @limits == shop.limits_for(@drawing.thickness)
+}
+
+// Positions in the order's drawings, and in that drawing's parts.
+pub data PartId { drawing: Size, part: Size }
+
+// An estimator's answer to a whole order. A good part that isn't accepted is declined.
+pub data Decision {
+  estimator: Text,
+  decided_at: Moment,
+  approved_drawings: Set<Size>,  // whose repairs are approved
+  accepted: Set<PartId>,
+  note: Text?,
+}
+
+pub type Order {
+  pub readonly reference: Name,
+  pub readonly customer: Text,
+  pub readonly received_at: Moment,
+  pub readonly drawings: List<Checked>,
+  pub readonly decision: Decision? = none,
+}
+  // No accepted part has an error, or repairs that weren't approved.
+  claim if @decision is some(decision) {
+    every id in decision.accepted {
+      id.drawing < @drawings.size
+        and id.part < @drawings[id.drawing].report.parts.size
+        and @drawings[id.drawing].report.parts[id.part].errors.size == 0
+        and (decision.approved_drawings.has(id.drawing)
+          or not @drawings[id.drawing].report.has_repairs())
+    }
+  }
+
+pub Order is store.Row
+pub Order is Equal
+
+pub fn Order.new(
+  reference: Name,
+  customer: Str,
+  received_at: Moment,
+  take drawings: List<Checked>,
+) -> Order {
+  Order { reference, customer, received_at, drawings }
+}
+
+pub type Refusal =
+  | already_decided
+  | no_such_drawing(Size)
+  | no_such_part(PartId)
+  | part_rejected(PartId)
+  | repairs_not_approved(drawing: Size)
+  | limits_changed(drawing: Size)
+
+pub fn Order.decide(edit self, take decision: Decision, shop: Shop) {
+  claim if fails { identical(self, old self) }
+  claim if succeeds {
+    (old @decision) is none and identical(@decision, some(old decision))
+  }
+
+  claim @drawings == old @drawings
+  claim if succeeds {
+    every id in (old decision).accepted { @drawings[id.drawing].is_current(shop) }
+  }
+
+  if @decision is not none { fail Refusal.already_decided }
+  for drawing in decision.approved_drawings {
+    if drawing >= @drawings.size { fail Refusal.no_such_drawing(drawing) }
+  }
+
+  for id in decision.accepted {
+    if @refusal_of(id, decision, shop) is some(refusal) { fail refusal }
+  }
+
+  @decision = decision
+}
+
+fn Order.refusal_of(self, id: PartId, decision: Decision, shop: Shop) -> Refusal? {
+  checked = @drawings.get(id.drawing) else return :no_such_drawing(id.drawing)
+  part = checked.report.parts.get(id.part) else return :no_such_part(id)
+  if not checked.is_current(shop) { return :limits_changed(id.drawing) }
+  if not part.is_good() { return :part_rejected(id) }
+  if not decision.approved_drawings.has(id.drawing) and checked.report.has_repairs() {
+    return :repairs_not_approved(id.drawing)
+  }
+
+  none
+}
+
+pub type Status = waiting | decided
+
+pub fn Order.status(self) -> Status {
+  if @decision is none { :waiting } else { :decided }
+}
+
+pub type PartStatus = good | rejected | accepted | declined
+
+pub fn Order.part_status(self, id: PartId) -> PartStatus {
+  claim (result is :accepted) == (@decision is some(decision) and decision.accepted.has(id))
+
+  if not @drawings[id.drawing].report.parts[id.part].is_good() { return :rejected }
+  decision = @decision else return :good
+  if decision.accepted.has(id) { :accepted } else { :declined }
+}
+
+pub fn Order.accepted_cut_length(self) -> Mm {
+  decision = @decision else return 0
+  decision.accepted.keys().sum(id => @drawings[id.drawing].report.parts[id.part].cut_length())
+}

@@ -3,13 +3,14 @@ import error
 import json { Json }
 import server/http { Created, Reply, Request, Response, SignedIn }
 import server/private_rows { Private }
+import server/saved_state { Tx }
 import server/verbs { Verbs }
-import ./access
+import ./access { Estimator }
 import ./drawing { Drawing, Name }
-import ./order { Checked, Order }
+import ./order { Checked, Decision, Order, PartId, Refusal }
 import ./shop { Shop }
 import ./state { State, database }
-import ./views { OrderView, order_view }
+import ./views { OrderView, decision_view, order_view }
 
 const max_order_segments = 50_000
 
@@ -19,6 +20,10 @@ pub fn add_routes(edit router: http.Router<Text>) {
   })
 
   router.read("GET /orders/:id", show)
+  router.with(
+    http.Options { max_body: 1 << 20 },
+    group => group.write("POST /orders/:id/decision", decide),
+  )
 }
 
 type Drawings = List<Drawing> where 1 <= it.size <= 500
@@ -36,8 +41,7 @@ fn submit(caller: SignedIn<Text>, request: Request, new: NewOrder) -> Response {
 
   database.write(request, caller, (state, tx) => {
     id = tx.new_id()
-    customer = error.found(tx.members.get(tx.user_id)).name
-    order = Order { reference: new.reference, customer, received_at: tx.now, drawings }
+    order = Order(new.reference, caller_name(tx), tx.now, drawings)
     state.orders.insert(id, Private(tx.user_id, order))
     Created(Receipt { id }).respond()
   })
@@ -48,11 +52,61 @@ fn current_shop(state: State) -> Shop {
 }
 
 fn show(caller: SignedIn<Text>, request: Request, id: Str) -> OrderView {
-  database.read(request, state => order_view(id, find(state, caller, id)))
+  database.read(request, state => order_view(id, find(state, caller, id).1))
 }
 
-// Someone else's order gets 404, as if it didn't exist.
-fn find(state: State, caller: SignedIn<Text>, id: Str) -> Order {
+type Note = Text where it.size <= 4_000
+data PartChoice { drawing: Size, part: Size }
+
+data NewDecision is Json {
+  approve_repairs: List<Size>,
+  accept: List<PartChoice>,
+  note: Note? = none,
+}
+
+fn decide(estimator: Estimator, request: Request, id: Str, new: NewDecision) -> Response {
+  database.write(request, estimator.caller, (state, tx) => {
+    decision = Decision {
+      estimator: caller_name(tx),
+      decided_at: tx.now,
+      approved_drawings: Set.of(new.approve_repairs),
+      accepted: Set.of(new.accept.map(choice => PartId {
+        drawing: choice.drawing,
+        part: choice.part,
+      })),
+      note: new.note,
+    }
+
+    (owner, found) = find(state, estimator.caller, id)
+    var order = take found
+    shop = current_shop(state)
+    order.decide(decision, shop) catch refusal { fail to_error(refusal) }
+    response = http.json_of(200, decision_view(order))
+    state.orders.put(id, Private(owner, order))
+    response
+  })
+}
+
+fn to_error(refusal: Refusal) -> error.Error {
+  match refusal {
+    :already_decided => error.conflict("the order has been decided", code: "already_decided")
+    :no_such_drawing(drawing) =>
+      error.bad_request("there's no drawing {drawing}", code: "no_such_drawing")
+    :no_such_part(id) =>
+      error.bad_request("drawing {id.drawing} has no part {id.part}", code: "no_such_part")
+    :part_rejected(id) =>
+      error.conflict("part {id.part} of drawing {id.drawing} has errors", code: "part_rejected")
+    :repairs_not_approved(drawing) =>
+      error.conflict("drawing {drawing} has repairs to approve", code: "repairs_not_approved")
+    :limits_changed(drawing) =>
+      error.conflict("drawing {drawing} was checked against other limits", code: "limits_changed")
+  }
+}
+
+fn caller_name(tx: Tx) -> Text { error.found(tx.members.get(tx.user_id)).name }
+
+// Returns the customer's id and the order. Someone else's order gets 404, as if it didn't exist.
+fn find(state: State, caller: SignedIn<Text>, id: Str) -> (Text, Order) {
   stored = error.found(state.orders.get(id))
-  error.found(access.read_row(caller, stored))
+  (stored.owner, error.found(access.read_row(caller, stored)))
 }

@@ -32,5 +32,22 @@ pub State is saved_state.Stored {
 
     true_owner = orders.all_new_values(before.orders, row => row.owner, id => id == tx.user_id)
     tx.guard_rule("an order belongs to the customer who sent it", true_owner)
+
+    is_estimator = tx.role >= access.estimator_role
+    only_own = orders.all_old_rows(before.orders, row => row.owner == tx.user_id or is_estimator)
+    tx.guard_rule("a customer changes only their own orders", only_own)
+
+    is_final = orders.all_old_rows(
+      before.orders,
+      row => row.read(private_rows.read_as(row.owner)) is some(order) and order.decision is none,
+    )
+    tx.guard_rule("a decided order is never changed or removed", is_final)
+
+    only_estimators = orders.all_new_values(
+      before.orders,
+      row => row.read(private_rows.read_as(row.owner))?.status(),
+      status => status == :waiting or is_estimator,
+    )
+    tx.guard_rule("only an estimator decides an order", only_estimators)
   }
 }

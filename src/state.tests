@@ -1,5 +1,9 @@
 // These tests break each rule in `State.rules` on purpose. The routes never do, so nothing else
 // would notice if a rule were weakened or removed.
+import ./access { customer_role, estimator_role, owner_role }
+import ./order { Decision }
+
+const any_shop = Shop { tolerance: 5, sheets: [] }
 
 fn is_allowed(before: State, user_id: Str, role: Int, make_edit: fn(edit State)) -> Bool {
   var after = copy before, tx = saved_state.fake_tx(user_id, Moment.epoch(), role)
@@ -8,20 +12,66 @@ fn is_allowed(before: State, user_id: Str, role: Int, make_edit: fn(edit State))
   tx.broken_rule is none
 }
 
-test "an order belongs to the customer who sent it" {
-  row = Private("ann", Order {
-    reference: "job",
-    customer: "ann",
-    received_at: Moment.epoch(),
-    drawings: [],
-  })
+fn put_waiting(edit state: State, owner: Str) {
+  state.orders.put("1", Private(owner, Order("job", owner, Moment.epoch(), [])))
+}
 
-  expect is_allowed(State {}, "ann", 0, state => state.orders.insert("1", row))
-  expect not is_allowed(State {}, "bo", 0, state => state.orders.insert("1", row))
+fn put_decided(edit state: State, note: Str) {
+  var order = Order("job", "ann", Moment.epoch(), [])
+  order.decide(
+    Decision {
+      estimator: "ed",
+      decided_at: Moment.epoch(),
+      approved_drawings: Set(),
+      accepted: Set(),
+      note: copy note,
+    },
+    any_shop,
+  ) catch _ {
+    panic("an empty decision is allowed")
+  }
+
+  state.orders.put("1", Private("ann", order))
+}
+
+fn with_anns_order() -> State {
+  var state = State {}
+  put_waiting(edit state, "ann")
+  state
+}
+
+test "an order belongs to the customer who sent it" {
+  expect is_allowed(State {}, "ann", customer_role, state => put_waiting(edit state, "ann"))
+  expect not is_allowed(State {}, "bo", customer_role, state => put_waiting(edit state, "ann"))
+}
+
+test "a customer changes only their own orders" {
+  expect is_allowed(with_anns_order(), "ann", customer_role, state => state.orders.remove("1"))
+  expect not is_allowed(with_anns_order(), "bo", customer_role, state => state.orders.remove("1"))
+  expect not is_allowed(
+    with_anns_order(),
+    "bo",
+    customer_role,
+    state => put_waiting(edit state, "bo"),
+  )
+}
+
+test "only an estimator decides an order" {
+  expect is_allowed(with_anns_order(), "ed", estimator_role, state => put_decided(edit state, "no"))
+  for before in [State {}, with_anns_order()] {
+    expect not is_allowed(before, "ann", customer_role, state => put_decided(edit state, "yes"))
+  }
+}
+
+test "a decided order is never changed or removed" {
+  var decided = State {}
+  put_decided(edit decided, "no")
+  expect not is_allowed(decided, "olga", owner_role, state => put_decided(edit state, "yes"))
+  expect not is_allowed(decided, "olga", owner_role, state => put_waiting(edit state, "ann"))
+  expect not is_allowed(decided, "ann", customer_role, state => state.orders.remove("1"))
 }
 
 test "only the owner sets the shop's limits" {
-  shop = Shop { tolerance: 5, sheets: [] }
-  expect is_allowed(State {}, "olga", access.owner_role, state => { state.shop = shop })
-  expect not is_allowed(State {}, "ed", access.estimator_role, state => { state.shop = shop })
+  expect is_allowed(State {}, "olga", owner_role, state => { state.shop = any_shop })
+  expect not is_allowed(State {}, "ed", estimator_role, state => { state.shop = any_shop })
 }

@@ -4,7 +4,7 @@ import json { Json }
 import ./drawing { Edge, Kind, Segment }
 import ./fault { Code, Fault }
 import ./geometry { Mm, Point }
-import ./order { Checked, Order }
+import ./order { Order, PartId, PartStatus, Status }
 import ./report { Fate, Move, Part }
 import ./shop { Limits }
 
@@ -13,6 +13,8 @@ pub data OrderView {
   reference: Text,
   customer: Text,
   received_at: Moment,
+  status: Status,
+  decision: DecisionView?,
   drawings: List<DrawingView>,
 }
 
@@ -24,7 +26,30 @@ pub fn order_view(id: Str, order: Order) -> OrderView {
     reference: order.reference,
     customer: order.customer,
     received_at: order.received_at,
-    drawings: order.drawings.map(checked => drawing_view(checked)),
+    status: order.status(),
+    decision: decision_view(order),
+    drawings: List.filled_by(order.drawings.size, at => drawing_view(order, at)),
+  }
+}
+
+pub data DecisionView {
+  estimator: Text,
+  decided_at: Moment,
+  accepted_parts: Size,
+  accepted_cut_length: Mm,
+  note: Text?,
+}
+
+pub DecisionView is Json
+
+pub fn decision_view(order: Order) -> DecisionView? {
+  decision = try order.decision
+  DecisionView {
+    estimator: decision.estimator,
+    decided_at: decision.decided_at,
+    accepted_parts: decision.accepted.size,
+    accepted_cut_length: order.accepted_cut_length(),
+    note: decision.note,
   }
 }
 
@@ -38,9 +63,10 @@ pub data DrawingView {
   segments: List<SegmentView>,
 }
 
-pub data RepairsView { moves: List<Move>, duplicates: List<Size> }
+pub data RepairsView { moves: List<Move>, duplicates: List<Size>, approved: Bool }
 
-fn drawing_view(checked: Checked) -> DrawingView {
+fn drawing_view(order: Order, position: Size) -> DrawingView {
+  checked = order.drawings[position]
   (drawing, report) = (checked.drawing, checked.report)
   var duplicates = List<Size>()
   for at, fate in report.fates {
@@ -51,17 +77,22 @@ fn drawing_view(checked: Checked) -> DrawingView {
     name: drawing.name,
     thickness: drawing.thickness,
     limits: checked.limits,
-    repairs: RepairsView { moves: report.moves, duplicates },
+    repairs: RepairsView {
+      moves: report.moves,
+      duplicates,
+      approved: order.decision is some(decision) and decision.approved_drawings.has(position),
+    },
     errors: report.errors.map(fault => error_view(fault)),
-    parts: report.parts.map(part => part_view(part)),
+    parts: List.filled_by(
+      report.parts.size,
+      at => part_view(report.parts[at], order.part_status(PartId { drawing: position, part: at })),
+    ),
     segments: List.filled_by(
       drawing.segments.size,
       at => segment_view(drawing.segments[at], report.fates[at]),
     ),
   }
 }
-
-pub type PartStatus = good | rejected
 
 pub data PartView {
   status: PartStatus,
@@ -72,9 +103,9 @@ pub data PartView {
   bends: List<List<Edge>>,
 }
 
-fn part_view(part: Part) -> PartView {
+fn part_view(part: Part, status: PartStatus) -> PartView {
   PartView {
-    status: if part.is_good() { :good } else { :rejected },
+    status,
     cut_length: part.cut_length(),
     errors: part.errors.map(fault => error_view(fault)),
     outline: part.shape.outline,
