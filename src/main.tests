@@ -101,12 +101,12 @@ test "an order is seen by its customer, and by an estimator until they're dismis
 }
 
 const accept_both =
-  `{"approve_repairs":[0],"accept":[{"drawing":0,"part":0},{"drawing":3,"part":0}]}`
+  `{"revision":1,"approve_repairs":[0],"accept":[{"drawing":0,"part":0},{"drawing":3,"part":0}]}`
 
-const accept_none = `{"approve_repairs":[],"accept":[],"note":"We're booked up."}`
+const accept_none = `{"revision":1,"approve_repairs":[],"accept":[],"note":"We're booked up."}`
 
 fn accept_one(drawing: Int, part: Int) -> Text {
-  `{"approve_repairs":[],"accept":[{"drawing":D,"part":P}]}`
+  `{"revision":1,"approve_repairs":[],"accept":[{"drawing":D,"part":P}]}`
     .replace("D", "{drawing}")
     .replace("P", "{part}")
 }
@@ -144,9 +144,40 @@ test "a part with errors or unapproved repairs can't be accepted, and a good one
       expect ed.post("{path}/decision", body).text_at("error") == code
     }
 
-    twice = `{"approve_repairs":[],"accept":[{"drawing":3,"part":0},{"drawing":3,"part":0}]}`
+    twice =
+      `{"revision":1,"approve_repairs":[],"accept":[{"drawing":3,"part":0},{"drawing":3,"part":0}]}`
     expect ed.post("{path}/decision", twice).json_at("accepted_cut_length") == "300.000"
     expect ed.get(path).text_at("drawings.0.parts.0.status") == "declined"
+  })
+}
+
+test "once the tolerance is tightened, a repair that needed the old one can't be accepted"
+    with scenarios {
+  with_server(() => {
+    (ann, ed) = (sign_up("ann"), log_in("ed"))
+    path = send_order(ann)
+    expect log_in("olga").put("/shop", usual_shop.replace("0.1", "0.01")).status() == 200
+    expect ed.post("{path}/decision", accept_both).text_at("error") == "limits_changed"
+
+    expect ann.post("{path}/recheck", "").status() == 403
+    expect ed.post("{path}/recheck", "").int_at("revision") == 2
+    expect ann.get(path).text_at("drawings.0.errors.0.code") == "open_end"
+    expect ed.post("{path}/decision", accept_one(3, 0)).text_at("error") == "revision_changed"
+    expect ed.post("{path}/decision", accept_one(3, 0).replace(":1,", ":2,")).status() == 200
+    expect ed.post("{path}/recheck", "").text_at("error") == "already_decided"
+  })
+}
+
+test "a recheck doesn't undo a decision that's made at the same time" with scenarios {
+  with_server(() => {
+    (path, ed) = (send_order(sign_up("ann")), log_in("ed"))
+    calls = [
+      ed.new_request("POST", "{path}/recheck", ""),
+      ed.new_request("POST", "{path}/decision", accept_both),
+    ]
+    statuses = simulate(only: [], () => tasks.map_index(2, i => calls[i].send().status()))
+    expect statuses.sorted() == [200, 409]
+    expect ed.get(path).text_at("status") == if statuses[1] == 200 { "decided" } else { "waiting" }
   })
 }
 
@@ -226,7 +257,12 @@ fn set_up_customer(name: Str) -> Customer {
   Customer {
     people: [owner],
     staff: [log_in("olga"), log_in("ed")],
-    staff_only: ["PUT /shop", "/estimators/*", "POST /orders/:id/decision"],
+    staff_only: [
+      "PUT /shop",
+      "/estimators/*",
+      "POST /orders/:id/decision",
+      "POST /orders/:id/recheck",
+    ],
     leavers: [(spare, spare.new_request("POST", "/logout", ""))],
   }
 }

@@ -15,8 +15,6 @@ pub fn Nearby.new(items: [Bounds]) -> Nearby {
 
 fn add_tree(edit nodes: List<Node>, items: [Bounds], edit members: [Int]) {
   require members.size > 0
-
-  // allow(deep-input): each call gets half of the members.
   claim terminates
 
   var bounds = items[members[0]]
@@ -37,6 +35,8 @@ fn add_tree(edit nodes: List<Node>, items: [Bounds], edit members: [Int]) {
   }
 
   half = members.size / 2
+
+  // allow(deep-input): each call gets half of the members.
   add_tree(edit nodes, items, edit members[..half])
   add_tree(edit nodes, items, edit members[half..])
   nodes[root].next = nodes.size

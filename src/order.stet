@@ -47,6 +47,7 @@ pub type Order {
   pub readonly customer: Text,
   pub readonly received_at: Moment,
   pub readonly drawings: List<Checked>,
+  pub readonly revision: Int = 1,  // goes up each time that the drawings are checked again
   pub readonly decision: Decision? = none,
 }
   // No accepted part has an error, or repairs that weren't approved.
@@ -74,24 +75,47 @@ pub fn Order.new(
 
 pub type Refusal =
   | already_decided
+  | revision_changed
   | no_such_drawing(Size)
   | no_such_part(PartId)
   | part_rejected(PartId)
   | repairs_not_approved(drawing: Size)
   | limits_changed(drawing: Size)
 
-pub fn Order.decide(edit self, take decision: Decision, shop: Shop) {
+// The same order, held to the shop's limits as they are now.
+pub fn Order.rechecked(self, shop: Shop) -> Order {
+  if @decision is not none { fail Refusal.already_decided }
+  drawings = @drawings.map(checked => Checked(checked.drawing, shop))
+  Order {
+    reference: @reference,
+    customer: @customer,
+    received_at: @received_at,
+    drawings,
+    revision: @revision + 1,
+  }
+}
+
+// Fails unless the order is still as it was when that revision was read.
+pub fn Order.confirm_unchanged(self, revision: Int) {
+  if @decision is not none { fail Refusal.already_decided }
+  if @revision != revision { fail Refusal.revision_changed }
+}
+
+// `revision` is the one that the estimator looked at, so they can't approve repairs that they
+// haven't seen.
+pub fn Order.decide(edit self, revision: Int, take decision: Decision, shop: Shop) {
   claim if fails { identical(self, old self) }
   claim if succeeds {
     (old @decision) is none and identical(@decision, some(old decision))
   }
 
+  claim if succeeds { revision == old @revision }
   claim @drawings == old @drawings
   claim if succeeds {
     every id in (old decision).accepted { @drawings[id.drawing].is_current(shop) }
   }
 
-  if @decision is not none { fail Refusal.already_decided }
+  @confirm_unchanged(revision)
   for drawing in decision.approved_drawings {
     if drawing >= @drawings.size { fail Refusal.no_such_drawing(drawing) }
   }

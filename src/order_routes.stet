@@ -17,6 +17,7 @@ const max_order_segments = 50_000
 pub fn add_routes(edit router: http.Router<Text>) {
   router.with(http.Options { max_body: 16 << 20, cpu: 60s, time_limit: 120s }, group => {
     group.write("POST /orders", submit)
+    group.write("POST /orders/:id/recheck", recheck)
   })
 
   router.read("GET /orders/:id", show)
@@ -28,7 +29,7 @@ pub fn add_routes(edit router: http.Router<Text>) {
 
 type Drawings = List<Drawing> where 1 <= it.size <= 500
 data NewOrder is Json { reference: Name, drawings: Drawings }
-data Receipt is Json { id: Text }
+data Receipt is Json { id: Text, revision: Int }
 
 fn submit(caller: SignedIn<Text>, request: Request, new: NewOrder) -> Response {
   if new.drawings.sum(drawing => drawing.segments.size) > max_order_segments {
@@ -43,7 +44,7 @@ fn submit(caller: SignedIn<Text>, request: Request, new: NewOrder) -> Response {
     id = tx.new_id()
     order = Order(new.reference, caller_name(tx), tx.now, drawings)
     state.orders.insert(id, Private(tx.user_id, order))
-    Created(Receipt { id }).respond()
+    Created(Receipt { id, revision: 1 }).respond()
   })
 }
 
@@ -59,6 +60,7 @@ type Note = Text where it.size <= 4_000
 data PartChoice { drawing: Size, part: Size }
 
 data NewDecision is Json {
+  revision: Int,
   approve_repairs: List<Size>,
   accept: List<PartChoice>,
   note: Note? = none,
@@ -80,16 +82,31 @@ fn decide(estimator: Estimator, request: Request, id: Str, new: NewDecision) -> 
     (owner, found) = find(state, estimator.caller, id)
     var order = take found
     shop = current_shop(state)
-    order.decide(decision, shop) catch refusal { fail to_error(refusal) }
+    order.decide(new.revision, decision, shop) catch refusal { fail to_error(refusal) }
     response = http.json_of(200, decision_view(order))
     state.orders.put(id, Private(owner, order))
     response
   })
 }
 
+fn recheck(estimator: Estimator, request: Request, id: Str) -> Response {
+  (owner, seen) = database.read(request, state => find(state, estimator.caller, id))
+  shop = current_shop(database.state())
+  order = request.compute(() => seen.rechecked(shop) catch refusal { fail to_error(refusal) })
+
+  database.write(request, estimator.caller, (state, _) => {
+    (_, current) = find(state, estimator.caller, id)
+    current.confirm_unchanged(seen.revision) catch refusal { fail to_error(refusal) }
+    state.orders.put(id, Private(owner, order))
+    http.json_of(200, Receipt { id, revision: order.revision })
+  })
+}
+
 fn to_error(refusal: Refusal) -> error.Error {
   match refusal {
     :already_decided => error.conflict("the order has been decided", code: "already_decided")
+    :revision_changed =>
+      error.conflict("the order has been checked again", code: "revision_changed")
     :no_such_drawing(drawing) =>
       error.bad_request("there's no drawing {drawing}", code: "no_such_drawing")
     :no_such_part(id) =>
@@ -98,8 +115,10 @@ fn to_error(refusal: Refusal) -> error.Error {
       error.conflict("part {id.part} of drawing {id.drawing} has errors", code: "part_rejected")
     :repairs_not_approved(drawing) =>
       error.conflict("drawing {drawing} has repairs to approve", code: "repairs_not_approved")
-    :limits_changed(drawing) =>
-      error.conflict("drawing {drawing} was checked against other limits", code: "limits_changed")
+    :limits_changed(drawing) => error.conflict(
+      "drawing {drawing} needs a recheck under the new limits",
+      code: "limits_changed",
+    )
   }
 }
 

@@ -19,6 +19,7 @@ fn put_waiting(edit state: State, owner: Str) {
 fn put_decided(edit state: State, note: Str) {
   var order = Order("job", "ann", Moment.epoch(), [])
   order.decide(
+    1,
     Decision {
       estimator: "ed",
       decided_at: Moment.epoch(),

@@ -14,6 +14,7 @@ pub data OrderView {
   customer: Text,
   received_at: Moment,
   status: Status,
+  revision: Int,
   decision: DecisionView?,
   drawings: List<DrawingView>,
 }
@@ -27,6 +28,7 @@ pub fn order_view(id: Str, order: Order) -> OrderView {
     customer: order.customer,
     received_at: order.received_at,
     status: order.status(),
+    revision: order.revision,
     decision: decision_view(order),
     drawings: List.filled_by(order.drawings.size, at => drawing_view(order, at)),
   }
