@@ -1,4 +1,5 @@
 // Who may do what. Anyone who signs up is a customer, and each role includes those below it.
+import error
 import server/http { SignedIn }
 import server/private_rows { Private }
 import server/verbs
@@ -17,4 +18,16 @@ pub fn read_row<T>(caller: SignedIn<Text>, stored: Private<T>) -> read T? {
   stored.read(
     private_rows.read_as(if caller.role >= estimator_role { stored.owner } else { caller.id })
   )
+}
+
+// The one customer whose orders the caller may list, or none for everyone's.
+pub fn listed_customer(caller: SignedIn<Text>) -> Text? {
+  if caller.role >= estimator_role { none } else { caller.id }
+}
+
+// An estimator declines an order instead, so that its customer gets an answer.
+pub fn permit_withdrawal(caller: SignedIn<Text>, customer_id: Str) {
+  if caller.id != customer_id {
+    fail error.forbidden("only its customer can withdraw an order")
+  }
 }

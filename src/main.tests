@@ -194,6 +194,78 @@ test "when two estimators decide at once, one decision stands" with scenarios {
   })
 }
 
+fn listed(client: TestClient, query: Str) -> List<Text> {
+  reply = client.get("/orders{query}")
+  List.filled_by(reply.int_at("orders.size"), i => "/orders/{reply.text_at("orders.{i}.id")}")
+}
+
+test "a customer lists their own orders and an estimator everyone's, oldest first" with scenarios {
+  with_server(() => {
+    (ann, bo, ed) = (sign_up("ann"), sign_up("bo"), log_in("ed"))
+    (first, second, third) = (send_order(ann), send_order(bo), send_order(ann))
+    expect ed.post("{first}/decision", accept_none).status() == 200
+    expect listed(ann, "") == [first, third] and listed(ann, "?status=decided") == [first]
+    expect listed(ed, "?status=waiting") == [second, third]
+    expect listed(ed, "?from={ed.get("/orders?limit=2").text_at("next")}") == [third]
+  })
+}
+
+test "only its customer can withdraw an order" with scenarios {
+  with_server(() => {
+    ann = sign_up("ann")
+    path = send_order(ann)
+    expect sign_up("bo").delete(path).status() == 404 and log_in("ed").delete(path).status() == 403
+    expect ann.delete(path).status() == 204
+    expect ann.get(path).status() == 404 and listed(ann, "").is_empty()
+  })
+}
+
+test "an order is either withdrawn or decided, when both are sent at once" with scenarios {
+  with_server(() => {
+    (ann, ed) = (sign_up("ann"), log_in("ed"))
+    path = send_order(ann)
+    calls = [
+      ann.new_request("DELETE", path, ""),
+      ed.new_request("POST", "{path}/decision", accept_both),
+      ed.new_request("POST", "{path}/recheck", ""),
+    ]
+    statuses = simulate(only: [], () => tasks.map_index(3, i => calls[i].send().status()))
+    expect (statuses[0] == 204) != (statuses[1] == 200)
+    expect ann.get(path).status() == if statuses[0] == 204 { 404 } else { 200 }
+  })
+}
+
+fn send_with_key(client: TestClient, i: Int) -> Reply {
+  client.with_header("idempotency-key", "key-{i}").post("/orders", one_line("5"))
+}
+
+// This runs many times, with a crash, a power loss or a disk fault at each write in turn.
+test "whatever fails, an acknowledged order is kept and a retry doesn't save it twice"
+    with scenarios {
+  with_server(() => {
+    ann = sign_up("ann")
+    replies = simulate(() => tasks.map_index(2, i => send_with_key(ann, i)))
+    for reply in replies {
+      if reply.end is :status(201) {
+        expect ann.get("/orders/{reply.text_at("id")}").status() == 200
+      }
+    }
+
+    for i in 0..2 { expect send_with_key(ann, i).status() == 201 }
+    expect listed(ann, "").size == 2
+  })
+}
+
+test "whatever fails, a decision is saved whole or not at all" with scenarios {
+  with_server(() => {
+    (path, ed) = (send_order(sign_up("ann")), log_in("ed"))
+    reply = simulate(() => ed.post("{path}/decision", accept_both))
+    is_decided = ed.get(path).text_at("status") == "decided"
+    if reply.end is :status(200) { expect is_decided }
+    expect listed(ed, "?status=decided").has(path) == is_decided
+  })
+}
+
 test "no order is taken until the shop has its limits" with scenarios {
   with_new_server(() => {
     expect sign_up("ann").post("/orders", one_line("5")).text_at("error") == "shop_not_set_up"

@@ -159,3 +159,26 @@ pub fn Order.accepted_cut_length(self) -> Mm {
   decision = @decision else return 0
   decision.accepted.keys().sum(id => @drawings[id.drawing].report.parts[id.part].cut_length())
 }
+
+// What a list shows of an order. It's stored as well, so that a list needn't read any drawings.
+pub data Summary {
+  reference: Text,
+  customer: Text,
+  received_at: Moment,
+  status: Status,
+  revision: Int,
+  drawings: Size,
+  segments: Size,
+}
+
+pub fn Order.summary(self) -> Summary {
+  Summary {
+    reference: @reference,
+    customer: @customer,
+    received_at: @received_at,
+    status: @status(),
+    revision: @revision,
+    drawings: @drawings.size,
+    segments: @drawings.sum(checked => checked.drawing.segments.size),
+  }
+}

@@ -2,15 +2,14 @@
 import error
 import json { Json }
 import server/http { Created, Reply, Request, Response, SignedIn }
-import server/private_rows { Private }
 import server/saved_state { Tx }
 import server/verbs { Verbs }
 import ./access { Estimator }
 import ./drawing { Drawing, Name }
-import ./order { Checked, Decision, Order, PartId, Refusal }
+import ./order { Checked, Decision, Order, PartId, Refusal, Status }
 import ./shop { Shop }
-import ./state { State, database }
-import ./views { OrderView, decision_view, order_view }
+import ./state { State, database, list_key }
+import ./views { OrderView, SummaryView, decision_view, order_view, summary_view }
 
 const max_order_segments = 50_000
 
@@ -20,7 +19,9 @@ pub fn add_routes(edit router: http.Router<Text>) {
     group.write("POST /orders/:id/recheck", recheck)
   })
 
+  router.read("GET /orders", list)
   router.read("GET /orders/:id", show)
+  router.write("DELETE /orders/:id", withdraw)
   router.with(
     http.Options { max_body: 1 << 20 },
     group => group.write("POST /orders/:id/decision", decide),
@@ -29,7 +30,6 @@ pub fn add_routes(edit router: http.Router<Text>) {
 
 type Drawings = List<Drawing> where 1 <= it.size <= 500
 data NewOrder is Json { reference: Name, drawings: Drawings }
-data Receipt is Json { id: Text, revision: Int }
 
 fn submit(caller: SignedIn<Text>, request: Request, new: NewOrder) -> Response {
   if new.drawings.sum(drawing => drawing.segments.size) > max_order_segments {
@@ -43,8 +43,9 @@ fn submit(caller: SignedIn<Text>, request: Request, new: NewOrder) -> Response {
   database.write(request, caller, (state, tx) => {
     id = tx.new_id()
     order = Order(new.reference, caller_name(tx), tx.now, drawings)
-    state.orders.insert(id, Private(tx.user_id, order))
-    Created(Receipt { id, revision: 1 }).respond()
+    response = Created(summary_view(id, order.summary())).respond()
+    state.save_order(id, tx.user_id, order)
+    response
   })
 }
 
@@ -52,8 +53,40 @@ fn current_shop(state: State) -> Shop {
   state.shop else fail error.conflict("the shop hasn't set its limits yet", code: "shop_not_set_up")
 }
 
+type PageSize = Int where 1 <= it <= 200
+data Wanted is http.Query { status: Status? = none, from: Text = "", limit: PageSize = 50 }
+
+data OrderList { orders: List<SummaryView>, next: Text? }
+OrderList is Json { writes_null = true }
+
+// Ids increase, so this is oldest first.
+fn list(caller: SignedIn<Text>, request: Request, wanted: Wanted) -> OrderList {
+  database.read(request, state => {
+    rows = state.summaries.all_with_key(
+      it => it.lists,
+      list_key(access.listed_customer(caller), wanted.status),
+    )
+    page = rows.page(
+      wanted.from,
+      wanted.limit,
+      (id, stored) => summary_view(id, try access.read_row(caller, stored)),
+    )
+    OrderList { orders: page.items, next: page.next }
+  })
+}
+
 fn show(caller: SignedIn<Text>, request: Request, id: Str) -> OrderView {
   database.read(request, state => order_view(id, find(state, caller, id).1))
+}
+
+fn withdraw(caller: SignedIn<Text>, request: Request, id: Str) -> Response {
+  database.write(request, caller, (state, _) => {
+    (owner, order) = find(state, caller, id)
+    access.permit_withdrawal(caller, owner)
+    if order.status() == :decided { fail to_error(:already_decided) }
+    state.remove_order(id)
+    http.empty(204)
+  })
 }
 
 type Note = Text where it.size <= 4_000
@@ -84,7 +117,7 @@ fn decide(estimator: Estimator, request: Request, id: Str, new: NewDecision) -> 
     shop = current_shop(state)
     order.decide(new.revision, decision, shop) catch refusal { fail to_error(refusal) }
     response = http.json_of(200, decision_view(order))
-    state.orders.put(id, Private(owner, order))
+    state.save_order(id, owner, order)
     response
   })
 }
@@ -97,8 +130,8 @@ fn recheck(estimator: Estimator, request: Request, id: Str) -> Response {
   database.write(request, estimator.caller, (state, _) => {
     (_, current) = find(state, estimator.caller, id)
     current.confirm_unchanged(seen.revision) catch refusal { fail to_error(refusal) }
-    state.orders.put(id, Private(owner, order))
-    http.json_of(200, Receipt { id, revision: order.revision })
+    state.save_order(id, owner, order)
+    http.json_of(200, summary_view(id, order.summary()))
   })
 }
 

@@ -3,7 +3,7 @@ import server/private_rows { Private }
 import server/saved_state { Tx }
 import server/store
 import ./access
-import ./order { Order }
+import ./order { Order, Status, Summary }
 import ./shop { Shop }
 
 pub type State {
@@ -11,10 +11,52 @@ pub type State {
 
   // By id. A row's owner is the customer. Orders are large and are kept for good, so they're on
   // disk.
-  pub orders: store.Table<Text, Private<Order>, store.OnDisk> = store.Table(),
+  pub readonly orders: store.Table<Text, Private<Order>, store.OnDisk> = store.Table(),
+  pub readonly summaries: store.Table<Text, Private<Summary>, store.InMemory, SummaryIndexes> =
+    store.Table(),
 }
 
 pub State is store.Tables
+
+pub data SummaryIndexes { lists: store.Index<(Text, Text)>, waiting_segments: store.Index<Text> }
+
+pub SummaryIndexes is store.Indexes<Text, Private<Summary>> {
+  fn add_keys(edit self, _id: Text, row: Private<Summary>) {
+    status = row.read_for_index(@lists).status
+    for key in [
+      list_key(none, none),
+      list_key(none, status),
+      list_key(row.owner, none),
+      list_key(row.owner, status),
+    ] {
+      @lists.add(key)
+    }
+
+    if status == :waiting {
+      @waiting_segments.add_amount(row.owner, row.read_for_index(@waiting_segments).segments)
+    }
+  }
+}
+
+// The index key for one customer's orders or everyone's, with one status or any.
+pub fn list_key(customer_id: Str?, status: Status?) -> (Text, Text) {
+  (customer_id else "", status?.name else "")
+}
+
+pub fn State.save_order(edit self, id: Str, customer_id: Str, take order: Order) {
+  @summaries.put(id, Private(customer_id, order.summary()))
+  @orders.put(id, Private(customer_id, order))
+}
+
+pub fn State.remove_order(edit self, id: Str) {
+  @summaries.remove(id)
+  @orders.remove(id)
+}
+
+// Only an estimator can take an order out of these counts and keep it, so they bound what a
+// stranger can store.
+const max_waiting_orders = 1_000
+const max_waiting_segments = 500_000
 
 pub const database = saved_state.Database<State>.new()
 
@@ -23,7 +65,7 @@ pub State is saved_state.Stored {
 
   fn rules(before: State, after: State, edit tx: Tx) {
     // A new table won't compile until it's listed here.
-    State { shop, orders } = after
+    State { shop, orders, summaries } = after
 
     tx.guard_rule(
       "only the owner sets the shop's limits",
@@ -49,5 +91,14 @@ pub State is saved_state.Stored {
       status => status == :waiting or is_estimator,
     )
     tx.guard_rule("only an estimator decides an order", only_estimators)
+
+    within_quota = summaries.count_by(it => it.lists, list_key(tx.user_id, :waiting))
+        <= max_waiting_orders
+      and summaries.sum_by(it => it.waiting_segments, tx.user_id) <= max_waiting_segments
+    tx.guard_rule(
+      "a customer's waiting orders are limited",
+      within_quota,
+      message: "You have too much waiting for a decision. Withdraw an order first.",
+    )
   }
 }

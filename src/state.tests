@@ -76,3 +76,25 @@ test "only the owner sets the shop's limits" {
   expect is_allowed(State {}, "olga", owner_role, state => { state.shop = any_shop })
   expect not is_allowed(State {}, "ed", estimator_role, state => { state.shop = any_shop })
 }
+
+fn add_summaries(edit state: State, count: Int, segments: Size, status: Status) {
+  summary = Summary { ..Order("job", "ann", Moment.epoch(), []).summary(), segments, status }
+  for i in 0..count { state.summaries.put("{i}", Private("ann", summary)) }
+}
+
+test "a customer's waiting orders are limited, and decided ones don't count" {
+  for (count, segments, is_within) in [(1_000, 500, true), (1_001, 1, false), (1, 500_001, false)] {
+    expect is_allowed(
+      State {},
+      "ann",
+      customer_role,
+      state => add_summaries(edit state, count, segments, :waiting),
+    ) == is_within
+    expect is_allowed(
+      State {},
+      "ann",
+      customer_role,
+      state => add_summaries(edit state, count, segments, :decided),
+    )
+  }
+}

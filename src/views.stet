@@ -4,9 +4,36 @@ import json { Json }
 import ./drawing { Edge, Kind, Segment }
 import ./fault { Code, Fault }
 import ./geometry { Mm, Point }
-import ./order { Order, PartId, PartStatus, Status }
+import ./order { Order, PartId, PartStatus, Status, Summary }
 import ./report { Fate, Move, Part }
 import ./shop { Limits }
+
+pub data SummaryView {
+  id: Text,
+  reference: Text,
+  customer: Text,
+  received_at: Moment,
+  status: Status,
+  revision: Int,
+  drawing_count: Size,
+  segment_count: Size,
+}
+
+pub SummaryView is Json
+
+pub fn summary_view(id: Str, summary: Summary) -> SummaryView {
+  Summary { reference, customer, received_at, status, revision, drawings, segments } = summary
+  SummaryView {
+    id,
+    reference,
+    customer,
+    received_at,
+    status,
+    revision,
+    drawing_count: drawings,
+    segment_count: segments,
+  }
+}
 
 pub data OrderView {
   id: Text,
