@@ -3,33 +3,34 @@ import ./bends { Bend, crosses }
 import ./drawing { Edge }
 import ./fault { Fault }
 import ./geometry { Length, Line, Mm, Point }
+import ./nearby { Nearby }
 import ./shape { Shape }
 import ./shop { Sheet }
 import ./spacing { Cuts }
 
 pub fn bend_faults(shape: Shape, bends: [Bend], sheet: Sheet, tolerance: Length) -> List<Fault> {
   cuts = Cuts(shape)
+  edges = bends.map(bend => bend.as_edge())
+  index = Nearby(edges.map(edge => edge.line().bounds()))
   var faults = List<Fault>()
   for at, bend in bends {
     // A flange ends at a cut or at the next bend.
-    var borders = List<Edge>()
-    for i, edge in cuts.edges {
-      if bend.is_bordered_by(cuts.loop_of[i]) { borders.push(edge) }
-    }
-
-    for i, other in bends {
-      if i != at { borders.push(other.as_edge()) }
-    }
+    reach = bend.line().bounds().grown(sheet.min_flange_width)
+    neighbors = index.overlapping(reach).filter(other => other != at)
+    borders = cuts.index.overlapping(reach)
+        .filter(cut => bend.is_bordered_by(cuts.loop_of[cut]))
+        .map(cut => cuts.edges[cut])
+      + neighbors.map(other => edges[other])
 
     found = [
-      crossing(bend, bends[..at], tolerance),
+      crossing(
+        edges[at],
+        neighbors.filter(other => other < at).map(other => edges[other]),
+        tolerance,
+      ),
       dead_end(bend, bends, tolerance),
       narrow_flange(bend, borders, sheet.min_flange_width, tolerance),
-      cuts.crowding(
-        [bend.as_edge()],
-        sheet.min_hole_spacing,
-        each => not bend.is_bordered_by(each),
-      ),
+      cuts.crowding([edges[at]], sheet.min_hole_spacing, each => not bend.is_bordered_by(each)),
     ]
     faults.append(found.filter_map(fault => fault))
   }
@@ -37,7 +38,7 @@ pub fn bend_faults(shape: Shape, bends: [Bend], sheet: Sheet, tolerance: Length)
   faults
 }
 
-fn crossing(bend: Bend, others: [Bend], tolerance: Length) -> Fault? {
+fn crossing(bend: Edge, others: [Edge], tolerance: Length) -> Fault? {
   line = bend.line()
   other = try others.first_where(
     each => crosses(line, each.line(), tolerance) or crosses(each.line(), line, tolerance)
@@ -45,7 +46,7 @@ fn crossing(bend: Bend, others: [Bend], tolerance: Length) -> Fault? {
   Fault {
     code: :bends_cross,
     at: line.meeting_point(other.line()),
-    segments: [bend.run[0].segment, other.run[0].segment],
+    segments: [bend.segment, other.segment],
   }
 }
 
@@ -71,13 +72,17 @@ fn dead_end(bend: Bend, bends: [Bend], tolerance: Length) -> Fault? {
 }
 
 fn are_in_line(a: Line, b: Line, tolerance: Length) -> Bool {
-  var span = a
-  for end in [b.from, b.to] {
-    if a.along(end) < a.along(span.from) { span.from = end }
-    if a.along(end) > a.along(span.to) { span.to = end }
+  // Draw a line between the outermost ends, since carrying a short bend on would magnify its error.
+  (first, last) = if a.along(b.from) <= a.along(b.to) { (b.from, b.to) } else { (b.to, b.from) }
+  span = Line {
+    from: if a.along(first) < 0 { first } else { a.from },
+    to: if a.along(last) > a.squared_length() { last } else { a.to },
   }
 
-  [a.from, a.to, b.from, b.to].all(end => span.is_near(end, tolerance))
+  span.is_near(first, tolerance)
+    and span.is_near(last, tolerance)
+    and span.is_near(a.from, tolerance)
+    and span.is_near(a.to, tolerance)
 }
 
 fn narrow_flange(bend: Bend, borders: [Edge], limit: Length, tolerance: Length) -> Fault? {

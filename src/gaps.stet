@@ -69,11 +69,20 @@ fn find_partner(
 
   if not is_loose[end] { return none }
   point = ends[end]
-  index.overlapping(point.bounds().grown(tolerance))
-    .filter(
-      other => is_loose[other] and other / 2 != end / 2 and point.is_near(ends[other], tolerance)
-    )
-    .min_by(other => (point.squared_distance(ends[other]), other))
+
+  // Start close by, since a drawing in the wrong units may have every end within the tolerance.
+  var reach: Length = min(tolerance, 0.004)
+  loop {
+    invariant reach <= tolerance
+
+    nearest = index.overlapping(point.bounds().grown(reach))
+      .filter(
+        other => is_loose[other] and other / 2 != end / 2 and point.is_near(ends[other], reach)
+      )
+      .min_by(other => (point.squared_distance(ends[other]), other))
+    if nearest is not none or reach == tolerance { return nearest }
+    reach = min(tolerance, reach * 4)
+  }
 }
 
 // How far sideways an end of the line would have to go to reach the target.
