@@ -1,10 +1,10 @@
 // The rules that every report has to meet, stated as plainly as they can be. Every report is tested
-// against them before it's saved. They compare each edge with every other, so that a slip in the
-// steps that built the report, or in their index, can't get past.
+// against them before it's saved. They use neither the steps that built the report nor their
+// index, so that a slip in those can't get past.
 import ./drawing { Chain, Edge, Kind, Segment }
 import ./geometry { Length, Point }
 import ./report { Move, Part, Report }
-import ./shape { Shape, encloses }
+import ./shape { Shape, bounds_of, encloses }
 import ./shop { Limits }
 
 pub fn passes(report: Report, segments: [Segment], limits: Limits) -> Bool {
@@ -18,11 +18,20 @@ pub fn passes(report: Report, segments: [Segment], limits: Limits) -> Bool {
 pub fn is_sound(shape: Shape) -> Bool {
   is_simple_loop(shape.outline)
     and shape.holes.all(hole => is_simple_loop(hole) and is_inside(hole, shape.outline))
-    and every i in 0..shape.holes.size {
-      every j in 0..i {
-        is_outside(shape.holes[i], shape.holes[j]) and is_outside(shape.holes[j], shape.holes[i])
-      }
+    and all_close_pairs(shape.holes, 0, (a, b) => is_outside(a, b) and is_outside(b, a))
+}
+
+// Tests each pair of loops, unless the rectangles around them are more than `gap` apart.
+fn all_close_pairs(loops: [Chain], gap: Length, holds: fn(Chain, Chain) -> Bool) -> Bool {
+  areas = loops.map(chain => bounds_of(chain))
+  for i, area in areas {
+    reach = area.grown(gap)
+    for j in 0..i {
+      if reach.overlaps(areas[j]) and not holds(loops[i], loops[j]) { return false }
     }
+  }
+
+  true
 }
 
 // Each edge leads into the next, the last leads into the first, and no others touch.
@@ -50,11 +59,9 @@ fn are_apart(chain: Chain, other: Chain) -> Bool {
 }
 
 pub fn meets_hole_spacing(shape: Shape, limits: Limits) -> Bool {
-  limits.sheet is some(sheet) and every i in 0..shape.holes.size {
-    are_spaced(shape.holes[i], shape.outline, sheet.min_hole_spacing) and every j in 0..i {
-      are_spaced(shape.holes[i], shape.holes[j], sheet.min_hole_spacing)
-    }
-  }
+  gap = limits.sheet?.min_hole_spacing else return false
+  shape.holes.all(hole => are_spaced(hole, shape.outline, gap))
+    and all_close_pairs(shape.holes, gap, (a, b) => are_spaced(a, b, gap))
 }
 
 fn are_spaced(chain: Chain, other: Chain, gap: Length) -> Bool {
@@ -95,20 +102,28 @@ fn is_allowed(move: Move, shown: [Move], tolerance: Length) -> Bool {
 
 // Each segment has one fate, and that fate is true.
 pub fn accounts_for(report: Report, segments: [Segment], tolerance: Length) -> Bool {
-  uses = report.parts.map(part => part.edges().map(edge => edge.segment))
-  report.fates.size == segments.size
-    and (every part in 0..uses.size {
-      uses[part].all(at => report.fates.get(at) is some(:used(owner)) and owner == part)
-    })
-    and every at in 0..segments.size {
-      match report.fates[at] {
-        :used(part) => part < uses.size and uses[part].count(each => each == at) == 1
-        :duplicate(original) => original < segments.size
-          and report.fates[original] is not :duplicate(_)
-          and lies_along(segments[at], segments[original], tolerance)
-        :faulty(error) => error < report.errors.size
+  if report.fates.size != segments.size { return false }
+
+  // Each use of a segment, with its part: as the parts have it, and as the fates do.
+  var uses = List<(Size, Size)>(), listed = List<(Size, Size)>()
+  for at, part in report.parts {
+    for edge in part.edges() { uses.push((edge.segment, at)) }
+  }
+
+  for at, fate in report.fates {
+    match fate {
+      :used(part) => listed.push((at, part))
+      :duplicate(original) => {
+        is_kept = report.fates.get(original) is some(:used(_) | :faulty(_))
+        if not is_kept or not lies_along(segments[at], segments[original], tolerance) {
+          return false
+        }
       }
+      :faulty(error) => if error >= report.errors.size { return false }
     }
+  }
+
+  uses.sorted() == listed
 }
 
 fn lies_along(extra: Segment, original: Segment, tolerance: Length) -> Bool {

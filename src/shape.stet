@@ -19,6 +19,7 @@ pub fn encloses(edges: [Edge], point: Point) -> Bool {
 
 pub fn bounds_of(edges: [Edge]) -> Bounds {
   require edges.size > 0
+  claim every edge in edges { result.contains(edge.line().bounds()) }
 
   var bounds = edges[0].from.bounds()
   for edge in edges { bounds = bounds.joined(edge.line().bounds()) }
