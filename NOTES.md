@@ -6,7 +6,7 @@
 - **Can a drawing hold several parts?** It's taken that it can. So a hole that's drawn wholly
   outside its outline shows up as a small part of its own, which the estimator has to decline.
 - **Which limits count if they change while an order waits?** The new ones. The order has to be
-  checked again before it's decided. A decided order stays as it was.
+  checked again before an affected part is accepted. A decided order stays as it was.
 
 ## Rules that must always hold
 1. Every accepted part has one closed outer outline that doesn't cross itself, with all its holes
@@ -18,3 +18,50 @@
 5. Only an estimator accepts a part, and never without approving its drawing's repairs.
 6. An order that was received isn't lost, and a decision never changes.
 7. No other customer can see or change my order.
+
+## Other rules
+**Input**
+- A length with more than three decimal places is refused. Rounding it would move a point unseen.
+- No order is taken until the owner has set the limits. There are no default limits.
+- A thickness has to match one of the shop's exactly. At any other, the drawing's parts are rejected
+  and the rest of the order goes on.
+
+**Repairs**
+- A segment is a duplicate if it lies within the tolerance of a kept one of its kind from end to
+  end. The longest is kept, and of equals the first. One that's no longer than the tolerance has to
+  lie exactly on it. So a sliver that's thinner than the tolerance is read as a doubled line.
+- Two cuts that overlap without either covering the other are an error, unless closing a gap mends it.
+- A gap is closed only between two loose ends of the same kind, nearest first, by moving one onto
+  the other. Ends that already meet never move.
+
+**Parts**
+- Cuts that touch, directly or through others, make exactly one loop or are all faulty.
+- A loop inside a hole is faulty, and isn't a second part.
+- A part is rejected if its bounding rectangle, widened by the tolerance, overlaps that of some
+  faulty lines, since they may have been meant for it. A drawing's broken cuts count as one
+  rectangle, and an outline wholly inside that is faulty, since it may really be a hole. A segment
+  with no length is faulty, but rejects nothing.
+- The segments of a rejected part still count as used.
+- Hole spacing is edge to edge, from a hole to the outline, to other holes, and to any bend that
+  doesn't end on it. A measure that equals its limit passes. The space between parts isn't checked.
+- A cut length is the outline and the holes after repairs, without bends.
+
+**Bends**
+- A bend may be drawn in pieces that are straight to within the tolerance. It has to stay on the
+  metal, end within the tolerance of an edge at both ends, and be over twice the tolerance long.
+- A bend is drawn up to a hole and on from its other side, and not across it. One that stops at a
+  hole has to carry on in line. Bends may meet at their ends, but not cross.
+- A flange's width is measured at right angles to its bend, on both sides, to the outline, the next
+  bend, or a hole that the bend ends on. A stretch at each end of the bend is left out: the least
+  flange width plus twice the tolerance, or a quarter of the bend if that's less.
+
+**Errors**
+- Errors aren't listed for every pair. A crowded hole gets one, at its narrowest gap to the outline
+  or an earlier hole, and a bend gets at most one of each kind. Each cut that crosses another is
+  named in at least one.
+
+**Orders**
+- An order gets one decision, which covers all its drawings. To change a drawing, send a new order.
+- A part can't be accepted while its drawing's limits differ from the shop's, but it can be declined.
+- An estimator may send an order, and decide it.
+- Decided orders are kept for good, and accounts can't be deleted.
