@@ -88,7 +88,8 @@ proved that no inspection skips the audit, but the audit itself is only tested.
 - Each part has one closed outline that doesn't cross itself, with all its holes inside it.
 - Each part's edges are the segments that were sent, and any end that moved is listed and is within
   the tolerance.
-- Each segment is used exactly once, lies along one that was kept, or is faulty with an error.
+- Each segment is used exactly once, is listed as a duplicate of one that it lies along, or
+  is faulty with an error.
 - A good part's holes keep their spacing from each other and from the outline.
 
 Every change to the store is also checked: only an estimator decides, a decided order never

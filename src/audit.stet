@@ -110,10 +110,12 @@ pub fn accounts_for(report: Report, segments: [Segment], tolerance: Length) -> B
     for edge in part.edges() { uses.push((edge.segment, at)) }
   }
 
+  var duplicates = List<Size>()
   for at, fate in report.fates {
     match fate {
       :used(part) => listed.push((at, part))
       :duplicate(original) => {
+        duplicates.push(at)
         is_kept = report.fates.get(original) is some(:used(_) | :faulty(_))
         if not is_kept or not lies_along(segments[at], segments[original], tolerance) {
           return false
@@ -123,7 +125,7 @@ pub fn accounts_for(report: Report, segments: [Segment], tolerance: Length) -> B
     }
   }
 
-  uses.sorted() == listed
+  uses.sorted() == listed and duplicates == report.duplicates
 }
 
 fn lies_along(extra: Segment, original: Segment, tolerance: Length) -> Bool {

@@ -53,7 +53,7 @@ fn passes_after(spoil: fn(edit Report)) -> Bool {
   passes(report, messy, usual_limits)
 }
 
-test "a move that's too long or isn't shown fails" {
+test "a repair that's too long or isn't shown fails" {
   expect passes_after(_ => {})
   expect not passes(inspect(messy, usual_limits), messy, Limits {
     ..usual_limits,
@@ -61,6 +61,7 @@ test "a move that's too long or isn't shown fails" {
   })
 
   expect not passes_after(report => report.moves.clear())
+  expect not passes_after(report => report.duplicates.clear())
   expect not passes_after(report => { report.parts[0].bends[0][0].to = at(21, 50) })
 }
 

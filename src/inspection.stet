@@ -36,7 +36,8 @@ fn assemble(segments: [Segment], limits: Limits) -> Report {
 
   (fates, errors) = account(segments, originals, parts, pile.scraps)
   used = (cuts + pieces).filter(edge => fates[edge.segment] is :used(_))
-  Report { parts, errors, fates, moves: moves_in(used, segments) }
+  duplicates = List<Size>.filled_by(segments.size, at => at).filter(at => originals[at] is not none)
+  Report { parts, errors, fates, moves: moves_in(used, segments), duplicates }
 }
 
 fn kept_edges(segments: [Segment], originals: [Size?], kind: Kind) -> List<Edge> {

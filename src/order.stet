@@ -57,7 +57,8 @@ pub type Order {
         and id.part < @drawings[id.drawing].report.parts.size
         and @drawings[id.drawing].report.parts[id.part].errors.size == 0
         and (decision.approved_drawings.has(id.drawing)
-          or not @drawings[id.drawing].report.has_repairs())
+          or (@drawings[id.drawing].report.moves.size == 0
+            and @drawings[id.drawing].report.duplicates.size == 0))
     }
   }
 

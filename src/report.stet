@@ -27,9 +27,13 @@ pub type Fate = used(part: Size) | duplicate(of: Size) | faulty(error: Size)
 pub data Move { segment: Size, from: Point, to: Point }
 
 // There's a fate for each segment, in the drawing's order. `errors` are about the faulty segments,
-// and each part has its own.
-pub data Report { parts: List<Part>, errors: List<Fault>, fates: List<Fate>, moves: List<Move> }
-
-pub fn Report.has_repairs(self) -> Bool {
-  not @moves.is_empty() or @fates.any(fate => fate is :duplicate(_))
+// and each part has its own. `moves` and `duplicates` are the repairs.
+pub data Report {
+  parts: List<Part>,
+  errors: List<Fault>,
+  fates: List<Fate>,
+  moves: List<Move>,
+  duplicates: List<Size>,
 }
+
+pub fn Report.has_repairs(self) -> Bool { not @moves.is_empty() or not @duplicates.is_empty() }

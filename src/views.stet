@@ -97,18 +97,13 @@ pub data RepairsView { moves: List<Move>, duplicates: List<Size>, approved: Bool
 fn drawing_view(order: Order, position: Size) -> DrawingView {
   checked = order.drawings[position]
   (drawing, report) = (checked.drawing, checked.report)
-  var duplicates = List<Size>()
-  for at, fate in report.fates {
-    if fate is :duplicate(_) { duplicates.push(at) }
-  }
-
   DrawingView {
     name: drawing.name,
     thickness: drawing.thickness,
     limits: checked.limits,
     repairs: RepairsView {
       moves: report.moves,
-      duplicates,
+      duplicates: report.duplicates,
       approved: order.decision is some(decision) and decision.approved_drawings.has(position),
     },
     errors: report.errors.map(fault => error_view(fault)),
