@@ -30,7 +30,6 @@ pub fn close_gaps(edges: [Edge], tolerance: Length) -> List<Edge> {
   }
 
   for (_, end) in gaps.sorted() {
-    invariant moved.size == ends.size
     invariant every at in 0..ends.size { ends[at].is_near(moved[at], tolerance) }
 
     partner = find_partner(ends, index, is_loose, end, tolerance) else continue

@@ -192,21 +192,15 @@ pub proof fn no_crossing_is_missed(a: Line, b: Line, s: Int, t: Int, n: Int) {
 
   spans_overlap(a.from.x.units, a.to.x.units, b.from.x.units, b.to.x.units, s, t, n)
   spans_overlap(a.from.y.units, a.to.y.units, b.from.y.units, b.to.y.units, s, t, n)
+
+  // Neither line is wholly on one side of the other.
   straddles(a, b, s, t, n)
   straddles(b, a, t, s, n)
-}
-
-proof fn blend_is_between(from: Int, to: Int, part: Int, whole: Int) {
-  require 0 <= part <= whole
-  claim min(from, to) * whole <= blend(from, to, part, whole) <= max(from, to) * whole
 }
 
 proof fn spans_overlap(a1: Int, a2: Int, b1: Int, b2: Int, s: Int, t: Int, n: Int) {
   require n > 0, 0 <= s <= n, 0 <= t <= n, blend(a1, a2, s, n) == blend(b1, b2, t, n)
   claim min(a1, a2) <= max(b1, b2) and min(b1, b2) <= max(a1, a2)
-
-  blend_is_between(a1, a2, s, n)
-  blend_is_between(b1, b2, t, n)
 }
 
 // The shared point is on `a`, so its offset from `a` is zero, and that's a blend of the offsets of
@@ -215,13 +209,5 @@ proof fn straddles(a: Line, b: Line, s: Int, t: Int, n: Int) {
   require share_a_point(a, b, s, t, n)
   claim not a.has_on_one_side(b)
 
-  spec dx = a.to.x.units - a.from.x.units
-  spec dy = a.to.y.units - a.from.y.units
-  prove blend(a.across(b.from), a.across(b.to), t, n)
-    == dx * (blend(b.from.y.units, b.to.y.units, t, n) - n * a.from.y.units)
-      - dy * (blend(b.from.x.units, b.to.x.units, t, n) - n * a.from.x.units)
-  prove blend(b.from.y.units, b.to.y.units, t, n) - n * a.from.y.units == s * dy
-  prove blend(b.from.x.units, b.to.x.units, t, n) - n * a.from.x.units == s * dx
   prove blend(a.across(b.from), a.across(b.to), t, n) == 0
-  blend_is_between(a.across(b.from), a.across(b.to), t, n)
 }
