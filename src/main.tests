@@ -347,6 +347,7 @@ test "each route keeps customers apart" with scenarios {
 // This sends generated requests, and fails if one breaks a rule in state.stet, panics or gets
 // a 500.
 test "no sequence of requests breaks a rule" (seed: request_search.Seed) with scenarios {
+  set_time_limit(5m)
   request_search.run(with_server, seed, set_up_customer)
 }
 
