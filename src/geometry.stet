@@ -1,6 +1,9 @@
 // Points and straight lines. Lengths are millimeters with three places, so every test here is exact
-// arithmetic on whole micrometers.
+// arithmetic on whole micrometers. The claims say what each test means, in the words of plane.stet.
+part proofs/nearest, proofs/touching
+
 import json { Json }
+import ./plane { Spot, Spots, blend, square, squared_reach }
 
 pub type Mm = Decimal(3)
 pub type Coordinate = Mm where -100_000 <= it <= 100_000
@@ -79,6 +82,9 @@ fn Line.has_on_one_side(self, other: Line) -> Bool {
 
 // Whether the two lines have any point in common.
 pub fn Line.touches(self, other: Line) -> Bool {
+  claim result or plane.never_meet(self, other)
+
+  proof no_crossing_is_missed(self, other)
   @bounds().overlaps(other.bounds())
     and not @has_on_one_side(other)
     and not other.has_on_one_side(self)
@@ -86,6 +92,9 @@ pub fn Line.touches(self, other: Line) -> Bool {
 
 // Whether the next line starts where this one ends, and doesn't run back over it.
 pub fn Line.leads_into(self, next: Line) -> Bool {
+  claim if result { plane.join_end_to_start(self, next) }
+
+  proof no_overlap_is_missed(self, next)
   @to == next.from and (@across(next.to) != 0 or next.along(@from) < 0)
 }
 
@@ -106,11 +115,17 @@ fn Line.squared_distance(self, point: Point) -> (i128, Int) {
 }
 
 pub fn Line.is_near(self, point: Point, reach: Length) -> Bool {
+  claim result == plane.passes_within(self, point, reach.units)
+
+  proof distance_decides(self, point, reach.units)
   (numerator, denominator) = @squared_distance(point)
   numerator <= i128(reach.units * reach.units) * denominator
 }
 
 pub fn Line.keeps_from(self, point: Point, gap: Length) -> Bool {
+  claim result == plane.stays_from(self, point, gap.units)
+
+  proof distance_decides(self, point, gap.units)
   (numerator, denominator) = @squared_distance(point)
   numerator >= i128(gap.units * gap.units) * denominator
 }
@@ -169,45 +184,4 @@ pub fn Line.closest_approach(self, other: Line) -> (Mm, Point) {
     (@distance(other.to), other.to),
   ]
   ends.min_by(((distance, _)) => distance) else panic("there are four ends")
-}
-
-// The coordinate that's `part / whole` of the way from one to another, times `whole`.
-spec fn blend(from: Int, to: Int, part: Int, whole: Int) -> Int {
-  (whole - part) * from + part * to
-}
-
-// Whether the point that's `s / n` of the way along `a` is also `t / n` of the way along `b`.
-spec fn share_a_point(a: Line, b: Line, s: Int, t: Int, n: Int) -> Bool {
-  n > 0
-    and 0 <= s <= n
-    and 0 <= t <= n
-    and blend(a.from.x.units, a.to.x.units, s, n) == blend(b.from.x.units, b.to.x.units, t, n)
-    and blend(a.from.y.units, a.to.y.units, s, n) == blend(b.from.y.units, b.to.y.units, t, n)
-}
-
-// The audit relies on `touches`, so this shows from first principles that it misses no crossing.
-pub proof fn no_crossing_is_missed(a: Line, b: Line, s: Int, t: Int, n: Int) {
-  require share_a_point(a, b, s, t, n)
-  claim a.touches(b)
-
-  spans_overlap(a.from.x.units, a.to.x.units, b.from.x.units, b.to.x.units, s, t, n)
-  spans_overlap(a.from.y.units, a.to.y.units, b.from.y.units, b.to.y.units, s, t, n)
-
-  // Neither line is wholly on one side of the other.
-  straddles(a, b, s, t, n)
-  straddles(b, a, t, s, n)
-}
-
-proof fn spans_overlap(a1: Int, a2: Int, b1: Int, b2: Int, s: Int, t: Int, n: Int) {
-  require n > 0, 0 <= s <= n, 0 <= t <= n, blend(a1, a2, s, n) == blend(b1, b2, t, n)
-  claim min(a1, a2) <= max(b1, b2) and min(b1, b2) <= max(a1, a2)
-}
-
-// The shared point is on `a`, so its offset from `a` is zero, and that's a blend of the offsets of
-// the ends of `b`.
-proof fn straddles(a: Line, b: Line, s: Int, t: Int, n: Int) {
-  require share_a_point(a, b, s, t, n)
-  claim not a.has_on_one_side(b)
-
-  prove blend(a.across(b.from), a.across(b.to), t, n) == 0
 }

@@ -1,0 +1,66 @@
+// What the words in the shop's rules mean, in terms of the points that lines are made of. Nothing
+// here runs, and none of it calls the geometry that it's used to judge. Lengths are in micrometers.
+import ./geometry { Line, Point }
+
+// The point that's `s / n` of the way along a line.
+pub spec data Spot { s: Int, n: Int }
+
+// Two points: `s / n` of the way along one line, and `t / n` of the way along another.
+pub spec data Spots { s: Int, t: Int, n: Int }
+
+pub spec fn Spot.is_on_line(self) -> Bool { @n > 0 and 0 <= @s <= @n }
+
+pub spec fn Spots.are_on_lines(self) -> Bool { @n > 0 and 0 <= @s <= @n and 0 <= @t <= @n }
+
+// The value that's `part / whole` of the way from one to another, times `whole`.
+pub spec fn blend(from: Int, to: Int, part: Int, whole: Int) -> Int {
+  (whole - part) * from + part * to
+}
+
+// The coordinates of the point that's `s / n` of the way along the line, times `n`.
+pub spec fn x_at(line: Line, s: Int, n: Int) -> Int {
+  blend(line.from.x.units, line.to.x.units, s, n)
+}
+
+pub spec fn y_at(line: Line, s: Int, n: Int) -> Int {
+  blend(line.from.y.units, line.to.y.units, s, n)
+}
+
+pub spec fn square(value: Int) -> Int { value * value }
+
+// The square of the distance from a point of the line to another point, times the square of `n`.
+pub spec fn squared_reach(line: Line, at: Spot, point: Point) -> Int {
+  square(x_at(line, at.s, at.n) - point.x.units * at.n)
+    + square(y_at(line, at.s, at.n) - point.y.units * at.n)
+}
+
+// Some point of the line is no farther than `reach` from this one.
+pub spec fn passes_within(line: Line, point: Point, reach: Int) -> Bool {
+  any at: Spot {
+    at.is_on_line() and squared_reach(line, at, point) <= square(reach * at.n)
+  }
+}
+
+// No point of the line is nearer than `gap` to this one.
+pub spec fn stays_from(line: Line, point: Point, gap: Int) -> Bool {
+  every at: Spot {
+    if at.is_on_line() { squared_reach(line, at, point) >= square(gap * at.n) }
+  }
+}
+
+pub spec fn meet_at(a: Line, b: Line, at: Spots) -> Bool {
+  at.are_on_lines()
+    and x_at(a, at.s, at.n) == x_at(b, at.t, at.n)
+    and y_at(a, at.s, at.n) == y_at(b, at.t, at.n)
+}
+
+pub spec fn never_meet(a: Line, b: Line) -> Bool {
+  every at: Spots { not meet_at(a, b, at) }
+}
+
+// The second line starts where the first ends, and they have no other point in common.
+pub spec fn join_end_to_start(a: Line, b: Line) -> Bool {
+  a.to == b.from and every at: Spots {
+    if meet_at(a, b, at) { at.s == at.n and at.t == 0 }
+  }
+}
