@@ -1,9 +1,9 @@
 // Points and straight lines. Lengths are millimeters with three places, so every test here is exact
 // arithmetic on whole micrometers. The claims say what each test means, in the words of plane.stet.
-part proofs/nearest, proofs/touching
+part proofs/clearance, proofs/nearest, proofs/touching
 
 import json { Json }
-import ./plane { Spot, Spots, blend, square, squared_reach }
+import ./plane { Spot, Spots, blend, square, squared_gap, squared_reach, x_at, y_at }
 
 pub type Mm = Decimal(3)
 pub type Coordinate = Mm where -100_000 <= it <= 100_000
@@ -49,6 +49,12 @@ pub fn Bounds.grown(self, margin: Length) -> Bounds {
 
 pub fn Bounds.overlaps(self, other: Bounds) -> Bool {
   @left <= other.right and other.left <= @right and @bottom <= other.top and other.bottom <= @top
+}
+
+// There's more than `gap` between the rectangles, along one axis or the other.
+pub spec fn Bounds.is_beyond(self, other: Bounds, gap: Int) -> Bool {
+  max(other.left - @right, @left - other.right) > gap
+    or max(other.bottom - @top, @bottom - other.top) > gap
 }
 
 pub fn Bounds.contains(self, other: Bounds) -> Bool {
@@ -132,6 +138,12 @@ pub fn Line.keeps_from(self, point: Point, gap: Length) -> Bool {
 
 // Whether the lines are at least `gap` apart. Lines that don't touch are nearest at an end of one.
 pub fn Line.is_clear_of(self, other: Line, gap: Length) -> Bool {
+  claim if result {
+    plane.never_meet(self, other) and plane.stay_apart(self, other, gap.units)
+  }
+
+  proof distant_bounds_are_apart(self, other, @bounds(), other.bounds(), gap)
+  proof ends_decide_the_gap(self, other, gap)
   not @bounds().grown(gap).overlaps(other.bounds())
     or (not @touches(other)
       and @keeps_from(other.from, gap)

@@ -64,3 +64,16 @@ pub spec fn join_end_to_start(a: Line, b: Line) -> Bool {
     if meet_at(a, b, at) { at.s == at.n and at.t == 0 }
   }
 }
+
+// The square of the distance between a point of each line, times the square of `n`.
+pub spec fn squared_gap(a: Line, b: Line, at: Spots) -> Int {
+  square(x_at(a, at.s, at.n) - x_at(b, at.t, at.n))
+    + square(y_at(a, at.s, at.n) - y_at(b, at.t, at.n))
+}
+
+// No point of one line is nearer than `gap` to any point of the other.
+pub spec fn stay_apart(a: Line, b: Line, gap: Int) -> Bool {
+  every at: Spots {
+    if at.are_on_lines() { squared_gap(a, b, at) >= square(gap * at.n) }
+  }
+}
