@@ -1,6 +1,6 @@
 // Points and straight lines. Lengths are millimeters with three places, so every test here is exact
 // arithmetic on whole micrometers. The claims say what each test means, in the words of plane.stet.
-part proofs/clearance, proofs/nearest, proofs/touching
+part proofs/clearance, proofs/nearest, proofs/rays, proofs/touching
 
 import json { Json }
 import ./plane { Spot, Spots, blend, square, squared_gap, squared_reach, x_at, y_at }
@@ -107,6 +107,9 @@ pub fn Line.leads_into(self, next: Line) -> Bool {
 // Whether a ray that goes right from the point crosses the line. A line's top end doesn't count, so
 // a ray that goes through a corner crosses one of its two lines.
 pub fn Line.is_right_of(self, point: Point) -> Bool {
+  claim result == plane.ray_meets(point, self)
+
+  proof side_decides_the_ray(self, point)
   (@from.y <= point.y < @to.y and @across(point) > 0)
     or (@to.y <= point.y < @from.y and @across(point) < 0)
 }

@@ -1,5 +1,6 @@
 // What the words in the shop's rules mean, in terms of the points that lines are made of. Nothing
 // here runs, and none of it calls the geometry that it's used to judge. Lengths are in micrometers.
+import ./drawing { Edge }
 import ./geometry { Line, Point }
 
 // The point that's `s / n` of the way along a line.
@@ -76,4 +77,26 @@ pub spec fn stay_apart(a: Line, b: Line, gap: Int) -> Bool {
   every at: Spots {
     if at.are_on_lines() { squared_gap(a, b, at) >= square(gap * at.n) }
   }
+}
+
+// A ray that goes right from the point meets the line, other than at the line's top.
+pub spec fn ray_meets(point: Point, line: Line) -> Bool {
+  point.y < max(line.from.y, line.to.y) and any at: Spot {
+    at.is_on_line()
+      and y_at(line, at.s, at.n) == point.y.units * at.n
+      and x_at(line, at.s, at.n) > point.x.units * at.n
+  }
+}
+
+// Each edge starts where the one before it ends, and the first starts where the last ends.
+pub spec fn is_closed(edges: [Edge]) -> Bool {
+  edges.size > 0
+    and edges[edges.size - 1].to == edges[0].from
+    and every i in 1..edges.size { edges[i - 1].to == edges[i].from }
+}
+
+// A ray from the point crosses the loop an odd number of times. proofs/inside.stet shows that this
+// is false far from a closed loop, and can only change on a path that meets the loop.
+pub spec fn is_inside(point: Point, edges: [Edge]) -> Bool {
+  edges.count(edge => ray_meets(point, edge.line())) % 2 == 1
 }

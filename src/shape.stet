@@ -1,7 +1,10 @@
 // Sorts loops into outlines and the holes inside them.
+part proofs/inside
+
 import ./drawing { Chain, Edge }
-import ./geometry { Bounds, Point }
+import ./geometry { Bounds, Line, Point, is_swept }
 import ./nearby { Nearby }
+import ./plane
 
 pub data Shape { outline: Chain, holes: List<Chain> = [] }
 
@@ -14,6 +17,8 @@ pub fn Shape.has_metal_at(self, point: Point) -> Bool {
 
 // A point is inside a loop if a ray from it crosses the loop an odd number of times.
 pub fn encloses(edges: [Edge], point: Point) -> Bool {
+  claim result == plane.is_inside(point, edges)
+
   edges.count(edge => edge.line().is_right_of(point)) % 2 == 1
 }
 
