@@ -1,32 +1,68 @@
-// The rules that every report has to meet, stated as plainly as they can be. Every report is tested
-// against them before it's saved. They use neither the steps that built the report nor their
-// index, so that a slip in those can't get past.
+// Tests each report before it's saved. The claims show that one which passes meets rules.stet. The
+// audit uses neither the steps that built the report nor their index, so that a slip in those can't
+// get past.
+part proofs/loops
+
 import ./drawing { Chain, Edge, Kind, Segment }
-import ./geometry { Length, Point }
+import ./geometry { Bounds, Length, Point }
+import ./plane
 import ./report { Move, Part, Report }
-import ./shape { Shape, bounds_of, encloses }
+import ./rules
+import ./shape { Shape, bounds_of, distant_points_are_outside, encloses, sides_are_sealed }
 import ./shop { Limits }
 
 pub fn passes(report: Report, segments: [Segment], limits: Limits) -> Bool {
+  claim if result { rules.hold(report, limits) }
+
   accounts_for(report, segments, limits.tolerance)
     and report.parts.all(part => is_sound(part.shape))
     and report.parts.all(part => not part.is_good() or meets_hole_spacing(part.shape, limits))
     and report.parts.all(part => is_true_to(part, segments, report.moves, limits.tolerance))
 }
 
-// One closed outline that doesn't cross itself, with all the holes inside it and apart.
 pub fn is_sound(shape: Shape) -> Bool {
+  claim if result { rules.is_sound(shape) }
+
   is_simple_loop(shape.outline)
     and shape.holes.all(hole => is_simple_loop(hole) and is_inside(hole, shape.outline))
-    and all_close_pairs(shape.holes, 0, (a, b) => is_outside(a, b) and is_outside(b, a))
+    and are_side_by_side(shape.holes)
+}
+
+fn are_side_by_side(loops: [Chain]) -> Bool {
+  claim if result and loops.all(chain => plane.is_closed(chain)) {
+    every i in 0..loops.size {
+      every j in 0..i { rules.lie_side_by_side(loops[i], loops[j]) }
+    }
+  }
+
+  all_close_pairs(loops, 0, (a, b) => is_outside(a, b) and is_outside(b, a))
 }
 
 // Tests each pair of loops, unless the rectangles around them are more than `gap` apart.
 fn all_close_pairs(loops: [Chain], gap: Length, holds: fn(Chain, Chain) -> Bool) -> Bool {
+  claim if result {
+    every i in 0..loops.size {
+      every j in 0..i {
+        holds(loops[i], loops[j]) or are_distant(loops[i], loops[j], gap.units)
+      }
+    }
+  }
+
   areas = loops.map(chain => bounds_of(chain))
   for i, area in areas {
+    invariant every done in 0..i {
+      every j in 0..done {
+        holds(loops[done], loops[j]) or are_distant(loops[done], loops[j], gap.units)
+      }
+    }
+
     reach = area.grown(gap)
     for j in 0..i {
+      invariant every done in 0..j {
+        holds(loops[i], loops[done]) or are_distant(loops[i], loops[done], gap.units)
+      }
+
+      proof distant_loops_are_apart(loops[i], loops[j], area, areas[j], gap)
       if reach.overlaps(areas[j]) and not holds(loops[i], loops[j]) { return false }
     }
   }
@@ -34,8 +70,10 @@ fn all_close_pairs(loops: [Chain], gap: Length, holds: fn(Chain, Chain) -> Bool)
   true
 }
 
-// Each edge leads into the next, the last leads into the first, and no others touch.
 fn is_simple_loop(chain: Chain) -> Bool {
+  claim if result { rules.is_simple_loop(chain) and plane.is_closed(chain) }
+
+  proof simple_loops_are_closed(chain)
   last = chain.size - 1
   chain.size >= 3 and every i in 0..chain.size {
     chain[i].line().leads_into(chain[if i == last { 0 } else { i + 1 }].line())
@@ -47,24 +85,42 @@ fn is_simple_loop(chain: Chain) -> Bool {
 
 // Loops that don't touch are wholly inside or outside each other, so one corner decides.
 fn is_inside(chain: Chain, other: Chain) -> Bool {
+  claim if result and plane.is_closed(chain) and plane.is_closed(other) {
+    rules.lies_inside(chain, other)
+  }
+
+  proof one_corner_decides(chain, other)
   are_apart(chain, other) and encloses(other, chain[0].from)
 }
 
 fn is_outside(chain: Chain, other: Chain) -> Bool {
+  claim if result and plane.is_closed(chain) and plane.is_closed(other) {
+    rules.lies_outside(chain, other)
+  }
+
+  proof one_corner_decides(chain, other)
   are_apart(chain, other) and not encloses(other, chain[0].from)
 }
 
 fn are_apart(chain: Chain, other: Chain) -> Bool {
-  chain.all(a => other.all(b => not a.line().touches(b.line())))
+  claim if result { rules.never_meet(chain, other) }
+
+  chain.all(a => other.all(b => not b.line().touches(a.line())))
 }
 
 pub fn meets_hole_spacing(shape: Shape, limits: Limits) -> Bool {
+  claim if result {
+    limits.sheet is some(sheet) and rules.holes_are_spaced(shape, sheet.min_hole_spacing.units)
+  }
+
   gap = limits.sheet?.min_hole_spacing else return false
   shape.holes.all(hole => are_spaced(hole, shape.outline, gap))
     and all_close_pairs(shape.holes, gap, (a, b) => are_spaced(a, b, gap))
 }
 
 fn are_spaced(chain: Chain, other: Chain, gap: Length) -> Bool {
+  claim if result { rules.stay_apart(chain, other, gap.units) }
+
   chain.all(a => other.all(b => a.line().is_clear_of(b.line(), gap)))
 }
 

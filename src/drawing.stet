@@ -10,7 +10,11 @@ pub type Kind = cut | bend
 
 pub data Segment { kind: Kind, from: Point, to: Point }
 
-pub fn Segment.line(self) -> Line { Line { from: @from, to: @to } }
+pub fn Segment.line(self) -> Line {
+  claim result.from == @from and result.to == @to
+
+  Line { from: @from, to: @to }
+}
 
 pub type Segments = List<Segment> where 1 <= it.size <= max_segments
 
@@ -21,7 +25,11 @@ pub Drawing is Json
 // position in the drawing.
 pub data Edge { segment: Size, from: Point, to: Point }
 
-pub fn Edge.line(self) -> Line { Line { from: @from, to: @to } }
+pub fn Edge.line(self) -> Line {
+  claim result.from == @from and result.to == @to
+
+  Line { from: @from, to: @to }
+}
 
 pub fn Edge.reversed(self) -> Edge { Edge { segment: @segment, from: @to, to: @from } }
 

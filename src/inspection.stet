@@ -9,12 +9,14 @@ import ./gaps { close_gaps }
 import ./geometry { Bounds, Length }
 import ./loops { join_cuts }
 import ./report { Fate, Move, Part, Report }
+import ./rules
 import ./shape { Shape, bounds_of, nest }
 import ./shop { Limits }
 import ./spacing { spacing_faults }
 
 pub fn inspect(segments: [Segment], limits: Limits) -> Report {
   claim audit.passes(result, segments, limits)
+  claim rules.hold(result, limits)
 
   report = assemble(segments, limits)
   if not audit.passes(report, segments, limits) { panic("a report failed its audit") }

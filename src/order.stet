@@ -5,6 +5,7 @@ import ./drawing { Drawing, Name }
 import ./geometry { Mm }
 import ./inspection { inspect }
 import ./report { Report }
+import ./rules
 import ./shop { Limits, Shop }
 
 // A drawing, with what came of it under these limits. Only `Checked.new` can make one.
@@ -20,6 +21,7 @@ pub Checked is Equal
 pub fn Checked.new(take drawing: Drawing, shop: Shop) -> Checked {
   claim result.drawing == old drawing and result.limits == shop.limits_for(result.drawing.thickness)
   claim audit.passes(result.report, result.drawing.segments, result.limits)
+  claim rules.hold(result.report, result.limits)
 
   limits = shop.limits_for(drawing.thickness)
   report = inspect(drawing.segments, limits)

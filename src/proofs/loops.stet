@@ -1,0 +1,93 @@
+// Why the audit may look at one corner of a loop, and skip loops that are far apart.
+part of audit
+
+proof fn simple_loops_are_closed(edges: [Edge]) {
+  claim if rules.is_simple_loop(edges) { plane.is_closed(edges) }
+
+  if rules.is_simple_loop(edges) {
+    prove plane.join_end_to_start(edges[edges.size - 1].line(), edges[0].line())
+    prove every i in 1..edges.size { edges[i - 1].to == edges[i].from } by {
+      prove plane.join_end_to_start(edges[i - 1].line(), edges[i].line())
+    }
+  }
+}
+
+proof fn one_corner_decides(edges: [Edge], other: [Edge]) {
+  claim if plane.is_closed(edges) and plane.is_closed(other) and rules.never_meet(edges, other) {
+    every edge in edges {
+      plane.is_inside(edge.from, other) == plane.is_inside(edges[0].from, other)
+    }
+  }
+
+  if plane.is_closed(edges) and plane.is_closed(other) and rules.never_meet(edges, other) {
+    prove every i in 0..edges.size {
+      plane.is_inside(edges[i].from, other) == plane.is_inside(edges[0].from, other)
+    } by {
+      corner_follows_the_first(edges, other, i)
+    }
+  }
+}
+
+proof fn corner_follows_the_first(edges: [Edge], other: [Edge], at: Int) {
+  require plane.is_closed(edges), plane.is_closed(other), rules.never_meet(edges, other)
+  require 0 <= at < edges.size
+  claim plane.is_inside(edges[at].from, other) == plane.is_inside(edges[0].from, other)
+
+  if at > 0 {
+    corner_follows_the_first(edges, other, at - 1)
+    sides_are_sealed(other, edges[at - 1].line())
+  }
+}
+
+spec fn fits_in(edges: [Edge], area: Bounds) -> Bool {
+  every edge in edges { area.contains(edge.line().bounds()) }
+}
+
+// All that the audit would have found out about two loops.
+spec fn are_distant(a: [Edge], b: [Edge], gap: Int) -> Bool {
+  rules.stay_apart(a, b, gap)
+    and (not plane.is_closed(a) or not plane.is_closed(b) or rules.lie_side_by_side(a, b))
+}
+
+proof fn distant_loops_are_apart(
+  a: [Edge],
+  b: [Edge],
+  around_a: Bounds,
+  around_b: Bounds,
+  gap: Length,
+) {
+  require fits_in(a, around_a), fits_in(b, around_b)
+  claim if around_a.is_beyond(around_b, gap.units) { are_distant(a, b, gap.units) }
+
+  if around_a.is_beyond(around_b, gap.units) {
+    one_loop_avoids_another(a, b, around_a, around_b, gap)
+    one_loop_avoids_another(b, a, around_b, around_a, gap)
+  }
+}
+
+proof fn one_loop_avoids_another(
+  a: [Edge],
+  b: [Edge],
+  around_a: Bounds,
+  around_b: Bounds,
+  gap: Length,
+) {
+  require fits_in(a, around_a), fits_in(b, around_b), around_a.is_beyond(around_b, gap.units)
+  claim rules.stay_apart(a, b, gap.units) and rules.never_meet(b, a)
+  claim if plane.is_closed(a) { rules.lies_outside(b, a) }
+
+  prove every edge in a {
+    every other in b {
+      plane.stay_apart(edge.line(), other.line(), gap.units)
+        and plane.never_meet(edge.line(), other.line())
+    }
+  } by {
+    geometry.distant_bounds_are_apart(edge.line(), other.line(), around_a, around_b, gap)
+  }
+
+  if plane.is_closed(a) {
+    prove every edge in b { not plane.is_inside(edge.from, a) } by {
+      distant_points_are_outside(a, around_a, edge.from)
+    }
+  }
+}
