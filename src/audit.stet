@@ -6,13 +6,13 @@ part proofs/loops
 import ./drawing { Chain, Edge, Kind, Segment }
 import ./geometry { Bounds, Length, Point }
 import ./plane
-import ./report { Move, Part, Report }
+import ./report { Fate, Move, Part, Report }
 import ./rules
 import ./shape { Shape, bounds_of, distant_points_are_outside, encloses, sides_are_sealed }
 import ./shop { Limits }
 
 pub fn passes(report: Report, segments: [Segment], limits: Limits) -> Bool {
-  claim if result { rules.hold(report, limits) }
+  claim if result { rules.hold(report, segments, limits) }
 
   accounts_for(report, segments, limits.tolerance)
     and report.parts.all(part => is_sound(part.shape))
@@ -124,8 +124,9 @@ fn are_spaced(chain: Chain, other: Chain, gap: Length) -> Bool {
   chain.all(a => other.all(b => a.line().is_clear_of(b.line(), gap)))
 }
 
-// Each of the part's edges is a segment of the right kind, as it was drawn or as it was repaired.
 pub fn is_true_to(part: Part, segments: [Segment], moves: [Move], tolerance: Length) -> Bool {
+  claim result == rules.is_true_to(part, segments, moves, tolerance.units)
+
   follows(part.shape.outline, :cut, segments, moves, tolerance)
     and part.shape.holes.all(hole => follows(hole, :cut, segments, moves, tolerance))
     and part.bends.all(run => follows(run, :bend, segments, moves, tolerance))
@@ -138,6 +139,8 @@ fn follows(
   moves: [Move],
   tolerance: Length,
 ) -> Bool {
+  claim result == rules.follows(chain, kind, segments, moves, tolerance.units)
+
   chain.all(edge => {
     segments.get(edge.segment) is some(drawn)
       and drawn.kind == kind
@@ -151,37 +154,69 @@ fn runs_as(edge: Edge, drawn: Segment, moves: [Move], tolerance: Length) -> Bool
     and is_allowed(Move { segment: edge.segment, from: drawn.to, to: edge.to }, moves, tolerance)
 }
 
-// A point stays where it was drawn, or moves within the tolerance and is shown to the estimator.
 fn is_allowed(move: Move, shown: [Move], tolerance: Length) -> Bool {
   move.from == move.to or (move.from.is_near(move.to, tolerance) and shown.has(move))
 }
 
-// Each segment has one fate, and that fate is true.
 pub fn accounts_for(report: Report, segments: [Segment], tolerance: Length) -> Bool {
-  if report.fates.size != segments.size { return false }
+  claim if result { rules.accounts_for(report, segments, tolerance.units) }
 
-  // Each use of a segment, with its part: as the parts have it, and as the fates do.
-  var uses = List<(Size, Size)>(), listed = List<(Size, Size)>()
-  for at, part in report.parts {
-    for edge in part.edges() { uses.push((edge.segment, at)) }
-  }
-
-  var duplicates = List<Size>()
-  for at, fate in report.fates {
-    match fate {
-      :used(part) => listed.push((at, part))
-      :duplicate(original) => {
-        duplicates.push(at)
-        is_kept = report.fates.get(original) is some(:used(_) | :faulty(_))
-        if not is_kept or not lies_along(segments[at], segments[original], tolerance) {
-          return false
-        }
+  fates = report.fates
+  duplicates = List<Size>.filled_by(fates.size, at => at).filter(at => fates[at] is :duplicate(_))
+  fates.size == segments.size
+    and duplicates == report.duplicates
+    and uses_are_as_listed(report.parts, fates)
+    and every at, fate in fates {
+      match fate {
+        :used(part) => part < report.parts.size
+        :duplicate(original) => fates.get(original) is some(:used(_) | :faulty(_))
+          and lies_along(segments[at], segments[original], tolerance)
+        :faulty(error) => error < report.errors.size
       }
-      :faulty(error) => if error >= report.errors.size { return false }
     }
+}
+
+fn uses_are_as_listed(parts: [Part], fates: [Fate]) -> Bool {
+  claim if result { rules.uses_are_as_listed(parts, fates) }
+
+  uses = parts.map(part => count_uses(part))
+  for at, counts in uses {
+    if not counts.all((segment, _) => fates.get(segment) == Fate.used(at)) { return false }
   }
 
-  uses.sorted() == listed and duplicates == report.duplicates
+  for segment, fate in fates {
+    if fate is :used(part) and uses.get(part)?.get(segment) != 1 { return false }
+  }
+
+  prove every at in 0..parts.size {
+    every segment in 0..fates.size {
+      rules.times_used(parts[at], segment)
+        == if fates[segment] is :used(place) and place == at { 1 } else { 0 }
+    }
+  } by {
+    prove rules.times_used(parts[at], segment) == (uses[at].get(segment) else 0)
+    prove if uses[at].has(segment) { fates[segment] == Fate.used(at) }
+  }
+
+  true
+}
+
+fn count_uses(part: Part) -> Map<Size, Int> {
+  claim every segment: Size {
+    (result.get(segment) else 0) == rules.times_used(part, segment)
+  }
+
+  var counts = Map<Size, Int>()
+  edges = part.edges()
+  for at, edge in edges {
+    invariant every segment: Size {
+      (counts.get(segment) else 0) == rules.times_in(edges[..at], segment)
+    }
+
+    counts.increment(edge.segment)
+  }
+
+  counts
 }
 
 fn lies_along(extra: Segment, original: Segment, tolerance: Length) -> Bool {

@@ -16,7 +16,7 @@ import ./spacing { spacing_faults }
 
 pub fn inspect(segments: [Segment], limits: Limits) -> Report {
   claim audit.passes(result, segments, limits)
-  claim rules.hold(result, limits)
+  claim rules.hold(result, segments, limits)
 
   report = assemble(segments, limits)
   if not audit.passes(report, segments, limits) { panic("a report failed its audit") }

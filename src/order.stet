@@ -21,7 +21,7 @@ pub Checked is Equal
 pub fn Checked.new(take drawing: Drawing, shop: Shop) -> Checked {
   claim result.drawing == old drawing and result.limits == shop.limits_for(result.drawing.thickness)
   claim audit.passes(result.report, result.drawing.segments, result.limits)
-  claim rules.hold(result.report, result.limits)
+  claim rules.hold(result.report, result.drawing.segments, result.limits)
 
   limits = shop.limits_for(drawing.thickness)
   report = inspect(drawing.segments, limits)

@@ -2,13 +2,37 @@
 import ./drawing { Chain, Edge }
 import ./fault { Fault }
 import ./geometry { Mm, Point }
+import ./rules
 import ./shape { Shape }
 
 pub data Part { shape: Shape, bends: List<Chain>, errors: List<Fault> }
 
 pub fn Part.is_good(self) -> Bool { @errors.is_empty() }
 
-pub fn Part.edges(self) -> List<Edge> { (@shape.loops() + @bends).flat_map(chain => copy chain) }
+pub fn Part.edges(self) -> List<Edge> {
+  claim every segment: Size {
+    rules.times_in(result, segment) == rules.times_used(self, segment)
+  }
+
+  @shape.outline + joined(@shape.holes) + joined(@bends)
+}
+
+fn joined(chains: [Chain]) -> List<Edge> {
+  claim every segment: Size {
+    rules.times_in(result, segment) == chains.sum(chain => rules.times_in(chain, segment))
+  }
+
+  var edges = List<Edge>()
+  for at, chain in chains {
+    invariant every segment: Size {
+      rules.times_in(edges, segment) == chains[..at].sum(each => rules.times_in(each, segment))
+    }
+
+    edges.extend(chain)
+  }
+
+  edges
+}
 
 // The length of the outline and the holes. It's rounded once, so many short edges add no error.
 pub fn Part.cut_length(self) -> Mm {

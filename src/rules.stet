@@ -1,14 +1,17 @@
 // The rules that every report meets, in the words of plane.stet. Nothing here runs. audit.stet is
 // proved to pass only the reports that meet them.
-import ./drawing { Edge }
-import ./plane
-import ./report { Report }
+import ./drawing { Edge, Kind, Segment }
+import ./geometry { Point }
+import ./plane { square }
+import ./report { Fate, Move, Part, Report }
 import ./shape { Shape }
 import ./shop { Limits }
 
-pub spec fn hold(report: Report, limits: Limits) -> Bool {
-  every part in report.parts {
+pub spec fn hold(report: Report, segments: [Segment], limits: Limits) -> Bool {
+  tolerance = limits.tolerance.units
+  accounts_for(report, segments, tolerance) and every part in report.parts {
     is_sound(part.shape)
+      and is_true_to(part, segments, report.moves, tolerance)
       and (part.errors.size > 0
         or (limits.sheet is some(sheet)
           and holes_are_spaced(part.shape, sheet.min_hole_spacing.units)))
@@ -64,4 +67,74 @@ pub spec fn stay_apart(edges: [Edge], others: [Edge], gap: Int) -> Bool {
   every a in edges {
     every b in others { plane.stay_apart(a.line(), b.line(), gap) }
   }
+}
+
+// Each of the part's edges is a segment of the right kind, as it was drawn or as it was repaired.
+pub spec fn is_true_to(part: Part, segments: [Segment], moves: [Move], tolerance: Int) -> Bool {
+  follows(part.shape.outline, :cut, segments, moves, tolerance)
+    and (every hole in part.shape.holes { follows(hole, :cut, segments, moves, tolerance) })
+    and every run in part.bends { follows(run, :bend, segments, moves, tolerance) }
+}
+
+pub spec fn follows(
+  edges: [Edge],
+  kind: Kind,
+  segments: [Segment],
+  moves: [Move],
+  tolerance: Int,
+) -> Bool {
+  every edge in edges {
+    segments.get(edge.segment) is some(drawn)
+      and drawn.kind == kind
+      and ((may_become(drawn.from, edge.from, edge.segment, moves, tolerance)
+          and may_become(drawn.to, edge.to, edge.segment, moves, tolerance))
+        or (may_become(drawn.from, edge.to, edge.segment, moves, tolerance)
+          and may_become(drawn.to, edge.from, edge.segment, moves, tolerance)))
+  }
+}
+
+// A point stays where it was drawn, or moves within the tolerance and is shown to the estimator.
+spec fn may_become(from: Point, to: Point, segment: Size, shown: [Move], tolerance: Int) -> Bool {
+  from == to
+    or (square(to.x.units - from.x.units) + square(to.y.units - from.y.units) <= square(tolerance)
+      and shown.has(Move { segment, from, to }))
+}
+
+// Each segment has one fate, and that fate is true.
+pub spec fn accounts_for(report: Report, segments: [Segment], tolerance: Int) -> Bool {
+  report.fates.size == segments.size
+    and uses_are_as_listed(report.parts, report.fates)
+    and every at, fate in report.fates {
+      report.duplicates.has(at) == (fate is :duplicate(_)) and match fate {
+        :used(part) => part < report.parts.size
+        :duplicate(original) => report.fates.get(original) is some(:used(_) | :faulty(_))
+          and lies_along(segments[at], segments[original], tolerance)
+        :faulty(error) => error < report.errors.size
+      }
+    }
+}
+
+// A segment is in a part once if its fate says so, and otherwise not at all.
+pub spec fn uses_are_as_listed(parts: [Part], fates: [Fate]) -> Bool {
+  every at, part in parts {
+    every segment, fate in fates {
+      times_used(part, segment) == if fate is :used(place) and place == at { 1 } else { 0 }
+    }
+  }
+}
+
+pub spec fn times_used(part: Part, segment: Int) -> Int {
+  times_in(part.shape.outline, segment)
+    + part.shape.holes.sum(hole => times_in(hole, segment))
+    + part.bends.sum(run => times_in(run, segment))
+}
+
+pub spec fn times_in(edges: [Edge], segment: Int) -> Int {
+  edges.count(edge => edge.segment == segment)
+}
+
+pub spec fn lies_along(extra: Segment, original: Segment, tolerance: Int) -> Bool {
+  extra.kind == original.kind
+    and plane.passes_within(original.line(), extra.from, tolerance)
+    and plane.passes_within(original.line(), extra.to, tolerance)
 }
