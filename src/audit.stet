@@ -4,6 +4,7 @@
 part proofs/loops
 
 import ./drawing { Chain, Edge, Kind, Segment }
+import ./fault { Code }
 import ./geometry { Bounds, Length, Point }
 import ./plane
 import ./report { Fate, Move, Part, Report }
@@ -16,6 +17,8 @@ pub fn passes(report: Report, segments: [Segment], limits: Limits) -> Bool {
 
   accounts_for(report, segments, limits.tolerance)
     and report.parts.all(part => is_sound(part.shape))
+    and are_side_by_side(report.parts.map(part => part.shape.outline))
+    and good_parts_lack_nothing(report, segments)
     and report.parts.all(part => not part.is_good() or meets_hole_spacing(part.shape, limits))
     and report.parts.all(part => is_true_to(part, segments, report.moves, limits.tolerance))
 }
@@ -106,6 +109,46 @@ fn are_apart(chain: Chain, other: Chain) -> Bool {
   claim if result { rules.never_meet(chain, other) }
 
   chain.all(a => other.all(b => not b.line().touches(a.line())))
+}
+
+fn good_parts_lack_nothing(report: Report, segments: [Segment]) -> Bool {
+  claim if result {
+    every part in report.parts {
+      if part.errors.size == 0 and plane.is_closed(part.shape.outline) {
+        rules.lacks_nothing(part.shape.outline, report, segments)
+      }
+    }
+  }
+
+  (faulty, broken) = faulty_areas(report, segments)
+  for part in report.parts {
+    if not part.is_good() { continue }
+    area = bounds_of(part.shape.outline)
+    if faulty.any(each => each.overlaps(area)) or broken?.overlaps(area) == true { return false }
+    proof distant_faults_take_nothing(part.shape.outline, area, report, segments, faulty, broken)
+  }
+
+  true
+}
+
+// The rectangle around each faulty line, and the one around all the broken cuts.
+fn faulty_areas(report: Report, segments: [Segment]) -> (List<Bounds>, Bounds?) {
+  claim cover_faults(result.0, result.1, report, segments, segments.size)
+
+  var faulty = List<Bounds>(), broken: Bounds? = none
+  for at, segment in segments {
+    invariant cover_faults(faulty, broken, report, segments, at)
+
+    some(:faulty(error)) = report.fates.get(at) else continue
+    if segment.from == segment.to { continue }
+    area = segment.line().bounds()
+    faulty.push(area)
+    if segment.kind == :cut and report.errors.get(error)?.code != Code.inside_hole {
+      broken = area.joined(broken else area)
+    }
+  }
+
+  (faulty, broken)
 }
 
 pub fn meets_hole_spacing(shape: Shape, limits: Limits) -> Bool {

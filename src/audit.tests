@@ -1,4 +1,5 @@
 // The audit only sees right answers in other tests, so these give it wrong ones.
+import ./fault { Fault }
 import ./inspection { inspect }
 import ./sketch { at, bend, cut, edges_of, polygon, rectangle, usual_limits }
 
@@ -74,4 +75,70 @@ test "a fate that's missing or false fails" {
   expect not passes_after(report => { report.fates[0] = :faulty(0) })
   expect not passes_after(report => { report.fates[5] = :used(0) })
   expect not passes_after(report => { report.fates[5] = :duplicate(each(2, 5, 7)) })
+}
+
+// The report on two sets of segments, as if the steps had seen each without the other.
+fn inspected_apart(first: [Segment], second: [Segment]) -> Report {
+  var report = inspect(first, usual_limits)
+  other = inspect(second, usual_limits)
+  (parts, errors) = (report.parts.size, report.errors.size)
+  for part in other.parts {
+    report.parts.push(Part {
+      shape: Shape {
+        outline: renumbered(part.shape.outline, first.size),
+        holes: part.shape.holes.map(hole => renumbered(hole, first.size)),
+      },
+      bends: part.bends.map(run => renumbered(run, first.size)),
+      errors: part.errors,
+    })
+  }
+
+  for error in other.errors {
+    report.errors.push(Fault { ..error, segments: error.segments.map(at => at + first.size) })
+  }
+
+  for fate in other.fates {
+    report.fates.push(match fate {
+      :used(part) => :used(part + parts)
+      :faulty(error) => :faulty(error + errors)
+      :duplicate(_) => panic("these tests have no repairs")
+    })
+  }
+
+  report
+}
+
+fn renumbered(chain: Chain, offset: Size) -> Chain {
+  chain.map(edge => Edge { ..edge, segment: edge.segment + offset })
+}
+
+fn passes_apart(first: [Segment], second: [Segment]) -> Bool {
+  passes(inspected_apart(first, second), first + second, usual_limits)
+}
+
+test "a hole can't be reported as a second part, and parts can't overlap" {
+  expect passes_apart(plate, rectangle(100.001, 0, 200, 50))
+  crook = polygon([(0, 0), (100, 0), (100, 10), (10, 10), (10, 50), (0, 50)])
+  expect passes_apart(crook, rectangle(40, 20, 50, 30))
+  for other in [rectangle(40, 20, 50, 30), rectangle(-9, -9, 109, 59), rectangle(100, 0, 200, 50)] {
+    expect not passes_apart(plate, other)
+  }
+}
+
+test "a part can't be called good with its hole or its bend set aside as faulty" {
+  expect passes_apart(plate, [bend(120, 0, 120, 50), cut(200, 0, 200, 50), cut(7, 7, 7, 7)])
+  expect not passes_apart(plate, rectangle(40, 20, 50, 30)[..3])
+  expect not passes_apart(plate, [bend(20, 0, 20, 50)])
+  expect not passes_apart(plate, [bend(20, -9, 20, 59)])
+}
+
+test "a hole in a broken outline can't be called a good part" {
+  expect not passes_apart(rectangle(40, 20, 50, 30), [plate[0], plate[2]])
+}
+
+test "a part may be good between two that have a loop inside a hole" {
+  left = plate + rectangle(30, 10, 60, 40) + rectangle(40, 20, 50, 30)
+  right = rectangle(400, 0, 500, 50) + rectangle(430, 10, 460, 40) + rectangle(440, 20, 450, 30)
+  report = inspect(left + rectangle(200, 0, 300, 50) + right, usual_limits)
+  expect report.parts.map(part => part.is_good()) == [false, true, false]
 }

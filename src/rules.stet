@@ -1,6 +1,7 @@
 // The rules that every report meets, in the words of plane.stet. Nothing here runs. audit.stet is
 // proved to pass only the reports that meet them.
 import ./drawing { Edge, Kind, Segment }
+import ./fault { Code }
 import ./geometry { Point }
 import ./plane { square }
 import ./report { Fate, Move, Part, Report }
@@ -9,13 +10,61 @@ import ./shop { Limits }
 
 pub spec fn hold(report: Report, segments: [Segment], limits: Limits) -> Bool {
   tolerance = limits.tolerance.units
-  accounts_for(report, segments, tolerance) and every part in report.parts {
-    is_sound(part.shape)
-      and is_true_to(part, segments, report.moves, tolerance)
-      and (part.errors.size > 0
-        or (limits.sheet is some(sheet)
-          and holes_are_spaced(part.shape, sheet.min_hole_spacing.units)))
+  accounts_for(report, segments, tolerance)
+    and parts_are_separate(report.parts)
+    and every part in report.parts {
+      is_sound(part.shape)
+        and is_true_to(part, segments, report.moves, tolerance)
+        and (part.errors.size > 0
+          or (lacks_nothing(part.shape.outline, report, segments) and meets_limits(part, limits)))
+    }
+}
+
+pub spec fn meets_limits(part: Part, limits: Limits) -> Bool {
+  limits.sheet is some(sheet) and holes_are_spaced(part.shape, sheet.min_hole_spacing.units)
+}
+
+// No part is inside another, as a hole that was taken for a part would be.
+pub spec fn parts_are_separate(parts: [Part]) -> Bool {
+  every i in 0..parts.size {
+    every j in 0..i {
+      lie_side_by_side(parts[i].shape.outline, parts[j].shape.outline)
+    }
   }
+}
+
+// No faulty line is on or inside the outline, as its own hole or bend would be. Nor is it among
+// broken cuts, as a hole in a broken outline would be.
+pub spec fn lacks_nothing(outline: [Edge], report: Report, segments: [Segment]) -> Bool {
+  (every at, segment in segments {
+    if report.fates.get(at) is some(:faulty(_)) and segment.from != segment.to {
+      lies_outside([Edge { segment: at, from: segment.from, to: segment.to }], outline)
+    }
+  }) and every edge in outline { not is_among_broken_cuts(edge.from, report, segments) }
+}
+
+// Some broken cut reaches as far left as the point, some as far right, and so on.
+pub spec fn is_among_broken_cuts(point: Point, report: Report, segments: [Segment]) -> Bool {
+  (any at, it in segments {
+    is_broken_cut(report, at, it) and min(it.from.x, it.to.x) <= point.x
+  })
+    and (any at, it in segments {
+      is_broken_cut(report, at, it) and max(it.from.x, it.to.x) >= point.x
+    })
+    and (any at, it in segments {
+      is_broken_cut(report, at, it) and min(it.from.y, it.to.y) <= point.y
+    })
+    and any at, it in segments {
+      is_broken_cut(report, at, it) and max(it.from.y, it.to.y) >= point.y
+    }
+}
+
+// A loop inside a hole is faulty, but it's whole, and is in a part that's rejected for it.
+pub spec fn is_broken_cut(report: Report, at: Int, segment: Segment) -> Bool {
+  segment.kind == :cut
+    and segment.from != segment.to
+    and report.fates.get(at) is some(:faulty(error))
+    and report.errors.get(error)?.code != Code.inside_hole
 }
 
 // One closed outline that doesn't cross itself, with all the holes inside it, and none in another.

@@ -91,3 +91,47 @@ proof fn one_loop_avoids_another(
     }
   }
 }
+
+// The rectangles cover the faulty lines among the first `count` segments.
+spec fn cover_faults(
+  faulty: [Bounds],
+  broken: Bounds?,
+  report: Report,
+  segments: [Segment],
+  count: Int,
+) -> Bool {
+  every at, segment in segments {
+    if at < count and report.fates.get(at) is some(:faulty(_)) and segment.from != segment.to {
+      faulty.has(segment.line().bounds())
+        and (not rules.is_broken_cut(report, at, segment)
+          or (broken is some(area) and area.contains(segment.line().bounds())))
+    }
+  }
+}
+
+proof fn distant_faults_take_nothing(
+  outline: [Edge],
+  around: Bounds,
+  report: Report,
+  segments: [Segment],
+  faulty: [Bounds],
+  broken: Bounds?,
+) {
+  require fits_in(outline, around), cover_faults(faulty, broken, report, segments, segments.size)
+  require every area in faulty { around.is_beyond(area, 0) }
+  require if broken is some(area) { around.is_beyond(area, 0) }
+  claim if plane.is_closed(outline) { rules.lacks_nothing(outline, report, segments) }
+
+  prove every at, segment in segments {
+    if plane.is_closed(outline)
+        and report.fates.get(at) is some(:faulty(_))
+        and segment.from != segment.to {
+      rules.lies_outside([Edge { segment: at, from: segment.from, to: segment.to }], outline)
+    }
+  } by {
+    edge = Edge { segment: at, from: segment.from, to: segment.to }
+    one_loop_avoids_another(outline, [edge], around, segment.line().bounds(), 0)
+  }
+
+  prove every edge in outline { not rules.is_among_broken_cuts(edge.from, report, segments) }
+}
