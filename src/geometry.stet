@@ -88,8 +88,9 @@ fn Line.has_on_one_side(self, other: Line) -> Bool {
 
 // Whether the two lines have any point in common.
 pub fn Line.touches(self, other: Line) -> Bool {
-  claim result or plane.never_meet(self, other)
+  claim result != plane.never_meet(self, other)
 
+  proof no_crossing_is_made_up(self, other)
   proof no_crossing_is_missed(self, other)
   @bounds().overlaps(other.bounds())
     and not @has_on_one_side(other)
@@ -141,9 +142,7 @@ pub fn Line.keeps_from(self, point: Point, gap: Length) -> Bool {
 
 // Whether the lines are at least `gap` apart. Lines that don't touch are nearest at an end of one.
 pub fn Line.is_clear_of(self, other: Line, gap: Length) -> Bool {
-  claim if result {
-    plane.never_meet(self, other) and plane.stay_apart(self, other, gap.units)
-  }
+  claim result == (plane.never_meet(self, other) and plane.stay_apart(self, other, gap.units))
 
   proof distant_bounds_are_apart(self, other, @bounds(), other.bounds(), gap)
   proof ends_decide_the_gap(self, other, gap)

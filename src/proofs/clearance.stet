@@ -218,8 +218,8 @@ proof fn scale_cancels(squared: Int, gap: Int, n: Int, larger_n: Int, scale: Int
 }
 
 proof fn ends_decide_the_gap(a: Line, b: Line, gap: Length) {
-  claim if plane.never_meet(a, b) and ends_stay_from(a, b, gap.units) {
-    plane.stay_apart(a, b, gap.units)
+  claim if plane.never_meet(a, b) {
+    ends_stay_from(a, b, gap.units) == plane.stay_apart(a, b, gap.units)
   }
 
   if plane.never_meet(a, b) and ends_stay_from(a, b, gap.units) {
@@ -229,4 +229,23 @@ proof fn ends_decide_the_gap(a: Line, b: Line, gap: Length) {
       any_points_keep_the_gap(a, b, at, gap.units)
     }
   }
+
+  prove every at: Spot {
+    if at.is_on_line() and plane.stay_apart(a, b, gap.units) {
+      least = square(gap.units * at.n)
+      squared_reach(a, at, b.from) >= least
+        and squared_reach(a, at, b.to) >= least
+        and squared_reach(b, at, a.from) >= least
+        and squared_reach(b, at, a.to) >= least
+    }
+  } by {
+    ends_are_points_too(a, b, at)
+  }
+}
+
+proof fn ends_are_points_too(a: Line, b: Line, at: Spot) {
+  claim squared_reach(a, at, b.from) == squared_gap(a, b, Spots { s: at.s, t: 0, n: at.n })
+  claim squared_reach(a, at, b.to) == squared_gap(a, b, Spots { s: at.s, t: at.n, n: at.n })
+  claim squared_reach(b, at, a.from) == squared_gap(a, b, Spots { s: 0, t: at.s, n: at.n })
+  claim squared_reach(b, at, a.to) == squared_gap(a, b, Spots { s: at.n, t: at.s, n: at.n })
 }
