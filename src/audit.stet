@@ -1,11 +1,11 @@
 // Tests each report before it's saved. The claims show that one which passes meets rules.stet. The
 // audit uses neither the steps that built the report nor their index, so that a slip in those can't
 // get past.
-part proofs/loops
+part audit/errors, proofs/loops
 
 import ./drawing { Chain, Edge, Kind, Segment }
-import ./fault { Code }
-import ./geometry { Bounds, Length, Point }
+import ./fault { Code, Fault }
+import ./geometry { Bounds, Length, Line, Point, Reach }
 import ./plane
 import ./report { Fate, Move, Part, Report }
 import ./rules
@@ -16,6 +16,7 @@ pub fn passes(report: Report, segments: [Segment], limits: Limits) -> Bool {
   claim if result { rules.hold(report, segments, limits) }
 
   accounts_for(report, segments, limits.tolerance)
+    and errors_fit(report, segments, limits.tolerance)
     and report.parts.all(part => is_sound(part.shape))
     and are_side_by_side(report.parts.map(part => part.shape.outline))
     and good_parts_lack_nothing(report, segments)

@@ -77,6 +77,34 @@ test "a fate that's missing or false fails" {
   expect not passes_after(report => { report.fates[5] = :duplicate(each(2, 5, 7)) })
 }
 
+// Two open runs of cuts, a stray bend that crosses the first, and a segment with no length.
+const strays = [
+  cut(0, 0, 10, 0),
+  cut(10, 0, 10, 10),
+  cut(1, 1, 9, 9),
+  bend(5, -5, 5, 0),
+  cut(50, 50, 50, 50),
+]
+
+fn strays_pass_after(spoil: fn(edit Report)) -> Bool {
+  var report = inspect(strays, usual_limits)
+  spoil(edit report)
+  passes(report, strays, usual_limits)
+}
+
+test "a faulty segment can't be given the error of other lines" {
+  expect strays_pass_after(_ => {})
+  (segment, other) = (each(0..5), each(0..5))
+  is_same_run = segment == other or max(segment, other) == 1
+  expect strays_pass_after(report => { report.fates[segment] = report.fates[other] }) == is_same_run
+}
+
+test "an error has to name one of its segments, and be located on one" {
+  expect not strays_pass_after(report => report.errors[0].segments.clear())
+  expect not strays_pass_after(report => { report.errors[0].segments = [2] })
+  expect not strays_pass_after(report => { report.errors[0].at = at(-0.203, 0) })
+}
+
 // The report on two sets of segments, as if the steps had seen each without the other.
 fn inspected_apart(first: [Segment], second: [Segment]) -> Report {
   var report = inspect(first, usual_limits)

@@ -9,6 +9,9 @@ pub type Mm = Decimal(3)
 pub type Coordinate = Mm where -100_000 <= it <= 100_000
 pub type Length = Mm where 0 <= it <= 100_000
 
+// A distance to test for, which may be made of several lengths.
+pub type Reach = Mm where 0 <= it <= 300_000
+
 pub data Point { x: Coordinate, y: Coordinate }
 pub Point is Json
 
@@ -42,7 +45,7 @@ pub fn Bounds.joined(self, other: Bounds) -> Bounds {
   }
 }
 
-pub fn Bounds.grown(self, margin: Length) -> Bounds {
+pub fn Bounds.grown(self, margin: Reach) -> Bounds {
   step = margin.units
   Bounds { left: @left - step, bottom: @bottom - step, right: @right + step, top: @top + step }
 }
@@ -124,7 +127,7 @@ fn Line.squared_distance(self, point: Point) -> (i128, Int) {
   (across * across, @squared_length())
 }
 
-pub fn Line.is_near(self, point: Point, reach: Length) -> Bool {
+pub fn Line.is_near(self, point: Point, reach: Reach) -> Bool {
   claim result == plane.passes_within(self, point, reach.units)
 
   proof distance_decides(self, point, reach.units)
@@ -132,7 +135,7 @@ pub fn Line.is_near(self, point: Point, reach: Length) -> Bool {
   numerator <= i128(reach.units * reach.units) * denominator
 }
 
-pub fn Line.keeps_from(self, point: Point, gap: Length) -> Bool {
+pub fn Line.keeps_from(self, point: Point, gap: Reach) -> Bool {
   claim result == plane.stays_from(self, point, gap.units)
 
   proof distance_decides(self, point, gap.units)
@@ -141,7 +144,7 @@ pub fn Line.keeps_from(self, point: Point, gap: Length) -> Bool {
 }
 
 // Whether the lines are at least `gap` apart. Lines that don't touch are nearest at an end of one.
-pub fn Line.is_clear_of(self, other: Line, gap: Length) -> Bool {
+pub fn Line.is_clear_of(self, other: Line, gap: Reach) -> Bool {
   claim result == (plane.never_meet(self, other) and plane.stay_apart(self, other, gap.units))
 
   proof distant_bounds_are_apart(self, other, @bounds(), other.bounds(), gap)

@@ -1,8 +1,8 @@
 // The rules that every report meets, in the words of plane.stet. Nothing here runs. audit.stet is
 // proved to pass only the reports that meet them.
 import ./drawing { Edge, Kind, Segment }
-import ./fault { Code }
-import ./geometry { Point }
+import ./fault { Code, Fault }
+import ./geometry { Line, Point }
 import ./plane { square }
 import ./report { Fate, Move, Part, Report }
 import ./shape { Shape }
@@ -11,6 +11,7 @@ import ./shop { Limits }
 pub spec fn hold(report: Report, segments: [Segment], limits: Limits) -> Bool {
   tolerance = limits.tolerance.units
   accounts_for(report, segments, tolerance)
+    and errors_fit(report, segments, tolerance)
     and parts_are_separate(report.parts)
     and every part in report.parts {
       is_sound(part.shape)
@@ -186,4 +187,50 @@ pub spec fn lies_along(extra: Segment, original: Segment, tolerance: Int) -> Boo
   extra.kind == original.kind
     and plane.passes_within(original.line(), extra.from, tolerance)
     and plane.passes_within(original.line(), extra.to, tolerance)
+}
+
+// Each faulty segment is one of some that share its error, and that the error is about. Errors are
+// found after repairs, which may move two lines toward each other, and are located to 2
+// micrometers.
+pub spec fn errors_fit(report: Report, segments: [Segment], tolerance: Int) -> Bool {
+  every at, fate in report.fates {
+    if fate is :faulty(error) {
+      error < report.errors.size and any group: List<Size> {
+        group.has(at)
+          and all_have_error(group, error, report.fates)
+          and is_about(report.errors[error], group, segments, 2 * tolerance + 2)
+      }
+    }
+  }
+}
+
+pub spec fn all_have_error(group: [Size], error: Int, fates: [Fate]) -> Bool {
+  every at in group {
+    fates.get(at) is some(:faulty(its_error)) and its_error == error
+  }
+}
+
+// The error names one of the segments and is located on one, and they're one tangle of one kind.
+pub spec fn is_about(error: Fault, group: [Size], segments: [Segment], slack: Int) -> Bool {
+  (every at in group { at < segments.size })
+    and error.segments.first() is some(named)
+    and group.has(named)
+    and (every at in group { segments[at].kind == segments[named].kind })
+    and (any at in group { plane.passes_within(segments[at].line(), error.at, slack) })
+    and hang_together(group.map(at => segments[at].line()), slack)
+}
+
+pub spec fn hang_together(lines: [Line], slack: Int) -> Bool {
+  any trail: List<Line> {
+    is_permutation(trail, lines) and is_trail(trail, trail.size, slack)
+  }
+}
+
+// Up to `count`, each line but the first comes within the slack of an earlier one.
+pub spec fn is_trail(lines: [Line], count: Int, slack: Int) -> Bool {
+  every i in 1..min(count, lines.size) {
+    any j in 0..i {
+      not plane.stay_apart(lines[j], lines[i], slack) or not plane.never_meet(lines[j], lines[i])
+    }
+  }
 }

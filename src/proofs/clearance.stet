@@ -7,7 +7,7 @@ pub proof fn distant_bounds_are_apart(
   b: Line,
   around_a: Bounds,
   around_b: Bounds,
-  gap: Length,
+  gap: Reach,
 ) {
   claim if around_a.contains(a.bounds())
       and around_b.contains(b.bounds())
@@ -217,7 +217,7 @@ proof fn scale_cancels(squared: Int, gap: Int, n: Int, larger_n: Int, scale: Int
   scaling_keeps_order(squared, square(gap * n), square(scale))
 }
 
-proof fn ends_decide_the_gap(a: Line, b: Line, gap: Length) {
+proof fn ends_decide_the_gap(a: Line, b: Line, gap: Reach) {
   claim if plane.never_meet(a, b) {
     ends_stay_from(a, b, gap.units) == plane.stay_apart(a, b, gap.units)
   }
