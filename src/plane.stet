@@ -100,3 +100,28 @@ pub spec fn is_closed(edges: [Edge]) -> Bool {
 pub spec fn is_inside(point: Point, edges: [Edge]) -> Bool {
   edges.count(edge => ray_meets(point, edge.line())) % 2 == 1
 }
+
+// This is zero if the way from the bend's point to the border's is at right angles to the bend.
+pub spec fn skew(bend: Line, border: Line, at: Spots) -> Int {
+  (x_at(border, at.t, at.n) - x_at(bend, at.s, at.n)) * (bend.to.x.units - bend.from.x.units)
+    + (y_at(border, at.t, at.n) - y_at(bend, at.s, at.n)) * (bend.to.y.units - bend.from.y.units)
+}
+
+// A flange is measured at right angles to its bend, from each point that's in the bend's middle
+// half or at least `margin` from both ends.
+pub spec fn is_measured(bend: Line, border: Line, at: Spots, margin: Int) -> Bool {
+  from_end = min(at.s, at.n - at.s)
+  squared_length =
+    square(bend.to.x.units - bend.from.x.units) + square(bend.to.y.units - bend.from.y.units)
+  at.are_on_lines()
+    and skew(bend, border, at) == 0
+    and (4 * from_end >= at.n or square(from_end) * squared_length >= square(margin * at.n))
+}
+
+pub spec fn leaves_width(bend: Line, border: Line, width: Int, margin: Int) -> Bool {
+  every at: Spots {
+    if is_measured(bend, border, at, margin) {
+      squared_gap(bend, border, at) >= square(width * at.n)
+    }
+  }
+}
