@@ -124,9 +124,12 @@ fn width_to(bend: Line, border: Line, low: Int, high: Int) -> (Mm, Point)? {
     (max(low, start) - start, min(high, end) - start, end - start)
   }
 
+  // Divide last, so that these are rounded toward the bend and a flange never seems wider than it
+  // is.
   (offset, rise) =
     (i128(bend.across(side.from)), i128(bend.across(side.to) - bend.across(side.from)))
-  (at_first, at_last) = (Int(offset + rise * first / whole), Int(offset + rise * last / whole))
+  (at_first, at_last) =
+    (Int((offset * whole + rise * first) / whole), Int((offset * whole + rise * last) / whole))
   if at_first.sign() * at_last.sign() < 0 {
     return (0, side.point_at(bend.across(side.from).abs(), Int(rise).abs()))
   }

@@ -2,7 +2,7 @@ import ./bends { place_bends, straight_runs }
 import ./drawing { Segment }
 import ./fault { Code }
 import ./geometry { Coordinate }
-import ./sketch { Peg, at, bend, between, edges_of, polygon, rectangle, shape_of }
+import ./sketch { Peg, at, bend, between, edges_of, line, polygon, rectangle, shape_of }
 
 const sheet = Sheet { thickness: 2, min_hole_spacing: 4, min_flange_width: 8 }
 const plate = rectangle(0, 0, 100, 50)
@@ -48,6 +48,13 @@ test "a mitered flange passes, and a long taper doesn't" {
 test "a narrow tab is measured too" {
   tab = polygon([(0, 0), (50, 0), (50, 20), (53, 20), (53, 24), (50, 24), (50, 50), (0, 50)])
   expect widths(tab, [bend(50, 20, 50, 24)]) == [3]
+}
+
+// Three quarters of the way along the bend, the tab is 9.7169999 wide.
+test "a width is never rounded up" {
+  (fold, side) = (line(0, 0, 4.001, 0), line(2.004, 19.4, 4.001, 0))
+  whole = fold.squared_length()
+  expect width_to(fold, side, whole / 4, whole - whole / 4)?.0 == 9.716
 }
 
 test "a slanted flange is measured at right angles" {
