@@ -1,7 +1,7 @@
 // Tests each report before it's saved. The claims show that one which passes meets rules.stet. The
 // audit uses neither the steps that built the report nor their index, so that a slip in those can't
 // get past.
-part audit/errors, proofs/loops
+part audit/bends, audit/errors, proofs/loops
 
 import ./drawing { Chain, Edge, Kind, Segment }
 import ./fault { Code, Fault }
@@ -10,7 +10,8 @@ import ./plane
 import ./report { Fate, Move, Part, Report }
 import ./rules
 import ./shape { Shape, bounds_of, distant_points_are_outside, encloses, sides_are_sealed }
-import ./shop { Limits }
+import ./shop { Limits, Sheet }
+import ./strip { Strip }
 
 pub fn passes(report: Report, segments: [Segment], limits: Limits) -> Bool {
   claim if result { rules.hold(report, segments, limits) }
@@ -18,9 +19,10 @@ pub fn passes(report: Report, segments: [Segment], limits: Limits) -> Bool {
   accounts_for(report, segments, limits.tolerance)
     and errors_fit(report, segments, limits.tolerance)
     and report.parts.all(part => is_sound(part.shape))
+    and report.parts.all(part => bends_are_on(part, limits.tolerance))
     and are_side_by_side(report.parts.map(part => part.shape.outline))
     and good_parts_lack_nothing(report, segments)
-    and report.parts.all(part => not part.is_good() or meets_hole_spacing(part.shape, limits))
+    and report.parts.all(part => not part.is_good() or meets_limits(part, limits))
     and report.parts.all(part => is_true_to(part, segments, report.moves, limits.tolerance))
 }
 
@@ -152,12 +154,17 @@ fn faulty_areas(report: Report, segments: [Segment]) -> (List<Bounds>, Bounds?) 
   (faulty, broken)
 }
 
-pub fn meets_hole_spacing(shape: Shape, limits: Limits) -> Bool {
-  claim if result {
-    limits.sheet is some(sheet) and rules.holes_are_spaced(shape, sheet.min_hole_spacing.units)
-  }
+fn meets_limits(part: Part, limits: Limits) -> Bool {
+  claim if result { rules.meets_limits(part, limits) }
 
-  gap = limits.sheet?.min_hole_spacing else return false
+  limits.sheet is some(sheet)
+    and holes_are_spaced(part.shape, sheet.min_hole_spacing)
+    and bends_have_room(part, sheet, limits.tolerance)
+}
+
+fn holes_are_spaced(shape: Shape, gap: Length) -> Bool {
+  claim if result { rules.holes_are_spaced(shape, gap.units) }
+
   shape.holes.all(hole => are_spaced(hole, shape.outline, gap))
     and all_close_pairs(shape.holes, gap, (a, b) => are_spaced(a, b, gap))
 }

@@ -1,5 +1,4 @@
 // The audit only sees right answers in other tests, so these give it wrong ones.
-import ./fault { Fault }
 import ./inspection { inspect }
 import ./sketch { at, bend, cut, edges_of, polygon, rectangle, usual_limits }
 
@@ -42,6 +41,45 @@ test "a part can't be called good with a crowded hole, or with no limits" {
   }
 
   expect not passes(inspect(plate, usual_limits), plate, Limits { tolerance: 0.1, sheet: none })
+}
+
+// Whether the drawing's one part has just these errors, and passes once they're cleared.
+fn passes_as_good(segments: [Segment], codes: [Code]) -> Bool {
+  var report = inspect(segments, usual_limits)
+  expect report.parts.size == 1 and report.parts[0].errors.map(error => error.code) == codes
+  report.parts[0].errors.clear()
+  passes(report, segments, usual_limits)
+}
+
+test "a part can't be called good with a flange that's narrow up to an edge, a bend or a window" {
+  window = polygon([(30, 10), (60, 10), (60, 40), (30, 40), (30, 35), (50, 35), (50, 15), (30, 15)])
+  narrow = Code.flange_too_narrow
+  expect passes_as_good(plate + [bend(8, 0, 8, 50), bend(16, 0, 16, 50), bend(92, 0, 92, 50)], [])
+  expect not passes_as_good(plate + [bend(7.999, 0, 7.999, 50)], [narrow])
+  expect not passes_as_good(plate + [bend(92.001, 0, 92.001, 50)], [narrow])
+  expect not passes_as_good(plate + [bend(8, 0, 8, 50), bend(15.999, 0, 15.999, 50)], [
+    narrow,
+    narrow,
+  ])
+  expect passes_as_good(plate + window + [bend(42, 15, 42, 35)], [])
+  expect not passes_as_good(plate + window + [bend(42.001, 15, 42.001, 35)], [narrow])
+}
+
+test "a part can't be called good with a hole that crowds a bend" {
+  folded = plate + [bend(20, 0, 20, 50)]
+  expect passes_as_good(folded + rectangle(24, 20, 30, 30), [])
+  expect not passes_as_good(folded + rectangle(23.999, 20, 30, 30), [Code.hole_too_close])
+}
+
+test "a bend can't be given to another part, or be joined to another bend" {
+  segments = plate + rectangle(200, 0, 300, 50) + [bend(20, 0, 20, 50), bend(40, 0, 40, 50)]
+  var moved = inspect(segments, usual_limits), joined = inspect(segments, usual_limits)
+  moved.parts[1].bends.push(moved.parts[0].bends.remove(1))
+  moved.fates[9] = :used(1)
+  expect not passes(moved, segments, usual_limits)
+
+  joined.parts[0].bends = [joined.parts[0].bends[0] + joined.parts[0].bends[1]]
+  expect not passes(joined, segments, usual_limits)
 }
 
 // It has a gap of 0.1, a bend, a double of segment 1 and a faulty segment.

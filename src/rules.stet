@@ -1,12 +1,12 @@
 // The rules that every report meets, in the words of plane.stet. Nothing here runs. audit.stet is
 // proved to pass only the reports that meet them.
-import ./drawing { Edge, Kind, Segment }
+import ./drawing { Chain, Edge, Kind, Segment }
 import ./fault { Code, Fault }
 import ./geometry { Line, Point }
 import ./plane { square }
 import ./report { Fate, Move, Part, Report }
 import ./shape { Shape }
-import ./shop { Limits }
+import ./shop { Limits, Sheet }
 
 pub spec fn hold(report: Report, segments: [Segment], limits: Limits) -> Bool {
   tolerance = limits.tolerance.units
@@ -16,13 +16,16 @@ pub spec fn hold(report: Report, segments: [Segment], limits: Limits) -> Bool {
     and every part in report.parts {
       is_sound(part.shape)
         and is_true_to(part, segments, report.moves, tolerance)
+        and bends_are_on(part, tolerance)
         and (part.errors.size > 0
           or (lacks_nothing(part.shape.outline, report, segments) and meets_limits(part, limits)))
     }
 }
 
 pub spec fn meets_limits(part: Part, limits: Limits) -> Bool {
-  limits.sheet is some(sheet) and holes_are_spaced(part.shape, sheet.min_hole_spacing.units)
+  limits.sheet is some(sheet)
+    and holes_are_spaced(part.shape, sheet.min_hole_spacing.units)
+    and bends_have_room(part, sheet, limits.tolerance.units)
 }
 
 // No part is inside another, as a hole that was taken for a part would be.
@@ -117,6 +120,66 @@ pub spec fn stay_apart(edges: [Edge], others: [Edge], gap: Int) -> Bool {
   every a in edges {
     every b in others { plane.stay_apart(a.line(), b.line(), gap) }
   }
+}
+
+// Each bend's pieces join up in a straight line, from one of the part's edges to another.
+pub spec fn bends_are_on(part: Part, tolerance: Int) -> Bool {
+  every run in part.bends {
+    (every i in 1..run.size {
+      run[i - 1].to == run[i].from and plane.passes_within(span(run), run[i].from, tolerance)
+    })
+      and every end in [span(run).from, span(run).to] {
+        is_on(end, part.shape.outline, tolerance)
+          or any hole in part.shape.holes { is_on(end, hole, tolerance) }
+      }
+  }
+}
+
+pub spec fn span(run: Chain) -> Line { Line { from: run[0].from, to: run[run.size - 1].to } }
+
+pub spec fn is_on(point: Point, edges: [Edge], tolerance: Int) -> Bool {
+  any edge in edges { plane.passes_within(edge.line(), point, tolerance) }
+}
+
+// A flange is wide enough up to the outline, each other bend, and a hole that its bend ends on.
+pub spec fn bends_have_room(part: Part, sheet: Sheet, tolerance: Int) -> Bool {
+  width = sheet.min_flange_width.units
+  margin = width + 2 * tolerance
+  every at, run in part.bends {
+    has_room_in(part.shape, span(run), width, margin, sheet.min_hole_spacing.units, tolerance)
+      and every other, other_run in part.bends {
+        other == at or plane.leaves_width(span(run), span(other_run), width, margin)
+      }
+  }
+}
+
+// Each end of the bend is on the outline or a hole that leaves the width. Every other hole keeps
+// its spacing from the bend.
+pub spec fn has_room_in(
+  shape: Shape,
+  bend: Line,
+  width: Int,
+  margin: Int,
+  spacing: Int,
+  tolerance: Int,
+) -> Bool {
+  leaves_width(bend, shape.outline, width, margin)
+    and (every end in [bend.from, bend.to] {
+      is_on(end, shape.outline, tolerance) or any hole in shape.holes {
+        is_on(end, hole, tolerance) and leaves_width(bend, hole, width, margin)
+      }
+    })
+    and every hole in shape.holes {
+      (every edge in hole {
+        plane.stay_apart(bend, edge.line(), spacing) and plane.never_meet(bend, edge.line())
+      })
+        or ((is_on(bend.from, hole, tolerance) or is_on(bend.to, hole, tolerance))
+          and leaves_width(bend, hole, width, margin))
+    }
+}
+
+pub spec fn leaves_width(bend: Line, edges: [Edge], width: Int, margin: Int) -> Bool {
+  every edge in edges { plane.leaves_width(bend, edge.line(), width, margin) }
 }
 
 // Each of the part's edges is a segment of the right kind, as it was drawn or as it was repaired.

@@ -1,0 +1,70 @@
+// Whether a part's bends are on it, and leave the room that the shop needs.
+part of audit
+
+fn bends_are_on(part: Part, tolerance: Length) -> Bool {
+  claim if result { rules.bends_are_on(part, tolerance.units) }
+
+  part.bends.all(run => {
+    bend = span(run)
+    (every i in 1..run.size {
+      run[i - 1].to == run[i].from and bend.is_near(run[i].from, tolerance)
+    })
+      and [bend.from, bend.to].all(
+        end => is_on(end, part.shape.outline, tolerance)
+          or part.shape.holes.any(hole => is_on(end, hole, tolerance))
+      )
+  })
+}
+
+fn span(run: Chain) -> Line { Line { from: run[0].from, to: run[run.size - 1].to } }
+
+fn is_on(point: Point, chain: Chain, tolerance: Length) -> Bool {
+  claim if result { rules.is_on(point, chain, tolerance.units) }
+
+  around = point.bounds().grown(tolerance)
+  chain.any(edge => around.overlaps(edge.line().bounds()) and edge.line().is_near(point, tolerance))
+}
+
+fn bends_have_room(part: Part, sheet: Sheet, tolerance: Length) -> Bool {
+  claim if result { rules.bends_have_room(part, sheet, tolerance.units) }
+
+  bends = part.bends.map(run => span(run))
+  margin: Reach = sheet.min_flange_width + tolerance * 2
+  every at, bend in bends {
+    Strip.along(bend, sheet.min_flange_width, margin) is some(strip)
+      and has_room_in(part.shape, strip, sheet.min_hole_spacing, tolerance)
+      and every other, line in bends { other == at or strip.is_free_of(line) }
+  }
+}
+
+fn has_room_in(shape: Shape, strip: Strip, spacing: Length, tolerance: Length) -> Bool {
+  claim if result {
+    rules.has_room_in(
+      shape, strip.bend, strip.width.units, strip.margin.units, spacing.units, tolerance.units,
+    )
+  }
+
+  bend = strip.bend
+  is_free_of(strip, shape.outline)
+    and [bend.from, bend.to].all(
+      end => is_on(end, shape.outline, tolerance)
+        or shape.holes.any(hole => borders(hole, end, strip, tolerance))
+    )
+    and shape.holes.all(
+      hole => hole.all(edge => bend.is_clear_of(edge.line(), spacing))
+        or borders(hole, bend.from, strip, tolerance)
+        or borders(hole, bend.to, strip, tolerance)
+    )
+}
+
+fn borders(hole: Chain, end: Point, strip: Strip, tolerance: Length) -> Bool {
+  is_on(end, hole, tolerance) and is_free_of(strip, hole)
+}
+
+fn is_free_of(strip: Strip, chain: Chain) -> Bool {
+  claim if result {
+    rules.leaves_width(strip.bend, chain, strip.width.units, strip.margin.units)
+  }
+
+  chain.all(edge => strip.is_free_of(edge.line()))
+}
