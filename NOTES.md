@@ -30,6 +30,8 @@
 - A segment is a duplicate if it lies within the tolerance of a kept one of its kind from end to
   end. The longest is kept, and of equals the first. One that's no longer than the tolerance has to
   lie exactly on it. So a sliver that's thinner than the tolerance is read as a doubled line.
+- In a loop that's closed as it was drawn, and is on average wider than the tolerance, a cut only
+  doubles another by lying exactly on it. So a flawless drawing may have corners of any sharpness.
 - Two cuts that overlap without either covering the other are an error, unless closing a gap mends it.
 - A gap is closed only between two loose ends of the same kind, nearest first, by moving one onto
   the other. Ends that already meet never move.

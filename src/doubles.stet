@@ -1,6 +1,7 @@
 // Finds the segments that were drawn more than once.
-import ./drawing { Segment }
-import ./geometry { Length }
+import ./drawing { Chain, Edge, Segment }
+import ./geometry { Length, Point }
+import ./loops { closed_runs }
 import ./nearby { Nearby }
 
 // Whether `extra` lies along `original` from end to end, and so adds nothing to it.
@@ -26,6 +27,7 @@ pub fn find_originals(segments: [Segment], tolerance: Length) -> List<Size?> {
   }
 
   index = Nearby(segments.map(segment => segment.line().bounds()))
+  loop_of = whole_loops(segments, tolerance)
   var longest_first = List.filled_by(segments.size, at => at)
   longest_first.sort_by_int(at => -segments[at].line().squared_length())
 
@@ -35,9 +37,41 @@ pub fn find_originals(segments: [Segment], tolerance: Length) -> List<Size?> {
     candidates = index.overlapping(segments[at].from.bounds().grown(tolerance))
     originals[at] = candidates
       .filter(other => is_kept[other] and doubles(segments[at], segments[other], tolerance))
+      .filter(
+        other => loop_of[at] is none
+          or loop_of[at] != loop_of[other]
+          or doubles(segments[at], segments[other], 0)
+      )
       .min()
     is_kept[at] = originals[at] is none
   }
 
   originals
+}
+
+// For each cut, the loop that it's in, if that's closed as it was drawn and is more than a sliver.
+// The sides of a sharp corner come within the tolerance of each other, and dropping one would break
+// such a loop. So one of its cuts only doubles another by lying exactly on it.
+fn whole_loops(segments: [Segment], tolerance: Length) -> List<Size?> {
+  var cuts = List<Edge>(), seen = Set<(Point, Point)>()
+  for at, segment in segments {
+    Segment { kind, from, to } = segment
+    if kind != :cut or from == to or seen.has((from, to)) or seen.has((to, from)) { continue }
+    seen.add((from, to))
+    cuts.push(Edge { segment: at, from, to })
+  }
+
+  var loop_of = List<Size?>.filled(segments.size, none)
+  for number, chain in closed_runs(cuts) {
+    if is_sliver(chain, tolerance) { continue }
+    for edge in chain { loop_of[edge.segment] = number }
+  }
+
+  loop_of
+}
+
+// A long, thin loop's width is twice its area over its perimeter.
+fn is_sliver(chain: Chain, tolerance: Length) -> Bool {
+  twice_the_area = chain.sum(edge => i128(edge.line().across(chain[0].from))).abs()
+  twice_the_area <= i128(tolerance.units) * chain.sum(edge => edge.line().squared_length().isqrt())
 }

@@ -1,4 +1,4 @@
-import ./sketch { bend, cut }
+import ./sketch { bend, cut, polygon, rectangle }
 
 fn is_double(extra: Segment) -> Bool {
   find_originals([cut(0, 0, 10, 0), extra], 0.1) == [none, some(0)]
@@ -27,4 +27,17 @@ test "the longest is kept, wherever it comes" {
 test "a double of a double is kept if it's too far from the original" {
   lines = [cut(0, 0, 10, 0), cut(0, 0.08, 10, 0.08), cut(0, 0.16, 10, 0.16)]
   expect find_originals(lines, 0.1) == [none, some(0), none]
+}
+
+test "the sides of a closed loop don't double each other, unless it's a sliver" {
+  dart = polygon([(0, 0), (10, 0), (10, 5), (0.5, 0.05)])
+  expect find_originals(dart, 0.1) == [none, none, none, none]
+  expect find_originals(rectangle(0, 0, 10, 0.1), 0.1) == [none, none, some(0), none]
+}
+
+test "a closed loop may still double another, or run back exactly over itself" {
+  twice = rectangle(0, 0, 10, 5) + rectangle(0.05, 0.05, 10.05, 5.05)
+  expect find_originals(twice, 0.1)[4..] == [some(0), some(1), some(2), some(3)]
+  overrun = polygon([(0, 0), (10.05, 0), (10, 0), (10, 5)])
+  expect find_originals(overrun, 0.1) == [none, some(0), none, none]
 }

@@ -18,7 +18,7 @@ pub fn join_cuts(cuts: [Edge]) -> Joined {
     corners = edges_by_corner(group)
     faults = corner_faults(corners) + crossings
     if faults.is_empty() {
-      joined.loops.push(walk_around(group[0], corners))
+      joined.loops.push(walk(group[0], corners))
     } else {
       joined.broken.push(Scrap { edges: group, faults })
     }
@@ -88,11 +88,28 @@ fn corner_faults(corners: Map<Point, List<Edge>>) -> List<Fault> {
   })
 }
 
-// Exactly two edges have to meet at each corner.
-fn walk_around(first: Edge, corners: Map<Point, List<Edge>>) -> Chain {
+// The loops at each of whose corners just two of the edges meet. They may cross.
+pub fn closed_runs(edges: [Edge]) -> List<Chain> {
+  corners = edges_by_corner(edges)
+  var runs = List<Chain>(), walked = Set<Size>()
+  for edge in edges {
+    if walked.has(edge.segment) { continue }
+    (onward, back) = (walk(edge, corners), walk(edge.reversed(), corners))
+    for each in onward + back { walked.add(each.segment) }
+    if onward[onward.size - 1].to == edge.from and corners[edge.from].size == 2 {
+      runs.push(onward)
+    }
+  }
+
+  runs
+}
+
+// Goes on until it's back at the start, or at a corner that doesn't have exactly two edges.
+fn walk(first: Edge, corners: Map<Point, List<Edge>>) -> Chain {
   var chain: List<Edge> = [first], last = first
   while last.to != first.from {
     choices = corners.get(last.to) else panic("each end of an edge is a corner")
+    if choices.size != 2 { break }
     last = if choices[0].segment == last.segment { choices[1] } else { choices[0] }
     chain.push(last)
   }

@@ -1,0 +1,119 @@
+// A service that refused everything would pass the audit, but not these. They draw good parts as
+// CAD programs do, with arcs of many short segments, and then make a mess of them.
+import math { pi }
+import random
+import ./drawing { Segment }
+import ./geometry { Mm, Point }
+import ./inspection { inspect }
+import ./report { Report }
+import ./sketch { at, usual_limits }
+
+type Place = (F64, F64)
+
+// The corners of an arc, about `step` apart, from one angle to another.
+fn arc(center: Place, radius: F64, from: F64, to: F64, step: F64) -> List<Place> {
+  count = max(((to - from).abs() * radius / step).round().to_int_clamped(0, 10_000), 2)
+  List.filled_by(count + 1, i => {
+    angle = from + (to - from) * F64(i) / F64(count)
+    (center.0 + radius * angle.cos(), center.1 + radius * angle.sin())
+  })
+}
+
+// A plate of 60 by 40 with rounded corners, a round hole, a slot, and a hole whose arc meets its
+// straight side at this angle.
+fn loops(step: F64, tip: F64) -> List<List<Place>> {
+  outline = arc((58.0, 2.0), 2.0, -pi / 2.0, 0.0, step)
+    + arc((58.0, 38.0), 2.0, 0.0, pi / 2.0, step)
+    + arc((2.0, 38.0), 2.0, pi / 2.0, pi, step)
+    + arc((2.0, 2.0), 2.0, pi, 1.5 * pi, step)
+  var round = arc((8.0, 20.0), 1.5, 0.0, 2.0 * pi, step)
+  _ = round.pop()
+  slot = arc((40.0, 10.0), 1.0, -pi / 2.0, pi / 2.0, step)
+    + arc((30.0, 10.0), 1.0, pi / 2.0, 1.5 * pi, step)
+  radius = 4.0 / tip.sin()
+  [
+    outline,
+    round,
+    slot,
+    arc((40.0, 25.0 - radius * tip.cos()), radius, pi / 2.0 - tip, pi / 2.0 + tip, step),
+  ]
+}
+
+fn micrometers(length: F64) -> Int { (length * 1000.0).round().to_int() else panic("it's small") }
+
+// The plate's lines and a bend, turned about the origin. `step` is in micrometers, and `tip` is in
+// degrees.
+fn plate(step: Int, tip: Int, angle: F64) -> List<Segment> {
+  var segments: List<Segment> = [
+    Segment { kind: :bend, from: turned((20.0, 0.0), angle), to: turned((20.0, 40.0), angle) },
+  ]
+  for places in loops(F64(step) / 1000.0, F64(tip).to_radians()) {
+    corners = places.map(place => turned(place, angle))
+    for i, from in corners {
+      segments.push(Segment { kind: :cut, from, to: corners[(i + 1) % corners.size] })
+    }
+  }
+
+  segments
+}
+
+fn turned(place: Place, angle: F64) -> Point {
+  (x, y) = place
+  at(
+    Mm.units(micrometers(x * angle.cos() - y * angle.sin())),
+    Mm.units(micrometers(x * angle.sin() + y * angle.cos())),
+  )
+}
+
+fn jumbled(segments: [Segment], edit rng: random.Rng) -> List<Segment> {
+  var jumble = segments.map(it => if rng.below(2) == 0 {
+    it
+  } else {
+    Segment { ..it, from: it.to, to: it.from }
+  })
+
+  rng.shuffle(edit jumble)
+  jumble
+}
+
+fn length_of_cuts(segments: [Segment]) -> F64 {
+  var length = 0.0
+  for it in segments {
+    if it.kind == :cut {
+      length += F64(it.to.x - it.from.x).hypot(F64(it.to.y - it.from.y))
+    }
+  }
+
+  length
+}
+
+// The report has the plate as its one good part, with an edge for each line that was meant.
+fn expect_plate(report: Report, meant: [Segment]) {
+  expect report.errors.map(error => error.code) == []
+  [part] = report.parts else panic("there should be one part")
+  expect part.errors == [] and part.shape.holes.size == 3 and part.bends.size == 1
+  expect part.edges().size == meant.size
+  expect (F64(part.cut_length()) - length_of_cuts(meant)).abs() <= 0.001
+}
+
+// From well under the tolerance of 100 micrometers to well over it.
+type Step = Int where 30 <= it <= 600
+type Tip = Int where 10 <= it <= 90
+
+test "a flawless drawing needs no repairs, however fine its arcs and sharp its corners" (
+  step: Step,
+  tip: Tip,
+  seed: u64,
+) {
+  var rng = random.new(seed)
+  meant = plate(step, tip, rng.float() * 2.0 * pi)
+  report = inspect(jumbled(meant, edit rng), usual_limits)
+  expect_plate(report, meant)
+  expect not report.has_repairs()
+}
+
+test "an arc that leaves a straight side gently isn't taken for a double of it" {
+  meant = plate(each(110, 160, 250), each(10, 20, 45), 0.0)
+  expect_plate(inspect(meant, usual_limits), meant)
+  expect_plate(inspect(meant + meant, usual_limits), meant)
+}
