@@ -28,8 +28,11 @@
 
 **Repairs**
 - A segment is a duplicate if it lies within the tolerance of a kept one of its kind from end to
-  end. The longest is kept, and of equals the first. One that's no longer than the tolerance has to
-  lie exactly on it. So a sliver that's thinner than the tolerance is read as a doubled line.
+  end, and doesn't lead away from it by half its length or more. The longest is kept, and of equals
+  the first. So a sliver that's thinner than the tolerance is read as a doubled line, and so may be
+  the tip of a corner that's sharper than 45 degrees.
+- One that's no longer than the tolerance has to lie exactly on the kept one, or match it end for
+  end to within half its own length. A fine arc that's doubled farther off than that is an error.
 - In a loop that's closed as it was drawn, and is on average wider than the tolerance, a cut only
   doubles another by lying exactly on it. So a flawless drawing may have corners of any sharpness.
 - Two cuts that overlap without either covering the other are an error, unless closing a gap mends it.

@@ -88,12 +88,12 @@ fn length_of_cuts(segments: [Segment]) -> F64 {
 }
 
 // The report has the plate as its one good part, with an edge for each line that was meant.
-fn expect_plate(report: Report, meant: [Segment]) {
+fn expect_plate(report: Report, meant: [Segment], length_error: F64 = 0.001) {
   expect report.errors.map(error => error.code) == []
   [part] = report.parts else panic("there should be one part")
   expect part.errors == [] and part.shape.holes.size == 3 and part.bends.size == 1
   expect part.edges().size == meant.size
-  expect (F64(part.cut_length()) - length_of_cuts(meant)).abs() <= 0.001
+  expect (F64(part.cut_length()) - length_of_cuts(meant)).abs() <= length_error
 }
 
 // From well under the tolerance of 100 micrometers to well over it.
@@ -116,4 +116,60 @@ test "an arc that leaves a straight side gently isn't taken for a double of it" 
   meant = plate(each(110, 160, 250), each(10, 20, 45), 0.0)
   expect_plate(inspect(meant, usual_limits), meant)
   expect_plate(inspect(meant + meant, usual_limits), meant)
+}
+
+// Each end is shifted by up to `slop` micrometers each way.
+fn roughly(segment: Segment, slop: Int, edit rng: random.Rng) -> Segment {
+  Segment {
+    ..segment,
+    from: shifted(segment.from, slop, edit rng),
+    to: shifted(segment.to, slop, edit rng),
+  }
+}
+
+fn shifted(point: Point, slop: Int, edit rng: random.Rng) -> Point {
+  at(
+    point.x + Mm.units(rng.below(2 * slop + 1) - slop),
+    point.y + Mm.units(rng.below(2 * slop + 1) - slop),
+  )
+}
+
+table Mess | has_gaps: Bool | has_doubles: Bool {
+  gaps     | true           | false
+  doubles  | false          | true
+  both     | true           | true
+}
+
+// An end is off by much less than its segment is long, or there'd be no telling what was meant.
+fn expect_repaired(step: Int, tip: Int, mess: Mess, seed: u64) {
+  var rng = random.new(seed), segments = List<Segment>()
+  (meant, slop) = (plate(step, tip, rng.float() * 2.0 * pi), step / 20)
+  for segment in meant {
+    segments.push(if mess.has_gaps { roughly(segment, slop, edit rng) } else { segment })
+    for _ in 0..if mess.has_doubles { rng.below(3) } else { 0 } {
+      segments.push(roughly(segment, slop, edit rng))
+    }
+  }
+
+  report = inspect(jumbled(segments, edit rng), usual_limits)
+
+  // The shifts mostly cancel out, and only lengthen the arcs a little.
+  expect_plate(report, meant, 0.5)
+  expect report.duplicates.size == segments.size - meant.size
+}
+
+// Where a loop has flaws, a sharper corner may be read as a doubled line (NOTES.md).
+type BluntTip = Tip where it >= 45
+
+test "a good part with fine arcs is found despite gaps, and doubles that are a little off" (
+  step: Step,
+  tip: BluntTip,
+  mess: Mess,
+  seed: u64,
+) {
+  expect_repaired(step, tip, mess, seed)
+}
+
+test "a segment that's about as long as the tolerance isn't taken for a double of the next" {
+  expect_repaired(each(40, 80, 100, 105, 110), each(60, 90), each(Mess.all), 1)
 }

@@ -6,14 +6,26 @@ import ./nearby { Nearby }
 
 // Whether `extra` lies along `original` from end to end, and so adds nothing to it.
 pub fn doubles(extra: Segment, original: Segment, tolerance: Length) -> Bool {
-  // A segment that's no longer than the tolerance is that near to each one that it joins, as in a
-  // finely divided arc. So it has to lie exactly on the original.
-  reach: Length = if extra.from.is_near(extra.to, tolerance) { 0 } else { tolerance }
-  line = original.line()
-  extra.kind == original.kind
-    and extra.from != extra.to
-    and line.is_near(extra.from, reach)
-    and line.is_near(extra.to, reach)
+  (line, squared_length) = (original.line(), extra.line().squared_length())
+  if extra.kind != original.kind or extra.from == extra.to { return false }
+  if not line.is_near(extra.from, tolerance) or not line.is_near(extra.to, tolerance) {
+    return false
+  }
+
+  // A segment that's about as long as the tolerance is that near to each one that it joins, as in a
+  // finely divided arc. But it leads away from those, and a double doesn't.
+  if not extra.from.is_near(extra.to, tolerance) {
+    rise = (line.distance(extra.to) - line.distance(extra.from)).units
+    return 4 * rise * rise < squared_length
+  }
+
+  // One that's shorter still may be a whole side of some tiny feature. So it has to lie exactly on
+  // the original, or match it end for end to within half its length.
+  (line.is_near(extra.from, 0) and line.is_near(extra.to, 0))
+    or [line, line.reversed()].any(
+      it => 4 * max(it.from.squared_distance(extra.from), it.to.squared_distance(extra.to))
+        < squared_length
+    )
 }
 
 // For each segment, the one that's kept in its place, or none if it's kept itself. The longest is

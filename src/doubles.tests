@@ -19,6 +19,17 @@ test "a tiny segment isn't a double of the one that it joins" {
   expect not is_double(cut(10, 0, 10.02, 0.01))
 }
 
+test "a short segment isn't a double of one that it carries on from or turns away from" {
+  expect not is_double(cut(9.99, 0, 10.1, 0)) and not is_double(cut(10, 0, 9.92, 0.08))
+  expect is_double(cut(5, 0.09, 5.11, 0.1))
+}
+
+test "a tiny segment is a double of one that it nearly matches" {
+  tiny = cut(0, 0, 0.06, 0)
+  expect find_originals([tiny, cut(0.06, 0.029, 0, 0.029)], 0.1) == [none, some(0)]
+  expect find_originals([tiny, cut(0.06, 0.03, 0, 0.03)], 0.1) == [none, none]
+}
+
 test "the longest is kept, wherever it comes" {
   expect find_originals([cut(0, 0, 4, 0), cut(4, 0, 10, 0), cut(0, 0, 10, 0)], 0.1)
     == [some(2), some(2), none]
