@@ -122,6 +122,44 @@ test "any closed figures get a report that keeps the rules" (
   expect inspect(segments, Limits { tolerance, sheet }).fates.size == segments.size
 }
 
+// A polygon with its corners at random on a circle.
+fn round_polygon(center: Point, radius: F64, sides: Int, edit rng: random.Rng) -> List<Segment> {
+  polygon(List.filled_by(sides, i => {
+    angle = 6.28 * (F64(i) + 0.8 * rng.float()) / F64(sides)
+    corner = roughly_turned(at(Mm.units(radius.to_int_clamped(0, 100_000)), 0), angle, edit rng)
+    (center.x + corner.x, center.y + corner.y)
+  }))
+}
+
+// The audit and the steps measure in different ways. If they disagreed by a hair, an order would
+// be refused with a panic. So this lowers the limits to what was measured, until the part passes.
+test "a part is good at the very limits that it's measured to meet" (seed: u64) {
+  var rng = random.new(seed)
+  outline = round_polygon(at(0, 0), 20_000.0, 8, edit rng)
+  var segments = outline + round_polygon(at(1, 0), 500.0, 3, edit rng)
+  for (from, to) in [(0, 2), (4, 5)] {
+    segments.push(Segment {
+      kind: :bend,
+      from: outline[from].line().point_at(200 + rng.below(600), 1000),
+      to: outline[to].line().point_at(200 + rng.below(600), 1000),
+    })
+  }
+
+  var sheet = Sheet { thickness: 1, min_hole_spacing: 30, min_flange_width: 30 }
+  loop {
+    report = inspect(segments, Limits { tolerance: 0.01, sheet })
+    expect report.errors == [] and report.parts.size == 1 and report.parts[0].bends.size == 2
+    error = report.parts[0].errors.first() else return
+    measured = error.measured else panic("only a limit should be broken")
+    expect error.limit is some(limit) and measured < limit
+    if error.code == :hole_too_close {
+      sheet.min_hole_spacing = measured
+    } else {
+      sheet.min_flange_width = measured
+    }
+  }
+}
+
 // Turns a point about the origin, and then shifts it by up to 0.03 each way.
 fn roughly_turned(point: Point, angle: F64, edit rng: random.Rng) -> Point {
   (x, y) = (F64(point.x), F64(point.y))
