@@ -13,7 +13,7 @@ pub type Owner = verbs.HasRole<Text, owner_role>
 
 // A customer sees their own rows, and an estimator sees everyone's.
 pub fn read_row<T>(caller: SignedIn<Text>, stored: Private<T>) -> read T? {
-  claim if result is not none { stored.owner == caller.id or caller.role >= estimator_role }
+  claim (result is not none) == (stored.owner == caller.id or caller.role >= estimator_role)
 
   stored.read(
     private_rows.read_as(if caller.role >= estimator_role { stored.owner } else { caller.id })

@@ -159,9 +159,14 @@ test "once the tolerance is tightened, a repair that needed the old one can't be
     expect log_in("olga").put("/shop", usual_shop.replace("0.1", "0.01")).status() == 200
     expect ed.post("{path}/decision", accept_both).text_at("error") == "limits_changed"
 
+    sent = ann.get(path)
     expect ann.post("{path}/recheck", "").status() == 403
     expect ed.post("{path}/recheck", "").int_at("revision") == 2
     expect ann.get(path).text_at("drawings.0.errors.0.code") == "open_end"
+    for field in ["reference", "customer", "received_at", "drawings.0.segments.3.to"] {
+      expect ann.get(path).json_at(field) == sent.json_at(field)
+    }
+
     expect ed.post("{path}/decision", accept_one(3, 0)).text_at("error") == "revision_changed"
     expect ed.post("{path}/decision", accept_one(3, 0).replace(":1,", ":2,")).status() == 200
     expect ed.post("{path}/recheck", "").text_at("error") == "already_decided"

@@ -29,6 +29,15 @@ pub fn Checked.new(take drawing: Drawing, shop: Shop) -> Checked {
 }
 
 pub fn Checked.is_current(self, shop: Shop) -> Bool {
+  claim if result {
+    @limits.tolerance == shop.tolerance
+      and if @limits.sheet is some(sheet) {
+        shop.sheets.has(sheet) and sheet.thickness == @drawing.thickness
+      } else {
+        true
+      }
+  }
+
   @limits == shop.limits_for(@drawing.thickness)
 }
 
@@ -85,8 +94,29 @@ pub type Refusal =
   | repairs_not_approved(drawing: Size)
   | limits_changed(drawing: Size)
 
+// Whether this is what the customer sent as the other order, whatever has been made of it since.
+pub fn Order.is_sent_as(self, other: Order) -> Bool {
+  @reference == other.reference
+    and @customer == other.customer
+    and @received_at == other.received_at
+    and @drawings.size == other.drawings.size
+    and every at, checked in @drawings { checked.drawing == other.drawings[at].drawing }
+}
+
 // The same order, held to the shop's limits as they are now.
 pub fn Order.rechecked(self, shop: Shop) -> Order {
+  claim fails == (@decision is not none)
+  claim if succeeds {
+    result.is_sent_as(self) and result.revision == @revision + 1 and result.decision is none
+  }
+
+  claim if succeeds {
+    every checked in result.drawings {
+      checked.is_current(shop)
+        and rules.hold(checked.report, checked.drawing.segments, checked.limits)
+    }
+  }
+
   if @decision is not none { fail Refusal.already_decided }
   drawings = @drawings.map(checked => Checked(checked.drawing, shop))
   Order {
@@ -113,9 +143,19 @@ pub fn Order.decide(edit self, revision: Int, take decision: Decision, shop: Sho
   }
 
   claim if succeeds { revision == old @revision }
-  claim @drawings == old @drawings
+  claim @drawings == old @drawings and @revision == old @revision and @is_sent_as(old self)
   claim if succeeds {
     every id in (old decision).accepted { @drawings[id.drawing].is_current(shop) }
+  }
+
+  // Nothing else stands in an estimator's way.
+  claim if (old @decision) is none
+      and revision == old @revision
+      and (every drawing in (old decision).approved_drawings { drawing < @drawings.size })
+      and (every id in (old decision).accepted {
+        may_accept(old @drawings, id, (old decision).approved_drawings, shop)
+      }) {
+    succeeds
   }
 
   @confirm_unchanged(revision)
@@ -128,6 +168,15 @@ pub fn Order.decide(edit self, revision: Int, take decision: Decision, shop: Sho
   }
 
   @decision = decision
+}
+
+spec fn may_accept(drawings: [Checked], id: PartId, approved: Set<Size>, shop: Shop) -> Bool {
+  drawings.get(id.drawing) is some(checked)
+    and checked.is_current(shop)
+    and checked.report.parts.get(id.part) is some(part)
+    and part.errors.size == 0
+    and (approved.has(id.drawing)
+      or checked.report.moves.size + checked.report.duplicates.size == 0)
 }
 
 fn Order.refusal_of(self, id: PartId, decision: Decision, shop: Shop) -> Refusal? {
