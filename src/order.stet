@@ -191,6 +191,12 @@ fn Order.refusal_of(self, id: PartId, decision: Decision, shop: Shop) -> Refusal
   none
 }
 
+// Whether each accepted part, if there are any, was checked against this shop's limits.
+pub fn Order.is_accepted_under(self, shop: Shop?) -> Bool {
+  decision = @decision else return true
+  decision.accepted.all(id => shop is some(it) and @drawings[id.drawing].is_current(it))
+}
+
 pub type Status = waiting | decided
 
 pub fn Order.status(self) -> Status {

@@ -79,18 +79,52 @@ pub State is saved_state.Stored {
     only_own = orders.all_old_rows(before.orders, row => row.owner == tx.user_id or is_estimator)
     tx.guard_rule("a customer changes only their own orders", only_own)
 
-    is_final = orders.all_old_rows(
-      before.orders,
-      row => row.read(private_rows.read_as(row.owner)) is some(order) and order.decision is none,
-    )
+    is_final = orders.all_old_rows(before.orders, row => opened(row).decision is none)
     tx.guard_rule("a decided order is never changed or removed", is_final)
 
     only_estimators = orders.all_new_values(
       before.orders,
-      row => row.read(private_rows.read_as(row.owner))?.status(),
+      row => opened(row).status(),
       status => status == :waiting or is_estimator,
     )
     tx.guard_rule("only an estimator decides an order", only_estimators)
+
+    only_withdrawn = orders.all_changes(before.orders, (_, was, now) => {
+      now is not none or was?.owner == tx.user_id
+    })
+
+    tx.guard_rule("only its customer removes an order", only_withdrawn)
+
+    as_sent = all_edits(before, after, (was, now) => now.is_sent_as(was))
+      and orders.all_changes(
+        before.orders,
+        (_, was, now) => was is none or now is none or was?.owner == now?.owner,
+      )
+    tx.guard_rule("an order stays as it was sent, and with its customer", as_sent)
+
+    // An estimator names the revision that they approve, so a report can't change within one.
+    revised = all_edits(
+      before,
+      after,
+      (was, now) => if now.drawings == was.drawings and now.revision == was.revision {
+        true
+      } else {
+        now.revision > was.revision and now.decision is none and is_estimator
+      },
+    )
+    tx.guard_rule("a report only changes when an estimator makes a new revision", revised)
+
+    within_limits = orders.all_changes(before.orders, (_, _, now) => {
+      opened(now else return true).is_accepted_under(shop)
+    })
+
+    tx.guard_rule("a part is only accepted under the shop's present limits", within_limits)
+
+    is_summed_up = orders.all_changes(
+      before.orders,
+      (id, _, now) => sums_up(summaries.get(id), now),
+    ) and summaries.all_changes(before.summaries, (id, _, now) => sums_up(now, orders.get(id)))
+    tx.guard_rule("each order has its own summary, and there are no others", is_summed_up)
 
     within_quota = summaries.count_by(it => it.lists, list_key(tx.user_id, :waiting))
         <= max_waiting_orders
@@ -101,4 +135,21 @@ pub State is saved_state.Stored {
       message: "You have too much waiting for a decision. Withdraw an order first.",
     )
   }
+}
+
+// Only the rules may call this (main.stet).
+fn opened<T>(row: Private<T>) -> read T {
+  row.read(private_rows.read_as(row.owner)) else panic("an owner can read their row")
+}
+
+// Tests each order that was there before and still is, if it has changed.
+fn all_edits(before: State, after: State, holds: fn(Order, Order) -> Bool) -> Bool {
+  after.orders.all_changes(before.orders, (_, was, now) => match (was, now) {
+    (some(old_row), some(new_row)) => holds(opened(old_row), opened(new_row))
+    else => true
+  })
+}
+
+fn sums_up(summary: Private<Summary>?, order: Private<Order>?) -> Bool {
+  summary == order.map(row => Private(row.owner, opened(row).summary()))
 }
