@@ -2,6 +2,7 @@
 import error
 import server/http { SignedIn }
 import server/private_rows { Private }
+import server/saved_state { Tx }
 import server/verbs
 
 pub const customer_role = 0
@@ -25,9 +26,15 @@ pub fn listed_customer(caller: SignedIn<Text>) -> Text? {
   if caller.role >= estimator_role { none } else { caller.id }
 }
 
+// A route has already tested the caller's role, but the proofs of `State.rules` only know what a
+// change itself has tested.
+pub fn confirm_role(tx: Tx, role: Int) {
+  if tx.role < role { fail error.forbidden() }
+}
+
 // An estimator declines an order instead, so that its customer gets an answer.
-pub fn permit_withdrawal(caller: SignedIn<Text>, customer_id: Str) {
-  if caller.id != customer_id {
+pub fn permit_withdrawal(tx: Tx, customer_id: Str) {
+  if tx.user_id != customer_id {
     fail error.forbidden("only its customer can withdraw an order")
   }
 }

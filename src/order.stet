@@ -103,6 +103,10 @@ pub fn Order.is_sent_as(self, other: Order) -> Bool {
     and every at, checked in @drawings { checked.drawing == other.drawings[at].drawing }
 }
 
+pub fn Order.is_revision_of(self, earlier: Order) -> Bool {
+  @is_sent_as(earlier) and @revision > earlier.revision and @decision is none
+}
+
 // The same order, held to the shop's limits as they are now.
 pub fn Order.rechecked(self, shop: Shop) -> Order {
   claim fails == (@decision is not none)

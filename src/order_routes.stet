@@ -44,7 +44,7 @@ fn submit(caller: SignedIn<Text>, request: Request, new: NewOrder) -> Response {
     id = tx.new_id()
     order = Order(new.reference, caller_name(tx), tx.now, drawings)
     response = Created(summary_view(id, order.summary())).respond()
-    state.save_order(id, tx.user_id, order)
+    state.add_order(id, tx.user_id, order)
     response
   })
 }
@@ -80,9 +80,9 @@ fn show(caller: SignedIn<Text>, request: Request, id: Str) -> OrderView {
 }
 
 fn withdraw(caller: SignedIn<Text>, request: Request, id: Str) -> Response {
-  database.write(request, caller, (state, _) => {
+  database.write(request, caller, (state, tx) => {
     (owner, order) = find(state, caller, id)
-    access.permit_withdrawal(caller, owner)
+    access.permit_withdrawal(tx, owner)
     if order.status() == :decided { fail to_error(:already_decided) }
     state.remove_order(id)
     http.empty(204)
@@ -101,6 +101,7 @@ data NewDecision is Json {
 
 fn decide(estimator: Estimator, request: Request, id: Str, new: NewDecision) -> Response {
   database.write(request, estimator.caller, (state, tx) => {
+    access.confirm_role(tx, access.estimator_role)
     decision = Decision {
       estimator: caller_name(tx),
       decided_at: tx.now,
@@ -123,13 +124,15 @@ fn decide(estimator: Estimator, request: Request, id: Str, new: NewDecision) -> 
 }
 
 fn recheck(estimator: Estimator, request: Request, id: Str) -> Response {
-  (owner, seen) = database.read(request, state => find(state, estimator.caller, id))
+  (_, seen) = database.read(request, state => find(state, estimator.caller, id))
   shop = current_shop(database.state())
   order = request.compute(() => seen.rechecked(shop) catch refusal { fail to_error(refusal) })
 
-  database.write(request, estimator.caller, (state, _) => {
-    (_, current) = find(state, estimator.caller, id)
+  database.write(request, estimator.caller, (state, tx) => {
+    access.confirm_role(tx, access.estimator_role)
+    (owner, current) = find(state, estimator.caller, id)
     current.confirm_unchanged(seen.revision) catch refusal { fail to_error(refusal) }
+    if not order.is_revision_of(current) { panic("an order changed within one revision") }
     state.save_order(id, owner, order)
     http.json_of(200, summary_view(id, order.summary()))
   })

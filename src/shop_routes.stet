@@ -17,7 +17,8 @@ pub fn add_routes(edit router: http.Router<Text>) {
 fn show(_: SignedIn<Text>) -> Shop { error.found(database.state().shop) }
 
 fn set(owner: Owner, request: Request, shop: Shop) -> Response {
-  database.write(request, owner.caller, (state, _) => {
+  database.write(request, owner.caller, (state, tx) => {
+    access.confirm_role(tx, access.owner_role)
     state.shop = shop
     http.json_of(200, shop)
   })

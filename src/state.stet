@@ -43,6 +43,11 @@ pub fn list_key(customer_id: Str?, status: Status?) -> (Text, Text) {
   (customer_id else "", status?.name else "")
 }
 
+pub fn State.add_order(edit self, id: Str, customer_id: Str, take order: Order) {
+  @summaries.insert(id, Private(customer_id, order.summary()))
+  @orders.insert(id, Private(customer_id, order))
+}
+
 pub fn State.save_order(edit self, id: Str, customer_id: Str, take order: Order) {
   @summaries.put(id, Private(customer_id, order.summary()))
   @orders.put(id, Private(customer_id, order))
@@ -63,68 +68,74 @@ pub const database = saved_state.Database<State>.new()
 pub State is saved_state.Stored {
   keeps_members = true
 
+  // Each rule but the last is proved for every route, including any that's added later.
   fn rules(before: State, after: State, edit tx: Tx) {
     // A new table won't compile until it's listed here.
     State { shop, orders, summaries } = after
 
-    tx.guard_rule(
-      "only the owner sets the shop's limits",
-      shop == before.shop or tx.role >= access.owner_role,
-    )
+    only_owner = shop == before.shop or tx.role >= access.owner_role
+    kept_only_owner = tx.keeps_rule("only the owner sets the shop's limits", only_owner)
+    proved require kept_only_owner
 
     true_owner = orders.all_new_values(before.orders, row => row.owner, id => id == tx.user_id)
-    tx.guard_rule("an order belongs to the customer who sent it", true_owner)
+    kept_true_owner = tx.keeps_rule("an order belongs to the customer who sent it", true_owner)
+    proved require kept_true_owner
 
     is_estimator = tx.role >= access.estimator_role
     only_own = orders.all_old_rows(before.orders, row => row.owner == tx.user_id or is_estimator)
-    tx.guard_rule("a customer changes only their own orders", only_own)
+    kept_only_own = tx.keeps_rule("a customer changes only their own orders", only_own)
+    proved require kept_only_own
 
     is_final = orders.all_old_rows(before.orders, row => opened(row).decision is none)
-    tx.guard_rule("a decided order is never changed or removed", is_final)
+    kept_is_final = tx.keeps_rule("a decided order is never changed or removed", is_final)
+    proved require kept_is_final
 
     only_estimators = orders.all_new_values(
       before.orders,
       row => opened(row).status(),
       status => status == :waiting or is_estimator,
     )
-    tx.guard_rule("only an estimator decides an order", only_estimators)
+    kept_only_estimators = tx.keeps_rule("only an estimator decides an order", only_estimators)
+    proved require kept_only_estimators
 
-    only_withdrawn = orders.all_changes(before.orders, (_, was, now) => {
-      now is not none or was?.owner == tx.user_id
-    })
+    only_withdrawn = orders.all_changes(
+      before.orders,
+      (_, was, now) => now is not none or was?.owner == tx.user_id,
+    )
+    kept_only_withdrawn = tx.keeps_rule("only its customer removes an order", only_withdrawn)
+    proved require kept_only_withdrawn
 
-    tx.guard_rule("only its customer removes an order", only_withdrawn)
-
-    as_sent = all_edits(before, after, (was, now) => now.is_sent_as(was))
-      and orders.all_changes(
-        before.orders,
-        (_, was, now) => was is none or now is none or was?.owner == now?.owner,
-      )
-    tx.guard_rule("an order stays as it was sent, and with its customer", as_sent)
+    as_sent = all_edits(
+      before,
+      after,
+      (was, now) => now.owner == was.owner and opened(now).is_sent_as(opened(was)),
+    )
+    kept_as_sent = tx.keeps_rule("an order stays as it was sent, and with its customer", as_sent)
+    proved require kept_as_sent
 
     // An estimator names the revision that they approve, so a report can't change within one.
     revised = all_edits(
       before,
       after,
-      (was, now) => if now.drawings == was.drawings and now.revision == was.revision {
-        true
-      } else {
-        now.revision > was.revision and now.decision is none and is_estimator
-      },
+      (was, now) => has_same_reports(opened(now), opened(was))
+        or (is_estimator and opened(now).is_revision_of(opened(was))),
     )
-    tx.guard_rule("a report only changes when an estimator makes a new revision", revised)
+    kept_revised =
+      tx.keeps_rule("a report only changes when an estimator makes a new revision", revised)
+    proved require kept_revised
 
-    within_limits = orders.all_changes(before.orders, (_, _, now) => {
-      opened(now else return true).is_accepted_under(shop)
-    })
-
-    tx.guard_rule("a part is only accepted under the shop's present limits", within_limits)
-
-    is_summed_up = orders.all_changes(
+    within_limits = orders.all_changes(
       before.orders,
-      (id, _, now) => sums_up(summaries.get(id), now),
-    ) and summaries.all_changes(before.summaries, (id, _, now) => sums_up(now, orders.get(id)))
-    tx.guard_rule("each order has its own summary, and there are no others", is_summed_up)
+      (_, _, now) => opened(now else return true).is_accepted_under(shop),
+    )
+    kept_within_limits =
+      tx.keeps_rule("a part is only accepted under the shop's present limits", within_limits)
+    proved require kept_within_limits
+
+    is_summed_up = summaries_keep_up(before, after)
+    kept_is_summed_up =
+      tx.keeps_rule("each order has its own summary, and there are no others", is_summed_up)
+    proved require kept_is_summed_up
 
     within_quota = summaries.count_by(it => it.lists, list_key(tx.user_id, :waiting))
         <= max_waiting_orders
@@ -143,11 +154,28 @@ fn opened<T>(row: Private<T>) -> read T {
 }
 
 // Tests each order that was there before and still is, if it has changed.
-fn all_edits(before: State, after: State, holds: fn(Order, Order) -> Bool) -> Bool {
-  after.orders.all_changes(before.orders, (_, was, now) => match (was, now) {
-    (some(old_row), some(new_row)) => holds(opened(old_row), opened(new_row))
-    else => true
-  })
+fn all_edits(
+  before: State,
+  after: State,
+  holds: fn(Private<Order>, Private<Order>) -> Bool,
+) -> Bool {
+  after.orders.all_changes(
+    before.orders,
+    (_, was, now) => holds(was else return true, now else return true),
+  )
+}
+
+fn has_same_reports(a: Order, b: Order) -> Bool {
+  a.revision == b.revision and a.drawings == b.drawings
+}
+
+fn summaries_keep_up(before: State, after: State) -> Bool {
+  State { orders, summaries, .. } = after
+  orders.all_changes(before.orders, (id, _, order) => sums_up(summaries.get(id), order))
+    and summaries.all_changes(
+      before.summaries,
+      (id, _, summary) => sums_up(summary, orders.get(id)),
+    )
 }
 
 fn sums_up(summary: Private<Summary>?, order: Private<Order>?) -> Bool {
