@@ -14,6 +14,7 @@ import server/saved_state_disk
 import ./access
 import ./accounts
 import ./order_routes
+import ./privacy
 import ./shop_routes
 import ./state { database }
 

@@ -161,7 +161,7 @@ fn to_error(refusal: Refusal) -> error.Error {
 fn caller_name(tx: Tx) -> Text { error.found(tx.members.get(tx.user_id)).name }
 
 // Returns the customer's id and the order. Someone else's order gets 404, as if it didn't exist.
-fn find(state: State, caller: SignedIn<Text>, id: Str) -> (Text, Order) {
+pub fn find(state: State, caller: SignedIn<Text>, id: Str) -> (Text, Order) {
   stored = error.found(state.orders.get(id))
   (stored.owner, error.found(access.read_row(caller, stored)))
 }
