@@ -95,6 +95,23 @@ pub data DrawingView {
 pub data RepairsView { moves: List<Move>, duplicates: List<Size>, approved: Bool }
 
 fn drawing_view(order: Order, position: Size) -> DrawingView {
+  spec stored = order.drawings[position]
+
+  // What's shown is what was audited.
+  claim result.repairs.moves == stored.report.moves
+    and result.repairs.duplicates == stored.report.duplicates
+  claim result.segments.size == stored.drawing.segments.size
+    and every at, shown in result.segments {
+      shows_segment(shown, stored.drawing.segments[at], stored.report.fates[at])
+    }
+
+  claim result.parts.size == stored.report.parts.size and every at, shown in result.parts {
+    shows_part(shown, stored.report.parts[at])
+      and (shown.status == :accepted)
+        == (order.decision is some(decision)
+          and decision.accepted.has(PartId { drawing: position, part: at }))
+  }
+
   checked = order.drawings[position]
   (drawing, report) = (checked.drawing, checked.report)
   DrawingView {
@@ -116,6 +133,24 @@ fn drawing_view(order: Order, position: Size) -> DrawingView {
       at => segment_view(drawing.segments[at], report.fates[at]),
     ),
   }
+}
+
+spec fn shows_segment(shown: SegmentView, sent: Segment, fate: Fate) -> Bool {
+  (shown.kind, shown.from, shown.to) == (sent.kind, sent.from, sent.to) and match fate {
+    :used(part) => shown.status == :used and shown.part == part
+    :duplicate(original) => shown.status == :duplicate and shown.duplicate_of == original
+    :faulty(error) => shown.status == :faulty and shown.error == error
+  }
+}
+
+spec fn shows_part(shown: PartView, part: Part) -> Bool {
+  shown.outline == part.shape.outline
+    and shown.holes.size == part.shape.holes.size
+    and (every at, hole in shown.holes { hole == part.shape.holes[at] })
+    and shown.bends.size == part.bends.size
+    and (every at, run in shown.bends { run == part.bends[at] })
+    and shown.errors.size == part.errors.size
+    and (shown.status == :rejected) == (part.errors.size > 0)
 }
 
 pub data PartView {
