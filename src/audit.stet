@@ -1,11 +1,12 @@
 // Tests each report before it's saved. The claims show that one which passes meets rules.stet. The
-// audit uses neither the steps that built the report nor their index, so that a slip in those can't
-// get past.
+// audit relies on neither the steps that built the report nor their index, so that a slip in those
+// can't get past.
 part audit/bends, audit/errors, proofs/loops
 
 import ./drawing { Chain, Edge, Kind, Segment }
 import ./fault { Code, Fault }
 import ./geometry { Bounds, Length, Line, Point, Reach }
+import ./nearby { Nearby }
 import ./plane
 import ./report { Fate, Move, Part, Report }
 import ./rules

@@ -285,13 +285,15 @@ pub spec fn is_about(error: Fault, group: [Size], segments: [Segment], slack: In
 
 pub spec fn hang_together(lines: [Line], slack: Int) -> Bool {
   any trail: List<Line> {
-    is_permutation(trail, lines) and is_trail(trail, trail.size, slack)
+    is_trail(trail, slack)
+      and (every line in lines { trail.has(line) })
+      and every line in trail { lines.has(line) }
   }
 }
 
-// Up to `count`, each line but the first comes within the slack of an earlier one.
-pub spec fn is_trail(lines: [Line], count: Int, slack: Int) -> Bool {
-  every i in 1..min(count, lines.size) {
+// Each line but the first comes within the slack of an earlier one.
+pub spec fn is_trail(lines: [Line], slack: Int) -> Bool {
+  every i in 1..lines.size {
     any j in 0..i {
       not plane.stay_apart(lines[j], lines[i], slack) or not plane.never_meet(lines[j], lines[i])
     }

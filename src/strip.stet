@@ -2,7 +2,7 @@
 // it works another way than flanges.stet, so that one slip can't fool both.
 part proofs/strip
 
-import ./geometry { Length, Line, Point, Reach }
+import ./geometry { Bounds, Length, Line, Point, Reach }
 import ./plane { Spots, blend, square, squared_gap, x_at, y_at }
 
 // In the units of `Line.along` and `Line.across`, it runs from `skip` after the bend's start to
@@ -57,6 +57,25 @@ pub fn Strip.is_free_of(self, border: Line) -> Bool {
   proof missing_the_strip_leaves_the_width(self, border)
   if not @bend.bounds().grown(@width).overlaps(border.bounds()) { return true }
   @is_missed_by(@offset(border.from), @offset(border.to))
+}
+
+// Tests all the lines but one. There may be thousands for each bend, so the caller works out their
+// rectangles once.
+pub fn Strip.is_free_of_others(self, lines: [Line], areas: [Bounds], skipped: Size) -> Bool {
+  proved require areas.size == lines.size and every at, line in lines { areas[at] == line.bounds() }
+  claim if result {
+    every at, line in lines {
+      at == skipped or plane.leaves_width(@bend, line, @width.units, @margin.units)
+    }
+  }
+
+  around = @bend.bounds().grown(@width)
+  for at, area in areas {
+    proof missing_the_strip_leaves_the_width(self, lines[at])
+    if around.overlaps(area) and at != skipped and not @is_free_of(lines[at]) { return false }
+  }
+
+  true
 }
 
 data Offset { along: Int, across: Int }

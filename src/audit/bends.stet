@@ -29,11 +29,12 @@ fn bends_have_room(part: Part, sheet: Sheet, tolerance: Length) -> Bool {
   claim if result { rules.bends_have_room(part, sheet, tolerance.units) }
 
   bends = part.bends.map(run => span(run))
+  areas = bends.map(bend => bend.bounds())
   margin: Reach = sheet.min_flange_width + tolerance * 2
   every at, bend in bends {
     Strip.along(bend, sheet.min_flange_width, margin) is some(strip)
       and has_room_in(part.shape, strip, sheet.min_hole_spacing, tolerance)
-      and every other, line in bends { other == at or strip.is_free_of(line) }
+      and strip.is_free_of_others(bends, areas, at)
   }
 }
 

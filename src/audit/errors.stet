@@ -36,25 +36,37 @@ fn is_about(error: Fault, group: [Size], segments: [Segment], slack: Reach) -> B
     and hang_together(group.map(at => segments[at].line()), slack)
 }
 
+// The index only suggests links, and each is tested, so a slip in it can't get a report through.
 fn hang_together(lines: [Line], slack: Reach) -> Bool {
+  require lines.size > 0
   claim if result { rules.hang_together(lines, slack.units) }
 
-  var trail = copy lines, reached = min(1, lines.size)
-  for done in 0..trail.size {
-    invariant is_permutation(trail, lines) and done <= reached <= trail.size
-    invariant rules.is_trail(trail, reached, slack.units)
+  index = Nearby(lines.map(line => line.bounds()))
+  var trail: List<Line> = [lines[0]], is_reached = List.filled(lines.size, false), done = 0
+  is_reached[0] = true
+  while done < trail.size < lines.size {
+    invariant is_under_way(trail, lines, is_reached, slack.units) and done >= 0
 
-    if done == reached { return false }
     line = trail[done]
-    for at in reached..trail.size {
-      invariant is_permutation(trail, lines) and done < reached <= at and trail[done] == line
-      invariant rules.is_trail(trail, reached, slack.units)
+    for at in index.overlapping(line.bounds().grown(slack)) {
+      invariant is_under_way(trail, lines, is_reached, slack.units)
+        and done < trail.size
+        and trail[done] == line
 
-      if line.is_clear_of(trail[at], slack) { continue }
-      trail.swap(reached, at)
-      reached += 1
+      if is_reached[at] or line.is_clear_of(lines[at], slack) { continue }
+      trail.push(lines[at])
+      is_reached[at] = true
     }
+
+    done += 1
   }
 
-  true
+  is_reached.all(it => it)
+}
+
+spec fn is_under_way(trail: [Line], lines: [Line], is_reached: [Bool], slack: Int) -> Bool {
+  rules.is_trail(trail, slack)
+    and is_reached.size == lines.size
+    and (every line in trail { lines.has(line) })
+    and every at, line in lines { not is_reached[at] or trail.has(line) }
 }
