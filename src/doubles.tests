@@ -43,6 +43,7 @@ test "a double of a double is kept if it's too far from the original" {
 test "the sides of a closed loop don't double each other, unless it's a sliver" {
   dart = polygon([(0, 0), (10, 0), (10, 5), (0.5, 0.05)])
   expect find_originals(dart, 0.1) == [none, none, none, none]
+  expect find_originals(dart + [bend(10, 0, 0.5, 0.05)], 0.1).all(original => original is none)
   expect find_originals(rectangle(0, 0, 10, 0.1), 0.1) == [none, none, some(0), none]
 }
 

@@ -85,6 +85,13 @@ test "bends may not cross" {
   expect codes(plate, [bend(50, 0, 50, 50), bend(0, 25, 100, 25)]).has(:bends_cross)
 }
 
+test "a bend may not end in the middle of another, whichever is drawn first" {
+  corner = polygon([(0, 0), (100, 0), (100, 100), (50, 100), (50, 50), (0, 50)])
+  (long, short) = (bend(0, 49.95, 100, 49.95), bend(50, 0, 50, 50))
+  expect codes(corner, [long, short]).has(:bends_cross)
+    and codes(corner, [short, long]).has(:bends_cross)
+}
+
 test "a hole keeps its spacing from a bend" {
   expect codes(plate + rectangle(24, 20, 30, 30), [bend(20, 0, 20, 50)]).is_empty()
   expect codes(plate + rectangle(23.999, 20, 30, 30), [bend(20, 0, 20, 50)])
@@ -96,6 +103,12 @@ test "a bend that reaches a hole has to carry straight on" {
   expect codes(slotted, [lower, bend(45, 30, 45, 50)]).is_empty()
   expect codes(slotted, [lower]) == [Code.bend_incomplete]
   expect codes(slotted, [lower, bend(55, 30, 55, 50)])
+    == [Code.bend_incomplete, Code.bend_incomplete]
+}
+
+test "a bend that reaches a hole at a slant isn't carried on by one that only points at its start" {
+  slotted = plate + rectangle(30, 20, 70, 30)
+  expect codes(slotted, [bend(45, 0, 55, 20), bend(45, 30, 45, 50)])
     == [Code.bend_incomplete, Code.bend_incomplete]
 }
 

@@ -58,6 +58,15 @@ test "a part isn't good without a hole or a bend that's faulty" {
   expect report.parts[0].errors == [Fault { code: :faulty_segments, at: at(20, 40), segments: [4] }]
 }
 
+test "a faulty line spoils a part that it's within the tolerance of" {
+  expect good_parts(plate + [bend(100.1, 0, 120, 50)]) == [false]
+  expect good_parts(plate + [bend(100.101, 0, 120, 50)]) == [true]
+}
+
+test "a part isn't good if it's partly among broken cuts, though it touches none" {
+  expect good_parts(plate + [cut(50, -9, 150, -9), cut(50, 59, 150, 59)]) == [false]
+}
+
 test "a loop inside a hole spoils the part" {
   report = inspect(plate + rectangle(30, 10, 60, 40) + rectangle(40, 20, 50, 30), usual_limits)
   expect codes(report.errors) == [Code.inside_hole] and not report.parts[0].is_good()

@@ -36,3 +36,11 @@ test "a loop with no area is broken" {
   expect join_cuts(edges_of(polygon([(0, 0), (5, 0)]))).loops.is_empty()
   expect join_cuts(edges_of(polygon([(0, 0), (5, 0), (10, 0)]))).loops.is_empty()
 }
+
+test "a run is only closed if it has no gap and no branch" {
+  square = rectangle(0, 0, 5, 5)
+  expect closed_runs(edges_of(square + rectangle(20, 0, 30, 5)[..3])) == [edges_of(square)]
+  for corner in square {
+    expect closed_runs(edges_of(square + [Segment { ..corner, to: at(-1, 9) }])).is_empty()
+  }
+}

@@ -1,5 +1,5 @@
 // These tests run the real server on a simulated network, disk and clock.
-import json
+import json { Json }
 import tasks
 import server/access_test { Customer }
 import server/request_search
@@ -86,8 +86,19 @@ test "a customer gets cut lengths, repairs, located errors and each segment's fa
     expect order.text_at("drawings.2.segments.1.status") == "faulty"
     expect order.text_at("drawings.2.errors.1.code") == "open_end"
     expect order.json_at("drawings.2.errors.1.at") == `{"x":0.000,"y":50.000}`
+    expect order.json_at("drawings.2.errors.1.segments") == "[2]"
   })
 }
+
+test "an order's drawings come back just as they were sent" with scenarios {
+  with_server(() => {
+    ann = sign_up("ann")
+    shown = ann.get(send_order(ann))
+    expect json.decode<Sent>(shown.body) == json.decode<Sent>(mixed_order("job"))
+  })
+}
+
+data Sent is Json { reference: Text, drawings: List<Drawing> }
 
 test "an order is seen by its customer, and by an estimator until they're dismissed"
     with scenarios {
@@ -125,6 +136,7 @@ test "an estimator approves the repairs and accepts the good parts, for good" wi
     expect order.text_at("status") == "decided" and order.text_at("decision.estimator") == "ed"
     expect order.json_at("decision.accepted_cut_length") == "640.000"
     expect order.json_at("drawings.0.repairs.approved") == "true"
+    expect order.json_at("drawings.3.repairs.approved") == "false"
     expect order.text_at("drawings.0.parts.0.status") == "accepted"
     expect order.text_at("drawings.1.parts.0.status") == "rejected"
   })
@@ -209,6 +221,7 @@ test "a customer lists their own orders and an estimator everyone's, oldest firs
     (ann, bo, ed) = (sign_up("ann"), sign_up("bo"), log_in("ed"))
     (first, second, third) = (send_order(ann), send_order(bo), send_order(ann))
     expect ed.post("{first}/decision", accept_none).status() == 200
+    expect ann.get(first).text_at("decision.note") == "We're booked up."
     expect listed(ann, "") == [first, third] and listed(ann, "?status=decided") == [first]
     expect listed(ed, "?status=waiting") == [second, third]
     expect listed(ed, "?from={ed.get("/orders?limit=2").text_at("next")}") == [third]
