@@ -57,12 +57,6 @@ fn all_close_pairs(loops: [Chain], gap: Length, holds: fn(Chain, Chain) -> Bool)
 
   areas = loops.map(chain => bounds_of(chain))
   for i, area in areas {
-    invariant every done in 0..i {
-      every j in 0..done {
-        holds(loops[done], loops[j]) or are_distant(loops[done], loops[j], gap.units)
-      }
-    }
-
     reach = area.grown(gap)
     for j in 0..i {
       invariant every done in 0..j {
@@ -80,7 +74,6 @@ fn all_close_pairs(loops: [Chain], gap: Length, holds: fn(Chain, Chain) -> Bool)
 fn is_simple_loop(chain: Chain) -> Bool {
   claim if result { rules.is_simple_loop(chain) and plane.is_closed(chain) }
 
-  proof simple_loops_are_closed(chain)
   last = chain.size - 1
   chain.size >= 3 and every i in 0..chain.size {
     chain[i].line().leads_into(chain[if i == last { 0 } else { i + 1 }].line())
@@ -141,8 +134,6 @@ fn faulty_areas(report: Report, segments: [Segment]) -> (List<Bounds>, Bounds?) 
 
   var faulty = List<Bounds>(), broken: Bounds? = none
   for at, segment in segments {
-    invariant cover_faults(faulty, broken, report, segments, at)
-
     some(:faulty(error)) = report.fates.get(at) else continue
     if segment.from == segment.to { continue }
     area = segment.line().bounds()
@@ -246,7 +237,6 @@ fn uses_are_as_listed(parts: [Part], fates: [Fate]) -> Bool {
         == if fates[segment] is :used(place) and place == at { 1 } else { 0 }
     }
   } by {
-    prove rules.times_used(parts[at], segment) == (uses[at].get(segment) else 0)
     prove if uses[at].has(segment) { fates[segment] == Fate.used(at) }
   }
 

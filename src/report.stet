@@ -23,13 +23,7 @@ fn joined(chains: [Chain]) -> List<Edge> {
   }
 
   var edges = List<Edge>()
-  for at, chain in chains {
-    invariant every segment: Size {
-      rules.times_in(edges, segment) == chains[..at].sum(each => rules.times_in(each, segment))
-    }
-
-    edges.extend(chain)
-  }
+  for chain in chains { edges.extend(chain) }
 
   edges
 }

@@ -40,8 +40,6 @@ fn root(value: i128) -> Int {
 
   var low = 0, high = 1 << 60
   while high - low > 1 {
-    invariant 0 <= low < high <= 1 << 60 and square(low) <= value < square(high)
-
     middle = (low + high) / 2
     if i128(middle) * middle <= value { low = middle } else { high = middle }
   }

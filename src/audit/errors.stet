@@ -7,7 +7,6 @@ fn errors_fit(report: Report, segments: [Segment], tolerance: Length) -> Bool {
 
   var groups = List.filled(report.errors.size, List<Size>())
   for at, fate in report.fates {
-    invariant groups.size == report.errors.size
     invariant every done in 0..at {
       if report.fates[done] is :faulty(error) { error < groups.size and groups[error].has(done) }
     }
@@ -45,8 +44,6 @@ fn hang_together(lines: [Line], slack: Reach) -> Bool {
   var trail: List<Line> = [lines[0]], is_reached = List.filled(lines.size, false), done = 0
   is_reached[0] = true
   while done < trail.size < lines.size {
-    invariant is_under_way(trail, lines, is_reached, slack.units) and done >= 0
-
     line = trail[done]
     for at in index.overlapping(line.bounds().grown(slack)) {
       invariant is_under_way(trail, lines, is_reached, slack.units)

@@ -35,14 +35,9 @@ proof fn spans_stay_apart(a1: Int, a2: Int, b1: Int, b2: Int, at: Spots, gap: In
     square(apart) >= square(gap * at.n)
   }
 
-  blend_is_between(a1, a2, at.s, at.n)
-  blend_is_between(b1, b2, at.t, at.n)
-  mul_nonnegative(gap, at.n)
   if max(a1, a2) + gap < min(b1, b2) {
-    mul_monotonic(max(a1, a2) + gap, min(b1, b2), at.n)
     product_grows(gap * at.n, gap * at.n, -apart, -apart)
   } else if max(b1, b2) + gap < min(a1, a2) {
-    mul_monotonic(max(b1, b2) + gap, min(a1, a2), at.n)
     product_grows(gap * at.n, gap * at.n, apart, apart)
   }
 }
@@ -71,14 +66,6 @@ proof fn gap_vanishes(a: Line, b: Line) {
   at = vanishing_point(a, b)
   claim x_at(a, at.s, at.n) == x_at(b, at.t, at.n) and y_at(a, at.s, at.n) == y_at(b, at.t, at.n)
   claim at.n > 0 or (at.n == 0 and (at.s != 0 or at.t != 0))
-
-  (ux, uy) = (a.to.x.units - a.from.x.units, a.to.y.units - a.from.y.units)
-  (vx, vy) = (b.to.x.units - b.from.x.units, b.to.y.units - b.from.y.units)
-  turn = b.across(a.from) - b.across(a.to)
-  along = a.along(b.to) - a.along(b.from)
-  prove along * ux - a.squared_length() * vx == turn * uy
-  prove along * uy - a.squared_length() * vy == -turn * ux
-  prove a.from == a.to or a.squared_length() > 0
 }
 
 // A weighted sum of a start and a goal.
@@ -101,12 +88,8 @@ proof fn holding_back_is_safe(mix: Mix, start: Int, goal: Int, other_start: Int,
   claim if mix.of(other_start, other_goal) >= 0 { held.of(other_start, other_goal) >= 0 }
 
   if mix.of(start, goal) < 0 {
-    mul_nonnegative(mix.of_start, start)
-    prove mix.of_goal > 0 and goal < 0
     if mix.of(other_start, other_goal) >= 0 {
       mul_nonnegative(mix.of(other_start, other_goal), start)
-      mul_nonnegative(-mix.of(start, goal), other_start)
-      prove mix.of_goal * held.of(other_start, other_goal) >= 0
     }
   }
 }
@@ -139,6 +122,8 @@ proof fn sliding_reaches_an_end(start: Spots, goal: Spots) {
   first = whole_way.held_back(start.s, goal.s)
   second = first.held_back(start.t, goal.t)
   third = second.held_back(rest_s, goal_rest_s)
+
+  // Each of the four limits is met in turn, and the earlier ones stay met.
   holding_back_is_safe(whole_way, start.s, goal.s, 0, 0)
   holding_back_is_safe(first, start.t, goal.t, start.s, goal.s)
   holding_back_is_safe(second, rest_s, goal_rest_s, start.s, goal.s)
@@ -176,6 +161,8 @@ proof fn an_end_keeps_the_gap(a: Line, b: Line, at: Spots, gap: Int) {
   claim squared_gap(a, b, at) >= square(gap * at.n)
 
   (on_a, on_b) = (Spot { s: at.s, n: at.n }, Spot { s: at.t, n: at.n })
+
+  // Whichever point is an end, this is a distance from that end to the other line.
   if at.s == 0 {
     prove squared_gap(a, b, at) == squared_reach(b, on_b, a.from)
   } else if at.s == at.n {
@@ -197,11 +184,8 @@ proof fn any_points_keep_the_gap(a: Line, b: Line, at: Spots, gap: Int) {
   mix = slide(at, goal)
   end = mix.of_spots(at, goal)
   gap_vanishes(a, b)
-  prove not plane.meet_at(a, b, goal)
   sliding_reaches_an_end(at, goal)
   sliding_scales_the_gap(a, b, at, goal, mix)
-  mul_nonnegative(mix.of_goal, goal.n)
-  prove end.n >= mix.of_start * at.n > 0
   an_end_keeps_the_gap(a, b, end, gap)
   scale_cancels(squared_gap(a, b, at), gap, at.n, end.n, mix.of_start)
 }
@@ -211,8 +195,6 @@ proof fn scale_cancels(squared: Int, gap: Int, n: Int, larger_n: Int, scale: Int
   require square(scale) * squared >= square(gap * larger_n)
   claim squared >= square(gap * n)
 
-  mul_monotonic(scale * n, larger_n, gap)
-  mul_nonnegative(scale * n, gap)
   product_grows(gap * scale * n, gap * scale * n, gap * larger_n, gap * larger_n)
   scaling_keeps_order(squared, square(gap * n), square(scale))
 }

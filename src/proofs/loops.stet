@@ -1,17 +1,6 @@
 // Why the audit may look at one corner of a loop, and skip loops that are far apart.
 part of audit
 
-proof fn simple_loops_are_closed(edges: [Edge]) {
-  claim if rules.is_simple_loop(edges) { plane.is_closed(edges) }
-
-  if rules.is_simple_loop(edges) {
-    prove plane.join_end_to_start(edges[edges.size - 1].line(), edges[0].line())
-    prove every i in 1..edges.size { edges[i - 1].to == edges[i].from } by {
-      prove plane.join_end_to_start(edges[i - 1].line(), edges[i].line())
-    }
-  }
-}
-
 proof fn one_corner_decides(edges: [Edge], other: [Edge]) {
   claim if plane.is_closed(edges) and plane.is_closed(other) and rules.never_meet(edges, other) {
     every edge in edges {
@@ -132,6 +121,4 @@ proof fn distant_faults_take_nothing(
     edge = Edge { segment: at, from: segment.from, to: segment.to }
     one_loop_avoids_another(outline, [edge], around, segment.line().bounds(), 0)
   }
-
-  prove every edge in outline { not rules.is_among_broken_cuts(edge.from, report, segments) }
 }

@@ -33,21 +33,16 @@ proof fn nothing_is_nearer(line: Line, at: Spot, point: Point) {
     >= line.squared_distance(point).0 * square(at.n)
 
   (along, whole, rest) = (line.along(point), line.squared_length(), at.n - at.s)
-  prove whole >= 0
   if along <= 0 {
     prove squared_reach(line, at, point)
       == line.from.squared_distance(point) * square(at.n)
         + 2 * (at.s * at.n) * -along
         + square(at.s) * whole
-    mul_nonnegative(at.s * at.n, -along)
-    mul_nonnegative(square(at.s), whole)
   } else if along >= whole {
     prove squared_reach(line, at, point)
       == line.to.squared_distance(point) * square(at.n)
         + 2 * (rest * at.n) * (along - whole)
         + square(rest) * whole
-    mul_nonnegative(rest * at.n, along - whole)
-    mul_nonnegative(square(rest), whole)
   } else {
     reach_splits(line, at, point)
   }
@@ -58,9 +53,6 @@ proof fn ratios_compare(a: Int, b: Int, c: Int, d: Int, limit: Int) {
   require b > 0, d > 0, a * d >= c * b
   claim if c >= limit * d { a >= limit * b }
   claim if c > limit * d { a > limit * b }
-
-  scaling_keeps_order(c, limit * d, b)
-  scaling_keeps_order(a, limit * b, d)
 }
 
 proof fn distance_decides(line: Line, point: Point, limit: Int) {
@@ -72,8 +64,6 @@ proof fn distance_decides(line: Line, point: Point, limit: Int) {
   least = squared_reach(line, nearest, point)
   foot_is_at_the_distance(line, point)
   ratios_compare(top, bottom, least, square(nearest.n), square(limit))
-  ratios_compare(least, square(nearest.n), top, bottom, square(limit))
-  prove square(limit * nearest.n) == square(limit) * square(nearest.n)
   prove every at: Spot {
     if at.is_on_line() {
       (reach, allowed) = (squared_reach(line, at, point), square(limit * at.n))

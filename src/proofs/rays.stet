@@ -42,11 +42,7 @@ pub proof fn ray_changes_at_corners(line: Line, path: Line) {
     == (is_swept(line.from, path) != is_swept(line.to, path))
 
   side_decides_the_ray(line, path.from)
-  side_decides_the_ray(line, path.to)
   gap_vanishes(line, path)
-  prove not plane.meet_at(line, path, vanishing_point(line, path))
-  prove line.across(path.from) - line.across(path.to)
-    == path.across(line.to) - path.across(line.from)
   signs_agree(
     line.across(path.from),
     line.across(path.to),
@@ -73,6 +69,7 @@ proof fn signs_agree(a: Int, b: Int, c: Int, d: Int, p: Int, q: Int, u: Int, v: 
     == (((p < u <= q and c < 0) or (q < u <= p and c > 0))
       != ((p < v <= q and d < 0) or (q < v <= p and d > 0)))
 
+  // The second `require`, measured from each of the four heights. The rest is a matter of signs.
   prove a * (q - p) == d * (u - p) - c * (v - p)
   prove b * (q - p) == d * (u - q) - c * (v - q)
   prove a * (q - u) - b * (p - u) == c * (u - v)

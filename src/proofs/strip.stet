@@ -38,10 +38,6 @@ proof fn offsets_give_the_gap(bend: Line, border: Line, at: Spots) {
   (dx, dy) = (bend.to.x.units - bend.from.x.units, bend.to.y.units - bend.from.y.units)
   x = x_at(border, at.t, at.n) - x_at(bend, at.s, at.n)
   y = y_at(border, at.t, at.n) - y_at(bend, at.s, at.n)
-  prove blend(bend.along(border.from), bend.along(border.to), at.t, at.n)
-    == at.s * whole + x * dx + y * dy
-  prove across == dx * y - dy * x
-  prove squared_gap(bend, border, at) == square(x) + square(y)
   pythagoras(x, y, dx, dy, across, squared_gap(bend, border, at), whole)
 }
 
@@ -49,9 +45,6 @@ proof fn pythagoras(x: Int, y: Int, dx: Int, dy: Int, across: Int, squared: Int,
   require x * dx + y * dy == 0, across == dx * y - dy * x
   require squared == square(x) + square(y), whole == dx * dx + dy * dy
   claim square(across) == squared * whole
-
-  prove square(dx * y - dy * x) + square(x * dx + y * dy)
-    == (square(x) + square(y)) * (dx * dx + dy * dy)
 }
 
 // The point is `from_end / n` of the way from the nearer end of the bend.
@@ -63,6 +56,7 @@ proof fn measured_points_are_in_the_stretch(strip: Strip, from_end: Int, n: Int)
 
   claim from_end * whole >= strip.skip * n
 
+  // It's in the middle half, or else beyond the margin.
   if 4 * from_end >= n {
     product_grows(4 * strip.skip, n, whole, 4 * from_end)
   } else {
@@ -91,6 +85,7 @@ proof fn points_in_the_stretch_are_beyond_reach(
 
   claim across.abs() >= strip.reach * n
 
+  // The point is between the border's ends, which settles it unless the border slopes past.
   geometry.blend_is_between(a.along, b.along, t, n)
   geometry.blend_is_between(a.across, b.across, t, n)
   scaling_keeps_order(max(a.along, b.along), low, n)
@@ -138,8 +133,6 @@ proof fn a_slope_is_between_its_ends(
   if run > 0 and min(at_low, at_high) >= run * least {
     mul_monotonic(run * least, at_low, n)
     mul_monotonic(run * least, at_high, n)
-    if rise >= 0 { mul_monotonic(low * n, x, rise) } else { mul_monotonic(x, high * n, -rise) }
-    scaling_keeps_order(y, least * n, run)
   }
 }
 
@@ -150,7 +143,6 @@ proof fn beyond_reach_is_wide_enough(strip: Strip, across: Int, squared: Int, n:
 
   claim squared >= square(strip.width.units * n)
 
-  mul_nonnegative(strip.reach, n)
   product_grows(strip.reach * n, strip.reach * n, across.abs(), across.abs())
   mul_monotonic(square(strip.width.units) * whole, square(strip.reach), square(n))
   scaling_keeps_order(squared, square(strip.width.units * n), whole)

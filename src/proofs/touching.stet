@@ -34,10 +34,8 @@ proof fn no_crossing_is_made_up(a: Line, b: Line) {
   }
 
   if a.bounds().overlaps(b.bounds()) and not a.has_on_one_side(b) and not b.has_on_one_side(a) {
-    prove b.across(a.from) - b.across(a.to) == a.across(b.to) - a.across(b.from)
     if b.across(a.from) != b.across(a.to) {
       gap_vanishes(a, b)
-      prove plane.meet_at(a, b, vanishing_point(a, b))
     } else {
       // The lines lie along each other, so an end of one is on the other.
       an_end_is_covered(a, b)
@@ -57,6 +55,7 @@ proof fn an_end_is_covered(a: Line, b: Line) {
     or b.bounds().contains(a.from.bounds())
     or b.bounds().contains(a.to.bounds())
 
+  // All four ends are in line, and the spans overlap on each axis.
   one_axis_decides(a, b.from)
   one_axis_decides(a, b.to)
   one_axis_decides(b, a.from)
@@ -75,10 +74,6 @@ proof fn one_axis_decides(line: Line, point: Point) {
 
   (dx, dy) = (line.to.x.units - line.from.x.units, line.to.y.units - line.from.y.units)
   prove dx * (y - line.to.y.units) == dy * (x - line.to.x.units)
-  sign_of_product(dx, y - line.from.y.units)
-  sign_of_product(dy, x - line.from.x.units)
-  sign_of_product(dx, y - line.to.y.units)
-  sign_of_product(dy, x - line.to.x.units)
 }
 
 // `end` is 0 for the start of `b`, and 1 for its end.
@@ -121,6 +116,7 @@ proof fn only_the_corner_is_shared(a: Line, b: Line, at: Spots) {
   require plane.meet_at(a, b, at), a.to == b.from, a.across(b.to) != 0 or b.along(a.from) < 0
   claim at.s == at.n and at.t == 0
 
+  // Lines at an angle only share the corner, and lines in line run away from each other.
   offsets_cancel(a, b, at)
   prove a.across(b.from) == 0
   prove at.t * a.across(b.to) == 0
