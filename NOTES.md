@@ -7,6 +7,8 @@
   outside its outline shows up as a small part of its own, which the estimator has to decline.
 - **Which limits count if they change while an order waits?** The new ones. The order has to be
   checked again before an affected part is accepted. A decided order stays as it was.
+- **When is a short segment a double?** The spec doesn't say, and in a fine arc each segment is
+  within the tolerance of the next. The rules that were chosen are under Repairs, below.
 
 ## Rules that must always hold
 1. Every accepted part has one closed outer outline that doesn't cross itself, with all its holes
@@ -16,7 +18,7 @@
 4. No part is accepted whose holes are too close, or whose bent edges are too narrow, for the shop's
    limits at its thickness.
 5. Only an estimator accepts a part, and never without approving its drawing's repairs.
-6. An order that was received isn't lost, and a decision never changes.
+6. An order that was received isn't lost or rewritten, and a decision never changes.
 7. No other customer can see or change my order.
 
 ## Other rules

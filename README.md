@@ -73,32 +73,57 @@ tangled together, took up to 45 s, and a request is stopped after 60 s of CPU ti
 
 ## What's proved, checked and tested
 
+**Checked on every call, by an audit that's proved.** Each report has to pass
+[the audit](src/audit.stet) before it's saved, or else the request gets 500. It's proved that no
+inspection skips it, and that a report which passes meets [these rules](src/rules.stet). They're
+stated for [every point of every line](src/plane.stet), and use none of the program's own geometry.
+- Each part has one closed outline that doesn't cross itself, with all its holes inside it and none
+  in another. No part is inside another, or touches it.
+- Each part's edges are the segments that were sent, and any end that moved is listed and is within
+  the tolerance. Its bends are straight and end on its own edges, to within the tolerance.
+- Each segment is used exactly once, is listed as a duplicate of a kept one that it lies along, or is
+  faulty. A faulty segment's error names a segment of the same tangle, and is located on that tangle,
+  give or take twice the tolerance.
+- A good part has no faulty line on or inside it, and isn't among broken cuts, as the hole of a
+  broken outline would be.
+- A good part's holes keep their spacing from each other, from the outline and from any bend that
+  doesn't end on them. Its flanges are wide enough, measured as NOTES.md says.
+
+The steps that build a report aren't proved to pass the audit, and a report that rejected every part
+would pass it. Nor is a stored report audited again, so an order that an earlier release checked has
+only passed that release's audit, until it's rechecked.
+
 **Proved**
+- The tests for whether lines touch, whether a point is near a line and whether lines are far enough
+  apart give exactly the right answer. The test for being inside a loop is false far from the loop,
+  and can't change along a path that doesn't meet it.
 - Closing gaps drops no segment, and moves no end farther than the tolerance.
 - A part that's accepted has no errors in its report, and its drawing's repairs, if any, were
   approved. When it was accepted, the drawing had been checked against the limits then in force.
 - Deciding an order fails if it's already decided, or has been rechecked since the revision that the
-  estimator named.
-- The test for whether two lines touch never misses a point that they share.
+  estimator named. Otherwise it only fails for breaking the rule above, or for naming a drawing or a
+  part that doesn't exist.
+- A recheck keeps the drawings as they were sent, and holds each to the limits that it's given.
+- The parts, repairs and segment statuses that are put in a reply are those of the stored report.
+- No route, including one that's added later, can break [the store's rules](src/state.stet), which
+  are checked at every change as well. These proofs trust sign-in and the store's own code.
+  - Only the owner sets the limits, and only an estimator decides an order or changes its report.
+  - A stored order keeps its customer and its drawings, and only that customer can remove it.
+  - A report only changes with a new revision, and a decided order never changes or goes away. A
+    recheck meets this and the rule above by testing its own result, just before it's saved.
+  - Each order is saved with the summary that lists show, and no summary without its order.
 - A stored order is only opened for its customer or an estimator, apart from by the store's own
-  rules. This trusts sign-in.
+  rules. Looking up an id gives a customer [the same answer](src/privacy.stet) whatever anyone else
+  has sent. That the routes use that lookup, and that lists give nothing away, is only tested.
 
-**Checked on every call.** Each report has to pass [an audit](src/audit.stet) before it's saved. It's
-proved that no inspection skips the audit, but the audit itself is only tested.
-- Each part has one closed outline that doesn't cross itself, with all its holes inside it.
-- Each part's edges are the segments that were sent, and any end that moved is listed and is within
-  the tolerance.
-- Each segment is used exactly once, is listed as a duplicate of one that it lies along, or
-  is faulty with an error.
-- A good part's holes keep their spacing from each other and from the outline.
-
-Every change to the store is also checked: only an estimator decides, a decided order never
-changes, a customer changes only their own orders, and only the owner sets the limits.
+**Only checked at each change:** the limit on how much a customer may have waiting.
 
 **Only tested**
-- Flange widths, the spacing of holes from bends, and whether a bend can be folded.
-- That good parts are found, however they're shuffled, doubled and left gaping, and that a faulty
-  line rejects the part that it may belong to.
-- Measuring distances, telling inside from outside, cut lengths, where errors are located, and the
-  JSON that's sent.
+- That good parts are found and pass the audit, however they're turned, shuffled, doubled and left
+  gaping. That includes arcs of segments from 0.03 mm up, at a tolerance of 0.1 mm.
+- Whether a bend can be folded: that it stays on the metal, crosses no other, and carries on beyond
+  a hole.
+- That a faulty line rejects a part that it's only near, and that an error has the right code and
+  measurement. Where a part's own errors are located.
+- Cut lengths, that a request is saved as it was sent, and the JSON that's sent back.
 - That orders and decisions survive crashes, disk faults and simultaneous requests.
