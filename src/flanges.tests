@@ -85,6 +85,14 @@ test "bends may not cross" {
   expect codes(plate, [bend(50, 0, 50, 50), bend(0, 25, 100, 25)]).has(:bends_cross)
 }
 
+test "bends may not cross in a hole either" {
+  upright = [bend(50, 0, 50, 23), bend(50, 27, 50, 50)]
+  level = [bend(0, 25, 48, 25), bend(52, 25, 100, 25)]
+  faults = faults_in(plate + rectangle(48, 23, 52, 27), upright[..] + level)
+  expect not faults.is_empty()
+  expect faults.all(fault => fault.code == :bends_cross and fault.at == at(50, 25))
+}
+
 test "a bend may not end in the middle of another, whichever is drawn first" {
   corner = polygon([(0, 0), (100, 0), (100, 100), (50, 100), (50, 50), (0, 50)])
   (long, short) = (bend(0, 49.95, 100, 49.95), bend(50, 0, 50, 50))
