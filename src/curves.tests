@@ -6,7 +6,7 @@ import ./drawing { Segment }
 import ./geometry { Mm, Point }
 import ./inspection { inspect }
 import ./report { Report }
-import ./sketch { at, usual_limits }
+import ./sketch { at, jumbled, usual_limits }
 
 type Place = (F64, F64)
 
@@ -63,17 +63,6 @@ fn turned(place: Place, angle: F64) -> Point {
     Mm.units(micrometers(x * angle.cos() - y * angle.sin())),
     Mm.units(micrometers(x * angle.sin() + y * angle.cos())),
   )
-}
-
-fn jumbled(segments: [Segment], edit rng: random.Rng) -> List<Segment> {
-  var jumble = segments.map(it => if rng.below(2) == 0 {
-    it
-  } else {
-    Segment { ..it, from: it.to, to: it.from }
-  })
-
-  rng.shuffle(edit jumble)
-  jumble
 }
 
 fn length_of_cuts(segments: [Segment]) -> F64 {

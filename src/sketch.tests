@@ -1,4 +1,5 @@
 // Short ways to write geometry in tests.
+import random
 import ./drawing { Edge, Segment }
 import ./geometry { Coordinate, Line, Mm, Point }
 import ./loops { join_cuts }
@@ -49,6 +50,18 @@ pub fn rectangle(
   top: Coordinate,
 ) -> List<Segment> {
   polygon([(left, bottom), (right, bottom), (right, top), (left, top)])
+}
+
+// The same lines, in any order and direction.
+pub fn jumbled(segments: [Segment], edit rng: random.Rng) -> List<Segment> {
+  var jumble = segments.map(it => if rng.below(2) == 0 {
+    it
+  } else {
+    Segment { ..it, from: it.to, to: it.from }
+  })
+
+  rng.shuffle(edit jumble)
+  jumble
 }
 
 // The one shape that these cuts make.

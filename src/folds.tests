@@ -1,0 +1,45 @@
+// Whether a part can be folded doesn't depend on how its bends are broken up. These tests start
+// from whole fold lines, whose answer is plain, and then draw them as a customer might.
+import random
+import ./drawing { Segment }
+import ./geometry { Line, Mm }
+import ./inspection { inspect }
+import ./shop { Limits, Sheet }
+import ./sketch { Step, jumbled, line, rectangle }
+
+// With no least width or spacing, a part is only rejected if it can't be folded.
+const any_width = Limits {
+  tolerance: 0.1,
+  sheet: Sheet { thickness: 2, min_hole_spacing: 0, min_flange_width: 0 },
+}
+
+// A fold across a plate that's 100 high, from one of five places on the bottom to one on the top.
+data Fold { bottom: Step, top: Step }
+
+fn Fold.line(self) -> Line { line(Mm(20 + 40 * @bottom), 0, Mm(20 + 40 * @top), 100) }
+
+fn Fold.piece(self, from: Int, to: Int) -> Segment {
+  Segment { kind: :bend, from: @line().point_at(from, 100), to: @line().point_at(to, 100) }
+}
+
+// Two folds may cross on the metal, in a slot or at a slot's very edge.
+test "folds are good unless two of them cross, whatever slots they pass through" (
+  folds: [Fold; 3],
+  has_slot: [Bool; 3],
+  seed: u64,
+) {
+  var rng = random.new(seed), segments = rectangle(0, 0, 200, 100), from = 0
+  for at, (bottom, top) in [(15, 30), (40, 60), (70, 85)] {
+    if not has_slot[at] { continue }
+    segments.append(rectangle(10, Mm(bottom), 190, Mm(top)))
+    for fold in folds { segments.push(fold.piece(from, bottom)) }
+    from = top
+  }
+
+  for fold in folds { segments.push(fold.piece(from, 100)) }
+
+  [part] = inspect(jumbled(segments, edit rng), any_width).parts else panic("it's one part")
+  do_cross = folds.any(a => folds.any(b => a.bottom < b.bottom and a.top > b.top))
+  expect part.is_good() != do_cross
+  expect part.errors.any(error => error.code == :bends_cross) == do_cross
+}
