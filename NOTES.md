@@ -57,7 +57,8 @@
 - A bend may be drawn in pieces that are straight to within the tolerance. It has to stay on the
   metal, end within the tolerance of an edge at both ends, and be over twice the tolerance long.
 - A bend is drawn up to a hole and on from its other side, and not across it. One that stops at a
-  hole has to carry on in line. Bends may meet at their ends, but not cross.
+  hole has to carry on in line. Bends may meet at their ends, but not cross, even in a hole that
+  they both pass through.
 - A flange's width is measured at right angles to its bend, on both sides, to the outline, the next
   bend, or a hole that the bend ends on. A stretch at each end of the bend is left out: the least
   flange width plus twice the tolerance, or a quarter of the bend if that's less.

@@ -12,6 +12,7 @@ pub fn bend_faults(shape: Shape, bends: [Bend], sheet: Sheet, tolerance: Length)
   cuts = Cuts(shape)
   edges = bends.map(bend => bend.as_edge())
   index = Nearby(edges.map(edge => edge.line().bounds()))
+  hidden = crossings_in_holes(bends, tolerance)
   var faults = List<Fault>()
   for at, bend in bends {
     // A flange ends at a cut or at the next bend.
@@ -27,7 +28,7 @@ pub fn bend_faults(shape: Shape, bends: [Bend], sheet: Sheet, tolerance: Length)
         edges[at],
         neighbors.filter(other => other < at).map(other => edges[other]),
         tolerance,
-      ),
+      ) else hidden.get(edges[at].segment),
       dead_end(bend, bends, tolerance),
       narrow_flange(bend, borders, sheet.min_flange_width, tolerance),
       cuts.crowding([edges[at]], sheet.min_hole_spacing, each => not bend.is_bordered_by(each)),
@@ -48,6 +49,46 @@ fn crossing(bend: Edge, others: [Edge], tolerance: Length) -> Fault? {
     at: line.meeting_point(other.line()),
     segments: [bend.segment, other.segment],
   }
+}
+
+// Folds that cross in a hole are no more possible than ones that cross on the metal. Each fault is
+// listed under the bend that it names first.
+fn crossings_in_holes(bends: [Bend], tolerance: Length) -> Map<Size, Fault> {
+  // A bend with both ends on one hole is a tab, and doesn't pass through it.
+  var arrivals = Map<Size, List<Edge>>()
+  for bend in bends {
+    if bend.anchors.0 == bend.anchors.1 { continue }
+    edge = bend.as_edge()
+    for (hole, arrival) in [(bend.anchors.0, edge.reversed()), (bend.anchors.1, edge)] {
+      if hole != 0 { arrivals.get_or_insert(hole, []).push(arrival) }
+    }
+  }
+
+  var faults = Map<Size, Fault>()
+  for _, edges in arrivals {
+    folds = folds_through(edges, tolerance)
+    for at, fold in folds {
+      if crossing(fold, folds[..at], tolerance) is some(fault) { faults[fold.segment] = fault }
+    }
+  }
+
+  faults
+}
+
+// Takes the bends that lead into one hole, and joins each to the one that carries it on beyond.
+fn folds_through(arrivals: [Edge], tolerance: Length) -> List<Edge> {
+  arrivals.filter_map(edge => {
+    line = edge.line()
+    onward = try arrivals
+      .filter(
+        other => line.along(other.from) > line.squared_length()
+          and are_in_line(line, other.line(), tolerance)
+      )
+      .min_by(other => line.along(other.to))
+
+    // Each pair is found from both sides.
+    if edge.segment < onward.segment { Edge { ..edge, to: onward.from } } else { none }
+  })
 }
 
 // Metal only folds along a line that divides it. So the bends in one straight line have to leave

@@ -93,6 +93,17 @@ test "bends may not cross in a hole either" {
   expect faults.all(fault => fault.code == :bends_cross and fault.at == at(50, 25))
 }
 
+// The tab stays flat as the plate is folded, and can then be folded itself.
+test "a fold may pass over a tab, by the slot around it" {
+  slot = polygon([(30, 10), (70, 10), (70, 40), (30, 40), (30, 35), (65, 35), (65, 15), (30, 15)])
+  fold: List<Segment> = [bend(40, 0, 40, 10), bend(40, 40, 40, 50)]
+  expect codes(plate + slot, fold + [bend(40, 15, 40, 35)]).is_empty()
+  expect codes(plate + slot, fold + [bend(38, 15, 42, 35)]).is_empty()
+
+  pierced = plate + slot + rectangle(39, 24, 41, 26)
+  expect codes(pierced, fold + [bend(38, 15, 39.8, 24), bend(40.2, 26, 42, 35)]).is_empty()
+}
+
 test "a bend may not end in the middle of another, whichever is drawn first" {
   corner = polygon([(0, 0), (100, 0), (100, 100), (50, 100), (50, 50), (0, 50)])
   (long, short) = (bend(0, 49.95, 100, 49.95), bend(50, 0, 50, 50))
