@@ -6,7 +6,7 @@ import ./drawing { Segment }
 import ./geometry { Mm, Point }
 import ./inspection { inspect }
 import ./report { Report }
-import ./sketch { at, jumbled, usual_limits }
+import ./sketch { at, jumbled, rectangle, usual_limits }
 
 type Place = (F64, F64)
 
@@ -161,4 +161,20 @@ test "a good part with fine arcs is found despite gaps, and doubles that are a l
 
 test "a segment that's about as long as the tolerance isn't taken for a double of the next" {
   expect_repaired(each(40, 80, 100, 105, 110), each(60, 90), each(Mess.all), 1)
+}
+
+// A circle about the origin whose ends fall short of each other by `gap`.
+fn open_circle(radius: F64, gap: F64, step: F64) -> List<Segment> {
+  corners = arc((0.0, 0.0), radius, gap / radius, 2.0 * pi, step).map(place => turned(place, 0.0))
+  List.filled_by(corners.size - 1, i => Segment {
+    kind: :cut,
+    from: corners[i],
+    to: corners[i + 1],
+  })
+}
+
+test "a fine circle with a gap isn't joined to its double to make a thin C" {
+  twice = open_circle(2.0, 0.09, 0.06) + open_circle(2.05, 0.09, 0.06)
+  report = inspect(rectangle(-20, -20, 20, 20) + twice, usual_limits)
+  expect report.parts.map(part => part.is_good()) == [false]
 }
