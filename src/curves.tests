@@ -178,3 +178,26 @@ test "a fine circle with a gap isn't joined to its double to make a thin C" {
   report = inspect(rectangle(-20, -20, 20, 20) + twice, usual_limits)
   expect report.parts.map(part => part.is_good()) == [false]
 }
+
+// In micrometers, up to the tolerance.
+type Flaw = Int where 1 <= it <= 100
+
+// It may be too much of a mess to repair, but it mustn't be repaired into something else.
+test "a circle that's gaping and doubled is cut once or not at all" (
+  step: Step,
+  gap: Flaw,
+  offset: Flaw,
+  seed: u64,
+) {
+  var rng = random.new(seed)
+  (size, opening) = (F64(each(step, step / 5 + 24)) / 1000.0, F64(gap) / 1000.0)
+  twice = open_circle(6.0, opening, size) + open_circle(6.0 + F64(offset) / 1000.0, opening, size)
+
+  // It's a hole in the first square, and the outline around the second.
+  half: Mm = each(20, 1)
+  report = inspect(jumbled(rectangle(-half, -half, half, half) + twice, edit rng), usual_limits)
+  for part in report.parts.filter(it => it.is_good()) {
+    expect part.shape.holes.size == 1
+    expect (F64(part.cut_length() - half * 8) - 12.0 * pi).abs() <= 1.0
+  }
+}
