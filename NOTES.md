@@ -40,6 +40,8 @@
 - Two cuts that overlap without either covering the other are an error, unless closing a gap mends it.
 - A gap is closed only between two loose ends of the same kind, nearest first, by moving one onto
   the other. Ends that already meet never move.
+- A loop that needs a gap closed is faulty unless it's on average wider than the tolerance, which for
+  a round one means twice the tolerance across. It may only be a line and its double.
 
 **Parts**
 - Cuts that touch, directly or through others, make exactly one loop or are all faulty.

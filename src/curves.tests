@@ -3,9 +3,11 @@
 import math { pi }
 import random
 import ./drawing { Segment }
+import ./fault { Code }
 import ./geometry { Mm, Point }
 import ./inspection { inspect }
 import ./report { Report }
+import ./shape { encloses }
 import ./sketch { at, jumbled, rectangle, usual_limits }
 
 type Place = (F64, F64)
@@ -177,6 +179,7 @@ test "a fine circle with a gap isn't joined to its double to make a thin C" {
   twice = open_circle(2.0, 0.09, 0.06) + open_circle(2.05, 0.09, 0.06)
   report = inspect(rectangle(-20, -20, 20, 20) + twice, usual_limits)
   expect report.parts.map(part => part.is_good()) == [false]
+  expect report.errors.map(error => error.code) == [Code.sliver]
 }
 
 // In micrometers, up to the tolerance.
@@ -191,13 +194,19 @@ test "a circle that's gaping and doubled is cut once or not at all" (
 ) {
   var rng = random.new(seed)
   (size, opening) = (F64(each(step, step / 5 + 24)) / 1000.0, F64(gap) / 1000.0)
-  twice = open_circle(6.0, opening, size) + open_circle(6.0 + F64(offset) / 1000.0, opening, size)
+  apart = F64(offset) / 1000.0
+  twice = open_circle(6.0, opening, size) + open_circle(6.0 + apart, opening, size)
 
   // It's a hole in the first square, and the outline around the second.
   half: Mm = each(20, 1)
   report = inspect(jumbled(rectangle(-half, -half, half, half) + twice, edit rng), usual_limits)
   for part in report.parts.filter(it => it.is_good()) {
     expect part.shape.holes.size == 1
-    expect (F64(part.cut_length() - half * 8) - 12.0 * pi).abs() <= 1.0
+    expect part.shape.loops().all(chain => encloses(chain, at(0, 0)))
+
+    // The cut may weave between the two circles, and cross over once in each step at the most.
+    // Rounding their corners to micrometers may put them a little farther apart.
+    longest = 2.0 * pi * (6.0 + apart) * size.hypot(apart + 0.002) / size
+    expect 37.6 <= F64(part.cut_length() - half * 8) <= min(longest + 0.1, 1.5 * 37.7)
   }
 }

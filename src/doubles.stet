@@ -1,7 +1,7 @@
 // Finds the segments that were drawn more than once.
-import ./drawing { Chain, Edge, Segment }
+import ./drawing { Edge, Segment }
 import ./geometry { Length, Point }
-import ./loops { closed_runs }
+import ./loops { closed_runs, is_sliver }
 import ./nearby { Nearby }
 
 // Whether `extra` lies along `original` from end to end, and so adds nothing to it.
@@ -80,10 +80,4 @@ fn whole_loops(segments: [Segment], tolerance: Length) -> List<Size?> {
   }
 
   loop_of
-}
-
-// A long, thin loop's width is twice its area over its perimeter.
-fn is_sliver(chain: Chain, tolerance: Length) -> Bool {
-  twice_the_area = chain.sum(edge => i128(edge.line().across(chain[0].from))).abs()
-  twice_the_area <= i128(tolerance.units) * chain.sum(edge => edge.line().squared_length().isqrt())
 }

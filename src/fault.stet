@@ -18,6 +18,7 @@ pub table Code      | message: Str {
   bends_cross       | "Two bends cross or overlap here."
   bend_incomplete   | "The bend stops at a hole, and doesn't carry on beyond it."
   flange_too_narrow | "The bent edge is too narrow here."
+  sliver            | "Closing a gap makes a loop that's thinner than the tolerance. Is it doubled?"
 }
 
 // `segments` are the ones that meet at the place, by their positions in the drawing. If a limit

@@ -7,7 +7,7 @@ import ./fault { Code, Fault, Scrap }
 import ./flanges { bend_faults }
 import ./gaps { close_gaps }
 import ./geometry { Bounds, Length }
-import ./loops { join_cuts }
+import ./loops { Joined, is_sliver, join_cuts }
 import ./report { Fate, Move, Part, Report }
 import ./rules
 import ./shape { Shape, bounds_of, nest }
@@ -30,7 +30,8 @@ fn assemble(segments: [Segment], limits: Limits) -> Report {
   pieces = close_gaps(kept_edges(segments, originals, :bend), tolerance)
 
   var pile = ScrapPile {}
-  shapes = find_shapes(cuts, edit pile)
+  joined = without_made_slivers(join_cuts(cuts), segments, tolerance)
+  shapes = find_shapes(joined, edit pile)
   placed = place_bends(straight_runs(pieces, tolerance), shapes, tolerance)
   for stray in placed.strays { pile.add(stray) }
   parts =
@@ -63,8 +64,27 @@ fn ScrapPile.add(edit self, scrap: Scrap) {
   @scraps.push(scrap)
 }
 
-fn find_shapes(cuts: [Edge], edit pile: ScrapPile) -> List<Shape> {
-  joined = join_cuts(cuts)
+// A line and a double of it that wasn't recognized have their ends within the tolerance, so closing
+// gaps joins them into a loop that nobody drew.
+fn without_made_slivers(take joined: Joined, segments: [Segment], tolerance: Length) -> Joined {
+  var kept = Joined { broken: take joined.broken }
+  for chain in take joined.loops {
+    if is_sliver(chain, tolerance) and chain.any(edge => was_moved(edge, segments)) {
+      kept.broken.push(scrapped(chain, :sliver))
+    } else {
+      kept.loops.push(chain)
+    }
+  }
+
+  kept
+}
+
+fn was_moved(edge: Edge, segments: [Segment]) -> Bool {
+  drawn = segments[edge.segment].line()
+  edge.line() != drawn and edge.line() != drawn.reversed()
+}
+
+fn find_shapes(joined: Joined, edit pile: ScrapPile) -> List<Shape> {
   for scrap in joined.broken { pile.add(scrap) }
 
   // The broken cuts may all be pieces of one outline, whose holes would then look like parts.

@@ -67,6 +67,10 @@ test "a part isn't good if it's partly among broken cuts, though it touches none
   expect good_parts(plate + [cut(50, -9, 150, -9), cut(50, 59, 150, 59)]) == [false]
 }
 
+test "a hole that's as thin as the tolerance is good if it was drawn closed" {
+  expect good_parts(plate + rectangle(50, 20, 51, 20.11)) == [true]
+}
+
 test "a loop inside a hole spoils the part" {
   report = inspect(plate + rectangle(30, 10, 60, 40) + rectangle(40, 20, 50, 30), usual_limits)
   expect codes(report.errors) == [Code.inside_hole] and not report.parts[0].is_good()

@@ -1,7 +1,7 @@
 // Joins cuts into closed loops.
 import ./drawing { Chain, Edge }
 import ./fault { Fault, Scrap }
-import ./geometry { Line, Point }
+import ./geometry { Length, Line, Point }
 import ./nearby { Nearby }
 
 // No loop touches itself, another loop or a broken cut.
@@ -115,4 +115,17 @@ fn walk(first: Edge, corners: Map<Point, List<Edge>>) -> Chain {
   }
 
   chain
+}
+
+// A long, thin loop's width is twice its area over its perimeter.
+pub fn is_sliver(chain: Chain, tolerance: Length) -> Bool {
+  twice_the_area = chain.sum(edge => i128(edge.line().across(chain[0].from))).abs()
+  F64(twice_the_area) <= F64(tolerance.units) * perimeter(chain)
+}
+
+// In micrometers. It isn't rounded, so many short edges add no error.
+pub fn perimeter(chain: Chain) -> F64 {
+  var length = 0.0
+  for edge in chain { length += F64(edge.line().squared_length()).sqrt() }
+  length
 }

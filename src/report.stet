@@ -2,6 +2,7 @@
 import ./drawing { Chain, Edge }
 import ./fault { Fault }
 import ./geometry { Mm, Point }
+import ./loops { perimeter }
 import ./rules
 import ./shape { Shape }
 
@@ -31,10 +32,7 @@ fn joined(chains: [Chain]) -> List<Edge> {
 // The length of the outline and the holes. It's rounded once, so many short edges add no error.
 pub fn Part.cut_length(self) -> Mm {
   var micrometers = 0.0
-  for chain in @shape.loops() {
-    for edge in chain { micrometers += F64(edge.line().squared_length()).sqrt() }
-  }
-
+  for chain in @shape.loops() { micrometers += perimeter(chain) }
   Mm.units(micrometers.round().to_int() else panic("a drawing's size is limited"))
 }
 
