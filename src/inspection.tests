@@ -32,6 +32,11 @@ test "a clean drawing has no repairs" {
   expect inspect(plate + plate, usual_limits).has_repairs()
 }
 
+test "two flanges in a row may meet at the tip of a notch" {
+  notched = polygon([(0, 0), (40, 0), (50, 10), (60, 0), (100, 0), (100, 50), (0, 50)])
+  expect good_parts(notched + [bend(0, 10, 50, 10), bend(50, 10, 100, 10)]) == [true]
+}
+
 test "a cut length is rounded once" {
   diamond = polygon([(10, 0), (20, 10), (10, 20), (0, 10)])
   expect inspect(diamond, usual_limits).parts[0].cut_length() == 56.569
