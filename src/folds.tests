@@ -2,10 +2,10 @@
 // from whole fold lines, whose answer is plain, and then draw them as a customer might.
 import random
 import ./drawing { Segment }
-import ./geometry { Line, Mm }
+import ./geometry { Coordinate, Line, Mm }
 import ./inspection { inspect }
 import ./shop { Limits, Sheet }
-import ./sketch { Step, jumbled, line, rectangle }
+import ./sketch { Step, bend, jumbled, line, polygon, rectangle, usual_limits }
 
 // With no least width or spacing, a part is only rejected if it can't be folded.
 const any_width = Limits {
@@ -42,4 +42,35 @@ test "folds are good unless two of them cross, whatever slots they pass through"
   do_cross = folds.any(a => folds.any(b => a.bottom < b.bottom and a.top > b.top))
   expect part.is_good() != do_cross
   expect part.errors.any(error => error.code == :bends_cross) == do_cross
+}
+
+// Both ranges run from nothing to past the tolerance.
+type Offset = Mm where -0.15 <= it <= 0.15
+type Opening = Mm where 0 <= it <= 0.15
+
+// Where a notch meets the fold: how far off the straight that is, and how wide the notch is there.
+data Notch { offset: Offset, opening: Opening }
+
+test "a row of mitered flanges is good, however narrow the notches between them" (
+  notches: [Notch; 3],
+  is_in_window: Bool,
+  seed: u64,
+) {
+  var rng = random.new(seed), teeth: List<(Coordinate, Coordinate)> = [(0, 10)]
+  var bends = List<Segment>()
+  for at, notch in notches {
+    (start, x, y) = (teeth[teeth.size - 1], Mm(50 * at + 50), notch.offset + 10)
+    bends.push(bend(start.0, start.1, x, y))
+    teeth.extend([(start.0 + 10, 0), (x - 10, 0), (x, y), (x + notch.opening, y)])
+  }
+
+  teeth.dedup()
+  cuts = if is_in_window {
+    rectangle(-20, -40, 180, 60) + polygon(teeth + [(160, -20), (0, -20)])
+  } else {
+    polygon(teeth + [(160, 60), (0, 60)])
+  }
+
+  [part] = inspect(jumbled(cuts + bends, edit rng), usual_limits).parts else panic("it's one part")
+  expect part.errors == [] and part.bends.size == 3
 }
