@@ -58,6 +58,8 @@
 **Bends**
 - A bend may be drawn in pieces that are straight to within the tolerance. It has to stay on the
   metal, end within the tolerance of an edge at both ends, and be over twice the tolerance long.
+- Where two pieces meet at the tip of a notch, in the outline or in a hole that they end on, each is
+  a bend of its own. One segment that runs through such a tip crosses a cut.
 - A bend is drawn up to a hole and on from its other side, and not across it. One that stops at a
   hole has to carry on in line. Bends may meet at their ends, but not cross, even in a hole that
   they both pass through.

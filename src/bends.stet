@@ -71,7 +71,7 @@ pub fn place_bends(runs: [Chain], shapes: [Shape], tolerance: Length) -> Placed 
   cuts = shapes.map(shape => Cuts(shape))
   index = Nearby(shapes.map(shape => bounds_of(shape.outline)))
   var placed = Placed { bends: List.filled(shapes.size, List<Bend>()) }
-  for run in runs {
+  for run in runs.flat_map(whole => split_at_notches(whole, cuts, index, tolerance)) {
     middle = span_of(run).middle()
     var reason = Fault { code: :bend_off_metal, at: middle, segments: [run[0].segment] }
     var is_placed = false
@@ -92,6 +92,39 @@ pub fn place_bends(runs: [Chain], shapes: [Shape], tolerance: Length) -> Placed 
   placed
 }
 
+// Two flanges in a row may meet at the tip of a notch, and each then has a bend of its own. `index`
+// finds the shapes that `cuts` are of.
+fn split_at_notches(run: Chain, cuts: [Cuts], index: Nearby, tolerance: Length) -> List<Chain> {
+  whole = span_of(run)
+  var runs = List<Chain>(), start = 0
+  for at in 1..run.size {
+    joint = run[at].from
+    if is_speck(run[start].from, joint, tolerance) or is_speck(joint, whole.to, tolerance) {
+      continue
+    }
+
+    shapes = index.overlapping(joint.bounds().grown(tolerance))
+    if shapes.any(shape => is_at_notch(joint, whole, cuts[shape], tolerance)) {
+      // Part of a straight run needn't be straight to within the same tolerance.
+      runs.append(straight_runs(run[start..at], tolerance))
+      start = at
+    }
+  }
+
+  if start == 0 { [run] } else { runs + straight_runs(run[start..], tolerance) }
+}
+
+// A notch is in the outline, or in a hole that the bend ends on. Any other hole has to keep away.
+fn is_at_notch(joint: Point, bend: Line, cuts: Cuts, tolerance: Length) -> Bool {
+  number = loop_at(joint, cuts, tolerance) else return false
+  number == 0 or [bend.from, bend.to].any(end => loop_at(end, cuts, tolerance) == number)
+}
+
+// Both ends of a very short bend may be near the same point of an edge.
+fn is_speck(from: Point, to: Point, tolerance: Length) -> Bool {
+  from.squared_distance(to) <= (2 * tolerance.units).pow(2)
+}
+
 // A bend has to stay on the metal, from one edge to another. Its ends aren't moved onto those
 // edges, and may miss them by the tolerance.
 fn fit(run: Chain, shape: Shape, cuts: Cuts, tolerance: Length) -> Bend {
@@ -108,9 +141,7 @@ fn fit(run: Chain, shape: Shape, cuts: Cuts, tolerance: Length) -> Bend {
     }
   }
 
-  // Both ends of a very short bend may be near the same point of an edge.
-  is_speck = line.squared_length() <= (2 * tolerance.units).pow(2)
-  if is_speck or not shape.has_metal_at(line.middle()) {
+  if is_speck(line.from, line.to, tolerance) or not shape.has_metal_at(line.middle()) {
     fail Fault { code: :bend_off_metal, at: line.middle(), segments: [first.segment] }
   }
 
@@ -119,10 +150,15 @@ fn fit(run: Chain, shape: Shape, cuts: Cuts, tolerance: Length) -> Bend {
 
 // The loop that the piece starts on.
 fn anchor(piece: Edge, cuts: Cuts, tolerance: Length) -> Size {
-  nearest = cuts.index.overlapping(piece.from.bounds().grown(tolerance))
-      .filter(at => cuts.edges[at].line().is_near(piece.from, tolerance))
-      .min_by(at => cuts.edges[at].line().distance(piece.from))
+  loop_at(piece.from, cuts, tolerance)
     else fail Fault { code: :bend_end_off_edge, at: piece.from, segments: [piece.segment] }
+}
+
+// The nearest loop, if one is within the tolerance.
+fn loop_at(point: Point, cuts: Cuts, tolerance: Length) -> Size? {
+  nearest = try cuts.index.overlapping(point.bounds().grown(tolerance))
+    .filter(at => cuts.edges[at].line().is_near(point, tolerance))
+    .min_by(at => cuts.edges[at].line().distance(point))
   cuts.loop_of[nearest]
 }
 

@@ -117,6 +117,12 @@ test "a hole keeps its spacing from a bend" {
     == [Code.hole_too_close]
 }
 
+test "a joint in a bend doesn't let a hole come up to it, or cut its end off" {
+  pieces = [bend(20, 0, 20, 0.05), bend(20, 0.05, 20, 25), bend(20, 25, 20, 50)]
+  expect codes(plate, pieces).is_empty()
+  expect codes(plate + polygon([(20.05, 25), (30, 20), (30, 30)]), pieces) == [Code.hole_too_close]
+}
+
 test "a bend that reaches a hole has to carry straight on" {
   (slotted, lower) = (plate + rectangle(40, 20, 60, 30), bend(45, 0, 45, 20))
   expect codes(slotted, [lower, bend(45, 30, 45, 50)]).is_empty()

@@ -61,7 +61,7 @@ test "a row of mitered flanges is good, however narrow the notches between them"
   for at, notch in notches {
     (start, x, y) = (teeth[teeth.size - 1], Mm(50 * at + 50), notch.offset + 10)
     bends.push(bend(start.0, start.1, x, y))
-    teeth.extend([(start.0 + 10, 0), (x - 10, 0), (x, y), (x + notch.opening, y)])
+    teeth.extend([(start.0 + 10, -2), (x - 10, -2), (x, y), (x + notch.opening, y)])
   }
 
   teeth.dedup()
