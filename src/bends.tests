@@ -16,6 +16,11 @@ test "pieces are joined only if the joint is within the tolerance of straight" {
   expect spans([bend(0, 0, 5, 0), bend(5, 0, 5, 5)]).size == 2
 }
 
+test "joints may be off to both sides" {
+  zigzag = [bend(0, 0, 20, 0.06), bend(20, 0.06, 25, -0.06), bend(25, -0.06, 50, 0)]
+  expect spans(zigzag) == [line(0, 0, 50, 0)]
+}
+
 // Why the bend doesn't fit a plate with a window in the middle.
 fn misfit(piece: Segment) -> (Code, Point)? {
   plate = shape_of(rectangle(0, 0, 100, 50) + rectangle(40, 20, 60, 30))
