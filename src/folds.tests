@@ -74,3 +74,24 @@ test "a row of mitered flanges is good, however narrow the notches between them"
   [part] = inspect(jumbled(cuts + bends, edit rng), usual_limits).parts else panic("it's one part")
   expect part.errors == [] and part.bends.size == 3
 }
+
+// Where two of a bend's pieces meet: how far on from the last joint, and how far off the straight.
+type Stride = Int where 1 <= it <= 10
+data Joint { stride: Stride, offset: Offset }
+
+test "a bend in any pieces is good just if every joint is within the tolerance of straight" (
+  joints: List<Joint>,
+  seed: u64,
+) {
+  var rng = random.new(seed), segments = rectangle(0, -50, 100, 50), x = 0, y: Offset = 0
+  for joint in joints.first_items(9) {
+    segments.push(bend(Mm(x), y, Mm(x + joint.stride), joint.offset))
+    x += joint.stride
+    y = joint.offset
+  }
+
+  segments.push(bend(Mm(x), y, 100, 0))
+
+  [part] = inspect(jumbled(segments, edit rng), usual_limits).parts else panic("it's one part")
+  expect part.is_good() == joints.first_items(9).all(joint => joint.offset.abs() <= 0.1)
+}
