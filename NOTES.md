@@ -61,8 +61,8 @@
 - Where two pieces meet at the tip of a notch, in the outline or in a hole that they end on, each is
   a bend of its own. One segment that runs through such a tip crosses a cut.
 - A bend is drawn up to a hole and on from its other side, and not across it. One that stops at a
-  hole has to carry on in line. Bends may meet at their ends, but not cross, even in a hole that
-  they both pass through.
+  hole has to carry on in line, so that the two are straight to within the tolerance. Bends may meet
+  at their ends, but not cross, even in a hole that they both pass through.
 - A flange's width is measured at right angles to its bend, on both sides, to the outline, the next
   bend, or a hole that the bend ends on. A stretch at each end of the bend is left out: the least
   flange width plus twice the tolerance, or a quarter of the bend if that's less.

@@ -1,7 +1,7 @@
 // Joins the pieces of each bend, and finds the part that it belongs to.
 import ./drawing { Chain, Edge }
 import ./fault { Fault, Scrap }
-import ./geometry { Length, Line, Point }
+import ./geometry { Length, Line, Point, Reach }
 import ./loops { edges_by_corner }
 import ./nearby { Nearby }
 import ./shape { Shape, bounds_of }
@@ -12,40 +12,63 @@ pub fn span_of(run: Chain) -> Line { Line { from: run[0].from, to: run[run.size 
 
 // Joins pieces that carry straight on from each other. Bends that meet at an angle stay apart.
 pub fn straight_runs(pieces: [Edge], tolerance: Length) -> List<Chain> {
+  runs = runs_within(pieces, tolerance)
+
+  // Those grow a piece at a time, and part of a straight bend may stray twice as far from the line
+  // between its own ends. So try joining them too, with each as one edge that has its position.
+  spans = List.filled_by(runs.size, at => {
+    Line { from, to } = span_of(runs[at])
+    Edge { segment: at, from, to }
+  })
+
+  runs_within(spans, tolerance * 2).flat_map(row => {
+    stretches = row.map(span => {
+      run = runs[span.segment]
+      if run[0].from == span.from { run } else { reversed(run) }
+    })
+
+    whole: Chain = stretches.flat_map(run => copy run)
+    if stays_near(whole, span_of(whole), tolerance) { [whole] } else { stretches }
+  })
+}
+
+fn runs_within(pieces: [Edge], reach: Reach) -> List<Chain> {
   corners = edges_by_corner(pieces)
   var runs = List<Chain>(), taken = Set<Size>()
   for piece in pieces {
     if taken.has(piece.segment) { continue }
     taken.add(piece.segment)
-    backward = extended([piece.reversed()], corners, edit taken, tolerance)
-    runs.push(
-      extended(backward.reversed().map(edge => edge.reversed()), corners, edit taken, tolerance)
-    )
+    backward = extended([piece.reversed()], corners, edit taken, reach)
+    runs.push(extended(reversed(backward), corners, edit taken, reach))
   }
 
   runs
 }
 
+fn reversed(run: Chain) -> Chain { run.reversed().map(edge => edge.reversed()) }
+
 fn extended(
   take run: Chain,
   corners: Map<Point, List<Edge>>,
   edit taken: Set<Size>,
-  tolerance: Length,
+  reach: Reach,
 ) -> Chain {
   loop {
     choices = corners.get(span_of(run).to) else panic("each end of a piece is a corner")
-    next = choices.first_where(
-      edge => not taken.has(edge.segment) and carries_on(run, edge, tolerance)
-    ) else return run
+    next = choices.first_where(edge => not taken.has(edge.segment) and carries_on(run, edge, reach))
+      else return run
     taken.add(next.segment)
     run.push(next)
   }
 }
 
-fn carries_on(run: Chain, next: Edge, tolerance: Length) -> Bool {
+fn carries_on(run: Chain, next: Edge, reach: Reach) -> Bool {
   span = Line { from: run[0].from, to: next.to }
-  span.squared_length() > span_of(run).squared_length()
-    and run.all(edge => span.is_near(edge.to, tolerance))
+  span.squared_length() > span_of(run).squared_length() and stays_near(run, span, reach)
+}
+
+fn stays_near(run: Chain, span: Line, reach: Reach) -> Bool {
+  run.all(edge => span.is_near(edge.to, reach))
 }
 
 // A bend that runs across a shape's metal. `anchors` says which of `Shape.loops` each end is on.
