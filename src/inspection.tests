@@ -88,6 +88,14 @@ test "a bad part doesn't spoil another in the same drawing" {
   expect good_parts(plate + other + [bend(3, 0, 3, 50)]) == [false, true]
 }
 
+// A part that has room for another in its crook, as when parts are nested to save metal.
+const elbow = polygon([(0, 0), (120, 0), (120, 30), (30, 30), (30, 120), (0, 120)])
+
+test "a short bend in a nested part is reported at the end that falls short" {
+  report = inspect(rectangle(55, 55, 85, 85) + elbow + [bend(70, 55, 70, 80)], usual_limits)
+  expect report.errors == [Fault { code: :bend_end_off_edge, at: at(70, 80), segments: [10] }]
+}
+
 test "no part is good at a thickness that the shop doesn't list" {
   report = inspect(plate, Limits { tolerance: 0.1, sheet: none })
   expect codes(report.parts[0].errors) == [Code.unknown_thickness]
