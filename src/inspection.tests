@@ -96,6 +96,31 @@ test "a short bend in a nested part is reported at the end that falls short" {
   expect report.errors == [Fault { code: :bend_end_off_edge, at: at(70, 80), segments: [10] }]
 }
 
+// The pegs are on, inside and around a square with a window.
+test "a bend's error is true, and doesn't depend on a part that it doesn't touch" (
+  from: Peg,
+  to: Peg,
+) {
+  [start, end] =
+    [from, to].map(peg => at(Mm(40 + 15 * peg.x), Mm(40 + 15 * peg.y))) else panic("there are two")
+  (fold, square) = (Segment { kind: :bend, from: start, to: end }, rectangle(55, 55, 85, 85))
+  cuts = square + rectangle(66, 66, 74, 74)
+  reasons = [cuts, cuts + elbow, elbow + cuts].map(
+    drawn => inspect(drawn + [fold], usual_limits).errors.map(error => (error.code, error.at))
+  )
+  expect reasons[1] == reasons[0] and reasons[2] == reasons[0]
+
+  for (code, place) in reasons[0] {
+    is_on_edge = cuts.any(it => it.line().is_near(place, 0.1))
+    if code == :bend_end_off_edge { expect not is_on_edge }
+    if code == :bend_crosses_cut { expect is_on_edge }
+    if code == :bend_off_metal {
+      samples = List.filled_by(20, i => fold.line().point_at(i, 19))
+      expect not samples.any(it => 55 < it.x < 85 and 55 < it.y < 85)
+    }
+  }
+}
+
 test "no part is good at a thickness that the shop doesn't list" {
   report = inspect(plate, Limits { tolerance: 0.1, sheet: none })
   expect codes(report.parts[0].errors) == [Code.unknown_thickness]
