@@ -4,7 +4,7 @@ import ./fault { Fault, Scrap }
 import ./geometry { Length, Line, Point, Reach }
 import ./loops { edges_by_corner }
 import ./nearby { Nearby }
-import ./shape { Shape, bounds_of }
+import ./shape { Shape, bounds_of, encloses }
 import ./spacing { Cuts }
 
 // The line from the start of a run of edges to its end.
@@ -95,24 +95,39 @@ pub fn place_bends(runs: [Chain], shapes: [Shape], tolerance: Length) -> Placed 
   index = Nearby(shapes.map(shape => bounds_of(shape.outline)))
   var placed = Placed { bends: List.filled(shapes.size, List<Bend>()) }
   for run in runs.flat_map(whole => split_at_notches(whole, cuts, index, tolerance)) {
-    middle = span_of(run).middle()
-    var reason = Fault { code: :bend_off_metal, at: middle, segments: [run[0].segment] }
-    var is_placed = false
-    for at in index.overlapping(middle.bounds()).sorted() {
-      bend = fit(run, shapes[at], cuts[at], tolerance) catch fault {
-        reason = fault
-        continue
-      }
-
-      placed.bends[at].push(bend)
-      is_placed = true
-      break
+    (at, bend) = {
+      home = home_of(span_of(run), shapes, cuts, index, tolerance) else fail off_metal(run)
+      (home, fit(run, shapes[home], cuts[home], tolerance))
+    } catch fault {
+      placed.strays.push(Scrap { edges: run, faults: [fault] })
+      continue
     }
 
-    if not is_placed { placed.strays.push(Scrap { edges: run, faults: [reason] }) }
+    placed.bends[at].push(bend)
   }
 
   placed
+}
+
+// The shape that a bend was meant for: the one that it ends on, or else lies in, or else crosses.
+fn home_of(bend: Line, shapes: [Shape], cuts: [Cuts], index: Nearby, tolerance: Length) -> Size? {
+  signs = index.overlapping(bend.bounds().grown(tolerance)).map(at => {
+    ends = [bend.from, bend.to].count(end => loop_at(end, cuts[at], tolerance) is not none)
+    (ends, encloses(shapes[at].outline, bend.middle()), at)
+  })
+
+  signs
+    .filter(
+      ((ends, is_inside, at)) => ends > 0
+        or is_inside
+        or cuts[at].edges.any(cut => bend.touches(cut.line()))
+    )
+    .max()
+    .map(((_, _, at)) => at)
+}
+
+fn off_metal(run: Chain) -> Fault {
+  Fault { code: :bend_off_metal, at: span_of(run).middle(), segments: [run[0].segment] }
 }
 
 // Two flanges in a row may meet at the tip of a notch, and each then has a bend of its own. `index`
@@ -165,7 +180,7 @@ fn fit(run: Chain, shape: Shape, cuts: Cuts, tolerance: Length) -> Bend {
   }
 
   if is_speck(line.from, line.to, tolerance) or not shape.has_metal_at(line.middle()) {
-    fail Fault { code: :bend_off_metal, at: line.middle(), segments: [first.segment] }
+    fail off_metal(run)
   }
 
   Bend { run, anchors }
