@@ -37,6 +37,16 @@ test "two flanges in a row may meet at the tip of a notch" {
   expect good_parts(notched + [bend(0, 10, 50, 10), bend(50, 10, 100, 10)]) == [true]
 }
 
+test "a tiny rounded corner with three gaps is closed" {
+  corner = [
+    cut(100, 0, 99.95, 49.9),
+    cut(100, 49.86, 99.96, 49.95),
+    cut(99.99, 49.97, 99.93, 49.97),
+    cut(99.88, 50.05, 0, 50),
+  ]
+  expect good_parts(corner[..] + [plate[0], plate[3]]) == [true]
+}
+
 test "a cut length is rounded once" {
   diamond = polygon([(10, 0), (20, 10), (10, 20), (0, 10)])
   expect inspect(diamond, usual_limits).parts[0].cut_length() == 56.569
