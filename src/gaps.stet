@@ -23,16 +23,17 @@ pub fn close_gaps(edges: [Edge], tolerance: Length) -> List<Edge> {
   index = Nearby(ends.map(point => point.bounds()))
   var is_loose = find_loose(ends), moved = copy ends
 
-  var gaps = List<(Int, Int)>()
-  for end in 0..ends.size {
-    partner = find_partner(ends, index, is_loose, end, tolerance) else continue
-    gaps.push((ends[end].squared_distance(ends[partner]), end))
-  }
-
-  for (_, end) in gaps.sorted() {
+  // Each end waits its turn with the square of a distance that its gap is known to be at least.
+  var waiting = Heap.of(List.filled_by(ends.size, end => (0, end)), (a, b) => a < b)
+  while waiting.pop((a, b) => a < b) is some((least, end)) {
     invariant every at in 0..ends.size { ends[at].is_near(moved[at], tolerance) }
 
     partner = find_partner(ends, index, is_loose, end, tolerance) else continue
+    gap = ends[end].squared_distance(ends[partner])
+    if gap > least {
+      waiting.push((gap, end), (a, b) => a < b)
+      continue
+    }
 
     // A line that fell short or ran over is better stretched than its neighbor is tilted.
     if tilt(edges[end / 2].line(), ends[partner]) <= tilt(edges[partner / 2].line(), ends[end]) {
