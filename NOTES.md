@@ -2,13 +2,24 @@
 
 ## Open questions about the spec
 - **Where is a bent edge's width measured?** The spec doesn't say. It's taken at the narrowest
-  place, apart from the bend's two ends, so that mitred and rounded corners pass.
+  place, apart from the bend's two ends, so that mitred and rounded corners pass. So a notch that
+  leaves 0.1 mm of flange passes if it's near an end, and so does a window that takes most of a
+  flange. A bend that meets an edge at much under 45 degrees fails, however large its flange is.
 - **Can a drawing hold several parts?** It's taken that it can. So a hole that's drawn wholly
-  outside its outline shows up as a small part of its own, which the estimator has to decline.
+  outside its outline shows up as a small part of its own, which the estimator has to decline. The
+  part that it was meant for is good without it.
 - **Which limits count if they change while an order waits?** The new ones. The order has to be
   checked again before an affected part is accepted. A decided order stays as it was.
 - **When is a short segment a double?** The spec doesn't say, and in a fine arc each segment is
   within the tolerance of the next. The rules that were chosen are under Repairs, below.
+- **Is a line a double if it takes several others to cover it?** It's taken that it isn't, since
+  that would mean trimming lines. So a side or a circle that's drawn twice, and divided differently
+  each time, is an error.
+- **How far does a faulty line's harm reach?** As far as its rectangle (Parts, below), to be safe. So
+  a fault in a nested part rejects the part around it, and two strays spoil all that's between them.
+- **Is there a least hole size?** The spec has none, so a 0.08 mm hole that's drawn closed is good.
+- **Should a customer's use of the server be limited?** Anyone may sign up, and only what's waiting
+  is limited. A flood of tangled orders made another customer's large one five times slower.
 
 ## Rules that must always hold
 1. Every accepted part has one closed outer outline that doesn't cross itself, with all its holes
@@ -35,8 +46,11 @@
   the tip of a corner that's sharper than 45 degrees.
 - One that's no longer than the tolerance has to lie exactly on the kept one, or match it end for
   end to within half its own length. A fine arc that's doubled farther off than that is an error.
-- In a loop that's closed as it was drawn, and is on average wider than the tolerance, a cut only
-  doubles another by lying exactly on it. So a flawless drawing may have corners of any sharpness.
+- In a loop that's drawn with no gap or branch, and is on average wider than the tolerance, a cut
+  only doubles another by lying exactly on it. So a flawless drawing may have corners of any
+  sharpness.
+- Where a loop is drawn twice, a little apart, the repaired one may weave between the two. On a fine
+  arc that can add a few percent to the cut length.
 - Two cuts that overlap without either covering the other are an error, unless closing a gap mends it.
 - A gap is closed only between two loose ends of the same kind, nearest first, by moving one onto
   the other. Ends that already meet never move.
@@ -66,6 +80,7 @@
 - A flange's width is measured at right angles to its bend, on both sides, to the outline, the next
   bend, or a hole that the bend ends on. A stretch at each end of the bend is left out: the least
   flange width plus twice the tolerance, or a quarter of the bend if that's less.
+- A bend that's drawn in pieces is measured as the straight line between its ends.
 
 **Errors**
 - Errors aren't listed for every pair. A crowded hole gets one, at its narrowest gap to the outline

@@ -81,17 +81,17 @@ stated for [every point of every line](src/plane.stet), and use none of the prog
   in another. No part is inside another, or touches it.
 - Each part's edges are the segments that were sent, and any end that moved is listed and is within
   the tolerance. Its bends are straight and end on its own edges, to within the tolerance.
-- Each segment is used exactly once, is listed as a duplicate of a kept one that it lies along, or is
-  faulty. A faulty segment's error names a segment of the same tangle, and is located on that tangle,
-  give or take twice the tolerance.
+- Each segment is used exactly once, is listed as a duplicate of a kept one that it's within the
+  tolerance of, or is faulty. A faulty segment's error names a segment of the same tangle, and is
+  located on that tangle, give or take twice the tolerance.
 - A good part has no faulty line on or inside it, and isn't among broken cuts, as the hole of a
   broken outline would be.
 - A good part's holes keep their spacing from each other, from the outline and from any bend that
   doesn't end on them. Its flanges are wide enough, measured as NOTES.md says.
 
 The steps that build a report aren't proved to pass the audit, and a report that rejected every part
-would pass it. Nor is a stored report audited again, so an order that an earlier release checked has
-only passed that release's audit, until it's rechecked.
+would pass it. Nor is a stored report checked again, so a part that an earlier release found good can
+still be accepted. After an upgrade, recheck the orders that are waiting.
 
 **Proved**
 - The tests for whether lines touch, whether a point is near a line and whether lines are far enough
@@ -119,10 +119,12 @@ only passed that release's audit, until it's rechecked.
 **Only checked at each change:** the limit on how much a customer may have waiting.
 
 **Only tested**
-- That good parts are found and pass the audit, however they're turned, shuffled, doubled and left
-  gaping. That includes arcs of segments from 0.03 mm up, at a tolerance of 0.1 mm.
-- Whether a bend can be folded: that it stays on the metal, crosses no other, and carries on beyond
-  a hole.
+- That good parts are found and pass the audit when they're turned, shuffled, doubled and left
+  gaping. That includes arcs of segments from 0.03 mm up, at a tolerance of 0.1 mm. NOTES.md says
+  which flaws can't be repaired.
+- That repairs give the shape that was meant: which segments are doubles, and which ends are joined.
+- Which pieces make one bend, and whether it can be folded: that it stays on the metal, carries on
+  beyond a hole, and crosses no other, on the metal or in a hole.
 - That a faulty line rejects a part that it's only near, and that an error has the right code and
   measurement. Where a part's own errors are located.
 - Cut lengths, that a request is saved as it was sent, and the JSON that's sent back.
