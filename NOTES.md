@@ -15,8 +15,9 @@
 - **Is a line a double if it takes several others to cover it?** It's taken that it isn't, since
   that would mean trimming lines. So a side or a circle that's drawn twice, and divided differently
   each time, is an error.
-- **How far does a faulty line's harm reach?** As far as its rectangle (Parts, below), to be safe. So
-  a fault in a nested part rejects the part around it, and two strays spoil all that's between them.
+- **How far does a faulty line's harm reach?** As far as its rectangle (Parts, below), to be safe.
+  So a fault in a nested part rejects the part around it, and two strays spoil all that's between
+  them.
 - **Is there a least hole size?** The spec has none, so a 0.08 mm hole that's drawn closed is good.
 - **Should a customer's use of the server be limited?** Anyone may sign up, and only what's waiting
   is limited. A flood of tangled orders made another customer's large one five times slower.
@@ -54,8 +55,8 @@
 - Two cuts that overlap without either covering the other are an error, unless closing a gap mends it.
 - A gap is closed only between two loose ends of the same kind, nearest first, by moving one onto
   the other. Ends that already meet never move.
-- A loop that needs a gap closed is faulty unless it's on average wider than the tolerance, which for
-  a round one means twice the tolerance across. It may only be a line and its double.
+- A loop that needs a gap closed is faulty unless it's on average wider than the tolerance, which
+  for a round one means twice the tolerance across. It may only be a line and its double.
 
 **Parts**
 - Cuts that touch, directly or through others, make exactly one loop or are all faulty.
