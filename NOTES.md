@@ -5,22 +5,6 @@
   place, apart from the bend's two ends, so that mitred and rounded corners pass. So a notch that
   leaves 0.1 mm of flange passes if it's near an end, and so does a window that takes most of a
   flange. A bend that meets an edge at much under 45 degrees fails, however large its flange is.
-- **Can a drawing hold several parts?** It's taken that it can. So a hole that's drawn wholly
-  outside its outline shows up as a small part of its own, which the estimator has to decline. The
-  part that it was meant for is good without it.
-- **Which limits count if they change while an order waits?** The new ones. The order has to be
-  checked again before an affected part is accepted. A decided order stays as it was.
-- **When is a short segment a double?** The spec doesn't say, and in a fine arc each segment is
-  within the tolerance of the next. The rules that were chosen are under Repairs, below.
-- **Is a line a double if it takes several others to cover it?** It's taken that it isn't, since
-  that would mean trimming lines. So a side or a circle that's drawn twice, and divided differently
-  each time, is an error.
-- **How far does a faulty line's harm reach?** As far as its rectangle (Parts, below), to be safe.
-  So a fault in a nested part rejects the part around it, and two strays spoil all that's between
-  them.
-- **Is there a least hole size?** The spec has none, so a 0.08 mm hole that's drawn closed is good.
-- **Should a customer's use of the server be limited?** Anyone may sign up, and only what's waiting
-  is limited. A flood of tangled orders made another customer's large one five times slower.
 
 ## Rules that must always hold
 1. Every accepted part has one closed outer outline that doesn't cross itself, with all its holes
@@ -32,6 +16,8 @@
 5. Only an estimator accepts a part, and never without approving its drawing's repairs.
 6. An order that was received isn't lost or rewritten, and a decision never changes.
 7. No other customer can see or change my order.
+8. No part is accepted on a report that was made under other rules or limits than today's. So a
+   release that judges any drawing differently has to refuse the reports of those before it.
 
 ## Other rules
 **Input**
@@ -52,6 +38,8 @@
   sharpness.
 - Where a loop is drawn twice, a little apart, the repaired one may weave between the two. On a fine
   arc that can add a few percent to the cut length.
+- A line isn't a double if it takes several others to cover it, since lines are never trimmed. So a
+  side or a circle that's drawn twice, and divided differently each time, is an error.
 - Two cuts that overlap without either covering the other are an error, unless closing a gap mends it.
 - A gap is closed only between two loose ends of the same kind, nearest first, by moving one onto
   the other. Ends that already meet never move.
@@ -60,11 +48,17 @@
 
 **Parts**
 - Cuts that touch, directly or through others, make exactly one loop or are all faulty.
+- A drawing may hold several parts, and a loop outside every outline is one of them. So a hole
+  that's drawn outside its outline is a small part of its own, for the estimator to decline, and the
+  part that it was meant for is good without it.
 - A loop inside a hole is faulty, and isn't a second part.
+- There's no least hole size, so a 0.08 mm hole that's drawn closed is good.
 - A part is rejected if its bounding rectangle, widened by the tolerance, overlaps that of some
   faulty lines, since they may have been meant for it. A drawing's broken cuts count as one
   rectangle, and an outline wholly inside that is faulty, since it may really be a hole. A segment
   with no length is faulty, but rejects nothing.
+- So a fault in a nested part rejects the part around it, and two stray cuts spoil all that's
+  between them.
 - The segments of a rejected part still count as used.
 - Hole spacing is edge to edge, from a hole to the outline, to other holes, and to any bend that
   doesn't end on it. A measure that equals its limit passes. The space between parts isn't checked.
@@ -90,6 +84,11 @@
 
 **Orders**
 - An order gets one decision, which covers all its drawings. To change a drawing, send a new order.
-- A part can't be accepted while its drawing's limits differ from the shop's, but it can be declined.
+- The newest limits count while an order waits. A part whose drawing was checked against others
+  can't be accepted until a recheck (409 `limits_changed`).
+- Nor can one whose report is from a release that judged drawings differently (409 `rules_changed`).
+  `limits_changed` comes first if a drawing has both. Either way the order can still be read,
+  withdrawn or declined, and a decided order stays as it is.
+- Anyone may sign up, and only what a customer has waiting is limited.
 - An estimator may send an order, and decide it.
 - Decided orders are kept for good, and accounts can't be deleted.
