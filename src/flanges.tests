@@ -45,6 +45,58 @@ test "a mitered flange passes, and a long taper doesn't" {
   expect widths(tapered, [bend(0, 8, 100, 8)]) == [4.1]
 }
 
+const lip = [bend(0, 10, 100, 10)]
+
+// Where each flange is too narrow, and its width there.
+fn narrows(cuts: [Segment], pieces: [Segment]) -> List<(Point, Mm)> {
+  faults_in(cuts, pieces).map(fault => {
+    expect fault.code == :flange_too_narrow and fault.limit == 8
+    (fault.at, fault.measured else panic("a limit was broken"))
+  })
+}
+
+test "a notch near the end of a bend narrows its flange" {
+  notched = polygon([(0, 0), (4, 0), (5, 9.9), (6, 0), (100, 0), (100, 50), (0, 50)])
+  expect narrows(notched, lip) == [(at(5, 9.9), 0.1)]
+}
+
+// The flange is 1 wide as far as this x.
+fn stepped(x: Coordinate) -> List<Segment> {
+  polygon([(0, 9), (x, 9), (x, 0), (100, 0), (100, 50), (0, 50)])
+}
+
+test "near the end of a bend, a flange may be exactly as wide as is asked there" {
+  expect narrows(stepped(8), lip) == [(at(8, 9), 1)]
+  expect narrows(stepped(2.3), lip).is_empty()
+  expect narrows(stepped(2.301), lip) == [(at(2.301, 9), 1)]
+  expect narrows(stepped(2.31), lip) == [(at(2.31, 9), 1)]
+}
+
+test "a corner flap may meet the edge at 31 degrees, but not at 22" {
+  large = rectangle(0, 0, 200, 100)
+  expect narrows(large, [bend(0, 60, 100, 0)]).is_empty()
+  [(_, width)] = narrows(large, [bend(0, 40, 100, 0)]) else panic("there should be one")
+  expect (width - 6.52).abs() <= 0.003
+}
+
+test "a flange's corners may be mitered or rounded" {
+  expect narrows(polygon([(10, 0), (90, 0), (100, 10), (100, 50), (0, 50), (0, 10)]), lip) == []
+
+  arc = List.filled_by(17, i => {
+    angle = (90.0 * F64(i) / 16.0).to_radians()
+    (nearest_mm(10.0 - 10.0 * angle.cos()), nearest_mm(10.0 - 10.0 * angle.sin()))
+  })
+
+  var corners: List<(Coordinate, Coordinate)> = [(100, 50), (0, 50)]
+  for (x, y) in arc { corners.push((x, y)) }
+  for (x, y) in arc.reversed() { corners.push((100 - x, y)) }
+  expect narrows(polygon(corners), lip) == []
+}
+
+fn nearest_mm(value: F64) -> Mm {
+  Mm.units((value * 1000.0).round().to_int() else panic("it's small"))
+}
+
 test "a narrow tab is measured too" {
   tab = polygon([(0, 0), (50, 0), (50, 20), (53, 20), (53, 24), (50, 24), (50, 50), (0, 50)])
   expect widths(tab, [bend(50, 20, 50, 24)]) == [3]
