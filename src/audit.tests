@@ -65,6 +65,11 @@ test "a part can't be called good with a flange that's narrow up to an edge, a b
   expect not passes_as_good(plate + window + [bend(42.001, 15, 42.001, 35)], [narrow])
 }
 
+test "a part can't be called good with a notch near the end of a bend" {
+  notched = polygon([(0, 0), (4, 0), (5, 9.9), (6, 0), (100, 0), (100, 50), (0, 50)])
+  expect not passes_as_good(notched + [bend(0, 10, 100, 10)], [Code.flange_too_narrow])
+}
+
 test "a part can't be called good with a hole that crowds a bend" {
   folded = plate + [bend(20, 0, 20, 50)]
   expect passes_as_good(folded + rectangle(24, 20, 30, 30), [])

@@ -107,21 +107,29 @@ pub spec fn skew(bend: Line, border: Line, at: Spots) -> Int {
     + (y_at(border, at.t, at.n) - y_at(bend, at.s, at.n)) * (bend.to.y.units - bend.from.y.units)
 }
 
-// A flange is measured at right angles to its bend, from each point that's in the bend's middle
-// half or at least `margin` from both ends.
-pub spec fn is_measured(bend: Line, border: Line, at: Spots, margin: Int) -> Bool {
+// A width to try between a bend's point and a border's, times their `n`. As `n` may be as large as
+// we like, no width is too fine to try.
+pub spec data Gauge { at: Spots, width: Int }
+
+// The middle half of a bend asks for the whole limit. Elsewhere a width is asked for once the point
+// is twice that width, and the margin, from both ends.
+pub spec fn is_asked(bend: Line, gauge: Gauge, limit: Int, margin: Int) -> Bool {
+  Gauge { at, width } = gauge
   from_end = min(at.s, at.n - at.s)
   squared_length =
     square(bend.to.x.units - bend.from.x.units) + square(bend.to.y.units - bend.from.y.units)
-  at.are_on_lines()
-    and skew(bend, border, at) == 0
-    and (4 * from_end >= at.n or square(from_end) * squared_length >= square(margin * at.n))
+  0 <= width <= limit * at.n
+    and (4 * from_end >= at.n
+      or square(from_end) * squared_length >= square(margin * at.n + 2 * width))
 }
 
-pub spec fn leaves_width(bend: Line, border: Line, width: Int, margin: Int) -> Bool {
-  every at: Spots {
-    if is_measured(bend, border, at, margin) {
-      squared_gap(bend, border, at) >= square(width * at.n)
+// At right angles to each point of the bend, the border is at least as far off as is asked there.
+pub spec fn leaves_width(bend: Line, border: Line, limit: Int, margin: Int) -> Bool {
+  every gauge: Gauge {
+    if gauge.at.are_on_lines()
+        and skew(bend, border, gauge.at) == 0
+        and is_asked(bend, gauge, limit, margin) {
+      squared_gap(bend, border, gauge.at) >= square(gauge.width)
     }
   }
 }

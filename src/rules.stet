@@ -144,7 +144,7 @@ pub spec fn is_on(point: Point, edges: [Edge], tolerance: Int) -> Bool {
 // A flange is wide enough up to the outline, each other bend, and a hole that its bend ends on.
 pub spec fn bends_have_room(part: Part, sheet: Sheet, tolerance: Int) -> Bool {
   width = sheet.min_flange_width.units
-  margin = width + 2 * tolerance
+  margin = 3 * tolerance
   every at, run in part.bends {
     has_room_in(part.shape, span(run), width, margin, sheet.min_hole_spacing.units, tolerance)
       and every other, other_run in part.bends {

@@ -3,10 +3,11 @@
 part proofs/strip
 
 import ./geometry { Bounds, Length, Line, Point, Reach }
-import ./plane { Spots, blend, square, squared_gap, x_at, y_at }
+import ./plane { Gauge, Spots, blend, square, squared_gap, x_at, y_at }
 
-// In the units of `Line.along` and `Line.across`, it runs from `skip` after the bend's start to
-// `skip` before its end, and up to `reach` on each side, which isn't included.
+// In the units of `Line.along` and `Line.across`, it goes up to `reach` on each side, which isn't
+// included. It's two shapes that overlap: a rectangle over the bend's middle half, and a hexagon
+// whose tips are `skip` from the bend's ends.
 pub type Strip {
   pub readonly bend: Line,
   pub readonly width: Length,
@@ -15,8 +16,7 @@ pub type Strip {
   reach: Int,
 }
   claim @bend.squared_length() > 0
-  claim 0 <= 4 * @skip <= @bend.squared_length()
-  claim square(@skip) <= square(@margin.units) * @bend.squared_length()
+  claim @skip >= 0 and square(@skip) <= square(@margin.units) * @bend.squared_length()
   claim @reach >= 0 and square(@reach) >= square(@width.units) * @bend.squared_length()
 
 // There's none for a bend with no length.
@@ -27,7 +27,7 @@ pub fn Strip.along(bend: Line, width: Length, margin: Reach) -> Strip? {
 
   whole = bend.squared_length()
   if whole <= 0 { return none }
-  skip = min(root(i128(margin.units * margin.units) * whole), whole / 4)
+  skip = root(i128(margin.units * margin.units) * whole)
   least = i128(width.units * width.units) * whole
   reach = if least <= 0 { 0 } else { root(least - 1) + 1 }
   Strip { bend, width, margin, skip, reach }
@@ -76,23 +76,57 @@ pub fn Strip.is_free_of_others(self, lines: [Line], areas: [Bounds], skipped: Si
   true
 }
 
+// `along` is four times `Line.along`, so that the ends of the middle half are whole numbers.
 data Offset { along: Int, across: Int }
 
 fn Strip.offset(self, point: Point) -> Offset {
-  Offset { along: @bend.along(point), across: @bend.across(point) }
+  Offset { along: 4 * @bend.along(point), across: @bend.across(point) }
 }
 
-// A line misses a rectangle if it's wholly beyond one side, or the rectangle is wholly to one side
-// of it.
 fn Strip.is_missed_by(self, a: Offset, b: Offset) -> Bool {
-  (low, high) = (@skip, @bend.squared_length() - @skip)
-  (start, end) = if a.along <= b.along { (a, b) } else { (b, a) }
-  if @reach == 0 or end.along < low or start.along > high { return true }
-  if min(a.across, b.across) >= @reach or max(a.across, b.across) <= -@reach { return true }
+  @reach == 0
+    or min(a.across, b.across) >= @reach
+    or max(a.across, b.across) <= -@reach
+    or (@rectangle_is_missed_by(a, b) and @hexagon_is_missed_by(a, b))
+}
 
-  // How far across the line would be at each end of the strip, times `run`.
+// A line misses the rectangle if it's wholly beyond one end, or the rectangle is wholly to one side
+// of it.
+fn Strip.rectangle_is_missed_by(self, a: Offset, b: Offset) -> Bool {
+  (low, high) = (@bend.squared_length(), 3 * @bend.squared_length())
+  (start, end) = if a.along <= b.along { (a, b) } else { (b, a) }
+  if end.along < low or start.along > high { return true }
+
+  // How far across the line would be at each end of the rectangle, times `run`.
   (run, rise) = (i128(end.along) - start.along, i128(end.across) - start.across)
   at_low = run * start.across + rise * (low - start.along)
   at_high = run * start.across + rise * (high - start.along)
   run > 0 and (min(at_low, at_high) >= run * @reach or max(at_low, at_high) <= -run * @reach)
+}
+
+// A line misses the hexagon if it's out past one side by the time that it's in past another.
+fn Strip.hexagon_is_missed_by(self, a: Offset, b: Offset) -> Bool {
+  (from, to) = (@depths(a), @depths(b))
+  any i in 0..6 {
+    any j in 0..6 { leaves_before_entering(from[i], to[i], from[j], to[j]) }
+  }
+}
+
+// How far a point is inside each side of the hexagon. The tapers widen by 1 for every 2 along.
+fn Strip.depths(self, at: Offset) -> [Int; 6] {
+  (after_tip, before_tip) =
+    (at.along - 4 * @skip, 4 * @bend.squared_length() - 4 * @skip - at.along)
+  [
+    @reach - at.across,
+    @reach + at.across,
+    after_tip - 8 * at.across,
+    after_tip + 8 * at.across,
+    before_tip - 8 * at.across,
+    before_tip + 8 * at.across,
+  ]
+}
+
+// Takes the depths of a line's two ends inside one side, and then inside another.
+fn leaves_before_entering(from: Int, to: Int, other_from: Int, other_to: Int) -> Bool {
+  to <= 0 and other_from <= 0 and i128(from) * other_to <= i128(to) * other_from
 }

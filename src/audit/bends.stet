@@ -30,7 +30,7 @@ fn bends_have_room(part: Part, sheet: Sheet, tolerance: Length) -> Bool {
 
   bends = part.bends.map(run => span(run))
   areas = bends.map(bend => bend.bounds())
-  margin: Reach = sheet.min_flange_width + tolerance * 2
+  margin: Reach = tolerance * 3
   every at, bend in bends {
     Strip.along(bend, sheet.min_flange_width, margin) is some(strip)
       and has_room_in(part.shape, strip, sheet.min_hole_spacing, tolerance)

@@ -10,20 +10,45 @@ proof fn missing_the_strip_leaves_the_width(strip: Strip, border: Line) {
 
   geometry.distant_bounds_are_apart(bend, border, bend.bounds(), border.bounds(), width)
   (a, b) = (strip.offset(border.from), strip.offset(border.to))
-  prove every at: Spots {
-    if strip.is_missed_by(a, b) and plane.is_measured(bend, border, at, strip.margin.units) {
-      squared_gap(bend, border, at) >= square(width.units * at.n)
+  prove every gauge: Gauge {
+    if gauge.at.are_on_lines()
+        and plane.skew(bend, border, gauge.at) == 0
+        and plane.is_asked(bend, gauge, width.units, strip.margin.units)
+        and squared_gap(bend, border, gauge.at) < square(gauge.width) {
+      not plane.stay_apart(bend, border, width.units) and not strip.is_missed_by(a, b)
     }
   } by {
-    offsets_give_the_gap(bend, border, at)
-    measured_points_are_in_the_stretch(strip, min(at.s, at.n - at.s), at.n)
-    points_in_the_stretch_are_beyond_reach(strip, a, b, at.t, at.n)
-    beyond_reach_is_wide_enough(
-      strip,
-      blend(a.across, b.across, at.t, at.n),
-      squared_gap(bend, border, at),
-      at.n,
-    )
+    product_grows(gauge.width, gauge.width, width.units * gauge.at.n, width.units * gauge.at.n)
+    a_narrow_place_is_in_the_strip(strip, border, gauge)
+  }
+}
+
+proof fn a_narrow_place_is_in_the_strip(strip: Strip, border: Line, gauge: Gauge) {
+  (bend, at) = (strip.bend, gauge.at)
+
+  require at.are_on_lines(), plane.skew(bend, border, at) == 0
+  require plane.is_asked(bend, gauge, strip.width.units, strip.margin.units)
+  require squared_gap(bend, border, at) < square(gauge.width)
+
+  (a, b) = (strip.offset(border.from), strip.offset(border.to))
+  claim not strip.is_missed_by(a, b)
+
+  (whole, from_end) = (bend.squared_length(), min(at.s, at.n - at.s))
+  across = blend(a.across, b.across, at.t, at.n)
+  offsets_give_the_gap(bend, border, at)
+  prove blend(a.along, b.along, at.t, at.n) == 4 * at.s * whole
+  scaling_keeps_order(squared_gap(bend, border, at), square(gauge.width), whole)
+  less_than_the_limit_is_within_reach(strip, across.abs(), gauge.width, at.n)
+  a_line_within_reach_is_not_beyond_it(a.across, b.across, at.t, at.n, strip.reach)
+  if 4 * from_end >= at.n {
+    mul_monotonic(at.n, 4 * at.s, whole)
+    mul_monotonic(4 * at.s, 3 * at.n, whole)
+    the_rectangle_is_not_missed(strip, a, b, at.t, at.n)
+  } else {
+    less_than_is_asked_is_in_the_taper(strip, across.abs(), gauge.width, from_end, at.n)
+    mul_monotonic(from_end, at.s, whole)
+    mul_monotonic(from_end, at.n - at.s, whole)
+    the_hexagon_is_not_missed(strip, a, b, at.t, at.n)
   }
 }
 
@@ -47,51 +72,86 @@ proof fn pythagoras(x: Int, y: Int, dx: Int, dy: Int, across: Int, squared: Int,
   claim square(across) == squared * whole
 }
 
-// The point is `from_end / n` of the way from the nearer end of the bend.
-proof fn measured_points_are_in_the_stretch(strip: Strip, from_end: Int, n: Int) {
+proof fn less_than_the_limit_is_within_reach(strip: Strip, across: Int, width: Int, n: Int) {
   whole = strip.bend.squared_length()
 
-  require n > 0, from_end >= 0
-  require 4 * from_end >= n or square(from_end) * whole >= square(strip.margin.units * n)
+  require n > 0, across >= 0, 0 <= width <= strip.width.units * n
+  require square(across) < square(width) * whole
 
-  claim from_end * whole >= strip.skip * n
+  claim across < strip.reach * n
 
-  // It's in the middle half, or else beyond the margin.
-  if 4 * from_end >= n {
-    product_grows(4 * strip.skip, n, whole, 4 * from_end)
-  } else {
-    mul_monotonic(square(strip.skip), square(strip.margin.units) * whole, square(n))
-    mul_monotonic(square(strip.margin.units * n), square(from_end) * whole, whole)
-    mul_nonnegative(from_end, whole)
-    squares_keep_order(from_end * whole, strip.skip * n)
-  }
+  product_grows(width, width, strip.width.units * n, strip.width.units * n)
+  mul_monotonic(square(width), square(strip.width.units * n), whole)
+  mul_monotonic(square(strip.width.units) * whole, square(strip.reach), square(n))
+  product_grows(strip.reach * n, strip.reach * n, across, across)
+}
+
+// The point is `from_end / n` of the way from the nearer end of the bend.
+proof fn less_than_is_asked_is_in_the_taper(
+  strip: Strip,
+  across: Int,
+  width: Int,
+  from_end: Int,
+  n: Int,
+) {
+  (whole, margin) = (strip.bend.squared_length(), strip.margin.units * n)
+
+  require n > 0, across >= 0, width >= 0, from_end >= 0
+  require square(across) < square(width) * whole
+  require square(from_end) * whole >= square(margin + 2 * width)
+
+  claim strip.skip * n + 2 * across < from_end * whole
+
+  mul_monotonic(square(strip.skip), square(strip.margin.units) * whole, square(n))
+  lengths_add(strip.skip * n, 2 * across, margin, 2 * width, whole)
+  mul_monotonic(square(margin + 2 * width), square(from_end) * whole, whole)
+  mul_nonnegative(from_end, whole)
+  product_grows(
+    from_end * whole,
+    from_end * whole,
+    strip.skip * n + 2 * across,
+    strip.skip * n + 2 * across,
+  )
+}
+
+// If `a` is at most `x` times the root of `whole`, and `b` is less than `y` times it, then so is
+// their sum.
+proof fn lengths_add(a: Int, b: Int, x: Int, y: Int, whole: Int) {
+  require a >= 0, b >= 0, x >= 0, y >= 0, whole > 0
+  require square(a) <= square(x) * whole, square(b) < square(y) * whole
+  claim square(a + b) < square(x + y) * whole
+
+  product_grows(square(a), square(b), square(x) * whole, square(y) * whole)
+  mul_nonnegative(x, y)
+  mul_nonnegative(x * y, whole)
+  squares_keep_order(x * y * whole, a * b)
 }
 
 proof fn squares_keep_order(a: Int, b: Int) {
   claim if 0 <= a < b { square(a) < square(b) }
 }
 
-proof fn points_in_the_stretch_are_beyond_reach(
-  strip: Strip,
-  a: Offset,
-  b: Offset,
-  t: Int,
-  n: Int,
-) {
-  (low, high) = (strip.skip, strip.bend.squared_length() - strip.skip)
+proof fn a_line_within_reach_is_not_beyond_it(from: Int, to: Int, t: Int, n: Int, reach: Int) {
+  require n > 0, 0 <= t <= n, blend(from, to, t, n).abs() < reach * n
+  claim reach > 0 and min(from, to) < reach and max(from, to) > -reach
+
+  geometry.blend_is_between(from, to, t, n)
+  scaling_keeps_order(min(from, to), reach, n)
+  scaling_keeps_order(max(from, to), -reach, n)
+}
+
+proof fn the_rectangle_is_not_missed(strip: Strip, a: Offset, b: Offset, t: Int, n: Int) {
+  (low, high) = (strip.bend.squared_length(), 3 * strip.bend.squared_length())
   (along, across) = (blend(a.along, b.along, t, n), blend(a.across, b.across, t, n))
 
-  require strip.is_missed_by(a, b), n > 0, 0 <= t <= n, low * n <= along <= high * n
+  require n > 0, 0 <= t <= n, low * n <= along <= high * n, across.abs() < strip.reach * n
 
-  claim across.abs() >= strip.reach * n
+  claim not strip.rectangle_is_missed_by(a, b)
 
   // The point is between the border's ends, which settles it unless the border slopes past.
   geometry.blend_is_between(a.along, b.along, t, n)
-  geometry.blend_is_between(a.across, b.across, t, n)
   scaling_keeps_order(max(a.along, b.along), low, n)
   scaling_keeps_order(min(a.along, b.along), high, n)
-  scaling_keeps_order(min(a.across, b.across), strip.reach, n)
-  scaling_keeps_order(max(a.across, b.across), -strip.reach, n)
 
   (start, end) = if a.along <= b.along { (a, b) } else { (b, a) }
   (run, rise) = (end.along - start.along, end.across - start.across)
@@ -136,14 +196,44 @@ proof fn a_slope_is_between_its_ends(
   }
 }
 
-proof fn beyond_reach_is_wide_enough(strip: Strip, across: Int, squared: Int, n: Int) {
-  whole = strip.bend.squared_length()
+proof fn the_hexagon_is_not_missed(strip: Strip, a: Offset, b: Offset, t: Int, n: Int) {
+  (along, across) = (blend(a.along, b.along, t, n), blend(a.across, b.across, t, n))
+  taper = 4 * strip.skip * n + 8 * across.abs()
 
-  require n > 0, across.abs() >= strip.reach * n, square(across) == squared * whole
+  require n > 0, 0 <= t <= n, across.abs() < strip.reach * n
+  require taper < along < 4 * strip.bend.squared_length() * n - taper
 
-  claim squared >= square(strip.width.units * n)
+  claim not strip.hexagon_is_missed_by(a, b)
 
-  product_grows(strip.reach * n, strip.reach * n, across.abs(), across.abs())
-  mul_monotonic(square(strip.width.units) * whole, square(strip.reach), square(n))
-  scaling_keeps_order(squared, square(strip.width.units * n), whole)
+  if strip.hexagon_is_missed_by(a, b) {
+    (from, to) = (strip.depths(a), strip.depths(b))
+    prove every i in 0..6 { blend(from[i], to[i], t, n) > 0 } by { cases i }
+    prove every i in 0..6 {
+      every j in 0..6 { not leaves_before_entering(from[i], to[i], from[j], to[j]) }
+    } by {
+      a_point_is_inside_both_sides(from[i], to[i], from[j], to[j], t, n)
+    }
+  }
+}
+
+proof fn a_point_is_inside_both_sides(
+  from: Int,
+  to: Int,
+  other_from: Int,
+  other_to: Int,
+  t: Int,
+  n: Int,
+) {
+  require 0 <= t <= n, blend(from, to, t, n) > 0, blend(other_from, other_to, t, n) > 0
+  claim if to <= 0 and other_from <= 0 { from * other_to > to * other_from }
+
+  if to <= 0 and other_from <= 0 {
+    (out, short) = (t * -to, (n - t) * -other_from)
+    mul_nonnegative(t, -to)
+    mul_nonnegative(n - t, -other_from)
+    product_grows(out + 1, short + 1, (n - t) * from, t * other_to)
+    mul_nonnegative(t, n - t)
+    prove (from * other_to) * (t * (n - t)) > (to * other_from) * (t * (n - t))
+    scaling_keeps_order(to * other_from, from * other_to, t * (n - t))
+  }
 }
