@@ -1,10 +1,7 @@
 # Notes
 
 ## Open questions about the spec
-- **Where is a bent edge's width measured?** The spec doesn't say. It's taken at the narrowest
-  place, apart from the bend's two ends, so that mitred and rounded corners pass. So a notch that
-  leaves 0.1 mm of flange passes if it's near an end, and so does a window that takes most of a
-  flange. A bend that meets an edge at much under 45 degrees fails, however large its flange is.
+None.
 
 ## Rules that must always hold
 1. Every accepted part has one closed outer outline that doesn't cross itself, with all its holes
@@ -73,14 +70,19 @@
   hole has to carry on in line, so that the two are straight to within the tolerance. Bends may meet
   at their ends, but not cross, even in a hole that they both pass through.
 - A flange's width is measured at right angles to its bend, on both sides, to the outline, the next
-  bend, or a hole that the bend ends on. A stretch at each end of the bend is left out: the least
-  flange width plus twice the tolerance, or a quarter of the bend if that's less.
+  bend, or a hole that the bend ends on.
+- The middle half of a bend, its two limits included, asks for the shop's whole flange width. An end
+  quarter asks for nothing within three tolerances of the end, and from there for 1 mm more with
+  every 2 mm, up to the shop's limit. A width that equals what's asked passes.
+- On a slanted bend, rounding may ask up to 0.002 mm more in an end quarter, and never less.
 - A bend that's drawn in pieces is measured as the straight line between its ends.
 
 **Errors**
 - Errors aren't listed for every pair. A crowded hole gets one, at its narrowest gap to the outline
   or an earlier hole, and a bend gets at most one of each kind. Each cut that crosses another is
   named in at least one.
+- `flange_too_narrow` is located where the flange falls furthest short of what's asked. `measured`
+  is the width there, and `limit` is the shop's whole limit, even if less is asked there.
 
 **Orders**
 - An order gets one decision, which covers all its drawings. To change a drawing, send a new order.

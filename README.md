@@ -66,6 +66,10 @@ numbered by their positions, from 0. In a report, each drawing has:
   a limit has the `limit` and what was `measured`. A part with errors is `rejected`. Any other is
   `good`, until it's `accepted` or `declined`.
 
+A flange has to be as wide as the shop's limit over the middle half of its bend, and may taper toward
+each end by 1 mm in 2. So a taper that's shallower than about 27 degrees fails, however large the
+flange is.
+
 A drawing may have 10,000 segments, within 100 m of the origin on each axis. An order may have 500
 drawings, 50,000 segments and 16 MiB. A customer may have 1,000 orders and 500,000 segments waiting.
 The largest order takes about a second to check. A contrived one, in which nearly all the lines are

@@ -2,7 +2,7 @@
 import ./bends { Bend, crosses }
 import ./drawing { Edge }
 import ./fault { Fault }
-import ./geometry { Length, Line, Mm, Point }
+import ./geometry { Length, Line, Mm, Point, root }
 import ./nearby { Nearby }
 import ./shape { Shape }
 import ./shop { Sheet }
@@ -127,23 +127,16 @@ fn are_in_line(a: Line, b: Line, tolerance: Length) -> Bool {
 }
 
 fn narrow_flange(bend: Bend, borders: [Edge], limit: Length, tolerance: Length) -> Fault? {
-  line = bend.line()
-
-  // A mitered or rounded corner narrows to nothing at the end of its bend, so each end is left out.
-  // The margin lets a 45 degree miter pass, but the middle half is always measured.
-  whole = line.squared_length()
-  margin = min((limit + tolerance * 2).units * whole.isqrt(), whole / 4)
-
-  var worst: Fault? = none, narrowest: Mm = limit
+  demand = Demand(bend.line(), limit, tolerance)
+  var worst: Fault? = none, most = 0
   for border in borders {
-    (width, at) = width_to(line, border.line(), margin, whole - margin) else continue
-    if width >= narrowest { continue }
-    narrowest = width
+    found = demand.shortfall_over(most, border.line()) else continue
+    most = found.amount
     worst = Fault {
       code: :flange_too_narrow,
-      at,
+      at: found.at,
       segments: [bend.run[0].segment, border.segment],
-      measured: width,
+      measured: found.width,
       limit,
     }
   }
@@ -151,31 +144,74 @@ fn narrow_flange(bend: Bend, borders: [Edge], limit: Length, tolerance: Length) 
   worst
 }
 
-// The least distance from the bend to the border, at right angles to the bend, and the border's
-// point there. It covers the stretch from `low` to `high`, which are in the units of `Line.along`.
-fn width_to(bend: Line, border: Line, low: Int, high: Int) -> (Mm, Point)? {
-  side = if bend.along(border.from) <= bend.along(border.to) { border } else { border.reversed() }
-  (start, end) = (bend.along(side.from), bend.along(side.to))
-  if end < low or start > high { return none }
+// The width that a bend asks of its flanges. That's `limit` over its middle half. A mitered or
+// rounded corner narrows to nothing, so in each end quarter it's nothing as far as `margin`, and
+// then grows by 1 for every 2 along. Both are in the units of `Line.along` and `Line.across`.
+data Demand { bend: Line, limit: Int, margin: Int }
 
-  // The stretch of the side that's measured, in parts of `whole`.
-  (first, last, whole) = if start == end {
-    (0, 1, 1)
-  } else {
-    (max(low, start) - start, min(high, end) - start, end - start)
+fn Demand.new(bend: Line, limit: Length, tolerance: Length) -> Demand {
+  // A slanted bend's length is seldom a whole number, so these are rounded to ask for more.
+  whole = bend.squared_length()
+  squared_limit = i128(limit.units.pow(2)) * whole
+  Demand {
+    bend,
+    limit: if squared_limit == 0 { 0 } else { root(squared_limit - 1) + 1 },
+    margin: root(i128((3 * tolerance.units).pow(2)) * whole),
+  }
+}
+
+// Twice the width that's asked at a place along the bend. Both are multiplied by `scale`.
+fn Demand.twice_asked(self, along: i128, scale: i128) -> i128 {
+  whole = scale * @bend.squared_length()
+  (from_end, most) = (min(along, whole - along), scale * 2 * @limit)
+  if 4 * from_end >= whole { most } else { (from_end - scale * @margin).clamp(0, most) }
+}
+
+// `amount` is twice what's lacking, in the units of `Line.across`.
+data Shortfall { amount: Int, at: Point, width: Mm }
+
+// Where the border falls furthest short of what's asked, if that's by more than `amount`.
+fn Demand.shortfall_over(self, amount: Int, border: Line) -> Shortfall? {
+  whole = @bend.squared_length()
+  (start, end) = (@bend.along(border.from), @bend.along(border.to))
+  (first, last) = (@bend.across(border.from), @bend.across(border.to))
+
+  // There may be thousands of borders for each bend, and most are too far off to matter.
+  nearest = max(max(min(first, last), -max(first, last)), 0)
+  if 2 * (@limit - nearest) <= amount or max(start, end) < 0 or min(start, end) > whole {
+    return none
   }
 
-  // Divide last, so that these are rounded toward the bend and a flange never seems wider than it
-  // is.
-  (offset, rise) =
-    (i128(bend.across(side.from)), i128(bend.across(side.to) - bend.across(side.from)))
-  (at_first, at_last) =
-    (Int((offset * whole + rise * first) / whole), Int((offset * whole + rise * last) / whole))
-  if at_first.sign() * at_last.sign() < 0 {
-    return (0, side.point_at(bend.across(side.from).abs(), Int(rise).abs()))
+  // It can only be at an end of the border, on the bend, or where the demand levels off or jumps.
+  full = @margin + 2 * @limit
+  places = [
+    (0, 1),
+    (1, 1),
+    way_to(0, first, last),
+    way_to(full, start, end),
+    way_to(whole - full, start, end),
+    way_to(whole, 4 * start, 4 * end),
+    way_to(3 * whole, 4 * start, 4 * end),
+  ]
+
+  var worst: Shortfall? = none, most = amount
+  for (part, parts) in places {
+    if parts == 0 or not (0 <= part <= parts) { continue }
+
+    // Divide last, so that the comparison is exact and a flange never seems wider than it is.
+    scale = i128(parts)
+    across = (scale * first + i128(last - first) * part).abs()
+    lack = @twice_asked(scale * start + i128(end - start) * part, scale) - 2 * across
+    if lack <= scale * most { continue }
+    most = Int((lack + scale - 1) / scale)
+    width = Int((across / scale) * (across / scale) / whole).isqrt()
+    worst = Shortfall { amount: most, at: border.point_at(part, parts), width: Mm.units(width) }
   }
 
-  (across, part) = if at_first.abs() <= at_last.abs() { (at_first, first) } else { (at_last, last) }
-  width = Int(i128(across) * across / bend.squared_length()).isqrt()
-  (Mm.units(width), side.point_at(part, whole))
+  worst
+}
+
+// How much of the way from one value to another the goal is, as a numerator and a denominator.
+fn way_to(goal: Int, from: Int, to: Int) -> (Int, Int) {
+  if from <= to { (goal - from, to - from) } else { (from - goal, from - to) }
 }

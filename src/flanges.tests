@@ -1,8 +1,10 @@
+import random
 import ./bends { place_bends, straight_runs }
 import ./drawing { Segment }
 import ./fault { Code }
 import ./geometry { Coordinate }
 import ./sketch { Peg, at, bend, between, edges_of, line, polygon, rectangle, shape_of }
+import ./strip { Strip }
 
 const sheet = Sheet { thickness: 2, min_hole_spacing: 4, min_flange_width: 8 }
 const plate = rectangle(0, 0, 100, 50)
@@ -42,7 +44,9 @@ test "a mitered flange passes, and a long taper doesn't" {
   mitered = polygon([(8, 0), (92, 0), (100, 8), (100, 50), (0, 50), (0, 8)])
   expect widths(mitered, [bend(0, 8, 100, 8)]).is_empty()
   tapered = polygon([(16, 0), (100, 0), (100, 50), (0, 50), (0, 8)])
-  expect widths(tapered, [bend(0, 8, 100, 8)]) == [4.1]
+  expect widths(tapered, [bend(0, 8, 100, 8)]).is_empty()
+  longer = polygon([(20, 0), (100, 0), (100, 50), (0, 50), (0, 8)])
+  expect widths(longer, [bend(0, 8, 100, 8)]) == [6.52]
 }
 
 const lip = [bend(0, 10, 100, 10)]
@@ -102,11 +106,11 @@ test "a narrow tab is measured too" {
   expect widths(tab, [bend(50, 20, 50, 24)]) == [3]
 }
 
-// Three quarters of the way along the bend, the tab is 9.7169999 wide.
+// Three quarters of the way along the bend, these tabs are 6.5729999 and 9.7170005 wide.
 test "a width is never rounded up" {
-  (fold, side) = (line(0, 0, 4.001, 0), line(2.004, 19.4, 4.001, 0))
-  whole = fold.squared_length()
-  expect width_to(fold, side, whole / 4, whole - whole / 4)?.0 == 9.716
+  demand = Demand(line(0, 0, 4.001, 0), 10, 0.1)
+  expect demand.shortfall_over(0, line(2.004, 13.123, 4.001, 0))?.width == 6.572
+  expect demand.shortfall_over(0, line(2.004, 19.4, 4.001, 0))?.width == 9.717
 }
 
 test "a slanted flange is measured at right angles" {
@@ -209,9 +213,60 @@ test "a width is that of the nearest of many points along the border" (
     .filter(point => low <= fold.along(point) <= high)
     .map(point => fold.distance(point))
     .min()
-  found = width_to(fold, border, low, high)
+
+  // With these limits only the middle half is measured, and any border there is too near.
+  found = Demand(fold, 8, 1).shortfall_over(0, border)
   expect (found is none) == (nearest is none)
-  if found is some((width, point)) and nearest is some(expected) {
+  if found is some(Shortfall { width, at: point, .. }) and nearest is some(expected) {
     expect (width - expected).abs() <= 0.01 and (fold.distance(point) - width).abs() <= 0.002
   }
+}
+
+// The point that's this far along the bend and to its left, to the nearest micrometer.
+fn beside(fold: Line, along: F64, across: F64) -> Point {
+  (dx, dy) = (F64(fold.to.x - fold.from.x), F64(fold.to.y - fold.from.y))
+  length = (dx * dx + dy * dy).sqrt()
+  at(
+    fold.from.x + nearest_mm((along * dx - across * dy) / length),
+    fold.from.y + nearest_mm((along * dy + across * dx) / length),
+  )
+}
+
+// Each point is within a few micrometers of what's asked, on a bend from 1 mm to 10 m long.
+test "at any slant, only an end quarter is rounded, by up to 0.002 and never in a flange's favor" (
+  seed: u64,
+) {
+  var rng = random.new(seed)
+  angle = 6.3 * rng.float()
+  about = 10.0.pow(4.0 * rng.float())
+  fold = line(0, 0, nearest_mm(about * angle.cos()), nearest_mm(about * angle.sin()))
+  length = F64(fold.squared_length()).sqrt() / 1000.0
+  demand = Demand(fold, 8, 0.1)
+  strip = Strip.along(fold, 8, 0.3) else panic("the bend has a length")
+
+  var previous = fold.from
+  for _ in 0..100 {
+    step = rng.float() * min(length / 2.0, 20.0)
+    along = if rng.below(2) == 0 { step } else { length - step }
+    width = asked_at(along, length) + 0.006 * (rng.float() - 0.5)
+    point = beside(fold, along, if rng.below(8) == 0 { -width } else { width })
+
+    spare = F64(fold.across(point).abs()) / length / 1e6
+      - asked_at(F64(fold.along(point)) / length / 1e6, length)
+    is_wide = demand.shortfall_over(0, Line { from: point, to: point }) is none
+    is_in_middle =
+      (2 * fold.along(point) - fold.squared_length()).abs() * 2 <= fold.squared_length()
+    if spare < -1e-9 { expect not is_wide }
+    if spare > if is_in_middle { 1e-9 } else { 0.002 } { expect is_wide }
+
+    // If the audit were stricter by a hair, an order would be refused with a panic.
+    border = Line { from: previous, to: point }
+    expect (demand.shortfall_over(0, border) is none) == strip.is_free_of(border)
+    previous = point
+  }
+}
+
+fn asked_at(along: F64, length: F64) -> F64 {
+  from_end = min(along, length - along)
+  if from_end >= length / 4.0 { 8.0 } else { ((from_end - 0.3) / 2.0).clamp(0.0, 8.0) }
 }

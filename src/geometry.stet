@@ -12,6 +12,20 @@ pub type Length = Mm where 0 <= it <= 100_000
 // A distance to test for, which may be made of several lengths.
 pub type Reach = Mm where 0 <= it <= 300_000
 
+// The square root, rounded down.
+pub fn root(value: i128) -> Int {
+  require 0 <= value < 1 << 120
+  claim result >= 0 and square(result) <= value < square(result + 1)
+
+  var low = 0, high = 1 << 60
+  while high - low > 1 {
+    middle = (low + high) / 2
+    if i128(middle) * middle <= value { low = middle } else { high = middle }
+  }
+
+  low
+}
+
 pub data Point { x: Coordinate, y: Coordinate }
 pub Point is Json
 

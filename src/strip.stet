@@ -2,7 +2,7 @@
 // it works another way than flanges.stet, so that one slip can't fool both.
 part proofs/strip
 
-import ./geometry { Bounds, Length, Line, Point, Reach }
+import ./geometry { Bounds, Length, Line, Point, Reach, root }
 import ./plane { Gauge, Spots, blend, square, squared_gap, x_at, y_at }
 
 // In the units of `Line.along` and `Line.across`, it goes up to `reach` on each side, which isn't
@@ -31,20 +31,6 @@ pub fn Strip.along(bend: Line, width: Length, margin: Reach) -> Strip? {
   least = i128(width.units * width.units) * whole
   reach = if least <= 0 { 0 } else { root(least - 1) + 1 }
   Strip { bend, width, margin, skip, reach }
-}
-
-// The square root, rounded down.
-fn root(value: i128) -> Int {
-  require 0 <= value < 1 << 120
-  claim result >= 0 and square(result) <= value < square(result + 1)
-
-  var low = 0, high = 1 << 60
-  while high - low > 1 {
-    middle = (low + high) / 2
-    if i128(middle) * middle <= value { low = middle } else { high = middle }
-  }
-
-  low
 }
 
 pub fn Strip.is_free_of(self, border: Line) -> Bool {
