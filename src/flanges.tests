@@ -199,6 +199,26 @@ test "a tab inside a window ends at the window" {
   expect widths(plate + window, [bend(45, 15, 45, 35)]) == [5]
 }
 
+const deep = [bend(0, 20, 100, 20)]
+
+test "a window that takes most of a flange is its edge" {
+  [(point, width)] =
+    narrows(plate + rectangle(5, 5, 95, 16), deep) else panic("there should be one")
+  expect point.y == 16 and width == 4
+  expect narrows(plate + rectangle(5, 5, 95, 12), deep).is_empty()
+}
+
+test "a window may lie alongside exactly half of a bend" {
+  expect codes(plate + rectangle(25, 5, 75, 16), deep).is_empty()
+  expect widths(plate + rectangle(25, 5, 75.001, 16), deep) == [4]
+}
+
+test "each window is judged alone, and still keeps its spacing" {
+  expect codes(plate + rectangle(5, 5, 48, 16) + rectangle(52, 5, 95, 16), deep).is_empty()
+  expect codes(plate + rectangle(5, 5, 95, 16.001), deep)
+    == [Code.flange_too_narrow, Code.hole_too_close]
+}
+
 test "a width is that of the nearest of many points along the border" (
   a: Peg,
   b: Peg,
