@@ -70,6 +70,14 @@ test "a part can't be called good with a notch near the end of a bend" {
   expect not passes_as_good(notched + [bend(0, 10, 100, 10)], [Code.flange_too_narrow])
 }
 
+test "a part can't be called good with a window that takes most of a flange" {
+  (folded, narrow) = (plate + [bend(0, 20, 100, 20)], Code.flange_too_narrow)
+  expect passes_as_good(folded + rectangle(25, 5, 75, 16), [])
+  expect not passes_as_good(folded + rectangle(25, 5, 75.001, 16), [narrow])
+  expect passes_as_good(folded + rectangle(5, 28, 95, 45), [])
+  expect not passes_as_good(folded + rectangle(5, 27.999, 95, 45), [narrow])
+}
+
 test "a part can't be called good with a hole that crowds a bend" {
   folded = plate + [bend(20, 0, 20, 50)]
   expect passes_as_good(folded + rectangle(24, 20, 30, 30), [])

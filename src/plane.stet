@@ -101,6 +101,22 @@ pub spec fn is_inside(point: Point, edges: [Edge]) -> Bool {
   edges.count(edge => ray_meets(point, edge.line())) % 2 == 1
 }
 
+pub spec fn squared_length(line: Line) -> Int {
+  square(line.to.x.units - line.from.x.units) + square(line.to.y.units - line.from.y.units)
+}
+
+// How far the point is from the line's start, in the line's direction, times the line's length.
+pub spec fn progress(line: Line, point: Point) -> Int {
+  (point.x.units - line.from.x.units) * (line.to.x.units - line.from.x.units)
+    + (point.y.units - line.from.y.units) * (line.to.y.units - line.from.y.units)
+}
+
+// More than half of the bend lies between the two points, in the bend's direction.
+pub spec fn span_most_of(bend: Line, first: Point, last: Point) -> Bool {
+  whole = squared_length(bend)
+  2 * (min(progress(bend, last), whole) - max(progress(bend, first), 0)) > whole
+}
+
 // This is zero if the way from the bend's point to the border's is at right angles to the bend.
 pub spec fn skew(bend: Line, border: Line, at: Spots) -> Int {
   (x_at(border, at.t, at.n) - x_at(bend, at.s, at.n)) * (bend.to.x.units - bend.from.x.units)
@@ -116,11 +132,9 @@ pub spec data Gauge { at: Spots, width: Int }
 pub spec fn is_asked(bend: Line, gauge: Gauge, limit: Int, margin: Int) -> Bool {
   Gauge { at, width } = gauge
   from_end = min(at.s, at.n - at.s)
-  squared_length =
-    square(bend.to.x.units - bend.from.x.units) + square(bend.to.y.units - bend.from.y.units)
   0 <= width <= limit * at.n
     and (4 * from_end >= at.n
-      or square(from_end) * squared_length >= square(margin * at.n + 2 * width))
+      or square(from_end) * squared_length(bend) >= square(margin * at.n + 2 * width))
 }
 
 // At right angles to each point of the bend, the border is at least as far off as is asked there.

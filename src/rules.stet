@@ -141,7 +141,8 @@ pub spec fn is_on(point: Point, edges: [Edge], tolerance: Int) -> Bool {
   any edge in edges { plane.passes_within(edge.line(), point, tolerance) }
 }
 
-// A flange is wide enough up to the outline, each other bend, and a hole that its bend ends on.
+// A flange is wide enough up to the outline, each other bend, a hole that its bend ends on, and a
+// hole that lies alongside most of the bend.
 pub spec fn bends_have_room(part: Part, sheet: Sheet, tolerance: Int) -> Bool {
   width = sheet.min_flange_width.units
   margin = 3 * tolerance
@@ -154,7 +155,7 @@ pub spec fn bends_have_room(part: Part, sheet: Sheet, tolerance: Int) -> Bool {
 }
 
 // Each end of the bend is on the outline or a hole that leaves the width. Every other hole keeps
-// its spacing from the bend.
+// its spacing from the bend, and leaves the width too if it lies alongside.
 pub spec fn has_room_in(
   shape: Shape,
   bend: Line,
@@ -169,13 +170,22 @@ pub spec fn has_room_in(
         is_on(end, hole, tolerance) and leaves_width(bend, hole, width, margin)
       }
     })
-    and every hole in shape.holes {
+    and (every hole in shape.holes {
       (every edge in hole {
         plane.stay_apart(bend, edge.line(), spacing) and plane.never_meet(bend, edge.line())
       })
         or ((is_on(bend.from, hole, tolerance) or is_on(bend.to, hole, tolerance))
           and leaves_width(bend, hole, width, margin))
+    })
+    and every hole in shape.holes {
+      if lies_alongside(bend, hole) { leaves_width(bend, hole, width, margin) }
     }
+}
+
+pub spec fn lies_alongside(bend: Line, hole: [Edge]) -> Bool {
+  any first in hole {
+    any last in hole { plane.span_most_of(bend, first.from, last.from) }
+  }
 }
 
 pub spec fn leaves_width(bend: Line, edges: [Edge], width: Int, margin: Int) -> Bool {

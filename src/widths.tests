@@ -5,10 +5,17 @@ import ./drawing { Segment }
 import ./fault { Fault }
 import ./geometry { Mm, Point }
 import ./inspection { inspect }
-import ./sketch { at, jumbled, polygon, usual_limits }
+import ./shop { Limits, Sheet }
+import ./sketch { at, jumbled, polygon }
 
 // Every corner is at a whole step, and so is every place where the rule changes.
 const step = 50
+
+// Holes may come as close as they like, so any error is about a flange.
+const limits = Limits {
+  tolerance: 0.1,
+  sheet: Sheet { thickness: 2, min_hole_spacing: 0, min_flange_width: 8 },
+}
 
 data Corner { x: Int, y: Int }
 
@@ -74,7 +81,7 @@ fn Turn.cuts(self, corners: [Corner]) -> List<Segment> {
 
 fn errors_of(cuts: [Segment], length: Int, turn: Turn, edit rng: random.Rng) -> List<Fault> {
   fold = Segment { kind: :bend, from: turn.of(0, 0), to: turn.of(length, 0) }
-  [part] = inspect(jumbled(cuts + [fold], edit rng), usual_limits).parts else panic("it's one part")
+  [part] = inspect(jumbled(cuts + [fold], edit rng), limits).parts else panic("it's one part")
   part.errors
 }
 
@@ -98,5 +105,35 @@ test "a flange is good just if it's as wide as is asked all along its bend" (see
     border = any_border(0, length, length, edit rng)
     cuts = turn.cuts(border + [Corner { x: length, y: -20_000 }, Corner { x: 0, y: -20_000 }])
     expect_verdict(errors_of(cuts, length, turn, edit rng), shortfalls(border, length), turn)
+  }
+}
+
+// The flange is longer than its bend, so the window may run past either end.
+test "a window is a flange's edge just if it lies alongside more than half of the bend" (
+  seed: u64,
+) {
+  var rng = random.new(seed)
+  for _ in 0..10 {
+    (length, turn) = (any_length(edit rng), any_turn(edit rng))
+    from = step * rng.below(length / step) - length / 2
+    extra = [-step, 0, step, step * rng.below(length / step)][rng.below(4)]
+    to = max(from, 0) + length / 2 + extra
+    border = any_border(from, to, length, edit rng)
+    window = border + [Corner { x: to, y: 20_000 }, Corner { x: from, y: 20_000 }]
+    outline = [
+      (0, -20_000),
+      (0, 100),
+      (-length, 100),
+      (-length, 30_000),
+      (2 * length, 30_000),
+      (2 * length, 100),
+      (length, 100),
+      (length, -20_000),
+    ].map(((x, y)) => Corner { x, y })
+
+    steps_beside = List.filled_by(length / step, i => i * step).count(x => from <= x < to)
+    readings = if steps_beside * step > length / 2 { shortfalls(border, length) } else { [] }
+    cuts = turn.cuts(outline) + turn.cuts(window)
+    expect_verdict(errors_of(cuts, length, turn, edit rng), readings, turn)
   }
 }

@@ -56,6 +56,23 @@ fn has_room_in(shape: Shape, strip: Strip, spacing: Length, tolerance: Length) -
         or borders(hole, bend.from, strip, tolerance)
         or borders(hole, bend.to, strip, tolerance)
     )
+    and shape.holes.all(hole => not lies_alongside(bend, hole) or is_free_of(strip, hole))
+}
+
+fn lies_alongside(bend: Line, hole: Chain) -> Bool {
+  claim if rules.lies_alongside(bend, hole) { result }
+
+  whole = bend.squared_length()
+  var first = whole, last = 0
+  for at, edge in hole {
+    invariant every done in hole[..at] { first <= plane.progress(bend, done.from) <= last }
+
+    along = bend.along(edge.from)
+    first = min(first, along)
+    last = max(last, along)
+  }
+
+  2 * (min(last, whole) - max(first, 0)) > whole
 }
 
 fn borders(hole: Chain, end: Point, strip: Strip, tolerance: Length) -> Bool {
