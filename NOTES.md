@@ -71,6 +71,9 @@ None.
   at their ends, but not cross, even in a hole that they both pass through.
 - A flange's width is measured at right angles to its bend, on both sides, to the outline, the next
   bend, or a hole that the bend ends on.
+- Any other hole bounds the flange too if it lies alongside more than half of the bend. That's from
+  its first point to its last, in the bend's direction, without what's beyond the bend's ends. Each
+  hole is judged alone, and still has to keep its spacing.
 - The middle half of a bend, its two limits included, asks for the shop's whole flange width. An end
   quarter asks for nothing within three tolerances of the end, and from there for 1 mm more with
   every 2 mm, up to the shop's limit. A width that equals what's asked passes.

@@ -68,7 +68,8 @@ numbered by their positions, from 0. In a report, each drawing has:
 
 A flange has to be as wide as the shop's limit over the middle half of its bend, and may taper toward
 each end by 1 mm in 2. So a taper that's shallower than about 27 degrees fails, however large the
-flange is.
+flange is. A hole that lies alongside more than half of the bend counts as the flange's edge. Each
+hole is judged alone, so a row of shorter holes only has to keep its spacing, however much it takes.
 
 A drawing may have 10,000 segments, within 100 m of the origin on each axis. An order may have 500
 drawings, 50,000 segments and 16 MiB. A customer may have 1,000 orders and 500,000 segments waiting.

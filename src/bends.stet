@@ -77,7 +77,7 @@ pub data Bend { run: Chain, anchors: (Size, Size) }
 pub fn Bend.line(self) -> Line { span_of(@run) }
 
 // A bend's flanges end at the outline, and at a hole that it ends on. Any other hole is a hole in a
-// flange.
+// flange, and has to keep its spacing from the bend.
 pub fn Bend.is_bordered_by(self, loop_number: Size) -> Bool {
   loop_number == 0 or loop_number == @anchors.0 or loop_number == @anchors.1
 }

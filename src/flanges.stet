@@ -1,26 +1,29 @@
 // Checks that a part's bends can be made. A flange is the metal on one side of a bend.
 import ./bends { Bend, crosses }
-import ./drawing { Edge }
+import ./drawing { Chain, Edge }
 import ./fault { Fault }
 import ./geometry { Length, Line, Mm, Point, root }
 import ./nearby { Nearby }
-import ./shape { Shape }
+import ./shape { Shape, bounds_of }
 import ./shop { Sheet }
 import ./spacing { Cuts }
 
 pub fn bend_faults(shape: Shape, bends: [Bend], sheet: Sheet, tolerance: Length) -> List<Fault> {
   cuts = Cuts(shape)
+  holes = Nearby(shape.holes.map(hole => bounds_of(hole)))
   edges = bends.map(bend => bend.as_edge())
   index = Nearby(edges.map(edge => edge.line().bounds()))
   hidden = crossings_in_holes(bends, tolerance)
   var faults = List<Fault>()
   for at, bend in bends {
-    // A flange ends at a cut or at the next bend.
+    // A flange ends at the cuts around it, at a long window or at the next bend.
     reach = bend.line().bounds().grown(sheet.min_flange_width)
     neighbors = index.overlapping(reach).filter(other => other != at)
+    windows = holes.overlapping(reach).filter(hole => is_alongside(shape.holes[hole], bend.line()))
     borders = cuts.index.overlapping(reach)
         .filter(cut => bend.is_bordered_by(cuts.loop_of[cut]))
         .map(cut => cuts.edges[cut])
+      + windows.flat_map(hole => copy shape.holes[hole])
       + neighbors.map(other => edges[other])
 
     found = [
@@ -37,6 +40,19 @@ pub fn bend_faults(shape: Shape, bends: [Bend], sheet: Sheet, tolerance: Length)
   }
 
   faults
+}
+
+// Whether the hole lies alongside more than half of the bend, and so leaves little else to grip.
+fn is_alongside(hole: Chain, bend: Line) -> Bool {
+  whole = bend.squared_length()
+  var first = whole, last = 0
+  for edge in hole {
+    place = bend.along(edge.from).clamp(0, whole)
+    first = min(first, place)
+    last = max(last, place)
+  }
+
+  2 * (last - first) > whole
 }
 
 fn crossing(bend: Edge, others: [Edge], tolerance: Length) -> Fault? {

@@ -122,12 +122,12 @@ test "a window is a flange's edge just if it lies alongside more than half of th
     window = border + [Corner { x: to, y: 20_000 }, Corner { x: from, y: 20_000 }]
     outline = [
       (0, -20_000),
-      (0, 100),
-      (-length, 100),
+      (0, 0),
+      (-length, 0),
       (-length, 30_000),
       (2 * length, 30_000),
-      (2 * length, 100),
-      (length, 100),
+      (2 * length, 0),
+      (length, 0),
       (length, -20_000),
     ].map(((x, y)) => Corner { x, y })
 
