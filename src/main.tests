@@ -185,6 +185,78 @@ test "once the tolerance is tightened, a repair that needed the old one can't be
   })
 }
 
+// What the last release whose reports had no version saved, in a scene under `with_server`. Ann
+// sent three orders, each of a part with a notch near the end of its bend and then a mitered one.
+// Both were good, and Ed accepted the notched part of the third order, which she was then shown.
+const earlier_data = embed "earlier_release/data/"
+const earlier_reply: [u8] = embed "earlier_release/decided.json"
+
+// The scene is given the paths of those orders.
+fn after_upgrade(scene: fn([Text])) {
+  paths = earlier_data.map(((name, _)) => "data/{name}")
+  files = List.filled_by(paths.size, at => (paths[at][..], earlier_data[at].1))
+  scenarios.run(main, files: files, () => scene(listed(log_in("ann"), "")))
+}
+
+fn at_revision(decision: Str, revision: Int) -> Text {
+  decision.replace(`"revision":1`, "\"revision\":{revision}")
+}
+
+test "after an upgrade, no part is accepted until its order has been rechecked" with scenarios {
+  after_upgrade(paths => {
+    (path, olga) = (paths[0], log_in("olga"))
+    before = olga.get(path)
+    expect before.text_at("status") == "waiting" and before.int_at("revision") == 1
+    for drawing in 0..2 {
+      refusal = olga.post("{path}/decision", accept_one(drawing, 0))
+      expect refusal.status() == 409 and refusal.text_at("error") == "rules_changed"
+      expect refusal.contains("drawing {drawing} ")
+    }
+
+    expect olga.get(path).body == before.body
+
+    expect olga.post("{path}/recheck", "").int_at("revision") == 2
+    refusal = olga.post("{path}/decision", at_revision(accept_one(0, 0), 2))
+    expect refusal.status() == 409 and refusal.text_at("error") == "part_rejected"
+    expect olga.post("{path}/decision", at_revision(accept_one(1, 0), 2)).status() == 200
+  })
+}
+
+test "an outdated order can be declined or withdrawn, and a decided one stays as it was"
+    with scenarios {
+  after_upgrade(paths => {
+    ann = log_in("ann")
+    expect log_in("olga").post("{paths[0]}/decision", accept_none).status() == 200
+    expect ann.delete(paths[1]).status() == 204
+    expect ann.get(paths[2]).bytes() == earlier_reply
+    expect ann.get(paths[2]).text_at("drawings.0.parts.0.status") == "accepted"
+  })
+}
+
+test "a part that doesn't exist, and then new limits, are named before new rules" with scenarios {
+  after_upgrade(paths => {
+    (path, olga) = ("{paths[0]}/decision", log_in("olga"))
+    expect olga.post(path, accept_one(0, 1)).text_at("error") == "no_such_part"
+    expect olga.put("/shop", usual_shop.replace("0.1", "0.2")).status() == 200
+    expect olga.post(path, accept_one(1, 0)).text_at("error") == "limits_changed"
+    expect olga.put("/shop", usual_shop).status() == 200
+    expect olga.post(path, accept_one(1, 0)).text_at("error") == "rules_changed"
+  })
+}
+
+test "a restart needs no recheck" with scenarios {
+  after_upgrade(paths => {
+    sent = send_order(log_in("ann"))
+    expect log_in("olga").post("{paths[0]}/recheck", "").status() == 200
+
+    kill()
+    start([])
+    olga = log_in("olga")
+    expect olga.post("{sent}/decision", accept_both).status() == 200
+    expect olga.post("{paths[0]}/decision", at_revision(accept_one(1, 0), 2)).status() == 200
+  })
+}
+
 test "a recheck doesn't undo a decision that's made at the same time" with scenarios {
   with_server(() => {
     (path, ed) = (send_order(sign_up("ann")), log_in("ed"))
