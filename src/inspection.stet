@@ -14,6 +14,10 @@ import ./shape { Shape, bounds_of, nest }
 import ./shop { Limits }
 import ./spacing { spacing_faults }
 
+// Raise this in any release that changes the report on any drawing, whichever step does so. No part
+// is accepted on a report that has another version.
+pub const rules_version = 1
+
 pub fn inspect(segments: [Segment], limits: Limits) -> Report {
   claim audit.passes(result, segments, limits)
   claim rules.hold(result, segments, limits)

@@ -8,11 +8,12 @@ import ./report { Report }
 import ./rules
 import ./shop { Limits, Shop }
 
-// A drawing, with what came of it under these limits. Only `Checked.new` can make one.
+// A drawing, with what came of it under these limits and rules. Only `Checked.new` can make one.
 pub type Checked {
   pub readonly drawing: Drawing,
   pub readonly limits: Limits,
   pub readonly report: Report,
+  pub readonly rules_version: Int = 0,  // 0 is every release that didn't save one
 }
 
 pub Checked is store.Row
@@ -20,15 +21,18 @@ pub Checked is Equal
 
 pub fn Checked.new(take drawing: Drawing, shop: Shop) -> Checked {
   claim result.drawing == old drawing and result.limits == shop.limits_for(result.drawing.thickness)
+  claim result.rules_version == inspection.rules_version
   claim audit.passes(result.report, result.drawing.segments, result.limits)
   claim rules.hold(result.report, result.drawing.segments, result.limits)
 
   limits = shop.limits_for(drawing.thickness)
   report = inspect(drawing.segments, limits)
-  Checked { drawing, limits, report }
+  Checked { drawing, limits, report, rules_version: inspection.rules_version }
 }
 
+// Whether the report was made under today's rules and limits.
 pub fn Checked.is_current(self, shop: Shop) -> Bool {
+  claim if result { @rules_version == inspection.rules_version }
   claim if result {
     @limits.tolerance == shop.tolerance
       and if @limits.sheet is some(sheet) {
@@ -38,6 +42,10 @@ pub fn Checked.is_current(self, shop: Shop) -> Bool {
       }
   }
 
+  @has_limits_of(shop) and @rules_version == inspection.rules_version
+}
+
+fn Checked.has_limits_of(self, shop: Shop) -> Bool {
   @limits == shop.limits_for(@drawing.thickness)
 }
 
@@ -107,7 +115,7 @@ pub fn Order.is_revision_of(self, earlier: Order) -> Bool {
   @is_sent_as(earlier) and @revision > earlier.revision and @decision is none
 }
 
-// The same order, held to the shop's limits as they are now.
+// The same order, held to the rules and the shop's limits as they are now.
 pub fn Order.rechecked(self, shop: Shop) -> Order {
   claim fails == (@decision is not none)
   claim if succeeds {
@@ -186,7 +194,7 @@ spec fn may_accept(drawings: [Checked], id: PartId, approved: Set<Size>, shop: S
 fn Order.refusal_of(self, id: PartId, decision: Decision, shop: Shop) -> Refusal? {
   checked = @drawings.get(id.drawing) else return :no_such_drawing(id.drawing)
   part = checked.report.parts.get(id.part) else return :no_such_part(id)
-  if not checked.is_current(shop) { return :limits_changed(id.drawing) }
+  if not checked.has_limits_of(shop) { return :limits_changed(id.drawing) }
   if not part.is_good() { return :part_rejected(id) }
   if not decision.approved_drawings.has(id.drawing) and checked.report.has_repairs() {
     return :repairs_not_approved(id.drawing)
@@ -195,7 +203,8 @@ fn Order.refusal_of(self, id: PartId, decision: Decision, shop: Shop) -> Refusal
   none
 }
 
-// Whether each accepted part, if there are any, was checked against this shop's limits.
+// Whether each accepted part, if there are any, was checked under today's rules and this shop's
+// limits.
 pub fn Order.is_accepted_under(self, shop: Shop?) -> Bool {
   decision = @decision else return true
   decision.accepted.all(id => shop is some(it) and @drawings[id.drawing].is_current(it))

@@ -124,13 +124,13 @@ pub State is saved_state.Stored {
       tx.keeps_rule("a report only changes when an estimator makes a new revision", revised)
     proved require kept_revised
 
-    within_limits = orders.all_changes(
+    is_current = orders.all_changes(
       before.orders,
       (_, _, now) => opened(now else return true).is_accepted_under(shop),
     )
-    kept_within_limits =
-      tx.keeps_rule("a part is only accepted under the shop's present limits", within_limits)
-    proved require kept_within_limits
+    kept_is_current =
+      tx.keeps_rule("a part is only accepted under the present rules and limits", is_current)
+    proved require kept_is_current
 
     is_summed_up = summaries_keep_up(before, after)
     kept_is_summed_up =

@@ -2,7 +2,8 @@
 // would notice if a rule were weakened or removed.
 import ./access { customer_role, estimator_role, owner_role }
 import ./drawing { Drawing }
-import ./order { Checked, Decision, PartId }
+import ./inspection { rules_version }
+import ./order { Checked, Decision, PartId, judged_under }
 import ./shop { Sheet }
 import ./sketch { rectangle }
 
@@ -135,10 +136,17 @@ test "a part is only accepted under the shop's present limits" {
     "ed",
     estimator_role,
     decided(waiting()),
-  ) == "a part is only accepted under the shop's present limits"
+  ) == "a part is only accepted under the present rules and limits"
   expect broken_by(with_anns(decided(waiting())), "olga", owner_role, state => {
     state.shop = other_shop
   }) == ""
+}
+
+test "a part is only accepted on a report of this release's rules, not earlier or later ones" {
+  version = each(0, rules_version + 1)
+  (before, after) = (judged_under(version, waiting()), judged_under(version, decided(waiting())))
+  expect broken_by_saving(with_anns(before), "ed", estimator_role, after)
+    == "a part is only accepted under the present rules and limits"
 }
 
 fn spoil_summaries(edit state: State, way: Int) {
