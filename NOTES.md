@@ -14,7 +14,7 @@ None.
 6. An order that was received isn't lost or rewritten, and a decision never changes.
 7. No other customer can see or change my order.
 8. No part is accepted on a report that was made under other rules or limits than today's. So a
-   release that judges any drawing differently has to refuse the reports of those before it.
+   change that alters the report on any drawing has to raise `rules_version` in src/inspection.stet.
 
 ## Other rules
 **Input**

@@ -51,7 +51,7 @@ accepts it:
 | `GET /orders/:id` | its customer, estimator | Shows the whole report |
 | `DELETE /orders/:id` | its customer | Withdraws an order that's waiting |
 | `POST /orders/:id/decision` | estimator | Approves the repairs of the listed drawings, accepts the listed parts and declines the rest |
-| `POST /orders/:id/recheck` | estimator | Checks a waiting order against the current limits, as a new `revision` |
+| `POST /orders/:id/recheck` | estimator | Checks a waiting order against the current rules and limits, as a new `revision` |
 | `GET /healthz` | anyone | Says whether the server is up |
 
 Lengths are millimeters with up to three decimal places. Drawings, parts, segments and errors are
@@ -70,6 +70,10 @@ A flange has to be as wide as the shop's limit over the middle half of its bend,
 each end by 1 mm in 2. So a taper that's shallower than about 27 degrees fails, however large the
 flange is. A hole that lies alongside more than half of the bend counts as the flange's edge. Each
 hole is judged alone, so a row of shorter holes only has to keep its spacing, however much it takes.
+
+Accepting a part gets 409 `limits_changed` if its drawing was checked against other limits than
+today's, or else 409 `rules_changed` if that was by a release that judged drawings differently. A
+recheck clears both.
 
 A drawing may have 10,000 segments, within 100 m of the origin on each axis. An order may have 500
 drawings, 50,000 segments and 16 MiB. A customer may have 1,000 orders and 500,000 segments waiting.
@@ -95,8 +99,7 @@ stated for [every point of every line](src/plane.stet), and use none of the prog
   doesn't end on them. Its flanges are wide enough, measured as NOTES.md says.
 
 The steps that build a report aren't proved to pass the audit, and a report that rejected every part
-would pass it. Nor is a stored report checked again, so a part that an earlier release found good can
-still be accepted. After an upgrade, recheck the orders that are waiting.
+would pass it.
 
 **Proved**
 - The tests for whether lines touch, whether a point is near a line and whether lines are far enough
@@ -104,11 +107,13 @@ still be accepted. After an upgrade, recheck the orders that are waiting.
   and can't change along a path that doesn't meet it.
 - Closing gaps drops no segment, and moves no end farther than the tolerance.
 - A part that's accepted has no errors in its report, and its drawing's repairs, if any, were
-  approved. When it was accepted, the drawing had been checked against the limits then in force.
+  approved. When it was accepted, the drawing had been checked against the limits then in force,
+  by a release with the same version of the rules.
 - Deciding an order fails if it's already decided, or has been rechecked since the revision that the
   estimator named. Otherwise it only fails for breaking the rule above, or for naming a drawing or a
   part that doesn't exist.
-- A recheck keeps the drawings as they were sent, and holds each to the limits that it's given.
+- A recheck keeps the drawings as they were sent, and holds each to today's rules and the limits
+  that it's given.
 - The parts, repairs and segment statuses that are put in a reply are those of the stored report.
 - No route, including one that's added later, can break [the store's rules](src/state.stet), which
   are checked at every change as well. These proofs trust sign-in and the store's own code.

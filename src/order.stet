@@ -101,6 +101,7 @@ pub type Refusal =
   | part_rejected(PartId)
   | repairs_not_approved(drawing: Size)
   | limits_changed(drawing: Size)
+  | rules_changed(drawing: Size)
 
 // Whether this is what the customer sent as the other order, whatever has been made of it since.
 pub fn Order.is_sent_as(self, other: Order) -> Bool {
@@ -195,6 +196,7 @@ fn Order.refusal_of(self, id: PartId, decision: Decision, shop: Shop) -> Refusal
   checked = @drawings.get(id.drawing) else return :no_such_drawing(id.drawing)
   part = checked.report.parts.get(id.part) else return :no_such_part(id)
   if not checked.has_limits_of(shop) { return :limits_changed(id.drawing) }
+  if not checked.is_current(shop) { return :rules_changed(id.drawing) }
   if not part.is_good() { return :part_rejected(id) }
   if not decision.approved_drawings.has(id.drawing) and checked.report.has_repairs() {
     return :repairs_not_approved(id.drawing)

@@ -155,6 +155,10 @@ fn to_error(refusal: Refusal) -> error.Error {
       "drawing {drawing} needs a recheck under the new limits",
       code: "limits_changed",
     )
+    :rules_changed(drawing) => error.conflict(
+      "drawing {drawing} needs a recheck under this release's rules",
+      code: "rules_changed",
+    )
   }
 }
 
