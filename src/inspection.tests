@@ -1,5 +1,7 @@
+import codec
 import random
-import ./geometry { Mm, Point }
+import sha256 { Sha256 }
+import ./geometry { Coordinate, Mm, Point }
 import ./shop { Sheet }
 import ./sketch { Peg, at, bend, cut, polygon, rectangle, usual_limits }
 
@@ -264,4 +266,40 @@ test "a good part is found however it's turned, shuffled, doubled and left gapin
 
   // Each of 13 corners may be 0.044 off, and each is on two edges.
   expect (part.cut_length() - 398.284).abs() <= 1.144
+}
+
+// A plate with a notch, a hole and two bends, all near their limits, and maybe a flaw or two.
+fn sample_drawing(edit rng: random.Rng) -> List<Segment> {
+  [notch, depth, left, right, top, slant] =
+    List.filled_by(6, _ => Mm.units(50 * rng.below(200))) else panic("there are six")
+  outline: List<(Coordinate, Coordinate)> = [
+    (0, 0),
+    (notch, 0),
+    (notch + 1, depth),
+    (notch + 2, 0),
+    (100, 0),
+    (100, 60),
+    (0, 60),
+  ]
+  var segments = polygon(outline)
+    + rectangle(left + 20, 20, right + 70, top + 28)
+    + [bend(0, 10, 100, 10), bend(0, 40, 100, slant + 44)]
+  for _ in 0..rng.below(3) {
+    which = rng.below(segments.size)
+    if rng.below(2) == 0 { segments.push(segments[which]) }
+    segments[which].to.y += Mm.units(25 * rng.below(7))
+  }
+
+  segments
+}
+
+// If this fails, drawings are judged differently, so raise `rules_version` as well as putting the
+// new digest here. It's only a reminder, and a change that it misses needs a new version too.
+test "the rules' version goes up when reports change" {
+  var rng = random.new(1), hash = Sha256()
+  for _ in 0..300 {
+    hash.add("{inspect(sample_drawing(edit rng), usual_limits)}")
+  }
+
+  expect (rules_version, codec.hex(hash.digest()[..8])) == (1, "eace1c52da73912f")
 }
