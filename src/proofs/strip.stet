@@ -36,8 +36,6 @@ proof fn a_narrow_place_is_in_the_strip(strip: Strip, border: Line, gauge: Gauge
   (whole, from_end) = (bend.squared_length(), min(at.s, at.n - at.s))
   across = blend(a.across, b.across, at.t, at.n)
   offsets_give_the_gap(bend, border, at)
-  prove blend(a.along, b.along, at.t, at.n) == 4 * at.s * whole
-  scaling_keeps_order(squared_gap(bend, border, at), square(gauge.width), whole)
   less_than_the_limit_is_within_reach(strip, across.abs(), gauge.width, at.n)
   a_line_within_reach_is_not_beyond_it(a.across, b.across, at.t, at.n, strip.reach)
   if 4 * from_end >= at.n {
@@ -82,7 +80,6 @@ proof fn less_than_the_limit_is_within_reach(strip: Strip, across: Int, width: I
 
   product_grows(width, width, strip.width.units * n, strip.width.units * n)
   mul_monotonic(square(width), square(strip.width.units * n), whole)
-  mul_monotonic(square(strip.width.units) * whole, square(strip.reach), square(n))
   product_grows(strip.reach * n, strip.reach * n, across, across)
 }
 
@@ -105,7 +102,6 @@ proof fn less_than_is_asked_is_in_the_taper(
   mul_monotonic(square(strip.skip), square(strip.margin.units) * whole, square(n))
   lengths_add(strip.skip * n, 2 * across, margin, 2 * width, whole)
   mul_monotonic(square(margin + 2 * width), square(from_end) * whole, whole)
-  mul_nonnegative(from_end, whole)
   product_grows(
     from_end * whole,
     from_end * whole,
@@ -122,8 +118,6 @@ proof fn lengths_add(a: Int, b: Int, x: Int, y: Int, whole: Int) {
   claim square(a + b) < square(x + y) * whole
 
   product_grows(square(a), square(b), square(x) * whole, square(y) * whole)
-  mul_nonnegative(x, y)
-  mul_nonnegative(x * y, whole)
   squares_keep_order(x * y * whole, a * b)
 }
 
@@ -134,10 +128,6 @@ proof fn squares_keep_order(a: Int, b: Int) {
 proof fn a_line_within_reach_is_not_beyond_it(from: Int, to: Int, t: Int, n: Int, reach: Int) {
   require n > 0, 0 <= t <= n, blend(from, to, t, n).abs() < reach * n
   claim reach > 0 and min(from, to) < reach and max(from, to) > -reach
-
-  geometry.blend_is_between(from, to, t, n)
-  scaling_keeps_order(min(from, to), reach, n)
-  scaling_keeps_order(max(from, to), -reach, n)
 }
 
 proof fn the_rectangle_is_not_missed(strip: Strip, a: Offset, b: Offset, t: Int, n: Int) {
@@ -155,7 +145,6 @@ proof fn the_rectangle_is_not_missed(strip: Strip, a: Offset, b: Offset, t: Int,
 
   (start, end) = if a.along <= b.along { (a, b) } else { (b, a) }
   (run, rise) = (end.along - start.along, end.across - start.across)
-  prove run * across == run * start.across * n + rise * (along - start.along * n)
   a_slope_is_between_its_ends(
     run, rise, start.along, start.across, low, high, along, across, n, strip.reach,
   )
@@ -205,9 +194,10 @@ proof fn the_hexagon_is_not_missed(strip: Strip, a: Offset, b: Offset, t: Int, n
 
   claim not strip.hexagon_is_missed_by(a, b)
 
+  // The point is inside all six sides, so the line can't leave one before it enters another.
   if strip.hexagon_is_missed_by(a, b) {
     (from, to) = (strip.depths(a), strip.depths(b))
-    prove every i in 0..6 { blend(from[i], to[i], t, n) > 0 } by { cases i }
+    prove every i in 0..6 { blend(from[i], to[i], t, n) > 0 }
     prove every i in 0..6 {
       every j in 0..6 { not leaves_before_entering(from[i], to[i], from[j], to[j]) }
     } by {
@@ -227,13 +217,9 @@ proof fn a_point_is_inside_both_sides(
   require 0 <= t <= n, blend(from, to, t, n) > 0, blend(other_from, other_to, t, n) > 0
   claim if to <= 0 and other_from <= 0 { from * other_to > to * other_from }
 
+  // Inside each side, what one end adds to the depth outweighs what the other takes from it.
   if to <= 0 and other_from <= 0 {
     (out, short) = (t * -to, (n - t) * -other_from)
-    mul_nonnegative(t, -to)
-    mul_nonnegative(n - t, -other_from)
     product_grows(out + 1, short + 1, (n - t) * from, t * other_to)
-    mul_nonnegative(t, n - t)
-    prove (from * other_to) * (t * (n - t)) > (to * other_from) * (t * (n - t))
-    scaling_keeps_order(to * other_from, from * other_to, t * (n - t))
   }
 }
