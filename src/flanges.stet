@@ -144,20 +144,22 @@ fn are_in_line(a: Line, b: Line, tolerance: Length) -> Bool {
 
 fn narrow_flange(bend: Bend, borders: [Edge], limit: Length, tolerance: Length) -> Fault? {
   demand = Demand(bend.line(), limit, tolerance)
-  var worst: Fault? = none, most = 0
+  var worst: (Edge, Shortfall)? = none, most = 0
   for border in borders {
     found = demand.shortfall_over(most, border.line()) else continue
     most = found.amount
-    worst = Fault {
-      code: :flange_too_narrow,
-      at: found.at,
-      segments: [bend.run[0].segment, border.segment],
-      measured: found.width,
-      limit,
-    }
+    worst = (border, found)
   }
 
-  worst
+  (border, shortfall) = try worst
+  (width, at) = demand.measure(border.line(), shortfall)
+  Fault {
+    code: :flange_too_narrow,
+    at,
+    segments: [bend.run[0].segment, border.segment],
+    measured: width,
+    limit,
+  }
 }
 
 // The width that a bend asks of its flanges. That's `limit` over its middle half. A mitered or
@@ -183,8 +185,9 @@ fn Demand.twice_asked(self, along: i128, scale: i128) -> i128 {
   if 4 * from_end >= whole { most } else { (from_end - scale * @margin).clamp(0, most) }
 }
 
-// `amount` is twice what's lacking, in the units of `Line.across`.
-data Shortfall { amount: Int, at: Point, width: Mm }
+// `amount` is twice what's lacking, in the units of `Line.across`. The place is `part / parts` of
+// the way along the border.
+data Shortfall { amount: Int, part: Int, parts: Int }
 
 // Where the border falls furthest short of what's asked, if that's by more than `amount`.
 fn Demand.shortfall_over(self, amount: Int, border: Line) -> Shortfall? {
@@ -214,17 +217,24 @@ fn Demand.shortfall_over(self, amount: Int, border: Line) -> Shortfall? {
   for (part, parts) in places {
     if parts == 0 or not (0 <= part <= parts) { continue }
 
-    // Divide last, so that the comparison is exact and a flange never seems wider than it is.
+    // Divide last, so that the comparison is exact.
     scale = i128(parts)
     across = (scale * first + i128(last - first) * part).abs()
     lack = @twice_asked(scale * start + i128(end - start) * part, scale) - 2 * across
     if lack <= scale * most { continue }
     most = Int((lack + scale - 1) / scale)
-    width = Int((across / scale) * (across / scale) / whole).isqrt()
-    worst = Shortfall { amount: most, at: border.point_at(part, parts), width: Mm.units(width) }
+    worst = Shortfall { amount: most, part, parts }
   }
 
   worst
+}
+
+// The flange's width there, rounded down, and the border's point.
+fn Demand.measure(self, border: Line, shortfall: Shortfall) -> (Mm, Point) {
+  Shortfall { part, parts, .. } = shortfall
+  (first, last) = (i128(@bend.across(border.from)), i128(@bend.across(border.to)))
+  across = (first * parts + (last - first) * part) / parts
+  (Mm.units(Int(across * across / @bend.squared_length()).isqrt()), border.point_at(part, parts))
 }
 
 // How much of the way from one value to another the goal is, as a numerator and a denominator.

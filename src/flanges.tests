@@ -106,11 +106,15 @@ test "a narrow tab is measured too" {
   expect widths(tab, [bend(50, 20, 50, 24)]) == [3]
 }
 
+fn worst_place(demand: Demand, border: Line) -> (Mm, Point)? {
+  demand.measure(border, try demand.shortfall_over(0, border))
+}
+
 // Three quarters of the way along the bend, these tabs are 6.5729999 and 9.7170005 wide.
 test "a width is never rounded up" {
   demand = Demand(line(0, 0, 4.001, 0), 10, 0.1)
-  expect demand.shortfall_over(0, line(2.004, 13.123, 4.001, 0))?.width == 6.572
-  expect demand.shortfall_over(0, line(2.004, 19.4, 4.001, 0))?.width == 9.717
+  expect worst_place(demand, line(2.004, 13.123, 4.001, 0))?.0 == 6.572
+  expect worst_place(demand, line(2.004, 19.4, 4.001, 0))?.0 == 9.717
 }
 
 test "a slanted flange is measured at right angles" {
@@ -235,9 +239,9 @@ test "a width is that of the nearest of many points along the border" (
     .min()
 
   // With these limits only the middle half is measured, and any border there is too near.
-  found = Demand(fold, 8, 1).shortfall_over(0, border)
+  found = worst_place(Demand(fold, 8, 1), border)
   expect (found is none) == (nearest is none)
-  if found is some(Shortfall { width, at: point, .. }) and nearest is some(expected) {
+  if found is some((width, point)) and nearest is some(expected) {
     expect (width - expected).abs() <= 0.01 and (fold.distance(point) - width).abs() <= 0.002
   }
 }
