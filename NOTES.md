@@ -9,7 +9,7 @@ None.
 2. No repair moves a point farther than the shop's tolerance.
 3. Each segment that I sent is accounted for, once, as used, duplicate or faulty.
 4. No part is accepted whose holes are too close, or whose bent edges are too narrow, for the shop's
-   limits at its thickness.
+   limits at its thickness. No flange is narrower, at any point, than Bends (below) asks.
 5. Only an estimator accepts a part, and never without approving its drawing's repairs.
 6. An order that was received isn't lost or rewritten, and a decision never changes.
 7. No other customer can see or change my order.
@@ -77,7 +77,9 @@ None.
 - The middle half of a bend, its two limits included, asks for the shop's whole flange width. An end
   quarter asks for nothing within three tolerances of the end, and from there for 1 mm more with
   every 2 mm, up to the shop's limit. A width that equals what's asked passes.
-- On a slanted bend, rounding may ask up to 0.002 mm more in an end quarter, and never less.
+- On a slanted bend, rounding may ask up to 0.002 mm more in an end quarter, and never less. At the
+  middle half's two limits it may ask a trace more: under a millionth of a mm, if the bend is 1 mm
+  or longer.
 - A bend that's drawn in pieces is measured as the straight line between its ends.
 
 **Errors**

@@ -96,7 +96,9 @@ stated for [every point of every line](src/plane.stet), and use none of the prog
 - A good part has no faulty line on or inside it, and isn't among broken cuts, as the hole of a
   broken outline would be.
 - A good part's holes keep their spacing from each other, from the outline and from any bend that
-  doesn't end on them. Its flanges are wide enough, measured as NOTES.md says.
+  doesn't end on them.
+- At every point of each bend, a good part's flanges are as wide as NOTES.md asks. That's up to the
+  outline, the next bend, a hole that the bend ends on, and a hole alongside more than half of it.
 
 The steps that build a report aren't proved to pass the audit, and a report that rejected every part
 would pass it.
@@ -137,5 +139,9 @@ would pass it.
   beyond a hole, and crosses no other, on the metal or in a hole.
 - That a faulty line rejects a part that it's only near, and that an error has the right code and
   measurement. Where a part's own errors are located.
+- That a flange which is wide enough isn't rejected, and that a narrow one is reported at its worst
+  place.
+- That an earlier release's orders still open, and get `rules_changed`. Raising the rules' version
+  is up to whoever changes them. A test of 300 drawings reminds them, but can miss a change.
 - Cut lengths, that a request is saved as it was sent, and the JSON that's sent back.
 - That orders and decisions survive crashes, disk faults and simultaneous requests.
