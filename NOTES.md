@@ -14,7 +14,12 @@ None.
 6. An order that was received isn't lost or rewritten, and a decision never changes.
 7. No other customer can see or change my order.
 8. No part is accepted on a report that was made under other rules or limits than today's. So a
-   change that alters the report on any drawing has to raise `rules_version` in src/inspection.stet.
+   change that alters the report on any drawing, under limits that an earlier release could have
+   had, has to raise `rules_version` in src/inspection.stet.
+9. Trimming never takes away anything that would be cut or bent. Apart from specks, whatever is
+   dropped lies within the tolerance of kept stretches of its kind, or is bend that's off the metal.
+10. Every stretch that's trimmed from an accepted part's lines was listed, and approved.
+11. A part that's good with trimming off is good, and unchanged, with it on.
 
 ## Other rules
 **Input**
@@ -35,13 +40,27 @@ None.
   sharpness.
 - Where a loop is drawn twice, a little apart, the repaired one may weave between the two. On a fine
   arc that can add a few percent to the cut length.
-- A line isn't a double if it takes several others to cover it, since lines are never trimmed. So a
-  side or a circle that's drawn twice, and divided differently each time, is an error.
-- Two cuts that overlap without either covering the other are an error, unless closing a gap mends it.
+- With `trim` off, a line isn't a double if it takes several others to cover it. So a side or a
+  circle that's drawn twice, and divided differently each time, is an error. So are two cuts that
+  overlap without either covering the other, unless closing a gap mends it.
 - A gap is closed only between two loose ends of the same kind, nearest first, by moving one onto
   the other. Ends that already meet never move.
 - A loop that needs a gap closed is faulty unless it's on average wider than the tolerance, which
   for a round one means twice the tolerance across. It may only be a line and its double.
+
+**Trimming,** while the shop's `trim` is on
+- Two lines of one kind overlap if each has an end alongside the other and within the tolerance of
+  it, and those two ends are more than the tolerance apart. Lines are taken longest first, and of
+  equals the first. Each is trimmed back to its point nearest the end of the kept line.
+- A line that then has no length, or doubles a kept one, is a duplicate of one that helps to cover it.
+- A bend loses each stretch that's beyond the outline, across a notch or a hole, or along a cut
+  within the tolerance. Each stretch that's left is a bend of its own.
+- A bend is only trimmed if all that's left runs from edge to edge of one part, and each of its
+  segments keeps something. None is if that would leave the drawing more bends than segments.
+- A cut that was drawn no longer than the tolerance, and has a loose end once gaps are closed, is a
+  speck. It's trimmed away and is faulty, but rejects nothing and breaks no loop. A cut that only
+  becomes loose by losing a speck isn't one.
+- What's left is judged by all the other rules, and cut lengths count only that.
 
 **Parts**
 - Cuts that touch, directly or through others, make exactly one loop or are all faulty.
@@ -66,9 +85,9 @@ None.
   metal, end within the tolerance of an edge at both ends, and be over twice the tolerance long.
 - Where two pieces meet at the tip of a notch, in the outline or in a hole that they end on, each is
   a bend of its own. One segment that runs through such a tip crosses a cut.
-- A bend is drawn up to a hole and on from its other side, and not across it. One that stops at a
-  hole has to carry on in line, so that the two are straight to within the tolerance. Bends may meet
-  at their ends, but not cross, even in a hole that they both pass through.
+- Unless it's trimmed, a bend is drawn up to a hole and on from its other side, and not across it.
+  One that stops at a hole has to carry on in line, so that the two are straight to within the
+  tolerance. Bends may meet at their ends, but not cross, even in a hole that they both pass through.
 - A flange's width is measured at right angles to its bend, on both sides, to the outline, the next
   bend, or a hole that the bend ends on.
 - Any other hole bounds the flange too if it lies alongside more than half of the bend. That's from
