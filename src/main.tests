@@ -12,6 +12,8 @@ const usual_shop = `{"tolerance":0.1,"sheets":[`
   + `{"thickness":2,"min_hole_spacing":4,"min_flange_width":8},`
   + `{"thickness":5,"min_hole_spacing":10,"min_flange_width":20}]}`
 
+const trimming_shop = usual_shop.replace("]", `],"trim":true`)
+
 fn with_new_server(scenario: fn()) {
   scenarios.run(main, settings: ["OWNER_NAME=olga", "OWNER_PASSWORD=olga password"], scenario)
 }
@@ -192,9 +194,11 @@ const earlier_data = embed "earlier_release/data/"
 const earlier_reply: [u8] = embed "earlier_release/decided.json"
 
 // The scene is given the paths of those orders.
-fn after_upgrade(scene: fn([Text])) {
-  paths = earlier_data.map(((name, _)) => "data/{name}")
-  files = List.filled_by(paths.size, at => (paths[at][..], earlier_data[at].1))
+fn after_upgrade(scene: fn([Text])) { starting_on(earlier_data, scene) }
+
+fn starting_on(saved: [(Str, [u8])], scene: fn([Text])) {
+  paths = saved.map(((name, _)) => "data/{name}")
+  files = List.filled_by(paths.size, at => (paths[at][..], saved[at].1))
   scenarios.run(main, files: files, () => scene(listed(log_in("ann"), "")))
 }
 
@@ -228,7 +232,8 @@ test "an outdated order can be declined or withdrawn, and a decided one stays as
     ann = log_in("ann")
     expect log_in("olga").post("{paths[0]}/decision", accept_none).status() == 200
     expect ann.delete(paths[1]).status() == 204
-    expect ann.get(paths[2]).bytes() == earlier_reply
+    expect ann.get(paths[2]).bytes()
+      == earlier_reply.replace(`},"repairs"`, `,"trim":false},"repairs"`)
     expect ann.get(paths[2]).text_at("drawings.0.parts.0.status") == "accepted"
   })
 }
@@ -254,6 +259,44 @@ test "a restart needs no recheck" with scenarios {
     olga = log_in("olga")
     expect olga.post("{sent}/decision", accept_both).status() == 200
     expect olga.post("{paths[0]}/decision", at_revision(accept_one(1, 0), 2)).status() == 200
+  })
+}
+
+// What the last release without trimming saved, in a scene under `with_server`. Ann sent two
+// orders, each of the plain plate and then a plate whose bottom side is in two overlapping pieces.
+const data_before_trimming = embed "before_trimming/data/"
+
+test "trimming is off after an upgrade, and only turning it on calls for a recheck" with scenarios {
+  starting_on(data_before_trimming, paths => {
+    olga = log_in("olga")
+    expect olga.get("/shop").json_at("trim") == "false"
+    expect olga.post("{paths[0]}/decision", accept_one(0, 0)).status() == 200
+    decided = olga.get(paths[0])
+
+    expect olga.put("/shop", trimming_shop).status() == 200
+    refusal = olga.post("{paths[1]}/decision", accept_one(0, 0))
+    expect refusal.status() == 409 and refusal.text_at("error") == "limits_changed"
+    expect olga.get(paths[1]).json_at("drawings.0.limits.trim") == "false"
+
+    expect olga.post("{paths[1]}/recheck", "").status() == 200
+    order = olga.get(paths[1])
+    expect order.json_at("drawings.0.limits.trim") == "true"
+    expect order.text_at("drawings.0.parts.0.status") == "good"
+    expect olga.get(paths[0]).body == decided.body
+  })
+}
+
+test "trimming is off unless the owner asks for it each time" with scenarios {
+  with_server(() => {
+    (ann, olga) = (sign_up("ann"), log_in("olga"))
+    expect olga.put("/shop", trimming_shop).status() == 200
+    expect ann.get("/shop").json_at("trim") == "true"
+    path = send_order(ann)
+
+    expect olga.put("/shop", trimming_shop.replace("true", `"yes"`)).status() == 400
+    expect olga.put("/shop", usual_shop).status() == 200
+    expect ann.get("/shop").json_at("trim") == "false"
+    expect olga.post("{path}/decision", accept_both).text_at("error") == "limits_changed"
   })
 }
 

@@ -35,6 +35,7 @@ pub fn Checked.is_current(self, shop: Shop) -> Bool {
   claim if result { @rules_version == inspection.rules_version }
   claim if result {
     @limits.tolerance == shop.tolerance
+      and @limits.trim == shop.trim
       and if @limits.sheet is some(sheet) {
         shop.sheets.has(sheet) and sheet.thickness == @drawing.thickness
       } else {
