@@ -1,14 +1,14 @@
 // Tests each report before it's saved. The claims show that one which passes meets rules.stet. The
 // audit relies on neither the steps that built the report nor their index, so that a slip in those
 // can't get past.
-part audit/bends, audit/errors, proofs/loops
+part audit/bends, audit/errors, audit/trims, proofs/loops
 
 import ./drawing { Chain, Edge, Kind, Segment }
 import ./fault { Code, Fault }
 import ./geometry { Bounds, Length, Line, Point, Reach }
 import ./nearby { Nearby }
 import ./plane
-import ./report { Fate, Move, Part, Report }
+import ./report { Fate, Move, Part, Report, Trim }
 import ./rules
 import ./shape { Shape, bounds_of, distant_points_are_outside, encloses, sides_are_sealed }
 import ./shop { Limits, Sheet }
@@ -17,14 +17,17 @@ import ./strip { Strip }
 pub fn passes(report: Report, segments: [Segment], limits: Limits) -> Bool {
   claim if result { rules.hold(report, segments, limits) }
 
-  accounts_for(report, segments, limits.tolerance)
+  left = what_is_left(segments, report.trims)
+  accounts_for(report, segments, left, limits.tolerance)
+    and (limits.trim or report.trims.is_empty())
+    and drops_only_spare(report, segments, limits.tolerance)
     and errors_fit(report, segments, limits.tolerance)
     and report.parts.all(part => is_sound(part.shape))
     and report.parts.all(part => bends_are_on(part, limits.tolerance))
     and are_side_by_side(report.parts.map(part => part.shape.outline))
-    and good_parts_lack_nothing(report, segments)
+    and good_parts_lack_nothing(report, shortened(segments, left))
     and report.parts.all(part => not part.is_good() or meets_limits(part, limits))
-    and report.parts.all(part => is_true_to(part, segments, report.moves, limits.tolerance))
+    and report.parts.all(part => is_true_to(part, left, report.moves, limits.tolerance))
 }
 
 pub fn is_sound(shape: Shape) -> Bool {
@@ -167,29 +170,35 @@ fn are_spaced(chain: Chain, other: Chain, gap: Length) -> Bool {
   chain.all(a => other.all(b => a.line().is_clear_of(b.line(), gap)))
 }
 
-pub fn is_true_to(part: Part, segments: [Segment], moves: [Move], tolerance: Length) -> Bool {
-  claim result == rules.is_true_to(part, segments, moves, tolerance.units)
+pub fn is_true_to(part: Part, left: [List<Segment>], moves: [Move], tolerance: Length) -> Bool {
+  claim result == rules.is_true_to(part, left, moves, tolerance.units)
 
-  follows(part.shape.outline, :cut, segments, moves, tolerance)
-    and part.shape.holes.all(hole => follows(hole, :cut, segments, moves, tolerance))
-    and part.bends.all(run => follows(run, :bend, segments, moves, tolerance))
+  follows(part.shape.outline, :cut, left, moves, tolerance)
+    and part.shape.holes.all(hole => follows(hole, :cut, left, moves, tolerance))
+    and part.bends.all(run => follows(run, :bend, left, moves, tolerance))
 }
 
 fn follows(
   chain: Chain,
   kind: Kind,
-  segments: [Segment],
+  left: [List<Segment>],
   moves: [Move],
   tolerance: Length,
 ) -> Bool {
-  claim result == rules.follows(chain, kind, segments, moves, tolerance.units)
+  claim result == rules.follows(chain, kind, left, moves, tolerance.units)
 
   chain.all(edge => {
-    segments.get(edge.segment) is some(drawn)
-      and drawn.kind == kind
-      and (runs_as(edge, drawn, moves, tolerance)
-        or runs_as(edge.reversed(), drawn, moves, tolerance))
+    left.get(edge.segment) is some(stretches)
+      and stretches.any(
+        stretch => stretch.kind == kind and comes_from(edge, stretch, moves, tolerance)
+      )
   })
+}
+
+fn comes_from(edge: Edge, stretch: Segment, moves: [Move], tolerance: Length) -> Bool {
+  claim result == rules.comes_from(edge, stretch, moves, tolerance.units)
+
+  runs_as(edge, stretch, moves, tolerance) or runs_as(edge.reversed(), stretch, moves, tolerance)
 }
 
 fn runs_as(edge: Edge, drawn: Segment, moves: [Move], tolerance: Length) -> Bool {
@@ -201,17 +210,23 @@ fn is_allowed(move: Move, shown: [Move], tolerance: Length) -> Bool {
   move.from == move.to or (move.from.is_near(move.to, tolerance) and shown.has(move))
 }
 
-pub fn accounts_for(report: Report, segments: [Segment], tolerance: Length) -> Bool {
-  claim if result { rules.accounts_for(report, segments, tolerance.units) }
+pub fn accounts_for(
+  report: Report,
+  segments: [Segment],
+  left: [List<Segment>],
+  tolerance: Length,
+) -> Bool {
+  claim if result { rules.accounts_for(report, segments, left, tolerance.units) }
 
   fates = report.fates
   duplicates = List<Size>.filled_by(fates.size, at => at).filter(at => fates[at] is :duplicate(_))
-  fates.size == segments.size
+  fates.size == segments.size == left.size
+    and trims_are_in_place(report, segments)
     and duplicates == report.duplicates
-    and uses_are_as_listed(report.parts, fates)
+    and uses_are_as_listed(report.parts, fates, left)
     and every at, fate in fates {
       match fate {
-        :used(part) => part < report.parts.size
+        :used(part) => part < report.parts.size and not left[at].is_empty()
         :duplicate(original) => fates.get(original) is some(:used(_) | :faulty(_))
           and lies_along(segments[at], segments[original], tolerance)
         :faulty(error) => error < report.errors.size
@@ -219,8 +234,9 @@ pub fn accounts_for(report: Report, segments: [Segment], tolerance: Length) -> B
     }
 }
 
-fn uses_are_as_listed(parts: [Part], fates: [Fate]) -> Bool {
-  claim if result { rules.uses_are_as_listed(parts, fates) }
+fn uses_are_as_listed(parts: [Part], fates: [Fate], left: [List<Segment>]) -> Bool {
+  require fates.size == left.size
+  claim if result { rules.uses_are_as_listed(parts, fates, left) }
 
   uses = parts.map(part => count_uses(part))
   for at, counts in uses {
@@ -228,13 +244,13 @@ fn uses_are_as_listed(parts: [Part], fates: [Fate]) -> Bool {
   }
 
   for segment, fate in fates {
-    if fate is :used(part) and uses.get(part)?.get(segment) != 1 { return false }
+    if fate is :used(part) and uses.get(part)?.get(segment) != left[segment].size { return false }
   }
 
   prove every at in 0..parts.size {
     every segment in 0..fates.size {
       rules.times_used(parts[at], segment)
-        == if fates[segment] is :used(place) and place == at { 1 } else { 0 }
+        == if fates[segment] is :used(place) and place == at { left[segment].size } else { 0 }
     }
   } by {
     prove if uses[at].has(segment) { fates[segment] == Fate.used(at) }

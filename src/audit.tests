@@ -1,6 +1,6 @@
 // The audit only sees right answers in other tests, so these give it wrong ones.
 import ./inspection { inspect }
-import ./sketch { at, bend, cut, edges_of, polygon, rectangle, usual_limits }
+import ./sketch { at, bend, cut, edges_of, polygon, rectangle, trim, trimming, usual_limits }
 
 const plate = rectangle(0, 0, 100, 50)
 
@@ -220,4 +220,15 @@ test "a part may be good between two that have a loop inside a hole" {
   right = rectangle(400, 0, 500, 50) + rectangle(430, 10, 460, 40) + rectangle(440, 20, 450, 30)
   report = inspect(left + rectangle(200, 0, 300, 50) + right, usual_limits)
   expect report.parts.map(part => part.is_good()) == [false, true, false]
+}
+
+test "a speck has to be tiny and listed, and trimming has to be on" {
+  specked = plate + [cut(50, 25, 50.1, 25)]
+  var report = inspect(specked, trimming)
+  expect passes(report, specked, trimming) and not passes(report, specked, usual_limits)
+  expect not passes(report, specked, Limits { ..trimming, tolerance: 0.099 })
+  expect not passes(report, plate + [bend(50, 25, 50.1, 25)], trimming)
+
+  report.trims = each([], [trim(4, 50, 25, 50.05, 25)], [trim(4, 50.1, 25, 50, 25)])
+  expect not passes(report, specked, trimming)
 }

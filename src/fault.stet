@@ -19,6 +19,7 @@ pub table Code      | message: Str {
   bend_incomplete   | "The bend stops at a hole, and doesn't carry on beyond it."
   flange_too_narrow | "The bent edge is too narrow here."
   sliver            | "Closing a gap makes a loop that's thinner than the tolerance. Is it doubled?"
+  speck             | "The cut is no longer than the tolerance and has a loose end, so it was trimmed."
 }
 
 // `segments` are the ones that meet at the place, by their positions in the drawing. If a limit

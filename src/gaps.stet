@@ -1,5 +1,5 @@
 // Closes the tiny gaps between edges.
-import ./drawing { Edge }
+import ./drawing { Edge, Segment }
 import ./geometry { Length, Line, Point }
 import ./nearby { Nearby }
 
@@ -47,6 +47,20 @@ pub fn close_gaps(edges: [Edge], tolerance: Length) -> List<Edge> {
   }
 
   List.filled_by(edges.size, at => Edge { ..edges[at], from: moved[2 * at], to: moved[2 * at + 1] })
+}
+
+// The cuts that were drawn no longer than the tolerance, and have a loose end among these edges.
+pub fn find_specks(cuts: [Edge], segments: [Segment], tolerance: Length) -> Set<Size> {
+  is_loose = find_loose(cuts.flat_map(cut => [cut.from, cut.to]))
+  var specks = Set<Size>()
+  for at, cut in cuts {
+    drawn = segments[cut.segment]
+    if drawn.from.is_near(drawn.to, tolerance) and (is_loose[2 * at] or is_loose[2 * at + 1]) {
+      specks.add(cut.segment)
+    }
+  }
+
+  specks
 }
 
 fn find_loose(ends: [Point]) -> List<Bool> {

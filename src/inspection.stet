@@ -5,17 +5,17 @@ import ./doubles { find_originals }
 import ./drawing { Edge, Kind, Segment }
 import ./fault { Code, Fault, Scrap }
 import ./flanges { bend_faults }
-import ./gaps { close_gaps }
-import ./geometry { Bounds, Length }
+import ./gaps { close_gaps, find_specks }
+import ./geometry { Bounds, Length, Line }
 import ./loops { Joined, is_sliver, join_cuts }
-import ./report { Fate, Move, Part, Report }
+import ./report { Fate, Move, Part, Report, Trim }
 import ./rules
 import ./shape { Shape, bounds_of, nest }
 import ./shop { Limits }
 import ./spacing { spacing_faults }
 
-// Raise this in any release that changes the report on any drawing, whichever step does so. No part
-// is accepted on a report that has another version.
+// Raise this in any release that changes the report on any drawing under the same limits, whichever
+// step does so. No part is accepted on a report that has another version.
 pub const rules_version = 1
 
 pub fn inspect(segments: [Segment], limits: Limits) -> Report {
@@ -30,7 +30,7 @@ pub fn inspect(segments: [Segment], limits: Limits) -> Report {
 fn assemble(segments: [Segment], limits: Limits) -> Report {
   tolerance = limits.tolerance
   originals = find_originals(segments, tolerance)
-  cuts = close_gaps(kept_edges(segments, originals, :cut), tolerance)
+  (cuts, specks) = close_cuts(kept_edges(segments, originals, :cut), segments, limits)
   pieces = close_gaps(kept_edges(segments, originals, :bend), tolerance)
 
   var pile = ScrapPile {}
@@ -41,10 +41,23 @@ fn assemble(segments: [Segment], limits: Limits) -> Report {
   parts =
     List.filled_by(shapes.size, at => checked_part(shapes[at], placed.bends[at], pile, limits))
 
-  (fates, errors) = account(segments, originals, parts, pile.scraps)
+  (fates, errors) = account(segments, originals, specks, parts, pile.scraps)
   used = (cuts + pieces).filter(edge => fates[edge.segment] is :used(_))
   duplicates = List<Size>.filled_by(segments.size, at => at).filter(at => originals[at] is not none)
-  Report { parts, errors, fates, moves: moves_in(used, segments), duplicates }
+  var left: List<List<Line>> = segments.map(segment => [segment.line()])
+  for speck in specks { left[speck].clear() }
+  trims = trims_in(segments, left)
+  Report { parts, errors, fates, moves: moves_in(used, segments), duplicates, trims }
+}
+
+// Returns the cuts with their gaps closed, and the specks that were trimmed away.
+fn close_cuts(cuts: [Edge], segments: [Segment], limits: Limits) -> (List<Edge>, Set<Size>) {
+  closed = close_gaps(cuts, limits.tolerance)
+  specks = if limits.trim { find_specks(closed, segments, limits.tolerance) } else { Set<Size>() }
+  if specks.is_empty() { return (closed, specks) }
+
+  // Start afresh, since a speck may have taken an end that a loop needs.
+  (close_gaps(cuts.filter(cut => not specks.has(cut.segment)), limits.tolerance), specks)
 }
 
 fn kept_edges(segments: [Segment], originals: [Size?], kind: Kind) -> List<Edge> {
@@ -141,6 +154,7 @@ fn checked_part(shape: Shape, bends: [Bend], pile: ScrapPile, limits: Limits) ->
 fn account(
   segments: [Segment],
   originals: [Size?],
+  specks: Set<Size>,
   parts: [Part],
   scraps: [Scrap],
 ) -> (List<Fate>, List<Fault>) {
@@ -156,9 +170,10 @@ fn account(
 
   for at, segment in segments {
     if originals[at] is some(original) { fates[at] = :duplicate(original) }
-    if segment.from == segment.to {
+    if segment.from == segment.to or specks.has(at) {
+      code: Code = if specks.has(at) { :speck } else { :no_length }
       fates[at] = :faulty(errors.size)
-      errors.push(Fault { code: :no_length, at: segment.from, segments: [at] })
+      errors.push(Fault { code, at: segment.from, segments: [at] })
     }
   }
 
@@ -176,4 +191,20 @@ fn moves_in(edges: [Edge], segments: [Segment]) -> List<Move> {
   }
 
   moves
+}
+
+// Takes the stretches that are left of each segment, in order, and returns what lay between them.
+fn trims_in(segments: [Segment], left: [List<Line>]) -> List<Trim> {
+  var trims = List<Trim>()
+  for segment, drawn in segments {
+    var from = drawn.from
+    for stretch in left[segment] {
+      if from != stretch.from { trims.push(Trim { segment, from, to: stretch.from }) }
+      from = stretch.to
+    }
+
+    if from != drawn.to { trims.push(Trim { segment, from, to: drawn.to }) }
+  }
+
+  trims
 }

@@ -233,7 +233,9 @@ test "an outdated order can be declined or withdrawn, and a decided one stays as
     expect log_in("olga").post("{paths[0]}/decision", accept_none).status() == 200
     expect ann.delete(paths[1]).status() == 204
     expect ann.get(paths[2]).bytes()
-      == earlier_reply.replace(`},"repairs"`, `,"trim":false},"repairs"`)
+      == earlier_reply
+        .replace(`},"repairs"`, `,"trim":false},"repairs"`)
+        .replace(`,"approved"`, `,"trims":[],"approved"`)
     expect ann.get(paths[2]).text_at("drawings.0.parts.0.status") == "accepted"
   })
 }

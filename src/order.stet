@@ -78,7 +78,8 @@ pub type Order {
         and @drawings[id.drawing].report.parts[id.part].errors.size == 0
         and (decision.approved_drawings.has(id.drawing)
           or (@drawings[id.drawing].report.moves.size == 0
-            and @drawings[id.drawing].report.duplicates.size == 0))
+            and @drawings[id.drawing].report.duplicates.size == 0
+            and @drawings[id.drawing].report.trims.size == 0))
     }
   }
 
@@ -190,7 +191,8 @@ spec fn may_accept(drawings: [Checked], id: PartId, approved: Set<Size>, shop: S
     and checked.report.parts.get(id.part) is some(part)
     and part.errors.size == 0
     and (approved.has(id.drawing)
-      or checked.report.moves.size + checked.report.duplicates.size == 0)
+      or checked.report.moves.size + checked.report.duplicates.size + checked.report.trims.size
+        == 0)
 }
 
 fn Order.refusal_of(self, id: PartId, decision: Decision, shop: Shop) -> Refusal? {

@@ -42,14 +42,20 @@ pub type Fate = used(part: Size) | duplicate(of: Size) | faulty(error: Size)
 // An end of a segment that was moved to close a gap.
 pub data Move { segment: Size, from: Point, to: Point }
 
+// A stretch that was removed from a segment, in the direction that it was drawn.
+pub data Trim { segment: Size, from: Point, to: Point }
+
 // There's a fate for each segment, in the drawing's order. `errors` are about the faulty segments,
-// and each part has its own. `moves` and `duplicates` are the repairs.
+// and each part has its own. `moves`, `duplicates` and `trims` are the repairs.
 pub data Report {
   parts: List<Part>,
   errors: List<Fault>,
   fates: List<Fate>,
   moves: List<Move>,
   duplicates: List<Size>,
+  trims: List<Trim> = [],
 }
 
-pub fn Report.has_repairs(self) -> Bool { not @moves.is_empty() or not @duplicates.is_empty() }
+pub fn Report.has_repairs(self) -> Bool {
+  not @moves.is_empty() or not @duplicates.is_empty() or not @trims.is_empty()
+}

@@ -4,22 +4,85 @@ import ./drawing { Chain, Edge, Kind, Segment }
 import ./fault { Code, Fault }
 import ./geometry { Line, Point }
 import ./plane { square }
-import ./report { Fate, Move, Part, Report }
+import ./report { Fate, Move, Part, Report, Trim }
 import ./shape { Shape }
 import ./shop { Limits, Sheet }
 
 pub spec fn hold(report: Report, segments: [Segment], limits: Limits) -> Bool {
   tolerance = limits.tolerance.units
-  accounts_for(report, segments, tolerance)
+  left = what_is_left(segments, report.trims)
+  accounts_for(report, segments, left, tolerance)
+    and (limits.trim or report.trims.size == 0)
+    and drops_only_spare(report, segments, tolerance)
     and errors_fit(report, segments, tolerance)
     and parts_are_separate(report.parts)
     and every part in report.parts {
       is_sound(part.shape)
-        and is_true_to(part, segments, report.moves, tolerance)
+        and is_true_to(part, left, report.moves, tolerance)
         and bends_are_on(part, tolerance)
         and (part.errors.size > 0
-          or (lacks_nothing(part.shape.outline, report, segments) and meets_limits(part, limits)))
+          or (lacks_nothing(part.shape.outline, report, shortened(segments, left))
+            and meets_limits(part, limits)))
     }
+}
+
+// For each segment, the stretches before, between and after its trims that have any length.
+pub spec fn what_is_left(segments: [Segment], trims: [Trim]) -> [List<Segment>] {
+  range_list(0, segments.size)
+    .map(at => between(segments[at], trims.filter(trim => trim.segment == at)))
+}
+
+pub spec fn between(drawn: Segment, trims: [Trim]) -> [Segment] {
+  range_list(0, trims.size + 1)
+    .map(at => Segment {
+      kind: drawn.kind,
+      from: if at == 0 { drawn.from } else { trims[at - 1].to },
+      to: if at == trims.size { drawn.to } else { trims[at].from },
+    })
+    .filter(stretch => stretch.from != stretch.to)
+}
+
+// Each segment from the start of what's left of it to the end. If that's nothing, it has no length.
+pub spec fn shortened(segments: [Segment], left: [List<Segment>]) -> [Segment] {
+  range_list(0, segments.size).map(at => Segment {
+    kind: segments[at].kind,
+    from: left.get(at)?.first()?.from else segments[at].from,
+    to: left.get(at)?.last()?.to else segments[at].from,
+  })
+}
+
+// Trims are in order of segment and then along it. Each lies on its line as drawn, to a micrometer.
+pub spec fn trims_are_in_place(report: Report, segments: [Segment]) -> Bool {
+  every at, trim in report.trims {
+    segments.get(trim.segment) is some(drawn)
+      and report.fates.get(trim.segment) is some(:used(_) | :faulty(_))
+      and plane.passes_within(drawn.line(), trim.from, 1)
+      and plane.passes_within(drawn.line(), trim.to, 1)
+      and 0
+        <= plane.progress(drawn.line(), trim.from)
+        < plane.progress(drawn.line(), trim.to)
+        <= plane.squared_length(drawn.line())
+      and (at == 0 or comes_before(report.trims[at - 1], trim, drawn.line()))
+  }
+}
+
+spec fn comes_before(trim: Trim, next: Trim, line: Line) -> Bool {
+  trim.segment < next.segment
+    or (trim.segment == next.segment
+      and plane.progress(line, trim.to) < plane.progress(line, next.from))
+}
+
+// Only a speck is trimmed.
+pub spec fn drops_only_spare(report: Report, segments: [Segment], tolerance: Int) -> Bool {
+  every trim in report.trims { is_speck(report, segments, trim.segment, tolerance) }
+}
+
+pub spec fn is_speck(report: Report, segments: [Segment], at: Int, tolerance: Int) -> Bool {
+  segments.get(at) is some(drawn)
+    and drawn.kind == :cut
+    and plane.squared_length(drawn.line()) <= square(tolerance)
+    and report.fates.get(at) is some(:faulty(error))
+    and report.errors.get(error)?.code == Code.speck
 }
 
 pub spec fn meets_limits(part: Part, limits: Limits) -> Bool {
@@ -192,28 +255,32 @@ pub spec fn leaves_width(bend: Line, edges: [Edge], width: Int, margin: Int) -> 
   every edge in edges { plane.leaves_width(bend, edge.line(), width, margin) }
 }
 
-// Each of the part's edges is a segment of the right kind, as it was drawn or as it was repaired.
-pub spec fn is_true_to(part: Part, segments: [Segment], moves: [Move], tolerance: Int) -> Bool {
-  follows(part.shape.outline, :cut, segments, moves, tolerance)
-    and (every hole in part.shape.holes { follows(hole, :cut, segments, moves, tolerance) })
-    and every run in part.bends { follows(run, :bend, segments, moves, tolerance) }
+// Each of the part's edges is what's left of a segment of the right kind, with any gaps closed.
+pub spec fn is_true_to(part: Part, left: [List<Segment>], moves: [Move], tolerance: Int) -> Bool {
+  follows(part.shape.outline, :cut, left, moves, tolerance)
+    and (every hole in part.shape.holes { follows(hole, :cut, left, moves, tolerance) })
+    and every run in part.bends { follows(run, :bend, left, moves, tolerance) }
 }
 
 pub spec fn follows(
   edges: [Edge],
   kind: Kind,
-  segments: [Segment],
+  left: [List<Segment>],
   moves: [Move],
   tolerance: Int,
 ) -> Bool {
   every edge in edges {
-    segments.get(edge.segment) is some(drawn)
-      and drawn.kind == kind
-      and ((may_become(drawn.from, edge.from, edge.segment, moves, tolerance)
-          and may_become(drawn.to, edge.to, edge.segment, moves, tolerance))
-        or (may_become(drawn.from, edge.to, edge.segment, moves, tolerance)
-          and may_become(drawn.to, edge.from, edge.segment, moves, tolerance)))
+    left.get(edge.segment) is some(stretches) and any stretch in stretches {
+      stretch.kind == kind and comes_from(edge, stretch, moves, tolerance)
+    }
   }
+}
+
+pub spec fn comes_from(edge: Edge, stretch: Segment, moves: [Move], tolerance: Int) -> Bool {
+  (may_become(stretch.from, edge.from, edge.segment, moves, tolerance)
+      and may_become(stretch.to, edge.to, edge.segment, moves, tolerance))
+    or (may_become(stretch.from, edge.to, edge.segment, moves, tolerance)
+      and may_become(stretch.to, edge.from, edge.segment, moves, tolerance))
 }
 
 // A point stays where it was drawn, or moves within the tolerance and is shown to the estimator.
@@ -224,12 +291,18 @@ spec fn may_become(from: Point, to: Point, segment: Size, shown: [Move], toleran
 }
 
 // Each segment has one fate, and that fate is true.
-pub spec fn accounts_for(report: Report, segments: [Segment], tolerance: Int) -> Bool {
-  report.fates.size == segments.size
-    and uses_are_as_listed(report.parts, report.fates)
+pub spec fn accounts_for(
+  report: Report,
+  segments: [Segment],
+  left: [List<Segment>],
+  tolerance: Int,
+) -> Bool {
+  report.fates.size == segments.size == left.size
+    and trims_are_in_place(report, segments)
+    and uses_are_as_listed(report.parts, report.fates, left)
     and every at, fate in report.fates {
       report.duplicates.has(at) == (fate is :duplicate(_)) and match fate {
-        :used(part) => part < report.parts.size
+        :used(part) => part < report.parts.size and left[at].size > 0
         :duplicate(original) => report.fates.get(original) is some(:used(_) | :faulty(_))
           and lies_along(segments[at], segments[original], tolerance)
         :faulty(error) => error < report.errors.size
@@ -237,11 +310,13 @@ pub spec fn accounts_for(report: Report, segments: [Segment], tolerance: Int) ->
     }
 }
 
-// A segment is in a part once if its fate says so, and otherwise not at all.
-pub spec fn uses_are_as_listed(parts: [Part], fates: [Fate]) -> Bool {
-  every at, part in parts {
+// A segment is in a part once for each of its stretches if its fate says so, and otherwise not at
+// all.
+pub spec fn uses_are_as_listed(parts: [Part], fates: [Fate], left: [List<Segment>]) -> Bool {
+  fates.size == left.size and every at, part in parts {
     every segment, fate in fates {
-      times_used(part, segment) == if fate is :used(place) and place == at { 1 } else { 0 }
+      times_used(part, segment)
+        == if fate is :used(place) and place == at { left[segment].size } else { 0 }
     }
   }
 }

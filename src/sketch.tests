@@ -3,6 +3,7 @@ import random
 import ./drawing { Edge, Segment }
 import ./geometry { Coordinate, Line, Mm, Point }
 import ./loops { join_cuts }
+import ./report { Trim }
 import ./shape { Shape, nest }
 import ./shop { Limits, Sheet }
 
@@ -73,4 +74,10 @@ pub fn shape_of(cuts: [Segment]) -> Shape {
 pub const usual_limits = Limits {
   tolerance: 0.1,
   sheet: Sheet { thickness: 2, min_hole_spacing: 4, min_flange_width: 8 },
+}
+
+pub const trimming = Limits { ..usual_limits, trim: true }
+
+pub fn trim(segment: Size, x1: Coordinate, y1: Coordinate, x2: Coordinate, y2: Coordinate) -> Trim {
+  Trim { segment, from: at(x1, y1), to: at(x2, y2) }
 }

@@ -5,7 +5,7 @@ import ./drawing { Edge, Kind, Segment }
 import ./fault { Code, Fault }
 import ./geometry { Mm, Point }
 import ./order { Order, PartId, PartStatus, Status, Summary }
-import ./report { Fate, Move, Part }
+import ./report { Fate, Move, Part, Trim }
 import ./shop { Limits }
 
 pub data SummaryView {
@@ -92,7 +92,12 @@ pub data DrawingView {
   segments: List<SegmentView>,
 }
 
-pub data RepairsView { moves: List<Move>, duplicates: List<Size>, approved: Bool }
+pub data RepairsView {
+  moves: List<Move>,
+  duplicates: List<Size>,
+  trims: List<Trim>,
+  approved: Bool,
+}
 
 fn drawing_view(order: Order, position: Size) -> DrawingView {
   spec stored = order.drawings[position]
@@ -100,6 +105,7 @@ fn drawing_view(order: Order, position: Size) -> DrawingView {
   // What's shown is what was audited.
   claim result.repairs.moves == stored.report.moves
     and result.repairs.duplicates == stored.report.duplicates
+    and result.repairs.trims == stored.report.trims
   claim result.segments.size == stored.drawing.segments.size
     and every at, shown in result.segments {
       shows_segment(shown, stored.drawing.segments[at], stored.report.fates[at])
@@ -121,6 +127,7 @@ fn drawing_view(order: Order, position: Size) -> DrawingView {
     repairs: RepairsView {
       moves: report.moves,
       duplicates: report.duplicates,
+      trims: report.trims,
       approved: order.decision is some(decision) and decision.approved_drawings.has(position),
     },
     errors: report.errors.map(fault => error_view(fault)),
