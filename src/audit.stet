@@ -3,6 +3,7 @@
 // can't get past.
 part audit/bends, audit/errors, audit/trims, proofs/loops
 
+import ./cover { steps_along }
 import ./drawing { Chain, Edge, Kind, Segment }
 import ./fault { Code, Fault }
 import ./geometry { Bounds, Length, Line, Point, Reach }
@@ -17,10 +18,10 @@ import ./strip { Strip }
 pub fn passes(report: Report, segments: [Segment], limits: Limits) -> Bool {
   claim if result { rules.hold(report, segments, limits) }
 
-  left = what_is_left(segments, report.trims)
-  accounts_for(report, segments, left, limits.tolerance)
+  left = what_is_left(segments, report)
+  accounts_for(report, segments, left)
     and (limits.trim or report.trims.is_empty())
-    and drops_only_spare(report, segments, limits.tolerance)
+    and drops_only_spare(report, segments, limits)
     and errors_fit(report, segments, limits.tolerance)
     and report.parts.all(part => is_sound(part.shape))
     and report.parts.all(part => bends_are_on(part, limits.tolerance))
@@ -210,13 +211,8 @@ fn is_allowed(move: Move, shown: [Move], tolerance: Length) -> Bool {
   move.from == move.to or (move.from.is_near(move.to, tolerance) and shown.has(move))
 }
 
-pub fn accounts_for(
-  report: Report,
-  segments: [Segment],
-  left: [List<Segment>],
-  tolerance: Length,
-) -> Bool {
-  claim if result { rules.accounts_for(report, segments, left, tolerance.units) }
+pub fn accounts_for(report: Report, segments: [Segment], left: [List<Segment>]) -> Bool {
+  claim if result { rules.accounts_for(report, segments, left) }
 
   fates = report.fates
   duplicates = List<Size>.filled_by(fates.size, at => at).filter(at => fates[at] is :duplicate(_))
@@ -228,7 +224,6 @@ pub fn accounts_for(
       match fate {
         :used(part) => part < report.parts.size and not left[at].is_empty()
         :duplicate(original) => fates.get(original) is some(:used(_) | :faulty(_))
-          and lies_along(segments[at], segments[original], tolerance)
         :faulty(error) => error < report.errors.size
       }
     }
@@ -275,10 +270,4 @@ fn count_uses(part: Part) -> Map<Size, Int> {
   }
 
   counts
-}
-
-fn lies_along(extra: Segment, original: Segment, tolerance: Length) -> Bool {
-  extra.kind == original.kind
-    and original.line().is_near(extra.from, tolerance)
-    and original.line().is_near(extra.to, tolerance)
 }

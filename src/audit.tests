@@ -232,3 +232,50 @@ test "a speck has to be tiny and listed, and trimming has to be on" {
   report.trims = each([], [trim(4, 50, 25, 50.05, 25)], [trim(4, 50.1, 25, 50, 25)])
   expect not passes(report, specked, trimming)
 }
+
+// Whether the plate passes if its bottom side, which stops at x = 70, is carried on by a cut that
+// claims to have been trimmed back to there.
+fn passes_trimmed(extra: Segment, trims: [Trim]) -> Bool {
+  sides = [cut(0, 0, 70, 0)][..] + plate[1..]
+  var report = inspect(sides + [cut(70, 0, 100, 0)], trimming)
+  report.trims = trims
+  passes(report, sides + [extra], trimming)
+}
+
+test "a cut's trim has to be listed, lie on it, and be covered by what's kept" {
+  expect passes_trimmed(cut(40, 0, 100, 0), [trim(4, 40, 0, 70, 0)])
+  expect passes_trimmed(cut(-0.1, 0, 100, 0), [trim(4, -0.1, 0, 70, 0)])
+  expect not passes_trimmed(cut(40, 0, 100, 0), [])
+  expect not passes_trimmed(cut(40, 0, 100, 0), [trim(4, 40, 0, 69, 0)])
+  expect not passes_trimmed(cut(40, 0.05, 100, 0), [trim(4, 40, 0.05, 70, 0)])
+  expect not passes_trimmed(cut(-0.104, 0, 100, 0), [trim(4, -0.104, 0, 70, 0)])
+  expect not passes_trimmed(cut(40, 0, 100, 0), [trim(4, 50, 0, 70, 0), trim(4, 40, 0, 50, 0)])
+}
+
+// Whether the last segment may be called a duplicate of another, on a plate with a notch.
+fn passes_as_duplicate(extra: Segment, of: Size, limits: Limits = trimming) -> Bool {
+  notched = polygon([(0, 0), (30, 0), (50, 0), (55, 5), (60, 0), (100, 0), (100, 50), (0, 50)])
+  var report = inspect(notched, limits)
+  report.fates.push(:duplicate(of))
+  report.duplicates.push(notched.size)
+  passes(report, notched + [extra], limits)
+}
+
+test "several lines may cover a duplicate if trimming is on, but they have to cover all of it" {
+  across = cut(20, 0.1, 40, -0.1)
+  expect passes_as_duplicate(across, each(0, 1)) and not passes_as_duplicate(across, 2)
+  expect not passes_as_duplicate(across, 0, usual_limits)
+  expect not passes_as_duplicate(cut(20, 0, 40, 0.104), 0)
+  expect not passes_as_duplicate(cut(40, 0, 70, 0), 1)
+  expect not passes_as_duplicate(bend(20, 0, 40, 0), 0)
+}
+
+test "a duplicate can't lean on a stretch that was itself trimmed" {
+  sides = [cut(0, 0, 70, 0), cut(40, 0.08, 100, 0.08)][..] + plate[1..]
+  var report = inspect([sides[0], cut(70, 0.08, 100, 0.08)][..] + plate[1..], trimming)
+  report.trims.push(trim(1, 40, 0.08, 70, 0.08))
+  report.fates.push(:duplicate(1))
+  report.duplicates.push(5)
+  expect passes(report, sides + [cut(75, 0.16, 90, 0.16)], trimming)
+  expect not passes(report, sides + [cut(45, 0.16, 60, 0.16)], trimming)
+}

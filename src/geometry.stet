@@ -2,6 +2,7 @@
 // arithmetic on whole micrometers. The claims say what each test means, in the words of plane.stet.
 part proofs/clearance, proofs/nearest, proofs/rays, proofs/touching
 
+import arrays
 import json { Json }
 import ./plane { Spot, Spots, blend, square, squared_gap, squared_reach, x_at, y_at }
 
@@ -184,6 +185,18 @@ pub fn Line.point_at(self, part: Int, whole: Int) -> Point {
   dx = i128(@to.x.units - @from.x.units) * part / whole
   dy = i128(@to.y.units - @from.y.units) * part / whole
   Point { x: @from.x + Mm.units(Int(dx)), y: @from.y + Mm.units(Int(dy)) }
+}
+
+// The point of the line for which `Line.along` gives this, to the nearest micrometer.
+pub fn Line.point_along(self, along: Int) -> Point {
+  require 0 <= along <= @squared_length() and @from != @to
+
+  [dx, dy] = arrays.map(
+    [@to.x - @from.x, @to.y - @from.y],
+    run => run.units.mul_div(along, @squared_length(), :half_even)
+      else panic("it's within the line"),
+  )
+  Point { x: @from.x + Mm.units(dx), y: @from.y + Mm.units(dy) }
 }
 
 pub fn Line.middle(self) -> Point { @point_at(1, 2) }

@@ -50,3 +50,14 @@ test "lines are clear by a gap when all the points along them are" (
   if nearest > 0.005 { expect first.is_clear_of(second, nearest - 0.005) }
   expect (first.closest_approach(second).0 - nearest).abs() <= 0.005
 }
+
+test "a point along a line is rounded to the nearest micrometer" {
+  slope = line(40, 0.05, 100, 0)
+  expect slope.point_along(slope.along(at(70, 0))) == at(70, 0.025)
+  expect slope.point_along(slope.along(at(69.5, 0))) == at(69.5, 0.025)
+  expect slope.point_along(slope.along(at(69.3, 0))) == at(69.3, 0.026)
+
+  diagonal = line(100_000, 100_000, -100_000, -100_000)
+  expect diagonal.point_along(diagonal.along(at(-99_999.998, -100_000)))
+    == at(-99_999.999, -99_999.999)
+}

@@ -10,10 +10,10 @@ import ./shop { Limits, Sheet }
 
 pub spec fn hold(report: Report, segments: [Segment], limits: Limits) -> Bool {
   tolerance = limits.tolerance.units
-  left = what_is_left(segments, report.trims)
-  accounts_for(report, segments, left, tolerance)
+  left = what_is_left(segments, report)
+  accounts_for(report, segments, left)
     and (limits.trim or report.trims.size == 0)
-    and drops_only_spare(report, segments, tolerance)
+    and drops_only_spare(report, segments, left, limits)
     and errors_fit(report, segments, tolerance)
     and parts_are_separate(report.parts)
     and every part in report.parts {
@@ -26,10 +26,14 @@ pub spec fn hold(report: Report, segments: [Segment], limits: Limits) -> Bool {
     }
 }
 
-// For each segment, the stretches before, between and after its trims that have any length.
-pub spec fn what_is_left(segments: [Segment], trims: [Trim]) -> [List<Segment>] {
-  range_list(0, segments.size)
-    .map(at => between(segments[at], trims.filter(trim => trim.segment == at)))
+// For each segment, the stretches before, between and after its trims that have any length. Nothing
+// is left of a duplicate.
+pub spec fn what_is_left(segments: [Segment], report: Report) -> [List<Segment>] {
+  range_list(0, segments.size).map(at => if report.fates.get(at) is some(:duplicate(_)) {
+    []
+  } else {
+    between(segments[at], report.trims.filter(trim => trim.segment == at))
+  })
 }
 
 pub spec fn between(drawn: Segment, trims: [Trim]) -> [Segment] {
@@ -72,9 +76,77 @@ spec fn comes_before(trim: Trim, next: Trim, line: Line) -> Bool {
       and plane.progress(line, trim.to) < plane.progress(line, next.from))
 }
 
-// Only a speck is trimmed.
-pub spec fn drops_only_spare(report: Report, segments: [Segment], tolerance: Int) -> Bool {
-  every trim in report.trims { is_speck(report, segments, trim.segment, tolerance) }
+// No trim or duplicate takes away anything that would be cut or bent, apart from specks. New ends
+// are rounded, so what's only spare with trimming on may be 3 micrometers beyond the tolerance.
+pub spec fn drops_only_spare(
+  report: Report,
+  segments: [Segment],
+  left: [List<Segment>],
+  limits: Limits,
+) -> Bool {
+  tolerance = limits.tolerance.units
+  (every trim in report.trims {
+    is_speck(report, segments, trim.segment, tolerance)
+      or (segments.get(trim.segment) is some(drawn)
+        and is_spare(
+          Segment { kind: drawn.kind, from: trim.from, to: trim.to },
+          left,
+          tolerance + 3,
+        ))
+  })
+    and every at, extra in segments {
+      if report.fates.get(at) is some(:duplicate(of)) {
+        segments.get(of) is some(original)
+          and (lies_along(extra, original, leeway(report, segments, left, of, tolerance))
+            or (limits.trim
+              and extra.kind == original.kind
+              and come_within(extra.line(), original.line(), tolerance + 3)
+              and is_spare(extra, left, tolerance + 3)))
+      }
+    }
+}
+
+// How far a double may be from a segment as it was drawn. That's nothing if the segment has lost a
+// stretch to other lines, or the two distances would add up.
+pub spec fn leeway(
+  report: Report,
+  segments: [Segment],
+  left: [List<Segment>],
+  at: Int,
+  tolerance: Int,
+) -> Int {
+  is_whole = left.get(at) is some([stretch]) and segments.get(at) == stretch
+  if is_whole or is_speck(report, segments, at, tolerance) { tolerance } else { 0 }
+}
+
+// Marks on the line divide it into steps, each of which lies along a line that's kept.
+pub spec fn is_spare(dropped: Segment, left: [List<Segment>], reach: Int) -> Bool {
+  any marks: List<Point> {
+    marks.first() == dropped.from and marks.last() == dropped.to and every i in 1..marks.size {
+      plane.passes_within(dropped.line(), marks[i], 1)
+        and is_spare_step(marks[i - 1], marks[i], dropped.kind, left, reach)
+    }
+  }
+}
+
+pub spec fn is_spare_step(
+  from: Point,
+  to: Point,
+  kind: Kind,
+  left: [List<Segment>],
+  reach: Int,
+) -> Bool {
+  any line: Line {
+    may_cover(line, kind, left)
+      and plane.passes_within(line, from, reach)
+      and plane.passes_within(line, to, reach)
+  }
+}
+
+pub spec fn may_cover(line: Line, kind: Kind, left: [List<Segment>]) -> Bool {
+  any stretches in left {
+    stretches.has(Segment { kind, from: line.from, to: line.to })
+  }
 }
 
 pub spec fn is_speck(report: Report, segments: [Segment], at: Int, tolerance: Int) -> Bool {
@@ -291,12 +363,7 @@ spec fn may_become(from: Point, to: Point, segment: Size, shown: [Move], toleran
 }
 
 // Each segment has one fate, and that fate is true.
-pub spec fn accounts_for(
-  report: Report,
-  segments: [Segment],
-  left: [List<Segment>],
-  tolerance: Int,
-) -> Bool {
+pub spec fn accounts_for(report: Report, segments: [Segment], left: [List<Segment>]) -> Bool {
   report.fates.size == segments.size == left.size
     and trims_are_in_place(report, segments)
     and uses_are_as_listed(report.parts, report.fates, left)
@@ -304,7 +371,6 @@ pub spec fn accounts_for(
       report.duplicates.has(at) == (fate is :duplicate(_)) and match fate {
         :used(part) => part < report.parts.size and left[at].size > 0
         :duplicate(original) => report.fates.get(original) is some(:used(_) | :faulty(_))
-          and lies_along(segments[at], segments[original], tolerance)
         :faulty(error) => error < report.errors.size
       }
     }
@@ -379,8 +445,10 @@ pub spec fn hang_together(lines: [Line], slack: Int) -> Bool {
 // Each line but the first comes within the slack of an earlier one.
 pub spec fn is_trail(lines: [Line], slack: Int) -> Bool {
   every i in 1..lines.size {
-    any j in 0..i {
-      not plane.stay_apart(lines[j], lines[i], slack) or not plane.never_meet(lines[j], lines[i])
-    }
+    any j in 0..i { come_within(lines[j], lines[i], slack) }
   }
+}
+
+pub spec fn come_within(a: Line, b: Line, slack: Int) -> Bool {
+  not plane.stay_apart(a, b, slack) or not plane.never_meet(a, b)
 }

@@ -1,15 +1,19 @@
 // What a report's trims leave of the segments, and whether they took anything that's needed.
 part of audit
 
-fn what_is_left(segments: [Segment], trims: [Trim]) -> List<List<Segment>> {
-  claim result == rules.what_is_left(segments, trims)
+fn what_is_left(segments: [Segment], report: Report) -> List<List<Segment>> {
+  claim result == rules.what_is_left(segments, report)
 
   var own = List.filled(segments.size, List<Trim>())
-  for trim in trims {
+  for trim in report.trims {
     if trim.segment < own.size { own[trim.segment].push(trim) }
   }
 
-  List.filled_by(segments.size, at => between(segments[at], own[at]))
+  List.filled_by(segments.size, at => if report.fates.get(at) is some(:duplicate(_)) {
+    []
+  } else {
+    between(segments[at], own[at])
+  })
 }
 
 fn between(drawn: Segment, trims: [Trim]) -> List<Segment> {
@@ -56,10 +60,94 @@ fn comes_before(trim: Trim, next: Trim, line: Line) -> Bool {
     or (trim.segment == next.segment and line.along(trim.to) < line.along(next.from))
 }
 
-fn drops_only_spare(report: Report, segments: [Segment], tolerance: Length) -> Bool {
-  claim if result { rules.drops_only_spare(report, segments, tolerance.units) }
+pub fn drops_only_spare(report: Report, segments: [Segment], limits: Limits) -> Bool {
+  claim if result {
+    rules.drops_only_spare(report, segments, rules.what_is_left(segments, report), limits)
+  }
 
-  report.trims.all(trim => is_speck(report, segments, trim.segment, tolerance))
+  (left, tolerance) = (what_is_left(segments, report), limits.tolerance)
+  var dropped = List<Segment>()
+  for trim in report.trims {
+    drawn = segments.get(trim.segment) else return false
+    if is_speck(report, segments, trim.segment, tolerance) { continue }
+    dropped.push(Segment { kind: drawn.kind, from: trim.from, to: trim.to })
+  }
+
+  for at, extra in segments {
+    some(:duplicate(of)) = report.fates.get(at) else continue
+    original = segments.get(of) else return false
+    if extra.kind != original.kind { return false }
+    if lies_along(extra, original, leeway(report, segments, left, of, tolerance)) { continue }
+    if not limits.trim or extra.line().is_clear_of(original.line(), tolerance + 0.003) {
+      return false
+    }
+
+    dropped.push(extra)
+  }
+
+  are_spare(dropped, :cut, left, tolerance) and are_spare(dropped, :bend, left, tolerance)
+}
+
+fn lies_along(extra: Segment, original: Segment, tolerance: Length) -> Bool {
+  original.line().is_near(extra.from, tolerance) and original.line().is_near(extra.to, tolerance)
+}
+
+fn leeway(
+  report: Report,
+  segments: [Segment],
+  left: [List<Segment>],
+  at: Size,
+  tolerance: Length,
+) -> Length {
+  claim result.units == rules.leeway(report, segments, left, at, tolerance.units)
+
+  is_whole = left.get(at) is some([stretch]) and segments.get(at) == stretch
+  if is_whole or is_speck(report, segments, at, tolerance) { tolerance } else { 0 }
+}
+
+// Tests the dropped lines of one kind.
+fn are_spare(dropped: [Segment], kind: Kind, left: [List<Segment>], tolerance: Length) -> Bool {
+  claim if result {
+    every each in dropped {
+      if each.kind == kind { rules.is_spare(each, left, tolerance.units + 3) }
+    }
+  }
+
+  if not dropped.any(each => each.kind == kind) { return true }
+  covers = covers_for(kind, left)
+  index = Nearby(covers.map(line => line.bounds()))
+  dropped.all(each => each.kind != kind or is_spare(each, covers, index, tolerance))
+}
+
+fn covers_for(kind: Kind, left: [List<Segment>]) -> List<Line> {
+  claim every line in result { rules.may_cover(line, kind, left) }
+
+  var lines = List<Line>()
+  for stretches in left {
+    for stretch in stretches {
+      if stretch.kind == kind { lines.push(stretch.line()) }
+    }
+  }
+
+  lines
+}
+
+fn is_spare(dropped: Segment, covers: [Line], index: Nearby, tolerance: Length) -> Bool {
+  // A step's end is rounded, so the search leaves a micrometer for that.
+  (line, reach) = (dropped.line(), tolerance + 0.003)
+  var from = line.from
+  for step in steps_along(line, covers, index, tolerance + 0.002) {
+    cover = covers[step.by else return false]
+    if not (line.is_near(step.to, 0.001)
+        and cover.is_near(from, reach)
+        and cover.is_near(step.to, reach)) {
+      return false
+    }
+
+    from = step.to
+  }
+
+  from == line.to
 }
 
 fn is_speck(report: Report, segments: [Segment], at: Size, tolerance: Length) -> Bool {
