@@ -40,12 +40,9 @@ pub fn find_originals(segments: [Segment], tolerance: Length) -> List<Size?> {
 
   index = Nearby(segments.map(segment => segment.line().bounds()))
   loop_of = whole_loops(segments, tolerance)
-  var longest_first = List.filled_by(segments.size, at => at)
-  longest_first.sort_by_int(at => -segments[at].line().squared_length())
-
   var originals = List<Size?>.filled(segments.size, none)
   var is_kept = List.filled(segments.size, false)
-  for at in longest_first {
+  for at in longest_first(segments) {
     candidates = index.overlapping(segments[at].from.bounds().grown(tolerance))
     originals[at] = candidates
       .filter(other => is_kept[other] and doubles(segments[at], segments[other], tolerance))
@@ -61,10 +58,17 @@ pub fn find_originals(segments: [Segment], tolerance: Length) -> List<Size?> {
   originals
 }
 
+// The segments' positions. Equals stay in order.
+pub fn longest_first(segments: [Segment]) -> List<Int> {
+  var order = List.filled_by(segments.size, at => at)
+  order.sort_by_int(at => -segments[at].line().squared_length())
+  order
+}
+
 // For each cut, the loop that it's in, if that's closed as it was drawn and is more than a sliver.
 // The sides of a sharp corner come within the tolerance of each other, and dropping one would break
 // such a loop. So one of its cuts only doubles another by lying exactly on it.
-fn whole_loops(segments: [Segment], tolerance: Length) -> List<Size?> {
+pub fn whole_loops(segments: [Segment], tolerance: Length) -> List<Size?> {
   var cuts = List<Edge>(), seen = Set<(Point, Point)>()
   for at, segment in segments {
     Segment { kind, from, to } = segment

@@ -8,6 +8,7 @@ import ./flanges { bend_faults }
 import ./gaps { close_gaps, find_specks }
 import ./geometry { Bounds, Length, Line }
 import ./loops { Joined, is_sliver, join_cuts }
+import ./overlaps { Sifted, trim_overlaps }
 import ./report { Fate, Move, Part, Report, Trim }
 import ./rules
 import ./shape { Shape, bounds_of, nest }
@@ -29,9 +30,14 @@ pub fn inspect(segments: [Segment], limits: Limits) -> Report {
 
 fn assemble(segments: [Segment], limits: Limits) -> Report {
   tolerance = limits.tolerance
-  originals = find_originals(segments, tolerance)
-  (cuts, specks) = close_cuts(kept_edges(segments, originals, :cut), segments, limits)
-  pieces = close_gaps(kept_edges(segments, originals, :bend), tolerance)
+  Sifted { originals, lines } = if limits.trim {
+    trim_overlaps(segments, tolerance)
+  } else {
+    Sifted { originals: find_originals(segments, tolerance), lines: segments }
+  }
+
+  (cuts, specks) = close_cuts(kept_edges(lines, originals, :cut), segments, limits)
+  pieces = close_gaps(kept_edges(lines, originals, :bend), tolerance)
 
   var pile = ScrapPile {}
   joined = without_made_slivers(join_cuts(cuts), segments, tolerance)
@@ -44,10 +50,10 @@ fn assemble(segments: [Segment], limits: Limits) -> Report {
   (fates, errors) = account(segments, originals, specks, parts, pile.scraps)
   used = (cuts + pieces).filter(edge => fates[edge.segment] is :used(_))
   duplicates = List<Size>.filled_by(segments.size, at => at).filter(at => originals[at] is not none)
-  var left: List<List<Line>> = segments.map(segment => [segment.line()])
+  var left: List<List<Line>> = lines.map(each => [each.line()])
   for speck in specks { left[speck].clear() }
   trims = trims_in(segments, left)
-  Report { parts, errors, fates, moves: moves_in(used, segments), duplicates, trims }
+  Report { parts, errors, fates, moves: moves_in(used, lines), duplicates, trims }
 }
 
 // Returns the cuts with their gaps closed, and the specks that were trimmed away.
@@ -180,12 +186,12 @@ fn account(
   (fates.map(fate => fate else panic("no step loses a segment")), errors)
 }
 
-// The edges have to run the way that they were drawn.
-fn moves_in(edges: [Edge], segments: [Segment]) -> List<Move> {
+// The edges have to run the same way as the lines that they were before their gaps were closed.
+fn moves_in(edges: [Edge], lines: [Segment]) -> List<Move> {
   var moves = List<Move>()
   for edge in edges.sorted_by(each => each.segment) {
-    drawn = segments[edge.segment]
-    for (from, to) in [(drawn.from, edge.from), (drawn.to, edge.to)] {
+    before = lines[edge.segment]
+    for (from, to) in [(before.from, edge.from), (before.to, edge.to)] {
       if from != to { moves.push(Move { segment: edge.segment, from, to }) }
     }
   }

@@ -284,7 +284,28 @@ test "trimming is off after an upgrade, and only turning it on calls for a reche
     order = olga.get(paths[1])
     expect order.json_at("drawings.0.limits.trim") == "true"
     expect order.text_at("drawings.0.parts.0.status") == "good"
+    expect order.text_at("drawings.1.parts.0.status") == "good"
     expect olga.get(paths[0]).body == decided.body
+  })
+}
+
+test "a trim is shown, and has to be approved" with scenarios {
+  with_server(() => {
+    (ann, olga) = (sign_up("ann"), log_in("olga"))
+    expect olga.put("/shop", trimming_shop).status() == 200
+    segments = [cut(0, 0, 70, 0), cut(40, 0, 100, 0)][..] + plate[1..]
+    drawings: List<Drawing> = [Drawing { name: "overlap", thickness: 2, segments }]
+    sent = json.object().put("reference", "job").put("drawings", drawings).finish()
+    path = "/orders/{ann.post("/orders", sent).text_at("id")}"
+    order = ann.get(path)
+    expect json.decode<Sent>(order.body) == json.decode<Sent>(sent)
+    expect order.json_at("drawings.0.repairs.trims")
+      == `[{"segment":1,"from":{"x":40.000,"y":0.000},"to":{"x":70.000,"y":0.000}}]`
+
+    refusal = olga.post("{path}/decision", accept_one(0, 0))
+    expect refusal.status() == 409 and refusal.text_at("error") == "repairs_not_approved"
+    decision = olga.post("{path}/decision", accept_one(0, 0).replace("[]", "[0]"))
+    expect decision.json_at("accepted_cut_length") == "300.000"
   })
 }
 

@@ -1,4 +1,5 @@
 // Short ways to write geometry in tests.
+import math { tau }
 import random
 import ./drawing { Edge, Segment }
 import ./geometry { Coordinate, Line, Mm, Point }
@@ -51,6 +52,24 @@ pub fn rectangle(
   top: Coordinate,
 ) -> List<Segment> {
   polygon([(left, bottom), (right, bottom), (right, top), (left, top)])
+}
+
+// Turns a point about the origin, to the nearest micrometer. The angle is in radians.
+pub fn rotated(point: Point, angle: F64) -> Point {
+  (x, y) = (F64(point.x.units), F64(point.y.units))
+  at(nearest(x * angle.cos() - y * angle.sin()), nearest(x * angle.sin() + y * angle.cos()))
+}
+
+fn nearest(micrometers: F64) -> Mm {
+  Mm.units(micrometers.round().to_int() else panic("it's small"))
+}
+
+// Its first corner is to the right of its center.
+pub fn circle(center: Point, radius: Coordinate, sides: Int) -> List<Segment> {
+  polygon(List.filled_by(sides, i => {
+    corner = rotated(at(radius, 0), tau * F64(i) / F64(sides))
+    (center.x + corner.x, center.y + corner.y)
+  }))
 }
 
 // The same lines, in any order and direction.
