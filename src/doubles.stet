@@ -1,8 +1,9 @@
 // Finds the segments that were drawn more than once.
 import ./drawing { Edge, Segment }
-import ./geometry { Length, Point }
+import ./geometry { Bounds, Length, Point }
 import ./loops { closed_runs, is_sliver }
 import ./nearby { Nearby }
+import ./shape { bounds_of }
 
 // Whether `extra` lies along `original` from end to end, and so adds nothing to it.
 pub fn doubles(extra: Segment, original: Segment, tolerance: Length) -> Bool {
@@ -65,10 +66,12 @@ pub fn longest_first(segments: [Segment]) -> List<Int> {
   order
 }
 
+pub data WholeLoop { number: Size, area: Bounds }
+
 // For each cut, the loop that it's in, if that's closed as it was drawn and is more than a sliver.
 // The sides of a sharp corner come within the tolerance of each other, and dropping one would break
 // such a loop. So one of its cuts only doubles another by lying exactly on it.
-pub fn whole_loops(segments: [Segment], tolerance: Length) -> List<Size?> {
+pub fn whole_loops(segments: [Segment], tolerance: Length) -> List<WholeLoop?> {
   var cuts = List<Edge>(), seen = Set<(Point, Point)>()
   for at, segment in segments {
     Segment { kind, from, to } = segment
@@ -77,10 +80,11 @@ pub fn whole_loops(segments: [Segment], tolerance: Length) -> List<Size?> {
     cuts.push(Edge { segment: at, from, to })
   }
 
-  var loop_of = List<Size?>.filled(segments.size, none)
+  var loop_of = List<WholeLoop?>.filled(segments.size, none)
   for number, chain in closed_runs(cuts) {
     if is_sliver(chain, tolerance) { continue }
-    for edge in chain { loop_of[edge.segment] = number }
+    whole = WholeLoop { number, area: bounds_of(chain) }
+    for edge in chain { loop_of[edge.segment] = whole }
   }
 
   loop_of

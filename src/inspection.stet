@@ -22,16 +22,42 @@ pub const rules_version = 1
 pub fn inspect(segments: [Segment], limits: Limits) -> Report {
   claim audit.passes(result, segments, limits)
   claim rules.hold(result, segments, limits)
+  claim if not limits.trim { result == untrimmed(segments, limits) }
+  claim keeps_good_parts(result, untrimmed(segments, limits))
 
-  report = assemble(segments, limits)
+  plain = untrimmed(segments, limits)
+  if limits.trim and with_trims(segments, limits, plain) is some(report) { return report }
+  if not audit.passes(plain, segments, limits) { panic("a report failed its audit") }
+  plain
+}
+
+fn untrimmed(segments: [Segment], limits: Limits) -> Report {
+  assemble(segments, Limits { ..limits, trim: false }, Set())
+}
+
+// The lines of a part that's good as it is are left alone. Trimming others can still spoil it, by
+// widening a fault's shadow, and then this returns none.
+fn with_trims(segments: [Segment], limits: Limits, plain: Report) -> Report? {
+  claim if result is some(report) {
+    audit.passes(report, segments, limits) and keeps_good_parts(report, plain)
+  }
+
+  settled = plain.parts.filter(part => part.is_good()).flat_map(part => part.edges())
+  report = assemble(segments, limits, Set.of(settled.map(edge => edge.segment)))
+  if not keeps_good_parts(report, plain) { return none }
   if not audit.passes(report, segments, limits) { panic("a report failed its audit") }
   report
 }
 
-fn assemble(segments: [Segment], limits: Limits) -> Report {
+fn keeps_good_parts(report: Report, plain: Report) -> Bool {
+  plain.parts.all(part => not part.is_good() or report.parts.has(part))
+}
+
+// No segment in `settled` is trimmed.
+fn assemble(segments: [Segment], limits: Limits, settled: Set<Size>) -> Report {
   tolerance = limits.tolerance
   Sifted { originals, lines } = if limits.trim {
-    trim_overlaps(segments, tolerance)
+    trim_overlaps(segments, settled, tolerance)
   } else {
     Sifted { originals: find_originals(segments, tolerance), lines: segments }
   }

@@ -1,5 +1,5 @@
 // Trims back the lines that overlap others, and finds those that have nothing of their own left.
-import ./doubles { doubles, longest_first, whole_loops }
+import ./doubles { WholeLoop, doubles, longest_first, whole_loops }
 import ./drawing { Segment }
 import ./geometry { Length, Line, Point }
 import ./nearby { Nearby }
@@ -8,10 +8,11 @@ import ./nearby { Nearby }
 pub data Sifted { originals: List<Size?>, lines: List<Segment> }
 
 // Each line is compared with what's kept of the longer ones, and not with what was drawn, so that
-// distances can't add up.
-pub fn trim_overlaps(segments: [Segment], tolerance: Length) -> Sifted {
+// distances can't add up. The segments in `settled` overlap nothing.
+pub fn trim_overlaps(segments: [Segment], settled: Set<Size>, tolerance: Length) -> Sifted {
   var sieve = Sieve {
     segments,
+    settled,
     tolerance,
     index: Nearby(segments.map(segment => segment.line().bounds())),
     loop_of: whole_loops(segments, tolerance),
@@ -31,9 +32,10 @@ pub fn trim_overlaps(segments: [Segment], tolerance: Length) -> Sifted {
 
 data Sieve {
   segments: [Segment],
+  settled: Set<Size>,
   tolerance: Length,
   index: Nearby,
-  loop_of: List<Size?>,
+  loop_of: List<WholeLoop?>,
   kept: List<Segment?>,
 }
 
@@ -43,6 +45,7 @@ fn Sieve.sift(self, at: Size) -> Outcome {
   drawn = @segments[at]
   if drawn.from == drawn.to { return :kept(drawn) }
   if @original_of(at, drawn) is some(original) { return :covered(original) }
+  if @settled.has(at) { return :kept(drawn) }
 
   // Work in from the start, and then from the end.
   ends = @ends_alongside(at)
@@ -84,7 +87,9 @@ fn Sieve.ends_alongside(self, at: Size) -> List<End> {
     kept = @kept[other] else continue
     if kept.kind != kind { continue }
     for point in [kept.from, kept.to] {
-      if is_alongside(point, line) and line.is_near(point, @reach(at, other)) {
+      if is_alongside(point, line)
+          and line.is_near(point, @reach(at, other))
+          and not @settled.has(other) {
         ends.push(End { of: other, point, place: line.along(point) })
       }
     }
@@ -105,9 +110,14 @@ fn is_alongside(point: Point, line: Line) -> Bool {
   0 <= line.along(point) <= line.squared_length()
 }
 
-// As with doubles, the cuts of a loop that's closed as it was drawn only overlap exactly.
+// A loop that's closed as it was drawn would be broken by losing a stretch to itself, or to a loop
+// beside it. So two cuts in such loops only overlap exactly, unless it's one loop drawn twice.
 fn Sieve.reach(self, at: Size, other: Size) -> Length {
-  if @loop_of[at] is not none and @loop_of[at] == @loop_of[other] { 0 } else { @tolerance }
+  (some(a), some(b)) = (@loop_of[at], @loop_of[other]) else return @tolerance
+  is_drawn_twice = a != b
+    and a.area.grown(@tolerance).contains(b.area)
+    and b.area.grown(@tolerance).contains(a.area)
+  if is_drawn_twice { @tolerance } else { 0 }
 }
 
 // The first kept line that this one doubles. It's all or part of a segment.

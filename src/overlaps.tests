@@ -1,6 +1,7 @@
 import ./geometry { Mm }
 import ./inspection { inspect }
 import ./report { Fate, Move, Report }
+import ./shop { Limits }
 import ./sketch { at, bend, circle, cut, polygon, rectangle, trim, trimming, usual_limits }
 
 // The plate, with these in place of its bottom side.
@@ -76,7 +77,7 @@ test "a hole that's drawn twice, and divided differently, is cut once" {
 
 test "a double of a trimmed stretch is kept if it's too far from what's left" {
   lines = [cut(0, 0, 70, 0), cut(40, 0.08, 100, 0.08), cut(45, 0.16, 60, 0.16)]
-  expect trim_overlaps(lines, 0.1).originals == [none, none, none]
+  expect trim_overlaps(lines, Set(), 0.1).originals == [none, none, none]
 }
 
 test "bends overlap bends, and not cuts" {
@@ -85,10 +86,46 @@ test "bends overlap bends, and not cuts" {
   expect report.parts[0].bends.size == 1 and report.trims == [trim(5, 20, 20, 20, 35)]
 
   mixed = [cut(0, 0, 70, 0), bend(40, 0, 100, 0)]
-  expect trim_overlaps(mixed, 0.1).lines == mixed
+  expect trim_overlaps(mixed, Set(), 0.1).lines == mixed
 }
 
 test "the sides of a thin slit don't overlap, in a loop that's closed as it was drawn" {
   slit = polygon([(0, 0), (50, 0), (50, 20), (50.05, 25), (50.05, 5), (100, 0), (100, 50), (0, 50)])
-  expect trim_overlaps(slit, 0.1).lines == slit
+  expect trim_overlaps(slit, Set(), 0.1).lines == slit
+}
+
+test "two parts that nearly touch stay as they are, good or not" {
+  pair = rectangle(0, 0, 100, 50) + rectangle(100.05, 20, 200.05, 70)
+  report = inspect(pair, trimming)
+  expect report.parts.map(part => part.is_good()) == [true, true] and report.trims == []
+  expect report == inspect(pair, usual_limits)
+  expect inspect(pair, Limits { ..trimming, sheet: none }).parts.size == 2
+}
+
+test "good parts with gaps are left alone, while another is trimmed" {
+  pair = with_bottom([cut(0, 0, 99.95, 0)]) + rectangle(100.05, 20, 200.05, 70)
+  third = [cut(0, 200, 70, 200), cut(40, 200, 100, 200)][..] + rectangle(0, 200, 100, 250)[1..]
+  report = inspect(pair + third, trimming)
+  expect report.parts.map(part => part.is_good()) == [true, true, true]
+  expect report.parts[..2] == inspect(pair + third, usual_limits).parts
+  expect report.trims == [trim(9, 40, 200, 70, 200)]
+}
+
+test "an outline that's drawn twice without touching itself is cut once" {
+  twice = circle(at(0, 0), 5, 48) + circle(at(0, 0), 5.05, 64)
+  expect inspect(twice, usual_limits).parts.all(part => not part.is_good())
+  expect good_report(twice, 31.394).parts[0].shape.holes == []
+}
+
+// The left part is rejected for its two holes, which overlap and would be broken by trimming. The
+// stray cut on the right would then put the middle part among broken cuts.
+test "nothing is trimmed if that would spoil a part that's good without it" {
+  holes =
+    [cut(20, 10, 39.95, 10)][..] + rectangle(20, 10, 40, 30)[1..] + rectangle(40.05, 20, 60, 40)
+  crowded = rectangle(0, 0, 100, 50) + holes
+  expect inspect(crowded, trimming).trims.size == 1
+
+  row = crowded + rectangle(200, 0, 300, 50) + [cut(400, 0, 400, 50)]
+  expect inspect(row, trimming) == inspect(row, usual_limits)
+  expect inspect(row, trimming).parts.map(part => part.is_good()) == [false, true]
 }
