@@ -22,6 +22,7 @@ pub fn passes(report: Report, segments: [Segment], limits: Limits) -> Bool {
   accounts_for(report, segments, left)
     and (limits.trim or report.trims.is_empty())
     and drops_only_spare(report, segments, limits)
+    and stretches_are_bent(report, left, limits.tolerance)
     and errors_fit(report, segments, limits.tolerance)
     and report.parts.all(part => is_sound(part.shape))
     and report.parts.all(part => bends_are_on(part, limits.tolerance))

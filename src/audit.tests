@@ -1,4 +1,5 @@
 // The audit only sees right answers in other tests, so these give it wrong ones.
+import ./geometry { Coordinate }
 import ./inspection { inspect }
 import ./sketch { at, bend, cut, edges_of, polygon, rectangle, trim, trimming, usual_limits }
 
@@ -278,4 +279,51 @@ test "a duplicate can't lean on a stretch that was itself trimmed" {
   report.duplicates.push(5)
   expect passes(report, sides + [cut(75, 0.16, 90, 0.16)], trimming)
   expect not passes(report, sides + [cut(45, 0.16, 60, 0.16)], trimming)
+}
+
+// The report on some cuts and bends, as if the bends were what's left of one line up x = 20.
+fn as_stretches(cuts: [Segment], bends: [Segment], trims: [(Coordinate, Coordinate)]) -> Report {
+  var report = inspect(cuts + bends, trimming)
+  report.fates.truncate(cuts.size + 1)
+  for edit run in report.parts[0].bends { run[0].segment = cuts.size }
+  report.trims = trims.map(((from, to)) => trim(cuts.size, 20, from, 20, to))
+  report
+}
+
+const below = bend(20, 0, 20, 20)
+const above = bend(20, 30, 20, 50)
+
+test "a bend's trim has to be off the metal of every part" {
+  holed = plate + rectangle(15, 20, 25, 30)
+  beyond = as_stretches(holed, [below, above], [(-5, 0), (20, 30), (50, 70)])
+  expect passes(beyond, holed + [bend(20, -5, 20, 70)], trimming)
+
+  pair = holed + rectangle(0, 60, 100, 65)
+  over = as_stretches(pair, [below, above], [(-5, 0), (20, 30), (50, 70)])
+  expect not passes(over, pair + [bend(20, -5, 20, 70)], trimming)
+
+  halved = as_stretches(holed, [below], [(20, 50)])
+  expect not passes(halved, holed + [bend(20, 0, 20, 50)], trimming)
+}
+
+test "a bend's trim may run along a cut, but no farther in than the tolerance" {
+  x: Coordinate = each(20, 20.1, 20.104)
+  stepped = polygon([(0, 0), (100, 0), (100, 50), (x, 50), (x, 80), (0, 80)])
+  var report = inspect(stepped, trimming)
+  report.parts[0].bends = [[Edge { segment: 6, from: at(20, 0), to: at(20, 50) }]]
+  report.fates.push(:used(0))
+  report.trims.push(trim(6, 20, 50, 20, 80))
+  expect drops_only_spare(report, stepped + [bend(20, 0, 20, 80)], trimming) == (x <= 20.1)
+}
+
+test "each stretch of a bend has to be in its part, once" {
+  holed = plate + rectangle(15, 20, 25, 30)
+  var report = as_stretches(holed, [below, above], [(20, 30)])
+  expect passes(report, holed + [bend(20, 0, 20, 50)], trimming)
+
+  // With an error, the part isn't held to the shop's limits.
+  report.parts[0].errors.push(Fault { code: :bends_cross, at: at(20, 0), segments: [8] })
+  first = copy report.parts[0].bends[0]
+  report.parts[0].bends = each([first], [first, first])
+  expect not passes(report, holed + [bend(20, 0, 20, 50)], trimming)
 }

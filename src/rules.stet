@@ -14,6 +14,7 @@ pub spec fn hold(report: Report, segments: [Segment], limits: Limits) -> Bool {
   accounts_for(report, segments, left)
     and (limits.trim or report.trims.size == 0)
     and drops_only_spare(report, segments, left, limits)
+    and stretches_are_bent(report, left, tolerance)
     and errors_fit(report, segments, tolerance)
     and parts_are_separate(report.parts)
     and every part in report.parts {
@@ -91,6 +92,7 @@ pub spec fn drops_only_spare(
         and is_spare(
           Segment { kind: drawn.kind, from: trim.from, to: trim.to },
           left,
+          report.parts,
           tolerance + 3,
         ))
   })
@@ -101,7 +103,7 @@ pub spec fn drops_only_spare(
             or (limits.trim
               and extra.kind == original.kind
               and come_within(extra.line(), original.line(), tolerance + 3)
-              and is_spare(extra, left, tolerance + 3)))
+              and is_spare(extra, left, report.parts, tolerance + 3)))
       }
     }
 }
@@ -119,12 +121,13 @@ pub spec fn leeway(
   if is_whole or is_speck(report, segments, at, tolerance) { tolerance } else { 0 }
 }
 
-// Marks on the line divide it into steps, each of which lies along a line that's kept.
-pub spec fn is_spare(dropped: Segment, left: [List<Segment>], reach: Int) -> Bool {
+// Marks on the line divide it into steps, each of which lies along a line that's kept. A bend's may
+// also lie along a part's edge, or be off the metal.
+pub spec fn is_spare(dropped: Segment, left: [List<Segment>], parts: [Part], reach: Int) -> Bool {
   any marks: List<Point> {
     marks.first() == dropped.from and marks.last() == dropped.to and every i in 1..marks.size {
       plane.passes_within(dropped.line(), marks[i], 1)
-        and is_spare_step(marks[i - 1], marks[i], dropped.kind, left, reach)
+        and is_spare_step(marks[i - 1], marks[i], dropped.kind, left, parts, reach)
     }
   }
 }
@@ -134,19 +137,34 @@ pub spec fn is_spare_step(
   to: Point,
   kind: Kind,
   left: [List<Segment>],
+  parts: [Part],
   reach: Int,
 ) -> Bool {
-  any line: Line {
-    may_cover(line, kind, left)
+  (any line: Line {
+    may_cover(line, kind, left, parts)
       and plane.passes_within(line, from, reach)
       and plane.passes_within(line, to, reach)
+  }) or (kind == :bend and is_off_metal(Edge { segment: 0, from, to }, parts))
+}
+
+pub spec fn is_off_metal(step: Edge, parts: [Part]) -> Bool {
+  every part in parts {
+    lies_outside([step], part.shape.outline)
+      or any hole in part.shape.holes { lies_inside([step], hole) }
   }
 }
 
-pub spec fn may_cover(line: Line, kind: Kind, left: [List<Segment>]) -> Bool {
-  any stretches in left {
+pub spec fn may_cover(line: Line, kind: Kind, left: [List<Segment>], parts: [Part]) -> Bool {
+  (any stretches in left {
     stretches.has(Segment { kind, from: line.from, to: line.to })
-  }
+  })
+    or (kind == :bend and any part in parts {
+      has_edge(part.shape.outline, line) or any hole in part.shape.holes { has_edge(hole, line) }
+    })
+}
+
+pub spec fn has_edge(edges: [Edge], line: Line) -> Bool {
+  any edge in edges { edge.line() == line }
 }
 
 pub spec fn is_speck(report: Report, segments: [Segment], at: Int, tolerance: Int) -> Bool {
@@ -345,6 +363,22 @@ pub spec fn follows(
     left.get(edge.segment) is some(stretches) and any stretch in stretches {
       stretch.kind == kind and comes_from(edge, stretch, moves, tolerance)
     }
+  }
+}
+
+// Only a bend is trimmed into several stretches, and then its part has every one.
+pub spec fn stretches_are_bent(report: Report, left: [List<Segment>], tolerance: Int) -> Bool {
+  every at, stretches in left {
+    stretches.size <= 1
+      or (report.fates.get(at) is some(:used(place))
+        and report.parts.get(place) is some(part)
+        and every stretch in stretches {
+          any run in part.bends {
+            any edge in run {
+              edge.segment == at and comes_from(edge, stretch, report.moves, tolerance)
+            }
+          }
+        })
   }
 }
 

@@ -38,6 +38,23 @@ fn shortened(segments: [Segment], left: [List<Segment>]) -> List<Segment> {
   })
 }
 
+fn stretches_are_bent(report: Report, left: [List<Segment>], tolerance: Length) -> Bool {
+  claim if result { rules.stretches_are_bent(report, left, tolerance.units) }
+
+  every at, stretches in left {
+    stretches.size <= 1
+      or (report.fates.get(at) is some(:used(place))
+        and report.parts.get(place) is some(part)
+        and stretches.all(
+          stretch => part.bends.any(
+            run => run.any(
+              edge => edge.segment == at and comes_from(edge, stretch, report.moves, tolerance)
+            )
+          )
+        ))
+  }
+}
+
 fn trims_are_in_place(report: Report, segments: [Segment]) -> Bool {
   claim if result { rules.trims_are_in_place(report, segments) }
 
@@ -85,7 +102,8 @@ pub fn drops_only_spare(report: Report, segments: [Segment], limits: Limits) -> 
     dropped.push(extra)
   }
 
-  are_spare(dropped, :cut, left, tolerance) and are_spare(dropped, :bend, left, tolerance)
+  are_spare(dropped, :cut, left, report.parts, tolerance)
+    and are_spare(dropped, :bend, left, report.parts, tolerance)
 }
 
 fn lies_along(extra: Segment, original: Segment, tolerance: Length) -> Bool {
@@ -106,21 +124,27 @@ fn leeway(
 }
 
 // Tests the dropped lines of one kind.
-fn are_spare(dropped: [Segment], kind: Kind, left: [List<Segment>], tolerance: Length) -> Bool {
+fn are_spare(
+  dropped: [Segment],
+  kind: Kind,
+  left: [List<Segment>],
+  parts: [Part],
+  tolerance: Length,
+) -> Bool {
   claim if result {
     every each in dropped {
-      if each.kind == kind { rules.is_spare(each, left, tolerance.units + 3) }
+      if each.kind == kind { rules.is_spare(each, left, parts, tolerance.units + 3) }
     }
   }
 
   if not dropped.any(each => each.kind == kind) { return true }
-  covers = covers_for(kind, left)
+  covers = covers_for(kind, left, parts)
   index = Nearby(covers.map(line => line.bounds()))
-  dropped.all(each => each.kind != kind or is_spare(each, covers, index, tolerance))
+  dropped.all(each => each.kind != kind or is_spare(each, covers, index, parts, tolerance))
 }
 
-fn covers_for(kind: Kind, left: [List<Segment>]) -> List<Line> {
-  claim every line in result { rules.may_cover(line, kind, left) }
+fn covers_for(kind: Kind, left: [List<Segment>], parts: [Part]) -> List<Line> {
+  claim every line in result { rules.may_cover(line, kind, left, parts) }
 
   var lines = List<Line>()
   for stretches in left {
@@ -129,21 +153,35 @@ fn covers_for(kind: Kind, left: [List<Segment>]) -> List<Line> {
     }
   }
 
+  if kind == :cut { return lines }
+  for part in parts {
+    for edge in part.shape.outline { lines.push(edge.line()) }
+    for hole in part.shape.holes {
+      for edge in hole { lines.push(edge.line()) }
+    }
+  }
+
   lines
 }
 
-fn is_spare(dropped: Segment, covers: [Line], index: Nearby, tolerance: Length) -> Bool {
+fn is_spare(
+  dropped: Segment,
+  covers: [Line],
+  index: Nearby,
+  parts: [Part],
+  tolerance: Length,
+) -> Bool {
   // A step's end is rounded, so the search leaves a micrometer for that.
   (line, reach) = (dropped.line(), tolerance + 0.003)
   var from = line.from
   for step in steps_along(line, covers, index, tolerance + 0.002) {
-    cover = covers[step.by else return false]
-    if not (line.is_near(step.to, 0.001)
-        and cover.is_near(from, reach)
-        and cover.is_near(step.to, reach)) {
-      return false
+    holds = if step.by is some(at) {
+      covers[at].is_near(from, reach) and covers[at].is_near(step.to, reach)
+    } else {
+      dropped.kind == :bend and is_off_metal(Edge { segment: 0, from, to: step.to }, parts)
     }
 
+    if not holds or not line.is_near(step.to, 0.001) { return false }
     from = step.to
   }
 
@@ -158,4 +196,19 @@ fn is_speck(report: Report, segments: [Segment], at: Size, tolerance: Length) ->
     and drawn.from.is_near(drawn.to, tolerance)
     and report.fates.get(at) is some(:faulty(error))
     and report.errors.get(error)?.code == Code.speck
+}
+
+fn is_off_metal(step: Edge, parts: [Part]) -> Bool {
+  claim if result { rules.is_off_metal(step, parts) }
+
+  parts.all(
+    part => part.shape.holes.any(hole => encloses(hole, step.from) and misses(step, hole))
+      or (not encloses(part.shape.outline, step.from) and misses(step, part.shape.outline))
+  )
+}
+
+fn misses(step: Edge, chain: Chain) -> Bool {
+  claim if result { rules.never_meet([step], chain) }
+
+  chain.all(edge => not edge.line().touches(step.line()))
 }
