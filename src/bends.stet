@@ -91,13 +91,31 @@ pub fn Bend.as_edge(self) -> Edge {
 pub data Placed { bends: List<List<Bend>>, strays: List<Scrap> = [] }
 
 pub fn place_bends(runs: [Chain], shapes: [Shape], tolerance: Length) -> Placed {
-  cuts = shapes.map(shape => Cuts(shape))
+  site = Site(shapes, tolerance)
+  var placed = site.with_no_bends()
+  for run in runs { site.place(run, edit placed) }
+  placed
+}
+
+// The shapes that bends may be on, with the cuts of each. `index` finds the shapes.
+pub data Site { shapes: [Shape], cuts: List<Cuts>, index: Nearby, tolerance: Length }
+
+pub fn Site.new(shapes: [Shape], tolerance: Length) -> Site {
   index = Nearby(shapes.map(shape => bounds_of(shape.outline)))
-  var placed = Placed { bends: List.filled(shapes.size, List<Bend>()) }
-  for run in runs.flat_map(whole => split_at_notches(whole, cuts, index, tolerance)) {
+  Site { shapes, cuts: shapes.map(shape => Cuts(shape)), index, tolerance }
+}
+
+pub fn Site.with_no_bends(self) -> Placed {
+  Placed { bends: List.filled(@shapes.size, List<Bend>()) }
+}
+
+pub fn Site.place(self, whole: Chain, edit placed: Placed) {
+  for run in split_at_notches(whole, @cuts, @index, @tolerance) {
     (at, bend) = {
-      home = home_of(span_of(run), shapes, cuts, index, tolerance) else fail off_metal(run)
-      (home, fit(run, shapes[home], cuts[home], tolerance))
+      home = home_of(span_of(run), @shapes, @cuts, @index, @tolerance) else fail off_metal(run)
+      found = fit(run, @cuts[home], @tolerance)
+      if not found.is_on(@shapes[home]) { fail off_metal(run) }
+      (home, found)
     } catch fault {
       placed.strays.push(Scrap { edges: run, faults: [fault] })
       continue
@@ -105,9 +123,23 @@ pub fn place_bends(runs: [Chain], shapes: [Shape], tolerance: Length) -> Placed 
 
     placed.bends[at].push(bend)
   }
-
-  placed
 }
+
+// The bends that these runs make on one shape, unless any would be faulty.
+pub fn Site.fit_all(self, wholes: [Chain], home: Size) -> List<Bend>? {
+  var bends = List<Bend>()
+  for whole in wholes {
+    for run in split_at_notches(whole, @cuts, @index, @tolerance) {
+      bends.push(fit(run, @cuts[home], @tolerance) catch _ { return none })
+    }
+  }
+
+  // This looks at every edge, so it comes last.
+  if bends.all(bend => bend.is_on(@shapes[home])) { bends } else { none }
+}
+
+// A bend that crosses no cut is wholly on the metal or off it.
+fn Bend.is_on(self, shape: Shape) -> Bool { shape.has_metal_at(@line().middle()) }
 
 // The shape that a bend was meant for: the one that it ends on, or else lies in, or else crosses.
 fn home_of(bend: Line, shapes: [Shape], cuts: [Cuts], index: Nearby, tolerance: Length) -> Size? {
@@ -163,9 +195,9 @@ fn is_speck(from: Point, to: Point, tolerance: Length) -> Bool {
   from.squared_distance(to) <= (2 * tolerance.units).pow(2)
 }
 
-// A bend has to stay on the metal, from one edge to another. Its ends aren't moved onto those
+// A bend has to run from one edge to another, and cross none. Its ends aren't moved onto those
 // edges, and may miss them by the tolerance.
-fn fit(run: Chain, shape: Shape, cuts: Cuts, tolerance: Length) -> Bend {
+fn fit(run: Chain, cuts: Cuts, tolerance: Length) -> Bend {
   (line, first, last) = (span_of(run), run[0], run[run.size - 1])
   anchors = (anchor(first, cuts, tolerance), anchor(last.reversed(), cuts, tolerance))
   for at in cuts.index.overlapping(line.bounds()) {
@@ -179,10 +211,7 @@ fn fit(run: Chain, shape: Shape, cuts: Cuts, tolerance: Length) -> Bend {
     }
   }
 
-  if is_speck(line.from, line.to, tolerance) or not shape.has_metal_at(line.middle()) {
-    fail off_metal(run)
-  }
-
+  if is_speck(line.from, line.to, tolerance) { fail off_metal(run) }
   Bend { run, anchors }
 }
 

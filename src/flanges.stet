@@ -31,7 +31,7 @@ pub fn bend_faults(shape: Shape, bends: [Bend], sheet: Sheet, tolerance: Length)
         edges[at],
         neighbors.filter(other => other < at).map(other => edges[other]),
         tolerance,
-      ) else hidden.get(edges[at].segment),
+      ) else hidden.get(at),
       dead_end(bend, bends, tolerance),
       narrow_flange(bend, borders, sheet.min_flange_width, tolerance),
       cuts.crowding([edges[at]], sheet.min_hole_spacing, each => not bend.is_bordered_by(each)),
@@ -68,42 +68,48 @@ fn crossing(bend: Edge, others: [Edge], tolerance: Length) -> Fault? {
 }
 
 // Folds that cross in a hole are no more possible than ones that cross on the metal. Each fault is
-// listed under the bend that it names first.
+// listed under the position of the bend that it names first.
 fn crossings_in_holes(bends: [Bend], tolerance: Length) -> Map<Size, Fault> {
   // A bend with both ends on one hole is a tab, and doesn't pass through it.
-  var arrivals = Map<Size, List<Edge>>()
-  for bend in bends {
+  var arrivals = Map<Size, List<(Size, Edge)>>()
+  for at, bend in bends {
     if bend.anchors.0 == bend.anchors.1 { continue }
     edge = bend.as_edge()
     for (hole, arrival) in [(bend.anchors.0, edge.reversed()), (bend.anchors.1, edge)] {
-      if hole != 0 { arrivals.get_or_insert(hole, []).push(arrival) }
+      if hole != 0 { arrivals.get_or_insert(hole, []).push((at, arrival)) }
     }
   }
 
   var faults = Map<Size, Fault>()
   for _, edges in arrivals {
     folds = folds_through(edges, tolerance)
-    for at, fold in folds {
-      if crossing(fold, folds[..at], tolerance) is some(fault) { faults[fold.segment] = fault }
+    lines = folds.map(((_, fold)) => fold)
+    for at, (bend, fold) in folds {
+      if crossing(fold, lines[..at], tolerance) is some(fault) { faults[bend] = fault }
     }
   }
 
   faults
 }
 
-// Takes the bends that lead into one hole, and joins each to the one that carries it on beyond.
-fn folds_through(arrivals: [Edge], tolerance: Length) -> List<Edge> {
-  arrivals.filter_map(edge => {
+// Takes the bends that lead into one hole, with their positions, and joins each to the one that
+// carries it on beyond.
+fn folds_through(arrivals: [(Size, Edge)], tolerance: Length) -> List<(Size, Edge)> {
+  arrivals.filter_map(((bend, edge)) => {
     line = edge.line()
-    onward = try arrivals
+    (next, onward) = try arrivals
       .filter(
-        other => line.along(other.from) > line.squared_length()
+        ((_, other)) => line.along(other.from) > line.squared_length()
           and are_in_line(line, other.line(), tolerance)
       )
-      .min_by(other => line.along(other.to))
+      .min_by(((_, other)) => line.along(other.to))
 
-    // Each pair is found from both sides.
-    if edge.segment < onward.segment { Edge { ..edge, to: onward.from } } else { none }
+    // Each pair is found from both sides. Both may be stretches of one segment.
+    if (edge.segment, bend) < (onward.segment, next) {
+      (bend, Edge { ..edge, to: onward.from })
+    } else {
+      none
+    }
   })
 }
 

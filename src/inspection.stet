@@ -9,6 +9,7 @@ import ./gaps { close_gaps, find_specks }
 import ./geometry { Bounds, Length, Line }
 import ./loops { Joined, is_sliver, join_cuts }
 import ./overlaps { Sifted, trim_overlaps }
+import ./overruns { Trimmed, pieces_of, place_trimmed }
 import ./report { Fate, Move, Part, Report, Trim }
 import ./rules
 import ./shape { Shape, bounds_of, nest }
@@ -35,8 +36,9 @@ fn untrimmed(segments: [Segment], limits: Limits) -> Report {
   assemble(segments, Limits { ..limits, trim: false }, Set())
 }
 
-// The lines of a part that's good as it is are left alone. Trimming others can still spoil it, by
-// widening a fault's shadow, and then this returns none.
+// The lines of a part that's good as it is are left alone. Returns none in two rare cases, where
+// trimming would do harm: if it spoils such a part by widening a fault's shadow, or if it takes
+// away the only line that covers another which was dropped.
 fn with_trims(segments: [Segment], limits: Limits, plain: Report) -> Report? {
   claim if result is some(report) {
     audit.passes(report, segments, limits) and keeps_good_parts(report, plain)
@@ -45,8 +47,9 @@ fn with_trims(segments: [Segment], limits: Limits, plain: Report) -> Report? {
   settled = plain.parts.filter(part => part.is_good()).flat_map(part => part.edges())
   report = assemble(segments, limits, Set.of(settled.map(edge => edge.segment)))
   if not keeps_good_parts(report, plain) { return none }
-  if not audit.passes(report, segments, limits) { panic("a report failed its audit") }
-  report
+  if audit.passes(report, segments, limits) { return report }
+  if audit.drops_only_spare(report, segments, limits) { panic("a report failed its audit") }
+  none
 }
 
 fn keeps_good_parts(report: Report, plain: Report) -> Bool {
@@ -68,7 +71,15 @@ fn assemble(segments: [Segment], limits: Limits, settled: Set<Size>) -> Report {
   var pile = ScrapPile {}
   joined = without_made_slivers(join_cuts(cuts), segments, tolerance)
   shapes = find_shapes(joined, edit pile)
-  placed = place_bends(straight_runs(pieces, tolerance), shapes, tolerance)
+  runs = straight_runs(pieces, tolerance)
+  trimmed: Trimmed? = if limits.trim {
+    unsettled = pieces.filter(edge => not settled.has(edge.segment))
+    place_trimmed(runs, pieces_of(unsettled, segments, lines), shapes, tolerance, segments.size)
+  } else {
+    none
+  }
+
+  placed = trimmed?.placed else place_bends(runs, shapes, tolerance)
   for stray in placed.strays { pile.add(stray) }
   parts =
     List.filled_by(shapes.size, at => checked_part(shapes[at], placed.bends[at], pile, limits))
@@ -78,8 +89,14 @@ fn assemble(segments: [Segment], limits: Limits, settled: Set<Size>) -> Report {
   duplicates = List<Size>.filled_by(segments.size, at => at).filter(at => originals[at] is not none)
   var left: List<List<Line>> = lines.map(each => [each.line()])
   for speck in specks { left[speck].clear() }
-  trims = trims_in(segments, left)
-  Report { parts, errors, fates, moves: moves_in(used, lines), duplicates, trims }
+  if trimmed is some(bends) {
+    for segment, stretches in bends.left { left[segment] = stretches }
+  }
+
+  // An end may have been moved, and then trimmed away.
+  moves = moves_in(used, lines)
+    .filter(move => left[move.segment].any(line => move.from == line.from or move.from == line.to))
+  Report { parts, errors, fates, moves, duplicates, trims: trims_in(segments, left) }
 }
 
 // Returns the cuts with their gaps closed, and the specks that were trimmed away.
