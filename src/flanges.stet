@@ -14,6 +14,13 @@ pub fn bend_faults(shape: Shape, bends: [Bend], sheet: Sheet, tolerance: Length)
   edges = bends.map(bend => bend.as_edge())
   index = Nearby(edges.map(edge => edge.line().bounds()))
   hidden = crossings_in_holes(bends, tolerance)
+
+  // For each of `Shape.loops`, a bend for each end that's on it.
+  var ends_on = List.filled(shape.holes.size + 1, List<Line>())
+  for bend in bends {
+    for anchor in [bend.anchors.0, bend.anchors.1] { ends_on[anchor].push(bend.line()) }
+  }
+
   var faults = List<Fault>()
   for at, bend in bends {
     // A flange ends at the cuts around it, at a long window or at the next bend.
@@ -32,7 +39,7 @@ pub fn bend_faults(shape: Shape, bends: [Bend], sheet: Sheet, tolerance: Length)
         neighbors.filter(other => other < at).map(other => edges[other]),
         tolerance,
       ) else hidden.get(at),
-      dead_end(bend, bends, tolerance),
+      dead_end(bend, ends_on, tolerance),
       narrow_flange(bend, borders, sheet.min_flange_width, tolerance),
       cuts.crowding([edges[at]], sheet.min_hole_spacing, each => not bend.is_bordered_by(each)),
     ]
@@ -115,18 +122,11 @@ fn folds_through(arrivals: [(Size, Edge)], tolerance: Length) -> List<(Size, Edg
 
 // Metal only folds along a line that divides it. So the bends in one straight line have to leave
 // each hole as often as they reach it.
-fn dead_end(bend: Bend, bends: [Bend], tolerance: Length) -> Fault? {
+fn dead_end(bend: Bend, ends_on: [List<Line>], tolerance: Length) -> Fault? {
   if bend.anchors.0 == bend.anchors.1 { return none }
   line = bend.line()
-  anchors = bends.filter_map(other => if are_in_line(line, other.line(), tolerance) {
-    other.anchors
-  } else {
-    none
-  })
-
   for (hole, at) in [(bend.anchors.0, line.from), (bend.anchors.1, line.to)] {
-    ends = anchors.count(each => each.0 == hole) + anchors.count(each => each.1 == hole)
-    if hole != 0 and ends % 2 == 1 {
+    if hole != 0 and ends_on[hole].count(other => are_in_line(line, other, tolerance)) % 2 == 1 {
       return Fault { code: :bend_incomplete, at, segments: [bend.run[0].segment] }
     }
   }
@@ -135,6 +135,12 @@ fn dead_end(bend: Bend, bends: [Bend], tolerance: Length) -> Fault? {
 }
 
 fn are_in_line(a: Line, b: Line, tolerance: Length) -> Bool {
+  // Most pairs are far from it. If a triangle fits in a strip, twice its area is at most the
+  // strip's width times its longest side, and no side is longer than the way round by the other
+  // two.
+  way_round = grid_distance(a.from, a.to) + grid_distance(a.from, b.from)
+  if a.across(b.from).abs() > 2 * tolerance.units * way_round { return false }
+
   // Draw a line between the outermost ends, since carrying a short bend on would magnify its error.
   (first, last) = if a.along(b.from) <= a.along(b.to) { (b.from, b.to) } else { (b.to, b.from) }
   span = Line {
@@ -147,6 +153,8 @@ fn are_in_line(a: Line, b: Line, tolerance: Length) -> Bool {
     and span.is_near(a.from, tolerance)
     and span.is_near(a.to, tolerance)
 }
+
+fn grid_distance(a: Point, b: Point) -> Int { ((b.x - a.x).abs() + (b.y - a.y).abs()).units }
 
 fn narrow_flange(bend: Bend, borders: [Edge], limit: Length, tolerance: Length) -> Fault? {
   demand = Demand(bend.line(), limit, tolerance)
