@@ -41,16 +41,23 @@ fn gather(
     at = members[done]
     done += 1
     line = cuts[at].line()
-    touching = index.overlapping(line.bounds())
-      .filter(other => other != at and line.touches(cuts[other].line()))
-    for other in touching {
+    is_reported = reported.has(at)
+    var first_crossed: Size? = none
+    for other in index.overlapping(line.bounds()) {
+      // In a tangle, most cuts have nothing more to tell.
+      may_be_first = not is_reported and other < (first_crossed else cuts.size)
+      if (is_seen[other] and not may_be_first)
+          or other == at
+          or not line.touches(cuts[other].line()) {
+        continue
+      }
+
       if not is_seen[other] { members.push(other) }
       is_seen[other] = true
+      if may_be_first and not meet_end_to_end(line, cuts[other].line()) { first_crossed = other }
     }
 
-    if reported.has(at) { continue }
-    other =
-      touching.filter(each => not meet_end_to_end(line, cuts[each].line())).min() else continue
+    other = first_crossed else continue
     reported.add(other)
     crossings.push(Fault {
       code: :crossing,
