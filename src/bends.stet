@@ -125,6 +125,13 @@ pub fn Site.place(self, whole: Chain, edit placed: Placed) {
   }
 }
 
+// Whether an end of the run is on this shape's metal, and not at an edge.
+pub fn Site.stops_short(self, run: Chain, shape: Size) -> Bool {
+  [span_of(run).from, span_of(run).to].any(
+    end => loop_at(end, @cuts[shape], @tolerance) is none and @shapes[shape].has_metal_at(end)
+  )
+}
+
 // The bends that these runs make on one shape, unless any would be faulty.
 pub fn Site.fit_all(self, wholes: [Chain], home: Size) -> List<Bend>? {
   var bends = List<Bend>()

@@ -1,6 +1,5 @@
 // Finds which lines lie along each part of a dropped one. It only makes suggestions to the audit,
 // which tests each of them.
-import arrays
 import ./geometry { Line, Point, Reach }
 import ./nearby { Nearby }
 
@@ -38,7 +37,8 @@ fn span_near(line: Line, other: Line, reach: Reach) -> (Int, Int)? {
   (from, to) = (place_of(other.from, line, length), place_of(other.to, line, length))
   if min(from.across, to.across) > radius or max(from.across, to.across) < -radius { return none }
 
-  [first, last] = arrays.map([-1.0, 1.0], way => farthest(from, to, radius, way) * length)
+  (first, last) =
+    (farthest(from, to, radius, -1.0) * length, farthest(from, to, radius, 1.0) * length)
   if last < 0.0 or first > F64(whole) { return none }
   (first.to_int_clamped(0, whole), last.to_int_clamped(0, whole))
 }

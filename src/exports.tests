@@ -64,8 +64,8 @@ fn in_pieces(line: Segment, slop: Int, edit rng: random.Rng) -> List<Segment> {
   }
 
   for _ in 0..rng.below(3) {
-    start = 20 + rng.below(480)
-    spans.push((start, start + 20 + rng.below(460)))
+    start = rng.below(2) * (20 + rng.below(480))
+    spans.push((start, if rng.below(4) == 0 { 1000 } else { start + 20 + rng.below(460) }))
   }
 
   spans.map(((start, end)) => {

@@ -2,7 +2,6 @@
 // arithmetic on whole micrometers. The claims say what each test means, in the words of plane.stet.
 part proofs/clearance, proofs/nearest, proofs/rays, proofs/touching
 
-import arrays
 import json { Json }
 import ./plane { Spot, Spots, blend, square, squared_gap, squared_reach, x_at, y_at }
 
@@ -91,6 +90,11 @@ pub fn Line.squared_length(self) -> Int { @from.squared_distance(@to) }
 pub fn Line.across(self, point: Point) -> Int {
   (dx, dy) = (@to.x.units - @from.x.units, @to.y.units - @from.y.units)
   dx * (point.y.units - @from.y.units) - dy * (point.x.units - @from.x.units)
+}
+
+// The most that `across` gives for a point that's no farther than this to one side.
+pub fn Line.across_for(self, distance: Length) -> Int {
+  root(i128(distance.units * distance.units) * @squared_length())
 }
 
 // How far the point is along the line from its start, times the line's length.
@@ -191,12 +195,15 @@ pub fn Line.point_at(self, part: Int, whole: Int) -> Point {
 pub fn Line.point_along(self, along: Int) -> Point {
   require 0 <= along <= @squared_length() and @from != @to
 
-  [dx, dy] = arrays.map(
-    [@to.x - @from.x, @to.y - @from.y],
-    run => run.units.mul_div(along, @squared_length(), :half_even)
-      else panic("it's within the line"),
-  )
-  Point { x: @from.x + Mm.units(dx), y: @from.y + Mm.units(dy) }
+  share = F64(along) / F64(@squared_length())
+  Point {
+    x: @from.x + share_of(@to.x - @from.x, share),
+    y: @from.y + share_of(@to.y - @from.y, share),
+  }
+}
+
+fn share_of(length: Mm, share: F64) -> Mm {
+  Mm.units((F64(length.units) * share).round().to_int() else panic("a share is from 0 to 1"))
 }
 
 pub fn Line.middle(self) -> Point { @point_at(1, 2) }

@@ -1,6 +1,6 @@
 // Finds the stretches of a straight line that are on a shape's metal.
 import ./drawing { Edge }
-import ./geometry { Length, Line, root }
+import ./geometry { Length, Line }
 
 // Part of a line, in the units of `Line.along`.
 data Span { first: Int, last: Int }
@@ -42,7 +42,7 @@ fn Span.without(self, take gaps: List<Span>) -> List<Span> {
 
 // The drawn line is carried on for ever both ways, so it starts and ends off the metal.
 fn spans_off_metal(line: Line, drawn: Line, cuts: [Edge], tolerance: Length) -> List<Span> {
-  reach = root(i128(tolerance.units.pow(2)) * drawn.squared_length())
+  reach = drawn.across_for(tolerance)
   var spans = List<Span>(), crossings: List<Int> = [Int.min_value(), Int.max_value()]
   for cut in cuts {
     (before, after) = (drawn.across(cut.from), drawn.across(cut.to))

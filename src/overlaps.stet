@@ -44,66 +44,80 @@ type Outcome = kept(Segment) | covered(by: Size)
 fn Sieve.sift(self, at: Size) -> Outcome {
   drawn = @segments[at]
   if drawn.from == drawn.to { return :kept(drawn) }
-  if @original_of(at, drawn) is some(original) { return :covered(original) }
+  near = @kept_near(drawn)
+  if @original_of(at, drawn, near) is some(original) { return :covered(original) }
   if @settled.has(at) { return :kept(drawn) }
 
   // Work in from the start, and then from the end.
-  ends = @ends_alongside(at)
   var left = drawn
-  for is_forward in [true, false] {
-    for i in 0..ends.size {
-      end = ends[if is_forward { i } else { ends.size - 1 - i }]
-      (tip, drawn_tip) = if is_forward { (left.from, drawn.from) } else { (left.to, drawn.to) }
-      place = drawn.line().along(tip)
-      is_ahead = if is_forward { end.place > place } else { end.place < place }
-      if not is_ahead
-          or end.point.is_near(drawn_tip, @tolerance)
-          or not @runs_beside(at, tip, end.of) {
-        continue
-      }
-
-      if @is_double_of(at, left, end.of) { return :covered(end.of) }
-      nearest = drawn.line().point_along(end.place)
-      if is_forward { left.from = nearest } else { left.to = nearest }
-      if drawn.line().along(left.from) >= drawn.line().along(left.to) { return :covered(end.of) }
+  for _ in 0..2 {
+    match @with_start_trimmed(at, left, near) {
+      :kept(line) => left = Segment { ..line, from: line.to, to: line.from }
+      :covered(by) => return :covered(by)
     }
   }
 
-  if left != drawn and @original_of(at, left) is some(original) {
+  if left != drawn and @original_of(at, left, near) is some(original) {
     :covered(original)
   } else {
     :kept(left)
   }
 }
 
-// An end of the line that's kept of another segment. `place` is in the units of `Line.along`.
-data End { of: Size, point: Point, place: Int }
+// What's kept of another segment.
+data Kept { segment: Size, line: Line }
 
-// The ends that are alongside a segment and within reach of it, in order along it.
-fn Sieve.ends_alongside(self, at: Size) -> List<End> {
-  (kind, line) = (@segments[at].kind, @segments[at].line())
-  var ends = List<End>()
-  for other in @index.overlapping(line.bounds().grown(@tolerance)) {
-    kept = @kept[other] else continue
-    if kept.kind != kind { continue }
-    for point in [kept.from, kept.to] {
-      if is_alongside(point, line)
-          and line.is_near(point, @reach(at, other))
-          and not @settled.has(other) {
-        ends.push(End { of: other, point, place: line.along(point) })
-      }
-    }
+// The kept lines of this one's kind, without most of those that don't come within the tolerance.
+fn Sieve.kept_near(self, drawn: Segment) -> List<Kept> {
+  line = drawn.line()
+  band = line.across_for(@tolerance)
+  @index.overlapping(line.bounds().grown(@tolerance)).filter_map(segment => {
+    kept = try @kept[segment]
+    (a, b) = (line.across(kept.from), line.across(kept.to))
+    if kept.kind != drawn.kind or min(a, b) > band or max(a, b) < -band { return none }
+    Kept { segment, line: kept.line() }
+  })
+}
+
+// Takes what's left of a segment, either way round. Each trim may bring its start to another line.
+fn Sieve.with_start_trimmed(self, at: Size, start: Segment, near: [Kept]) -> Outcome {
+  if not near.any(kept => @runs_beside(at, start.from, kept)) { return :kept(start) }
+  (drawn, way) = (@segments[at].line(), start.line())
+
+  // Each kept line's end that's alongside this one, or the farther if both are.
+  var ends = List<(Int, Size, Point)>()
+  for i, kept in near {
+    Line { from, to } = kept.line
+    farther_first = if way.along(from) > way.along(to) { [from, to] } else { [to, from] }
+    end = farther_first.first_where(
+      it => is_alongside(it, drawn) and drawn.is_near(it, @reach(at, kept.segment))
+    ) else continue
+    if end.is_near(start.from, @tolerance) { continue }
+    nearest = drawn.point_along(drawn.along(end))
+    ends.push((way.along(nearest), i, nearest))
   }
 
-  ends.sort_by_int(end => end.place)
-  ends
+  ends.sort_by_int(((place, _, _)) => place)
+
+  var left = start, done = 0
+  for (place, i, nearest) in ends {
+    if place <= done or not @runs_beside(at, left.from, near[i]) { continue }
+    if place >= way.squared_length() or @is_double_of(at, left, near[i]) {
+      return :covered(near[i].segment)
+    }
+
+    left.from = nearest
+    done = place
+  }
+
+  :kept(left)
 }
 
 // Whether this end of a segment is alongside another, and within reach of what's kept of that.
-fn Sieve.runs_beside(self, at: Size, tip: Point, other: Size) -> Bool {
-  @kept[other] is some(kept)
-    and kept.line().is_near(tip, @reach(at, other))
-    and is_alongside(tip, @segments[other].line())
+fn Sieve.runs_beside(self, at: Size, end: Point, kept: Kept) -> Bool {
+  kept.line.is_near(end, @reach(at, kept.segment))
+    and is_alongside(end, @segments[kept.segment].line())
+    and not @settled.has(kept.segment)
 }
 
 fn is_alongside(point: Point, line: Line) -> Bool {
@@ -121,14 +135,15 @@ fn Sieve.reach(self, at: Size, other: Size) -> Length {
 }
 
 // The first kept line that this one doubles. It's all or part of a segment.
-fn Sieve.original_of(self, at: Size, line: Segment) -> Size? {
-  @index.overlapping(line.from.bounds().grown(@tolerance))
-    .filter(other => @is_double_of(at, line, other))
-    .min()
+fn Sieve.original_of(self, at: Size, line: Segment, near: [Kept]) -> Size? {
+  near.filter_map(kept => if @is_double_of(at, line, kept) { kept.segment } else { none }).min()
 }
 
-fn Sieve.is_double_of(self, at: Size, line: Segment, other: Size) -> Bool {
-  @kept[other] is some(kept)
-    and doubles(line, kept, @tolerance)
-    and (@loop_of[at] is none or @loop_of[at] != @loop_of[other] or doubles(line, kept, 0))
+fn Sieve.is_double_of(self, at: Size, line: Segment, kept: Kept) -> Bool {
+  original = Segment { kind: line.kind, from: kept.line.from, to: kept.line.to }
+  kept.line.is_near(line.to, @tolerance)
+    and doubles(line, original, @tolerance)
+    and (@loop_of[at] is none
+      or @loop_of[at] != @loop_of[kept.segment]
+      or doubles(line, original, 0))
 }

@@ -54,6 +54,19 @@ test "cuts that cross at a corner and run well past it aren't trimmed" {
   expect report.parts == [] and report.trims == []
 }
 
+test "cuts that cross at a corner overlap if each ends within the tolerance of the other" {
+  left: Mm = each(-1, 0, 1)
+  crossed = [
+    cut(0, left, 100.09, 0),
+    cut(100, -0.09, 100, 50),
+    cut(100, 50, 0, 50),
+    cut(0, 50, 0, left),
+  ]
+  report = inspect(crossed, trimming)
+  expect report.parts.map(part => part.is_good()) == [true]
+    and report.trims == [trim(1, 100, -0.09, 100, 0)]
+}
+
 test "a line may be trimmed at both ends" {
   report = good_report(with_bottom([cut(0, 0, 45, 0), cut(55, 0, 100, 0), cut(30, 0, 70, 0)]))
   expect report.trims == [trim(2, 30, 0, 45, 0), trim(2, 55, 0, 70, 0)]

@@ -53,8 +53,13 @@ data Fitted { home: Size, bends: List<Bend>, left: Map<Size, List<Line>> }
 // What's left of a bend, if it loses anything and may be trimmed.
 fn trimmed(run: Chain, pieces: Map<Size, Piece>, site: Site) -> Fitted? {
   if not run.all(edge => pieces.has(edge.segment)) { return none }
+  shapes = site.index.overlapping(bounds_of(run).grown(site.tolerance))
+
+  // That would come out below too, but only after the work of cutting the bend up.
+  if shapes.any(shape => site.stops_short(run, shape)) { return none }
+
   var found: (Size, List<List<Stretch>>)? = none
-  for shape in site.index.overlapping(bounds_of(run).grown(site.tolerance)) {
+  for shape in shapes {
     rows = rows_on(shape, run, pieces, site)
     if rows.is_empty() { continue }
     if found is not none { return none }
@@ -124,9 +129,14 @@ fn Piece.stretch(self, line: Line) -> Stretch? {
   Stretch { line, edge }
 }
 
-// Whether the row is within the tolerance of one cut from end to end, as a crumb at a corner is.
+// Whether the row is within the tolerance of one cut from end to end, as a crumb at a corner is. A
+// cut that's near more than four tolerances of a line runs along it, and has been allowed for.
 fn hugs_a_cut(row: [Stretch], shape: Size, site: Site) -> Bool {
   (cuts, start) = (site.cuts[shape], row[0].edge.from)
+  if start.squared_distance(row[row.size - 1].edge.to) > (4 * site.tolerance.units).pow(2) {
+    return false
+  }
+
   cuts.index.overlapping(start.bounds().grown(site.tolerance)).any(at => {
     cut = cuts.edges[at].line()
     cut.is_near(start, site.tolerance)
