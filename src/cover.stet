@@ -1,14 +1,14 @@
-// Finds which lines lie along each part of a dropped one. It only makes suggestions to the audit,
-// which tests each of them.
+// Finds which lines lie along each part of a dropped one. The audit takes these as suggestions, and
+// tests each of them.
 import ./geometry { Line, Point, Reach }
-import ./nearby { Nearby }
 
 // The way to `to` from the step before is near the line at position `by`, or else is near none.
 pub data Step { to: Point, by: Size? }
 
-// The steps from one end of a line to the other. `index` finds `others`.
-pub fn steps_along(line: Line, others: [Line], index: Nearby, reach: Reach) -> List<Step> {
-  var spans = index.overlapping(line.bounds().grown(reach)).filter_map(at => {
+// The steps from one end of a line to the other. Only the `others` at the positions in `near`
+// count.
+pub fn steps_along(line: Line, others: [Line], near: [Size], reach: Reach) -> List<Step> {
+  var spans = near.filter_map(at => {
     (first, last) = try span_near(line, others[at], reach)
     (first, last, at)
   })

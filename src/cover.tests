@@ -11,7 +11,7 @@ test "a step is near the line that it names, and one that names none is near non
   if ends.0 == ends.1 { return }
   (line, others) = (between(ends.0, ends.1), pegs.map(((from, to)) => between(from, to)))
   var from = line.from
-  for step in steps_along(line, others, Nearby(others.map(other => other.bounds())), reach) {
+  for step in steps_along(line, others, List<Size>.filled_by(others.size, at => at), reach) {
     if step.by is some(at) {
       expect others[at].is_near(from, reach + 0.001) and others[at].is_near(step.to, reach + 0.001)
     } else {

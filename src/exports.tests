@@ -76,7 +76,7 @@ fn in_pieces(line: Segment, slop: Int, edit rng: random.Rng) -> List<Segment> {
 }
 
 // In micrometers.
-type Slop = Int where 0 <= it <= 15
+type Slop = Int where 0 <= it <= 30
 
 fn expect_tidied(slop: Slop, seed: u64) {
   var rng = random.new(seed)
@@ -122,6 +122,8 @@ fn expect_tidied(slop: Slop, seed: u64) {
 test "a good part is found despite overlaps, overruns and specks" (slop: Slop, seed: u64) {
   expect_tidied(slop, seed)
 }
+
+test "a double of a trimmed piece doesn't spoil an export" { expect_tidied(27, 3136831594189) }
 
 // A line between two pegs that are 10 mm apart, moved sideways in steps of about half the
 // tolerance.

@@ -1,4 +1,5 @@
 // Trims back the lines that overlap others, and finds those that have nothing of their own left.
+import ./cover { steps_along }
 import ./doubles { WholeLoop, doubles, longest_first, whole_loops }
 import ./drawing { Segment }
 import ./geometry { Length, Line, Point }
@@ -47,6 +48,7 @@ fn Sieve.sift(self, at: Size) -> Outcome {
   near = @kept_near(drawn)
   if @original_of(at, drawn, near) is some(original) { return :covered(original) }
   if @settled.has(at) { return :kept(drawn) }
+  if @heir_of_original(at, near) is some(heir) { return :covered(heir) }
 
   // Work in from the start, and then from the end.
   var left = drawn
@@ -137,6 +139,24 @@ fn Sieve.reach(self, at: Size, other: Size) -> Length {
 // The first kept line that this one doubles. It's all or part of a segment.
 fn Sieve.original_of(self, at: Size, line: Segment, near: [Kept]) -> Size? {
   near.filter_map(kept => if @is_double_of(at, line, kept) { kept.segment } else { none }).min()
+}
+
+// A double of a line that has since been trimmed is still a duplicate, so long as kept lines cover
+// it. Returns one of those.
+fn Sieve.heir_of_original(self, at: Size, near: [Kept]) -> Size? {
+  drawn = @segments[at]
+  is_double = near.any(
+    kept => kept.line != @segments[kept.segment].line()
+      and doubles(drawn, @segments[kept.segment], @reach(at, kept.segment))
+  )
+  if not is_double { return none }
+  steps = steps_along(
+    drawn.line(),
+    near.map(kept => kept.line),
+    List<Size>.filled_by(near.size, i => i),
+    @tolerance,
+  )
+  if steps.any(step => step.by is none) { none } else { near[try steps[0].by].segment }
 }
 
 fn Sieve.is_double_of(self, at: Size, line: Segment, kept: Kept) -> Bool {

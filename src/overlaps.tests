@@ -82,6 +82,14 @@ test "a line that several cover is a duplicate, even if they leave a gap or were
   expect trimmed.duplicates == [2] and trimmed.trims == [trim(1, 40, 0, 70, 0)]
 }
 
+// It overlaps the first by less than the tolerance, and is just too far from what's left of the
+// second.
+test "a double of a trimmed line is a duplicate, though it barely reaches the next" {
+  extra = each(cut(69.92, 0, 99, 0), cut(99, 0, 69.92, 0), cut(69.92, 0, 100.01, 0))
+  report = inspect(with_bottom([cut(0, 0, 70, 0), cut(40, 0.08, 100, 0.08), extra]), trimming)
+  expect report.duplicates == [2] and report.parts.map(part => part.is_good()) == [true]
+}
+
 test "a hole that's drawn twice, and divided differently, is cut once" {
   holes = circle(at(50, 25), 5, 24) + circle(at(50, 25), 5, 32)
   report = good_report(rectangle(0, 0, 100, 50) + holes, 331.327)

@@ -174,7 +174,8 @@ fn is_spare(
   // A step's end is rounded, so the search leaves a micrometer for that.
   (line, reach) = (dropped.line(), tolerance + 0.003)
   var from = line.from
-  for step in steps_along(line, covers, index, tolerance + 0.002) {
+  near = index.overlapping(line.bounds().grown(reach))
+  for step in steps_along(line, covers, near, tolerance + 0.002) {
     holds = if step.by is some(at) {
       covers[at].is_near(from, reach) and covers[at].is_near(step.to, reach)
     } else {
