@@ -32,6 +32,14 @@ pub fn inspect(segments: [Segment], limits: Limits) -> Report {
   plain
 }
 
+pub proof fn trimming_keeps_good_parts(segments: [Segment], limits: Limits) {
+  claim if inspect(segments, Limits { ..limits, trim: false }) returns off {
+    if inspect(segments, Limits { ..limits, trim: true }) returns on {
+      every part in off.parts { part.errors.size > 0 or on.parts.has(part) }
+    }
+  }
+}
+
 fn untrimmed(segments: [Segment], limits: Limits) -> Report {
   assemble(segments, Limits { ..limits, trim: false }, Set())
 }

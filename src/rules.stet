@@ -38,13 +38,15 @@ pub spec fn what_is_left(segments: [Segment], report: Report) -> [List<Segment>]
 }
 
 pub spec fn between(drawn: Segment, trims: [Trim]) -> [Segment] {
-  range_list(0, trims.size + 1)
-    .map(at => Segment {
-      kind: drawn.kind,
-      from: if at == 0 { drawn.from } else { trims[at - 1].to },
-      to: if at == trims.size { drawn.to } else { trims[at].from },
-    })
-    .filter(stretch => stretch.from != stretch.to)
+  around(drawn, trims).filter(stretch => stretch.from != stretch.to)
+}
+
+pub spec fn around(drawn: Segment, trims: [Trim]) -> [Segment] {
+  range_list(0, trims.size + 1).map(at => Segment {
+    kind: drawn.kind,
+    from: if at == 0 { drawn.from } else { trims[at - 1].to },
+    to: if at == trims.size { drawn.to } else { trims[at].from },
+  })
 }
 
 // Each segment from the start of what's left of it to the end. If that's nothing, it has no length.

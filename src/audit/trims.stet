@@ -5,7 +5,11 @@ fn what_is_left(segments: [Segment], report: Report) -> List<List<Segment>> {
   claim result == rules.what_is_left(segments, report)
 
   var own = List.filled(segments.size, List<Trim>())
-  for trim in report.trims {
+  for done, trim in report.trims {
+    invariant own.size == segments.size and every at in 0..own.size {
+      own[at] == report.trims[..done].filter(each => each.segment == at)
+    }
+
     if trim.segment < own.size { own[trim.segment].push(trim) }
   }
 
@@ -19,13 +23,14 @@ fn what_is_left(segments: [Segment], report: Report) -> List<List<Segment>> {
 fn between(drawn: Segment, trims: [Trim]) -> List<Segment> {
   claim result == rules.between(drawn, trims)
 
-  List
-    .filled_by(trims.size + 1, at => Segment {
-      kind: drawn.kind,
-      from: if at == 0 { drawn.from } else { trims[at - 1].to },
-      to: if at == trims.size { drawn.to } else { trims[at].from },
-    })
-    .filter(stretch => stretch.from != stretch.to)
+  stretches = List.filled_by(trims.size + 1, at => Segment {
+    kind: drawn.kind,
+    from: if at == 0 { drawn.from } else { trims[at - 1].to },
+    to: if at == trims.size { drawn.to } else { trims[at].from },
+  })
+
+  prove stretches == rules.around(drawn, trims)
+  stretches.filter(stretch => stretch.from != stretch.to)
 }
 
 fn shortened(segments: [Segment], left: [List<Segment>]) -> List<Segment> {
@@ -83,27 +88,24 @@ pub fn drops_only_spare(report: Report, segments: [Segment], limits: Limits) -> 
   }
 
   (left, tolerance) = (what_is_left(segments, report), limits.tolerance)
-  var dropped = List<Segment>()
-  for trim in report.trims {
-    drawn = segments.get(trim.segment) else return false
-    if is_speck(report, segments, trim.segment, tolerance) { continue }
-    dropped.push(Segment { kind: drawn.kind, from: trim.from, to: trim.to })
-  }
-
-  for at, extra in segments {
-    some(:duplicate(of)) = report.fates.get(at) else continue
-    original = segments.get(of) else return false
-    if extra.kind != original.kind { return false }
-    if lies_along(extra, original, leeway(report, segments, left, of, tolerance)) { continue }
-    if not limits.trim or extra.line().is_clear_of(original.line(), tolerance + 0.003) {
-      return false
+  cover = Cover(left, report.parts, limits.trim)
+  report.trims.all(
+    trim => is_speck(report, segments, trim.segment, tolerance)
+      or (segments.get(trim.segment) is some(drawn)
+        and cover.spares(Segment { kind: drawn.kind, from: trim.from, to: trim.to }, tolerance))
+  )
+    and every at, extra in segments {
+      if report.fates.get(at) is some(:duplicate(of)) {
+        segments.get(of) is some(original)
+          and extra.kind == original.kind
+          and (lies_along(extra, original, leeway(report, segments, left, of, tolerance))
+            or (limits.trim
+              and not extra.line().is_clear_of(original.line(), tolerance + 0.003)
+              and cover.spares(extra, tolerance)))
+      } else {
+        true
+      }
     }
-
-    dropped.push(extra)
-  }
-
-  are_spare(dropped, :cut, left, report.parts, tolerance)
-    and are_spare(dropped, :bend, left, report.parts, tolerance)
 }
 
 fn lies_along(extra: Segment, original: Segment, tolerance: Length) -> Bool {
@@ -123,24 +125,30 @@ fn leeway(
   if is_whole or is_speck(report, segments, at, tolerance) { tolerance } else { 0 }
 }
 
-// Tests the dropped lines of one kind.
-fn are_spare(
-  dropped: [Segment],
-  kind: Kind,
+// The lines that a dropped one of each kind may lie along, each with an index to them.
+type Cover {
   left: [List<Segment>],
   parts: [Part],
-  tolerance: Length,
-) -> Bool {
-  claim if result {
-    every each in dropped {
-      if each.kind == kind { rules.is_spare(each, left, parts, tolerance.units + 3) }
-    }
-  }
+  cuts: (List<Line>, Nearby),
+  bends: (List<Line>, Nearby),
+}
+  claim every line in @cuts.0 { rules.may_cover(line, :cut, @left, @parts) }
+  claim every line in @bends.0 { rules.may_cover(line, :bend, @left, @parts) }
 
-  if not dropped.any(each => each.kind == kind) { return true }
-  covers = covers_for(kind, left, parts)
-  index = Nearby(covers.map(line => line.bounds()))
-  dropped.all(each => each.kind != kind or is_spare(each, covers, index, parts, tolerance))
+// It has no lines unless `is_needed`.
+fn Cover.new(left: [List<Segment>], parts: [Part], is_needed: Bool) -> Cover {
+  claim result.left == left and result.parts == parts
+
+  cuts = if is_needed { covers_for(:cut, left, parts) } else { [] }
+  bends = if is_needed { covers_for(:bend, left, parts) } else { [] }
+  Cover { left, parts, cuts: indexed(cuts), bends: indexed(bends) }
+}
+
+fn indexed(take lines: List<Line>) -> (List<Line>, Nearby) {
+  claim result.0 == old lines
+
+  index = Nearby(lines.map(line => line.bounds()))
+  (lines, index)
 }
 
 fn covers_for(kind: Kind, left: [List<Segment>], parts: [Part]) -> List<Line> {
@@ -164,29 +172,33 @@ fn covers_for(kind: Kind, left: [List<Segment>], parts: [Part]) -> List<Line> {
   lines
 }
 
-fn is_spare(
-  dropped: Segment,
-  covers: [Line],
-  index: Nearby,
-  parts: [Part],
-  tolerance: Length,
-) -> Bool {
-  // A step's end is rounded, so the search leaves a micrometer for that.
+fn Cover.spares(self, dropped: Segment, tolerance: Length) -> Bool {
+  claim if result { rules.is_spare(dropped, @left, @parts, tolerance.units + 3) }
+
+  (lines, index) = if dropped.kind == :cut { @cuts } else { @bends }
   (line, reach) = (dropped.line(), tolerance + 0.003)
-  var from = line.from
+  var marks: List<Point> = [line.from]
+
+  // A step's end is rounded, so the search leaves a micrometer for that.
   near = index.overlapping(line.bounds().grown(reach))
-  for step in steps_along(line, covers, near, tolerance + 0.002) {
+  for step in steps_along(line, lines, near, tolerance + 0.002) {
+    invariant marks.size > 0 and marks[0] == line.from and every i in 1..marks.size {
+      plane.passes_within(line, marks[i], 1)
+        and rules.is_spare_step(marks[i - 1], marks[i], dropped.kind, @left, @parts, reach.units)
+    }
+
+    from = marks[marks.size - 1]
     holds = if step.by is some(at) {
-      covers[at].is_near(from, reach) and covers[at].is_near(step.to, reach)
+      lines[at].is_near(from, reach) and lines[at].is_near(step.to, reach)
     } else {
-      dropped.kind == :bend and is_off_metal(Edge { segment: 0, from, to: step.to }, parts)
+      dropped.kind == :bend and is_off_metal(Edge { segment: 0, from, to: step.to }, @parts)
     }
 
     if not holds or not line.is_near(step.to, 0.001) { return false }
-    from = step.to
+    marks.push(step.to)
   }
 
-  from == line.to
+  marks.last() == line.to
 }
 
 fn is_speck(report: Report, segments: [Segment], at: Size, tolerance: Length) -> Bool {
