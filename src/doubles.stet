@@ -1,5 +1,6 @@
 // Finds the segments that were drawn more than once.
 import ./drawing { Edge, Segment }
+import ./gaps { find_specks }
 import ./geometry { Bounds, Length, Point }
 import ./loops { closed_runs, is_sliver }
 import ./nearby { Nearby }
@@ -71,13 +72,22 @@ pub data WholeLoop { number: Size, area: Bounds }
 // For each cut, the loop that it's in, if that's closed as it was drawn and is more than a sliver.
 // The sides of a sharp corner come within the tolerance of each other, and dropping one would break
 // such a loop. So one of its cuts only doubles another by lying exactly on it.
-pub fn whole_loops(segments: [Segment], tolerance: Length) -> List<WholeLoop?> {
+pub fn whole_loops(
+  segments: [Segment],
+  tolerance: Length,
+  ignores_specks: Bool = false,
+) -> List<WholeLoop?> {
   var cuts = List<Edge>(), seen = Set<(Point, Point)>()
   for at, segment in segments {
     Segment { kind, from, to } = segment
     if kind != :cut or from == to or seen.has((from, to)) or seen.has((to, from)) { continue }
     seen.add((from, to))
     cuts.push(Edge { segment: at, from, to })
+  }
+
+  if ignores_specks {
+    specks = find_specks(cuts, segments, tolerance)
+    cuts.retain(cut => not specks.has(cut.segment))
   }
 
   var loop_of = List<WholeLoop?>.filled(segments.size, none)

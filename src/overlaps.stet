@@ -16,7 +16,7 @@ pub fn trim_overlaps(segments: [Segment], settled: Set<Size>, tolerance: Length)
     settled,
     tolerance,
     index: Nearby(segments.map(segment => segment.line().bounds())),
-    loop_of: whole_loops(segments, tolerance),
+    loop_of: whole_loops(segments, tolerance, ignores_specks: true),
     kept: List<Segment?>.filled(segments.size, none),
   }
 

@@ -3,7 +3,7 @@ import ./drawing { Segment }
 import ./fault { Code }
 import ./inspection { inspect }
 import ./report { Fate }
-import ./sketch { bend, cut, rectangle, trim, trimming, usual_limits }
+import ./sketch { bend, cut, polygon, rectangle, trim, trimming, usual_limits }
 
 const plate = rectangle(0, 0, 100, 50)
 
@@ -40,6 +40,11 @@ test "a gap is closed although a speck touches one of its ends, or is nearer to 
   segments = plate[1..] + [cut(0, 0, 99.92, 0), speck]
   expect verdict(segments) == (true, [Code.speck])
   expect inspect(segments, trimming).moves.map(move => move.segment) == [3]
+}
+
+test "a speck at a corner doesn't make a sharp corner's sides doubles" {
+  dart = polygon([(0, 0), (10, 0), (10, 5), (0.5, 0.05)])
+  expect verdict(dart + [cut(10, 0, 10.03, -0.01)]) == (true, [Code.speck])
 }
 
 test "a cut that only becomes loose by losing a speck isn't one" {
