@@ -1,5 +1,5 @@
 // Trims the stretches of bends that are off the metal.
-import ./bends { Bend, Placed, Site, straight_runs }
+import ./bends { Bend, Placed, Site, span_of, straight_runs }
 import ./drawing { Chain, Edge, Segment }
 import ./geometry { Length, Line }
 import ./metal { stretches_on_metal }
@@ -67,6 +67,10 @@ fn trimmed(run: Chain, pieces: Map<Size, Piece>, site: Site) -> Fitted? {
   }
 
   (home, rows) = try found
+  if is_nearly_whole(rows, run, site.tolerance) and site.fit_all([run], home) is not none {
+    return none
+  }
+
   var left = Map<Size, List<Line>>()
   for row in rows {
     for stretch in row {
@@ -85,6 +89,15 @@ fn trimmed(run: Chain, pieces: Map<Size, Piece>, site: Site) -> Fitted? {
   // Part of a straight run needn't be straight to within the same tolerance.
   runs = rows.flat_map(row => straight_runs(row.map(stretch => stretch.edge), site.tolerance))
   Fitted { home, bends: try site.fit_all(runs, home), left }
+}
+
+// A sound bend may end within the tolerance of an edge, and so run twice that far past a slanted
+// one.
+fn is_nearly_whole(rows: [List<Stretch>], run: Chain, tolerance: Length) -> Bool {
+  [row] = rows else return false
+  Line { from, to } = span_of(run)
+  max(from.squared_distance(row[0].edge.from), to.squared_distance(row[row.size - 1].edge.to))
+    <= (2 * tolerance.units).pow(2)
 }
 
 // `line` runs as it was drawn. `edge` runs the way of its bend, and has its gaps closed.

@@ -36,8 +36,11 @@ test "what's left of a bend is held to the shop's limits" {
   expect report.trims.size == 2 and error.code == :flange_too_narrow and error.measured == 5
 }
 
-test "a bend that runs a little over the edge of a good part is left alone" {
-  expect not good_report(plate + [bend(20, -0.1, 20, 50.05)], 1).has_repairs()
+test "a sound bend that runs a little over the edge is left alone, whatever else is trimmed" {
+  folded = plate + [bend(20, -0.1, 20, 50.05)]
+  expect not good_report(folded, 1).has_repairs()
+  expect good_report(folded + [bend(40, -0.101, 40, 50.05)], 2).trims
+    == [trim(5, 40, -0.101, 40, 0), trim(5, 40, 50, 40, 50.05)]
 }
 
 test "a bend across a hole becomes two, which both name its segment" {
