@@ -3,7 +3,7 @@ import random
 import sha256 { Sha256 }
 import ./geometry { Coordinate, Mm, Point }
 import ./shop { Sheet }
-import ./sketch { Peg, at, bend, cut, polygon, rectangle, usual_limits }
+import ./sketch { Peg, at, bend, cut, polygon, rectangle, trimming, usual_limits }
 
 const plate = rectangle(0, 0, 100, 50)
 
@@ -305,4 +305,23 @@ test "the rules' version goes up when reports change" {
   }
 
   expect (rules_version, codec.hex(hash.digest()[..8])) == (1, "eace1c52da73912f")
+}
+
+// The same reminder for trimming. Each drawing has an overlap, a bend that runs over and a speck.
+test "the rules' version goes up when trimmed reports change" {
+  var rng = random.new(1), hash = Sha256()
+  for _ in 0..300 {
+    [x, off, size] =
+      List.filled_by(3, _ => Mm.units(25 * rng.below(7))) else panic("there are three")
+    spares = [
+      cut(0, 60, 50 + x * 4, 60 + off),
+      bend(50 + x * 200, -off, 50, 70),
+      cut(0, 0, -size, 0),
+    ]
+    var segments = sample_drawing(edit rng) + spares
+    segments[5].to.x = 50
+    hash.add("{inspect(segments, trimming)}")
+  }
+
+  expect (rules_version, codec.hex(hash.digest()[..8])) == (1, "66a927e623ba88b2")
 }

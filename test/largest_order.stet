@@ -57,6 +57,39 @@ fn panel() -> Drawing {
   Drawing { name: "panel", thickness: 2, segments }
 }
 
+// A panel with 2,450 holes, and 49 bends that run past both edges and across 50 holes each. Its
+// bottom side is in 148 overlapping pieces. That makes 10,000 segments and 55,040 mm of cuts.
+fn export() -> Drawing {
+  var segments = copy square(0, 0, 1_510)[1..]
+  for i in 0..148 {
+    segments.push(Segment {
+      kind: "cut",
+      from: Point { x: 10 * i, y: 0 },
+      to: Point { x: 10 * i + 40, y: 0 },
+    })
+  }
+
+  for hole in 0..2_450 {
+    segments.append(square(10 + hole % 50 * 30, 10 + hole / 50 * 30, 5))
+  }
+
+  for row in 0..49 {
+    y = 12 + 30 * row
+    segments.push(Segment { kind: "bend", from: Point { x: -5, y }, to: Point { x: 1_515, y } })
+  }
+
+  Drawing { name: "export", thickness: 2, segments }
+}
+
+fn accept_all(owner: web.Client, id: Str, revision: Int, approve_repairs: [Int]) -> Decision {
+  accept = List.filled_by(5, drawing => PartId { drawing, part: 0 })
+  owner.post_json<Decision>("/orders/{id}/decision", json.encode(NewDecision {
+    revision,
+    approve_repairs,
+    accept,
+  }))
+}
+
 fn log_in(url: Url, path: Url, name: Str) -> web.Client {
   var client = web.Client { site: web.site(url), timeout: 120s }
   session = client.post_json<Session>(path, json.encode(Login { name, password }))
@@ -89,14 +122,23 @@ fn main() {
   })).id
 
   _ = owner.post("/orders/{id}/recheck", :empty)
-  accept = List.filled_by(5, drawing => PartId { drawing, part: 0 })
-  decision = owner.post_json<Decision>("/orders/{id}/decision", json.encode(NewDecision {
-    revision: 2,
-    approve_repairs: [],
-    accept,
-  }))
+  if accept_all(owner, id, 2, []).accepted_cut_length != 270_100.0 {
+    panic("the cut length is wrong")
+  }
 
-  if decision.accepted_cut_length != 270_100.0 { panic("the cut length is wrong") }
+  _ = owner.request("/shop", web.Request {
+    method: "PUT",
+    body: :json(shop.replace("]", `],"trim":true`)),
+  })
+
+  trimmed = ann.post_json<Receipt>("/orders", json.encode(NewOrder {
+    reference: "largest export",
+    drawings: List.filled(5, export()),
+  })).id
+
+  if accept_all(owner, trimmed, 1, [0, 1, 2, 3, 4]).accepted_cut_length != 275_200.0 {
+    panic("the trimmed cut length is wrong")
+  }
 
   // The order and its decision are really on the disk.
   _ = exec.stop(server, :kill, 0s)
