@@ -13,7 +13,7 @@ import ./report { Fate, Move, Part, Report, Trim }
 import ./rules
 import ./shape { Shape, bounds_of, distant_points_are_outside, encloses, sides_are_sealed }
 import ./shop { Limits, Sheet }
-import ./strip { Strip }
+import ./strip { Strip, missing_the_strip_leaves_the_width }
 
 pub fn passes(report: Report, segments: [Segment], limits: Limits) -> Bool {
   claim if result { rules.hold(report, segments, limits) }

@@ -122,3 +122,40 @@ proof fn distant_faults_take_nothing(
     one_loop_avoids_another(outline, [edge], around, segment.line().bounds(), 0)
   }
 }
+
+// What `rules.has_room_in` asks of each hole.
+spec fn leaves_room(hole: [Edge], strip: Strip, spacing: Int, tolerance: Int) -> Bool {
+  bend = strip.bend
+  is_wide = rules.leaves_width(bend, hole, strip.width.units, strip.margin.units)
+  ((every edge in hole {
+    plane.stay_apart(bend, edge.line(), spacing) and plane.never_meet(bend, edge.line())
+  })
+      or ((rules.is_on(bend.from, hole, tolerance) or rules.is_on(bend.to, hole, tolerance))
+        and is_wide))
+    and (is_wide or not rules.lies_alongside(bend, hole))
+}
+
+proof fn distant_holes_leave_room(
+  hole: [Edge],
+  around: Bounds,
+  strip: Strip,
+  spacing: Length,
+  tolerance: Length,
+) {
+  require fits_in(hole, around)
+  claim if strip.bend.bounds().is_beyond(around, max(spacing, strip.width).units) {
+    leaves_room(hole, strip, spacing.units, tolerance.units)
+  }
+
+  bend = strip.bend
+  if bend.bounds().is_beyond(around, max(spacing, strip.width).units) {
+    prove every edge in hole {
+      plane.stay_apart(bend, edge.line(), spacing.units)
+        and plane.never_meet(bend, edge.line())
+        and plane.leaves_width(bend, edge.line(), strip.width.units, strip.margin.units)
+    } by {
+      geometry.distant_bounds_are_apart(bend, edge.line(), bend.bounds(), around, spacing)
+      missing_the_strip_leaves_the_width(strip, edge.line())
+    }
+  }
+}

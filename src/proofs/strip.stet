@@ -1,7 +1,7 @@
 // Why a border that misses a bend's strip leaves the flange its width.
 part of strip
 
-proof fn missing_the_strip_leaves_the_width(strip: Strip, border: Line) {
+pub proof fn missing_the_strip_leaves_the_width(strip: Strip, border: Line) {
   (bend, width) = (strip.bend, strip.width)
   claim if bend.bounds().is_beyond(border.bounds(), width.units)
       or strip.is_missed_by(strip.offset(border.from), strip.offset(border.to)) {
