@@ -1,7 +1,9 @@
 # Notes
 
 ## Open questions about the spec
-None.
+- Should a bend be trimmed if one of its segments is only off the metal once an overlap has been
+  trimmed from it? That happens when a bend is drawn twice, and each copy runs farther past a
+  different edge. The segment would be neither used nor a duplicate, so for now the bend is faulty.
 
 ## Rules that must always hold
 1. Every accepted part has one closed outer outline that doesn't cross itself, with all its holes
@@ -52,14 +54,29 @@ None.
 - Two lines of one kind overlap if each has an end alongside the other and within the tolerance of
   it, and those two ends are more than the tolerance apart. Lines are taken longest first, and of
   equals the first. Each is trimmed back to its point nearest the end of the kept line.
-- A line that then has no length, or doubles a kept one, is a duplicate of one that helps to cover it.
+- A line that then has no length, or doubles a kept one, is a duplicate of one that helps to cover
+  it. Only what's kept of a line counts, so a double of a stretch that was trimmed away is only a
+  duplicate if kept lines cover it.
+- Two cuts in loops that are closed as they were drawn only overlap by lying exactly on each other,
+  unless it's one loop drawn twice. So two parts that nearly touch stay whole, even if they're
+  rejected. A speck at a corner doesn't stop a loop from counting as closed.
 - A bend loses each stretch that's beyond the outline, across a notch or a hole, or along a cut
   within the tolerance. Each stretch that's left is a bend of its own.
 - A bend is only trimmed if all that's left runs from edge to edge of one part, and each of its
-  segments keeps something. None is if that would leave the drawing more bends than segments.
+  segments keeps something. None is if that would leave the drawing more bends than segments,
+  counting the faulty ones.
+- A bend runs along a cut that's at less than 30 degrees to it, between the places where they cross
+  or where an end of one is within the tolerance of the other. So one that only crosses a cut is
+  trimmed at the crossing, at any slant. A crumb that's all within the tolerance of one cut goes too.
+- A bend that's sound as it is, and would only lose up to twice the tolerance at each end, is left
+  alone. Nor is an end trimmed by 0.002 mm or less, if that's within the tolerance.
 - A cut that was drawn no longer than the tolerance, and has a loose end once gaps are closed, is a
   speck. It's trimmed away and is faulty, but rejects nothing and breaks no loop. A cut that only
-  becomes loose by losing a speck isn't one.
+  becomes loose by losing a speck isn't one. Gaps are then closed afresh without the specks.
+- A speck's double is a duplicate of it. A cut with no length is still `no_length`, and no trim.
+- An overlap is listed in `trims` even if its segment ends up faulty. Trims that meet are one.
+- A drawing isn't trimmed at all if that would break rule 9 or 11. That takes something like a bend
+  that runs along a cut, with a double that's too far from the cut to go with it.
 - What's left is judged by all the other rules, and cut lengths count only that.
 
 **Parts**
@@ -72,7 +89,7 @@ None.
 - A part is rejected if its bounding rectangle, widened by the tolerance, overlaps that of some
   faulty lines, since they may have been meant for it. A drawing's broken cuts count as one
   rectangle, and an outline wholly inside that is faulty, since it may really be a hole. A segment
-  with no length is faulty, but rejects nothing.
+  with no length is faulty, but rejects nothing, and nor does a speck.
 - So a fault in a nested part rejects the part around it, and two stray cuts spoil all that's
   between them.
 - The segments of a rejected part still count as used.
@@ -84,7 +101,7 @@ None.
 - A bend may be drawn in pieces that are straight to within the tolerance. It has to stay on the
   metal, end within the tolerance of an edge at both ends, and be over twice the tolerance long.
 - Where two pieces meet at the tip of a notch, in the outline or in a hole that they end on, each is
-  a bend of its own. One segment that runs through such a tip crosses a cut.
+  a bend of its own. One segment that runs through such a tip crosses a cut, even with `trim` on.
 - Unless it's trimmed, a bend is drawn up to a hole and on from its other side, and not across it.
   One that stops at a hole has to carry on in line, so that the two are straight to within the
   tolerance. Bends may meet at their ends, but not cross, even in a hole that they both pass through.

@@ -2,8 +2,9 @@
 
 An HTTP service for a sheet metal shop. Customers send orders of flat drawings, each a jumble of cut
 and bend segments. It removes doubles, closes tiny gaps, joins the rest into parts, and checks their
-hole spacing and flange widths. An estimator then approves the repairs and accepts the good parts.
-NOTES.md has the rules in detail.
+hole spacing and flange widths. If the shop wants, it also trims the spare lines that CAD exports
+leave. An estimator then approves the repairs and accepts the good parts. NOTES.md has the rules in
+detail.
 
 ## Running it
 
@@ -44,7 +45,7 @@ accepts it:
 |-|-|-|
 | `POST /join`, `/login`, `/logout` | anyone | Signs up as a customer, or starts or ends a session |
 | `PUT`, `DELETE /estimators/:name` | owner | Appoints or dismisses an estimator |
-| `PUT /shop` | owner | Sets the tolerance, and the limits for each thickness |
+| `PUT /shop` | owner | Sets the tolerance, the limits for each thickness, and `trim`, which is false if it's left out |
 | `GET /shop` | signed in | Shows them |
 | `POST /orders` | signed in | Checks and stores an order. Send an `idempotency-key` to retry safely |
 | `GET /orders` | signed in | Lists your orders, or everyone's for an estimator, oldest first. It takes `status` (`waiting` or `decided`), `limit`, and `from`, which is the last page's `next` |
@@ -59,7 +60,8 @@ numbered by their positions, from 0. In a report, each drawing has:
 
 - `segments`: each as it was sent, with a `status`. It's `used` in a `part`, a `duplicate` that's
   the `duplicate_of` another segment, or `faulty` with the number of an `error`.
-- `repairs`: the ends that were moved, the duplicates that were dropped, and whether that's `approved`.
+- `repairs`: the ends that were moved, the duplicates that were dropped, the stretches that were
+  removed as `trims`, and whether all that's `approved`.
 - `errors`: what's wrong with the faulty segments. Each has a `code`, a `message`, the point that
   it's `at` and the `segments` there. [src/fault.stet](src/fault.stet) lists the codes.
 - `parts`: each with its `outline`, `holes`, `bends`, `cut_length` and own `errors`. An error about
@@ -71,6 +73,16 @@ each end by 1 mm in 2. So a taper that's shallower than about 27 degrees fails, 
 flange is. A hole that lies alongside more than half of the bend counts as the flange's edge. Each
 hole is judged alone, so a row of shorter holes only has to keep its spacing, however much it takes.
 
+With `trim` on, lines that overlap are trimmed back, and a line that several cover is a duplicate. A
+bend loses what's off the metal, and each stretch that's left is a bend that names its segment. A
+loose cut that's no longer than the tolerance is a `speck`, which is faulty but rejects nothing.
+`trim` is one of the limits. Trimming can't mend everything:
+- Nothing is ever lengthened, so a dashed bend is still an error.
+- So are cuts that cross at a corner and run well past it.
+- A fine arc that's doubled a little way off may stay an error.
+- A bend isn't trimmed if it stops short on the metal, reaches the metal of two parts, or has a
+  segment wholly off the metal. None is if the drawing would have more bends than segments.
+
 Accepting a part gets 409 `limits_changed` if its drawing was checked against other limits than
 today's, or else 409 `rules_changed` if that was by a release that judged drawings differently. A
 recheck clears both.
@@ -80,6 +92,10 @@ drawings, 50,000 segments and 16 MiB. A customer may have 1,000 orders and 500,0
 The largest order takes about a second to check. A contrived one, in which nearly all the lines are
 tangled together, took up to 45 s, and a request is stopped after 60 s of CPU time.
 
+With `trim` on, each drawing is checked both ways. The largest order takes 1 to 4 s, or about 15 s if
+it's contrived to leave 50,000 bends. A tangle takes two to eight times as long as with `trim` off,
+so it may be stopped: 50,000 lines that each overlap thousands of others took about 60 s.
+
 ## What's proved, checked and tested
 
 **Checked on every call, by an audit that's proved.** Each report has to pass
@@ -88,13 +104,19 @@ inspection skips it, and that a report which passes meets [these rules](src/rule
 stated for [every point of every line](src/plane.stet), and use none of the program's own geometry.
 - Each part has one closed outline that doesn't cross itself, with all its holes inside it and none
   in another. No part is inside another, or touches it.
-- Each part's edges are the segments that were sent, and any end that moved is listed and is within
-  the tolerance. Its bends are straight and end on its own edges, to within the tolerance.
-- Each segment is used exactly once, is listed as a duplicate of a kept one that it's within the
-  tolerance of, or is faulty. A faulty segment's error names a segment of the same tangle, and is
-  located on that tangle, give or take twice the tolerance.
-- A good part has no faulty line on or inside it, and isn't among broken cuts, as the hole of a
-  broken outline would be.
+- Each part's edges are the segments that were sent, less the listed trims. Any end that moved is
+  listed and is within the tolerance. Its bends are straight and end on its own edges, to within the
+  tolerance.
+- Each segment is used, is listed as a duplicate of a kept one, or is faulty. A used one is in its
+  part once for each stretch that's left of it. A faulty one's error names a segment of the same
+  tangle, and is located on that tangle, give or take twice the tolerance.
+- With `trim` off there are no trims, and a duplicate is within the tolerance of its original.
+- With it on, trims are in order and lie on their lines as drawn. Apart from specks and their
+  doubles, each trim and duplicate lies along kept lines of its kind, as they were before gaps were
+  closed. A bend's may also lie along a part's edge, or be off the metal of every part. That's to
+  within the tolerance, and 0.003 mm for rounding. A speck is a cut no longer than the tolerance.
+- A good part has no faulty line on or inside it, apart from what was trimmed away, and isn't among
+  broken cuts, as the hole of a broken outline would be.
 - A good part's holes keep their spacing from each other, from the outline and from any bend that
   doesn't end on them.
 - At every point of each bend, a good part's flanges are as wide as NOTES.md asks. That's up to the
@@ -103,14 +125,18 @@ stated for [every point of every line](src/plane.stet), and use none of the prog
 The steps that build a report aren't proved to pass the audit, and a report that rejected every part
 would pass it.
 
+**Checked on every call, by a test that's proved.** A part that's good with `trim` off is in the
+report, unchanged, with it on. A drawing is left untrimmed if its trims would break that rule, or
+the audit's rule on what may be dropped.
+
 **Proved**
 - The tests for whether lines touch, whether a point is near a line and whether lines are far enough
   apart give exactly the right answer. The test for being inside a loop is false far from the loop,
   and can't change along a path that doesn't meet it.
 - Closing gaps drops no segment, and moves no end farther than the tolerance.
 - A part that's accepted has no errors in its report, and its drawing's repairs, if any, were
-  approved. When it was accepted, the drawing had been checked against the limits then in force,
-  by a release with the same version of the rules.
+  approved, trims included. When it was accepted, the drawing had been checked against the limits
+  then in force, by a release with the same version of the rules.
 - Deciding an order fails if it's already decided, or has been rechecked since the revision that the
   estimator named. Otherwise it only fails for breaking the rule above, or for naming a drawing or a
   part that doesn't exist.
@@ -135,13 +161,16 @@ would pass it.
   gaping. That includes arcs of segments from 0.03 mm up, at a tolerance of 0.1 mm. NOTES.md says
   which flaws can't be repaired.
 - That repairs give the shape that was meant: which segments are doubles, and which ends are joined.
+- That trimming does all that it should, and stops where it should: which lines overlap, where each
+  new end is, which bends are trimmed, and that a speck has a loose end.
 - Which pieces make one bend, and whether it can be folded: that it stays on the metal, carries on
   beyond a hole, and crosses no other, on the metal or in a hole.
 - That a faulty line rejects a part that it's only near, and that an error has the right code and
   measurement. Where a part's own errors are located.
 - That a flange which is wide enough isn't rejected, and that a narrow one is reported at its worst
   place.
-- That an earlier release's orders still open, and get `rules_changed`. Raising the rules' version
-  is up to whoever changes them. A test of 300 drawings reminds them, but can miss a change.
+- That an earlier release's orders still open, and get `rules_changed` only if its rules differed.
+  Raising the rules' version is up to whoever changes them. Tests of 600 drawings remind them, but
+  can miss a change.
 - Cut lengths, that a request is saved as it was sent, and the JSON that's sent back.
 - That orders and decisions survive crashes, disk faults and simultaneous requests.
