@@ -1,6 +1,5 @@
 // With trimming on, a service that trimmed nothing would pass the audit, but not these. They make a
 // mess of good parts as CAD exports do, and look at every report point by point.
-import arrays
 import math { tau }
 import random
 import ./drawing { Segment }
@@ -179,7 +178,8 @@ fn tangle(scale: Int, slop: Int, edit rng: random.Rng) -> List<Segment> {
   for _ in 0..rng.below(5) {
     which = if rng.below(2) == 0 { rng.below(segments.size) } else { segments.size - 1 }
     (kind, line) = (segments[which].kind, segments[which].line())
-    [a, b, c] = arrays.map([0, 1, 2], _ => shaken(line.point_at(rng.below(13), 12), slop, edit rng))
+    [a, b, c] = List.filled_by(3, _ => shaken(line.point_at(rng.below(13), 12), slop, edit rng))
+      else panic("there are three")
     if rng.below(2) == 0 {
       segments[which].to = a
       segments.push(Segment {
