@@ -94,7 +94,8 @@ tangled together, took up to 45 s, and a request is stopped after 60 s of CPU ti
 
 With `trim` on, each drawing is checked both ways. The largest order takes 1 to 4 s, or about 15 s if
 it's contrived to leave 50,000 bends. A tangle takes two to eight times as long as with `trim` off,
-so it may be stopped: 50,000 lines that each overlap thousands of others took about 60 s.
+so it may be stopped: 50,000 lines that each overlap thousands of others took about 60 s. So may a
+bend that's drawn thousands of times, each a little off, across a thousand holes.
 
 ## What's proved, checked and tested
 
