@@ -1,9 +1,11 @@
 # Notes
 
 ## Open questions about the spec
-- Should a bend be trimmed if one of its segments is only off the metal once an overlap has been
-  trimmed from it? That happens when a bend is drawn twice, and each copy runs farther past a
-  different edge. The segment would be neither used nor a duplicate, so for now the bend is faulty.
+- Should a shop with a tolerance of 0 take drawings that need rounding? Rounding is a repair, and it
+  would move a point farther than that tolerance, against rule 2. So for now they're still refused.
+- Should rounding count toward the tolerance of the repairs that follow it? For now each is held to
+  it separately, since the usual rules apply to the rounded drawing. So an end at 99.8996 is rounded
+  to 99.9, and a tolerance of 0.1 then lets it move to 100, which is 0.1004 from what was written.
 
 ## Rules that must always hold
 1. Every accepted part has one closed outer outline that doesn't cross itself, with all its holes
@@ -12,7 +14,8 @@
 3. Each segment that I sent is accounted for, once, as used, duplicate or faulty.
 4. No part is accepted whose holes are too close, or whose bent edges are too narrow, for the shop's
    limits at its thickness. No flange is narrower, at any point, than Bends (below) asks.
-5. Only an estimator accepts a part, and never without approving its drawing's repairs.
+5. Only an estimator accepts a part, and never without approving its drawing's repairs. Rounding is
+   one of those, even after a recheck.
 6. An order that was received isn't lost or rewritten, and a decision never changes.
 7. No other customer can see or change my order.
 8. No part is accepted on a report that was made under other rules or limits than today's. So a
@@ -25,7 +28,14 @@
 
 ## Other rules
 **Input**
-- A length with more than three decimal places is refused. Rounding it would move a point unseen.
+- A segment's coordinates are rounded to the nearest 0.001 mm, by their digits as written, with
+  halves away from zero. Only the rounded drawing is kept, with a count of the coordinates whose
+  value changed. Every other rule takes that as the drawing that was sent.
+- A coordinate is refused if it rounds to beyond 100,000 either way, or has over 40 characters, even
+  if those are only zeros. It may be in quotes, which aren't counted.
+- A thickness or a limit with more than three decimal places is refused.
+- While the tolerance is 0, an order that needs any rounding gets 400 `rounding_beyond_tolerance`.
+  A recheck of one that was rounded earlier gets 409 with that code, and leaves it as it was.
 - No order is taken until the owner has set the limits. There are no default limits.
 - A thickness has to match one of the shop's exactly. At any other, the drawing's parts are rejected
   and the rest of the order goes on.
@@ -63,8 +73,9 @@
 - A bend loses each stretch that's beyond the outline, across a notch or a hole, or along a cut
   within the tolerance. Each stretch that's left is a bend of its own.
 - A bend is only trimmed if all that's left runs from edge to edge of one part, and each of its
-  segments keeps something. None is if that would leave the drawing more bends than segments,
-  counting the faulty ones.
+  segments keeps something. So it stays faulty if one is wholly off the metal once an overlap is
+  trimmed. None is trimmed if that would leave the drawing more bends than segments, counting the
+  faulty ones.
 - A bend runs along a cut that's at less than 30 degrees to it, between the places where they cross
   or where an end of one is within the tolerance of the other. So one that only crosses a cut is
   trimmed at the crossing, at any slant. A crumb that's all within the tolerance of one cut goes too.
