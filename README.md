@@ -82,6 +82,8 @@ loose cut that's no longer than the tolerance is a `speck`, which is faulty but 
 - A fine arc that's doubled a little way off may stay an error.
 - A bend isn't trimmed if it stops short on the metal, reaches the metal of two parts, or has a
   segment wholly off the metal. None is if the drawing would have more bends than segments.
+- A bend also stays faulty if one of its segments is wholly off the metal once an overlap is
+  trimmed, as when it's drawn twice and each copy runs farther past a different edge.
 
 Accepting a part gets 409 `limits_changed` if its drawing was checked against other limits than
 today's, or else 409 `rules_changed` if that was by a release that judged drawings differently. A

@@ -62,6 +62,13 @@ test "a bend isn't trimmed if it stops short, crosses a tip, or has a segment th
   expect untrimmed_errors(plate + [bend(20, -5, 20, joint), bend(20, joint, 20, 55)]).size > 0
 }
 
+test "a bend stays faulty if an overlap's trim leaves one of its segments all off the metal" {
+  report = inspect(plate + [bend(20, -10, 20, 55), bend(20, -5, 20, 58)], trimming)
+  expect report.trims == [trim(5, 20, -5, 20, 55)]
+  expect report.fates[4] is :faulty(_) and report.fates[5] is :faulty(_)
+  expect report.parts.map(part => part.is_good()) == [false]
+}
+
 test "a bend isn't trimmed if it reaches the metal of two parts" {
   pair = plate + rectangle(104, 0, 204, 50)
   expect untrimmed_errors(pair + [bend(-5, 25, each(209, 110), 25)]).size == 1
