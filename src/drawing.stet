@@ -1,5 +1,4 @@
 // A drawing as the customer sends it.
-import json { Json }
 import ./geometry { Line, Mm, Point }
 
 pub const max_segments = 10_000
@@ -18,8 +17,9 @@ pub fn Segment.line(self) -> Line {
 
 pub type Segments = List<Segment> where 1 <= it.size <= max_segments
 
-pub data Drawing { name: Name, thickness: Thickness, segments: Segments }
-pub Drawing is Json
+// `rounded` counts the coordinates whose value was changed by rounding. It's kept here, and not in
+// the report, because a recheck couldn't work it out again.
+pub data Drawing { name: Name, thickness: Thickness, segments: Segments, rounded: Size = 0 }
 
 // A segment on its way into a part. Its ends may have been moved, or swapped. `segment` is its
 // position in the drawing.

@@ -5,7 +5,7 @@ import server/access_test { Customer }
 import server/request_search
 import server/scenarios { Reply, TestClient, anonymous, as_user, kill, power_loss, start }
 import server/two_worlds
-import ./drawing { Drawing, Segment }
+import ./drawing { Segment, Thickness }
 import ./sketch { bend, cut, rectangle }
 
 const usual_shop = `{"tolerance":0.1,"sheets":[`
@@ -43,6 +43,9 @@ fn one_line(x: Str) -> Text {
   segment = `{"kind":"cut","from":{"x":0,"y":0},"to":{"x":X,"y":0}}`.replace("X", x)
   `{"reference":"job","drawings":[{"name":"a","thickness":2,"segments":[S]}]}`.replace("S", segment)
 }
+
+// What a client sends, if it needs no rounding.
+data Drawing is Json { name: Text, thickness: Thickness, segments: List<Segment> }
 
 const plate = rectangle(0, 0, 100, 50)
 
@@ -235,7 +238,7 @@ test "an outdated order can be declined or withdrawn, and a decided one stays as
     expect ann.get(paths[2]).bytes()
       == earlier_reply
         .replace(`},"repairs"`, `,"trim":false},"repairs"`)
-        .replace(`,"approved"`, `,"trims":[],"approved"`)
+        .replace(`,"approved"`, `,"trims":[],"rounded":0,"approved"`)
     expect ann.get(paths[2]).text_at("drawings.0.parts.0.status") == "accepted"
   })
 }
@@ -320,6 +323,18 @@ test "trimming is off unless the owner asks for it each time" with scenarios {
     expect olga.put("/shop", usual_shop).status() == 200
     expect ann.get("/shop").json_at("trim") == "false"
     expect olga.post("{path}/decision", accept_both).text_at("error") == "limits_changed"
+  })
+}
+
+// What the last release without rounding saved, in a scene under `with_server`. Ann sent one order,
+// of the plain plate.
+const data_before_rounding = embed "before_rounding/data/"
+
+test "an order from before rounding needs no recheck and no approval" with scenarios {
+  starting_on(data_before_rounding, paths => {
+    olga = log_in("olga")
+    expect olga.get(paths[0]).int_at("drawings.0.repairs.rounded") == 0
+    expect olga.post("{paths[0]}/decision", accept_one(0, 0)).int_at("accepted_parts") == 1
   })
 }
 

@@ -50,6 +50,8 @@ fn Checked.has_limits_of(self, shop: Shop) -> Bool {
   @limits == shop.limits_for(@drawing.thickness)
 }
 
+fn Checked.has_repairs(self) -> Bool { @drawing.rounded > 0 or @report.has_repairs() }
+
 // Positions in the order's drawings, and in that drawing's parts.
 pub data PartId { drawing: Size, part: Size }
 
@@ -77,7 +79,8 @@ pub type Order {
         and id.part < @drawings[id.drawing].report.parts.size
         and @drawings[id.drawing].report.parts[id.part].errors.size == 0
         and (decision.approved_drawings.has(id.drawing)
-          or (@drawings[id.drawing].report.moves.size == 0
+          or (@drawings[id.drawing].drawing.rounded == 0
+            and @drawings[id.drawing].report.moves.size == 0
             and @drawings[id.drawing].report.duplicates.size == 0
             and @drawings[id.drawing].report.trims.size == 0))
     }
@@ -191,8 +194,9 @@ spec fn may_accept(drawings: [Checked], id: PartId, approved: Set<Size>, shop: S
     and checked.report.parts.get(id.part) is some(part)
     and part.errors.size == 0
     and (approved.has(id.drawing)
-      or checked.report.moves.size + checked.report.duplicates.size + checked.report.trims.size
-        == 0)
+      or (checked.drawing.rounded == 0
+        and checked.report.moves.size + checked.report.duplicates.size + checked.report.trims.size
+          == 0))
 }
 
 fn Order.refusal_of(self, id: PartId, decision: Decision, shop: Shop) -> Refusal? {
@@ -201,7 +205,7 @@ fn Order.refusal_of(self, id: PartId, decision: Decision, shop: Shop) -> Refusal
   if not checked.has_limits_of(shop) { return :limits_changed(id.drawing) }
   if not checked.is_current(shop) { return :rules_changed(id.drawing) }
   if not part.is_good() { return :part_rejected(id) }
-  if not decision.approved_drawings.has(id.drawing) and checked.report.has_repairs() {
+  if not decision.approved_drawings.has(id.drawing) and checked.has_repairs() {
     return :repairs_not_approved(id.drawing)
   }
 

@@ -5,7 +5,8 @@ import server/http { Created, Reply, Request, Response, SignedIn }
 import server/saved_state { Tx }
 import server/verbs { Verbs }
 import ./access { Estimator }
-import ./drawing { Drawing, Name }
+import ./drawing { Name }
+import ./new_drawing { NewDrawing }
 import ./order { Checked, Decision, Order, PartId, Refusal, Status }
 import ./shop { Shop }
 import ./state { State, database, list_key }
@@ -28,7 +29,7 @@ pub fn add_routes(edit router: http.Router<Text>) {
   )
 }
 
-type Drawings = List<Drawing> where 1 <= it.size <= 500
+type Drawings = List<NewDrawing> where 1 <= it.size <= 500
 data NewOrder is Json { reference: Name, drawings: Drawings }
 
 fn submit(caller: SignedIn<Text>, request: Request, new: NewOrder) -> Response {
@@ -38,7 +39,7 @@ fn submit(caller: SignedIn<Text>, request: Request, new: NewOrder) -> Response {
 
   // This can take seconds, so it's done before the change, which other writers wait for.
   shop = current_shop(database.state())
-  drawings = request.compute(() => new.drawings.map(drawing => Checked(drawing, shop)))
+  drawings = request.compute(() => new.drawings.map(drawing => Checked(drawing.to_drawing(), shop)))
 
   database.write(request, caller, (state, tx) => {
     id = tx.new_id()

@@ -109,6 +109,7 @@ test "an order can't be rewritten or taken over" {
     order_of([Drawing { ..plate, segments: rectangle(0, 0, 100, 50.001) }]),
     order_of([Drawing { ..plate, thickness: 3 }]),
     order_of([Drawing { ..plate, name: "lid" }]),
+    order_of([Drawing { ..plate, rounded: 1 }]),
     Order("other job", "ann", Moment.epoch(), drawings),
     Order("job", "bo", Moment.epoch(), drawings),
     Order("job", "ann", Moment.epoch() + 1s, drawings),

@@ -96,6 +96,7 @@ pub data RepairsView {
   moves: List<Move>,
   duplicates: List<Size>,
   trims: List<Trim>,
+  rounded: Size,
   approved: Bool,
 }
 
@@ -106,6 +107,7 @@ fn drawing_view(order: Order, position: Size) -> DrawingView {
   claim result.repairs.moves == stored.report.moves
     and result.repairs.duplicates == stored.report.duplicates
     and result.repairs.trims == stored.report.trims
+    and result.repairs.rounded == stored.drawing.rounded
   claim result.segments.size == stored.drawing.segments.size
     and every at, shown in result.segments {
       shows_segment(shown, stored.drawing.segments[at], stored.report.fates[at])
@@ -128,6 +130,7 @@ fn drawing_view(order: Order, position: Size) -> DrawingView {
       moves: report.moves,
       duplicates: report.duplicates,
       trims: report.trims,
+      rounded: drawing.rounded,
       approved: order.decision is some(decision) and decision.approved_drawings.has(position),
     },
     errors: report.errors.map(fault => error_view(fault)),
