@@ -1,4 +1,4 @@
-// A drawing as the customer sends it.
+// A drawing as the customer sent it, once its coordinates have been rounded.
 import ./geometry { Line, Mm, Point }
 
 pub const max_segments = 10_000

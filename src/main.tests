@@ -1,5 +1,6 @@
 // These tests run the real server on a simulated network, disk and clock.
 import json { Json }
+import math { tau }
 import tasks
 import server/access_test { Customer }
 import server/request_search
@@ -38,11 +39,15 @@ fn log_in(name: Str) -> TestClient {
     .with_login(anonymous().post("/login", "name={name}&password={name}+password", :form))
 }
 
-// An order of one cut, which ends at this x.
-fn one_line(x: Str) -> Text {
-  segment = `{"kind":"cut","from":{"x":0,"y":0},"to":{"x":X,"y":0}}`.replace("X", x)
-  `{"reference":"job","drawings":[{"name":"a","thickness":2,"segments":[S]}]}`.replace("S", segment)
+fn one_drawing(segments: [Text]) -> Text {
+  `{"reference":"job","drawings":[{"name":"a","thickness":2,"segments":[S]}]}`.replace(
+    "S",
+    segments.join(","),
+  )
 }
+
+// An order of one cut, which ends at this x.
+fn one_line(x: Str) -> Text { one_drawing([written_cut(("0", "0"), (x, "0"))]) }
 
 // What a client sends, if it needs no rounding.
 data Drawing is Json { name: Text, thickness: Thickness, segments: List<Segment> }
@@ -64,9 +69,11 @@ fn mixed_order(reference: Str) -> Text {
 }
 
 // Returns the new order's path.
-fn send_order(client: TestClient) -> Text {
-  "/orders/{client.post("/orders", mixed_order("job")).text_at("id")}"
+fn send(client: TestClient, order: Str) -> Text {
+  "/orders/{client.post("/orders", order).text_at("id")}"
 }
+
+fn send_order(client: TestClient) -> Text { send(client, mixed_order("job")) }
 
 test "a customer gets cut lengths, repairs, located errors and each segment's fate" with scenarios {
   with_server(() => {
@@ -455,16 +462,159 @@ test "an order is saved once for each idempotency key, and survives a crash" wit
   })
 }
 
-test "a coordinate is refused unless it's in range and in whole micrometers" with scenarios {
+test "a coordinate is refused unless it has at most 40 characters, and rounds into range"
+    with scenarios {
   with_server(() => {
     ann = sign_up("ann")
-    for x in ["100000", "-100000", "0.001", "1.25000", "1e2"] {
-      expect ann.post("/orders", one_line(x)).status() == 201
+    too_long = "0." + "1".repeat(39)
+    for x in ["100000.001", "-100000.001", "100000.0005", "1e300", "1e400", too_long, "null"] {
+      refusal = ann.post("/orders", one_line(x))
+      expect refusal.status() == 400 and refusal.text_at("field") == "drawings[0].segments[0].to.x"
     }
 
-    for x in ["100000.001", "-100000.001", "0.0001", "1e300", "null"] {
-      expect ann.post("/orders", one_line(x)).status() == 400
+    expect listed(ann, "").is_empty()
+    for (x, shown) in [
+      ("100000", "100000.000"),
+      ("-100000", "-100000.000"),
+      ("0.001", "0.001"),
+      ("1.25000", "1.250"),
+      ("1e2", "100.000"),
+      (`"1.5"`, "1.500"),
+      ("0.0001", "0.000"),
+      ("100000.0004", "100000.000"),
+      ("1e-400", "0.000"),
+      (too_long[..40], "0.111"),
+    ] {
+      expect ann.get(send(ann, one_line(x))).json_at("drawings.0.segments.0.to.x") == shown
     }
+  })
+}
+
+test "a thickness or a limit isn't rounded, and a client can't say what was" with scenarios {
+  with_server(() => {
+    ann = sign_up("ann")
+    for thickness in [`"thickness":2.0000001`, `"thickness":2,"rounded":0`] {
+      expect ann.post("/orders", one_line("5").replace(`"thickness":2`, thickness)).status() == 400
+    }
+
+    expect listed(ann, "").is_empty()
+    expect log_in("olga").put("/shop", usual_shop.replace("0.1", "0.1000001")).status() == 400
+  })
+}
+
+// A point's x and y, as they're written.
+type Written = (Text, Text)
+
+fn written_cut(from: Written, to: Written) -> Text {
+  ends = [from, to].map(((x, y)) => `{"x":X,"y":Y}`.replace("X", x).replace("Y", y))
+  `{"kind":"cut","from":F,"to":T}`.replace("F", ends[0]).replace("T", ends[1])
+}
+
+fn written_loop(corners: [Written]) -> List<Text> {
+  List.filled_by(corners.size, i => written_cut(corners[i], corners[(i + 1) % corners.size]))
+}
+
+const written_plate = written_loop([("0", "0"), ("100", "0"), ("100", "50"), ("0", "50")])
+
+const noisy_plate = written_loop([
+  ("6.123233995736766e-17", "0"),
+  ("100.00000000000001", "-1.2246467991473532e-16"),
+  ("100", "49.99999999999999"),
+  ("0", "50"),
+])
+
+// Sends an order of these segments, and returns its report once that's known to have one good part.
+fn good_order(segments: [Text], rounded: Int) -> Reply {
+  ann = sign_up("ann")
+  order = ann.get(send(ann, one_drawing(segments)))
+  expect order.int_at("drawings.0.parts.size") == 1
+  expect order.text_at("drawings.0.parts.0.status") == "good"
+  expect order.int_at("drawings.0.repairs.rounded") == rounded
+  order
+}
+
+fn segments_in(order: Reply) -> List<Segment> { json.decode<Sent>(order.body).drawings[0].segments }
+
+test "a CAD program's numbers are rounded, which has to be approved" with scenarios {
+  with_server(() => {
+    order = good_order(noisy_plate, rounded: 8)
+    expect order.json_at("drawings.0.parts.0.cut_length") == "300.000"
+    expect order.json_at("drawings.0.repairs.moves") == "[]"
+    expect segments_in(order) == plate and not order.json_at("drawings").contains("-")
+
+    (path, ed) = ("/orders/{order.text_at("id")}/decision", log_in("ed"))
+    refusal = ed.post(path, accept_one(0, 0))
+    expect refusal.status() == 409 and refusal.text_at("error") == "repairs_not_approved"
+    expect ed.post(path, accept_one(0, 0).replace("[]", "[0]")).int_at("accepted_parts") == 1
+  })
+}
+
+test "spare zeros and exponents need no approval" with scenarios {
+  with_server(() => {
+    order =
+      good_order(written_plate.map(it => it.replace("100", "100.000000").replace("50", "5e1")), 0)
+    decision = log_in("ed").post("/orders/{order.text_at("id")}/decision", accept_one(0, 0))
+    expect decision.json_at("accepted_cut_length") == "300.000"
+  })
+}
+
+test "halves are rounded away from zero" with scenarios {
+  with_server(() => {
+    (left, right, top) = ("-1.0005", "100.0005", "50.00049")
+    order =
+      good_order(written_loop([(left, "0"), (right, "0"), (right, top), (left, top)]), rounded: 12)
+    expect segments_in(order) == rectangle(-1.001, 0, 100.001, 50)
+    expect order.json_at("drawings.0.parts.0.cut_length") == "302.004"
+  })
+}
+
+test "a gap is closed from where its end was rounded to" with scenarios {
+  with_server(() => {
+    order =
+      good_order([written_cut(("0", "0"), ("99.9500004", "0"))] + written_plate[1..], rounded: 1)
+    expect order.json_at("drawings.0.parts.0.cut_length") == "300.000"
+    expect order.json_at("drawings.0.repairs.moves")
+      == `[{"segment":0,"from":{"x":99.950,"y":0.000},"to":{"x":100.000,"y":0.000}}]`
+  })
+}
+
+test "a cut that's rounded to no length is faulty, and still counts" with scenarios {
+  with_server(() => {
+    order =
+      good_order(written_plate + [written_cut(("50.0001", "25"), ("50.0002", "25"))], rounded: 2)
+    expect order.text_at("drawings.0.segments.4.status") == "faulty"
+    expect order.text_at("drawings.0.errors.0.code") == "no_length"
+  })
+}
+
+test "a hole that's worked out by sine and cosine is good" with scenarios {
+  with_server(() => {
+    hole = written_loop(List.filled_by(24, i => {
+      angle = tau * F64(i) / 24.0
+      ((50.0 + 5.0 * angle.cos()).to_fixed(15), (25.0 + 5.0 * angle.sin()).to_fixed(15))
+    }))
+
+    // 32 of its coordinates are irrational, and a float misses one more. Each is written twice.
+    order = good_order(written_plate + hole, rounded: 66)
+    expect order.int_at("drawings.0.parts.0.holes.size") == 1
+    expect order.json_at("drawings.0.repairs.moves") == "[]"
+    length = json.parse(order.body).at("drawings").item(0).at("parts").item(0).at("cut_length")
+    expect (length.float() - 331.327).abs() <= 0.002
+  })
+}
+
+test "rounding still needs approval after a restart and a recheck" with scenarios {
+  starting_on(data_before_rounding, _ => {
+    path = send(log_in("ann"), one_drawing(noisy_plate))
+
+    kill()
+    start([])
+    olga = log_in("olga")
+    expect olga.post("{path}/recheck", "").int_at("revision") == 2
+    expect olga.get(path).int_at("drawings.0.repairs.rounded") == 8
+    decision = at_revision(accept_one(0, 0), 2)
+    expect olga.post("{path}/decision", decision).text_at("error") == "repairs_not_approved"
+    expect olga.post("{path}/decision", decision.replace("[]", "[0]")).status() == 200
   })
 }
 
