@@ -35,7 +35,7 @@
   if those are only zeros. It may be in quotes, which aren't counted.
 - A thickness or a limit with more than three decimal places is refused.
 - While the tolerance is 0, an order that needs any rounding gets 400 `rounding_beyond_tolerance`.
-  A recheck of one that was rounded earlier gets 409 with that code, and leaves it as it was.
+  So does a recheck of one that was rounded earlier, which leaves it as it was.
 - No order is taken until the owner has set the limits. There are no default limits.
 - A thickness has to match one of the shop's exactly. At any other, the drawing's parts are rejected
   and the rest of the order goes on.

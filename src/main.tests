@@ -618,6 +618,30 @@ test "rounding still needs approval after a restart and a recheck" with scenario
   })
 }
 
+test "at a tolerance of 0, nothing that needs rounding is taken, rechecked or accepted"
+    with scenarios {
+  with_server(() => {
+    (ann, olga) = (sign_up("ann"), log_in("olga"))
+    retrying = ann.with_header("idempotency-key", "k")
+    path = send(retrying, one_drawing(noisy_plate))
+    expect olga.put("/shop", usual_shop.replace("0.1", "0")).status() == 200
+
+    refusal = ann.post("/orders", one_drawing(noisy_plate))
+    expect refusal.status() == 400 and refusal.text_at("error") == "rounding_beyond_tolerance"
+    expect send(retrying, one_drawing(noisy_plate)) == path and listed(ann, "") == [path]
+    expect ann.post("/orders", one_line("5.000000")).status() == 201
+
+    recheck = olga.post("{path}/recheck", "")
+    expect recheck.status() == 400 and recheck.text_at("error") == "rounding_beyond_tolerance"
+    approval = accept_one(0, 0).replace("[]", "[0]")
+    expect olga.post("{path}/decision", approval).text_at("error") == "limits_changed"
+
+    expect olga.put("/shop", usual_shop.replace("0.1", "0.001")).status() == 200
+    expect olga.post("{path}/recheck", "").int_at("revision") == 2
+    expect olga.post("{path}/decision", at_revision(approval, 2)).status() == 200
+  })
+}
+
 test "only the owner sets the limits, and any customer can read them" with scenarios {
   with_server(() => {
     (ann, olga) = (sign_up("ann"), log_in("olga"))

@@ -85,6 +85,10 @@ pub type Order {
             and @drawings[id.drawing].report.trims.size == 0))
     }
   }
+  // Rounding may move a point by 0.0007 mm, and no repair may move one beyond the tolerance.
+  claim every checked in @drawings {
+    checked.drawing.rounded == 0 or checked.limits.tolerance >= 0.001
+  }
 
 pub Order is store.Row
 pub Order is Equal
@@ -95,7 +99,16 @@ pub fn Order.new(
   received_at: Moment,
   take drawings: List<Checked>,
 ) -> Order {
+  confirm_rounding(drawings)
   Order { reference, customer, received_at, drawings }
+}
+
+fn confirm_rounding(drawings: [Checked]) {
+  for at, checked in drawings {
+    if checked.drawing.rounded > 0 and checked.limits.tolerance == 0 {
+      fail Refusal.rounding_beyond_tolerance(at)
+    }
+  }
 }
 
 pub type Refusal =
@@ -107,6 +120,7 @@ pub type Refusal =
   | repairs_not_approved(drawing: Size)
   | limits_changed(drawing: Size)
   | rules_changed(drawing: Size)
+  | rounding_beyond_tolerance(drawing: Size)
 
 // Whether this is what the customer sent as the other order, whatever has been made of it since.
 pub fn Order.is_sent_as(self, other: Order) -> Bool {
@@ -123,7 +137,9 @@ pub fn Order.is_revision_of(self, earlier: Order) -> Bool {
 
 // The same order, held to the rules and the shop's limits as they are now.
 pub fn Order.rechecked(self, shop: Shop) -> Order {
-  claim fails == (@decision is not none)
+  claim fails
+    == (@decision is not none
+      or (shop.tolerance == 0 and @drawings.any(checked => checked.drawing.rounded > 0)))
   claim if succeeds {
     result.is_sent_as(self) and result.revision == @revision + 1 and result.decision is none
   }
@@ -137,6 +153,7 @@ pub fn Order.rechecked(self, shop: Shop) -> Order {
 
   if @decision is not none { fail Refusal.already_decided }
   drawings = @drawings.map(checked => Checked(checked.drawing, shop))
+  confirm_rounding(drawings)
   Order {
     reference: @reference,
     customer: @customer,

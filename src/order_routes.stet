@@ -43,7 +43,11 @@ fn submit(caller: SignedIn<Text>, request: Request, new: NewOrder) -> Response {
 
   database.write(request, caller, (state, tx) => {
     id = tx.new_id()
-    order = Order(new.reference, caller_name(tx), tx.now, drawings)
+    customer = caller_name(tx)
+    order = Order(new.reference, customer, tx.now, drawings) catch refusal {
+      fail to_error(refusal)
+    }
+
     response = Created(summary_view(id, order.summary())).respond()
     state.add_order(id, tx.user_id, order)
     response
@@ -159,6 +163,10 @@ fn to_error(refusal: Refusal) -> error.Error {
     :rules_changed(drawing) => error.conflict(
       "drawing {drawing} needs a recheck under this release's rules",
       code: "rules_changed",
+    )
+    :rounding_beyond_tolerance(drawing) => error.bad_request(
+      "drawing {drawing} needs rounding, which a tolerance of 0 doesn't allow",
+      code: "rounding_beyond_tolerance",
     )
   }
 }
