@@ -18,7 +18,8 @@ data PartId { drawing: Int, part: Int }
 data NewDecision is Json { revision: Int, approve_repairs: List<Int>, accept: List<PartId> }
 data Decision is Json { accepted_cut_length: F64 }
 data Status { status: Text }
-data CheckedDrawing { parts: List<Status>, segments: List<Status> }
+data Repairs { rounded: Int }
+data CheckedDrawing { repairs: Repairs, parts: List<Status>, segments: List<Status> }
 data Order is Json { drawings: List<CheckedDrawing> }
 
 fn start() -> exec.Child {
@@ -81,6 +82,14 @@ fn export() -> Drawing {
   Drawing { name: "export", thickness: 2, segments }
 }
 
+// Adds a trace to every coordinate, which gives the longest of them 40 characters.
+fn with_noise(order: Str) -> Text {
+  noise = "." + "0".repeat(34) + "1"
+  var noisy = copy order
+  for after in [`,"y"`, `},"to"`, "}}"] { noisy = noisy.replace(after, noise + after) }
+  noisy
+}
+
 fn accept_all(owner: web.Client, id: Str, revision: Int, approve_repairs: [Int]) -> Decision {
   accept = List.filled_by(5, drawing => PartId { drawing, part: 0 })
   owner.post_json<Decision>("/orders/{id}/decision", json.encode(NewDecision {
@@ -124,6 +133,19 @@ fn main() {
   _ = owner.post("/orders/{id}/recheck", :empty)
   if accept_all(owner, id, 2, []).accepted_cut_length != 270_100.0 {
     panic("the cut length is wrong")
+  }
+
+  noisy = ann.post_json<Receipt>("/orders", with_noise(json.encode(NewOrder {
+    reference: "largest from CAD",
+    drawings: panels,
+  }))).id
+
+  if accept_all(owner, noisy, 1, [0, 1, 2, 3, 4]).accepted_cut_length != 270_100.0 {
+    panic("the rounded cut length is wrong")
+  }
+
+  if ann.get_json<Order>("/orders/{noisy}").drawings.sum(each => each.repairs.rounded) != 200_000 {
+    panic("a rounded coordinate wasn't counted")
   }
 
   _ = owner.request("/shop", web.Request {
