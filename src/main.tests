@@ -472,6 +472,7 @@ test "a coordinate is refused unless it has at most 40 characters, and rounds in
       expect refusal.status() == 400 and refusal.text_at("field") == "drawings[0].segments[0].to.x"
     }
 
+    expect ann.post("/orders", one_line("true")).contains("must be a number")
     expect listed(ann, "").is_empty()
     for (x, shown) in [
       ("100000", "100000.000"),
@@ -480,6 +481,7 @@ test "a coordinate is refused unless it has at most 40 characters, and rounds in
       ("1.25000", "1.250"),
       ("1e2", "100.000"),
       (`"1.5"`, "1.500"),
+      (" 1.5\n", "1.500"),
       ("0.0001", "0.000"),
       ("100000.0004", "100000.000"),
       ("1e-400", "0.000"),

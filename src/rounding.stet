@@ -9,17 +9,25 @@ const max_characters = 40
 // A coordinate from a request. `is_changed` says whether the value that was written is another.
 pub data Rounded { value: Coordinate, is_changed: Bool }
 
-pub Rounded is Shown, FromText {
-  is_number = true
-  misfit = "must be a number from -100000 to 100000, in up to 40 characters"
+// With FromText, a client who sent `true` would be told that it must be a string.
+pub Rounded is StandIn {
+  rejection = "must be a number from -100000 to 100000, in up to 40 characters"
 
-  fn text(self) -> Text { @value.text() }
+  fn stand_in(self) -> json.RawJson { json.encode_raw(@value) }
 
-  fn read(text: Str) -> Rounded? {
-    // A number may be in quotes, where nothing else has checked its spelling.
-    if text.size > max_characters or json.Number.of(text) is none { return none }
-    round(try decimal.split(text))
+  // Like any other length, it may be in quotes.
+  fn from_stand_in(take raw: json.RawJson) -> Rounded? {
+    if json.unquote(raw.text()) is some(text) {
+      Rounded.read(text)
+    } else {
+      Rounded.read(raw.text())
+    }
   }
+}
+
+fn Rounded.read(text: Str) -> Rounded? {
+  if text.size > max_characters or json.Number.of(text) is none { return none }
+  round(try decimal.split(text))
 }
 
 // Takes halves away from zero. Returns none if the result is out of range.

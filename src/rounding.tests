@@ -5,7 +5,7 @@ test "a CAD program's noise is rounded away" {
   expect Rounded.read("12.700000000000001") == changed(12.7)
   expect Rounded.read("49.99999999999999") == changed(50)
   expect Rounded.read("6.123233995736766e-17") == changed(0)
-  expect Rounded.read("-1.2246467991473532e-16")?.text() == "0.000"
+  expect Rounded.read("-1.2246467991473532e-16")?.value.text() == "0.000"
 }
 
 test "a half goes away from zero, by digits that a float would lose" {
