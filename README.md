@@ -55,13 +55,25 @@ accepts it:
 | `POST /orders/:id/recheck` | estimator | Checks a waiting order against the current rules and limits, as a new `revision` |
 | `GET /healthz` | anyone | Says whether the server is up |
 
-Lengths are millimeters with up to three decimal places. Drawings, parts, segments and errors are
-numbered by their positions, from 0. In a report, each drawing has:
+Lengths are millimeters. Thicknesses and the shop's limits have three decimal places at most. A
+segment's `x` and `y` may have any number, with or without an exponent, in up to 40 characters. Each
+is rounded to the nearest 0.001, by its digits as written and with halves away from zero, and the
+drawing is then repaired and checked as usual. One that's longer, or that rounds to beyond 100,000
+either way, gets 400, which names its `field`.
 
-- `segments`: each as it was sent, with a `status`. It's `used` in a `part`, a `duplicate` that's
-  the `duplicate_of` another segment, or `faulty` with the number of an `error`.
+Rounding is a repair, so a drawing with any needs the estimator's approval, after a recheck as well.
+No repair may exceed the tolerance, so while that's 0, sending or rechecking an order that needs
+rounding gets 400 `rounding_beyond_tolerance`.
+
+Reports give the rounded numbers, and never a zero with a minus sign. Drawings, parts, segments and
+errors are numbered by their positions, from 0. In a report, each drawing has:
+
+- `segments`: each as it was sent, but rounded, with a `status`. It's `used` in a `part`, a
+  `duplicate` that's the `duplicate_of` another segment, or `faulty` with the number of an `error`.
 - `repairs`: the ends that were moved, the duplicates that were dropped, the stretches that were
-  removed as `trims`, and whether all that's `approved`.
+  removed as `trims`, how many coordinates were `rounded`, and whether all that's `approved`.
+  `rounded` counts each `x` and `y` whose value changed, at both ends of every segment, whatever its
+  status. So 100.000000 doesn't count, and orders from before there was rounding show 0.
 - `errors`: what's wrong with the faulty segments. Each has a `code`, a `message`, the point that
   it's `at` and the `segments` there. [src/fault.stet](src/fault.stet) lists the codes.
 - `parts`: each with its `outline`, `holes`, `bends`, `cut_length` and own `errors`. An error about
@@ -101,6 +113,8 @@ bend that's drawn thousands of times, each a little off, across a thousand holes
 
 ## What's proved, checked and tested
 
+A drawing "as it was sent" here means once it's been rounded, and distances are measured from there.
+
 **Checked on every call, by an audit that's proved.** Each report has to pass
 [the audit](src/audit.stet) before it's saved, or else the request gets 500. It's proved that no
 inspection skips it, and that a report which passes meets [these rules](src/rules.stet). They're
@@ -130,7 +144,8 @@ would pass it.
 
 **Checked on every call, by a test that's proved.** A part that's good with `trim` off is in the
 report, unchanged, with it on. A drawing is left untrimmed if its trims would break that rule, or
-the audit's rule on what may be dropped.
+the audit's rule on what may be dropped. No order holds a rounded drawing that was checked at a
+tolerance of 0.
 
 **Proved**
 - The tests for whether lines touch, whether a point is near a line and whether lines are far enough
@@ -138,13 +153,16 @@ the audit's rule on what may be dropped.
   and can't change along a path that doesn't meet it.
 - Closing gaps drops no segment, and moves no end farther than the tolerance.
 - A part that's accepted has no errors in its report, and its drawing's repairs, if any, were
-  approved, trims included. When it was accepted, the drawing had been checked against the limits
-  then in force, by a release with the same version of the rules.
+  approved, trims and rounding included. When it was accepted, the drawing had been checked against
+  the limits then in force, by a release with the same version of the rules.
+- A drawing's `rounded` is above 0 exactly when one of its coordinates was read as changed. Reading
+  them is only tested.
 - Deciding an order fails if it's already decided, or has been rechecked since the revision that the
   estimator named. Otherwise it only fails for breaking the rule above, or for naming a drawing or a
   part that doesn't exist.
-- A recheck keeps the drawings as they were sent, and holds each to today's rules and the limits
-  that it's given.
+- A recheck keeps the drawings as they were sent, with their `rounded`, and holds each to today's
+  rules and the limits that it's given. Checking an order again only fails if it's decided, or was rounded
+  and the tolerance is now 0.
 - The parts, repairs and segment statuses that are put in a reply are those of the stored report.
 - No route, including one that's added later, can break [the store's rules](src/state.stet), which
   are checked at every change as well. These proofs trust sign-in and the store's own code.
@@ -160,6 +178,8 @@ the audit's rule on what may be dropped.
 **Only checked at each change:** the limit on how much a customer may have waiting.
 
 **Only tested**
+- That each coordinate is rounded to the right value or refused, that a change to its value is
+  noticed, and that `rounded` is the right number.
 - That good parts are found and pass the audit when they're turned, shuffled, doubled and left
   gaping. That includes arcs of segments from 0.03 mm up, at a tolerance of 0.1 mm. NOTES.md says
   which flaws can't be repaired.
