@@ -152,17 +152,17 @@ tolerance of 0.
   apart give exactly the right answer. The test for being inside a loop is false far from the loop,
   and can't change along a path that doesn't meet it.
 - Closing gaps drops no segment, and moves no end farther than the tolerance.
+- A drawing's `rounded` is above 0 exactly when one of its coordinates was read as changed. Reading
+  them is only tested.
 - A part that's accepted has no errors in its report, and its drawing's repairs, if any, were
   approved, trims and rounding included. When it was accepted, the drawing had been checked against
   the limits then in force, by a release with the same version of the rules.
-- A drawing's `rounded` is above 0 exactly when one of its coordinates was read as changed. Reading
-  them is only tested.
 - Deciding an order fails if it's already decided, or has been rechecked since the revision that the
   estimator named. Otherwise it only fails for breaking the rule above, or for naming a drawing or a
   part that doesn't exist.
 - A recheck keeps the drawings as they were sent, with their `rounded`, and holds each to today's
-  rules and the limits that it's given. Checking an order again only fails if it's decided, or was rounded
-  and the tolerance is now 0.
+  rules and the limits that it's given. Checking an order again only fails if it's decided, or was
+  rounded and the tolerance is now 0.
 - The parts, repairs and segment statuses that are put in a reply are those of the stored report.
 - No route, including one that's added later, can break [the store's rules](src/state.stet), which
   are checked at every change as well. These proofs trust sign-in and the store's own code.
