@@ -113,25 +113,30 @@ bend that's drawn thousands of times, each a little off, across a thousand holes
 
 ## What's proved, checked and tested
 
-A drawing "as it was sent" here means once it's been rounded, and distances are measured from there.
+Here, a drawing "as it was sent" is the drawing once it's been rounded, and distances are measured
+from there. So an end may finish 0.0007 mm more than the tolerance from what was written.
 
-**Checked on every call, by an audit that's proved.** Each report has to pass
+**Checked on every call, by an audit that's proved.** Each new report has to pass
 [the audit](src/audit.stet) before it's saved, or else the request gets 500. It's proved that no
-inspection skips it, and that a report which passes meets [these rules](src/rules.stet). They're
-stated for [every point of every line](src/plane.stet), and use none of the program's own geometry.
+report skips it, and that one which passes meets [these rules](src/rules.stet), at
+[every point of every line](src/plane.stet):
 - Each part has one closed outline that doesn't cross itself, with all its holes inside it and none
   in another. No part is inside another, or touches it.
 - Each part's edges are the segments that were sent, less the listed trims. Any end that moved is
-  listed and is within the tolerance. Its bends are straight and end on its own edges, to within the
-  tolerance.
+  listed and is within the tolerance.
+- Each bend is straight and ends on its part's edges, to within the tolerance. A fold that passes
+  through holes is several bends, and the audit doesn't ask that they line up.
 - Each segment is used, is listed as a duplicate of a kept one, or is faulty. A used one is in its
-  part once for each stretch that's left of it. A faulty one's error names a segment of the same
-  tangle, and is located on that tangle, give or take twice the tolerance.
+  part once for each stretch that's left of it.
+- A faulty segment's error is about that segment, or faulty lines that it's joined to. It names one
+  of them and is located on one, give or take twice the tolerance.
 - With `trim` off there are no trims, and a duplicate is within the tolerance of its original.
-- With it on, trims are in order and lie on their lines as drawn. Apart from specks and their
-  doubles, each trim and duplicate lies along kept lines of its kind, as they were before gaps were
-  closed. A bend's may also lie along a part's edge, or be off the metal of every part. That's to
-  within the tolerance, and 0.003 mm for rounding. A speck is a cut no longer than the tolerance.
+- With it on, trims are in order and lie on their lines as drawn. Only these may be dropped:
+  - A speck, which is a cut no longer than the tolerance, and its doubles.
+  - A stretch that lies along kept lines of its kind, as they were before gaps were closed.
+  - A stretch of a bend that lies along a part's edge, or is off the metal of every part.
+
+  To lie along a line is to be within the tolerance of it, plus 0.003 mm for rounding.
 - A good part has no faulty line on or inside it, apart from what was trimmed away, and isn't among
   broken cuts, as the hole of a broken outline would be.
 - A good part's holes keep their spacing from each other, from the outline and from any bend that
@@ -139,41 +144,45 @@ stated for [every point of every line](src/plane.stet), and use none of the prog
 - At every point of each bend, a good part's flanges are as wide as NOTES.md asks. That's up to the
   outline, the next bend, a hole that the bend ends on, and a hole alongside more than half of it.
 
-The steps that build a report aren't proved to pass the audit, and a report that rejected every part
-would pass it.
+It isn't proved that a good part is found: a report that rejected every part would pass the audit.
+Nor is it proved that every drawing gets a report that passes.
 
-**Checked on every call, by a test that's proved.** A part that's good with `trim` off is in the
-report, unchanged, with it on. A drawing is left untrimmed if its trims would break that rule, or
-the audit's rule on what may be dropped. No order holds a rounded drawing that was checked at a
-tolerance of 0.
+**Also checked on every call,** by checks that are proved to be enough:
+- A part that's good with `trim` off is in the report, unchanged, with it on. A drawing is left
+  untrimmed if its trims would break this rule, or the one above on what may be dropped.
+- No order holds a rounded drawing that was checked at a tolerance of 0.
 
-**Proved**
-- The tests for whether lines touch, whether a point is near a line and whether lines are far enough
-  apart give exactly the right answer. The test for being inside a loop is false far from the loop,
-  and can't change along a path that doesn't meet it.
+**Proved.** These start from a request that's been read, and end at the values for its reply. Reading
+the one and writing the other are only tested.
+- Whether two lines touch, whether a point is near a line and whether two lines are far enough apart
+  are all answered exactly. A point that's far from a loop doesn't count as inside it, and being
+  inside can only change on a path that meets the loop.
 - Closing gaps drops no segment, and moves no end farther than the tolerance.
-- A drawing's `rounded` is above 0 exactly when one of its coordinates was read as changed. Reading
-  them is only tested.
+- A drawing's `rounded` is above 0 exactly when one of its coordinates was read as changed.
 - A part that's accepted has no errors in its report, and its drawing's repairs, if any, were
   approved, trims and rounding included. When it was accepted, the drawing had been checked against
   the limits then in force, by a release with the same version of the rules.
-- Deciding an order fails if it's already decided, or has been rechecked since the revision that the
-  estimator named. Otherwise it only fails for breaking the rule above, or for naming a drawing or a
-  part that doesn't exist.
+- An order refuses a decision if it's already decided, or has been rechecked since the revision that
+  the estimator named. Otherwise it only refuses one for breaking the rule above, or for naming a
+  drawing or a part that doesn't exist.
 - A recheck keeps the drawings as they were sent, with their `rounded`, and holds each to today's
-  rules and the limits that it's given. Checking an order again only fails if it's decided, or was
-  rounded and the tolerance is now 0.
-- The parts, repairs and segment statuses that are put in a reply are those of the stored report.
+  rules and the limits that it's given. It's refused if the order is decided, or was rounded and the
+  tolerance is now 0. It isn't proved that any other recheck goes through: one can be stopped at the
+  time limit, or get 409 `revision_changed` if another finishes first.
+- A drawing in a reply has the stored report's outlines, holes, bends, moves, duplicates, trims,
+  `rounded` and segment statuses, and is right about which parts are rejected and which are accepted.
+  The errors that it shows, its cut lengths and its `approved` are only tested.
 - No route, including one that's added later, can break [the store's rules](src/state.stet), which
   are checked at every change as well. These proofs trust sign-in and the store's own code.
   - Only the owner sets the limits, and only an estimator decides an order or changes its report.
+    That only the owner can make someone an estimator is only tested.
   - A stored order keeps its customer and its drawings, and only that customer can remove it.
   - A report only changes with a new revision, and a decided order never changes or goes away. A
     recheck meets this and the rule above by testing its own result, just before it's saved.
   - Each order is saved with the summary that lists show, and no summary without its order.
-- A stored order is only opened for its customer or an estimator, apart from by the store's own
-  rules. Looking up an id gives a customer [the same answer](src/privacy.stet) whatever anyone else
-  has sent. That the routes use that lookup, and that lists give nothing away, is only tested.
+- A stored order is only read for its customer or an estimator, or to check the store's rules.
+  Looking up an id gives a customer [the same answer](src/privacy.stet) whatever anyone else has
+  sent. That the routes use that lookup, and that lists give nothing away, is only tested.
 
 **Only checked at each change:** the limit on how much a customer may have waiting.
 
@@ -187,7 +196,8 @@ tolerance of 0.
 - That trimming does all that it should, and stops where it should: which lines overlap, where each
   new end is, which bends are trimmed, and that a speck has a loose end.
 - Which pieces make one bend, and whether it can be folded: that it stays on the metal, carries on
-  beyond a hole, and crosses no other, on the metal or in a hole.
+  beyond a hole, and crosses no other, on the metal or in a hole. A fold is only held straight across
+  one hole at a time, so one that drifts over several can be accepted ([REVIEWS.md](REVIEWS.md)).
 - That a faulty line rejects a part that it's only near, and that an error has the right code and
   measurement. Where a part's own errors are located.
 - That a flange which is wide enough isn't rejected, and that a narrow one is reported at its worst
@@ -195,5 +205,7 @@ tolerance of 0.
 - That an earlier release's orders still open, and get `rules_changed` only if its rules differed.
   Raising the rules' version is up to whoever changes them. Tests of 600 drawings remind them, but
   can miss a change.
-- Cut lengths, that a request is saved as it was sent, and the JSON that's sent back.
+- Cut lengths, and the JSON that's sent back.
+- That what's saved is what was asked for: the drawings that the customer sent, and the approvals and
+  parts that the estimator listed.
 - That orders and decisions survive crashes, disk faults and simultaneous requests.
