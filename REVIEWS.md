@@ -71,3 +71,70 @@ README.md or NOTES.md allows each of these, but it could hurt a user.
   text, a tolerance of 0, a restart, a kill while busy, a second server on the same data, and each of
   the journal's files cut short.
 - Not tried: the upgrade from an earlier release, which has tests, and a customer's waiting limit.
+
+## 2027-01-07, a second review, of 29b04c4
+
+The code is the same as above, so both bugs there are still open. This review looked where that one
+didn't. It has the same limits and plate, and everything was seen over HTTP, on the built server.
+
+### Bugs, worst first
+
+**1. Someone who signs up with an email address can't be made an estimator.**
+- Input: `POST /join` with `{"name": "ed@shop.com", "password": "another password"}`. Then, as the
+  owner, `PUT /estimators/ed@shop.com`.
+- Right answer: 204, and Ed is an estimator. README.md says that this route appoints one, and gives
+  no rule about names. The account is real: it signs up, logs in and sends orders. If such names
+  aren't meant for staff, the sign-up or the refusal should say so.
+- What it did: 404 `not_found`, "it wasn't found", just as for a name that nobody has. Ed's recheck
+  then got 403. It's the same with `%40` for the `@`, and for `ed@shop`, while `ed.smith`, `Ed Smith`
+  and `José` are appointed. No route renames an account or confirms its address, so Ed has to guess
+  the reason and sign up again.
+
+**2. A short cut that crosses a side at right angles is called a duplicate of that side.** This one
+is small, since the cut is at most twice the tolerance long.
+- Input, with `trim` off or on: the plate, and a cut from (50,-0.1) to (50,0.1).
+- Right answer: the cut is faulty, with `crossing`. NOTES.md says that a duplicate "doesn't lead away
+  from it by half its length or more", and this one leads straight away. It's too long for a speck.
+- What it did: the cut was a `duplicate` of segment 0, the part was `good`, and accepting it with its
+  repairs got 200. A shorter cut on the same line, from (50,-0.02) to (50,0.1), gets `crossing` and
+  leaves no part.
+
+### For the owner to decide
+README.md or NOTES.md allows each of these, or doesn't speak of it, but it could hurt a user.
+- **With `trim` on, two sound parts in a row are both rejected if their bends' overruns meet.** Take
+  the plate, a copy moved by (105,0), and bends from (-3,25) to (103,25) and from (102,25) to
+  (208,25). Each bend is on one part only, but they're read as one bend across two, and get
+  `bend_end_off_edge`. With the second part and its bend 2 mm farther off, both are good.
+- **With `trim` on, a hole that's very near a bend passes, though one that's farther off doesn't.**
+  The plate with a bend from (0,25) to (100,25) and the hole (40,25.1), (60,25.1), (60,40), (40,40) is
+  accepted, since the bend is trimmed beside the hole. With `trim` off it's `hole_too_close`, as it
+  is at 25.101 or 28.9 with `trim` on. So is a 2 mm round hole at 0.05 from the bend with `trim` off,
+  and that too is good with it on.
+- **No password can be changed, and no owner can be removed.** After a restart with a new
+  `OWNER_PASSWORD`, the old one still works and the new one gets 401. A new `OWNER_NAME` adds a second
+  owner, who gets 403 for dismissing the first, and the first can still set the limits. So a leaked
+  owner's password works for good.
+- **A hole that's drawn twice on the very same circle can stay an error with `trim` on.** A 3 mm hole
+  with 16 sides and again with 64 is good, but with 16 and 128 it gets `branch`. README.md only warns
+  of a fine arc that's doubled "a little way off".
+- **An outline that's marked as bends leaves its hole as a good part.** The plate as four bends, with
+  the hole (40,20), (60,20), (60,30), (40,30), gives one good part of cut length 60, which can be
+  accepted. The bends are listed as errors, but reject nothing.
+
+### Also tried, with no bug found
+- Upgrades from data that was written by builds of 5410c5c, 0ba1bd9 and 0665612. Orders read as
+  before, sessions and idempotency keys still worked, and only the first got `rules_changed`.
+- 10,000 flawed drawings against the builds of 0665612, with `trim` off and on, and of 0ba1bd9. Every
+  report was the same as today's, apart from the new fields.
+- The waiting limits: 1,020 orders from eight callers at once, of which exactly 1,000 were taken, and
+  the limit on segments. Withdrawing or deciding frees a place, and a refused order can be retried
+  under its key. A decision on 12,500 parts, and unknown or repeated fields.
+- 100,000 random coordinates, against exact decimal rounding. Every value and count was right.
+- 8,000 notched and pierced drawings with folds, each also mirrored, turned and moved to the edge of
+  the range. Of those with one part, one was judged differently once turned, because of the
+  rectangle around a stray bend, as NOTES.md allows.
+- 20,000 round holes that were doubled, divided afresh or left gaping, at tolerances from 0.05 to
+  0.5. No good part lost its hole. Two with shaky ends were cut over 12% longer than the true circle.
+- 36,000 drawings at tolerances from 2 to 100,000, with limits from 0 to 100,000. None got a 500.
+- Seventeen kinds of large drawing, such as grilles, spirals, hatching and wrong units. The slowest
+  took 3 s.
