@@ -2,10 +2,13 @@
 // from whole fold lines, whose answer is plain, and then draw them as a customer might.
 import random
 import ./drawing { Segment }
+import ./fault { Code }
 import ./geometry { Coordinate, Line, Mm }
 import ./inspection { inspect }
 import ./shop { Limits, Sheet }
-import ./sketch { Step, bend, jumbled, line, polygon, rectangle, usual_limits }
+import ./sketch {
+  Step, at, bend, jumbled, line, polygon, rectangle, rotated, trimming, usual_limits,
+}
 
 // With no least width or spacing, a part is only rejected if it can't be folded.
 const any_width = Limits {
@@ -29,8 +32,8 @@ test "folds are good unless two of them cross, whatever slots they pass through"
   seed: u64,
 ) {
   var rng = random.new(seed), segments = rectangle(0, 0, 200, 100), from = 0
-  for at, (bottom, top) in [(15, 30), (40, 60), (70, 85)] {
-    if not has_slot[at] { continue }
+  for i, (bottom, top) in [(15, 30), (40, 60), (70, 85)] {
+    if not has_slot[i] { continue }
     segments.append(rectangle(10, Mm(bottom), 190, Mm(top)))
     for fold in folds { segments.push(fold.piece(from, bottom)) }
     from = top
@@ -58,8 +61,8 @@ test "a row of mitered flanges is good, however narrow the notches between them"
 ) {
   var rng = random.new(seed), teeth: List<(Coordinate, Coordinate)> = [(0, 10)]
   var bends = List<Segment>()
-  for at, notch in notches {
-    (start, x, y) = (teeth[teeth.size - 1], Mm(50 * at + 50), notch.offset + 10)
+  for i, notch in notches {
+    (start, x, y) = (teeth[teeth.size - 1], Mm(50 * i + 50), notch.offset + 10)
     bends.push(bend(start.0, start.1, x, y))
     teeth.extend([(start.0 + 10, -2), (x - 10, -2), (x, y), (x + notch.opening, y)])
   }
@@ -94,4 +97,51 @@ test "a bend in any pieces is good just if every joint is within the tolerance o
 
   [part] = inspect(jumbled(segments, edit rng), usual_limits).parts else panic("it's one part")
   expect part.is_good() == joints.first_items(9).all(joint => joint.offset.abs() <= 0.1)
+}
+
+const two_slots =
+  rectangle(0, 0, 400, 100) + rectangle(4, 40, 198, 65) + rectangle(202, 40, 396, 65)
+
+// The drawing has one part, whose only error is that a fold isn't complete.
+fn expect_incomplete(segments: [Segment], limits: Limits) {
+  [part] = inspect(segments, limits).parts else panic("it's one part")
+  expect part.errors.map(error => error.code) == [Code.bend_incomplete]
+  expect segments.any(it => it.kind == :bend and [it.from, it.to].has(part.errors[0].at))
+}
+
+test "a fold through two slots has to be straight from end to end" {
+  y: Coordinate = each(54, 50.101, 50.1, 50)
+  limits = each(usual_limits, trimming)
+  segments = two_slots + [bend(0, 50, 4, 50), bend(198, y, 202, y), bend(396, 50, 400, 50)]
+  if y > 50.1 { return expect_incomplete(segments, limits) }
+
+  [part] = inspect(segments, limits).parts else panic("it's one part")
+  expect part.is_good() and part.bends.size == 3 and part.cut_length() == 1876
+}
+
+test "one bend across two slots is trimmed to a straight fold" {
+  [part] = inspect(two_slots + [bend(0, 50, 400, 50)], trimming).parts else panic("it's one part")
+  expect part.is_good() and part.bends.size == 3 and part.cut_length() == 1876
+}
+
+test "a fold can't be a ring" {
+  var segments = rectangle(-400, -400, 400, 400)
+  for i in 0..288 {
+    (angle, next) = ((1.25 * F64(i)).to_radians(), (1.25 * F64(i + 1)).to_radians())
+    for side in rectangle(-1, 299, 1, 301) {
+      segments.push(Segment {
+        ..side,
+        from: rotated(side.from, angle),
+        to: rotated(side.to, angle),
+      })
+    }
+
+    segments.push(Segment {
+      kind: :bend,
+      from: rotated(at(-1, 300), angle),
+      to: rotated(at(1, 300), next),
+    })
+  }
+
+  expect_incomplete(segments, each(usual_limits, trimming))
 }
