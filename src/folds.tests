@@ -145,3 +145,38 @@ test "a fold can't be a ring" {
 
   expect_incomplete(segments, each(usual_limits, trimming))
 }
+
+// The same lines, turned about the origin by a 3-4-5 angle. That's exact for multiples of 0.005.
+fn slanted(segments: [Segment]) -> List<Segment> {
+  angle = 3.0.atan2(4.0)
+  segments.map(it => Segment { ..it, from: rotated(it.from, angle), to: rotated(it.to, angle) })
+}
+
+// A short bend between two slots: how far its start is off the straight, and how much farther its
+// end is, both in steps of a quarter of the tolerance.
+type Drift = Int where -6 <= it <= 6
+type Tilt = Int where -1 <= it <= 1
+type Bridges = List<(Drift, Tilt)> where it.size <= 5
+
+// The slots are so much longer than the bends between them that any two neighbors are in line.
+test "a fold through any slots is good just if every end is within the tolerance of straight" (
+  bridges: Bridges,
+  is_slanted: Bool,
+  trim: Bool,
+  seed: u64,
+) {
+  var rng = random.new(seed)
+  drifts: List<(Drift, Tilt)> = [(0, 0)] + bridges + [(0, 0)]
+  var segments = rectangle(0, -50, Mm(100 * drifts.size - 96), 50)
+  for i, (drift, tilt) in drifts {
+    x = Mm(100 * i)
+    if i > 0 { segments.append(rectangle(x - 96, -10, x, 10)) }
+    segments.push(bend(x, Mm.units(25 * drift), x + 4, Mm.units(25 * (drift + tilt))))
+  }
+
+  is_straight = segments.all(it => it.kind == :cut or max(it.from.y.abs(), it.to.y.abs()) <= 0.1)
+  drawn = jumbled(if is_slanted { slanted(segments) } else { segments }, edit rng)
+  [part] = inspect(drawn, Limits { ..usual_limits, trim }).parts else panic("it's one part")
+  expect part.errors.map(error => error.code)
+    == if is_straight { [] } else { [Code.bend_incomplete] }
+}

@@ -4,7 +4,7 @@ import ./drawing { Chain, Edge, Kind, Segment }
 import ./fault { Code, Fault }
 import ./geometry { Line, Point }
 import ./plane { square }
-import ./report { Fate, Move, Part, Report, Trim }
+import ./report { Fate, Leg, Move, Part, Report, Trim }
 import ./shape { Shape }
 import ./shop { Limits, Sheet }
 
@@ -23,7 +23,8 @@ pub spec fn hold(report: Report, segments: [Segment], limits: Limits) -> Bool {
         and bends_are_on(part, tolerance)
         and (part.errors.size > 0
           or (lacks_nothing(part.shape.outline, report, shortened(segments, left))
-            and meets_limits(part, limits)))
+            and meets_limits(part, limits)
+            and can_be_folded(part, tolerance)))
     }
 }
 
@@ -294,6 +295,47 @@ pub spec fn span(run: Chain) -> Line { Line { from: run[0].from, to: run[run.siz
 
 pub spec fn is_on(point: Point, edges: [Edge], tolerance: Int) -> Bool {
   any edge in edges { plane.passes_within(edge.line(), point, tolerance) }
+}
+
+// Each bend is in one fold, and each fold runs straight across the metal.
+pub spec fn can_be_folded(part: Part, tolerance: Int) -> Bool {
+  any folds: List<List<Leg>> {
+    (every fold in folds {
+      divides(fold, part, tolerance) and is_straight(fold, tolerance)
+    })
+      and every at in 0..part.bends.size {
+        folds.sum(fold => fold.count(leg => leg.bend == at)) == 1
+      }
+  }
+}
+
+// Each bend ends on the loop that the next starts on, and the last on the one that the first does.
+pub spec fn divides(fold: [Leg], part: Part, tolerance: Int) -> Bool {
+  every i, leg in fold {
+    part.bends.get(leg.bend) is some(run)
+      and (leg.line == span(run) or leg.line == Line { from: span(run).to, to: span(run).from })
+      and (if leg.reaches == 0 {
+        some(part.shape.outline)
+      } else {
+        part.shape.holes.get(leg.reaches - 1)
+      }) is some(edges)
+      and is_on(leg.line.to, edges, tolerance)
+      and is_on(fold[if i == fold.size - 1 { 0 } else { i + 1 }].line.from, edges, tolerance)
+  }
+}
+
+// The fold has two outer ends, and every end is within the tolerance of the line between them.
+pub spec fn is_straight(fold: [Leg], tolerance: Int) -> Bool {
+  any line: Line {
+    has_end(fold, line.from) and has_end(fold, line.to) and every leg in fold {
+      plane.passes_within(line, leg.line.from, tolerance)
+        and plane.passes_within(line, leg.line.to, tolerance)
+    }
+  }
+}
+
+pub spec fn has_end(fold: [Leg], end: Point) -> Bool {
+  any leg in fold { leg.line.from == end or leg.line.to == end }
 }
 
 // A flange is wide enough up to the outline, each other bend, a hole that its bend ends on, and a
