@@ -25,6 +25,7 @@
    dropped lies within the tolerance of kept stretches of its kind, or is bend that's off the metal.
 10. Every stretch that's trimmed from an accepted part's lines was listed, and approved.
 11. A part that's good with trimming off is good, and unchanged, with it on.
+12. Every fold of an accepted part is straight from end to end, to within the tolerance.
 
 ## Other rules
 **Input**
@@ -116,6 +117,12 @@
 - Unless it's trimmed, a bend is drawn up to a hole and on from its other side, and not across it.
   One that stops at a hole has to carry on in line, so that the two are straight to within the
   tolerance. Bends may meet at their ends, but not cross, even in a hole that they both pass through.
+- A fold is all the bends that carry on from one another through holes. It has to have two outer
+  ends, with every bend's ends within the tolerance of the straight line between them. So it can't
+  drift, fork or go round in a ring. If it does, the part gets `bend_incomplete`, at the end that
+  strays farthest or that nothing is left to carry on from.
+- Where several bends are in line with one that reaches a hole, the straightest carries it on. So
+  folds side by side stay apart. A bend with both ends on one hole is a tab's, and a fold of its own.
 - A flange's width is measured at right angles to its bend, on both sides, to the outline, the next
   bend, or a hole that the bend ends on.
 - Any other hole bounds the flange too if it lies alongside more than half of the bend. That's from

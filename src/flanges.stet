@@ -2,6 +2,7 @@
 import ./bends { Bend, crosses }
 import ./drawing { Chain, Edge }
 import ./fault { Fault }
+import ./folds { are_in_line, find_folds }
 import ./geometry { Length, Line, Mm, Point, root }
 import ./nearby { Nearby }
 import ./shape { Shape, bounds_of }
@@ -14,6 +15,7 @@ pub fn bend_faults(shape: Shape, bends: [Bend], sheet: Sheet, tolerance: Length)
   edges = bends.map(bend => bend.as_edge())
   index = Nearby(edges.map(edge => edge.line().bounds()))
   hidden = crossings_in_holes(bends, tolerance)
+  flawed = flawed_folds(bends, tolerance)
 
   // For each of `Shape.loops`, a bend for each end that's on it.
   var ends_on = List.filled(shape.holes.size + 1, List<Line>())
@@ -39,7 +41,7 @@ pub fn bend_faults(shape: Shape, bends: [Bend], sheet: Sheet, tolerance: Length)
         neighbors.filter(other => other < at).map(other => edges[other]),
         tolerance,
       ) else hidden.get(at),
-      dead_end(bend, ends_on, tolerance),
+      dead_end(bend, ends_on, tolerance) else flawed.get(at),
       narrow_flange(bend, borders, sheet.min_flange_width, tolerance),
       cuts.crowding([edges[at]], sheet.min_hole_spacing, each => not bend.is_bordered_by(each)),
     ]
@@ -134,27 +136,16 @@ fn dead_end(bend: Bend, ends_on: [List<Line>], tolerance: Length) -> Fault? {
   none
 }
 
-fn are_in_line(a: Line, b: Line, tolerance: Length) -> Bool {
-  // Most pairs are far from it. If a triangle fits in a strip, twice its area is at most the
-  // strip's width times its longest side, and no side is longer than the way round by the other
-  // two.
-  way_round = grid_distance(a.from, a.to) + grid_distance(a.from, b.from)
-  if a.across(b.from).abs() > 2 * tolerance.units * way_round { return false }
-
-  // Draw a line between the outermost ends, since carrying a short bend on would magnify its error.
-  (first, last) = if a.along(b.from) <= a.along(b.to) { (b.from, b.to) } else { (b.to, b.from) }
-  span = Line {
-    from: if a.along(first) < 0 { first } else { a.from },
-    to: if a.along(last) > a.squared_length() { last } else { a.to },
+// Each fault is listed under the position of the bend that it names.
+fn flawed_folds(bends: [Bend], tolerance: Length) -> Map<Size, Fault> {
+  var faults = Map<Size, Fault>()
+  for fold in find_folds(bends, tolerance) {
+    (bend, at) = fold.flaw(tolerance) else continue
+    faults[bend] = Fault { code: :bend_incomplete, at, segments: [bends[bend].run[0].segment] }
   }
 
-  span.is_near(first, tolerance)
-    and span.is_near(last, tolerance)
-    and span.is_near(a.from, tolerance)
-    and span.is_near(a.to, tolerance)
+  faults
 }
-
-fn grid_distance(a: Point, b: Point) -> Int { ((b.x - a.x).abs() + (b.y - a.y).abs()).units }
 
 fn narrow_flange(bend: Bend, borders: [Edge], limit: Length, tolerance: Length) -> Fault? {
   demand = Demand(bend.line(), limit, tolerance)

@@ -3,7 +3,7 @@
 import random
 import ./drawing { Segment }
 import ./fault { Code }
-import ./geometry { Coordinate, Line, Mm }
+import ./geometry { Coordinate }
 import ./inspection { inspect }
 import ./shop { Limits, Sheet }
 import ./sketch {
@@ -17,17 +17,17 @@ const any_width = Limits {
 }
 
 // A fold across a plate that's 100 high, from one of five places on the bottom to one on the top.
-data Fold { bottom: Step, top: Step }
+data Crease { bottom: Step, top: Step }
 
-fn Fold.line(self) -> Line { line(Mm(20 + 40 * @bottom), 0, Mm(20 + 40 * @top), 100) }
+fn Crease.line(self) -> Line { line(Mm(20 + 40 * @bottom), 0, Mm(20 + 40 * @top), 100) }
 
-fn Fold.piece(self, from: Int, to: Int) -> Segment {
+fn Crease.piece(self, from: Int, to: Int) -> Segment {
   Segment { kind: :bend, from: @line().point_at(from, 100), to: @line().point_at(to, 100) }
 }
 
 // Two folds may cross on the metal, in a slot or at a slot's very edge.
 test "folds are good unless two of them cross, whatever slots they pass through" (
-  folds: [Fold; 3],
+  folds: [Crease; 3],
   has_slot: [Bool; 3],
   seed: u64,
 ) {
@@ -179,4 +179,40 @@ test "a fold through any slots is good just if every end is within the tolerance
   [part] = inspect(drawn, Limits { ..usual_limits, trim }).parts else panic("it's one part")
   expect part.errors.map(error => error.code)
     == if is_straight { [] } else { [Code.bend_incomplete] }
+}
+
+// Two slots that are so long that each short bend is in line with all of those beyond them.
+const long_slots =
+  rectangle(0, 0, 2000, 100) + rectangle(4, 20, 998, 80) + rectangle(1002, 20, 1996, 80)
+
+fn across_long_slots(left: Coordinate, middle: Coordinate, right: Coordinate) -> List<Segment> {
+  [bend(0, left, 4, left), bend(998, middle, 1002, middle), bend(1996, right, 2000, right)]
+}
+
+test "straight folds side by side are told apart" (seed: u64) {
+  var rng = random.new(seed)
+  folds = [Mm(42), 50, 58].flat_map(y => across_long_slots(y, y, y))
+  [part] =
+    inspect(jumbled(long_slots + folds, edit rng), usual_limits).parts else panic("it's one part")
+  expect part.errors == []
+}
+
+test "a fold can't fork at a hole" (seed: u64) {
+  var rng = random.new(seed)
+  fork = across_long_slots(50, 50, 50) + [bend(0, 42, 4, 42), bend(0, 58, 4, 58)]
+  [part] =
+    inspect(jumbled(long_slots + fork, edit rng), usual_limits).parts else panic("it's one part")
+  expect not part.is_good() and part.errors.all(error => error.code == :bend_incomplete)
+}
+
+// The tab's two bends start and finish on the slot around it, so they lead round from hole to hole.
+test "a fold across a pierced tab is no ring, with or without another that passes over it" (
+  seed: u64,
+) {
+  var rng = random.new(seed)
+  slot = polygon([(30, 10), (70, 10), (70, 40), (30, 40), (30, 35), (65, 35), (65, 15), (30, 15)])
+  tab = slot + rectangle(39, 24, 41, 26) + [bend(40, 15, 40, 24), bend(40, 26, 40, 35)]
+  over: List<Segment> = each([], [bend(40, 0, 40, 10), bend(40, 40, 40, 50)])
+  drawn = jumbled(rectangle(0, 0, 100, 50) + tab + over, edit rng)
+  expect inspect(drawn, usual_limits).parts.map(part => part.errors) == [[]]
 }

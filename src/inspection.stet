@@ -18,7 +18,7 @@ import ./spacing { spacing_faults }
 
 // Raise this in any release that changes the report on any drawing under the same limits, whichever
 // step does so. No part is accepted on a report that has another version.
-pub const rules_version = 1
+pub const rules_version = 2
 
 pub fn inspect(segments: [Segment], limits: Limits) -> Report {
   claim audit.passes(result, segments, limits)

@@ -278,11 +278,13 @@ test "a restart needs no recheck" with scenarios {
 // orders, each of the plain plate and then a plate whose bottom side is in two overlapping pieces.
 const data_before_trimming = embed "before_trimming/data/"
 
-test "trimming is off after an upgrade, and only turning it on calls for a recheck" with scenarios {
+test "trimming is off after an upgrade, and turning it on calls for a recheck" with scenarios {
   starting_on(data_before_trimming, paths => {
     olga = log_in("olga")
     expect olga.get("/shop").json_at("trim") == "false"
-    expect olga.post("{paths[0]}/decision", accept_one(0, 0)).status() == 200
+    expect olga.post("{paths[0]}/decision", accept_one(0, 0)).text_at("error") == "rules_changed"
+    expect olga.post("{paths[0]}/recheck", "").status() == 200
+    expect olga.post("{paths[0]}/decision", at_revision(accept_one(0, 0), 2)).status() == 200
     decided = olga.get(paths[0])
 
     expect olga.put("/shop", trimming_shop).status() == 200
@@ -337,11 +339,14 @@ test "trimming is off unless the owner asks for it each time" with scenarios {
 // of the plain plate.
 const data_before_rounding = embed "before_rounding/data/"
 
-test "an order from before rounding needs no recheck and no approval" with scenarios {
+test "an order from before rounding needs a recheck, but no approval" with scenarios {
   starting_on(data_before_rounding, paths => {
     olga = log_in("olga")
     expect olga.get(paths[0]).int_at("drawings.0.repairs.rounded") == 0
-    expect olga.post("{paths[0]}/decision", accept_one(0, 0)).int_at("accepted_parts") == 1
+    expect olga.post("{paths[0]}/decision", accept_one(0, 0)).text_at("error") == "rules_changed"
+    expect olga.post("{paths[0]}/recheck", "").status() == 200
+    decision = olga.post("{paths[0]}/decision", at_revision(accept_one(0, 0), 2))
+    expect decision.int_at("accepted_parts") == 1
   })
 }
 
