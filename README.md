@@ -85,6 +85,9 @@ each end by 1 mm in 2. So a taper that's shallower than about 27 degrees fails, 
 flange is. A hole that lies alongside more than half of the bend counts as the flange's edge. Each
 hole is judged alone, so a row of shorter holes only has to keep its spacing, however much it takes.
 
+A fold is all the bends that carry on from one another through holes. It has to have two outer ends,
+and be straight between them to within the tolerance, or its part gets `bend_incomplete`.
+
 With `trim` on, lines that overlap are trimmed back, and a line that several cover is a duplicate. A
 bend loses what's off the metal, and each stretch that's left is a bend that names its segment. A
 loose cut that's no longer than the tolerance is a `speck`, which is faulty but rejects nothing.
@@ -124,8 +127,10 @@ report skips it, and that one which passes meets [these rules](src/rules.stet), 
   in another. No part is inside another, or touches it.
 - Each part's edges are the segments that were sent, less the listed trims. Any end that moved is
   listed and is within the tolerance.
-- Each bend is straight and ends on its part's edges, to within the tolerance. A fold that passes
-  through holes is several bends, and the audit doesn't ask that they line up.
+- Each bend is straight and ends on its part's edges, to within the tolerance.
+- A good part's bends can be sorted into folds, with each in just one. A fold leads from the outline
+  or a hole back to the same, through any others, and all its bends' ends are within the tolerance of
+  the straight line between two of them.
 - Each segment is used, is listed as a duplicate of a kept one, or is faulty. A used one is in its
   part once for each stretch that's left of it.
 - A faulty segment's error is about that segment, or faulty lines that it's joined to. It names one
@@ -195,9 +200,8 @@ the one and writing the other are only tested.
 - That repairs give the shape that was meant: which segments are doubles, and which ends are joined.
 - That trimming does all that it should, and stops where it should: which lines overlap, where each
   new end is, which bends are trimmed, and that a speck has a loose end.
-- Which pieces make one bend, and whether it can be folded: that it stays on the metal, carries on
-  beyond a hole, and crosses no other, on the metal or in a hole. A fold is only held straight across
-  one hole at a time, so one that drifts over several can be accepted ([REVIEWS.md](REVIEWS.md)).
+- Which pieces make one bend, and which bends make one fold. That a bend stays on the metal, and
+  crosses no other, on the metal or in a hole. That a straight fold isn't rejected.
 - That a faulty line rejects a part that it's only near, and that an error has the right code and
   measurement. Where a part's own errors are located.
 - That a flange which is wide enough isn't rejected, and that a narrow one is reported at its worst

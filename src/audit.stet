@@ -1,18 +1,21 @@
 // Tests each report before it's saved. The claims show that one which passes meets rules.stet. The
 // audit relies on neither the steps that built the report nor their index, so that a slip in those
 // can't get past.
-part audit/bends, audit/errors, audit/trims, proofs/loops
+part audit/bends, audit/errors, audit/folds, audit/trims, proofs/loops
 
+import ./bends { anchored }
 import ./cover { steps_along }
 import ./drawing { Chain, Edge, Kind, Segment }
 import ./fault { Code, Fault }
+import ./folds { find_folds, outer_line }
 import ./geometry { Bounds, Length, Line, Point, Reach }
 import ./nearby { Nearby }
 import ./plane
-import ./report { Fate, Move, Part, Report, Trim }
+import ./report { Fate, Leg, Move, Part, Report, Trim }
 import ./rules
 import ./shape { Shape, bounds_of, distant_points_are_outside, encloses, sides_are_sealed }
 import ./shop { Limits, Sheet }
+import ./spacing { Cuts }
 import ./strip { Strip, missing_the_strip_leaves_the_width }
 
 pub fn passes(report: Report, segments: [Segment], limits: Limits) -> Bool {
@@ -29,6 +32,7 @@ pub fn passes(report: Report, segments: [Segment], limits: Limits) -> Bool {
     and are_side_by_side(report.parts.map(part => part.shape.outline))
     and good_parts_lack_nothing(report, shortened(segments, left))
     and report.parts.all(part => not part.is_good() or meets_limits(part, limits))
+    and report.parts.all(part => not part.is_good() or can_be_folded(part, limits.tolerance))
     and report.parts.all(part => is_true_to(part, left, report.moves, limits.tolerance))
 }
 

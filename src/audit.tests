@@ -85,6 +85,15 @@ test "a part can't be called good with a hole that crowds a bend" {
   expect not passes_as_good(folded + rectangle(23.999, 20, 30, 30), [Code.hole_too_close])
 }
 
+test "a part can't be called good with a fold that's crooked, or that stops at a hole" {
+  (left, right) = (bend(0, 25, 4, 25), bend(96, 25, 100, 25))
+  incomplete = Code.bend_incomplete
+  slotted = plate + rectangle(4, 10, 48, 40) + rectangle(52, 10, 96, 40)
+  expect passes_as_good(slotted + [left, bend(48, 25.1, 52, 25.1), right], [])
+  expect not passes_as_good(slotted + [left, bend(48, 25.101, 52, 25.101), right], [incomplete])
+  expect not passes_as_good(slotted + [left, right], [incomplete, incomplete])
+}
+
 test "a bend can't be given to another part, or be joined to another bend" {
   segments = plate + rectangle(200, 0, 300, 50) + [bend(20, 0, 20, 50), bend(40, 0, 40, 50)]
   var moved = inspect(segments, usual_limits), joined = inspect(segments, usual_limits)

@@ -205,21 +205,26 @@ fn is_speck(from: Point, to: Point, tolerance: Length) -> Bool {
 // A bend has to run from one edge to another, and cross none. Its ends aren't moved onto those
 // edges, and may miss them by the tolerance.
 fn fit(run: Chain, cuts: Cuts, tolerance: Length) -> Bend {
-  (line, first, last) = (span_of(run), run[0], run[run.size - 1])
-  anchors = (anchor(first, cuts, tolerance), anchor(last.reversed(), cuts, tolerance))
+  (bend, line) = (anchored(run, cuts, tolerance), span_of(run))
   for at in cuts.index.overlapping(line.bounds()) {
     cut = cuts.edges[at]
     if crosses(line, cut.line(), tolerance) {
       fail Fault {
         code: :bend_crosses_cut,
         at: line.meeting_point(cut.line()),
-        segments: [first.segment, cut.segment],
+        segments: [run[0].segment, cut.segment],
       }
     }
   }
 
   if is_speck(line.from, line.to, tolerance) { fail off_metal(run) }
-  Bend { run, anchors }
+  bend
+}
+
+// Fails unless both of the run's ends are on loops.
+pub fn anchored(run: Chain, cuts: Cuts, tolerance: Length) -> Bend {
+  (first, last) = (run[0], run[run.size - 1].reversed())
+  Bend { run, anchors: (anchor(first, cuts, tolerance), anchor(last, cuts, tolerance)) }
 }
 
 // The loop that the piece starts on.

@@ -70,14 +70,16 @@ fn pair_up(legs: [Leg], tolerance: Length) -> List<Size?> {
   partners
 }
 
-// The line between the fold's two outer ends, if it's anywhere near straight.
-pub fn Fold.span(self) -> Line {
-  from = @end_farthest_from(@legs[0].line.to)
-  Line { from, to: @end_farthest_from(from) }
+// The line between a fold's two outer ends, if it's anywhere near straight.
+pub fn outer_line(legs: [Leg]) -> Line {
+  require legs.size > 0
+
+  from = end_farthest_from(legs[0].line.to, legs)
+  Line { from, to: end_farthest_from(from, legs) }
 }
 
-fn Fold.end_farthest_from(self, point: Point) -> Point {
-  @legs.flat_map(leg => [leg.line.from, leg.line.to]).max_by(end => end.squared_distance(point))
+fn end_farthest_from(point: Point, legs: [Leg]) -> Point {
+  legs.flat_map(leg => [leg.line.from, leg.line.to]).max_by(end => end.squared_distance(point))
     else panic("a fold has a leg")
 }
 
@@ -89,7 +91,7 @@ pub fn Fold.flaw(self, tolerance: Length) -> (Size, Point)? {
     return if last.reaches != 0 { (last.bend, last.line.to) } else { (first.bend, first.line.from) }
   }
 
-  span = @span()
+  span = outer_line(@legs)
   @legs
     .flat_map(leg => [(leg.bend, leg.line.from), (leg.bend, leg.line.to)])
     .filter(((_, end)) => not span.is_near(end, tolerance))

@@ -297,31 +297,34 @@ pub spec fn is_on(point: Point, edges: [Edge], tolerance: Int) -> Bool {
   any edge in edges { plane.passes_within(edge.line(), point, tolerance) }
 }
 
-// Each bend is in one fold, and each fold runs straight across the metal.
 pub spec fn can_be_folded(part: Part, tolerance: Int) -> Bool {
-  any folds: List<List<Leg>> {
-    (every fold in folds {
-      divides(fold, part, tolerance) and is_straight(fold, tolerance)
-    })
-      and every at in 0..part.bends.size {
-        folds.sum(fold => fold.count(leg => leg.bend == at)) == 1
-      }
-  }
+  any folds: List<List<Leg>> { are_folds(folds, part, tolerance) }
 }
+
+// Each bend is in one fold, and each fold runs straight across the metal.
+pub spec fn are_folds(folds: [List<Leg>], part: Part, tolerance: Int) -> Bool {
+  (every bend in 0..part.bends.size { times_folded(folds.flat_map(fold => fold), bend) == 1 })
+    and every fold in folds {
+      divides(fold, part, tolerance) and is_straight(fold, tolerance)
+    }
+}
+
+pub spec fn times_folded(legs: [Leg], bend: Int) -> Int { legs.count(leg => leg.bend == bend) }
 
 // Each bend ends on the loop that the next starts on, and the last on the one that the first does.
 pub spec fn divides(fold: [Leg], part: Part, tolerance: Int) -> Bool {
   every i, leg in fold {
+    next = fold[if i == fold.size - 1 { 0 } else { i + 1 }]
     part.bends.get(leg.bend) is some(run)
       and (leg.line == span(run) or leg.line == Line { from: span(run).to, to: span(run).from })
-      and (if leg.reaches == 0 {
-        some(part.shape.outline)
-      } else {
-        part.shape.holes.get(leg.reaches - 1)
-      }) is some(edges)
-      and is_on(leg.line.to, edges, tolerance)
-      and is_on(fold[if i == fold.size - 1 { 0 } else { i + 1 }].line.from, edges, tolerance)
+      and is_on_loop(leg.line.to, part.shape, leg.reaches, tolerance)
+      and is_on_loop(next.line.from, part.shape, leg.reaches, tolerance)
   }
+}
+
+pub spec fn is_on_loop(point: Point, shape: Shape, number: Int, tolerance: Int) -> Bool {
+  if number == 0 { return is_on(point, shape.outline, tolerance) }
+  shape.holes.get(number - 1) is some(hole) and is_on(point, hole, tolerance)
 }
 
 // The fold has two outer ends, and every end is within the tolerance of the line between them.
