@@ -585,6 +585,46 @@ test "a gap is closed from where its end was rounded to" with scenarios {
   })
 }
 
+// An order of the plate, whose bottom side stops at this x.
+fn short_plate(x: Str) -> Text {
+  one_drawing([written_cut(("0", "0"), (x, "0"))] + written_plate[1..])
+}
+
+test "a gap stays open if its end was written beyond the tolerance" with scenarios {
+  with_server(() => {
+    ann = sign_up("ann")
+    expect log_in("olga").put("/shop", each(usual_shop, trimming_shop)).status() == 200
+    open = ann.get(send(ann, short_plate("99.8996")))
+    expect open.int_at("drawings.0.parts.size") == 0
+    expect open.json_at("drawings.0.repairs.moves") == "[]"
+    expect open.int_at("drawings.0.errors.size") == 2
+    for i, x in ["99.900", "100.000"] {
+      expect open.text_at("drawings.0.errors.{i}.code") == "open_end"
+      expect open.json_at("drawings.0.errors.{i}.at") == `{"x":X,"y":0.000}`.replace("X", x)
+    }
+
+    for (x, rounded) in [("99.9014", 1), ("99.9", 0)] {
+      closed = ann.get(send(ann, short_plate(x)))
+      expect closed.text_at("drawings.0.parts.0.status") == "good"
+      expect closed.int_at("drawings.0.repairs.moves.size") == 1
+      expect closed.int_at("drawings.0.repairs.rounded") == rounded
+    }
+  })
+}
+
+test "rounding counts toward the tolerance in a recheck too" with scenarios {
+  with_server(() => {
+    (olga, shop) = (log_in("olga"), each(usual_shop, trimming_shop))
+    expect olga.put("/shop", shop).status() == 200
+    path = send(sign_up("ann"), short_plate("99.9496"))
+    expect olga.get(path).text_at("drawings.0.parts.0.status") == "good"
+
+    expect olga.put("/shop", shop.replace("0.1", "0.05")).status() == 200
+    expect olga.post("{path}/recheck", "").status() == 200
+    expect olga.get(path).int_at("drawings.0.parts.size") == 0
+  })
+}
+
 test "a cut that's rounded to no length is faulty, and still counts" with scenarios {
   with_server(() => {
     order =
