@@ -24,6 +24,12 @@ pub fn Checked.new(take drawing: Drawing, shop: Shop) -> Checked {
   claim result.rules_version == inspection.rules_version
   claim audit.passes(result.report, result.drawing.segments, result.limits)
   claim rules.hold(result.report, result.drawing.segments, result.limits)
+  claim rules.moves_fit(
+    result.report.moves,
+    result.drawing.segments,
+    shop.tolerance.units,
+    result.drawing.rounded > 0,
+  )
 
   limits = shop.limits_for(drawing.thickness)
   report = inspect(drawing.segments, limits)

@@ -42,6 +42,28 @@ pub spec fn passes_within(line: Line, point: Point, reach: Int) -> Bool {
   }
 }
 
+// Some point of the line was written no farther than `reach` from this one. If the line was
+// rounded, that may have been up to half a micrometer farther off on each axis, so lengths here are
+// doubled.
+pub spec fn was_written_within(line: Line, point: Point, reach: Int, is_rounded: Bool) -> Bool {
+  any at: Spot {
+    at.is_on_line() and is_written_within(line, at, point, reach, is_rounded)
+  }
+}
+
+pub spec fn is_written_within(
+  line: Line,
+  at: Spot,
+  point: Point,
+  reach: Int,
+  is_rounded: Bool,
+) -> Bool {
+  half = if is_rounded { at.n } else { 0 }
+  square(2 * (x_at(line, at.s, at.n) - point.x.units * at.n).abs() + half)
+      + square(2 * (y_at(line, at.s, at.n) - point.y.units * at.n).abs() + half)
+    <= square(2 * reach * at.n)
+}
+
 // No point of the line is nearer than `gap` to this one.
 pub spec fn stays_from(line: Line, point: Point, gap: Int) -> Bool {
   every at: Spot {

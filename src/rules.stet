@@ -443,6 +443,26 @@ spec fn may_become(from: Point, to: Point, segment: Size, shown: [Move], toleran
       and shown.has(Move { segment, from, to }))
 }
 
+// Each move ends within the tolerance of where its point was written, however that was rounded. A
+// trim's new end was rounded once more, so it's held to the line that was written as well.
+pub spec fn moves_fit(
+  moves: [Move],
+  segments: [Segment],
+  tolerance: Int,
+  is_rounded: Bool,
+) -> Bool {
+  every move in moves {
+    segments.get(move.segment) is some(drawn)
+      and plane.was_written_within(
+        Line { from: move.from, to: move.from },
+        move.to,
+        tolerance,
+        is_rounded,
+      )
+      and plane.was_written_within(drawn.line(), move.to, tolerance, is_rounded)
+  }
+}
+
 // Each segment has one fate, and that fate is true.
 pub spec fn accounts_for(report: Report, segments: [Segment], left: [List<Segment>]) -> Bool {
   report.fates.size == segments.size == left.size
