@@ -1,16 +1,15 @@
 # Notes
 
 ## Open questions about the spec
-- Should a shop with a tolerance of 0 take drawings that need rounding? Rounding is a repair, and it
-  would move a point farther than that tolerance, against rule 2. So for now they're still refused.
-- Should rounding count toward the tolerance of the repairs that follow it? For now each is held to
-  it separately, since the usual rules apply to the rounded drawing. So an end at 99.8996 is rounded
-  to 99.9, and a tolerance of 0.1 then lets it move to 100, which is 0.1004 from what was written.
+- Should a tolerance under 0.002 stop slanted lines from being trimmed? A trim's new end isn't a point
+  that the customer wrote, and it's put on its line to the nearest 0.001 mm. So it may be 0.0007 off
+  the line as written, or 0.0014 in a rounded drawing. For now that only counts if the end then moves.
 
 ## Rules that must always hold
 1. Every accepted part has one closed outer outline that doesn't cross itself, with all its holes
    inside it.
-2. No repair moves a point farther than the shop's tolerance.
+2. No repair moves a point farther than the shop's tolerance. That's measured from where I wrote it,
+   for all its repairs together, rounding included, and holds for a recheck too.
 3. Each segment that I sent is accounted for, once, as used, duplicate or faulty.
 4. No part is accepted whose holes are too close, or whose bent edges are too narrow, for the shop's
    limits at its thickness. No flange is narrower, at any point, than Bends (below) asks.
@@ -31,7 +30,7 @@
 **Input**
 - A segment's coordinates are rounded to the nearest 0.001 mm, by their digits as written, with
   halves away from zero. Only the rounded drawing is kept, with a count of the coordinates whose
-  value changed. Every other rule takes that as the drawing that was sent.
+  value changed. Every other rule but rule 2 takes that as the drawing that was sent.
 - A coordinate is refused if it rounds to beyond 100,000 either way, or has over 40 characters, even
   if those are only zeros. It may be in quotes, which aren't counted.
 - A thickness or a limit with more than three decimal places is refused.
@@ -58,6 +57,8 @@
   overlap without either covering the other, unless closing a gap mends it.
 - A gap is closed only between two loose ends of the same kind, nearest first, by moving one onto
   the other. Ends that already meet never move.
+- In a drawing with any rounding, a gap is only closed if it's within the tolerance less 0.001. Nor
+  is a trim's new end moved farther from its line as drawn than a gap may be wide.
 - A loop that needs a gap closed is faulty unless it's on average wider than the tolerance, which
   for a round one means twice the tolerance across. It may only be a line and its double.
 

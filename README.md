@@ -62,8 +62,10 @@ drawing is then repaired and checked as usual. One that's longer, or that rounds
 either way, gets 400, which names its `field`.
 
 Rounding is a repair, so a drawing with any needs the estimator's approval, after a recheck as well.
-No repair may exceed the tolerance, so while that's 0, sending or rechecking an order that needs
-rounding gets 400 `rounding_beyond_tolerance`.
+No point is moved farther than the tolerance from where the customer wrote it, by all its repairs
+together. So a drawing with any rounding may leave open a gap that's wider than the tolerance less
+0.001. While the tolerance is 0, sending or rechecking an order that needs rounding gets 400
+`rounding_beyond_tolerance`.
 
 Reports give the rounded numbers, and never a zero with a minus sign. Drawings, parts, segments and
 errors are numbered by their positions, from 0. In a report, each drawing has:
@@ -116,8 +118,8 @@ bend that's drawn thousands of times, each a little off, across a thousand holes
 
 ## What's proved, checked and tested
 
-Here, a drawing "as it was sent" is the drawing once it's been rounded, and distances are measured
-from there. So an end may finish 0.0007 mm more than the tolerance from what was written.
+Here, a drawing "as it was sent" is the drawing once it's been rounded. Distances are measured from
+there, except for how far a point has moved.
 
 **Checked on every call, by an audit that's proved.** Each new report has to pass
 [the audit](src/audit.stet) before it's saved, or else the request gets 500. It's proved that no
@@ -126,7 +128,9 @@ report skips it, and that one which passes meets [these rules](src/rules.stet), 
 - Each part has one closed outline that doesn't cross itself, with all its holes inside it and none
   in another. No part is inside another, or touches it.
 - Each part's edges are the segments that were sent, less the listed trims. Any end that moved is
-  listed and is within the tolerance.
+  listed, and is within the tolerance of where the customer wrote it. In a rounded drawing, that holds
+  for every number that could have been rounded to the one that's kept. A trim's new end that moved is
+  also within the tolerance of its line as written.
 - Each bend is straight and ends on its part's edges, to within the tolerance.
 - A good part's bends can be sorted into folds, with each in just one. A fold leads from the outline
   or a hole back to the same, through any others, and all its bends' ends are within the tolerance of

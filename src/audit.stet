@@ -1,7 +1,7 @@
 // Tests each report before it's saved. The claims show that one which passes meets rules.stet. The
 // audit relies on neither the steps that built the report nor their index, so that a slip in those
 // can't get past.
-part audit/bends, audit/errors, audit/folds, audit/trims, proofs/loops
+part audit/bends, audit/errors, audit/folds, audit/trims, proofs/loops, proofs/rounding
 
 import ./bends { anchored }
 import ./cover { steps_along }
@@ -18,13 +18,19 @@ import ./shop { Limits, Sheet }
 import ./spacing { Cuts }
 import ./strip { Strip, missing_the_strip_leaves_the_width }
 
-pub fn passes(report: Report, segments: [Segment], limits: Limits) -> Bool {
-  claim if result { rules.hold(report, segments, limits) }
+pub fn passes(
+  report: Report,
+  segments: [Segment],
+  limits: Limits,
+  is_rounded: Bool = false,
+) -> Bool {
+  claim if result { rules.hold(report, segments, limits, is_rounded) }
 
   left = what_is_left(segments, report)
   accounts_for(report, segments, left)
     and (limits.trim or report.trims.is_empty())
     and drops_only_spare(report, segments, limits)
+    and moves_fit(report.moves, segments, limits, is_rounded)
     and stretches_are_bent(report, left, limits.tolerance)
     and errors_fit(report, segments, limits.tolerance)
     and report.parts.all(part => is_sound(part.shape))
@@ -214,6 +220,28 @@ fn runs_as(edge: Edge, drawn: Segment, moves: [Move], tolerance: Length) -> Bool
 
 fn is_allowed(move: Move, shown: [Move], tolerance: Length) -> Bool {
   move.from == move.to or (move.from.is_near(move.to, tolerance) and shown.has(move))
+}
+
+fn moves_fit(moves: [Move], segments: [Segment], limits: Limits, is_rounded: Bool) -> Bool {
+  claim if result {
+    rules.moves_fit(moves, segments, limits.tolerance.units, is_rounded)
+  }
+
+  moves.all(move => {
+    segments.get(move.segment) is some(drawn)
+      and was_written_within(Line { from: move.from, to: move.from }, move.to, limits, is_rounded)
+      and was_written_within(drawn.line(), move.to, limits, is_rounded)
+  })
+}
+
+fn was_written_within(line: Line, point: Point, limits: Limits, is_rounded: Bool) -> Bool {
+  claim if result {
+    plane.was_written_within(line, point, limits.tolerance.units, is_rounded)
+  }
+
+  proof rounding_takes_a_micrometer(line, point, limits.tolerance.units)
+  reach = limits.widest_gap(is_rounded)
+  (not is_rounded or reach < limits.tolerance) and line.is_near(point, reach)
 }
 
 pub fn accounts_for(report: Report, segments: [Segment], left: [List<Segment>]) -> Bool {

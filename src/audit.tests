@@ -127,6 +127,12 @@ test "a repair that's too long or isn't shown fails" {
   expect not passes_after(report => { report.parts[0].bends[0][0].to = at(21, 50) })
 }
 
+test "a move has to leave room for rounding" {
+  report = inspect(messy, usual_limits)
+  expect not passes(report, messy, usual_limits, is_rounded: true)
+  expect passes(report, messy, Limits { ..usual_limits, tolerance: 0.101 }, is_rounded: true)
+}
+
 test "a fate that's missing or false fails" {
   expect not passes_after(report => report.fates.truncate(6))
   expect not passes_after(report => report.errors.clear())

@@ -49,6 +49,19 @@ pub fn close_gaps(edges: [Edge], tolerance: Length) -> List<Edge> {
   List.filled_by(edges.size, at => Edge { ..edges[at], from: moved[2 * at], to: moved[2 * at + 1] })
 }
 
+// A trim's new end is rounded, and so may be off its line already. Its gap stays open if closing
+// that would take it out of reach of the segment as it was drawn.
+pub fn close_gaps_near(edges: [Edge], segments: [Segment], reach: Length) -> List<Edge> {
+  var closed = close_gaps(edges, reach)
+  for at, edge in edges {
+    drawn = segments[edge.segment].line()
+    if not drawn.is_near(closed[at].from, reach) { closed[at].from = edge.from }
+    if not drawn.is_near(closed[at].to, reach) { closed[at].to = edge.to }
+  }
+
+  closed
+}
+
 // The cuts that were drawn no longer than the tolerance, and have a loose end among these edges.
 pub fn find_specks(cuts: [Edge], segments: [Segment], tolerance: Length) -> Set<Size> {
   is_loose = find_loose(cuts.flat_map(cut => [cut.from, cut.to]))

@@ -5,7 +5,7 @@ import ./doubles { find_originals }
 import ./drawing { Edge, Kind, Segment }
 import ./fault { Code, Fault, Scrap }
 import ./flanges { bend_faults }
-import ./gaps { close_gaps, find_specks }
+import ./gaps { close_gaps_near, find_specks }
 import ./geometry { Bounds, Length, Line }
 import ./loops { Joined, is_sliver, join_cuts }
 import ./overlaps { Sifted, trim_overlaps }
@@ -20,42 +20,46 @@ import ./spacing { spacing_faults }
 // step does so. No part is accepted on a report that has another version.
 pub const rules_version = 2
 
-pub fn inspect(segments: [Segment], limits: Limits) -> Report {
-  claim audit.passes(result, segments, limits)
-  claim rules.hold(result, segments, limits)
-  claim if not limits.trim { result == untrimmed(segments, limits) }
-  claim keeps_good_parts(result, untrimmed(segments, limits))
+// `is_rounded` says whether rounding changed any of the coordinates that the customer wrote.
+pub fn inspect(segments: [Segment], limits: Limits, is_rounded: Bool = false) -> Report {
+  claim audit.passes(result, segments, limits, is_rounded)
+  claim rules.hold(result, segments, limits, is_rounded)
+  claim if not limits.trim { result == untrimmed(segments, limits, is_rounded) }
+  claim keeps_good_parts(result, untrimmed(segments, limits, is_rounded))
 
-  plain = untrimmed(segments, limits)
-  if limits.trim and with_trims(segments, limits, plain) is some(report) { return report }
-  if not audit.passes(plain, segments, limits) { panic("a report failed its audit") }
+  plain = untrimmed(segments, limits, is_rounded)
+  if limits.trim and with_trims(segments, limits, is_rounded, plain) is some(report) {
+    return report
+  }
+
+  if not audit.passes(plain, segments, limits, is_rounded) { panic("a report failed its audit") }
   plain
 }
 
-pub proof fn trimming_keeps_good_parts(segments: [Segment], limits: Limits) {
-  claim if inspect(segments, Limits { ..limits, trim: false }) returns off {
-    if inspect(segments, Limits { ..limits, trim: true }) returns on {
+pub proof fn trimming_keeps_good_parts(segments: [Segment], limits: Limits, is_rounded: Bool) {
+  claim if inspect(segments, Limits { ..limits, trim: false }, is_rounded) returns off {
+    if inspect(segments, Limits { ..limits, trim: true }, is_rounded) returns on {
       every part in off.parts { part.errors.size > 0 or on.parts.has(part) }
     }
   }
 }
 
-fn untrimmed(segments: [Segment], limits: Limits) -> Report {
-  assemble(segments, Limits { ..limits, trim: false }, Set())
+fn untrimmed(segments: [Segment], limits: Limits, is_rounded: Bool) -> Report {
+  assemble(segments, Limits { ..limits, trim: false }, is_rounded, Set())
 }
 
 // The lines of a part that's good as it is are left alone. Returns none in two rare cases, where
 // trimming would do harm: if it spoils such a part by widening a fault's shadow, or if it takes
 // away the only line that covers another which was dropped.
-fn with_trims(segments: [Segment], limits: Limits, plain: Report) -> Report? {
+fn with_trims(segments: [Segment], limits: Limits, is_rounded: Bool, plain: Report) -> Report? {
   claim if result is some(report) {
-    audit.passes(report, segments, limits) and keeps_good_parts(report, plain)
+    audit.passes(report, segments, limits, is_rounded) and keeps_good_parts(report, plain)
   }
 
   settled = plain.parts.filter(part => part.is_good()).flat_map(part => part.edges())
-  report = assemble(segments, limits, Set.of(settled.map(edge => edge.segment)))
+  report = assemble(segments, limits, is_rounded, Set.of(settled.map(edge => edge.segment)))
   if not keeps_good_parts(report, plain) { return none }
-  if audit.passes(report, segments, limits) { return report }
+  if audit.passes(report, segments, limits, is_rounded) { return report }
   if audit.drops_only_spare(report, segments, limits) { panic("a report failed its audit") }
   none
 }
@@ -65,7 +69,7 @@ fn keeps_good_parts(report: Report, plain: Report) -> Bool {
 }
 
 // No segment in `settled` is trimmed.
-fn assemble(segments: [Segment], limits: Limits, settled: Set<Size>) -> Report {
+fn assemble(segments: [Segment], limits: Limits, is_rounded: Bool, settled: Set<Size>) -> Report {
   tolerance = limits.tolerance
   Sifted { originals, lines } = if limits.trim {
     trim_overlaps(segments, settled, tolerance)
@@ -73,8 +77,9 @@ fn assemble(segments: [Segment], limits: Limits, settled: Set<Size>) -> Report {
     Sifted { originals: find_originals(segments, tolerance), lines: segments }
   }
 
-  (cuts, specks) = close_cuts(kept_edges(lines, originals, :cut), segments, limits)
-  pieces = close_gaps(kept_edges(lines, originals, :bend), tolerance)
+  widest_gap = limits.widest_gap(is_rounded)
+  (cuts, specks) = close_cuts(kept_edges(lines, originals, :cut), segments, limits, widest_gap)
+  pieces = close_gaps_near(kept_edges(lines, originals, :bend), segments, widest_gap)
 
   var pile = ScrapPile {}
   joined = without_made_slivers(join_cuts(cuts), segments, tolerance)
@@ -108,13 +113,18 @@ fn assemble(segments: [Segment], limits: Limits, settled: Set<Size>) -> Report {
 }
 
 // Returns the cuts with their gaps closed, and the specks that were trimmed away.
-fn close_cuts(cuts: [Edge], segments: [Segment], limits: Limits) -> (List<Edge>, Set<Size>) {
-  closed = close_gaps(cuts, limits.tolerance)
+fn close_cuts(
+  cuts: [Edge],
+  segments: [Segment],
+  limits: Limits,
+  widest_gap: Length,
+) -> (List<Edge>, Set<Size>) {
+  closed = close_gaps_near(cuts, segments, widest_gap)
   specks = if limits.trim { find_specks(closed, segments, limits.tolerance) } else { Set<Size>() }
   if specks.is_empty() { return (closed, specks) }
 
   // Start afresh, since a speck may have taken an end that a loop needs.
-  (close_gaps(cuts.filter(cut => not specks.has(cut.segment)), limits.tolerance), specks)
+  (close_gaps_near(cuts.filter(cut => not specks.has(cut.segment)), segments, widest_gap), specks)
 }
 
 fn kept_edges(segments: [Segment], originals: [Size?], kind: Kind) -> List<Edge> {

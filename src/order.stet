@@ -22,17 +22,21 @@ pub Checked is Equal
 pub fn Checked.new(take drawing: Drawing, shop: Shop) -> Checked {
   claim result.drawing == old drawing and result.limits == shop.limits_for(result.drawing.thickness)
   claim result.rules_version == inspection.rules_version
-  claim audit.passes(result.report, result.drawing.segments, result.limits)
-  claim rules.hold(result.report, result.drawing.segments, result.limits)
-  claim rules.moves_fit(
-    result.report.moves,
+  claim audit.passes(
+    result.report,
     result.drawing.segments,
-    shop.tolerance.units,
+    result.limits,
+    result.drawing.rounded > 0,
+  )
+  claim rules.hold(
+    result.report,
+    result.drawing.segments,
+    result.limits,
     result.drawing.rounded > 0,
   )
 
   limits = shop.limits_for(drawing.thickness)
-  report = inspect(drawing.segments, limits)
+  report = inspect(drawing.segments, limits, drawing.rounded > 0)
   Checked { drawing, limits, report, rules_version: inspection.rules_version }
 }
 
@@ -153,7 +157,12 @@ pub fn Order.rechecked(self, shop: Shop) -> Order {
   claim if succeeds {
     every checked in result.drawings {
       checked.is_current(shop)
-        and rules.hold(checked.report, checked.drawing.segments, checked.limits)
+        and rules.hold(
+          checked.report,
+          checked.drawing.segments,
+          checked.limits,
+          checked.drawing.rounded > 0,
+        )
     }
   }
 

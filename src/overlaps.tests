@@ -39,6 +39,17 @@ test "a new end is on the line as drawn, and a gap is closed from there" {
   expect stepped.moves[0] == Move { segment: 0, from: at(70, 0), to: at(70, 0.1) }
 }
 
+test "a rounded drawing's gaps are closed within less, for cuts, bends and trimmed lines alike" {
+  gap: Mm = each(0.099, 0.1)
+  segments = each(
+    with_bottom([cut(0, 0, 100 - gap, 0)]),
+    with_bottom([cut(0, 0, 70, 0), cut(40, gap, 90, gap), cut(90, gap, 100, 0)]),
+    rectangle(0, 0, 100, 50) + [bend(20, 0, 20, 25 - gap), bend(20, 25, 20, 50)],
+  )
+  report = inspect(segments, trimming, is_rounded: true)
+  expect report.parts.any(part => part.is_good()) == (gap == 0.099)
+}
+
 test "lines don't overlap if an end is beyond the tolerance, or the ends are within it" {
   apart = inspect(with_bottom([cut(0, 0, 70, 0), cut(40, each(0.101, 0.3), 100, 0)]), trimming)
   expect apart.parts == [] and apart.trims == []

@@ -8,12 +8,13 @@ import ./report { Fate, Leg, Move, Part, Report, Trim }
 import ./shape { Shape }
 import ./shop { Limits, Sheet }
 
-pub spec fn hold(report: Report, segments: [Segment], limits: Limits) -> Bool {
+pub spec fn hold(report: Report, segments: [Segment], limits: Limits, is_rounded: Bool) -> Bool {
   tolerance = limits.tolerance.units
   left = what_is_left(segments, report)
   accounts_for(report, segments, left)
     and (limits.trim or report.trims.size == 0)
     and drops_only_spare(report, segments, left, limits)
+    and moves_fit(report.moves, segments, tolerance, is_rounded)
     and stretches_are_bent(report, left, tolerance)
     and errors_fit(report, segments, tolerance)
     and parts_are_separate(report.parts)
