@@ -350,6 +350,32 @@ test "an order from before rounding needs a recheck, but no approval" with scena
   })
 }
 
+// What the last release that judged folds a hole at a time saved, in a scene under `with_server`.
+// Ann sent a part with a crooked fold, a plate whose bottom side ends at 99.8996, and the crooked
+// part again. All were good, and Ed accepted the last, which she was then shown.
+const data_before_folds = embed "before_folds/data/"
+const reply_before_folds: [u8] = embed "before_folds/decided.json"
+
+test "a stored part with a crooked fold or a move too far can no longer be accepted"
+    with scenarios {
+  starting_on(data_before_folds, paths => {
+    (olga, approval) = (log_in("olga"), accept_one(0, 0).replace("[]", "[0]"))
+    for path in paths[..2] {
+      refusal = olga.post("{path}/decision", approval)
+      expect refusal.status() == 409 and refusal.text_at("error") == "rules_changed"
+      expect olga.post("{path}/recheck", "").status() == 200
+    }
+
+    (crooked, short) = (olga.get(paths[0]), olga.get(paths[1]))
+    expect crooked.text_at("drawings.0.parts.0.errors.0.code") == "bend_incomplete"
+    refusal = olga.post("{paths[0]}/decision", at_revision(approval, 2))
+    expect refusal.status() == 409 and refusal.text_at("error") == "part_rejected"
+    expect short.int_at("drawings.0.parts.size") == 0
+    expect short.int_at("drawings.0.repairs.rounded") == 1
+    expect log_in("ann").get(paths[2]).bytes() == reply_before_folds
+  })
+}
+
 test "a recheck doesn't undo a decision that's made at the same time" with scenarios {
   with_server(() => {
     (path, ed) = (send_order(sign_up("ann")), log_in("ed"))

@@ -1,0 +1,2 @@
+
+3175464790 17062 22 2 9447
