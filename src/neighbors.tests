@@ -1,9 +1,12 @@
 // Loops that are drawn closed may come within the tolerance of each other.
+import random
 import ./drawing { Segment }
 import ./fault { Code }
+import ./geometry { Mm }
 import ./inspection { inspect }
-import ./report { Fate }
-import ./sketch { rectangle, trimming, usual_limits }
+import ./report { Fate, Report }
+import ./shop { Limits }
+import ./sketch { at, circle, jumbled, polygon, rectangle, rotated, trimming, usual_limits }
 
 const plate = rectangle(0, 0, 100, 50)
 
@@ -25,4 +28,92 @@ test "a hole just inside the edge is whole, and too close" {
   expect report.fates == List.filled(8, Fate.used(0)) and part.shape.holes.size == 1
   expect part.errors.map(error => (error.code, error.measured))
     == [(Code.hole_too_close, some(0.05))]
+}
+
+// The report on the drawing once it's been turned and shuffled.
+fn turned_report(segments: [Segment], trim: Bool, seed: u64) -> Report {
+  var rng = random.new(seed)
+  angle = F64(rng.below(2)) * rng.float() * 6.3
+  turned =
+    segments.map(it => Segment { ..it, from: rotated(it.from, angle), to: rotated(it.to, angle) })
+  inspect(jumbled(turned, edit rng), Limits { ..usual_limits, trim })
+}
+
+// It's wide enough that rounding can't make two loops touch, and narrow enough to stay within the
+// tolerance.
+type Gap = Mm where 0.003 <= it <= 0.097
+type Width = Mm where 0.15 <= it <= 60
+
+// Two different loops, with sides that are a gap apart. The last five fill much the same rectangle.
+type Pair =
+  | beside
+  | finely_beside
+  | hole
+  | tiny_hole
+  | slot
+  | halves
+  | chamfered
+  | slanted
+  | notched
+  | inscribed
+
+fn Pair.loops(self, gap: Gap, width: Width) -> List<Segment> {
+  (right, top) = (100 - gap, 50 - gap)
+  match self {
+    :beside => plate + rectangle(100 + gap, 0, 200, width)
+    :finely_beside => circle(at(0, 0), 5, 200) + circle(at(10 + gap, 0), 5, 200)
+    :hole => plate + rectangle(20, gap, 20 + width, 20)
+    :tiny_hole => plate + rectangle(20, gap, 20.15, gap + 0.15)
+    :slot => plate + rectangle(20, gap, 20 + width, top)
+    :halves =>
+      polygon([(0, 0), (100, 0), (0, 50)]) + polygon([(100, gap), (100, 50 + gap), (0, 50 + gap)])
+    :chamfered => plate + polygon([(gap, gap), (right, gap), (right, top), (1, top), (gap, 49)])
+    :slanted => plate + polygon([(gap, gap), (right, gap), (right, top), (gap, 49.85)])
+    :notched =>
+      plate + polygon([(gap, gap), (right, gap), (right, top), (50, gap + 0.01), (gap, top)])
+    :inscribed => rectangle(-5 - gap, -5 - gap, 5 + gap, 5 + gap) + circle(at(0, 0), 5, 200)
+  }
+}
+
+test "two closed loops that don't touch both stay whole" (
+  pair: Pair,
+  gap: Gap,
+  width: Width,
+  trim: Bool,
+  seed: u64,
+) {
+  report = turned_report(pair.loops(gap, width), trim, seed)
+  expect report.fates.all(fate => fate is :used(_)) and not report.has_repairs()
+  expect report.parts.sum(part => 1 + part.shape.holes.size) == 2
+  for part in report.parts {
+    expect part.errors.map(error => error.code) == part.shape.holes.map(_ => Code.hole_too_close)
+  }
+}
+
+// One loop, and a copy whose sides are each a gap inside its own. Their corners are farther apart.
+type Twins = oblong | pointed | round
+
+fn Twins.loops(self, gap: Gap) -> List<Segment> {
+  match self {
+    :oblong => plate + rectangle(gap, gap, 100 - gap, 50 - gap)
+    :pointed => polygon([(0, 0), (120, 0), (0, 50)])
+      + polygon([(gap, gap), (120 - gap * 5, gap), (gap, 50 - Mm.units(gap.units * 3 / 2))])
+    :round => circle(at(0, 0), 20, 24) + circle(at(0, 0), 20 - gap, 24)
+  }
+}
+
+test "a loop that's drawn again just inside itself is cut once" (
+  twins: Twins,
+  gap: Gap,
+  trim: Bool,
+  seed: u64,
+) {
+  report = turned_report(twins.loops(gap), trim, seed)
+  expect report.parts.map(part => (part.is_good(), part.shape.holes.size)) == [(true, 0)]
+  expect report.duplicates.size * 2 == report.fates.size
+}
+
+test "a sliver that lies all along a side is a doubled line" {
+  sliver = polygon([(20, 0.02), (40, 0.02), (30, 0.05)])
+  expect inspect(plate + sliver, each(usual_limits, trimming)).duplicates == [4, 5, 6]
 }
