@@ -50,6 +50,11 @@
 - In a loop that's drawn with no gap or branch, and is on average wider than the tolerance, a cut
   only doubles another by lying exactly on it. So a flawless drawing may have corners of any
   sharpness.
+- Two loops that are each drawn closed, with no gap or branch, and that don't touch, both stay whole,
+  unless they're one loop drawn twice. That's when each one's corners, and the middles of its sides,
+  are within the tolerance of the other. A corner may be farther if the other loop has one that's
+  within the tolerance of both its sides. A sliver that lies all along a loop is a doubled line too.
+- If they touch, or either has a gap or a branch, one may still lose a side to the other.
 - Where a loop is drawn twice, a little apart, the repaired one may weave between the two. On a fine
   arc that can add a few percent to the cut length.
 - With `trim` off, a line isn't a double if it takes several others to cover it. So a side or a
@@ -70,8 +75,8 @@
   it. Only what's kept of a line counts, so a double of a stretch that was trimmed away is only a
   duplicate if kept lines cover it.
 - Two cuts in loops that are closed as they were drawn only overlap by lying exactly on each other,
-  unless it's one loop drawn twice. So two parts that nearly touch stay whole, even if they're
-  rejected. A speck at a corner doesn't stop a loop from counting as closed.
+  unless it may be one loop drawn twice, with both in the same rectangle to within the tolerance. Two
+  parts that nearly touch stay whole, even if they're rejected. A speck at a corner doesn't stop a loop from counting as closed.
 - A bend loses each stretch that's beyond the outline, across a notch or a hole, or along a cut
   within the tolerance. Each stretch that's left is a bend of its own.
 - A bend is only trimmed if all that's left runs from edge to edge of one part, and each of its

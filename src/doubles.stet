@@ -1,9 +1,10 @@
 // Finds the segments that were drawn more than once.
-import ./drawing { Edge, Segment }
+import ./drawing { Chain, Edge, Segment }
 import ./gaps { find_specks }
 import ./geometry { Bounds, Length, Point }
 import ./loops { closed_runs, is_sliver }
 import ./nearby { Nearby }
+import ./neighbors { Neighbors }
 import ./shape { bounds_of }
 
 // Whether `extra` lies along `original` from end to end, and so adds nothing to it.
@@ -41,7 +42,9 @@ pub fn find_originals(segments: [Segment], tolerance: Length) -> List<Size?> {
   }
 
   index = Nearby(segments.map(segment => segment.line().bounds()))
-  loop_of = whole_loops(segments, tolerance)
+  closed = closed_loops(segments, tolerance)
+  loop_of = whole_loops(closed, segments.size, tolerance)
+  var neighbors = Neighbors(closed, segments.size, tolerance)
   var originals = List<Size?>.filled(segments.size, none)
   var is_kept = List.filled(segments.size, false)
   for at in longest_first(segments) {
@@ -53,6 +56,7 @@ pub fn find_originals(segments: [Segment], tolerance: Length) -> List<Size?> {
           or loop_of[at] != loop_of[other]
           or doubles(segments[at], segments[other], 0)
       )
+      .filter(other => not neighbors.keeps_apart(at, other))
       .min()
     is_kept[at] = originals[at] is none
   }
@@ -67,16 +71,12 @@ pub fn longest_first(segments: [Segment]) -> List<Int> {
   order
 }
 
-pub data WholeLoop { number: Size, area: Bounds }
-
-// For each cut, the loop that it's in, if that's closed as it was drawn and is more than a sliver.
-// The sides of a sharp corner come within the tolerance of each other, and dropping one would break
-// such a loop. So one of its cuts only doubles another by lying exactly on it.
-pub fn whole_loops(
+// The loops of cuts that are closed as they were drawn, with no gap or branch.
+pub fn closed_loops(
   segments: [Segment],
   tolerance: Length,
   ignores_specks: Bool = false,
-) -> List<WholeLoop?> {
+) -> List<Chain> {
   var cuts = List<Edge>(), seen = Set<(Point, Point)>()
   for at, segment in segments {
     Segment { kind, from, to } = segment
@@ -90,8 +90,17 @@ pub fn whole_loops(
     cuts.retain(cut => not specks.has(cut.segment))
   }
 
-  var loop_of = List<WholeLoop?>.filled(segments.size, none)
-  for number, chain in closed_runs(cuts) {
+  closed_runs(cuts)
+}
+
+pub data WholeLoop { number: Size, area: Bounds }
+
+// For each cut, the loop that it's in, if that's one of these and is more than a sliver.
+// The sides of a sharp corner come within the tolerance of each other, and dropping one would break
+// such a loop. So one of its cuts only doubles another by lying exactly on it.
+pub fn whole_loops(closed: [Chain], segments: Size, tolerance: Length) -> List<WholeLoop?> {
+  var loop_of = List<WholeLoop?>.filled(segments, none)
+  for number, chain in closed {
     if is_sliver(chain, tolerance) { continue }
     whole = WholeLoop { number, area: bounds_of(chain) }
     for edge in chain { loop_of[edge.segment] = whole }

@@ -1,9 +1,10 @@
 // Trims back the lines that overlap others, and finds those that have nothing of their own left.
 import ./cover { steps_along }
-import ./doubles { WholeLoop, doubles, longest_first, whole_loops }
+import ./doubles { WholeLoop, closed_loops, doubles, longest_first, whole_loops }
 import ./drawing { Segment }
 import ./geometry { Length, Line, Point }
 import ./nearby { Nearby }
+import ./neighbors { Neighbors }
 
 // For each segment, the kept one that it's a duplicate of, if any, and the line that's left of it.
 pub data Sifted { originals: List<Size?>, lines: List<Segment> }
@@ -11,12 +12,14 @@ pub data Sifted { originals: List<Size?>, lines: List<Segment> }
 // Each line is compared with what's kept of the longer ones, and not with what was drawn, so that
 // distances can't add up. The segments in `settled` overlap nothing.
 pub fn trim_overlaps(segments: [Segment], settled: Set<Size>, tolerance: Length) -> Sifted {
+  closed = closed_loops(segments, tolerance, ignores_specks: true)
   var sieve = Sieve {
     segments,
     settled,
     tolerance,
     index: Nearby(segments.map(segment => segment.line().bounds())),
-    loop_of: whole_loops(segments, tolerance, ignores_specks: true),
+    loop_of: whole_loops(closed, segments.size, tolerance),
+    neighbors: Neighbors(closed, segments.size, tolerance),
     kept: List<Segment?>.filled(segments.size, none),
   }
 
@@ -37,12 +40,13 @@ data Sieve {
   tolerance: Length,
   index: Nearby,
   loop_of: List<WholeLoop?>,
+  neighbors: Neighbors,
   kept: List<Segment?>,
 }
 
 type Outcome = kept(Segment) | covered(by: Size)
 
-fn Sieve.sift(self, at: Size) -> Outcome {
+fn Sieve.sift(edit self, at: Size) -> Outcome {
   drawn = @segments[at]
   if drawn.from == drawn.to { return :kept(drawn) }
   near = @kept_near(drawn)
@@ -82,7 +86,7 @@ fn Sieve.kept_near(self, drawn: Segment) -> List<Kept> {
 }
 
 // Takes what's left of a segment, either way round. Each trim may bring its start to another line.
-fn Sieve.with_start_trimmed(self, at: Size, start: Segment, near: [Kept]) -> Outcome {
+fn Sieve.with_start_trimmed(edit self, at: Size, start: Segment, near: [Kept]) -> Outcome {
   if not near.any(kept => @runs_beside(at, start.from, kept)) { return :kept(start) }
   (drawn, way) = (@segments[at].line(), start.line())
 
@@ -116,10 +120,11 @@ fn Sieve.with_start_trimmed(self, at: Size, start: Segment, near: [Kept]) -> Out
 }
 
 // Whether this end of a segment is alongside another, and within reach of what's kept of that.
-fn Sieve.runs_beside(self, at: Size, end: Point, kept: Kept) -> Bool {
+fn Sieve.runs_beside(edit self, at: Size, end: Point, kept: Kept) -> Bool {
   kept.line.is_near(end, @reach(at, kept.segment))
     and is_alongside(end, @segments[kept.segment].line())
     and not @settled.has(kept.segment)
+    and not @neighbors.keeps_apart(at, kept.segment)
 }
 
 fn is_alongside(point: Point, line: Line) -> Bool {
@@ -127,27 +132,29 @@ fn is_alongside(point: Point, line: Line) -> Bool {
 }
 
 // A loop that's closed as it was drawn would be broken by losing a stretch to itself, or to a loop
-// beside it. So two cuts in such loops only overlap exactly, unless it's one loop drawn twice.
+// beside it. So two cuts in such loops only overlap exactly, unless the loops fill the same
+// rectangle, and so may be one that's drawn twice.
 fn Sieve.reach(self, at: Size, other: Size) -> Length {
   (some(a), some(b)) = (@loop_of[at], @loop_of[other]) else return @tolerance
-  is_drawn_twice = a != b
+  are_alike = a != b
     and a.area.grown(@tolerance).contains(b.area)
     and b.area.grown(@tolerance).contains(a.area)
-  if is_drawn_twice { @tolerance } else { 0 }
+  if are_alike { @tolerance } else { 0 }
 }
 
 // The first kept line that this one doubles. It's all or part of a segment.
-fn Sieve.original_of(self, at: Size, line: Segment, near: [Kept]) -> Size? {
+fn Sieve.original_of(edit self, at: Size, line: Segment, near: [Kept]) -> Size? {
   near.filter_map(kept => if @is_double_of(at, line, kept) { kept.segment } else { none }).min()
 }
 
 // A double of a line that has since been trimmed is still a duplicate, so long as kept lines cover
 // it. Returns one of those.
-fn Sieve.heir_of_original(self, at: Size, near: [Kept]) -> Size? {
+fn Sieve.heir_of_original(edit self, at: Size, near: [Kept]) -> Size? {
   drawn = @segments[at]
   is_double = near.any(
     kept => kept.line != @segments[kept.segment].line()
       and doubles(drawn, @segments[kept.segment], @reach(at, kept.segment))
+      and not @neighbors.keeps_apart(at, kept.segment)
   )
   if not is_double { return none }
   steps = steps_along(
@@ -159,11 +166,12 @@ fn Sieve.heir_of_original(self, at: Size, near: [Kept]) -> Size? {
   if steps.any(step => step.by is none) { none } else { near[try steps[0].by].segment }
 }
 
-fn Sieve.is_double_of(self, at: Size, line: Segment, kept: Kept) -> Bool {
+fn Sieve.is_double_of(edit self, at: Size, line: Segment, kept: Kept) -> Bool {
   original = Segment { kind: line.kind, from: kept.line.from, to: kept.line.to }
   kept.line.is_near(line.to, @tolerance)
     and doubles(line, original, @tolerance)
     and (@loop_of[at] is none
       or @loop_of[at] != @loop_of[kept.segment]
       or doubles(line, original, 0))
+    and not @neighbors.keeps_apart(at, kept.segment)
 }
