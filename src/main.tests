@@ -739,6 +739,29 @@ test "only the owner appoints estimators, and can't be demoted" with scenarios {
   })
 }
 
+test "an account that's named by an email address stays a customer, and the owner is told why"
+    with scenarios {
+  with_server(() => {
+    (ed, olga) = (sign_up("ed@shop.com"), log_in("olga"))
+    for name in ["ed@shop.com", "ed%40shop.com", "ed@shop", "nobody@shop.com"] {
+      for refusal in [olga.put("/estimators/{name}", ""), olga.delete("/estimators/{name}")] {
+        expect refusal.status() == 400 and refusal.text_at("error") == "name_is_address"
+        expect refusal.text_at("message").contains("email address")
+      }
+
+      expect ed.put("/estimators/{name}", "").status() == 403
+    }
+
+    again = log_in("ed@shop.com")
+    expect again.post("{send_order(again)}/recheck", "").status() == 403
+
+    _ = sign_up("ed.smith")
+    for name in ["ed.smith", "nobody"] { expect ed.put("/estimators/{name}", "").status() == 403 }
+    expect olga.put("/estimators/ed.smith", "").status() == 204
+    expect olga.put("/estimators/nobody", "").status() == 404
+  })
+}
+
 fn set_up_customer(name: Str) -> Customer {
   (owner, spare) = (sign_up(name), log_in(name))
   expect owner.post("/orders", mixed_order("{name}'s job")).status() == 201
