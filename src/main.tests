@@ -762,6 +762,23 @@ test "an account that's named by an email address stays a customer, and the owne
   })
 }
 
+// The library decides which names are addresses, and says so at sign-up. These are all the names of
+// three characters from a few.
+test "each account is either appointed, or refused as an address" with scenarios {
+  with_server(() => {
+    olga = log_in("olga")
+    name = "{each("a", "é", "@")}{each("b", ".", "@")}{each("c", "@")}"
+    joined =
+      anonymous().post("/join", "name={name.percent_encode()}&password=a+long+password", :form)
+    reply = olga.put("/estimators/{name.percent_encode()}", "")
+    if joined.json_at("unconfirmed") == "true" {
+      expect reply.status() == 400 and reply.text_at("error") == "name_is_address"
+    } else {
+      expect reply.status() == 204
+    }
+  })
+}
+
 fn set_up_customer(name: Str) -> Customer {
   (owner, spare) = (sign_up(name), log_in(name))
   expect owner.post("/orders", mixed_order("{name}'s job")).status() == 201
