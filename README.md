@@ -55,6 +55,10 @@ accepts it:
 | `POST /orders/:id/recheck` | estimator | Checks a waiting order against the current rules and limits, as a new `revision` |
 | `GET /healthz` | anyone | Says whether the server is up |
 
+An estimator needs a name that isn't an email address, since a stranger can sign up with anyone's.
+Appointing or dismissing one gets 400 `name_is_address`, whether or not anyone has it, and such an
+account stays a customer. A name counts as an address if it has an `@`, and doesn't start with one.
+
 Lengths are millimeters. Thicknesses and the shop's limits have three decimal places at most. A
 segment's `x` and `y` may have any number, with or without an exponent, in up to 40 characters. Each
 is rounded to the nearest 0.001, by its digits as written and with halves away from zero, and the

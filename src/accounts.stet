@@ -40,6 +40,14 @@ fn dismiss(owner: Owner, request: Request, name: Str) -> Response {
 }
 
 fn set_role(owner: Owner, request: Request, name: Str, role: Int) -> Response {
+  // A stranger can sign up with anyone's address, so such an account stays a customer.
+  if is_address(name) {
+    fail error.bad_request(
+      "an estimator needs a name that isn't an email address",
+      code: "name_is_address",
+    )
+  }
+
   database.write(request, owner.caller, (_, tx) => {
     member = error.found(tx.members.by_name(name))
     if member.role >= access.owner_role { fail error.forbidden("an owner's role can't be changed") }
@@ -48,3 +56,6 @@ fn set_role(owner: Owner, request: Request, name: Str, role: Int) -> Response {
     http.empty(204)
   })
 }
+
+// These are the names that server/members leaves unconfirmed, and that `by_name` doesn't find.
+fn is_address(name: Str) -> Bool { name.find('@') is some(at) and at > 0 }
