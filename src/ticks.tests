@@ -1,8 +1,12 @@
 // A short line across another is within the tolerance of it from end to end, but doesn't double it.
+import random
+import ./drawing { Kind, Segment }
 import ./fault { Code }
+import ./geometry { Mm }
 import ./inspection { inspect }
 import ./report { Fate }
-import ./sketch { at, cut, rectangle, trimming, usual_limits }
+import ./shop { Limits }
+import ./sketch { at, cut, rectangle, rotated, trimming, usual_limits }
 
 const plate = rectangle(0, 0, 100, 50)
 
@@ -19,4 +23,55 @@ test "a cut that crosses a side gently is its duplicate, and a tiny one is a spe
   tiny = inspect(plate + [cut(50, -0.05, 50, 0.05)], trimming)
   expect tiny.errors.map(error => error.code) == [Code.speck]
   expect tiny.parts.map(part => part.is_good()) == [true]
+}
+
+// How far a tick goes on one side of the line. Both sides together are longer than the tolerance.
+type Arm = Mm where 0.052 <= it <= 0.12
+
+// The angle between them. Rounding the tick's ends may change it by a degree or two.
+type Degrees = Int where 0 <= it <= 27 or 33 <= it <= 90
+
+// The line may be in two pieces, which meet this far from the tick.
+type Joint = Mm where -0.12 <= it <= 0.12
+
+// The line is the plate's bottom side if it's a cut, and runs across the plate if it's a bend.
+fn ticked(kind: Kind, joint: Joint?, arms: (Arm, Arm), degrees: Degrees) -> List<Segment> {
+  sides = rectangle(-50, if kind == :cut { 0 } else { -20 }, 50, 50)
+  var segments = copy sides[if kind == :cut { 1 } else { 0 }..]
+  stops: List<Mm> = if joint is some(x) { [-50, x, 50] } else { [-50, 50] }
+  for i in 1..stops.size {
+    segments.push(Segment { kind, from: at(stops[i - 1], 0), to: at(stops[i], 0) })
+  }
+
+  angle = F64(degrees).to_radians()
+  segments
+    + [Segment { kind, from: rotated(at(-arms.0, 0), angle), to: rotated(at(arms.1, 0), angle) }]
+}
+
+test "a tick that crosses a line at 30 degrees or more is faulty, and a gentler one is a double" (
+  kind: Kind,
+  joint: Joint?,
+  arms: (Arm, Arm),
+  degrees: Degrees,
+  trim: Bool,
+  seed: u64,
+) {
+  var rng = random.new(seed)
+  angle = F64(rng.below(2)) * rng.float() * 6.3
+  segments = ticked(kind, joint, arms, degrees)
+    .map(it => Segment { ..it, from: rotated(it.from, angle), to: rotated(it.to, angle) })
+  report = inspect(segments, Limits { ..usual_limits, trim })
+  is_good = report.parts.any(part => part.is_good())
+  if degrees > 30 {
+    expect report.fates.last() is some(:faulty(_)) and not is_good
+  } else if joint is none {
+    expect report.fates.last() is some(:duplicate(_)) and is_good
+  }
+}
+
+test "a tick is no duplicate of either piece of a side, though it's near where they meet" {
+  joint: Joint = each(0, 0.01, 0.04, 0.08)
+  arm: Arm = each(0.06, 0.09, 0.1)
+  report = inspect(ticked(:cut, joint, (arm, arm), each(45, 90)), each(usual_limits, trimming))
+  expect report.fates.last() is some(:faulty(_)) and report.parts == []
 }
