@@ -45,6 +45,8 @@
   end, and doesn't lead away from it by half its length or more. The longest is kept, and of equals
   the first. So a sliver that's thinner than the tolerance is read as a doubled line, and so may be
   the tip of a corner that's sharper than 45 degrees.
+- A cut or a bend that's longer than the tolerance is no duplicate of a line that it crosses at 30
+  degrees or more, with `trim` off or on. Nor is it if it crosses just beyond that line's end.
 - One that's no longer than the tolerance has to lie exactly on the kept one, or match it end for
   end to within half its own length. A fine arc that's doubled farther off than that is an error.
 - In a loop that's drawn with no gap or branch, and is on average wider than the tolerance, a cut

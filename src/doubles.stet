@@ -1,7 +1,7 @@
 // Finds the segments that were drawn more than once.
 import ./drawing { Chain, Edge, Segment }
 import ./gaps { find_specks }
-import ./geometry { Bounds, Length, Point }
+import ./geometry { Bounds, Length, Line, Point }
 import ./loops { closed_runs, is_sliver }
 import ./nearby { Nearby }
 import ./neighbors { Neighbors }
@@ -19,7 +19,7 @@ pub fn doubles(extra: Segment, original: Segment, tolerance: Length) -> Bool {
   // finely divided arc. But it leads away from those, and a double doesn't.
   if not extra.from.is_near(extra.to, tolerance) {
     rise = (line.distance(extra.to) - line.distance(extra.from)).units
-    return 4 * rise * rise < squared_length
+    return 4 * rise * rise < squared_length and not cuts_across(extra.line(), line)
   }
 
   // One that's shorter still may be a whole side of some tiny feature. So it has to lie exactly on
@@ -29,6 +29,18 @@ pub fn doubles(extra: Segment, original: Segment, tolerance: Length) -> Bool {
       it => 4 * max(it.from.squared_distance(extra.from), it.to.squared_distance(extra.to))
         < squared_length
     )
+}
+
+// Whether a line crosses another at 30 degrees or more. The other is carried on past its ends,
+// since it may be one piece of a longer side.
+pub fn cuts_across(line: Line, other: Line) -> Bool {
+  other.across(line.from).sign() * other.across(line.to).sign() < 0 and is_steep(line, other)
+}
+
+// Whether the lines are at 30 degrees or more to each other.
+pub fn is_steep(line: Line, other: Line) -> Bool {
+  rise = i128(other.across(line.to) - other.across(line.from))
+  4 * rise * rise >= i128(line.squared_length()) * other.squared_length()
 }
 
 // For each segment, the one that's kept in its place, or none if it's kept itself. The longest is

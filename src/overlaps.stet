@@ -1,6 +1,8 @@
 // Trims back the lines that overlap others, and finds those that have nothing of their own left.
 import ./cover { steps_along }
-import ./doubles { WholeLoop, closed_loops, doubles, longest_first, whole_loops }
+import ./doubles {
+  WholeLoop, closed_loops, cuts_across, doubles, is_steep, longest_first, whole_loops,
+}
 import ./drawing { Segment }
 import ./geometry { Length, Line, Point }
 import ./nearby { Nearby }
@@ -50,6 +52,24 @@ fn Sieve.sift(edit self, at: Size) -> Outcome {
   drawn = @segments[at]
   if drawn.from == drawn.to { return :kept(drawn) }
   near = @kept_near(drawn)
+  outcome = @sift_among(at, near)
+  :covered(by) = outcome else return outcome
+  line = drawn.line()
+  if line.from.is_near(line.to, @tolerance) or not cuts_across(line, @segments[by].line()) {
+    return outcome
+  }
+
+  // Near another line's end, one that crosses it may be trimmed to nothing. But it's only a
+  // duplicate of a line that it runs along.
+  along = near.first_where(
+    kept => not is_steep(line, @segments[kept.segment].line())
+      and not line.is_clear_of(kept.line, @tolerance + 0.001)
+  )
+  if along is some(kept) { :covered(kept.segment) } else { :kept(drawn) }
+}
+
+fn Sieve.sift_among(edit self, at: Size, near: [Kept]) -> Outcome {
+  drawn = @segments[at]
   if @original_of(at, drawn, near) is some(original) { return :covered(original) }
   if @settled.has(at) { return :kept(drawn) }
   if @heir_of_original(at, near) is some(heir) { return :covered(heir) }

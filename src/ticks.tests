@@ -73,5 +73,11 @@ test "a tick is no duplicate of either piece of a side, though it's near where t
   joint: Joint = each(0, 0.01, 0.04, 0.08)
   arm: Arm = each(0.06, 0.09, 0.1)
   report = inspect(ticked(:cut, joint, (arm, arm), each(45, 90)), each(usual_limits, trimming))
-  expect report.fates.last() is some(:faulty(_)) and report.parts == []
+  expect report.fates.last() is some(:faulty(_)) and not report.parts.any(part => part.is_good())
+}
+
+test "a tick that's trimmed to nothing at a corner is a duplicate of the side that it runs along" {
+  tick = each(cut(99.97, 0.1, 99.97, -0.1), cut(99.97, -0.1, 99.97, 0.1))
+  report = inspect(plate + [tick], trimming)
+  expect report.fates[4] == Fate.duplicate(1) and report.parts.map(part => part.is_good()) == [true]
 }
