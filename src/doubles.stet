@@ -61,15 +61,20 @@ pub fn find_originals(segments: [Segment], tolerance: Length) -> List<Size?> {
   var is_kept = List.filled(segments.size, false)
   for at in longest_first(segments) {
     candidates = index.overlapping(segments[at].from.bounds().grown(tolerance))
-    originals[at] = candidates
+    doubled = candidates
       .filter(other => is_kept[other] and doubles(segments[at], segments[other], tolerance))
       .filter(
         other => loop_of[at] is none
           or loop_of[at] != loop_of[other]
           or doubles(segments[at], segments[other], 0)
       )
-      .filter(other => not neighbors.keeps_apart(at, other))
-      .min()
+    for other in doubled.sorted() {
+      if not neighbors.keeps_apart(at, other) {
+        originals[at] = other
+        break
+      }
+    }
+
     is_kept[at] = originals[at] is none
   }
 
@@ -107,9 +112,9 @@ pub fn closed_loops(
 
 pub data WholeLoop { number: Size, area: Bounds }
 
-// For each cut, the loop that it's in, if that's one of these and is more than a sliver.
-// The sides of a sharp corner come within the tolerance of each other, and dropping one would break
-// such a loop. So one of its cuts only doubles another by lying exactly on it.
+// For each cut, the loop that it's in, if that's one of these and is more than a sliver. The sides
+// of a sharp corner come within the tolerance of each other, and dropping one would break such a
+// loop. So one of its cuts only doubles another by lying exactly on it.
 pub fn whole_loops(closed: [Chain], segments: Size, tolerance: Length) -> List<WholeLoop?> {
   var loop_of = List<WholeLoop?>.filled(segments, none)
   for number, chain in closed {

@@ -53,15 +53,14 @@ fn pair_up(legs: [Leg], tolerance: Length) -> List<Size?> {
     for at, end in ends {
       if partners[end] is not none { continue }
       line = legs[end].line
-      partner = ends[at + 1..]
-          .filter(
-            other => partners[other] is none and are_in_line(line, legs[other].line, tolerance)
-          )
-          .min_by(other => {
-            onward = legs[other].line
-            (kink(line, onward), line.to.squared_distance(onward.to))
-          })
-        else continue
+      in_line = ends[at + 1..].filter(
+        other => partners[other] is none and are_in_line(line, legs[other].line, tolerance)
+      )
+      partner = in_line.min_by(other => {
+        onward = legs[other].line
+        (kink(line, onward), line.to.squared_distance(onward.to))
+      }) else continue
+
       partners[end] = partner
       partners[partner] = end
     }

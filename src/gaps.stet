@@ -52,6 +52,13 @@ pub fn close_gaps(edges: [Edge], tolerance: Length) -> List<Edge> {
 // A trim's new end is rounded, and so may be off its line already. Its gap stays open if closing
 // that would take it out of reach of the segment as it was drawn.
 pub fn close_gaps_near(edges: [Edge], segments: [Segment], reach: Length) -> List<Edge> {
+  claim result.size == edges.size
+  claim every at in 0..edges.size {
+    result[at].segment == edges[at].segment
+      and edges[at].from.is_near(result[at].from, reach)
+      and edges[at].to.is_near(result[at].to, reach)
+  }
+
   var closed = close_gaps(edges, reach)
   for at, edge in edges {
     drawn = segments[edge.segment].line()
