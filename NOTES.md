@@ -1,9 +1,10 @@
 # Notes
 
 ## Open questions about the spec
-- Should a tolerance under 0.002 stop slanted lines from being trimmed? A trim's new end isn't a point
-  that the customer wrote, and it's put on its line to the nearest 0.001 mm. So it may be 0.0007 off
-  the line as written, or 0.0014 in a rounded drawing. For now that only counts if the end then moves.
+- Should a tolerance under 0.002 stop slanted lines from being trimmed? A trim's new end isn't a
+  point that the customer wrote, and it's put on its line to the nearest 0.001 mm. So it may be
+  0.0007 off the line as written, or 0.0014 in a rounded drawing. For now that only counts if the
+  end then moves.
 
 ## Rules that must always hold
 1. Every accepted part has one closed outer outline that doesn't cross itself, with all its holes
@@ -47,16 +48,18 @@
   the tip of a corner that's sharper than 45 degrees.
 - A cut or a bend that's longer than the tolerance is no duplicate of a line that it crosses at 30
   degrees or more, with `trim` off or on. Nor is it if it crosses just beyond that line's end.
-- One that's no longer than the tolerance has to lie exactly on the kept one, or match it end for
-  end to within half its own length. A fine arc that's doubled farther off than that is an error.
+- A segment that's no longer than the tolerance has to lie exactly on the kept one, or match it end
+  for end to within half its own length. A fine arc that's doubled farther off than that is an
+  error.
 - In a loop that's drawn with no gap or branch, and is on average wider than the tolerance, a cut
   only doubles another by lying exactly on it. So a flawless drawing may have corners of any
   sharpness.
-- Two loops that are each drawn closed, with no gap or branch, and that don't touch, both stay whole,
-  unless they're one loop drawn twice. That's when each one's corners, and the middles of its sides,
-  are within the tolerance of the other. A corner may be farther if the other loop has one that's
-  within the tolerance of both its sides. A sliver that lies all along a loop is a doubled line too.
-- If they touch, or either has a gap or a branch, one may still lose a side to the other.
+- Two loops that are each drawn closed, with no gap or branch, and that don't touch, both stay
+  whole, unless they're one loop drawn twice. That's when each one's corners, and the middles of its
+  sides, are within the tolerance of the other. A corner may be farther if the other loop has one
+  that's within the tolerance of both its sides. A sliver that lies all along a loop is a doubled
+  line too.
+- Of two close loops that touch, or that aren't both drawn closed, one may lose a side to the other.
 - Where a loop is drawn twice, a little apart, the repaired one may weave between the two. On a fine
   arc that can add a few percent to the cut length.
 - With `trim` off, a line isn't a double if it takes several others to cover it. So a side or a
@@ -77,8 +80,9 @@
   it. Only what's kept of a line counts, so a double of a stretch that was trimmed away is only a
   duplicate if kept lines cover it.
 - Two cuts in loops that are closed as they were drawn only overlap by lying exactly on each other,
-  unless it may be one loop drawn twice, with both in the same rectangle to within the tolerance. Two
-  parts that nearly touch stay whole, even if they're rejected. A speck at a corner doesn't stop a loop from counting as closed.
+  unless it may be one loop drawn twice, with both in the same rectangle to within the tolerance.
+  Two parts that nearly touch stay whole, even if they're rejected. A speck at a corner doesn't stop
+  a loop from counting as closed.
 - A bend loses each stretch that's beyond the outline, across a notch or a hole, or along a cut
   within the tolerance. Each stretch that's left is a bend of its own.
 - A bend is only trimmed if all that's left runs from edge to edge of one part, and each of its
@@ -130,7 +134,8 @@
   drift, fork or go round in a ring. If it does, the part gets `bend_incomplete`, at the end that
   strays farthest or that nothing is left to carry on from.
 - Where several bends are in line with one that reaches a hole, the straightest carries it on. So
-  folds side by side stay apart. A bend with both ends on one hole is a tab's, and a fold of its own.
+  folds side by side stay apart. A bend with both ends on one hole is a tab's, and a fold of its
+  own.
 - A flange's width is measured at right angles to its bend, on both sides, to the outline, the next
   bend, or a hole that the bend ends on.
 - Any other hole bounds the flange too if it lies alongside more than half of the bend. That's from

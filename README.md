@@ -86,6 +86,12 @@ errors are numbered by their positions, from 0. In a report, each drawing has:
   a limit has the `limit` and what was `measured`. A part with errors is `rejected`. Any other is
   `good`, until it's `accepted` or `declined`.
 
+The shop's limits are exact. A turned part that's drawn just at a limit often measures 0.001 short,
+so set the limits 0.002 lower if you want to let those through.
+
+Two loops that are each drawn closed, with no gap or branch, and that don't touch, both stay whole
+however close they are, unless they're one loop drawn twice.
+
 A flange has to be as wide as the shop's limit over the middle half of its bend, and may taper toward
 each end by 1 mm in 2. So a taper that's shallower than about 27 degrees fails, however large the
 flange is. A hole that lies alongside more than half of the bend counts as the flange's edge. Each
@@ -132,13 +138,14 @@ report skips it, and that one which passes meets [these rules](src/rules.stet), 
 - Each part has one closed outline that doesn't cross itself, with all its holes inside it and none
   in another. No part is inside another, or touches it.
 - Each part's edges are the segments that were sent, less the listed trims. Any end that moved is
-  listed, and is within the tolerance of where the customer wrote it. In a rounded drawing, that holds
-  for every number that could have been rounded to the one that's kept. A trim's new end that moved is
-  also within the tolerance of its line as written.
+  listed, and is within the tolerance of where the customer wrote it. In a rounded drawing, that
+  holds for every number that could have been rounded to the one that's kept. A trim's new end that
+  moved is also within the tolerance of its line as written. That rounding goes to the nearest 0.001
+  is only tested.
 - Each bend is straight and ends on its part's edges, to within the tolerance.
 - A good part's bends can be sorted into folds, with each in just one. A fold leads from the outline
-  or a hole back to the same, through any others, and all its bends' ends are within the tolerance of
-  the straight line between two of them.
+  or a hole back to the same, through any others, and all its bends' ends are within the tolerance
+  of the straight line between two of those ends.
 - Each segment is used, is listed as a duplicate of a kept one, or is faulty. A used one is in its
   part once for each stretch that's left of it.
 - A faulty segment's error is about that segment, or faulty lines that it's joined to. It names one
@@ -163,7 +170,8 @@ Nor is it proved that every drawing gets a report that passes.
 **Also checked on every call,** by checks that are proved to be enough:
 - A part that's good with `trim` off is in the report, unchanged, with it on. A drawing is left
   untrimmed if its trims would break this rule, or the one above on what may be dropped.
-- No order holds a rounded drawing that was checked at a tolerance of 0.
+- No order holds a rounded drawing that was checked at a tolerance of 0, so rounding alone never
+  exceeds the tolerance.
 
 **Proved.** These start from a request that's been read, and end at the values for its reply. Reading
 the one and writing the other are only tested.
@@ -206,6 +214,8 @@ the one and writing the other are only tested.
   gaping. That includes arcs of segments from 0.03 mm up, at a tolerance of 0.1 mm. NOTES.md says
   which flaws can't be repaired.
 - That repairs give the shape that was meant: which segments are doubles, and which ends are joined.
+  That two close loops stay whole, and that a line which crosses another steeply isn't its
+  duplicate.
 - That trimming does all that it should, and stops where it should: which lines overlap, where each
   new end is, which bends are trimmed, and that a speck has a loose end.
 - Which pieces make one bend, and which bends make one fold. That a bend stays on the metal, and
