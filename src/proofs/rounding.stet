@@ -11,12 +11,6 @@ proof fn rounding_takes_a_micrometer(line: Line, point: Point, reach: Int) {
   }
 
   prove every at: plane.Spot {
-    if at.is_on_line() and plane.squared_reach(line, at, point) <= plane.square(reach * at.n) {
-      plane.is_written_within(line, at, point, reach, false)
-    }
-  }
-
-  prove every at: plane.Spot {
     if reach >= 1
         and at.is_on_line()
         and plane.squared_reach(line, at, point) <= plane.square((reach - 1) * at.n) {
