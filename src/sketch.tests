@@ -60,6 +60,12 @@ pub fn rotated(point: Point, angle: F64) -> Point {
   at(nearest(x * angle.cos() - y * angle.sin()), nearest(x * angle.sin() + y * angle.cos()))
 }
 
+// The same lines, turned about the origin and written to three places.
+pub fn turned(segments: [Segment], degrees: Int) -> List<Segment> {
+  angle = F64(degrees).to_radians()
+  segments.map(it => Segment { ..it, from: rotated(it.from, angle), to: rotated(it.to, angle) })
+}
+
 fn nearest(micrometers: F64) -> Mm {
   Mm.units(micrometers.round().to_int() else panic("it's small"))
 }

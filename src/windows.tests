@@ -1,0 +1,80 @@
+// Beyond a long window, a short bend is in line with the bends of other folds too.
+import random
+import ./drawing { Segment }
+import ./fault { Code }
+import ./geometry { Coordinate }
+import ./inspection { inspect }
+import ./report { Part }
+import ./shop { Limits }
+import ./sketch { at, bend, jumbled, polygon, rectangle, trimming, turned, usual_limits }
+
+const frame = rectangle(0, 0, 2000, 200) + rectangle(10, 40, 1990, 160)
+
+fn frame_with_folds(heights: [Coordinate]) -> List<Segment> {
+  frame + heights.flat_map(y => [bend(0, y, 10, y), bend(1990, y, 2000, y)])
+}
+
+fn only_part(segments: [Segment], limits: Limits) -> Part {
+  [part] = inspect(segments, limits).parts else panic("it's one part")
+  part
+}
+
+// The drawing's one part. At every angle, with its lines in any order, each of its errors has this
+// code, and it has some just if there's a code.
+fn judged(segments: [Segment], code: Code?, limits: Limits = usual_limits) -> Part {
+  var rng = random.new(1)
+  for degrees in 0..360 {
+    errors = only_part(jumbled(turned(segments, degrees), edit rng), limits).errors
+    expect errors.first()?.code == code and errors.all(error => error.code == code)
+  }
+
+  only_part(segments, limits)
+}
+
+test "a long bezel with a step in it is good" {
+  (segments, limits) = (frame_with_folds([90, 105]), each(usual_limits, trimming))
+  part = judged(segments, none, limits)
+  expect part.bends.size == 4 and part.cut_length() == 8600
+  expect not inspect(segments, limits).has_repairs()
+}
+
+test "two bends across a long window are trimmed to two folds" {
+  segments = frame + [bend(0, 90, 2000, 90), bend(0, 105, 2000, 105)]
+  expect judged(segments, none, trimming).bends.size == 4
+  expect inspect(segments, trimming).trims.size == 2
+}
+
+test "three or four folds side by side are good" {
+  heights: List<Coordinate> = each([85, 100, 115], [80, 90, 100, 110], [90, 100, 110])
+  part = judged(frame_with_folds(heights), none, each(usual_limits, trimming))
+  expect part.bends.size == 2 * heights.size
+}
+
+test "folds may fan out" {
+  lower = [bend(0, 90, 10, 89.975), bend(1990, 85.025, 2000, 85)]
+  upper = [bend(0, 100, 10, 100.025), bend(1990, 104.975, 2000, 105)]
+  _ = judged(frame + lower + upper, none, each(usual_limits, trimming))
+}
+
+test "only the bend that stops at the window is blamed" {
+  segments = frame_with_folds([90]) + [bend(0, 105, 10, 105)]
+  part = judged(segments, :bend_incomplete, each(usual_limits, trimming))
+  expect part.errors.map(error => error.at) == [at(10, 105)]
+}
+
+test "folds that are too close are only blamed for that" {
+  part = judged(frame_with_folds([90, 97]), :flange_too_narrow, each(usual_limits, trimming))
+  expect part.errors.all(error => error.measured == 7)
+}
+
+// A plate with a slot around a tab, whose root is on the left.
+const tabbed = rectangle(0, 0, 100, 50)
+  + polygon([(30, 10), (70, 10), (70, 40), (30, 40), (30, 35), (65, 35), (65, 15), (30, 15)])
+
+const over_the_tab = [bend(40, 0, 40, 10), bend(40, 40, 40, 50)]
+
+test "folds along one line don't cross" {
+  on_the_tab = rectangle(39, 24, 41, 26) + [bend(40, 15, 40, 24), bend(40, 26, 40, 35)]
+  part = judged(tabbed + on_the_tab + over_the_tab, none, each(usual_limits, trimming))
+  expect part.cut_length() == 518
+}
