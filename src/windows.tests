@@ -2,11 +2,11 @@
 import random
 import ./drawing { Segment }
 import ./fault { Code }
-import ./geometry { Coordinate }
+import ./geometry { Coordinate, Line, Mm }
 import ./inspection { inspect }
 import ./report { Part }
-import ./shop { Limits }
-import ./sketch { at, bend, jumbled, polygon, rectangle, trimming, turned, usual_limits }
+import ./shop { Limits, Sheet }
+import ./sketch { at, bend, jumbled, line, polygon, rectangle, trimming, turned, usual_limits }
 
 const frame = rectangle(0, 0, 2000, 200) + rectangle(10, 40, 1990, 160)
 
@@ -77,4 +77,73 @@ test "folds along one line don't cross" {
   on_the_tab = rectangle(39, 24, 41, 26) + [bend(40, 15, 40, 24), bend(40, 26, 40, 35)]
   part = judged(tabbed + on_the_tab + over_the_tab, none, each(usual_limits, trimming))
   expect part.cut_length() == 518
+}
+
+type Span = Int where 300 <= it <= 2500
+type Windows = Int where 1 <= it <= 3
+type Degrees = Int where 0 <= it < 360
+
+// A plate that's 300 high, with a row of windows that leave 10 of metal at each end and between.
+data Bezel { length: Span, windows: Windows, degrees: Degrees, is_coarse: Bool, trim: Bool }
+
+// Where one of the strips of metal starts, from the left.
+fn Bezel.strip(self, number: Int) -> Int { (@length - 10) * number / @windows }
+
+fn Bezel.fold(self, left: Int, right: Int) -> Line { line(0, Mm(left), Mm(@length), Mm(right)) }
+
+fn Bezel.bends_along(self, fold: Line) -> List<Segment> {
+  List.filled_by(@windows + 1, number => Segment {
+    kind: :bend,
+    from: fold.point_at(@strip(number), @length),
+    to: fold.point_at(@strip(number) + 10, @length),
+  })
+}
+
+// With no least width or spacing, the part is only rejected if it can't be folded.
+fn Bezel.part_with(self, bends: [Segment], seed: u64) -> Part {
+  var rng = random.new(seed), segments = rectangle(0, 0, Mm(@length), 300) + bends
+  for i in 0..@windows {
+    segments.append(rectangle(Mm(@strip(i) + 10), 10, Mm(@strip(i + 1)), 290))
+  }
+
+  only_part(jumbled(turned(segments, @degrees), edit rng), Limits {
+    tolerance: if @is_coarse { 0.5 } else { 0.1 },
+    sheet: Sheet { thickness: 2, min_hole_spacing: 0, min_flange_width: 0 },
+    trim: @trim,
+  })
+}
+
+// How far each fold is above the last, at the left and at the right.
+type Rise = Int where 2 <= it <= 30
+type Rises = List<(Rise, Rise)> where 1 <= it.size <= 8
+
+fn Bezel.folds_apart(self, rises: Rises) -> List<List<Segment>> {
+  List.filled_by(rises.size, i => {
+    below = rises[..i + 1]
+    @bends_along(@fold(20 + below.sum(rise => rise.0), 20 + below.sum(rise => rise.1)))
+  })
+}
+
+test "straight folds that don't cross are good, however many pass through a window" (
+  bezel: Bezel,
+  rises: Rises,
+  seed: u64,
+) {
+  expect bezel.part_with(bezel.folds_apart(rises).join([]), seed).errors == []
+}
+
+test "if one of many folds lacks a bend, the errors are just at the ends that it leaves loose" (
+  bezel: Bezel,
+  rises: Rises,
+  seed: u64,
+) {
+  var rng = random.new(seed), folds = bezel.folds_apart(rises)
+  (which, lost) = (rng.below(folds.size), rng.below(bezel.windows + 1))
+  whole = turned(folds[which], bezel.degrees)
+  loose = [whole.get(lost - 1)?.to, whole.get(lost + 1)?.from].filter_map(end => end)
+  _ = folds[which].remove(lost)
+
+  errors = bezel.part_with(folds.join([]), seed).errors
+  expect errors.size == loose.size and errors.all(error => error.code == :bend_incomplete)
+  expect loose.all(end => errors.any(error => error.at == end))
 }
