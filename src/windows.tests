@@ -67,6 +67,21 @@ test "folds that are too close are only blamed for that" {
   expect part.errors.all(error => error.measured == 7)
 }
 
+test "three folds may not cross in the window" {
+  rising = [bend(0, 91, 10, 91.09), bend(1990, 108.91, 2000, 109)]
+  falling = [bend(0, 109, 10, 108.91), bend(1990, 91.09, 2000, 91)]
+  segments = frame_with_folds([100]) + rising + falling
+  part = judged(segments, :bends_cross, each(usual_limits, trimming))
+  expect part.errors.all(error => error.at == at(1000, 100))
+}
+
+test "two folds that cross in the window aren't called incomplete" {
+  rising = [bend(0, 90, 10, 90.075), bend(1990, 104.925, 2000, 105)]
+  falling = [bend(0, 105, 10, 104.925), bend(1990, 90.075, 2000, 90)]
+  part = judged(frame + rising + falling, :bends_cross, each(usual_limits, trimming))
+  expect part.errors.all(error => error.at == at(1000, 97.5))
+}
+
 // A plate with a slot around a tab, whose root is on the left.
 const tabbed = rectangle(0, 0, 100, 50)
   + polygon([(30, 10), (70, 10), (70, 40), (30, 40), (30, 35), (65, 35), (65, 15), (30, 15)])
@@ -77,6 +92,13 @@ test "folds along one line don't cross" {
   on_the_tab = rectangle(39, 24, 41, 26) + [bend(40, 15, 40, 24), bend(40, 26, 40, 35)]
   part = judged(tabbed + on_the_tab + over_the_tab, none, each(usual_limits, trimming))
   expect part.cut_length() == 518
+}
+
+test "a fold that passes over a tab may not cross one that runs out through its root" {
+  along_it = [bend(0, 25, 50, 25), bend(52, 25, 65, 25), bend(70, 25, 100, 25)]
+  segments = tabbed + rectangle(50, 24, 52, 26) + along_it + over_the_tab
+  part = judged(segments, :bends_cross, each(usual_limits, trimming))
+  expect part.errors.map(error => error.at) == [at(40, 25)]
 }
 
 type Span = Int where 300 <= it <= 2500
