@@ -299,8 +299,63 @@ pub spec fn is_on(point: Point, edges: [Edge], tolerance: Int) -> Bool {
 }
 
 pub spec fn can_be_folded(part: Part, tolerance: Int) -> Bool {
-  any folds: List<List<Leg>> { are_folds(folds, part, tolerance) }
+  no_bends_cross(part.bends, tolerance) and any folds: List<List<Leg>> {
+    are_folds(folds, part, tolerance) and no_folds_cross(folds, tolerance)
+  }
 }
+
+pub spec fn no_bends_cross(bends: [Chain], tolerance: Int) -> Bool {
+  every i in 0..bends.size {
+    every j in 0..i { meet_only_at_ends(span(bends[i]), span(bends[j]), tolerance) }
+  }
+}
+
+// If the lines meet at all, each has an end within the tolerance of the other.
+pub spec fn meet_only_at_ends(a: Line, b: Line, tolerance: Int) -> Bool {
+  plane.never_meet(a, b) or (ends_on(a, b, tolerance) and ends_on(b, a, tolerance))
+}
+
+pub spec fn ends_on(line: Line, other: Line, tolerance: Int) -> Bool {
+  plane.passes_within(other, line.from, tolerance) or plane.passes_within(other, line.to, tolerance)
+}
+
+// Each fold is taken as one line between its outer ends, across metal and holes alike.
+pub spec fn no_folds_cross(folds: [List<Leg>], tolerance: Int) -> Bool {
+  any lines: List<Line> {
+    lines.size == folds.size and every i in 0..folds.size {
+      runs_along(folds[i], lines[i], tolerance) and every j in 0..i {
+        meet_only_at_ends(lines[i], lines[j], tolerance)
+          or lie_along_one_line(lines[i], lines[j], tolerance)
+          or not share_a_loop(folds[i], lines[i], folds[j], lines[j])
+      }
+    }
+  }
+}
+
+pub spec fn lie_along_one_line(a: Line, b: Line, tolerance: Int) -> Bool {
+  any line: Line {
+    every end in [a.from, a.to, b.from, b.to] { plane.passes_within(line, end, tolerance) }
+  }
+}
+
+// Both folds reach the outline, or both pass through one hole. That leaves out a tab's fold and one
+// that passes over the tab, which stays flat as the other is made.
+pub spec fn share_a_loop(fold: [Leg], line: Line, other: [Leg], other_line: Line) -> Bool {
+  any leg in fold {
+    goes_through(other, other_line, leg.reaches) and goes_through(fold, line, leg.reaches)
+  }
+}
+
+// A fold doesn't go through a hole that only its outer ends are on.
+pub spec fn goes_through(fold: [Leg], line: Line, number: Int) -> Bool {
+  any i, leg in fold {
+    next = fold[if i == fold.size - 1 { 0 } else { i + 1 }]
+    leg.reaches == number
+      and (number == 0 or is_inner(leg.line.to, line) or is_inner(next.line.from, line))
+  }
+}
+
+pub spec fn is_inner(end: Point, line: Line) -> Bool { end != line.from and end != line.to }
 
 // Each bend is in one fold, and each fold runs straight across the metal.
 pub spec fn are_folds(folds: [List<Leg>], part: Part, tolerance: Int) -> Bool {
@@ -328,13 +383,15 @@ pub spec fn is_on_loop(point: Point, shape: Shape, number: Int, tolerance: Int) 
   shape.holes.get(number - 1) is some(hole) and is_on(point, hole, tolerance)
 }
 
-// The fold has two outer ends, and every end is within the tolerance of the line between them.
 pub spec fn is_straight(fold: [Leg], tolerance: Int) -> Bool {
-  any line: Line {
-    has_end(fold, line.from) and has_end(fold, line.to) and every leg in fold {
-      plane.passes_within(line, leg.line.from, tolerance)
-        and plane.passes_within(line, leg.line.to, tolerance)
-    }
+  any line: Line { runs_along(fold, line, tolerance) }
+}
+
+// The line is between two of the fold's ends, and every end is within the tolerance of it.
+pub spec fn runs_along(fold: [Leg], line: Line, tolerance: Int) -> Bool {
+  has_end(fold, line.from) and has_end(fold, line.to) and every leg in fold {
+    plane.passes_within(line, leg.line.from, tolerance)
+      and plane.passes_within(line, leg.line.to, tolerance)
   }
 }
 

@@ -10,8 +10,8 @@ import ./sketch { at, bend, jumbled, line, polygon, rectangle, trimming, turned,
 
 const frame = rectangle(0, 0, 2000, 200) + rectangle(10, 40, 1990, 160)
 
-fn frame_with_folds(heights: [Coordinate]) -> List<Segment> {
-  frame + heights.flat_map(y => [bend(0, y, 10, y), bend(1990, y, 2000, y)])
+fn frame_with_folds(levels: [Coordinate]) -> List<Segment> {
+  frame + levels.flat_map(y => [bend(0, y, 10, y), bend(1990, y, 2000, y)])
 }
 
 fn only_part(segments: [Segment], limits: Limits) -> Part {
@@ -45,9 +45,9 @@ test "two bends across a long window are trimmed to two folds" {
 }
 
 test "three or four folds side by side are good" {
-  heights: List<Coordinate> = each([85, 100, 115], [80, 90, 100, 110], [90, 100, 110])
-  part = judged(frame_with_folds(heights), none, each(usual_limits, trimming))
-  expect part.bends.size == 2 * heights.size
+  levels: List<Coordinate> = each([85, 100, 115], [80, 90, 100, 110], [90, 100, 110])
+  part = judged(frame_with_folds(levels), none, each(usual_limits, trimming))
+  expect part.bends.size == 2 * levels.size
 }
 
 test "folds may fan out" {
@@ -139,11 +139,15 @@ fn Bezel.part_with(self, bends: [Segment], seed: u64) -> Part {
 type Rise = Int where 2 <= it <= 30
 type Rises = List<(Rise, Rise)> where 1 <= it.size <= 8
 
-fn Bezel.folds_apart(self, rises: Rises) -> List<List<Segment>> {
+fn heights(rises: Rises) -> List<(Int, Int)> {
   List.filled_by(rises.size, i => {
     below = rises[..i + 1]
-    @bends_along(@fold(20 + below.sum(rise => rise.0), 20 + below.sum(rise => rise.1)))
+    (20 + below.sum(rise => rise.0), 20 + below.sum(rise => rise.1))
   })
+}
+
+fn Bezel.folds_apart(self, rises: Rises) -> List<List<Segment>> {
+  heights(rises).map(((left, right)) => @bends_along(@fold(left, right)))
 }
 
 test "straight folds that don't cross are good, however many pass through a window" (
@@ -168,4 +172,64 @@ test "if one of many folds lacks a bend, the errors are just at the ends that it
   errors = bezel.part_with(folds.join([]), seed).errors
   expect errors.size == loose.size and errors.all(error => error.code == :bend_incomplete)
   expect loose.all(end => errors.any(error => error.at == end))
+}
+
+test "folds through windows are rejected just if two of them cross, however gently" (
+  bezel: Bezel,
+  rises: Rises,
+  seed: u64,
+) {
+  var rng = random.new(seed), ends = heights(rises)
+  for _ in 0..2 {
+    (i, j) = (rng.below(ends.size), rng.below(ends.size))
+    (first, second) = (ends[i].1, ends[j].1)
+    ends[i].1 = second
+    ends[j].1 = first
+  }
+
+  bends = ends.flat_map(((left, right)) => bezel.bends_along(bezel.fold(left, right)))
+  part = bezel.part_with(bends, seed)
+  expect part.is_good() == ends.map(((_, right)) => right).is_sorted()
+
+  // Where folds cross gently near the metal, one's bend is taken for a double of the other's.
+  if part.bends.size == bends.size { expect part.errors.all(error => error.code == :bends_cross) }
+}
+
+// How many holes each of a row of tabs has on the fold's line.
+type Piercings = Int where 0 <= it <= 2
+type Tabs = List<Piercings> where 1 <= it.size <= 4
+
+// All the bends that reach the slot are in line, so rounding may pair them in any way.
+test "a fold over a row of tabs is good, unless another crosses it between any two" (
+  tabs: Tabs,
+  degrees: Degrees,
+  seed: u64,
+) {
+  var rng = random.new(seed), on_tabs = List<Segment>()
+  top = Mm(60 * tabs.size + 40)
+  var slot: List<(Coordinate, Coordinate)> = [(30, top), (70, top), (70, 10), (30, 10)]
+  for i, holes in tabs {
+    bottom = Mm(60 * i + 40)
+    slot.extend([(30, bottom), (65, bottom), (65, bottom + 30), (30, bottom + 30)])
+    var from = bottom
+    for _ in 0..holes {
+      on_tabs.append(rectangle(39, from + 9, 41, from + 11) + [bend(40, from, 40, from + 9)])
+      from += 11
+    }
+
+    on_tabs.push(bend(40, from, 40, bottom + 30))
+  }
+
+  segments = rectangle(0, 0, 100, top + 10)
+    + polygon(slot)
+    + on_tabs
+    + [bend(40, 0, 40, 10), bend(40, top, 40, top + 10)]
+  expect only_part(jumbled(turned(segments, degrees), edit rng), usual_limits).errors == []
+
+  for gap in 0..=tabs.size {
+    y = Mm(60 * gap + 25)
+    crossed = turned(segments + [bend(0, y, 30, y), bend(70, y, 100, y)], degrees)
+    errors = only_part(jumbled(crossed, edit rng), usual_limits).errors
+    expect not errors.is_empty() and errors.all(error => error.code == :bends_cross)
+  }
 }
