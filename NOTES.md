@@ -26,6 +26,9 @@
 10. Every stretch that's trimmed from an accepted part's lines was listed, and approved.
 11. A part that's good with trimming off is good, and unchanged, with it on.
 12. Every fold of an accepted part is straight from end to end, to within the tolerance.
+13. Folds that are drawn straight from edge to edge, and that don't cross, never get
+    `bend_incomplete` or `bends_cross`, however many pass through one hole. README.md says how far
+    askew a bend may be.
 
 ## Other rules
 **Input**
@@ -131,11 +134,14 @@
   tolerance. Bends may meet at their ends, but not cross, even in a hole that they both pass through.
 - A fold is all the bends that carry on from one another through holes. It has to have two outer
   ends, with every bend's ends within the tolerance of the straight line between them. So it can't
-  drift, fork or go round in a ring. If it does, the part gets `bend_incomplete`, at the end that
-  strays farthest or that nothing is left to carry on from.
-- Where several bends are in line with one that reaches a hole, the straightest carries it on. So
-  folds side by side stay apart. A bend with both ends on one hole is a tab's, and a fold of its
-  own.
+  drift, fork or go round in a ring. If it does, the part gets `bend_incomplete`, at each end that
+  nothing is left to carry on from, or else at the one that strays farthest.
+- Of the bends that are in line at a hole, the straightest pair carry on from each other, then the
+  straightest pair of the rest, and so on. Of equally straight pairs, the one with the nearest ends
+  goes first, and the order of the segments never decides. A bend that's carried on is never blamed
+  for stopping there. One with both ends on one hole is a tab's, and a fold of its own.
+- A pair is as crooked as its farthest end is from the line between its two outer ends. That's
+  rounded up to 0.001 mm, so a dead straight pair goes before any other.
 - A flange's width is measured at right angles to its bend, on both sides, to the outline, the next
   bend, or a hole that the bend ends on.
 - Any other hole bounds the flange too if it lies alongside more than half of the bend. That's from

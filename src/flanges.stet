@@ -17,12 +17,6 @@ pub fn bend_faults(shape: Shape, bends: [Bend], sheet: Sheet, tolerance: Length)
   hidden = crossings_in_holes(bends, tolerance)
   flawed = flawed_folds(bends, tolerance)
 
-  // For each of `Shape.loops`, a bend for each end that's on it.
-  var ends_on = List.filled(shape.holes.size + 1, List<Line>())
-  for bend in bends {
-    for anchor in [bend.anchors.0, bend.anchors.1] { ends_on[anchor].push(bend.line()) }
-  }
-
   var faults = List<Fault>()
   for at, bend in bends {
     // A flange ends at the cuts around it, at a long window or at the next bend.
@@ -41,7 +35,7 @@ pub fn bend_faults(shape: Shape, bends: [Bend], sheet: Sheet, tolerance: Length)
         neighbors.filter(other => other < at).map(other => edges[other]),
         tolerance,
       ) else hidden.get(at),
-      dead_end(bend, ends_on, tolerance) else flawed.get(at),
+      flawed.get(at),
       narrow_flange(bend, borders, sheet.min_flange_width, tolerance),
       cuts.crowding([edges[at]], sheet.min_hole_spacing, each => not bend.is_bordered_by(each)),
     ]
@@ -122,26 +116,14 @@ fn folds_through(arrivals: [(Size, Edge)], tolerance: Length) -> List<(Size, Edg
   })
 }
 
-// Metal only folds along a line that divides it. So the bends in one straight line have to leave
-// each hole as often as they reach it.
-fn dead_end(bend: Bend, ends_on: [List<Line>], tolerance: Length) -> Fault? {
-  if bend.anchors.0 == bend.anchors.1 { return none }
-  line = bend.line()
-  for (hole, at) in [(bend.anchors.0, line.from), (bend.anchors.1, line.to)] {
-    if hole != 0 and ends_on[hole].count(other => are_in_line(line, other, tolerance)) % 2 == 1 {
-      return Fault { code: :bend_incomplete, at, segments: [bend.run[0].segment] }
-    }
-  }
-
-  none
-}
-
 // Each fault is listed under the position of the bend that it names.
 fn flawed_folds(bends: [Bend], tolerance: Length) -> Map<Size, Fault> {
   var faults = Map<Size, Fault>()
   for fold in find_folds(bends, tolerance) {
-    (bend, at) = fold.flaw(tolerance) else continue
-    faults[bend] = Fault { code: :bend_incomplete, at, segments: [bends[bend].run[0].segment] }
+    for (bend, at) in fold.flaws(tolerance) {
+      if faults.has(bend) { continue }
+      faults[bend] = Fault { code: :bend_incomplete, at, segments: [bends[bend].run[0].segment] }
+    }
   }
 
   faults

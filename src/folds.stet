@@ -4,8 +4,9 @@ import ./bends { Bend }
 import ./geometry { Length, Line, Mm, Point }
 import ./report { Leg }
 
-// `start` is which of `Shape.loops` the first leg starts on.
-pub data Fold { start: Size, legs: List<Leg> } where legs.size > 0
+// `start` is which of `Shape.loops` the first leg starts on. A fold is closed if its last leg leads
+// through a hole back to its first, as on a tab.
+pub data Fold { start: Size, legs: List<Leg>, is_closed: Bool } where legs.size > 0
 
 // Each bend is in one fold, which may be crooked, stop at a hole or go round in a ring.
 pub fn find_folds(bends: [Bend], tolerance: Length) -> List<Fold> {
@@ -30,43 +31,75 @@ pub fn find_folds(bends: [Bend], tolerance: Length) -> List<Fold> {
     }
 
     if row.size > 0 {
-      folds.push(Fold { start: legs[first ^ 1].reaches, legs: row })
+      is_closed = partners[first ^ 1] is not none
+      folds.push(Fold { start: legs[first ^ 1].reaches, legs: row, is_closed })
     }
   }
 
   folds
 }
 
-// For each leg that leads into a hole, another that leads into it in line. Beyond a long slot that
-// may be true of a neighboring fold's too, so the straightest is taken.
+// For each leg that leads into a hole, the one that carries it on, which leads into that hole too.
 fn pair_up(legs: [Leg], tolerance: Length) -> List<Size?> {
-  // A bend with both ends on one hole is a tab, and doesn't pass through it.
-  var arrivals = Map<Size, List<Size>>()
+  var partners = List<Size?>.filled(legs.size, none), arrivals = Map<Size, List<Size>>()
   for end, leg in legs {
-    if leg.reaches != 0 and leg.reaches != legs[end ^ 1].reaches {
+    if leg.reaches == 0 { continue }
+    if leg.reaches == legs[end ^ 1].reaches {
+      // A bend with both ends on one hole is a tab's, and a whole fold by itself.
+      partners[end] = end ^ 1
+    } else {
       arrivals.get_or_insert(leg.reaches, []).push(end)
     }
   }
 
-  var partners = List<Size?>.filled(legs.size, none)
-  for _, ends in arrivals {
-    for at, end in ends {
-      if partners[end] is not none { continue }
-      line = legs[end].line
-      in_line = ends[at + 1..].filter(
-        other => partners[other] is none and are_in_line(line, legs[other].line, tolerance)
-      )
-      partner = in_line.min_by(other => {
-        onward = legs[other].line
-        (kink(line, onward), line.to.squared_distance(onward.to))
-      }) else continue
+  for _, unsorted in arrivals {
+    // This settles any ties, so that the order of the segments doesn't.
+    ends = unsorted.sorted_by(end => {
+      Line { from, to } = legs[end].line
+      (to.x, to.y, from.x, from.y)
+    })
 
-      partners[end] = partner
-      partners[partner] = end
+    for (a, b) in straightest_pairs(ends.map(end => legs[end].line), tolerance) {
+      partners[ends[a]] = ends[b]
+      partners[ends[b]] = ends[a]
     }
   }
 
   partners
+}
+
+// Takes the bends that lead into one hole. Of those that are in line, it joins the straightest
+// pair, then the straightest of the rest, and so on. There may be millions of pairs to sort, so
+// instead it goes from each bend to its best match, until it finds two that are each other's.
+fn straightest_pairs(lines: [Line], tolerance: Length) -> List<(Size, Size)> {
+  var pairs = List<(Size, Size)>(), trail = List<Size>()
+  var free = List<Size>.filled_by(lines.size, at => at)
+  loop {
+    at = (trail.pop() else free.last()) else return pairs
+    match best_match(at, free, lines, tolerance) {
+      none => free.retain(each => each != at)
+      some(best) if trail.last() == best => {
+        _ = trail.pop()
+        free.retain(each => each != at and each != best)
+        pairs.push((min(at, best), max(at, best)))
+      }
+      some(best) => trail.extend([at, best])
+    }
+  }
+}
+
+// The straightest, then the nearest, and then the first. A pair is measured the same way from both
+// of its bends, so a trail of best matches can't go round in a circle.
+fn best_match(at: Size, free: [Size], lines: [Line], tolerance: Length) -> Size? {
+  var best: (Mm, Int, Size)? = none
+  for other in free {
+    (a, b) = (lines[min(at, other)], lines[max(at, other)])
+    if other == at or not are_in_line(a, b, tolerance) { continue }
+    rank = (kink(a, b), a.to.squared_distance(b.to), other)
+    best = min(rank, best else rank)
+  }
+
+  best?.2
 }
 
 // The line between a fold's two outer ends, if it's anywhere near straight.
@@ -82,14 +115,18 @@ fn end_farthest_from(point: Point, legs: [Leg]) -> Point {
     else panic("a fold has a leg")
 }
 
-// Metal only folds along a straight line that divides it. If this fold isn't one, returns the end
-// where it stops short or strays farthest, with the position of that end's bend.
-pub fn Fold.flaw(self, tolerance: Length) -> (Size, Point)? {
+// Metal only folds along a straight line that divides it. If this fold isn't one, returns the ends
+// where it stops short, or else the one that strays farthest, each with the position of its bend.
+pub fn Fold.flaws(self, tolerance: Length) -> List<(Size, Point)> {
   (first, last) = (@legs[0], @legs[@legs.size - 1])
-  if last.reaches != @start {
-    return if last.reaches != 0 { (last.bend, last.line.to) } else { (first.bend, first.line.from) }
-  }
+  var flaws = List<(Size, Point)>()
+  if not @is_closed and @start != 0 { flaws.push((first.bend, first.line.from)) }
+  if not @is_closed and last.reaches != 0 { flaws.push((last.bend, last.line.to)) }
+  if flaws.is_empty() and @farthest_stray(tolerance) is some(stray) { flaws.push(stray) }
+  flaws
+}
 
+fn Fold.farthest_stray(self, tolerance: Length) -> (Size, Point)? {
   span = outer_line(@legs)
   @legs
     .flat_map(leg => [(leg.bend, leg.line.from), (leg.bend, leg.line.to)])
@@ -110,13 +147,18 @@ pub fn are_in_line(a: Line, b: Line, tolerance: Length) -> Bool {
 
 fn grid_distance(a: Point, b: Point) -> Int { ((b.x - a.x).abs() + (b.y - a.y).abs()).units }
 
-// How far two bends are from being straight.
+// How far two bends are from being straight. It's rounded up, so that only a dead straight pair has
+// none, and the traces that rounded coordinates leave mostly count as equal.
 fn kink(a: Line, b: Line) -> Mm {
   span = span_across(a, b)
-  max(
-    max(span.distance(a.from), span.distance(a.to)),
-    max(span.distance(b.from), span.distance(b.to)),
-  )
+  var most: Mm = 0
+  for end in [a.from, a.to, b.from, b.to] {
+    if span.is_near(end, most) { continue }
+    most = span.distance(end)
+    if not span.is_near(end, most) { most += 0.001 }
+  }
+
+  most
 }
 
 // The line between the outermost ends, since carrying a short bend on would magnify its error.

@@ -216,3 +216,64 @@ test "a fold across a pierced tab is no ring, with or without another that passe
   drawn = jumbled(rectangle(0, 0, 100, 50) + tab + over, edit rng)
   expect inspect(drawn, usual_limits).parts.map(part => part.errors) == [[]]
 }
+
+// The rule as it's written: every pair that's in line, taken in order.
+fn pairs_by_sorting(lines: [Line], tolerance: Length) -> List<(Size, Size)> {
+  var ranked = List<(Int, Int, Size, Size)>()
+  for j, b in lines {
+    for i, a in lines[..j] {
+      span = Line { from: a.from, to: b.from }
+      micrometers = List
+          .filled_by(tolerance.units + 1, it => it)
+          .first_where(it => span.is_near(a.to, Mm.units(it)) and span.is_near(b.to, Mm.units(it)))
+        else continue
+      ranked.push((micrometers, a.to.squared_distance(b.to), i, j))
+    }
+  }
+
+  var pairs = List<(Size, Size)>(), taken = Set<Size>()
+  for (_, _, i, j) in ranked.sorted() {
+    if taken.has(i) or taken.has(j) { continue }
+    taken.extend([i, j])
+    pairs.push((i, j))
+  }
+
+  pairs
+}
+
+// A short bend that leads into a window from the left or the right, at any height and a little
+// askew.
+type Skew = Int where -60 <= it <= 60
+data Stub { is_left: Bool, level: Step, skew: Skew }
+
+test "the straightest pair carry on from each other, then the nearest, and so on" (
+  stubs: List<Stub>,
+) {
+  // No two on one side are at the same level, so only those on opposite sides can be in line.
+  var lines = List<Line>()
+  for stub in stubs {
+    (y, skew) = (Mm(10 * stub.level), Mm.units(stub.skew))
+    drawn = if stub.is_left { line(0, y, 10, y + skew) } else { line(2000, y, 1990, y + skew) }
+    if not lines.any(other => other.from == drawn.from) { lines.push(drawn) }
+  }
+
+  expect straightest_pairs(lines, 0.1).sorted() == pairs_by_sorting(lines, 0.1).sorted()
+}
+
+// One wrong pair is nearer than both right ones, and less than a micrometer from straight.
+test "dead straight folds are told apart across a very long window" {
+  left: List<(Coordinate, Coordinate)> = [(4, 160), (4, 81), (8, 79), (8, 40)]
+  window = polygon(left + [(79_996, 40), (79_996, 79), (79_992, 81), (79_992, 160)])
+  lower = [bend(0, 78, 8, 78), bend(79_996, 78, 80_000, 78)]
+  upper = [bend(0, 82, 4, 82), bend(79_992, 82, 80_000, 82)]
+  segments = rectangle(0, 0, 80_000, 200) + window + lower + upper
+  expect inspect(segments, any_width).parts.map(part => part.errors) == [[]]
+}
+
+test "the order of the segments doesn't decide which of two equal bends is left over" (seed: u64) {
+  var rng = random.new(seed)
+  frame = rectangle(0, 0, 2000, 100) + rectangle(4, 20, 1996, 80)
+  fork = [bend(0, 42, 4, 42), bend(0, 58, 4, 58), bend(1996, 50, 2000, 50)]
+  [part] = inspect(jumbled(frame + fork, edit rng), usual_limits).parts else panic("it's one part")
+  expect part.errors.map(error => error.at) == [at(4, 58)]
+}

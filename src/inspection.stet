@@ -18,7 +18,7 @@ import ./spacing { spacing_faults }
 
 // Raise this in any release that changes the report on any drawing under the same limits, whichever
 // step does so. No part is accepted on a report that has another version.
-pub const rules_version = 2
+pub const rules_version = 3
 
 // `is_rounded` says whether rounding changed any of the coordinates that the customer wrote.
 pub fn inspect(segments: [Segment], limits: Limits, is_rounded: Bool = false) -> Report {

@@ -304,7 +304,7 @@ test "the rules' version goes up when reports change" {
     hash.add("{inspect(sample_drawing(edit rng), usual_limits)}".replace(", trims: []", ""))
   }
 
-  expect (rules_version, codec.hex(hash.digest()[..8])) == (2, "eace1c52da73912f")
+  expect (rules_version, codec.hex(hash.digest()[..8])) == (3, "eace1c52da73912f")
 }
 
 // The same reminder for trimming. Each drawing has an overlap, a bend that runs over and a speck.
@@ -323,5 +323,5 @@ test "the rules' version goes up when trimmed reports change" {
     hash.add("{inspect(segments, trimming)}")
   }
 
-  expect (rules_version, codec.hex(hash.digest()[..8])) == (2, "66a927e623ba88b2")
+  expect (rules_version, codec.hex(hash.digest()[..8])) == (3, "66a927e623ba88b2")
 }
