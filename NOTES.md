@@ -29,6 +29,7 @@
 13. Folds that are drawn straight from edge to edge, and that don't cross, never get
     `bend_incomplete` or `bends_cross`, however many pass through one hole. README.md says how far
     askew a bend may be.
+14. No accepted part has two folds that cross, on the metal or in a hole.
 
 ## Other rules
 **Input**
@@ -142,6 +143,10 @@
   for stopping there. One with both ends on one hole is a tab's, and a fold of its own.
 - A pair is as crooked as its farthest end is from the line between its two outer ends. That's
   rounded up to 0.001 mm, so a dead straight pair goes before any other.
+- Two folds cross if the lines between their outer ends do, and both reach the outline or pass
+  through one hole. So a fold may pass over a tab, by the slot around it, and over the tab's own
+  folds. Folds that lie along one line, to within the tolerance, don't cross. `bends_cross` names the
+  bend of each that's nearest the crossing.
 - A flange's width is measured at right angles to its bend, on both sides, to the outline, the next
   bend, or a hole that the bend ends on.
 - Any other hole bounds the flange too if it lies alongside more than half of the bend. That's from

@@ -2,7 +2,7 @@
 import ./bends { Bend, crosses }
 import ./drawing { Chain, Edge }
 import ./fault { Fault }
-import ./folds { are_in_line, find_folds }
+import ./folds { Fold, are_in_line, find_folds, outer_line }
 import ./geometry { Length, Line, Mm, Point, root }
 import ./nearby { Nearby }
 import ./shape { Shape, bounds_of }
@@ -14,8 +14,9 @@ pub fn bend_faults(shape: Shape, bends: [Bend], sheet: Sheet, tolerance: Length)
   holes = Nearby(shape.holes.map(hole => bounds_of(hole)))
   edges = bends.map(bend => bend.as_edge())
   index = Nearby(edges.map(edge => edge.line().bounds()))
-  hidden = crossings_in_holes(bends, tolerance)
-  flawed = flawed_folds(bends, tolerance)
+  folds = find_folds(bends, tolerance)
+  crossed = crossed_folds(folds, edges, tolerance)
+  flawed = flawed_folds(folds, edges, tolerance)
 
   var faults = List<Fault>()
   for at, bend in bends {
@@ -34,7 +35,7 @@ pub fn bend_faults(shape: Shape, bends: [Bend], sheet: Sheet, tolerance: Length)
         edges[at],
         neighbors.filter(other => other < at).map(other => edges[other]),
         tolerance,
-      ) else hidden.get(at),
+      ) else crossed.get(at),
       flawed.get(at),
       narrow_flange(bend, borders, sheet.min_flange_width, tolerance),
       cuts.crowding([edges[at]], sheet.min_hole_spacing, each => not bend.is_bordered_by(each)),
@@ -60,9 +61,7 @@ fn is_alongside(hole: Chain, bend: Line) -> Bool {
 
 fn crossing(bend: Edge, others: [Edge], tolerance: Length) -> Fault? {
   line = bend.line()
-  other = try others.first_where(
-    each => crosses(line, each.line(), tolerance) or crosses(each.line(), line, tolerance)
-  )
+  other = try others.first_where(each => do_cross(line, each.line(), tolerance))
   Fault {
     code: :bends_cross,
     at: line.meeting_point(other.line()),
@@ -70,60 +69,44 @@ fn crossing(bend: Edge, others: [Edge], tolerance: Length) -> Fault? {
   }
 }
 
-// Folds that cross in a hole are no more possible than ones that cross on the metal. Each fault is
-// listed under the position of the bend that it names first.
-fn crossings_in_holes(bends: [Bend], tolerance: Length) -> Map<Size, Fault> {
-  // A bend with both ends on one hole is a tab, and doesn't pass through it.
-  var arrivals = Map<Size, List<(Size, Edge)>>()
-  for at, bend in bends {
-    if bend.anchors.0 == bend.anchors.1 { continue }
-    edge = bend.as_edge()
-    for (hole, arrival) in [(bend.anchors.0, edge.reversed()), (bend.anchors.1, edge)] {
-      if hole != 0 { arrivals.get_or_insert(hole, []).push((at, arrival)) }
-    }
+fn do_cross(a: Line, b: Line, tolerance: Length) -> Bool {
+  crosses(a, b, tolerance) or crosses(b, a, tolerance)
+}
+
+// Folds that cross in a hole are no more possible than bends that cross on the metal. Only those
+// that share a loop are compared, since a tab stays flat while a fold that passes over it is made.
+// Each fault is listed under the position of the bend that it names first.
+fn crossed_folds(folds: [Fold], bends: [Edge], tolerance: Length) -> Map<Size, Fault> {
+  stretches = folds.flat_map(fold => fold.straight_stretches(tolerance))
+  var by_loop = Map<Size, List<(Size, Line)>>()
+  for at, fold in stretches {
+    line = outer_line(fold.legs)
+    for number in fold.loops_passed() { by_loop.get_or_insert(number, []).push((at, line)) }
   }
 
   var faults = Map<Size, Fault>()
-  for _, edges in arrivals {
-    folds = folds_through(edges, tolerance)
-    lines = folds.map(((_, fold)) => fold)
-    for at, (bend, fold) in folds {
-      if crossing(fold, lines[..at], tolerance) is some(fault) { faults[bend] = fault }
+  for _, passing in by_loop {
+    for count, (fold, line) in passing {
+      (other, other_line) = passing[..count].first_where(
+        ((_, each)) => do_cross(line, each, tolerance) and not are_in_line(line, each, tolerance)
+      ) else continue
+
+      at = line.meeting_point(other_line)
+      (a, b) = (stretches[fold].bend_nearest(at), stretches[other].bend_nearest(at))
+      segments: List<Size> = [bends[max(a, b)].segment, bends[min(a, b)].segment]
+      faults[max(a, b)] = Fault { code: :bends_cross, at, segments }
     }
   }
 
   faults
 }
 
-// Takes the bends that lead into one hole, with their positions, and joins each to the one that
-// carries it on beyond.
-fn folds_through(arrivals: [(Size, Edge)], tolerance: Length) -> List<(Size, Edge)> {
-  arrivals.filter_map(((bend, edge)) => {
-    line = edge.line()
-    (next, onward) = try arrivals
-      .filter(
-        ((_, other)) => line.along(other.from) > line.squared_length()
-          and are_in_line(line, other.line(), tolerance)
-      )
-      .min_by(((_, other)) => line.along(other.to))
-
-    // Each pair is found from both sides. Both may be stretches of one segment.
-    if (edge.segment, bend) < (onward.segment, next) {
-      (bend, Edge { ..edge, to: onward.from })
-    } else {
-      none
-    }
-  })
-}
-
 // Each fault is listed under the position of the bend that it names.
-fn flawed_folds(bends: [Bend], tolerance: Length) -> Map<Size, Fault> {
+fn flawed_folds(folds: [Fold], bends: [Edge], tolerance: Length) -> Map<Size, Fault> {
   var faults = Map<Size, Fault>()
-  for fold in find_folds(bends, tolerance) {
-    for (bend, at) in fold.flaws(tolerance) {
-      if faults.has(bend) { continue }
-      faults[bend] = Fault { code: :bend_incomplete, at, segments: [bends[bend].run[0].segment] }
-    }
+  for (bend, at) in folds.flat_map(fold => fold.flaws(tolerance)) {
+    if faults.has(bend) { continue }
+    faults[bend] = Fault { code: :bend_incomplete, at, segments: [bends[bend].segment] }
   }
 
   faults

@@ -134,6 +134,37 @@ fn Fold.farthest_stray(self, tolerance: Length) -> (Size, Point)? {
     .max_by(((_, end)) => span.distance(end))
 }
 
+// The fold, if it's straight. A crooked one has no line, so each pair of its bends stands for it.
+pub fn Fold.straight_stretches(self, tolerance: Length) -> List<Fold> {
+  if @farthest_stray(tolerance) is none { return [self] }
+  legs = if @is_closed { @legs + [@legs[0]] } else { @legs }
+  List.filled_by(legs.size - 1, at => Fold {
+    start: if at == 0 { @start } else { legs[at - 1].reaches },
+    legs: copy legs[at..at + 2],
+    is_closed: false,
+  })
+}
+
+// The holes that a straight fold passes through, and the outline if it reaches that. A tab's fold
+// doesn't pass through the slot around it, which only its outer ends are on.
+pub fn Fold.loops_passed(self) -> Set<Size> {
+  span = outer_line(@legs)
+  var loops = Set<Size>(), start = @start
+  for leg in @legs {
+    for (end, number) in [(leg.line.from, start), (leg.line.to, leg.reaches)] {
+      if number == 0 or (end != span.from and end != span.to) { loops.add(number) }
+    }
+
+    start = leg.reaches
+  }
+
+  loops
+}
+
+pub fn Fold.bend_nearest(self, point: Point) -> Size {
+  @legs.min_by(leg => leg.line.distance(point))?.bend else panic("a fold has a leg")
+}
+
 pub fn are_in_line(a: Line, b: Line, tolerance: Length) -> Bool {
   // Most pairs are far from it. If a triangle fits in a strip, twice its area is at most the
   // strip's width times its longest side, and no side is longer than the way round by the other

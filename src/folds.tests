@@ -217,6 +217,21 @@ test "a fold across a pierced tab is no ring, with or without another that passe
   expect inspect(drawn, usual_limits).parts.map(part => part.errors) == [[]]
 }
 
+test "a fold may not cross another where that stops just short of a hole" {
+  upright = [bend(50, 0, 50, 19.9), bend(50, 30, 50, 50)]
+  segments = rectangle(0, 0, 100, 50) + rectangle(40, 20, 60, 30) + upright
+  [part] = inspect(segments + [bend(0, 19.95, 100, 19.95)], any_width).parts else panic("it's one")
+  expect part.errors.map(error => (error.code, error.at)) == [(Code.bends_cross, at(50, 19.95))]
+}
+
+test "a crooked fold is crossed where it really runs" {
+  crooked = [bend(0, 50, 4, 50), bend(198, 54, 202, 54), bend(396, 50, 400, 50)]
+  across = [bend(101, 0, 101, 40), bend(101, 65, 101, 100)]
+  [part] = inspect(two_slots + crooked + across, usual_limits).parts else panic("it's one part")
+  expect part.errors.map(error => error.code) == [Code.bend_incomplete, Code.bends_cross]
+  expect part.errors[1].at == at(101, 52)
+}
+
 // The rule as it's written: every pair that's in line, taken in order.
 fn pairs_by_sorting(lines: [Line], tolerance: Length) -> List<(Size, Size)> {
   var ranked = List<(Int, Int, Size, Size)>()
