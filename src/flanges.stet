@@ -78,20 +78,28 @@ fn do_cross(a: Line, b: Line, tolerance: Length) -> Bool {
 // Each fault is listed under the position of the bend that it names first.
 fn crossed_folds(folds: [Fold], bends: [Edge], tolerance: Length) -> Map<Size, Fault> {
   stretches = folds.flat_map(fold => fold.straight_stretches(tolerance))
-  var by_loop = Map<Size, List<(Size, Line)>>()
+  lines = stretches.map(fold => outer_line(fold.legs))
+  var by_loop = Map<Size, List<Size>>()
   for at, fold in stretches {
-    line = outer_line(fold.legs)
-    for number in fold.loops_passed() { by_loop.get_or_insert(number, []).push((at, line)) }
+    for number in fold.loops_passed() { by_loop.get_or_insert(number, []).push(at) }
   }
 
   var faults = Map<Size, Fault>()
   for _, passing in by_loop {
-    for count, (fold, line) in passing {
-      (other, other_line) = passing[..count].first_where(
-        ((_, each)) => do_cross(line, each, tolerance) and not are_in_line(line, each, tolerance)
-      ) else continue
+    index = Nearby(passing.map(fold => lines[fold].bounds()))
+    for fold in passing {
+      line = lines[fold]
+      other = index.overlapping(line.bounds())
+          .map(each => passing[each])
+          .filter(
+            each => each < fold
+              and do_cross(line, lines[each], tolerance)
+              and not are_in_line(line, lines[each], tolerance)
+          )
+          .min()
+        else continue
 
-      at = line.meeting_point(other_line)
+      at = line.meeting_point(lines[other])
       (a, b) = (stretches[fold].bend_nearest(at), stretches[other].bend_nearest(at))
       segments: List<Size> = [bends[max(a, b)].segment, bends[min(a, b)].segment]
       faults[max(a, b)] = Fault { code: :bends_cross, at, segments }
