@@ -146,6 +146,10 @@ report skips it, and that one which passes meets [these rules](src/rules.stet), 
 - A good part's bends can be sorted into folds, with each in just one. A fold leads from the outline
   or a hole back to the same, through any others, and all its bends' ends are within the tolerance
   of the straight line between two of those ends.
+- No two of a good part's bends cross, and its folds can be chosen so that no two of their lines do.
+  Two lines may meet where each has an end within the tolerance of the other, and two folds may both
+  be within the tolerance of one line. A fold that starts and ends on a hole, as a tab's does, is only
+  compared with those that pass through a hole with it.
 - Each segment is used, is listed as a duplicate of a kept one, or is faulty. A used one is in its
   part once for each stretch that's left of it.
 - A faulty segment's error is about that segment, or faulty lines that it's joined to. It names one
@@ -218,8 +222,8 @@ the one and writing the other are only tested.
   duplicate.
 - That trimming does all that it should, and stops where it should: which lines overlap, where each
   new end is, which bends are trimmed, and that a speck has a loose end.
-- Which pieces make one bend, and which bends make one fold. That a bend stays on the metal, and
-  crosses no other, on the metal or in a hole. That a straight fold isn't rejected.
+- Which pieces make one bend, and that it stays on the metal. That the folds which are chosen are
+  those of the straightest pairs. That straight folds which don't cross aren't rejected.
 - That a faulty line rejects a part that it's only near, and that an error has the right code and
   measurement. Where a part's own errors are located.
 - That a flange which is wide enough isn't rejected, and that a narrow one is reported at its worst

@@ -7,7 +7,7 @@ import ./bends { anchored }
 import ./cover { steps_along }
 import ./drawing { Chain, Edge, Kind, Segment }
 import ./fault { Code, Fault }
-import ./folds { find_folds, outer_line }
+import ./folds { find_folds, outer_line, span_across }
 import ./geometry { Bounds, Length, Line, Point, Reach }
 import ./nearby { Nearby }
 import ./plane

@@ -94,6 +94,37 @@ test "a part can't be called good with a fold that's crooked, or that stops at a
   expect not passes_as_good(slotted + [left, right], [incomplete, incomplete])
 }
 
+// With no least width, nothing but the crossing is wrong.
+fn passes_with_a_crossing(segments: [Segment]) -> Bool {
+  limits = Limits {
+    tolerance: 0.1,
+    sheet: Sheet { thickness: 2, min_hole_spacing: 4, min_flange_width: 0 },
+  }
+
+  var report = inspect(segments, limits)
+  expect report.parts[0].errors.map(error => error.code) == [Code.bends_cross]
+  report.parts[0].errors.clear()
+  passes(report, segments, limits)
+}
+
+test "a part can't be called good with folds that cross on the metal, in a hole or on a tab" {
+  expect not passes_with_a_crossing(plate + [bend(50, 0, 50, 50), bend(0, 25, 100, 25)])
+
+  upright = [bend(40, 0, 40, 10), bend(40, 40, 40, 50)]
+  level = [bend(0, 25, 30, 25), bend(70, 25, 100, 25)]
+  expect not passes_with_a_crossing(plate + rectangle(30, 10, 70, 40) + upright + level)
+
+  slot = polygon([(30, 10), (70, 10), (70, 40), (30, 40), (30, 35), (65, 35), (65, 15), (30, 15)])
+  pierced = plate + slot + rectangle(50, 24, 52, 26)
+  along_it = [bend(0, 25, 50, 25), bend(52, 25, 65, 25), bend(70, 25, 100, 25)]
+  expect not passes_with_a_crossing(pierced + upright + along_it)
+
+  // A tab's own folds may cross one that passes over the tab, but not each other.
+  (rising, falling) = (bend(38, 15, 42, 35), bend(42, 15, 38, 35))
+  expect passes_as_good(plate + slot + upright + [rising], [])
+  expect not passes_with_a_crossing(plate + slot + [rising, falling])
+}
+
 test "a bend can't be given to another part, or be joined to another bend" {
   segments = plate + rectangle(200, 0, 300, 50) + [bend(20, 0, 20, 50), bend(40, 0, 40, 50)]
   var moved = inspect(segments, usual_limits), joined = inspect(segments, usual_limits)

@@ -193,7 +193,7 @@ fn kink(a: Line, b: Line) -> Mm {
 }
 
 // The line between the outermost ends, since carrying a short bend on would magnify its error.
-fn span_across(a: Line, b: Line) -> Line {
+pub fn span_across(a: Line, b: Line) -> Line {
   (first, last) = if a.along(b.from) <= a.along(b.to) { (b.from, b.to) } else { (b.to, b.from) }
   Line {
     from: if a.along(first) < 0 { first } else { a.from },
