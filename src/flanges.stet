@@ -2,7 +2,7 @@
 import ./bends { Bend, crosses }
 import ./drawing { Chain, Edge }
 import ./fault { Fault }
-import ./folds { Fold, are_in_line, find_folds, outer_line }
+import ./folds { Course, Fold, are_in_line, courses_of, find_folds }
 import ./geometry { Length, Line, Mm, Point, root }
 import ./nearby { Nearby }
 import ./shape { Shape, bounds_of }
@@ -77,36 +77,35 @@ fn do_cross(a: Line, b: Line, tolerance: Length) -> Bool {
 // that share a loop are compared, since a tab stays flat while a fold that passes over it is made.
 // Each fault is listed under the position of the bend that it names first.
 fn crossed_folds(folds: [Fold], bends: [Edge], tolerance: Length) -> Map<Size, Fault> {
-  stretches = folds.flat_map(fold => fold.straight_stretches(tolerance))
-  lines = stretches.map(fold => outer_line(fold.legs))
+  courses = courses_of(folds, tolerance)
   var by_loop = Map<Size, List<Size>>()
-  for at, fold in stretches {
-    for number in fold.loops_passed() { by_loop.get_or_insert(number, []).push(at) }
+  for at, course in courses {
+    for number in course.loops_passed() { by_loop.get_or_insert(number, []).push(at) }
   }
 
   var faults = Map<Size, Fault>()
   for _, passing in by_loop {
-    index = Nearby(passing.map(fold => lines[fold].bounds()))
-    for fold in passing {
-      line = lines[fold]
-      other = index.overlapping(line.bounds())
-          .map(each => passing[each])
-          .filter(
-            each => each < fold
-              and do_cross(line, lines[each], tolerance)
-              and not are_in_line(line, lines[each], tolerance)
-          )
-          .min()
-        else continue
+    index = Nearby(passing.map(each => courses[each].line.bounds()))
+    for later in passing {
+      course = courses[later]
+      near = index.overlapping(course.line.bounds()).map(each => passing[each])
+      first = near.filter(each => crosses_earlier(course, courses[each], tolerance)).min()
+      other = courses[first else continue]
 
-      at = line.meeting_point(lines[other])
-      (a, b) = (stretches[fold].bend_nearest(at), stretches[other].bend_nearest(at))
+      at = course.line.meeting_point(other.line)
+      (a, b) = (course.bend_nearest(at), other.bend_nearest(at))
       segments: List<Size> = [bends[max(a, b)].segment, bends[min(a, b)].segment]
       faults[max(a, b)] = Fault { code: :bends_cross, at, segments }
     }
   }
 
   faults
+}
+
+fn crosses_earlier(course: Course, other: Course, tolerance: Length) -> Bool {
+  other.fold < course.fold
+    and do_cross(course.line, other.line, tolerance)
+    and not are_in_line(course.line, other.line, tolerance)
 }
 
 // Each fault is listed under the position of the bend that it names.

@@ -134,25 +134,41 @@ fn Fold.farthest_stray(self, tolerance: Length) -> (Size, Point)? {
     .max_by(((_, end)) => span.distance(end))
 }
 
-// The fold, if it's straight. A crooked one has no line, so each pair of its bends stands for it.
-pub fn Fold.straight_stretches(self, tolerance: Length) -> List<Fold> {
-  if @farthest_stray(tolerance) is none { return [self] }
-  legs = if @is_closed { @legs + [@legs[0]] } else { @legs }
-  List.filled_by(legs.size - 1, at => Fold {
-    start: if at == 0 { @start } else { legs[at - 1].reaches },
-    legs: copy legs[at..at + 2],
-    is_closed: false,
-  })
+// Legs of the fold at this position, and the line that they lie along. `start` is as in a Fold.
+pub data Course { fold: Size, start: Size, legs: List<Leg>, line: Line }
+
+// A straight fold is one course. A crooked one has no line, so each pair of its bends is one.
+pub fn courses_of(folds: [Fold], tolerance: Length) -> List<Course> {
+  var courses = List<Course>()
+  for at, fold in folds {
+    if fold.farthest_stray(tolerance) is none {
+      courses.push(Course {
+        fold: at,
+        start: fold.start,
+        legs: fold.legs,
+        line: outer_line(fold.legs),
+      })
+
+      continue
+    }
+
+    legs = if fold.is_closed { fold.legs + [fold.legs[0]] } else { fold.legs }
+    for i in 1..legs.size {
+      (start, pair) = (legs.get(i - 2)?.reaches else fold.start, legs[i - 1..i + 1])
+      courses.push(Course { fold: at, start, legs: pair, line: outer_line(pair) })
+    }
+  }
+
+  courses
 }
 
-// The holes that a straight fold passes through, and the outline if it reaches that. A tab's fold
-// doesn't pass through the slot around it, which only its outer ends are on.
-pub fn Fold.loops_passed(self) -> Set<Size> {
-  span = outer_line(@legs)
+// The holes that it passes through, and the outline if it reaches that. A tab's fold doesn't pass
+// through the slot around it, which only its outer ends are on.
+pub fn Course.loops_passed(self) -> Set<Size> {
   var loops = Set<Size>(), start = @start
   for leg in @legs {
     for (end, number) in [(leg.line.from, start), (leg.line.to, leg.reaches)] {
-      if number == 0 or (end != span.from and end != span.to) { loops.add(number) }
+      if number == 0 or (end != @line.from and end != @line.to) { loops.add(number) }
     }
 
     start = leg.reaches
@@ -161,8 +177,8 @@ pub fn Fold.loops_passed(self) -> Set<Size> {
   loops
 }
 
-pub fn Fold.bend_nearest(self, point: Point) -> Size {
-  @legs.min_by(leg => leg.line.distance(point))?.bend else panic("a fold has a leg")
+pub fn Course.bend_nearest(self, point: Point) -> Size {
+  @legs.min_by(leg => leg.line.distance(point))?.bend else panic("a course has a leg")
 }
 
 pub fn are_in_line(a: Line, b: Line, tolerance: Length) -> Bool {

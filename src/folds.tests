@@ -232,6 +232,16 @@ test "a crooked fold is crossed where it really runs" {
   expect part.errors[1].at == at(101, 52)
 }
 
+// The straightest pair at the slot are the first bend and the third, so the fold doubles back.
+test "a crooked fold doesn't cross itself" {
+  slot = polygon([(30, 10), (70, 10), (70, 40), (30, 40), (30, 35), (65, 35), (65, 15), (30, 15)])
+  pierced = rectangle(0, 0, 100, 50) + slot + rectangle(39, 24, 41, 26)
+  first_and_third = [bend(40, 0, 40, 10), bend(40, 26, 40, 35)]
+  second_and_fourth = [bend(39.87, 15, 39.96, 24), bend(40.12, 40, 40.2, 50)]
+  segments = pierced + first_and_third + second_and_fourth
+  expect_incomplete(segments, usual_limits)
+}
+
 // The rule as it's written: every pair that's in line, taken in order.
 fn pairs_by_sorting(lines: [Line], tolerance: Length) -> List<(Size, Size)> {
   var ranked = List<(Int, Int, Size, Size)>()
