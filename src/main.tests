@@ -376,6 +376,33 @@ test "a stored part with a crooked fold or a move too far can no longer be accep
   })
 }
 
+// What the last release that paired a hole's bends in several ways saved, in a scene under
+// `with_server`. Ann sent a frame with two folds side by side, which was rejected, and then two
+// with three folds that cross in the window. Ed accepted the last, which she was then shown.
+const data_before_pairing = embed "before_pairing/data/"
+const reply_before_pairing: [u8] = embed "before_pairing/decided.json"
+
+test "a recheck clears stored folds that lie side by side, and rejects those that cross"
+    with scenarios {
+  starting_on(data_before_pairing, paths => {
+    olga = log_in("olga")
+    for path in paths[..2] {
+      refusal = olga.post("{path}/decision", accept_one(0, 0))
+      expect refusal.status() == 409 and refusal.text_at("error") == "rules_changed"
+      expect olga.post("{path}/recheck", "").status() == 200
+    }
+
+    decision = at_revision(accept_one(0, 0), 2)
+    expect olga.get(paths[0]).text_at("drawings.0.parts.0.status") == "good"
+    expect olga.post("{paths[0]}/decision", decision).json_at("accepted_cut_length") == "8600.000"
+
+    expect olga.get(paths[1]).text_at("drawings.0.parts.0.errors.0.code") == "bends_cross"
+    refusal = olga.post("{paths[1]}/decision", decision)
+    expect refusal.status() == 409 and refusal.text_at("error") == "part_rejected"
+    expect log_in("ann").get(paths[2]).bytes() == reply_before_pairing
+  })
+}
+
 test "a recheck doesn't undo a decision that's made at the same time" with scenarios {
   with_server(() => {
     (path, ed) = (send_order(sign_up("ann")), log_in("ed"))
