@@ -5,6 +5,9 @@
   point that the customer wrote, and it's put on its line to the nearest 0.001 mm. So it may be
   0.0007 off the line as written, or 0.0014 in a rounded drawing. For now that only counts if the
   end then moves.
+- May a tab's own fold cross the line of a fold that passes over the tab, by the slot around it? The
+  tab stays flat while that fold is made, so the part can be bent. For now it's good, and doesn't
+  count as a crossing under rule 14.
 
 ## Rules that must always hold
 1. Every accepted part has one closed outer outline that doesn't cross itself, with all its holes

@@ -98,7 +98,22 @@ flange is. A hole that lies alongside more than half of the bend counts as the f
 hole is judged alone, so a row of shorter holes only has to keep its spacing, however much it takes.
 
 A fold is all the bends that carry on from one another through holes. It has to have two outer ends,
-and be straight between them to within the tolerance, or its part gets `bend_incomplete`.
+and be straight between them to within the tolerance, or its part gets `bend_incomplete`. Folds that
+cross, on the metal or in a hole, get `bends_cross`. Folds along one line don't cross, and a fold may
+pass over a tab, by the slot around it, whatever folds the tab has.
+
+Of the bends that are in line at a hole, the straightest pair carry on from each other, then the
+straightest pair of the rest, and so on. Straightness is measured to the next 0.001, and of equally
+straight pairs, the one with the nearest ends goes first.
+
+**Short bends that are a little askew, on either side of a long window, may be paired otherwise than
+the customer meant.** Folds that were meant to lie side by side may then be rejected, and ones that
+were meant to cross may be read as lying side by side. For two folds, multiply the distance between
+them by the length of their shortest bend, and divide by their length from end to end. They're paired
+as meant if no end is off its fold's line by more than a quarter of that, less 0.001. So 10 mm bends
+in folds that are 15 apart and 2,000 long may be 0.017 off. Rounding counts, so 4 mm bends in turned
+folds that are 8 apart are safe up to about 4 m. Dead straight folds are always told apart, however
+long the window.
 
 With `trim` on, lines that overlap are trimmed back, and a line that several cover is a duplicate. A
 bend loses what's off the metal, and each stretch that's left is a bend that names its segment. A

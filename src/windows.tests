@@ -67,6 +67,27 @@ test "folds that are too close are only blamed for that" {
   expect part.errors.all(error => error.measured == 7)
 }
 
+// README.md gives this limit.
+type Wobble = Mm where -0.017 <= it <= 0.017
+
+test "bends that are askew by less than the limit are paired as they were meant" (
+  wobbles: [(Wobble, Wobble); 4],
+) {
+  var segments = frame_with_folds([90, 105])
+  for i, (from, to) in wobbles {
+    segments[frame.size + i].from.y += from
+    segments[frame.size + i].to.y += to
+  }
+
+  expect only_part(segments, usual_limits).errors == []
+}
+
+test "bends that point at each other are paired, even if they were meant to lie side by side" {
+  lower = [bend(0, 90, 10, 90.04), bend(1990, 90.04, 2000, 90)]
+  upper = [bend(0, 105, 10, 104.96), bend(1990, 104.96, 2000, 105)]
+  _ = judged(frame + lower + upper, :bends_cross)
+}
+
 test "three folds may not cross in the window" {
   rising = [bend(0, 91, 10, 91.09), bend(1990, 108.91, 2000, 109)]
   falling = [bend(0, 109, 10, 108.91), bend(1990, 91.09, 2000, 91)]
