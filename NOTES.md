@@ -1,10 +1,6 @@
 # Notes
 
 ## Open questions about the spec
-- Should a tolerance under 0.002 stop slanted lines from being trimmed? A trim's new end isn't a
-  point that the customer wrote, and it's put on its line to the nearest 0.001 mm. So it may be
-  0.0007 off the line as written, or 0.0014 in a rounded drawing. For now that only counts if the
-  end then moves.
 - May a tab's own fold cross the line of a fold that passes over the tab, by the slot around it? The
   tab stays flat while that fold is made, so the part can be bent. For now it's good, and doesn't
   count as a crossing under rule 14.
@@ -13,7 +9,8 @@
 1. Every accepted part has one closed outer outline that doesn't cross itself, with all its holes
    inside it.
 2. No repair moves a point farther than the shop's tolerance. That's measured from where I wrote it,
-   for all its repairs together, rounding included, and holds for a recheck too.
+   for all its repairs together, rounding included, and holds for a recheck too. A trim's new end
+   that doesn't move isn't a moved point.
 3. Each segment that I sent is accounted for, once, as used, duplicate or faulty.
 4. No part is accepted whose holes are too close, or whose bent edges are too narrow, for the shop's
    limits at its thickness. No flange is narrower, at any point, than Bends (below) asks.

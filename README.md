@@ -127,6 +127,10 @@ loose cut that's no longer than the tolerance is a `speck`, which is faulty but 
 - A bend also stays faulty if one of its segments is wholly off the metal once an overlap is
   trimmed, as when it's drawn twice and each copy runs farther past a different edge.
 
+A trim's new end is put on its line to the nearest 0.001. So it may be about 0.0007 off the line as it
+was written, or 0.0014 in a rounded drawing. Unless it then moves, it isn't a moved point, so that
+holds even at a tolerance under 0.002.
+
 Accepting a part gets 409 `limits_changed` if its drawing was checked against other limits than
 today's, or else 409 `rules_changed` if that was by a release that judged drawings differently. A
 recheck clears both.
