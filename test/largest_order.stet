@@ -39,12 +39,11 @@ fn start() -> exec.Child {
   server
 }
 
-fn square(x: Int, y: Int, side: Int) -> List<Segment> {
-  corners = [(x, y), (x + side, y), (x + side, y + side), (x, y + side)].map(((a, b)) => Point {
-    x: a,
-    y: b,
-  })
+fn square(x: Int, y: Int, side: Int) -> List<Segment> { rectangle(x, y, x + side, y + side) }
 
+fn rectangle(left: Int, bottom: Int, right: Int, top: Int) -> List<Segment> {
+  corners =
+    [(left, bottom), (right, bottom), (right, top), (left, top)].map(((x, y)) => Point { x, y })
   List.filled_by(4, i => Segment { kind: "cut", from: corners[i], to: corners[(i + 1) % 4] })
 }
 
@@ -80,6 +79,19 @@ fn export() -> Drawing {
   }
 
   Drawing { name: "export", thickness: 2, segments }
+}
+
+// A frame with 4,996 folds through its one window, which makes 10,000 segments and 207,900 mm of
+// cuts.
+fn bezel() -> Drawing {
+  var segments = rectangle(0, 0, 2_000, 50_000) + rectangle(10, 10, 1_990, 49_980)
+  for y in 20..49_980 by 10 {
+    for x in [0, 1_990] {
+      segments.push(Segment { kind: "bend", from: Point { x, y }, to: Point { x: x + 10, y } })
+    }
+  }
+
+  Drawing { name: "bezel", thickness: 2, segments }
 }
 
 // Adds a trace to every coordinate, which gives the longest of them 40 characters.
@@ -146,6 +158,15 @@ fn main() {
 
   if ann.get_json<Order>("/orders/{noisy}").drawings.sum(each => each.repairs.rounded) != 200_000 {
     panic("a rounded coordinate wasn't counted")
+  }
+
+  folded = ann.post_json<Receipt>("/orders", json.encode(NewOrder {
+    reference: "most folds",
+    drawings: List.filled(5, bezel()),
+  })).id
+
+  if accept_all(owner, folded, 1, []).accepted_cut_length != 1_039_500.0 {
+    panic("the folded cut length is wrong")
   }
 
   _ = owner.request("/shop", web.Request {
