@@ -1,5 +1,6 @@
 // Beyond a long window, a short bend is in line with the bends of other folds too.
 import random
+import ./bends { span_of }
 import ./drawing { Segment }
 import ./fault { Code }
 import ./geometry { Coordinate, Line, Mm }
@@ -212,8 +213,18 @@ test "folds through windows are rejected just if two of them cross, however gent
   part = bezel.part_with(bends, seed)
   expect part.is_good() == ends.map(((_, right)) => right).is_sorted()
 
-  // Where folds cross gently near the metal, one's bend is taken for a double of the other's.
-  if part.bends.size == bends.size { expect part.errors.all(error => error.code == :bends_cross) }
+  // Where folds cross gently near the metal, a repair may drop a bend as a double or move its end.
+  kept = part.bends.flat_map(run => [span_of(run), span_of(run).reversed()])
+  if turned(bends, bezel.degrees).all(drawn => kept.has(drawn.line())) {
+    expect part.errors.all(error => error.code == :bends_cross)
+  }
+}
+
+test "folds still cross when closing a gap between them has made one crooked" {
+  bezel = Bezel { length: 310, windows: 2, degrees: 0, is_coarse: true, trim: false }
+  ends = [(22, 22), (24, 36), (28, 24), (30, 31), (33, 26)]
+  bends = ends.flat_map(((left, right)) => bezel.bends_along(bezel.fold(left, right)))
+  expect bezel.part_with(bends, 4).errors.any(error => error.code == :bends_cross)
 }
 
 // How many holes each of a row of tabs has on the fold's line.
