@@ -145,8 +145,8 @@
   rounded up to 0.001 mm, so a dead straight pair goes before any other.
 - Two folds cross if the lines between their outer ends do, and both reach the outline or pass
   through one hole. So a fold may pass over a tab, by the slot around it, and over the tab's own
-  folds. Folds that lie along one line, to within the tolerance, don't cross. `bends_cross` names the
-  bend of each that's nearest the crossing.
+  folds. Folds that lie along one line, to within the tolerance, don't cross. `bends_cross` names
+  the bend of each that's nearest the crossing.
 - A flange's width is measured at right angles to its bend, on both sides, to the outline, the next
   bend, or a hole that the bend ends on.
 - Any other hole bounds the flange too if it lies alongside more than half of the bend. That's from

@@ -99,8 +99,8 @@ hole is judged alone, so a row of shorter holes only has to keep its spacing, ho
 
 A fold is all the bends that carry on from one another through holes. It has to have two outer ends,
 and be straight between them to within the tolerance, or its part gets `bend_incomplete`. Folds that
-cross, on the metal or in a hole, get `bends_cross`. Folds along one line don't cross, and a fold may
-pass over a tab, by the slot around it, whatever folds the tab has.
+cross, on the metal or in a hole, get `bends_cross`. Folds along one line don't cross, and a fold
+may pass over a tab, by the slot around it, and over the tab's own folds.
 
 Of the bends that are in line at a hole, the straightest pair carry on from each other, then the
 straightest pair of the rest, and so on. Straightness is measured to the next 0.001, and of equally
@@ -109,11 +109,11 @@ straight pairs, the one with the nearest ends goes first.
 **Short bends that are a little askew, on either side of a long window, may be paired otherwise than
 the customer meant.** Folds that were meant to lie side by side may then be rejected, and ones that
 were meant to cross may be read as lying side by side. For two folds, multiply the distance between
-them by the length of their shortest bend, and divide by their length from end to end. They're paired
-as meant if no end is off its fold's line by more than a quarter of that, less 0.001. So 10 mm bends
-in folds that are 15 apart and 2,000 long may be 0.017 off. Rounding counts, so 4 mm bends in turned
-folds that are 8 apart are safe up to about 4 m. Dead straight folds are always told apart, however
-long the window.
+them by the length of their shortest bend, and divide by their length from end to end. They're
+paired as meant if no end is off its fold's line by more than a quarter of that, less 0.001. So 10
+mm bends in folds that are 15 apart and 2,000 long may be 0.017 off. Rounding counts, so 4 mm bends
+in turned folds that are 8 apart are safe up to about 4 m. Dead straight folds are always told
+apart, however long the window.
 
 With `trim` on, lines that overlap are trimmed back, and a line that several cover is a duplicate. A
 bend loses what's off the metal, and each stretch that's left is a bend that names its segment. A
@@ -127,9 +127,9 @@ loose cut that's no longer than the tolerance is a `speck`, which is faulty but 
 - A bend also stays faulty if one of its segments is wholly off the metal once an overlap is
   trimmed, as when it's drawn twice and each copy runs farther past a different edge.
 
-A trim's new end is put on its line to the nearest 0.001. So it may be about 0.0007 off the line as it
-was written, or 0.0014 in a rounded drawing. Unless it then moves, it isn't a moved point, so that
-holds even at a tolerance under 0.002.
+A trim's new end is put on its line to the nearest 0.001. So it may be about 0.0007 off the line as
+it was written, or 0.0014 in a rounded drawing. Unless it then moves, it isn't a moved point, so
+that holds even at a tolerance under 0.002.
 
 Accepting a part gets 409 `limits_changed` if its drawing was checked against other limits than
 today's, or else 409 `rules_changed` if that was by a release that judged drawings differently. A
@@ -167,8 +167,8 @@ report skips it, and that one which passes meets [these rules](src/rules.stet), 
   of the straight line between two of those ends.
 - No two of a good part's bends cross, and its folds can be chosen so that no two of their lines do.
   Two lines may meet where each has an end within the tolerance of the other, and two folds may both
-  be within the tolerance of one line. A fold that starts and ends on a hole, as a tab's does, is only
-  compared with those that pass through a hole with it.
+  be within the tolerance of one line. A fold that starts and ends on a hole, as a tab's does, is
+  only compared with those that pass through a hole with it.
 - Each segment is used, is listed as a duplicate of a kept one, or is faulty. A used one is in its
   part once for each stretch that's left of it.
 - A faulty segment's error is about that segment, or faulty lines that it's joined to. It names one
@@ -242,7 +242,8 @@ the one and writing the other are only tested.
 - That trimming does all that it should, and stops where it should: which lines overlap, where each
   new end is, which bends are trimmed, and that a speck has a loose end.
 - Which pieces make one bend, and that it stays on the metal. That the folds which are chosen are
-  those of the straightest pairs. That straight folds which don't cross aren't rejected.
+  those of the straightest pairs, which matters where a long window allows several choices. That
+  straight folds which don't cross aren't rejected.
 - That a faulty line rejects a part that it's only near, and that an error has the right code and
   measurement. Where a part's own errors are located.
 - That a flange which is wide enough isn't rejected, and that a narrow one is reported at its worst
