@@ -200,13 +200,11 @@ test "once the tolerance is tightened, a repair that needed the old one can't be
 // What the last release whose reports had no version saved, in a scene under `with_server`. Ann
 // sent three orders, each of a part with a notch near the end of its bend and then a mitered one.
 // Both were good, and Ed accepted the notched part of the third order, which she was then shown.
-const earlier_data = embed "earlier_release/data/"
-const earlier_reply: [u8] = embed "earlier_release/decided.json"
+const data_before_versions = embed "../test/releases/before_versions/data/"
+const reply_before_versions: [u8] = embed "../test/releases/before_versions/decided.json"
 
-// The scene is given the paths of those orders.
-fn after_upgrade(scene: fn([Text])) { starting_on(earlier_data, scene) }
-
-fn starting_on(saved: [(Str, [u8])], scene: fn([Text])) {
+// Starts this release on what an earlier one saved. The scene is given the paths of Ann's orders.
+fn after_upgrade(saved: [(Str, [u8])], scene: fn([Text])) {
   paths = saved.map(((name, _)) => "data/{name}")
   files = List.filled_by(paths.size, at => (paths[at][..], saved[at].1))
   scenarios.run(main, files: files, () => scene(listed(log_in("ann"), "")))
@@ -217,7 +215,7 @@ fn at_revision(decision: Str, revision: Int) -> Text {
 }
 
 test "after an upgrade, no part is accepted until its order has been rechecked" with scenarios {
-  after_upgrade(paths => {
+  after_upgrade(data_before_versions, paths => {
     (path, olga) = (paths[0], log_in("olga"))
     before = olga.get(path)
     expect before.text_at("status") == "waiting" and before.int_at("revision") == 1
@@ -238,12 +236,12 @@ test "after an upgrade, no part is accepted until its order has been rechecked" 
 
 test "an outdated order can be declined or withdrawn, and a decided one stays as it was"
     with scenarios {
-  after_upgrade(paths => {
+  after_upgrade(data_before_versions, paths => {
     ann = log_in("ann")
     expect log_in("olga").post("{paths[0]}/decision", accept_none).status() == 200
     expect ann.delete(paths[1]).status() == 204
     expect ann.get(paths[2]).bytes()
-      == earlier_reply
+      == reply_before_versions
         .replace(`},"repairs"`, `,"trim":false},"repairs"`)
         .replace(`,"approved"`, `,"trims":[],"rounded":0,"approved"`)
     expect ann.get(paths[2]).text_at("drawings.0.parts.0.status") == "accepted"
@@ -251,7 +249,7 @@ test "an outdated order can be declined or withdrawn, and a decided one stays as
 }
 
 test "a part that doesn't exist, and then new limits, are named before new rules" with scenarios {
-  after_upgrade(paths => {
+  after_upgrade(data_before_versions, paths => {
     (path, olga) = ("{paths[0]}/decision", log_in("olga"))
     expect olga.post(path, accept_one(0, 1)).text_at("error") == "no_such_part"
     expect olga.put("/shop", usual_shop.replace("0.1", "0.2")).status() == 200
@@ -262,7 +260,7 @@ test "a part that doesn't exist, and then new limits, are named before new rules
 }
 
 test "a restart needs no recheck" with scenarios {
-  after_upgrade(paths => {
+  after_upgrade(data_before_versions, paths => {
     sent = send_order(log_in("ann"))
     expect log_in("olga").post("{paths[0]}/recheck", "").status() == 200
 
@@ -276,10 +274,10 @@ test "a restart needs no recheck" with scenarios {
 
 // What the last release without trimming saved, in a scene under `with_server`. Ann sent two
 // orders, each of the plain plate and then a plate whose bottom side is in two overlapping pieces.
-const data_before_trimming = embed "before_trimming/data/"
+const data_before_trimming = embed "../test/releases/before_trimming/data/"
 
 test "trimming is off after an upgrade, and turning it on calls for a recheck" with scenarios {
-  starting_on(data_before_trimming, paths => {
+  after_upgrade(data_before_trimming, paths => {
     olga = log_in("olga")
     expect olga.get("/shop").json_at("trim") == "false"
     expect olga.post("{paths[0]}/decision", accept_one(0, 0)).text_at("error") == "rules_changed"
@@ -337,10 +335,10 @@ test "trimming is off unless the owner asks for it each time" with scenarios {
 
 // What the last release without rounding saved, in a scene under `with_server`. Ann sent one order,
 // of the plain plate.
-const data_before_rounding = embed "before_rounding/data/"
+const data_before_rounding = embed "../test/releases/before_rounding/data/"
 
 test "an order from before rounding needs a recheck, but no approval" with scenarios {
-  starting_on(data_before_rounding, paths => {
+  after_upgrade(data_before_rounding, paths => {
     olga = log_in("olga")
     expect olga.get(paths[0]).int_at("drawings.0.repairs.rounded") == 0
     expect olga.post("{paths[0]}/decision", accept_one(0, 0)).text_at("error") == "rules_changed"
@@ -353,12 +351,12 @@ test "an order from before rounding needs a recheck, but no approval" with scena
 // What the last release that judged folds a hole at a time saved, in a scene under `with_server`.
 // Ann sent a part with a crooked fold, a plate whose bottom side ends at 99.8996, and the crooked
 // part again. All were good, and Ed accepted the last, which she was then shown.
-const data_before_folds = embed "before_folds/data/"
-const reply_before_folds: [u8] = embed "before_folds/decided.json"
+const data_before_folds = embed "../test/releases/before_folds/data/"
+const reply_before_folds: [u8] = embed "../test/releases/before_folds/decided.json"
 
 test "a stored part with a crooked fold or a move too far can no longer be accepted"
     with scenarios {
-  starting_on(data_before_folds, paths => {
+  after_upgrade(data_before_folds, paths => {
     (olga, approval) = (log_in("olga"), accept_one(0, 0).replace("[]", "[0]"))
     for path in paths[..2] {
       refusal = olga.post("{path}/decision", approval)
@@ -379,12 +377,12 @@ test "a stored part with a crooked fold or a move too far can no longer be accep
 // What the last release that paired a hole's bends in several ways saved, in a scene under
 // `with_server`. Ann sent a frame with two folds side by side, which was rejected, and then two
 // with three folds that cross in the window. Ed accepted the last, which she was then shown.
-const data_before_pairing = embed "before_pairing/data/"
-const reply_before_pairing: [u8] = embed "before_pairing/decided.json"
+const data_before_pairing = embed "../test/releases/before_pairing/data/"
+const reply_before_pairing: [u8] = embed "../test/releases/before_pairing/decided.json"
 
 test "a recheck clears stored folds that lie side by side, and rejects those that cross"
     with scenarios {
-  starting_on(data_before_pairing, paths => {
+  after_upgrade(data_before_pairing, paths => {
     olga = log_in("olga")
     for path in paths[..2] {
       refusal = olga.post("{path}/decision", accept_one(0, 0))
@@ -704,7 +702,7 @@ test "a hole that's worked out by sine and cosine is good" with scenarios {
 }
 
 test "rounding still needs approval after a restart and a recheck" with scenarios {
-  starting_on(data_before_rounding, _ => {
+  after_upgrade(data_before_rounding, _ => {
     path = send(log_in("ann"), one_drawing(noisy_plate))
 
     kill()
