@@ -9,11 +9,19 @@ import server/two_worlds
 import ./drawing { Segment, Thickness }
 import ./sketch { bend, cut, rectangle }
 
-const usual_shop = `{"tolerance":0.1,"sheets":[`
-  + `{"thickness":2,"min_hole_spacing":4,"min_flange_width":8},`
-  + `{"thickness":5,"min_hole_spacing":10,"min_flange_width":20}]}`
+const usual_sheets: List<Text> = [
+  `{"thickness":2,"min_hole_spacing":4,"min_flange_width":8}`,
+  `{"thickness":5,"min_hole_spacing":10,"min_flange_width":20}`,
+]
 
-const trimming_shop = usual_shop.replace("]", `],"trim":true`)
+// The body of a `PUT /shop`, from the JSON of each field. It may leave `trim` out.
+fn shop_with(tolerance: Str = "0.1", sheets: [Text] = usual_sheets, trim: Str? = none) -> Text {
+  last = if trim is some(value) { ",\"trim\":{value}" } else { "" }
+  "\{\"tolerance\":{tolerance},\"sheets\":[{sheets.join(",")}]{last}}"
+}
+
+const usual_shop = shop_with()
+const trimming_shop = shop_with(trim: "true")
 
 fn with_new_server(scenario: fn()) {
   scenarios.run(main, settings: ["OWNER_NAME=olga", "OWNER_PASSWORD=olga password"], scenario)
@@ -123,16 +131,30 @@ test "an order is seen by its customer, and by an estimator until they're dismis
   })
 }
 
-const accept_both =
-  `{"revision":1,"approve_repairs":[0],"accept":[{"drawing":0,"part":0},{"drawing":3,"part":0}]}`
+data PartChoice { drawing: Int, part: Int }
 
-const accept_none = `{"revision":1,"approve_repairs":[],"accept":[],"note":"We're booked up."}`
-
-fn accept_one(drawing: Int, part: Int) -> Text {
-  `{"revision":1,"approve_repairs":[],"accept":[{"drawing":D,"part":P}]}`
-    .replace("D", "{drawing}")
-    .replace("P", "{part}")
+data Decision is Json {
+  revision: Int,
+  approve_repairs: List<Int>,
+  accept: List<PartChoice>,
+  note: Text?,
 }
+
+// The body of a decision that accepts these parts, each given by its drawing and its position
+// there.
+fn accepting(
+  parts: [(Int, Int)],
+  approve_repairs: [Int] = [],
+  revision: Int = 1,
+  note: Text? = none,
+) -> Text {
+  accept = parts.map(((drawing, part)) => PartChoice { drawing, part })
+  json.encode(Decision { revision, approve_repairs, accept, note })
+}
+
+// Both good parts of a `mixed_order`.
+const accept_both = accepting([(0, 0), (3, 0)], approve_repairs: [0])
+const accept_none = accepting([], note: "We're booked up.")
 
 test "an estimator approves the repairs and accepts the good parts, for good" with scenarios {
   with_server(() => {
@@ -159,17 +181,16 @@ test "a part with errors or unapproved repairs can't be accepted, and a good one
   with_server(() => {
     (path, ed) = (send_order(sign_up("ann")), log_in("ed"))
     for (body, code) in [
-      (accept_one(0, 0), "repairs_not_approved"),
-      (accept_one(1, 0), "part_rejected"),
-      (accept_one(2, 0), "no_such_part"),
-      (accept_one(4, 0), "no_such_drawing"),
-      (accept_both.replace("[0]", "[0,4]"), "no_such_drawing"),
+      (accepting([(0, 0)]), "repairs_not_approved"),
+      (accepting([(1, 0)]), "part_rejected"),
+      (accepting([(2, 0)]), "no_such_part"),
+      (accepting([(4, 0)]), "no_such_drawing"),
+      (accepting([(0, 0), (3, 0)], approve_repairs: [0, 4]), "no_such_drawing"),
     ] {
       expect ed.post("{path}/decision", body).text_at("error") == code
     }
 
-    twice =
-      `{"revision":1,"approve_repairs":[],"accept":[{"drawing":3,"part":0},{"drawing":3,"part":0}]}`
+    twice = accepting([(3, 0), (3, 0)])
     expect ed.post("{path}/decision", twice).json_at("accepted_cut_length") == "300.000"
     expect ed.get(path).text_at("drawings.0.parts.0.status") == "declined"
   })
@@ -180,7 +201,7 @@ test "once the tolerance is tightened, a repair that needed the old one can't be
   with_server(() => {
     (ann, ed) = (sign_up("ann"), log_in("ed"))
     path = send_order(ann)
-    expect log_in("olga").put("/shop", usual_shop.replace("0.1", "0.01")).status() == 200
+    expect log_in("olga").put("/shop", shop_with(tolerance: "0.01")).status() == 200
     expect ed.post("{path}/decision", accept_both).text_at("error") == "limits_changed"
 
     sent = ann.get(path)
@@ -191,8 +212,8 @@ test "once the tolerance is tightened, a repair that needed the old one can't be
       expect ann.get(path).json_at(field) == sent.json_at(field)
     }
 
-    expect ed.post("{path}/decision", accept_one(3, 0)).text_at("error") == "revision_changed"
-    expect ed.post("{path}/decision", accept_one(3, 0).replace(":1,", ":2,")).status() == 200
+    expect ed.post("{path}/decision", accepting([(3, 0)])).text_at("error") == "revision_changed"
+    expect ed.post("{path}/decision", accepting([(3, 0)], revision: 2)).status() == 200
     expect ed.post("{path}/recheck", "").text_at("error") == "already_decided"
   })
 }
@@ -210,17 +231,13 @@ fn after_upgrade(saved: [(Str, [u8])], scene: fn([Text])) {
   scenarios.run(main, files: files, () => scene(listed(log_in("ann"), "")))
 }
 
-fn at_revision(decision: Str, revision: Int) -> Text {
-  decision.replace(`"revision":1`, "\"revision\":{revision}")
-}
-
 test "after an upgrade, no part is accepted until its order has been rechecked" with scenarios {
   after_upgrade(data_before_versions, paths => {
     (path, olga) = (paths[0], log_in("olga"))
     before = olga.get(path)
     expect before.text_at("status") == "waiting" and before.int_at("revision") == 1
     for drawing in 0..2 {
-      refusal = olga.post("{path}/decision", accept_one(drawing, 0))
+      refusal = olga.post("{path}/decision", accepting([(drawing, 0)]))
       expect refusal.status() == 409 and refusal.text_at("error") == "rules_changed"
       expect refusal.contains("drawing {drawing} ")
     }
@@ -228,9 +245,9 @@ test "after an upgrade, no part is accepted until its order has been rechecked" 
     expect olga.get(path).body == before.body
 
     expect olga.post("{path}/recheck", "").int_at("revision") == 2
-    refusal = olga.post("{path}/decision", at_revision(accept_one(0, 0), 2))
+    refusal = olga.post("{path}/decision", accepting([(0, 0)], revision: 2))
     expect refusal.status() == 409 and refusal.text_at("error") == "part_rejected"
-    expect olga.post("{path}/decision", at_revision(accept_one(1, 0), 2)).status() == 200
+    expect olga.post("{path}/decision", accepting([(1, 0)], revision: 2)).status() == 200
   })
 }
 
@@ -251,11 +268,11 @@ test "an outdated order can be declined or withdrawn, and a decided one stays as
 test "a part that doesn't exist, and then new limits, are named before new rules" with scenarios {
   after_upgrade(data_before_versions, paths => {
     (path, olga) = ("{paths[0]}/decision", log_in("olga"))
-    expect olga.post(path, accept_one(0, 1)).text_at("error") == "no_such_part"
-    expect olga.put("/shop", usual_shop.replace("0.1", "0.2")).status() == 200
-    expect olga.post(path, accept_one(1, 0)).text_at("error") == "limits_changed"
+    expect olga.post(path, accepting([(0, 1)])).text_at("error") == "no_such_part"
+    expect olga.put("/shop", shop_with(tolerance: "0.2")).status() == 200
+    expect olga.post(path, accepting([(1, 0)])).text_at("error") == "limits_changed"
     expect olga.put("/shop", usual_shop).status() == 200
-    expect olga.post(path, accept_one(1, 0)).text_at("error") == "rules_changed"
+    expect olga.post(path, accepting([(1, 0)])).text_at("error") == "rules_changed"
   })
 }
 
@@ -268,7 +285,7 @@ test "a restart needs no recheck" with scenarios {
     start([])
     olga = log_in("olga")
     expect olga.post("{sent}/decision", accept_both).status() == 200
-    expect olga.post("{paths[0]}/decision", at_revision(accept_one(1, 0), 2)).status() == 200
+    expect olga.post("{paths[0]}/decision", accepting([(1, 0)], revision: 2)).status() == 200
   })
 }
 
@@ -280,13 +297,13 @@ test "trimming is off after an upgrade, and turning it on calls for a recheck" w
   after_upgrade(data_before_trimming, paths => {
     olga = log_in("olga")
     expect olga.get("/shop").json_at("trim") == "false"
-    expect olga.post("{paths[0]}/decision", accept_one(0, 0)).text_at("error") == "rules_changed"
+    expect olga.post("{paths[0]}/decision", accepting([(0, 0)])).text_at("error") == "rules_changed"
     expect olga.post("{paths[0]}/recheck", "").status() == 200
-    expect olga.post("{paths[0]}/decision", at_revision(accept_one(0, 0), 2)).status() == 200
+    expect olga.post("{paths[0]}/decision", accepting([(0, 0)], revision: 2)).status() == 200
     decided = olga.get(paths[0])
 
     expect olga.put("/shop", trimming_shop).status() == 200
-    refusal = olga.post("{paths[1]}/decision", accept_one(0, 0))
+    refusal = olga.post("{paths[1]}/decision", accepting([(0, 0)]))
     expect refusal.status() == 409 and refusal.text_at("error") == "limits_changed"
     expect olga.get(paths[1]).json_at("drawings.0.limits.trim") == "false"
 
@@ -312,9 +329,9 @@ test "a trim is shown, and has to be approved" with scenarios {
     expect order.json_at("drawings.0.repairs.trims")
       == `[{"segment":1,"from":{"x":40.000,"y":0.000},"to":{"x":70.000,"y":0.000}}]`
 
-    refusal = olga.post("{path}/decision", accept_one(0, 0))
+    refusal = olga.post("{path}/decision", accepting([(0, 0)]))
     expect refusal.status() == 409 and refusal.text_at("error") == "repairs_not_approved"
-    decision = olga.post("{path}/decision", accept_one(0, 0).replace("[]", "[0]"))
+    decision = olga.post("{path}/decision", accepting([(0, 0)], approve_repairs: [0]))
     expect decision.json_at("accepted_cut_length") == "300.000"
   })
 }
@@ -326,7 +343,7 @@ test "trimming is off unless the owner asks for it each time" with scenarios {
     expect ann.get("/shop").json_at("trim") == "true"
     path = send_order(ann)
 
-    expect olga.put("/shop", trimming_shop.replace("true", `"yes"`)).status() == 400
+    expect olga.put("/shop", shop_with(trim: `"yes"`)).status() == 400
     expect olga.put("/shop", usual_shop).status() == 200
     expect ann.get("/shop").json_at("trim") == "false"
     expect olga.post("{path}/decision", accept_both).text_at("error") == "limits_changed"
@@ -341,9 +358,9 @@ test "an order from before rounding needs a recheck, but no approval" with scena
   after_upgrade(data_before_rounding, paths => {
     olga = log_in("olga")
     expect olga.get(paths[0]).int_at("drawings.0.repairs.rounded") == 0
-    expect olga.post("{paths[0]}/decision", accept_one(0, 0)).text_at("error") == "rules_changed"
+    expect olga.post("{paths[0]}/decision", accepting([(0, 0)])).text_at("error") == "rules_changed"
     expect olga.post("{paths[0]}/recheck", "").status() == 200
-    decision = olga.post("{paths[0]}/decision", at_revision(accept_one(0, 0), 2))
+    decision = olga.post("{paths[0]}/decision", accepting([(0, 0)], revision: 2))
     expect decision.int_at("accepted_parts") == 1
   })
 }
@@ -357,7 +374,7 @@ const reply_before_folds: [u8] = embed "../test/releases/before_folds/decided.js
 test "a stored part with a crooked fold or a move too far can no longer be accepted"
     with scenarios {
   after_upgrade(data_before_folds, paths => {
-    (olga, approval) = (log_in("olga"), accept_one(0, 0).replace("[]", "[0]"))
+    (olga, approval) = (log_in("olga"), accepting([(0, 0)], approve_repairs: [0]))
     for path in paths[..2] {
       refusal = olga.post("{path}/decision", approval)
       expect refusal.status() == 409 and refusal.text_at("error") == "rules_changed"
@@ -366,7 +383,8 @@ test "a stored part with a crooked fold or a move too far can no longer be accep
 
     (crooked, short) = (olga.get(paths[0]), olga.get(paths[1]))
     expect crooked.text_at("drawings.0.parts.0.errors.0.code") == "bend_incomplete"
-    refusal = olga.post("{paths[0]}/decision", at_revision(approval, 2))
+    refusal =
+      olga.post("{paths[0]}/decision", accepting([(0, 0)], approve_repairs: [0], revision: 2))
     expect refusal.status() == 409 and refusal.text_at("error") == "part_rejected"
     expect short.int_at("drawings.0.parts.size") == 0
     expect short.int_at("drawings.0.repairs.rounded") == 1
@@ -385,12 +403,12 @@ test "a recheck clears stored folds that lie side by side, and rejects those tha
   after_upgrade(data_before_pairing, paths => {
     olga = log_in("olga")
     for path in paths[..2] {
-      refusal = olga.post("{path}/decision", accept_one(0, 0))
+      refusal = olga.post("{path}/decision", accepting([(0, 0)]))
       expect refusal.status() == 409 and refusal.text_at("error") == "rules_changed"
       expect olga.post("{path}/recheck", "").status() == 200
     }
 
-    decision = at_revision(accept_one(0, 0), 2)
+    decision = accepting([(0, 0)], revision: 2)
     expect olga.get(paths[0]).text_at("drawings.0.parts.0.status") == "good"
     expect olga.post("{paths[0]}/decision", decision).json_at("accepted_cut_length") == "8600.000"
 
@@ -556,7 +574,7 @@ test "a thickness or a limit isn't rounded, and a client can't say what was" wit
     }
 
     expect listed(ann, "").is_empty()
-    expect log_in("olga").put("/shop", usual_shop.replace("0.1", "0.1000001")).status() == 400
+    expect log_in("olga").put("/shop", shop_with(tolerance: "0.1000001")).status() == 400
   })
 }
 
@@ -601,9 +619,9 @@ test "a CAD program's numbers are rounded, which has to be approved" with scenar
     expect segments_in(order) == plate and not order.json_at("drawings").contains("-")
 
     (path, ed) = ("/orders/{order.text_at("id")}/decision", log_in("ed"))
-    refusal = ed.post(path, accept_one(0, 0))
+    refusal = ed.post(path, accepting([(0, 0)]))
     expect refusal.status() == 409 and refusal.text_at("error") == "repairs_not_approved"
-    expect ed.post(path, accept_one(0, 0).replace("[]", "[0]")).int_at("accepted_parts") == 1
+    expect ed.post(path, accepting([(0, 0)], approve_repairs: [0])).int_at("accepted_parts") == 1
   })
 }
 
@@ -611,7 +629,7 @@ test "spare zeros and exponents need no approval" with scenarios {
   with_server(() => {
     order =
       good_order(written_plate.map(it => it.replace("100", "100.000000").replace("50", "5e1")), 0)
-    decision = log_in("ed").post("/orders/{order.text_at("id")}/decision", accept_one(0, 0))
+    decision = log_in("ed").post("/orders/{order.text_at("id")}/decision", accepting([(0, 0)]))
     expect decision.json_at("accepted_cut_length") == "300.000"
   })
 }
@@ -665,12 +683,12 @@ test "a gap stays open if its end was written beyond the tolerance" with scenari
 
 test "rounding counts toward the tolerance in a recheck too" with scenarios {
   with_server(() => {
-    (olga, shop) = (log_in("olga"), each(usual_shop, trimming_shop))
-    expect olga.put("/shop", shop).status() == 200
+    (olga, trim) = (log_in("olga"), each<Str?>(none, "true"))
+    expect olga.put("/shop", shop_with(trim: trim)).status() == 200
     path = send(sign_up("ann"), short_plate("99.9496"))
     expect olga.get(path).text_at("drawings.0.parts.0.status") == "good"
 
-    expect olga.put("/shop", shop.replace("0.1", "0.05")).status() == 200
+    expect olga.put("/shop", shop_with(tolerance: "0.05", trim: trim)).status() == 200
     expect olga.post("{path}/recheck", "").status() == 200
     expect olga.get(path).int_at("drawings.0.parts.size") == 0
   })
@@ -710,9 +728,10 @@ test "rounding still needs approval after a restart and a recheck" with scenario
     olga = log_in("olga")
     expect olga.post("{path}/recheck", "").int_at("revision") == 2
     expect olga.get(path).int_at("drawings.0.repairs.rounded") == 8
-    decision = at_revision(accept_one(0, 0), 2)
+    decision = accepting([(0, 0)], revision: 2)
     expect olga.post("{path}/decision", decision).text_at("error") == "repairs_not_approved"
-    expect olga.post("{path}/decision", decision.replace("[]", "[0]")).status() == 200
+    approval = accepting([(0, 0)], approve_repairs: [0], revision: 2)
+    expect olga.post("{path}/decision", approval).status() == 200
   })
 }
 
@@ -722,7 +741,7 @@ test "at a tolerance of 0, nothing that needs rounding is taken, rechecked or ac
     (ann, olga) = (sign_up("ann"), log_in("olga"))
     retrying = ann.with_header("idempotency-key", "k")
     path = send(retrying, one_drawing(noisy_plate))
-    expect olga.put("/shop", usual_shop.replace("0.1", "0")).status() == 200
+    expect olga.put("/shop", shop_with(tolerance: "0")).status() == 200
 
     refusal = ann.post("/orders", one_drawing(noisy_plate))
     expect refusal.status() == 400 and refusal.text_at("error") == "rounding_beyond_tolerance"
@@ -731,25 +750,28 @@ test "at a tolerance of 0, nothing that needs rounding is taken, rechecked or ac
 
     recheck = olga.post("{path}/recheck", "")
     expect recheck.status() == 400 and recheck.text_at("error") == "rounding_beyond_tolerance"
-    approval = accept_one(0, 0).replace("[]", "[0]")
+    approval = accepting([(0, 0)], approve_repairs: [0])
     expect olga.post("{path}/decision", approval).text_at("error") == "limits_changed"
 
-    expect olga.put("/shop", usual_shop.replace("0.1", "0.001")).status() == 200
+    expect olga.put("/shop", shop_with(tolerance: "0.001")).status() == 200
     expect olga.post("{path}/recheck", "").int_at("revision") == 2
-    expect olga.post("{path}/decision", at_revision(approval, 2)).status() == 200
+    expect olga.post("{path}/decision", accepting([(0, 0)], approve_repairs: [0], revision: 2))
+        .status()
+      == 200
   })
 }
 
 test "only the owner sets the limits, and any customer can read them" with scenarios {
   with_server(() => {
     (ann, olga) = (sign_up("ann"), log_in("olga"))
-    looser = usual_shop.replace("0.1", "0.5")
+    looser = shop_with(tolerance: "0.5")
     for client in [ann, log_in("ed")] { expect client.put("/shop", looser).status() == 403 }
     expect olga.put("/shop", looser).status() == 200
     expect ann.get("/shop").json_at("tolerance") == "0.500"
 
-    twice = usual_shop.replace("]", `,{"thickness":2.0,"min_hole_spacing":1,"min_flange_width":1}]`)
-    for bad in [twice, usual_shop.replace("0.1", "-0.1")] {
+    again = `{"thickness":2.0,"min_hole_spacing":1,"min_flange_width":1}`
+    twice = shop_with(sheets: usual_sheets + [again])
+    for bad in [twice, shop_with(tolerance: "-0.1")] {
       expect olga.put("/shop", bad).status() == 400
     }
   })
