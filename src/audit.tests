@@ -1,9 +1,9 @@
 // The audit only sees right answers in other tests, so these give it wrong ones.
 import ./geometry { Coordinate }
 import ./inspection { inspect }
-import ./sketch { at, bend, cut, edges_of, polygon, rectangle, trim, trimming, usual_limits }
-
-const plate = rectangle(0, 0, 100, 50)
+import ./sketch {
+  at, bend, cut, edges_of, plate, polygon, rectangle, tab_slot, trim, trimming, usual_limits,
+}
 
 fn shape(outline: [Segment], holes: [List<Segment>] = []) -> Shape {
   Shape { outline: edges_of(outline), holes: holes.map(hole => edges_of(hole)) }
@@ -114,15 +114,14 @@ test "a part can't be called good with folds that cross on the metal, in a hole 
   level = [bend(0, 25, 30, 25), bend(70, 25, 100, 25)]
   expect not passes_with_a_crossing(plate + rectangle(30, 10, 70, 40) + upright + level)
 
-  slot = polygon([(30, 10), (70, 10), (70, 40), (30, 40), (30, 35), (65, 35), (65, 15), (30, 15)])
-  pierced = plate + slot + rectangle(50, 24, 52, 26)
+  pierced = plate + tab_slot + rectangle(50, 24, 52, 26)
   along_it = [bend(0, 25, 50, 25), bend(52, 25, 65, 25), bend(70, 25, 100, 25)]
   expect not passes_with_a_crossing(pierced + upright + along_it)
 
   // A tab's own folds may cross one that passes over the tab, but not each other.
   (rising, falling) = (bend(38, 15, 42, 35), bend(42, 15, 38, 35))
-  expect passes_as_good(plate + slot + upright + [rising], [])
-  expect not passes_with_a_crossing(plate + slot + [rising, falling])
+  expect passes_as_good(plate + tab_slot + upright + [rising], [])
+  expect not passes_with_a_crossing(plate + tab_slot + [rising, falling])
 }
 
 test "a bend can't be given to another part, or be joined to another bend" {

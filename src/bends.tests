@@ -1,6 +1,6 @@
 import ./drawing { Segment }
 import ./fault { Code }
-import ./sketch { at, bend, edges_of, line, rectangle, shape_of }
+import ./sketch { at, bend, edges_of, line, plate, rectangle, shape_of }
 
 fn spans(pieces: [Segment]) -> List<Line> {
   straight_runs(edges_of(pieces), 0.1).map(run => span_of(run))
@@ -23,8 +23,8 @@ test "joints may be off to both sides" {
 
 // Why the bend doesn't fit a plate with a window in the middle.
 fn misfit(piece: Segment) -> (Code, Point)? {
-  plate = shape_of(rectangle(0, 0, 100, 50) + rectangle(40, 20, 60, 30))
-  placed = place_bends([edges_of([piece])], [plate], 0.1)
+  shape = shape_of(plate + rectangle(40, 20, 60, 30))
+  placed = place_bends([edges_of([piece])], [shape], 0.1)
   expect placed.bends[0].size + placed.strays.size == 1
   placed.strays.first().map(scrap => (scrap.faults[0].code, scrap.faults[0].at))
 }

@@ -45,7 +45,7 @@ fn micrometers(length: F64) -> Int { (length * 1000.0).round().to_int() else pan
 
 // The plate's lines and a bend, turned about the origin. `step` is in micrometers, and `tip` is in
 // degrees.
-fn plate(step: Int, tip: Int, angle: F64) -> List<Segment> {
+fn curved_plate(step: Int, tip: Int, angle: F64) -> List<Segment> {
   var segments: List<Segment> = [
     Segment { kind: :bend, from: turned((20.0, 0.0), angle), to: turned((20.0, 40.0), angle) },
   ]
@@ -97,14 +97,14 @@ test "a flawless drawing needs no repairs, however fine its arcs and sharp its c
   seed: u64,
 ) {
   var rng = random.new(seed)
-  meant = plate(step, tip, rng.float() * 2.0 * pi)
+  meant = curved_plate(step, tip, rng.float() * 2.0 * pi)
   report = inspect(jumbled(meant, edit rng), usual_limits)
   expect_plate(report, meant)
   expect not report.has_repairs()
 }
 
 test "an arc that leaves a straight side gently isn't taken for a double of it" {
-  meant = plate(each(110, 160, 250), each(10, 20, 45), 0.0)
+  meant = curved_plate(each(110, 160, 250), each(10, 20, 45), 0.0)
   expect_plate(inspect(meant, usual_limits), meant)
   expect_plate(inspect(meant + meant, usual_limits), meant)
 }
@@ -134,7 +134,7 @@ table Mess | has_gaps: Bool | has_doubles: Bool {
 // An end is off by much less than its segment is long, or there'd be no telling what was meant.
 fn expect_repaired(step: Int, tip: Int, mess: Mess, seed: u64) {
   var rng = random.new(seed), segments = List<Segment>()
-  (meant, slop) = (plate(step, tip, rng.float() * 2.0 * pi), step / 20)
+  (meant, slop) = (curved_plate(step, tip, rng.float() * 2.0 * pi), step / 20)
   for segment in meant {
     segments.push(if mess.has_gaps { roughly(segment, slop, edit rng) } else { segment })
     for _ in 0..if mess.has_doubles { rng.below(3) } else { 0 } {

@@ -3,17 +3,17 @@ import ./bends { place_bends, straight_runs }
 import ./drawing { Segment }
 import ./fault { Code }
 import ./geometry { Coordinate }
-import ./sketch { Peg, at, bend, between, edges_of, line, polygon, rectangle, shape_of }
+import ./sketch {
+  Peg, at, bend, between, edges_of, line, plate, polygon, rectangle, shape_of, tab_slot,
+  usual_sheet,
+}
 import ./strip { Strip }
-
-const sheet = Sheet { thickness: 2, min_hole_spacing: 4, min_flange_width: 8 }
-const plate = rectangle(0, 0, 100, 50)
 
 fn faults_in(cuts: [Segment], pieces: [Segment]) -> List<Fault> {
   shape = shape_of(cuts)
   placed = place_bends(straight_runs(edges_of(pieces), 0.1), [shape], 0.1)
   expect placed.strays.is_empty()
-  bend_faults(shape, placed.bends[0], sheet, 0.1)
+  bend_faults(shape, placed.bends[0], usual_sheet, 0.1)
 }
 
 fn codes(cuts: [Segment], pieces: [Segment]) -> List<Code> {
@@ -155,12 +155,11 @@ test "bends may not cross in a hole either" {
 
 // The tab stays flat as the plate is folded, and can then be folded itself.
 test "a fold may pass over a tab, by the slot around it" {
-  slot = polygon([(30, 10), (70, 10), (70, 40), (30, 40), (30, 35), (65, 35), (65, 15), (30, 15)])
   fold: List<Segment> = [bend(40, 0, 40, 10), bend(40, 40, 40, 50)]
-  expect codes(plate + slot, fold + [bend(40, 15, 40, 35)]).is_empty()
-  expect codes(plate + slot, fold + [bend(38, 15, 42, 35)]).is_empty()
+  expect codes(plate + tab_slot, fold + [bend(40, 15, 40, 35)]).is_empty()
+  expect codes(plate + tab_slot, fold + [bend(38, 15, 42, 35)]).is_empty()
 
-  pierced = plate + slot + rectangle(39, 24, 41, 26)
+  pierced = plate + tab_slot + rectangle(39, 24, 41, 26)
   expect codes(pierced, fold + [bend(38, 15, 39.8, 24), bend(40.2, 26, 42, 35)]).is_empty()
 }
 

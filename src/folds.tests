@@ -7,7 +7,8 @@ import ./geometry { Coordinate }
 import ./inspection { inspect }
 import ./shop { Limits, Sheet }
 import ./sketch {
-  Step, at, bend, jumbled, line, polygon, rectangle, rotated, trimming, usual_limits,
+  Step, at, bend, jumbled, line, plate, polygon, rectangle, rotated, tab_slot, trimming,
+  usual_limits,
 }
 
 // With no least width or spacing, a part is only rejected if it can't be folded.
@@ -210,16 +211,15 @@ test "a fold across a pierced tab is no ring, with or without another that passe
   seed: u64,
 ) {
   var rng = random.new(seed)
-  slot = polygon([(30, 10), (70, 10), (70, 40), (30, 40), (30, 35), (65, 35), (65, 15), (30, 15)])
-  tab = slot + rectangle(39, 24, 41, 26) + [bend(40, 15, 40, 24), bend(40, 26, 40, 35)]
+  tab = tab_slot + rectangle(39, 24, 41, 26) + [bend(40, 15, 40, 24), bend(40, 26, 40, 35)]
   over: List<Segment> = each([], [bend(40, 0, 40, 10), bend(40, 40, 40, 50)])
-  drawn = jumbled(rectangle(0, 0, 100, 50) + tab + over, edit rng)
+  drawn = jumbled(plate + tab + over, edit rng)
   expect inspect(drawn, usual_limits).parts.map(part => part.errors) == [[]]
 }
 
 test "a fold may not cross another where that stops just short of a hole" {
   upright = [bend(50, 0, 50, 19.9), bend(50, 30, 50, 50)]
-  segments = rectangle(0, 0, 100, 50) + rectangle(40, 20, 60, 30) + upright
+  segments = plate + rectangle(40, 20, 60, 30) + upright
   [part] = inspect(segments + [bend(0, 19.95, 100, 19.95)], any_width).parts else panic("it's one")
   expect part.errors.map(error => (error.code, error.at)) == [(Code.bends_cross, at(50, 19.95))]
 }
@@ -234,8 +234,7 @@ test "a crooked fold is crossed where it really runs" {
 
 // The straightest pair at the slot are the first bend and the third, so the fold doubles back.
 test "a crooked fold doesn't cross itself" {
-  slot = polygon([(30, 10), (70, 10), (70, 40), (30, 40), (30, 35), (65, 35), (65, 15), (30, 15)])
-  pierced = rectangle(0, 0, 100, 50) + slot + rectangle(39, 24, 41, 26)
+  pierced = plate + tab_slot + rectangle(39, 24, 41, 26)
   first_and_third = [bend(40, 0, 40, 10), bend(40, 26, 40, 35)]
   second_and_fourth = [bend(39.87, 15, 39.96, 24), bend(40.12, 40, 40.2, 50)]
   segments = pierced + first_and_third + second_and_fourth

@@ -3,9 +3,7 @@ import random
 import sha256 { Sha256 }
 import ./geometry { Coordinate, Mm, Point }
 import ./shop { Sheet }
-import ./sketch { Peg, at, bend, cut, polygon, rectangle, trimming, usual_limits }
-
-const plate = rectangle(0, 0, 100, 50)
+import ./sketch { Peg, at, bend, cut, plate, polygon, rectangle, trimming, usual_limits }
 
 fn codes(faults: [Fault]) -> List<Code> { faults.map(fault => fault.code) }
 

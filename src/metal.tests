@@ -1,6 +1,6 @@
 import ./drawing { Segment }
 import ./geometry { Coordinate }
-import ./sketch { Peg, between, edges_of, line, polygon, rectangle, shape_of }
+import ./sketch { Peg, between, edges_of, line, plate, polygon, rectangle, shape_of }
 
 // Where the line up x = 20 is on the metal, whichever way it's drawn.
 fn heights(cuts: [Segment], from: Coordinate, to: Coordinate) -> List<(Coordinate, Coordinate)> {
@@ -10,8 +10,6 @@ fn heights(cuts: [Segment], from: Coordinate, to: Coordinate) -> List<(Coordinat
     == stretches.reversed().map(stretch => stretch.reversed())
   stretches.map(stretch => (stretch.from.y, stretch.to.y))
 }
-
-const plate = rectangle(0, 0, 100, 50)
 
 test "a line is off the metal beyond the outline and in a hole" {
   expect heights(plate, -5, 55) == [(0, 50)] and heights(plate, 10, 40) == [(10, 40)]

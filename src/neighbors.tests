@@ -6,9 +6,7 @@ import ./geometry { Mm }
 import ./inspection { inspect }
 import ./report { Fate, Report }
 import ./shop { Limits }
-import ./sketch { at, circle, jumbled, polygon, rectangle, rotated, trimming, usual_limits }
-
-const plate = rectangle(0, 0, 100, 50)
+import ./sketch { at, circle, jumbled, plate, polygon, rectangle, rotated, trimming, usual_limits }
 
 test "a plate and a copy just beside it are two good parts" {
   report = inspect(plate + rectangle(100.05, 0, 200.05, 50), each(usual_limits, trimming))

@@ -1,5 +1,4 @@
-import ./shop { Sheet }
-import ./sketch { rectangle }
+import ./sketch { plate, usual_sheet }
 
 // The same order, as a release with that version of the rules would have saved it.
 pub fn judged_under(version: Int, take order: Order) -> Order {
@@ -7,16 +6,13 @@ pub fn judged_under(version: Int, take order: Order) -> Order {
   order
 }
 
-const usual_shop = Shop {
-  tolerance: 0.1,
-  sheets: [Sheet { thickness: 2, min_hole_spacing: 4, min_flange_width: 8 }],
-}
-
-const plate = Drawing { name: "plate", thickness: 2, segments: rectangle(0, 0, 100, 50) }
+pub const usual_shop = Shop { tolerance: 0.1, sheets: [usual_sheet] }
+pub const plate_drawing = Drawing { name: "plate", thickness: 2, segments: plate }
 
 // The plate, and then one that was rounded to it.
 fn two_plates(shop: Shop) -> Order {
-  drawings = [plate, Drawing { ..plate, rounded: 1 }].map(drawing => Checked(drawing, shop))
+  drawings =
+    [plate_drawing, Drawing { ..plate_drawing, rounded: 1 }].map(drawing => Checked(drawing, shop))
   Order("job", "ann", Moment.epoch(), drawings)
 }
 

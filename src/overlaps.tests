@@ -2,10 +2,10 @@ import ./geometry { Mm }
 import ./inspection { inspect }
 import ./report { Fate, Move, Report }
 import ./shop { Limits }
-import ./sketch { at, bend, circle, cut, polygon, rectangle, trim, trimming, usual_limits }
+import ./sketch { at, bend, circle, cut, plate, polygon, rectangle, trim, trimming, usual_limits }
 
 // The plate, with these in place of its bottom side.
-fn with_bottom(cuts: [Segment]) -> List<Segment> { cuts + rectangle(0, 0, 100, 50)[1..] }
+fn with_bottom(cuts: [Segment]) -> List<Segment> { cuts + plate[1..] }
 
 // The report, which has to have one good part with this cut length.
 fn good_report(segments: [Segment], cut_length: Mm = 300) -> Report {
@@ -44,7 +44,7 @@ test "a rounded drawing's gaps are closed within less, for cuts, bends and trimm
   segments = each(
     with_bottom([cut(0, 0, 100 - gap, 0)]),
     with_bottom([cut(0, 0, 70, 0), cut(40, gap, 90, gap), cut(90, gap, 100, 0)]),
-    rectangle(0, 0, 100, 50) + [bend(20, 0, 20, 25 - gap), bend(20, 25, 20, 50)],
+    plate + [bend(20, 0, 20, 25 - gap), bend(20, 25, 20, 50)],
   )
   report = inspect(segments, trimming, is_rounded: true)
   expect report.parts.any(part => part.is_good()) == (gap == 0.099)
@@ -58,10 +58,7 @@ test "lines don't overlap if an end is beyond the tolerance, or the ends are wit
 }
 
 test "cuts that cross at a corner and run well past it aren't trimmed" {
-  report = inspect(
-    [cut(0, 0, 105, 0), cut(100, -5, 100, 50)][..] + rectangle(0, 0, 100, 50)[2..],
-    trimming,
-  )
+  report = inspect([cut(0, 0, 105, 0), cut(100, -5, 100, 50)][..] + plate[2..], trimming)
   expect report.parts == [] and report.trims == []
 }
 
@@ -103,7 +100,7 @@ test "a double of a trimmed line is a duplicate, though it barely reaches the ne
 
 test "a hole that's drawn twice, and divided differently, is cut once" {
   holes = circle(at(50, 25), 5, 24) + circle(at(50, 25), 5, 32)
-  report = good_report(rectangle(0, 0, 100, 50) + holes, 331.327)
+  report = good_report(plate + holes, 331.327)
   expect report.parts[0].shape.holes.size == 1 and report.duplicates.size == 32
 }
 
@@ -113,7 +110,6 @@ test "a double of a trimmed stretch is kept if it's too far from what's left" {
 }
 
 test "bends overlap bends, and not cuts" {
-  plate = rectangle(0, 0, 100, 50)
   report = good_report(plate + [bend(20, 0, 20, 35), bend(20, 20, 20, 50)])
   expect report.parts[0].bends.size == 1 and report.trims == [trim(5, 20, 20, 20, 35)]
 
@@ -127,7 +123,7 @@ test "the sides of a thin slit don't overlap, in a loop that's closed as it was 
 }
 
 test "two parts that nearly touch stay as they are, good or not" {
-  pair = rectangle(0, 0, 100, 50) + rectangle(100.05, 20, 200.05, 70)
+  pair = plate + rectangle(100.05, 20, 200.05, 70)
   report = inspect(pair, trimming)
   expect report.parts.map(part => part.is_good()) == [true, true] and report.trims == []
   expect report == inspect(pair, usual_limits)
@@ -154,7 +150,7 @@ test "an outline that's drawn twice without touching itself is cut once" {
 test "nothing is trimmed if that would spoil a part that's good without it" {
   holes =
     [cut(20, 10, 39.95, 10)][..] + rectangle(20, 10, 40, 30)[1..] + rectangle(40.05, 20, 60, 40)
-  crowded = rectangle(0, 0, 100, 50) + holes
+  crowded = plate + holes
   expect inspect(crowded, trimming).trims.size == 1
 
   row = crowded + rectangle(200, 0, 300, 50) + [cut(400, 0, 400, 50)]

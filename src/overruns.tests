@@ -3,9 +3,10 @@ import ./fault { Code }
 import ./geometry { Coordinate, Mm }
 import ./inspection { inspect }
 import ./report { Fate, Move, Report }
-import ./sketch { at, bend, cut, line, polygon, rectangle, rotated, trim, trimming, usual_limits }
+import ./sketch {
+  at, bend, cut, line, plate, polygon, rectangle, rotated, trim, trimming, usual_limits,
+}
 
-const plate = rectangle(0, 0, 100, 50)
 const holed = plate + rectangle(15, 20, 25, 30)
 
 // The report, which has to have one good part with this many bends.

@@ -54,6 +54,12 @@ pub fn rectangle(
   polygon([(left, bottom), (right, bottom), (right, top), (left, top)])
 }
 
+pub const plate = rectangle(0, 0, 100, 50)
+
+// A slot that fits in the plate, around a tab whose root is on the left.
+pub const tab_slot =
+  polygon([(30, 10), (70, 10), (70, 40), (30, 40), (30, 35), (65, 35), (65, 15), (30, 15)])
+
 // Turns a point about the origin, to the nearest micrometer. The angle is in radians.
 pub fn rotated(point: Point, angle: F64) -> Point {
   (x, y) = (F64(point.x.units), F64(point.y.units))
@@ -96,11 +102,8 @@ pub fn shape_of(cuts: [Segment]) -> Shape {
   found.shape
 }
 
-pub const usual_limits = Limits {
-  tolerance: 0.1,
-  sheet: Sheet { thickness: 2, min_hole_spacing: 4, min_flange_width: 8 },
-}
-
+pub const usual_sheet = Sheet { thickness: 2, min_hole_spacing: 4, min_flange_width: 8 }
+pub const usual_limits = Limits { tolerance: 0.1, sheet: usual_sheet }
 pub const trimming = Limits { ..usual_limits, trim: true }
 
 pub fn trim(segment: Size, x1: Coordinate, y1: Coordinate, x2: Coordinate, y2: Coordinate) -> Trim {

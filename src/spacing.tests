@@ -1,10 +1,8 @@
 import ./drawing { Segment }
 import ./geometry { Mm }
-import ./sketch { at, polygon, rectangle, shape_of }
+import ./sketch { at, plate, polygon, rectangle, shape_of }
 
-fn faults_with(holes: [Segment]) -> List<Fault> {
-  spacing_faults(shape_of(rectangle(0, 0, 100, 50) + holes), 5)
-}
+fn faults_with(holes: [Segment]) -> List<Fault> { spacing_faults(shape_of(plate + holes), 5) }
 
 fn gaps_with(holes: [Segment]) -> List<Mm> {
   faults_with(holes).filter_map(fault => fault.measured)

@@ -3,9 +3,7 @@ import ./drawing { Segment }
 import ./fault { Code }
 import ./inspection { inspect }
 import ./report { Fate }
-import ./sketch { bend, cut, polygon, rectangle, trim, trimming, usual_limits }
-
-const plate = rectangle(0, 0, 100, 50)
+import ./sketch { bend, cut, plate, polygon, rectangle, trim, trimming, usual_limits }
 
 // Whether the drawing is one good part, and its errors.
 fn verdict(segments: [Segment]) -> (Bool, List<Code>) {

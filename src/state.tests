@@ -3,17 +3,10 @@
 import ./access { customer_role, estimator_role, owner_role }
 import ./drawing { Drawing }
 import ./inspection { rules_version }
-import ./order { Checked, Decision, PartId, judged_under }
-import ./shop { Sheet }
+import ./order { Checked, Decision, PartId, judged_under, plate_drawing, usual_shop }
 import ./sketch { rectangle }
 
-const any_shop = Shop {
-  tolerance: 0.1,
-  sheets: [Sheet { thickness: 2, min_hole_spacing: 4, min_flange_width: 8 }],
-}
-
-const other_shop = Shop { ..any_shop, tolerance: 0.2 }
-const plate = Drawing { name: "plate", thickness: 2, segments: rectangle(0, 0, 100, 50) }
+const other_shop = Shop { ..usual_shop, tolerance: 0.2 }
 
 // The first rule that the change breaks, or "" if it's allowed.
 fn broken_by(before: State, user_id: Str, role: Int, make_edit: fn(edit State)) -> Text {
@@ -23,18 +16,18 @@ fn broken_by(before: State, user_id: Str, role: Int, make_edit: fn(edit State)) 
   tx.broken_rule?.text() else ""
 }
 
-fn order_of(drawings: [Drawing], shop: Shop = any_shop) -> Order {
+fn order_of(drawings: [Drawing], shop: Shop = usual_shop) -> Order {
   Order("job", "ann", Moment.epoch(), drawings.map(drawing => Checked(drawing, shop)))
 }
 
-fn waiting() -> Order { order_of([plate]) }
+fn waiting() -> Order { order_of([plate_drawing]) }
 
 fn rechecked(order: Order) -> Order {
   order.rechecked(other_shop) catch _ { panic("a waiting order can be rechecked") }
 }
 
 // The same order with its plate accepted.
-fn decided(take order: Order, note: Str = "yes", shop: Shop = any_shop) -> Order {
+fn decided(take order: Order, note: Str = "yes", shop: Shop = usual_shop) -> Order {
   decision = Decision {
     estimator: "ed",
     decided_at: Moment.epoch(),
@@ -47,7 +40,7 @@ fn decided(take order: Order, note: Str = "yes", shop: Shop = any_shop) -> Order
   order
 }
 
-fn with_anns(order: Order?, shop: Shop = any_shop) -> State {
+fn with_anns(order: Order?, shop: Shop = usual_shop) -> State {
   var state = State { shop }
   if order is some(it) { state.save_order("1", "ann", it) }
   state
@@ -105,11 +98,11 @@ test "an order can't be rewritten or taken over" {
   drawings = waiting().drawings
   for rewritten in [
     order_of([]),
-    order_of([plate, plate]),
-    order_of([Drawing { ..plate, segments: rectangle(0, 0, 100, 50.001) }]),
-    order_of([Drawing { ..plate, thickness: 3 }]),
-    order_of([Drawing { ..plate, name: "lid" }]),
-    order_of([Drawing { ..plate, rounded: 1 }]),
+    order_of([plate_drawing, plate_drawing]),
+    order_of([Drawing { ..plate_drawing, segments: rectangle(0, 0, 100, 50.001) }]),
+    order_of([Drawing { ..plate_drawing, thickness: 3 }]),
+    order_of([Drawing { ..plate_drawing, name: "lid" }]),
+    order_of([Drawing { ..plate_drawing, rounded: 1 }]),
     Order("other job", "ann", Moment.epoch(), drawings),
     Order("job", "bo", Moment.epoch(), drawings),
     Order("job", "ann", Moment.epoch() + 1s, drawings),
@@ -125,7 +118,8 @@ test "a report only changes when an estimator makes a new revision" {
   rule = "a report only changes when an estimator makes a new revision"
   expect broken_by_saving(before, "ed", estimator_role, rechecked(waiting())) == ""
   expect broken_by_saving(before, "ann", customer_role, rechecked(waiting())) == rule
-  expect broken_by_saving(before, "ed", estimator_role, order_of([plate], other_shop)) == rule
+  expect broken_by_saving(before, "ed", estimator_role, order_of([plate_drawing], other_shop))
+    == rule
   expect broken_by_saving(with_anns(rechecked(waiting())), "ed", estimator_role, waiting()) == rule
   unseen = decided(rechecked(waiting()), shop: other_shop)
   expect broken_by_saving(before, "ed", estimator_role, unseen) == rule
@@ -173,8 +167,8 @@ test "each order has its own summary, and there are no others" {
 }
 
 test "only the owner sets the shop's limits" {
-  expect broken_by(State {}, "olga", owner_role, state => { state.shop = any_shop }) == ""
-  expect broken_by(State {}, "ed", estimator_role, state => { state.shop = any_shop })
+  expect broken_by(State {}, "olga", owner_role, state => { state.shop = usual_shop }) == ""
+  expect broken_by(State {}, "ed", estimator_role, state => { state.shop = usual_shop })
     == "only the owner sets the shop's limits"
 }
 

@@ -6,9 +6,7 @@ import ./geometry { Mm }
 import ./inspection { inspect }
 import ./report { Fate }
 import ./shop { Limits }
-import ./sketch { at, cut, rectangle, rotated, trimming, usual_limits }
-
-const plate = rectangle(0, 0, 100, 50)
+import ./sketch { at, cut, plate, rectangle, rotated, trimming, usual_limits }
 
 test "a short cut across a side crosses it" {
   report = inspect(plate + [cut(50, -0.1, 50, 0.1)], each(usual_limits, trimming))

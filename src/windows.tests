@@ -7,7 +7,9 @@ import ./geometry { Coordinate, Line, Mm }
 import ./inspection { inspect }
 import ./report { Part }
 import ./shop { Limits, Sheet }
-import ./sketch { at, bend, jumbled, line, polygon, rectangle, trimming, turned, usual_limits }
+import ./sketch {
+  at, bend, jumbled, line, plate, polygon, rectangle, tab_slot, trimming, turned, usual_limits,
+}
 
 const frame = rectangle(0, 0, 2000, 200) + rectangle(10, 40, 1990, 160)
 
@@ -104,10 +106,7 @@ test "two folds that cross in the window aren't called incomplete" {
   expect part.errors.all(error => error.at == at(1000, 97.5))
 }
 
-// A plate with a slot around a tab, whose root is on the left.
-const tabbed = rectangle(0, 0, 100, 50)
-  + polygon([(30, 10), (70, 10), (70, 40), (30, 40), (30, 35), (65, 35), (65, 15), (30, 15)])
-
+const tabbed = plate + tab_slot
 const over_the_tab = [bend(40, 0, 40, 10), bend(40, 40, 40, 50)]
 
 test "folds along one line don't cross" {

@@ -2,9 +2,9 @@
 import json
 import server/scenarios { power_loss, start }
 import ../main { log_in, sign_up, with_server }
-import ../sketch { cut }
+import ../sketch { cut, plate }
 import ./requests {
-  Drawing, Sent, accept_both, accept_none, accepting, plate, send_order, shop_with, trimming_shop,
+  Drawing, Sent, accept_both, accept_none, accepting, send_order, shop_with, trimming_shop,
   usual_shop,
 }
 

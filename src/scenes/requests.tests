@@ -2,7 +2,7 @@
 import json { Json }
 import server/scenarios { TestClient }
 import ../drawing { Segment, Thickness }
-import ../sketch { bend, cut, rectangle }
+import ../sketch { bend, cut, plate, rectangle }
 
 pub const usual_sheets: List<Text> = [
   `{"thickness":2,"min_hole_spacing":4,"min_flange_width":8}`,
@@ -23,8 +23,6 @@ pub const trimming_shop = shop_with(trim: "true")
 pub data Drawing is Json { name: Text, thickness: Thickness, segments: List<Segment> }
 
 pub data Sent is Json { reference: Text, drawings: List<Drawing> }
-
-pub const plate = rectangle(0, 0, 100, 50)
 
 // A good part with a gap and a double, a part with a crowded hole, an open outline and a clean
 // plate.

@@ -4,10 +4,10 @@ import math { tau }
 import server/scenarios { Reply }
 import ../drawing { Segment }
 import ../main { log_in, sign_up, with_server }
-import ../sketch { rectangle }
+import ../sketch { plate, rectangle }
 import ./requests {
-  Sent, accepting, listed, noisy_plate, one_drawing, one_line, plate, send, shop_with,
-  trimming_shop, usual_shop, written_cut, written_loop, written_plate,
+  Sent, accepting, listed, noisy_plate, one_drawing, one_line, send, shop_with, trimming_shop,
+  usual_shop, written_cut, written_loop, written_plate,
 }
 
 with scenarios
