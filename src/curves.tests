@@ -8,9 +8,7 @@ import ./geometry { Mm, Point }
 import ./inspection { inspect }
 import ./report { Report }
 import ./shape { encloses }
-import ./sketch { at, jumbled, rectangle, usual_limits }
-
-type Place = (F64, F64)
+import ./sketch { Place, at, jumbled, point_near, radians, rectangle, shaken, usual_limits }
 
 // The corners of an arc, about `step` apart, from one angle to another.
 fn arc(center: Place, radius: F64, from: F64, to: F64, step: F64) -> List<Place> {
@@ -41,30 +39,24 @@ fn loops(step: F64, tip: F64) -> List<List<Place>> {
   ]
 }
 
-fn micrometers(length: F64) -> Int { (length * 1000.0).round().to_int() else panic("it's small") }
-
 // The plate's lines and a bend, turned about the origin. `step` is in micrometers, and `tip` is in
 // degrees.
 fn curved_plate(step: Int, tip: Int, angle: F64) -> List<Segment> {
   var segments: List<Segment> = [
-    Segment { kind: :bend, from: turned((20.0, 0.0), angle), to: turned((20.0, 40.0), angle) },
+    Segment {
+      kind: :bend,
+      from: point_near((20.0, 0.0), angle),
+      to: point_near((20.0, 40.0), angle),
+    },
   ]
-  for places in loops(F64(step) / 1000.0, F64(tip).to_radians()) {
-    corners = places.map(place => turned(place, angle))
+  for places in loops(F64(step) / 1000.0, radians(tip)) {
+    corners = places.map(place => point_near(place, angle))
     for i, from in corners {
       segments.push(Segment { kind: :cut, from, to: corners[(i + 1) % corners.size] })
     }
   }
 
   segments
-}
-
-fn turned(place: Place, angle: F64) -> Point {
-  (x, y) = place
-  at(
-    Mm.units(micrometers(x * angle.cos() - y * angle.sin())),
-    Mm.units(micrometers(x * angle.sin() + y * angle.cos())),
-  )
 }
 
 fn length_of_cuts(segments: [Segment]) -> F64 {
@@ -113,16 +105,9 @@ test "an arc that leaves a straight side gently isn't taken for a double of it" 
 fn roughly(segment: Segment, slop: Int, edit rng: random.Rng) -> Segment {
   Segment {
     ..segment,
-    from: shifted(segment.from, slop, edit rng),
-    to: shifted(segment.to, slop, edit rng),
+    from: shaken(segment.from, slop, edit rng),
+    to: shaken(segment.to, slop, edit rng),
   }
-}
-
-fn shifted(point: Point, slop: Int, edit rng: random.Rng) -> Point {
-  at(
-    point.x + Mm.units(rng.below(2 * slop + 1) - slop),
-    point.y + Mm.units(rng.below(2 * slop + 1) - slop),
-  )
 }
 
 table Mess | has_gaps: Bool | has_doubles: Bool {
@@ -167,7 +152,8 @@ test "a segment that's about as long as the tolerance isn't taken for a double o
 
 // A circle about the origin whose ends fall short of each other by `gap`.
 fn open_circle(radius: F64, gap: F64, step: F64) -> List<Segment> {
-  corners = arc((0.0, 0.0), radius, gap / radius, 2.0 * pi, step).map(place => turned(place, 0.0))
+  corners =
+    arc((0.0, 0.0), radius, gap / radius, 2.0 * pi, step).map(place => point_near(place, 0.0))
   List.filled_by(corners.size - 1, i => Segment {
     kind: :cut,
     from: corners[i],

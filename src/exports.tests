@@ -8,7 +8,7 @@ import ./inspection { inspect }
 import ./report { Report }
 import ./shop { Limits, Sheet }
 import ./sketch {
-  Peg, at, bend, circle, jumbled, polygon, rectangle, rotated, trimming, usual_limits,
+  Peg, at, bend, circle, jumbled, polygon, rectangle, shaken, trimming, turned, usual_limits,
 }
 
 // Every point of every segment is near a line of its kind that's kept, unless it's in a speck or a
@@ -104,10 +104,7 @@ fn expect_tidied(slop: Slop, seed: u64) {
   }
 
   angle = rng.float() * tau
-  drawn = jumbled(
-    segments.map(it => Segment { ..it, from: rotated(it.from, angle), to: rotated(it.to, angle) }),
-    edit rng,
-  )
+  drawn = jumbled(turned(segments, angle), edit rng)
   report = inspect(drawn, trimming)
   expect report.errors.all(error => error.code == :speck)
   [part] = report.parts else panic("there should be one part")
@@ -197,17 +194,7 @@ fn tangle(scale: Int, slop: Int, edit rng: random.Rng) -> List<Segment> {
   }
 
   angle = F64(rng.below(2)) * rng.float() * tau
-  jumbled(
-    segments.map(it => Segment { ..it, from: rotated(it.from, angle), to: rotated(it.to, angle) }),
-    edit rng,
-  )
-}
-
-fn shaken(point: Point, slop: Int, edit rng: random.Rng) -> Point {
-  at(
-    point.x + Mm.units(rng.below(2 * slop + 1) - slop),
-    point.y + Mm.units(rng.below(2 * slop + 1) - slop),
-  )
+  jumbled(turned(segments, angle), edit rng)
 }
 
 test "trimming lines that nearly follow each other loses nothing that's needed" (seed: u64) {

@@ -4,7 +4,7 @@ import ./drawing { Segment }
 import ./fault { Code }
 import ./geometry { Coordinate }
 import ./sketch {
-  Peg, at, bend, between, edges_of, line, plate, polygon, rectangle, shape_of, tab_slot,
+  Peg, at, bend, between, edges_of, line, nearest_mm, plate, polygon, rectangle, shape_of, tab_slot,
   usual_sheet,
 }
 import ./strip { Strip }
@@ -95,10 +95,6 @@ test "a flange's corners may be mitered or rounded" {
   for (x, y) in arc { corners.push((x, y)) }
   for (x, y) in arc.reversed() { corners.push((100 - x, y)) }
   expect narrows(polygon(corners), lip) == []
-}
-
-fn nearest_mm(value: F64) -> Mm {
-  Mm.units((value * 1000.0).round().to_int() else panic("it's small"))
 }
 
 test "a narrow tab is measured too" {

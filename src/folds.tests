@@ -7,8 +7,8 @@ import ./geometry { Coordinate }
 import ./inspection { inspect }
 import ./shop { Limits, Sheet }
 import ./sketch {
-  Step, at, bend, jumbled, line, plate, polygon, rectangle, rotated, tab_slot, trimming,
-  usual_limits,
+  Step, at, bend, jumbled, line, plate, polygon, rectangle, tab_slot, trimming, turned,
+  turned_point, usual_limits,
 }
 
 // With no least width or spacing, a part is only rejected if it can't be folded.
@@ -129,18 +129,11 @@ test "a fold can't be a ring" {
   var segments = rectangle(-400, -400, 400, 400)
   for i in 0..288 {
     (angle, next) = ((1.25 * F64(i)).to_radians(), (1.25 * F64(i + 1)).to_radians())
-    for side in rectangle(-1, 299, 1, 301) {
-      segments.push(Segment {
-        ..side,
-        from: rotated(side.from, angle),
-        to: rotated(side.to, angle),
-      })
-    }
-
+    segments.append(turned(rectangle(-1, 299, 1, 301), angle))
     segments.push(Segment {
       kind: :bend,
-      from: rotated(at(-1, 300), angle),
-      to: rotated(at(1, 300), next),
+      from: turned_point(at(-1, 300), angle),
+      to: turned_point(at(1, 300), next),
     })
   }
 
@@ -148,10 +141,7 @@ test "a fold can't be a ring" {
 }
 
 // The same lines, turned about the origin by a 3-4-5 angle. That's exact for multiples of 0.005.
-fn slanted(segments: [Segment]) -> List<Segment> {
-  angle = 3.0.atan2(4.0)
-  segments.map(it => Segment { ..it, from: rotated(it.from, angle), to: rotated(it.to, angle) })
-}
+fn slanted(segments: [Segment]) -> List<Segment> { turned(segments, 3.0.atan2(4.0)) }
 
 // A short bend between two slots: how far its start is off the straight, and how much farther its
 // end is, both in steps of a quarter of the tolerance.

@@ -3,7 +3,9 @@ import random
 import sha256 { Sha256 }
 import ./geometry { Coordinate, Mm, Point }
 import ./shop { Sheet }
-import ./sketch { Peg, at, bend, cut, plate, polygon, rectangle, trimming, usual_limits }
+import ./sketch {
+  Peg, at, bend, cut, plate, point_near, polygon, rectangle, shaken, trimming, usual_limits,
+}
 
 fn codes(faults: [Fault]) -> List<Code> { faults.map(fault => fault.code) }
 
@@ -225,12 +227,7 @@ test "a part is good at the very limits that it's measured to meet" (seed: u64) 
 
 // Turns a point about the origin, and then shifts it by up to 0.03 each way.
 fn roughly_turned(point: Point, angle: F64, edit rng: random.Rng) -> Point {
-  (x, y) = (F64(point.x), F64(point.y))
-  turned = [x * angle.cos() - y * angle.sin(), x * angle.sin() + y * angle.cos()]
-  [new_x, new_y] = turned.map(
-    value => Mm.units((value * 1000.0).round().to_int() else panic("it's small"))
-  ) else panic("there are two")
-  at(new_x + Mm.units(rng.below(61) - 30), new_y + Mm.units(rng.below(61) - 30))
+  shaken(point_near((F64(point.x), F64(point.y)), angle), 30, edit rng)
 }
 
 // A service that refused everything would pass the audit, but not this.

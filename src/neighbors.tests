@@ -6,7 +6,7 @@ import ./geometry { Mm }
 import ./inspection { inspect }
 import ./report { Fate, Report }
 import ./shop { Limits }
-import ./sketch { at, circle, jumbled, plate, polygon, rectangle, rotated, trimming, usual_limits }
+import ./sketch { at, circle, jumbled, plate, polygon, rectangle, trimming, turned, usual_limits }
 
 test "a plate and a copy just beside it are two good parts" {
   report = inspect(plate + rectangle(100.05, 0, 200.05, 50), each(usual_limits, trimming))
@@ -32,9 +32,7 @@ test "a hole just inside the edge is whole, and too close" {
 fn turned_report(segments: [Segment], trim: Bool, seed: u64) -> Report {
   var rng = random.new(seed)
   angle = F64(rng.below(2)) * rng.float() * 6.3
-  turned =
-    segments.map(it => Segment { ..it, from: rotated(it.from, angle), to: rotated(it.to, angle) })
-  inspect(jumbled(turned, edit rng), Limits { ..usual_limits, trim })
+  inspect(jumbled(turned(segments, angle), edit rng), Limits { ..usual_limits, trim })
 }
 
 // It's wide enough that rounding can't make two loops touch, and narrow enough to stay within the

@@ -3,6 +3,7 @@ import json { Json }
 import random
 import ./order { Checked }
 import ./shop { Shop }
+import ./sketch { nearest_int, turned_place }
 
 data Sent is Json { drawing: NewDrawing }
 
@@ -27,29 +28,27 @@ fn distance(corner: Point, from: Written, to: Written) -> F64 {
 }
 
 // The point that's this far along and to the left of a line from the origin at this angle.
-fn turned(along: Int, across: Int, angle: F64) -> Written {
-  (x, y) = (F64(along), F64(across))
-  [new_x, new_y] = [x * angle.cos() - y * angle.sin(), x * angle.sin() + y * angle.cos()].map(
-    value => value.round().to_int() else panic("it's small")
-  ) else panic("there are two")
-  (new_x, new_y)
+fn written_at(along: Int, across: Int, angle: F64) -> Written {
+  (x, y) = turned_place((F64(along), F64(across)), angle)
+  (nearest_int(x), nearest_int(y))
 }
 
 // A triangle's first side has a gap at its end, or is in two pieces that overlap side by side.
 // Either flaw is within four micrometers of the tolerance.
 fn expect_repaired_within(tolerance: Int, overlaps: Bool, edit rng: random.Rng) {
   (angle, flaw, mm) = (6.3 * rng.float(), 1000 * tolerance - 4000 + rng.below(5000), 1_000_000)
-  (start, end, tip) = (turned(0, 0, angle), turned(90 * mm, 0, angle), turned(mm, 50 * mm, angle))
-  beside = turned(90 * mm, flaw, angle)
+  (start, end, tip) =
+    (written_at(0, 0, angle), written_at(90 * mm, 0, angle), written_at(mm, 50 * mm, angle))
+  beside = written_at(90 * mm, flaw, angle)
   cuts: List<(Written, Written)> = if overlaps {
     [
-      (start, turned(70 * mm, 0, angle)),
-      (turned(40 * mm, flaw, angle), beside),
+      (start, written_at(70 * mm, 0, angle)),
+      (written_at(40 * mm, flaw, angle), beside),
       (beside, tip),
       (tip, start),
     ]
   } else {
-    [(start, turned(90 * mm - flaw, 0, angle)), (end, tip), (tip, start)]
+    [(start, written_at(90 * mm - flaw, 0, angle)), (end, tip), (tip, start)]
   }
 
   shop = Shop {

@@ -4,7 +4,7 @@ import ./geometry { Coordinate, Mm }
 import ./inspection { inspect }
 import ./report { Fate, Move, Report }
 import ./sketch {
-  at, bend, cut, line, plate, polygon, rectangle, rotated, trim, trimming, usual_limits,
+  at, bend, cut, line, plate, polygon, radians, rectangle, trim, trimming, turned, usual_limits,
 }
 
 const holed = plate + rectangle(15, 20, 25, 30)
@@ -105,10 +105,7 @@ test "a tray's bends lose what runs along its cuts" {
 }
 
 test "a tray is good at any angle" {
-  angle = F64(each(0..90)).to_radians()
-  turned =
-    tray().map(it => Segment { ..it, from: rotated(it.from, angle), to: rotated(it.to, angle) })
-  expect good_report(turned, 4).trims.size == 8
+  expect good_report(turned(tray(), radians(each(0..90))), 4).trims.size == 8
 }
 
 test "a bend's pieces are trimmed on their own lines, and keep the joints that are left" {

@@ -60,26 +60,55 @@ pub const plate = rectangle(0, 0, 100, 50)
 pub const tab_slot =
   polygon([(30, 10), (70, 10), (70, 40), (30, 40), (30, 35), (65, 35), (65, 15), (30, 15)])
 
-// Turns a point about the origin, to the nearest micrometer. The angle is in radians.
-pub fn rotated(point: Point, angle: F64) -> Point {
-  (x, y) = (F64(point.x.units), F64(point.y.units))
-  at(nearest(x * angle.cos() - y * angle.sin()), nearest(x * angle.sin() + y * angle.cos()))
+pub fn nearest_int(value: F64) -> Int { value.round().to_int() else panic("it's small") }
+
+// Takes millimeters, and rounds them to three places.
+pub fn nearest_mm(value: F64) -> Mm { Mm.units(nearest_int(value * 1000.0)) }
+
+// An x and a y that haven't been rounded.
+pub type Place = (F64, F64)
+
+// Turns a place about the origin, in any unit. Angles are in radians.
+pub fn turned_place(place: Place, angle: F64) -> Place {
+  (x, y) = place
+  (x * angle.cos() - y * angle.sin(), x * angle.sin() + y * angle.cos())
+}
+
+// The point nearest to a place that's in millimeters, once that's been turned.
+pub fn point_near(place: Place, angle: F64) -> Point {
+  (x, y) = turned_place(place, angle)
+  at(nearest_mm(x), nearest_mm(y))
+}
+
+// Turns a point about the origin, to the nearest micrometer.
+pub fn turned_point(point: Point, angle: F64) -> Point {
+  (x, y) = turned_place((F64(point.x.units), F64(point.y.units)), angle)
+  at(Mm.units(nearest_int(x)), Mm.units(nearest_int(y)))
 }
 
 // The same lines, turned about the origin and written to three places.
-pub fn turned(segments: [Segment], degrees: Int) -> List<Segment> {
-  angle = F64(degrees).to_radians()
-  segments.map(it => Segment { ..it, from: rotated(it.from, angle), to: rotated(it.to, angle) })
+pub fn turned(segments: [Segment], angle: F64) -> List<Segment> {
+  segments.map(it => Segment {
+    ..it,
+    from: turned_point(it.from, angle),
+    to: turned_point(it.to, angle),
+  })
 }
 
-fn nearest(micrometers: F64) -> Mm {
-  Mm.units(micrometers.round().to_int() else panic("it's small"))
+pub fn radians(degrees: Int) -> F64 { F64(degrees).to_radians() }
+
+// Shifts a point by up to `slop` micrometers each way.
+pub fn shaken(point: Point, slop: Int, edit rng: random.Rng) -> Point {
+  at(
+    point.x + Mm.units(rng.below(2 * slop + 1) - slop),
+    point.y + Mm.units(rng.below(2 * slop + 1) - slop),
+  )
 }
 
 // Its first corner is to the right of its center.
 pub fn circle(center: Point, radius: Coordinate, sides: Int) -> List<Segment> {
   polygon(List.filled_by(sides, i => {
-    corner = rotated(at(radius, 0), tau * F64(i) / F64(sides))
+    corner = turned_point(at(radius, 0), tau * F64(i) / F64(sides))
     (center.x + corner.x, center.y + corner.y)
   }))
 }

@@ -6,7 +6,7 @@ import ./geometry { Mm }
 import ./inspection { inspect }
 import ./report { Fate }
 import ./shop { Limits }
-import ./sketch { at, cut, plate, rectangle, rotated, trimming, usual_limits }
+import ./sketch { at, cut, plate, radians, rectangle, trimming, turned, usual_limits }
 
 test "a short cut across a side crosses it" {
   report = inspect(plate + [cut(50, -0.1, 50, 0.1)], each(usual_limits, trimming))
@@ -41,9 +41,7 @@ fn ticked(kind: Kind, joint: Joint?, arms: (Arm, Arm), degrees: Degrees) -> List
     segments.push(Segment { kind, from: at(stops[i - 1], 0), to: at(stops[i], 0) })
   }
 
-  angle = F64(degrees).to_radians()
-  segments
-    + [Segment { kind, from: rotated(at(-arms.0, 0), angle), to: rotated(at(arms.1, 0), angle) }]
+  segments + turned([Segment { kind, from: at(-arms.0, 0), to: at(arms.1, 0) }], radians(degrees))
 }
 
 test "a tick that crosses a line at 30 degrees or more is faulty, and a gentler one is a double" (
@@ -56,8 +54,7 @@ test "a tick that crosses a line at 30 degrees or more is faulty, and a gentler 
 ) {
   var rng = random.new(seed)
   angle = F64(rng.below(2)) * rng.float() * 6.3
-  segments = ticked(kind, joint, arms, degrees)
-    .map(it => Segment { ..it, from: rotated(it.from, angle), to: rotated(it.to, angle) })
+  segments = turned(ticked(kind, joint, arms, degrees), angle)
   report = inspect(segments, Limits { ..usual_limits, trim })
   is_good = report.parts.any(part => part.is_good())
   if degrees > 30 {

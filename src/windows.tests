@@ -8,7 +8,8 @@ import ./inspection { inspect }
 import ./report { Part }
 import ./shop { Limits, Sheet }
 import ./sketch {
-  at, bend, jumbled, line, plate, polygon, rectangle, tab_slot, trimming, turned, usual_limits,
+  at, bend, jumbled, line, plate, polygon, radians, rectangle, tab_slot, trimming, turned,
+  usual_limits,
 }
 
 const frame = rectangle(0, 0, 2000, 200) + rectangle(10, 40, 1990, 160)
@@ -27,7 +28,7 @@ fn only_part(segments: [Segment], limits: Limits) -> Part {
 fn judged(segments: [Segment], code: Code?, limits: Limits = usual_limits) -> Part {
   var rng = random.new(1)
   for degrees in 0..360 {
-    errors = only_part(jumbled(turned(segments, degrees), edit rng), limits).errors
+    errors = only_part(jumbled(turned(segments, radians(degrees)), edit rng), limits).errors
     expect errors.first()?.code == code and errors.all(error => error.code == code)
   }
 
@@ -149,7 +150,7 @@ fn Bezel.part_with(self, bends: [Segment], seed: u64) -> Part {
     segments.append(rectangle(Mm(@strip(i) + 10), 10, Mm(@strip(i + 1)), 290))
   }
 
-  only_part(jumbled(turned(segments, @degrees), edit rng), Limits {
+  only_part(jumbled(turned(segments, radians(@degrees)), edit rng), Limits {
     tolerance: if @is_coarse { 0.5 } else { 0.1 },
     sheet: Sheet { thickness: 2, min_hole_spacing: 0, min_flange_width: 0 },
     trim: @trim,
@@ -186,7 +187,7 @@ test "if one of many folds lacks a bend, the errors are just at the ends that it
 ) {
   var rng = random.new(seed), folds = bezel.folds_apart(rises)
   (which, lost) = (rng.below(folds.size), rng.below(bezel.windows + 1))
-  whole = turned(folds[which], bezel.degrees)
+  whole = turned(folds[which], radians(bezel.degrees))
   loose = [whole.get(lost - 1)?.to, whole.get(lost + 1)?.from].filter_map(end => end)
   _ = folds[which].remove(lost)
 
@@ -214,7 +215,7 @@ test "folds through windows are rejected just if two of them cross, however gent
 
   // Where folds cross gently near the metal, a repair may drop a bend as a double or move its end.
   kept = part.bends.flat_map(run => [span_of(run), span_of(run).reversed()])
-  if turned(bends, bezel.degrees).all(drawn => kept.has(drawn.line())) {
+  if turned(bends, radians(bezel.degrees)).all(drawn => kept.has(drawn.line())) {
     expect part.errors.all(error => error.code == :bends_cross)
   }
 }
@@ -255,11 +256,11 @@ test "a fold over a row of tabs is good, unless another crosses it between any t
     + polygon(slot)
     + on_tabs
     + [bend(40, 0, 40, 10), bend(40, top, 40, top + 10)]
-  expect only_part(jumbled(turned(segments, degrees), edit rng), usual_limits).errors == []
+  expect only_part(jumbled(turned(segments, radians(degrees)), edit rng), usual_limits).errors == []
 
   for gap in 0..=tabs.size {
     y = Mm(60 * gap + 25)
-    crossed = turned(segments + [bend(0, y, 30, y), bend(70, y, 100, y)], degrees)
+    crossed = turned(segments + [bend(0, y, 30, y), bend(70, y, 100, y)], radians(degrees))
     errors = only_part(jumbled(crossed, edit rng), usual_limits).errors
     expect not errors.is_empty() and errors.all(error => error.code == :bends_cross)
   }
