@@ -28,6 +28,28 @@ test "a hole just inside the edge is whole, and too close" {
     == [(Code.hole_too_close, some(0.05))]
 }
 
+test "a loop that fills the plate's rectangle is a hole, if it doesn't follow all its sides" {
+  inner = polygon([(0.05, 0.05), (99.95, 0.05), (99.95, 39.95), (89.95, 49.95), (0.05, 49.95)])
+  report = inspect(plate + inner, each(usual_limits, trimming))
+  [part] = report.parts else panic("there should be one part")
+  expect report.duplicates == [] and report.trims == [] and report.errors == []
+  expect part.shape.holes.size == 1 and part.cut_length() == 593.742
+  expect part.errors.map(error => (error.code, error.measured))
+    == [(Code.hole_too_close, some(0.05))]
+}
+
+test "a loop that crosses the plate loses a whole side to it, but nothing is trimmed" {
+  report = inspect(plate + rectangle(99.95, 10, 120, 30), each(usual_limits, trimming))
+  expect report.parts == [] and report.trims == []
+  expect report.duplicates == [7] and report.fates[7] == Fate.duplicate(1)
+  expect report.errors.map(error => (error.code, error.at)) == [
+    (Code.open_end, at(99.95, 10)),
+    (Code.open_end, at(99.95, 30)),
+    (Code.crossing, at(100, 10)),
+    (Code.crossing, at(100, 30)),
+  ]
+}
+
 // The report on the drawing once it's been turned and shuffled.
 fn turned_report(segments: [Segment], trim: Bool, seed: u64) -> Report {
   var rng = random.new(seed)

@@ -2,10 +2,10 @@
 import json
 import server/scenarios { power_loss, start }
 import ../main { log_in, sign_up, with_server }
-import ../sketch { cut, plate }
+import ../sketch { cut, plate, rectangle }
 import ./requests {
-  Drawing, Sent, accept_both, accept_none, accepting, send_order, shop_with, trimming_shop,
-  usual_shop,
+  Drawing, Sent, accept_both, accept_none, accepting, order_of, send, send_order, shop_with,
+  trimming_shop, usual_sheets, usual_shop,
 }
 
 with scenarios
@@ -49,14 +49,31 @@ test "a part with errors or unapproved repairs can't be accepted, and a good one
   })
 }
 
+test "an estimator may decide their own order, and accept just one of a drawing's parts" {
+  with_server(() => {
+    (ed, segments) = (log_in("ed"), plate + rectangle(110, 20, 120, 30))
+    path = send(ed, order_of([Drawing { name: "pair", thickness: 2, segments }]))
+    sent = ed.get(path)
+    expect sent.int_at("drawings.0.parts.size") == 2
+    for part, cut_length in ["300.000", "40.000"] {
+      expect sent.text_at("drawings.0.parts.{part}.status") == "good"
+      expect sent.json_at("drawings.0.parts.{part}.cut_length") == cut_length
+    }
+
+    decision = ed.post("{path}/decision", accepting([(0, 0)]))
+    expect decision.status() == 200 and decision.json_at("accepted_cut_length") == "300.000"
+    expect ed.get(path).text_at("drawings.0.parts.0.status") == "accepted"
+    expect ed.get(path).text_at("drawings.0.parts.1.status") == "declined"
+  })
+}
+
 test "a trim is shown, and has to be approved" {
   with_server(() => {
     (ann, olga) = (sign_up("ann"), log_in("olga"))
     expect olga.put("/shop", trimming_shop).status() == 200
     segments = [cut(0, 0, 70, 0), cut(40, 0, 100, 0)][..] + plate[1..]
-    drawings: List<Drawing> = [Drawing { name: "overlap", thickness: 2, segments }]
-    sent = json.object().put("reference", "job").put("drawings", drawings).finish()
-    path = "/orders/{ann.post("/orders", sent).text_at("id")}"
+    sent = order_of([Drawing { name: "overlap", thickness: 2, segments }])
+    path = send(ann, sent)
     order = ann.get(path)
     expect json.decode<Sent>(order.body) == json.decode<Sent>(sent)
     expect order.json_at("drawings.0.repairs.trims")
@@ -101,5 +118,33 @@ test "trimming is off unless the owner asks for it each time" {
     expect olga.put("/shop", usual_shop).status() == 200
     expect ann.get("/shop").json_at("trim") == "false"
     expect olga.post("{path}/decision", accept_both).text_at("error") == "limits_changed"
+  })
+}
+
+test "a new thickness only calls for a recheck of the drawings that have it" {
+  with_server(() => {
+    (ann, olga) = (sign_up("ann"), log_in("olga"))
+    expect olga.put("/shop", shop_with(sheets: usual_sheets[..1])).status() == 200
+    order = order_of([
+      Drawing { name: "thin", thickness: 2, segments: plate },
+      Drawing { name: "thick", thickness: 3, segments: plate },
+    ])
+    (first, second) = (send(ann, order), send(ann, order))
+    for sent in [ann.get(first), ann.get(second)] {
+      expect sent.text_at("drawings.0.parts.0.status") == "good"
+      expect sent.text_at("drawings.1.parts.0.status") == "rejected"
+      expect sent.text_at("drawings.1.parts.0.errors.0.code") == "unknown_thickness"
+    }
+
+    added = `{"thickness":3,"min_hole_spacing":6,"min_flange_width":12}`
+    expect olga.put("/shop", shop_with(sheets: [usual_sheets[0], added])).status() == 200
+    expect olga.post("{first}/decision", accepting([(0, 0)])).status() == 200
+    refusal = olga.post("{second}/decision", accepting([(1, 0)]))
+    expect refusal.status() == 409 and refusal.text_at("error") == "limits_changed"
+
+    expect olga.post("{second}/recheck", "").status() == 200
+    decision = olga.post("{second}/decision", accepting([(0, 0), (1, 0)], revision: 2))
+    expect decision.int_at("accepted_parts") == 2
+    expect decision.json_at("accepted_cut_length") == "600.000"
   })
 }

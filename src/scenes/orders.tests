@@ -59,6 +59,16 @@ test "a customer lists their own orders and an estimator everyone's, oldest firs
   })
 }
 
+test "a page has 1 to 200 orders, and only an order's own statuses can be asked for" {
+  with_server(() => {
+    ann = sign_up("ann")
+    for query in ["limit=1", "limit=200"] { expect ann.get("/orders?{query}").status() == 200 }
+    for query in ["limit=0", "limit=201", "status=accepted"] {
+      expect ann.get("/orders?{query}").status() == 400
+    }
+  })
+}
+
 test "only its customer can withdraw an order" {
   with_server(() => {
     ann = sign_up("ann")

@@ -16,34 +16,41 @@ pub fn shop_with(tolerance: Str = "0.1", sheets: [Text] = usual_sheets, trim: St
 }
 
 pub const usual_shop = shop_with()
-
 pub const trimming_shop = shop_with(trim: "true")
 
 // What a client sends, if it needs no rounding.
 pub data Drawing is Json { name: Text, thickness: Thickness, segments: List<Segment> }
-
 pub data Sent is Json { reference: Text, drawings: List<Drawing> }
+
+pub fn order_of(drawings: [Drawing], reference: Str = "job") -> Text {
+  json.encode(Sent { reference, drawings })
+}
 
 // A good part with a gap and a double, a part with a crowded hole, an open outline and a clean
 // plate.
 pub fn mixed_order(reference: Str) -> Text {
   bracket =
     plate[1..] + [cut(0, 0, 99.95, 0), plate[1], bend(20, 0, 20, 50)] + rectangle(40, 20, 50, 30)
-  drawings: List<Drawing> = [
-    Drawing { name: "bracket", thickness: 2, segments: bracket },
-    Drawing { name: "crowded", thickness: 5, segments: plate + rectangle(5, 20, 15, 30) },
-    Drawing { name: "open", thickness: 2, segments: copy plate[..3] },
-    Drawing { name: "plain", thickness: 2, segments: plate },
-  ]
-  json.object().put("reference", reference).put("drawings", drawings).finish()
+  order_of(
+    [
+      Drawing { name: "bracket", thickness: 2, segments: bracket },
+      Drawing { name: "crowded", thickness: 5, segments: plate + rectangle(5, 20, 15, 30) },
+      Drawing { name: "open", thickness: 2, segments: copy plate[..3] },
+      Drawing { name: "plain", thickness: 2, segments: plate },
+    ],
+    reference,
+  )
 }
 
 // A point's x and y, as they're written.
 pub type Written = (Text, Text)
 
-pub fn written_cut(from: Written, to: Written) -> Text {
-  ends = [from, to].map(((x, y)) => `{"x":X,"y":Y}`.replace("X", x).replace("Y", y))
-  `{"kind":"cut","from":F,"to":T}`.replace("F", ends[0]).replace("T", ends[1])
+pub fn written_cut(from: Written, to: Written) -> Text { written_segment("cut", from, to) }
+pub fn written_bend(from: Written, to: Written) -> Text { written_segment("bend", from, to) }
+
+fn written_segment(kind: Str, from: Written, to: Written) -> Text {
+  ends = [from, to].map(((x, y)) => "\{\"x\":{x},\"y\":{y}}")
+  "\{\"kind\":\"{kind}\",\"from\":{ends[0]},\"to\":{ends[1]}}"
 }
 
 pub fn written_loop(corners: [Written]) -> List<Text> {
@@ -76,6 +83,7 @@ pub fn send(client: TestClient, order: Str) -> Text {
 
 pub fn send_order(client: TestClient) -> Text { send(client, mixed_order("job")) }
 
+// The paths of the orders that the client is shown for this query.
 pub fn listed(client: TestClient, query: Str) -> List<Text> {
   reply = client.get("/orders{query}")
   List.filled_by(reply.int_at("orders.size"), i => "/orders/{reply.text_at("orders.{i}.id")}")
@@ -104,5 +112,4 @@ pub fn accepting(
 
 // Both good parts of a `mixed_order`.
 pub const accept_both = accepting([(0, 0), (3, 0)], approve_repairs: [0])
-
 pub const accept_none = accepting([], note: "We're booked up.")

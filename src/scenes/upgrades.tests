@@ -1,5 +1,5 @@
-// Opening what earlier releases saved, oldest first. Their files in test/releases/ can't be made
-// again, so never change them.
+// Opening what earlier releases saved, oldest first. Their files in test/releases/ are just as
+// those releases wrote them, so never change them.
 import server/scenarios { kill, start }
 import ../main { after_upgrade, log_in }
 import ./requests {
@@ -179,5 +179,20 @@ test "a recheck clears stored folds that lie side by side, and rejects those tha
     refusal = olga.post("{paths[1]}/decision", decision)
     expect refusal.status() == 409 and refusal.text_at("error") == "part_rejected"
     expect log_in("ann").get(paths[2]).bytes() == reply_before_pairing
+  })
+}
+
+// What the last release before the code was tidied saved, in a scene under `with_server`. It has
+// today's rules. With `trim` on, Ann sent the order of repairs.tests, which she was then shown.
+const data_before_tidying = embed "../../test/releases/before_tidying/data/"
+const reply_before_tidying: [u8] = embed "../../test/releases/before_tidying/waiting.json"
+
+test "an order from a release with the same rules reads as it did, and needs no recheck" {
+  after_upgrade(data_before_tidying, paths => {
+    (path, olga) = (paths[0], log_in("olga"))
+    expect log_in("ann").get(path).bytes() == reply_before_tidying
+    refusal = olga.post("{path}/decision", accepting([(0, 0)]))
+    expect refusal.status() == 409 and refusal.text_at("error") == "repairs_not_approved"
+    expect olga.post("{path}/decision", accepting([(0, 0)], approve_repairs: [0])).status() == 200
   })
 }
