@@ -1,11 +1,25 @@
 // Finds the segments that were drawn more than once.
-import ./drawing { Chain, Edge, Segment }
-import ./gaps { find_specks }
-import ./geometry { Bounds, Length, Line, Point }
-import ./loops { closed_runs, is_sliver }
+import ./closed_loops { ClosedLoops }
+import ./drawing { Segment }
+import ./geometry { Length, Line }
 import ./nearby { Nearby }
-import ./neighbors { Neighbors }
-import ./shape { bounds_of }
+
+// Whether `extra` may be dropped as a double of `original`. Each is all or part of the segment at
+// the position that comes before it.
+pub fn is_double(
+  edit loops: ClosedLoops,
+  at: Size,
+  extra: Segment,
+  other: Size,
+  original: Segment,
+) -> Bool {
+  claim loops.tolerance == old loops.tolerance
+  claim if result { doubles(extra, original, loops.tolerance) }
+
+  // Nearly every pair fails the first test, whatever loops it's in.
+  doubles(extra, original, loops.tolerance)
+    and loops.may_lose(:whole, at, other, reach => doubles(extra, original, reach))
+}
 
 // Whether `extra` lies along `original` from end to end, and so adds nothing to it.
 pub fn doubles(extra: Segment, original: Segment, tolerance: Length) -> Bool {
@@ -54,28 +68,18 @@ pub fn find_originals(segments: [Segment], tolerance: Length) -> List<Size?> {
   }
 
   index = Nearby(segments.map(segment => segment.line().bounds()))
-  closed = closed_loops(segments, tolerance)
-  loop_of = whole_loops(closed, segments.size, tolerance)
-  var neighbors = Neighbors(closed, segments.size, tolerance)
+  var loops = ClosedLoops(segments, tolerance, ignores_specks: false)
   var originals = List<Size?>.filled(segments.size, none)
   var is_kept = List.filled(segments.size, false)
   for at in longest_first(segments) {
-    candidates = index.overlapping(segments[at].from.bounds().grown(tolerance))
-    doubled = candidates
-      .filter(other => is_kept[other] and doubles(segments[at], segments[other], tolerance))
-      .filter(
-        other => loop_of[at] is none
-          or loop_of[at] != loop_of[other]
-          or doubles(segments[at], segments[other], 0)
-      )
-    for other in doubled.sorted() {
-      if not neighbors.keeps_apart(at, other) {
-        originals[at] = other
-        break
-      }
+    var first: Size? = none
+    for other in index.overlapping(segments[at].from.bounds().grown(tolerance)) {
+      if not is_kept[other] or other > (first else other) { continue }
+      if is_double(edit loops, at, segments[at], other, segments[other]) { first = other }
     }
 
-    is_kept[at] = originals[at] is none
+    originals[at] = first
+    is_kept[at] = first is none
   }
 
   originals
@@ -86,42 +90,4 @@ pub fn longest_first(segments: [Segment]) -> List<Int> {
   var order = List.filled_by(segments.size, at => at)
   order.sort_by_int(at => -segments[at].line().squared_length())
   order
-}
-
-// The loops of cuts that are closed as they were drawn, with no gap or branch.
-pub fn closed_loops(
-  segments: [Segment],
-  tolerance: Length,
-  ignores_specks: Bool = false,
-) -> List<Chain> {
-  var cuts = List<Edge>(), seen = Set<(Point, Point)>()
-  for at, segment in segments {
-    Segment { kind, from, to } = segment
-    if kind != :cut or from == to or seen.has((from, to)) or seen.has((to, from)) { continue }
-    seen.add((from, to))
-    cuts.push(Edge { segment: at, from, to })
-  }
-
-  if ignores_specks {
-    specks = find_specks(cuts, segments, tolerance)
-    cuts.retain(cut => not specks.has(cut.segment))
-  }
-
-  closed_runs(cuts)
-}
-
-pub data WholeLoop { number: Size, area: Bounds }
-
-// For each cut, the loop that it's in, if that's one of these and is more than a sliver. The sides
-// of a sharp corner come within the tolerance of each other, and dropping one would break such a
-// loop. So one of its cuts only doubles another by lying exactly on it.
-pub fn whole_loops(closed: [Chain], segments: Size, tolerance: Length) -> List<WholeLoop?> {
-  var loop_of = List<WholeLoop?>.filled(segments, none)
-  for number, chain in closed {
-    if is_sliver(chain, tolerance) { continue }
-    whole = WholeLoop { number, area: bounds_of(chain) }
-    for edge in chain { loop_of[edge.segment] = whole }
-  }
-
-  loop_of
 }

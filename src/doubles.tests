@@ -1,27 +1,27 @@
 import ./sketch { bend, cut, polygon, rectangle }
 
-fn is_double(extra: Segment) -> Bool {
+fn is_dropped(extra: Segment) -> Bool {
   find_originals([cut(0, 0, 10, 0), extra], 0.1) == [none, some(0)]
 }
 
 test "a double may be exact, reversed, a little off or only a piece" {
-  expect is_double(cut(0, 0, 10, 0)) and is_double(cut(10, 0, 0, 0))
-  expect is_double(cut(0, 0.1, 10, 0.1)) and is_double(cut(2, 0, 6, 0))
-  expect is_double(cut(2, 0, 2.01, 0))
+  expect is_dropped(cut(0, 0, 10, 0)) and is_dropped(cut(10, 0, 0, 0))
+  expect is_dropped(cut(0, 0.1, 10, 0.1)) and is_dropped(cut(2, 0, 6, 0))
+  expect is_dropped(cut(2, 0, 2.01, 0))
 }
 
 test "a segment that adds something isn't a double" {
-  expect not is_double(cut(0, 0.101, 10, 0.101)) and not is_double(cut(5, 0, 10.101, 0))
-  expect not is_double(bend(0, 0, 10, 0))
+  expect not is_dropped(cut(0, 0.101, 10, 0.101)) and not is_dropped(cut(5, 0, 10.101, 0))
+  expect not is_dropped(bend(0, 0, 10, 0))
 }
 
 test "a tiny segment isn't a double of the one that it joins" {
-  expect not is_double(cut(10, 0, 10.02, 0.01))
+  expect not is_dropped(cut(10, 0, 10.02, 0.01))
 }
 
 test "a short segment isn't a double of one that it carries on from or turns away from" {
-  expect not is_double(cut(9.99, 0, 10.1, 0)) and not is_double(cut(10, 0, 9.92, 0.08))
-  expect is_double(cut(5, 0.09, 5.11, 0.1))
+  expect not is_dropped(cut(9.99, 0, 10.1, 0)) and not is_dropped(cut(10, 0, 9.92, 0.08))
+  expect is_dropped(cut(5, 0.09, 5.11, 0.1))
 }
 
 test "a tiny segment is a double of one that it nearly matches" {

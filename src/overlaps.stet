@@ -1,12 +1,10 @@
 // Trims back the lines that overlap others, and finds those that have nothing of their own left.
+import ./closed_loops { ClosedLoops }
 import ./cover { steps_along }
-import ./doubles {
-  WholeLoop, closed_loops, cuts_across, doubles, is_steep, longest_first, whole_loops,
-}
+import ./doubles { cuts_across, doubles, is_double, is_steep, longest_first }
 import ./drawing { Segment }
 import ./geometry { Length, Line, Point }
 import ./nearby { Nearby }
-import ./neighbors { Neighbors }
 
 // For each segment, the kept one that it's a duplicate of, if any, and the line that's left of it.
 pub data Sifted { originals: List<Size?>, lines: List<Segment> }
@@ -14,14 +12,12 @@ pub data Sifted { originals: List<Size?>, lines: List<Segment> }
 // Each line is compared with what's kept of the longer ones, and not with what was drawn, so that
 // distances can't add up. The segments in `settled` overlap nothing.
 pub fn trim_overlaps(segments: [Segment], settled: Set<Size>, tolerance: Length) -> Sifted {
-  closed = closed_loops(segments, tolerance, ignores_specks: true)
   var sieve = Sieve {
     segments,
     settled,
     tolerance,
     index: Nearby(segments.map(segment => segment.line().bounds())),
-    loop_of: whole_loops(closed, segments.size, tolerance),
-    neighbors: Neighbors(closed, segments.size, tolerance),
+    loops: ClosedLoops(segments, tolerance, ignores_specks: true),
     kept: List<Segment?>.filled(segments.size, none),
   }
 
@@ -41,8 +37,7 @@ data Sieve {
   settled: Set<Size>,
   tolerance: Length,
   index: Nearby,
-  loop_of: List<WholeLoop?>,
-  neighbors: Neighbors,
+  loops: ClosedLoops,
   kept: List<Segment?>,
 }
 
@@ -52,23 +47,30 @@ fn Sieve.sift(edit self, at: Size) -> Outcome {
   drawn = @segments[at]
   if drawn.from == drawn.to { return :kept(drawn) }
   near = @kept_near(drawn)
-  outcome = @sift_among(at, near)
-  :covered(by) = outcome else return outcome
-  line = drawn.line()
-  if line.from.is_near(line.to, @tolerance) or not cuts_across(line, @segments[by].line()) {
-    return outcome
+  match @without_overlaps(at, near) {
+    :covered(by) if @is_tick_across(drawn.line(), by) => @outcome_of_tick(drawn, near)
+    outcome => outcome
   }
+}
 
-  // Near another line's end, one that crosses it may be trimmed to nothing. But it's only a
-  // duplicate of a line that it runs along.
+// A tick is a line that's longer than the tolerance, and crosses another steeply.
+fn Sieve.is_tick_across(self, line: Line, other: Size) -> Bool {
+  not line.from.is_near(line.to, @tolerance) and cuts_across(line, @segments[other].line())
+}
+
+// Near the end of the line that it crosses, a tick may be trimmed to nothing. But it's only a
+// duplicate of a line that it runs along, and is otherwise kept whole.
+fn Sieve.outcome_of_tick(self, tick: Segment, near: [Kept]) -> Outcome {
+  line = tick.line()
   along = near.first_where(
     kept => not is_steep(line, @segments[kept.segment].line())
       and not line.is_clear_of(kept.line, @tolerance + 0.001)
   )
-  if along is some(kept) { :covered(kept.segment) } else { :kept(drawn) }
+  if along is some(kept) { :covered(kept.segment) } else { :kept(tick) }
 }
 
-fn Sieve.sift_among(edit self, at: Size, near: [Kept]) -> Outcome {
+// What's left of a segment that the lines near it double or overlap.
+fn Sieve.without_overlaps(edit self, at: Size, near: [Kept]) -> Outcome {
   drawn = @segments[at]
   if @original_of(at, drawn, near) is some(original) { return :covered(original) }
   if @settled.has(at) { return :kept(drawn) }
@@ -116,7 +118,7 @@ fn Sieve.with_start_trimmed(edit self, at: Size, start: Segment, near: [Kept]) -
     Line { from, to } = kept.line
     farther_first = if way.along(from) > way.along(to) { [from, to] } else { [to, from] }
     end = farther_first.first_where(
-      it => is_alongside(it, drawn) and drawn.is_near(it, @reach(at, kept.segment))
+      it => is_alongside(it, drawn) and drawn.is_near(it, @loops.reach(:stretch, at, kept.segment))
     ) else continue
     if end.is_near(start.from, @tolerance) { continue }
     nearest = drawn.point_along(drawn.along(end))
@@ -141,25 +143,15 @@ fn Sieve.with_start_trimmed(edit self, at: Size, start: Segment, near: [Kept]) -
 
 // Whether this end of a segment is alongside another, and within reach of what's kept of that.
 fn Sieve.runs_beside(edit self, at: Size, end: Point, kept: Kept) -> Bool {
-  kept.line.is_near(end, @reach(at, kept.segment))
-    and is_alongside(end, @segments[kept.segment].line())
-    and not @settled.has(kept.segment)
-    and not @neighbors.keeps_apart(at, kept.segment)
+  @loops.may_lose(:stretch, at, kept.segment, reach => {
+    kept.line.is_near(end, reach)
+      and is_alongside(end, @segments[kept.segment].line())
+      and not @settled.has(kept.segment)
+  })
 }
 
 fn is_alongside(point: Point, line: Line) -> Bool {
   0 <= line.along(point) <= line.squared_length()
-}
-
-// A loop that's closed as it was drawn would be broken by losing a stretch to itself, or to a loop
-// beside it. So two cuts in such loops only overlap exactly, unless the loops fill the same
-// rectangle, and so may be one that's drawn twice.
-fn Sieve.reach(self, at: Size, other: Size) -> Length {
-  (some(a), some(b)) = (@loop_of[at], @loop_of[other]) else return @tolerance
-  are_alike = a != b
-    and a.area.grown(@tolerance).contains(b.area)
-    and b.area.grown(@tolerance).contains(a.area)
-  if are_alike { @tolerance } else { 0 }
 }
 
 // The first kept line that this one doubles. It's all or part of a segment.
@@ -168,15 +160,16 @@ fn Sieve.original_of(edit self, at: Size, line: Segment, near: [Kept]) -> Size? 
 }
 
 // A double of a line that has since been trimmed is still a duplicate, so long as kept lines cover
-// it. Returns one of those.
+// it. Returns one of those. It loses a stretch to each, and so is held to the rule for that.
 fn Sieve.heir_of_original(edit self, at: Size, near: [Kept]) -> Size? {
   drawn = @segments[at]
-  is_double = near.any(
-    kept => kept.line != @segments[kept.segment].line()
-      and doubles(drawn, @segments[kept.segment], @reach(at, kept.segment))
-      and not @neighbors.keeps_apart(at, kept.segment)
-  )
-  if not is_double { return none }
+  has_original = near.any(kept => {
+    original = @segments[kept.segment]
+    kept.line != original.line()
+      and @loops.may_lose(:stretch, at, kept.segment, reach => doubles(drawn, original, reach))
+  })
+
+  if not has_original { return none }
   steps = steps_along(
     drawn.line(),
     near.map(kept => kept.line),
@@ -188,10 +181,5 @@ fn Sieve.heir_of_original(edit self, at: Size, near: [Kept]) -> Size? {
 
 fn Sieve.is_double_of(edit self, at: Size, line: Segment, kept: Kept) -> Bool {
   original = Segment { kind: line.kind, from: kept.line.from, to: kept.line.to }
-  kept.line.is_near(line.to, @tolerance)
-    and doubles(line, original, @tolerance)
-    and (@loop_of[at] is none
-      or @loop_of[at] != @loop_of[kept.segment]
-      or doubles(line, original, 0))
-    and not @neighbors.keeps_apart(at, kept.segment)
+  is_double(edit @loops, at, line, kept.segment, original)
 }

@@ -50,6 +50,11 @@ test "a loop that crosses the plate loses a whole side to it, but nothing is tri
   ]
 }
 
+test "a loop that crosses the plate loses no stretch where their sides overlap" {
+  report = inspect(plate + rectangle(99.95, 30, 120, 70), trimming)
+  expect report.parts == [] and not report.has_repairs()
+}
+
 // The report on the drawing once it's been turned and shuffled.
 fn turned_report(segments: [Segment], trim: Bool, seed: u64) -> Report {
   var rng = random.new(seed)
