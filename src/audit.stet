@@ -9,6 +9,7 @@ import ./drawing { Chain, Edge, Kind, Segment }
 import ./fault { Code, Fault }
 import ./folds { find_folds, outer_line, span_across }
 import ./geometry { Bounds, Length, Line, Point, Reach }
+import ./job { Job }
 import ./nearby { Nearby }
 import ./plane
 import ./report { Fate, Leg, Move, Part, Report, Trim }
@@ -18,19 +19,15 @@ import ./shop { Limits, Sheet }
 import ./spacing { Cuts }
 import ./strip { Strip, missing_the_strip_leaves_the_width }
 
-pub fn passes(
-  report: Report,
-  segments: [Segment],
-  limits: Limits,
-  is_rounded: Bool = false,
-) -> Bool {
-  claim if result { rules.hold(report, segments, limits, is_rounded) }
+pub fn passes(report: Report, job: Job) -> Bool {
+  claim if result { rules.hold(report, job) }
 
+  Job { segments, limits, .. } = job
   left = what_is_left(segments, report)
   accounts_for(report, segments, left)
     and (limits.trim or report.trims.is_empty())
     and drops_only_spare(report, segments, limits)
-    and moves_fit(report.moves, segments, limits, is_rounded)
+    and moves_fit(report.moves, job)
     and stretches_are_bent(report, left, limits.tolerance)
     and errors_fit(report, segments, limits.tolerance)
     and report.parts.all(part => is_sound(part.shape))
@@ -222,26 +219,26 @@ fn is_allowed(move: Move, shown: [Move], tolerance: Length) -> Bool {
   move.from == move.to or (move.from.is_near(move.to, tolerance) and shown.has(move))
 }
 
-fn moves_fit(moves: [Move], segments: [Segment], limits: Limits, is_rounded: Bool) -> Bool {
+fn moves_fit(moves: [Move], job: Job) -> Bool {
   claim if result {
-    rules.moves_fit(moves, segments, limits.tolerance.units, is_rounded)
+    rules.moves_fit(moves, job.segments, job.limits.tolerance.units, job.is_rounded)
   }
 
   moves.all(move => {
-    segments.get(move.segment) is some(drawn)
-      and was_written_within(Line { from: move.from, to: move.from }, move.to, limits, is_rounded)
-      and was_written_within(drawn.line(), move.to, limits, is_rounded)
+    job.segments.get(move.segment) is some(drawn)
+      and was_written_within(Line { from: move.from, to: move.from }, move.to, job)
+      and was_written_within(drawn.line(), move.to, job)
   })
 }
 
-fn was_written_within(line: Line, point: Point, limits: Limits, is_rounded: Bool) -> Bool {
+fn was_written_within(line: Line, point: Point, job: Job) -> Bool {
   claim if result {
-    plane.was_written_within(line, point, limits.tolerance.units, is_rounded)
+    plane.was_written_within(line, point, job.limits.tolerance.units, job.is_rounded)
   }
 
-  proof rounding_takes_a_micrometer(line, point, limits.tolerance.units)
-  reach = limits.widest_gap(is_rounded)
-  (not is_rounded or reach < limits.tolerance) and line.is_near(point, reach)
+  proof rounding_takes_a_micrometer(line, point, job.limits.tolerance.units)
+  reach = job.widest_gap()
+  (not job.is_rounded or reach < job.limits.tolerance) and line.is_near(point, reach)
 }
 
 pub fn accounts_for(report: Report, segments: [Segment], left: [List<Segment>]) -> Bool {

@@ -1,8 +1,13 @@
 // The audit only sees right answers in other tests, so these give it wrong ones.
 import ./geometry { Coordinate }
-import ./inspection { inspect }
+import ./inspection { report_on }
 import ./sketch {
   at, bend, cut, edges_of, plate, polygon, rectangle, tab_slot, trim, trimming, usual_limits,
+}
+
+// Whether the report passes, for a drawing that needed no rounding.
+fn passes_for(report: Report, segments: [Segment], limits: Limits) -> Bool {
+  passes(report, Job { segments, limits, is_rounded: false })
 }
 
 fn shape(outline: [Segment], holes: [List<Segment>] = []) -> Shape {
@@ -36,20 +41,23 @@ test "a hole that's outside, on the edge, open, crossed or in another hole isn't
 test "a part can't be called good with a crowded hole, or with no limits" {
   for hole in [rectangle(3.999, 20, 10, 30), rectangle(53.999, 20, 60, 30)] {
     segments = plate + rectangle(40, 20, 50, 30) + hole
-    var report = inspect(segments, usual_limits)
+    var report = report_on(segments, usual_limits)
     report.parts[0].errors.clear()
-    expect not passes(report, segments, usual_limits)
+    expect not passes_for(report, segments, usual_limits)
   }
 
-  expect not passes(inspect(plate, usual_limits), plate, Limits { tolerance: 0.1, sheet: none })
+  expect not passes_for(report_on(plate, usual_limits), plate, Limits {
+    tolerance: 0.1,
+    sheet: none,
+  })
 }
 
 // Whether the drawing's one part has just these errors, and passes once they're cleared.
 fn passes_as_good(segments: [Segment], codes: [Code]) -> Bool {
-  var report = inspect(segments, usual_limits)
+  var report = report_on(segments, usual_limits)
   expect report.parts.size == 1 and report.parts[0].errors.map(error => error.code) == codes
   report.parts[0].errors.clear()
-  passes(report, segments, usual_limits)
+  passes_for(report, segments, usual_limits)
 }
 
 test "a part can't be called good with a flange that's narrow up to an edge, a bend or a window" {
@@ -101,10 +109,10 @@ fn passes_with_a_crossing(segments: [Segment]) -> Bool {
     sheet: Sheet { thickness: 2, min_hole_spacing: 4, min_flange_width: 0 },
   }
 
-  var report = inspect(segments, limits)
+  var report = report_on(segments, limits)
   expect report.parts[0].errors.map(error => error.code) == [Code.bends_cross]
   report.parts[0].errors.clear()
-  passes(report, segments, limits)
+  passes_for(report, segments, limits)
 }
 
 test "a part can't be called good with folds that cross on the metal, in a hole or on a tab" {
@@ -126,13 +134,13 @@ test "a part can't be called good with folds that cross on the metal, in a hole 
 
 test "a bend can't be given to another part, or be joined to another bend" {
   segments = plate + rectangle(200, 0, 300, 50) + [bend(20, 0, 20, 50), bend(40, 0, 40, 50)]
-  var moved = inspect(segments, usual_limits), joined = inspect(segments, usual_limits)
+  var moved = report_on(segments, usual_limits), joined = report_on(segments, usual_limits)
   moved.parts[1].bends.push(moved.parts[0].bends.remove(1))
   moved.fates[9] = :used(1)
-  expect not passes(moved, segments, usual_limits)
+  expect not passes_for(moved, segments, usual_limits)
 
   joined.parts[0].bends = [joined.parts[0].bends[0] + joined.parts[0].bends[1]]
-  expect not passes(joined, segments, usual_limits)
+  expect not passes_for(joined, segments, usual_limits)
 }
 
 // It has a gap of 0.1, a bend, a double of segment 1 and a faulty segment.
@@ -140,14 +148,14 @@ const messy =
   [cut(0, 0, 99.9, 0)][..] + plate[1..] + [bend(20, 0, 20, 50), plate[1], cut(7, 7, 7, 7)]
 
 fn passes_after(spoil: fn(edit Report)) -> Bool {
-  var report = inspect(messy, usual_limits)
+  var report = report_on(messy, usual_limits)
   spoil(edit report)
-  passes(report, messy, usual_limits)
+  passes_for(report, messy, usual_limits)
 }
 
 test "a repair that's too long or isn't shown fails" {
   expect passes_after(_ => {})
-  expect not passes(inspect(messy, usual_limits), messy, Limits {
+  expect not passes_for(report_on(messy, usual_limits), messy, Limits {
     ..usual_limits,
     tolerance: 0.099,
   })
@@ -158,9 +166,10 @@ test "a repair that's too long or isn't shown fails" {
 }
 
 test "a move has to leave room for rounding" {
-  report = inspect(messy, usual_limits)
-  expect not passes(report, messy, usual_limits, is_rounded: true)
-  expect passes(report, messy, Limits { ..usual_limits, tolerance: 0.101 }, is_rounded: true)
+  report = report_on(messy, usual_limits)
+  rounded = Job { segments: messy, limits: usual_limits, is_rounded: true }
+  expect not passes(report, rounded)
+  expect passes(report, Job { ..rounded, limits: Limits { ..usual_limits, tolerance: 0.101 } })
 }
 
 test "a fate that's missing or false fails" {
@@ -184,9 +193,9 @@ const strays = [
 ]
 
 fn strays_pass_after(spoil: fn(edit Report)) -> Bool {
-  var report = inspect(strays, usual_limits)
+  var report = report_on(strays, usual_limits)
   spoil(edit report)
-  passes(report, strays, usual_limits)
+  passes_for(report, strays, usual_limits)
 }
 
 test "a faulty segment can't be given the error of other lines" {
@@ -204,8 +213,8 @@ test "an error has to name one of its segments, and be located on one" {
 
 // The report on two sets of segments, as if the steps had seen each without the other.
 fn inspected_apart(first: [Segment], second: [Segment]) -> Report {
-  var report = inspect(first, usual_limits)
-  other = inspect(second, usual_limits)
+  var report = report_on(first, usual_limits)
+  other = report_on(second, usual_limits)
   (parts, errors) = (report.parts.size, report.errors.size)
   for part in other.parts {
     report.parts.push(Part {
@@ -238,7 +247,7 @@ fn renumbered(chain: Chain, offset: Size) -> Chain {
 }
 
 fn passes_apart(first: [Segment], second: [Segment]) -> Bool {
-  passes(inspected_apart(first, second), first + second, usual_limits)
+  passes_for(inspected_apart(first, second), first + second, usual_limits)
 }
 
 test "a hole can't be reported as a second part, and parts can't overlap" {
@@ -264,28 +273,28 @@ test "a hole in a broken outline can't be called a good part" {
 test "a part may be good between two that have a loop inside a hole" {
   left = plate + rectangle(30, 10, 60, 40) + rectangle(40, 20, 50, 30)
   right = rectangle(400, 0, 500, 50) + rectangle(430, 10, 460, 40) + rectangle(440, 20, 450, 30)
-  report = inspect(left + rectangle(200, 0, 300, 50) + right, usual_limits)
+  report = report_on(left + rectangle(200, 0, 300, 50) + right, usual_limits)
   expect report.parts.map(part => part.is_good()) == [false, true, false]
 }
 
 test "a speck has to be tiny and listed, and trimming has to be on" {
   specked = plate + [cut(50, 25, 50.1, 25)]
-  var report = inspect(specked, trimming)
-  expect passes(report, specked, trimming) and not passes(report, specked, usual_limits)
-  expect not passes(report, specked, Limits { ..trimming, tolerance: 0.099 })
-  expect not passes(report, plate + [bend(50, 25, 50.1, 25)], trimming)
+  var report = report_on(specked, trimming)
+  expect passes_for(report, specked, trimming) and not passes_for(report, specked, usual_limits)
+  expect not passes_for(report, specked, Limits { ..trimming, tolerance: 0.099 })
+  expect not passes_for(report, plate + [bend(50, 25, 50.1, 25)], trimming)
 
   report.trims = each([], [trim(4, 50, 25, 50.05, 25)], [trim(4, 50.1, 25, 50, 25)])
-  expect not passes(report, specked, trimming)
+  expect not passes_for(report, specked, trimming)
 }
 
 // Whether the plate passes if its bottom side, which stops at x = 70, is carried on by a cut that
 // claims to have been trimmed back to there.
 fn passes_trimmed(extra: Segment, trims: [Trim]) -> Bool {
   sides = [cut(0, 0, 70, 0)][..] + plate[1..]
-  var report = inspect(sides + [cut(70, 0, 100, 0)], trimming)
+  var report = report_on(sides + [cut(70, 0, 100, 0)], trimming)
   report.trims = trims
-  passes(report, sides + [extra], trimming)
+  passes_for(report, sides + [extra], trimming)
 }
 
 test "a cut's trim has to be listed, lie on it, and be covered by what's kept" {
@@ -301,10 +310,10 @@ test "a cut's trim has to be listed, lie on it, and be covered by what's kept" {
 // Whether the last segment may be called a duplicate of another, on a plate with a notch.
 fn passes_as_duplicate(extra: Segment, of: Size, limits: Limits = trimming) -> Bool {
   notched = polygon([(0, 0), (30, 0), (50, 0), (55, 5), (60, 0), (100, 0), (100, 50), (0, 50)])
-  var report = inspect(notched, limits)
+  var report = report_on(notched, limits)
   report.fates.push(:duplicate(of))
   report.duplicates.push(notched.size)
-  passes(report, notched + [extra], limits)
+  passes_for(report, notched + [extra], limits)
 }
 
 test "several lines may cover a duplicate if trimming is on, but they have to cover all of it" {
@@ -318,17 +327,17 @@ test "several lines may cover a duplicate if trimming is on, but they have to co
 
 test "a duplicate can't lean on a stretch that was itself trimmed" {
   sides = [cut(0, 0, 70, 0), cut(40, 0.08, 100, 0.08)][..] + plate[1..]
-  var report = inspect([sides[0], cut(70, 0.08, 100, 0.08)][..] + plate[1..], trimming)
+  var report = report_on([sides[0], cut(70, 0.08, 100, 0.08)][..] + plate[1..], trimming)
   report.trims.push(trim(1, 40, 0.08, 70, 0.08))
   report.fates.push(:duplicate(1))
   report.duplicates.push(5)
-  expect passes(report, sides + [cut(75, 0.16, 90, 0.16)], trimming)
-  expect not passes(report, sides + [cut(45, 0.16, 60, 0.16)], trimming)
+  expect passes_for(report, sides + [cut(75, 0.16, 90, 0.16)], trimming)
+  expect not passes_for(report, sides + [cut(45, 0.16, 60, 0.16)], trimming)
 }
 
 // The report on some cuts and bends, as if the bends were what's left of one line up x = 20.
 fn as_stretches(cuts: [Segment], bends: [Segment], trims: [(Coordinate, Coordinate)]) -> Report {
-  var report = inspect(cuts + bends, trimming)
+  var report = report_on(cuts + bends, trimming)
   report.fates.truncate(cuts.size + 1)
   for edit run in report.parts[0].bends { run[0].segment = cuts.size }
   report.trims = trims.map(((from, to)) => trim(cuts.size, 20, from, 20, to))
@@ -341,20 +350,20 @@ const above = bend(20, 30, 20, 50)
 test "a bend's trim has to be off the metal of every part" {
   holed = plate + rectangle(15, 20, 25, 30)
   beyond = as_stretches(holed, [below, above], [(-5, 0), (20, 30), (50, 70)])
-  expect passes(beyond, holed + [bend(20, -5, 20, 70)], trimming)
+  expect passes_for(beyond, holed + [bend(20, -5, 20, 70)], trimming)
 
   pair = holed + rectangle(0, 60, 100, 65)
   over = as_stretches(pair, [below, above], [(-5, 0), (20, 30), (50, 70)])
-  expect not passes(over, pair + [bend(20, -5, 20, 70)], trimming)
+  expect not passes_for(over, pair + [bend(20, -5, 20, 70)], trimming)
 
   halved = as_stretches(holed, [below], [(20, 50)])
-  expect not passes(halved, holed + [bend(20, 0, 20, 50)], trimming)
+  expect not passes_for(halved, holed + [bend(20, 0, 20, 50)], trimming)
 }
 
 test "a bend's trim may run along a cut, but no farther in than the tolerance" {
   x: Coordinate = each(20, 20.1, 20.104)
   stepped = polygon([(0, 0), (100, 0), (100, 50), (x, 50), (x, 80), (0, 80)])
-  var report = inspect(stepped, trimming)
+  var report = report_on(stepped, trimming)
   report.parts[0].bends = [[Edge { segment: 6, from: at(20, 0), to: at(20, 50) }]]
   report.fates.push(:used(0))
   report.trims.push(trim(6, 20, 50, 20, 80))
@@ -364,11 +373,11 @@ test "a bend's trim may run along a cut, but no farther in than the tolerance" {
 test "each stretch of a bend has to be in its part, once" {
   holed = plate + rectangle(15, 20, 25, 30)
   var report = as_stretches(holed, [below, above], [(20, 30)])
-  expect passes(report, holed + [bend(20, 0, 20, 50)], trimming)
+  expect passes_for(report, holed + [bend(20, 0, 20, 50)], trimming)
 
   // With an error, the part isn't held to the shop's limits.
   report.parts[0].errors.push(Fault { code: :bends_cross, at: at(20, 0), segments: [8] })
   first = copy report.parts[0].bends[0]
   report.parts[0].bends = each([first], [first, first])
-  expect not passes(report, holed + [bend(20, 0, 20, 50)], trimming)
+  expect not passes_for(report, holed + [bend(20, 0, 20, 50)], trimming)
 }

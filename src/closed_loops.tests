@@ -3,25 +3,25 @@ import random
 import ./drawing { Segment }
 import ./fault { Code }
 import ./geometry { Mm }
-import ./inspection { inspect }
+import ./inspection { report_on }
 import ./report { Fate, Report }
 import ./shop { Limits }
 import ./sketch { at, circle, jumbled, plate, polygon, rectangle, trimming, turned, usual_limits }
 
 test "a plate and a copy just beside it are two good parts" {
-  report = inspect(plate + rectangle(100.05, 0, 200.05, 50), each(usual_limits, trimming))
+  report = report_on(plate + rectangle(100.05, 0, 200.05, 50), each(usual_limits, trimming))
   expect report.errors == [] and not report.has_repairs() and report.parts.size == 2
   expect report.parts.all(part => part.is_good() and part.cut_length() == 300)
 }
 
 test "a plate that's drawn twice is one good part, whether or not the two touch" {
   again = each(rectangle(0.03, 0.04, 100.03, 50.04), rectangle(0.05, 0.05, 99.95, 49.95))
-  report = inspect(plate + again, each(usual_limits, trimming))
+  report = report_on(plate + again, each(usual_limits, trimming))
   expect report.parts.map(part => part.is_good()) == [true] and report.duplicates.size == 4
 }
 
 test "a hole just inside the edge is whole, and too close" {
-  report = inspect(plate + rectangle(20, 0.05, 40, 20), each(usual_limits, trimming))
+  report = report_on(plate + rectangle(20, 0.05, 40, 20), each(usual_limits, trimming))
   [part] = report.parts else panic("there should be one part")
   expect report.fates == List.filled(8, Fate.used(0)) and part.shape.holes.size == 1
   expect part.errors.map(error => (error.code, error.measured))
@@ -30,7 +30,7 @@ test "a hole just inside the edge is whole, and too close" {
 
 test "a loop that fills the plate's rectangle is a hole, if it doesn't follow all its sides" {
   inner = polygon([(0.05, 0.05), (99.95, 0.05), (99.95, 39.95), (89.95, 49.95), (0.05, 49.95)])
-  report = inspect(plate + inner, each(usual_limits, trimming))
+  report = report_on(plate + inner, each(usual_limits, trimming))
   [part] = report.parts else panic("there should be one part")
   expect report.duplicates == [] and report.trims == [] and report.errors == []
   expect part.shape.holes.size == 1 and part.cut_length() == 593.742
@@ -39,7 +39,7 @@ test "a loop that fills the plate's rectangle is a hole, if it doesn't follow al
 }
 
 test "a loop that crosses the plate loses a whole side to it, but nothing is trimmed" {
-  report = inspect(plate + rectangle(99.95, 10, 120, 30), each(usual_limits, trimming))
+  report = report_on(plate + rectangle(99.95, 10, 120, 30), each(usual_limits, trimming))
   expect report.parts == [] and report.trims == []
   expect report.duplicates == [7] and report.fates[7] == Fate.duplicate(1)
   expect report.errors.map(error => (error.code, error.at)) == [
@@ -51,7 +51,7 @@ test "a loop that crosses the plate loses a whole side to it, but nothing is tri
 }
 
 test "a loop that crosses the plate loses no stretch where their sides overlap" {
-  report = inspect(plate + rectangle(99.95, 30, 120, 70), trimming)
+  report = report_on(plate + rectangle(99.95, 30, 120, 70), trimming)
   expect report.parts == [] and not report.has_repairs()
 }
 
@@ -59,7 +59,7 @@ test "a loop that crosses the plate loses no stretch where their sides overlap" 
 fn turned_report(segments: [Segment], trim: Bool, seed: u64) -> Report {
   var rng = random.new(seed)
   angle = F64(rng.below(2)) * rng.float() * 6.3
-  inspect(jumbled(turned(segments, angle), edit rng), Limits { ..usual_limits, trim })
+  report_on(jumbled(turned(segments, angle), edit rng), Limits { ..usual_limits, trim })
 }
 
 // It's wide enough that rounding can't make two loops touch, and narrow enough to stay within the
@@ -138,5 +138,5 @@ test "a loop that's drawn again just inside itself is cut once" (
 
 test "a sliver that lies all along a side is a doubled line" {
   sliver = polygon([(20, 0.02), (40, 0.02), (30, 0.05)])
-  expect inspect(plate + sliver, each(usual_limits, trimming)).duplicates == [4, 5, 6]
+  expect report_on(plate + sliver, each(usual_limits, trimming)).duplicates == [4, 5, 6]
 }

@@ -5,7 +5,7 @@ import random
 import ./drawing { Segment }
 import ./fault { Code }
 import ./geometry { Mm, Point }
-import ./inspection { inspect }
+import ./inspection { report_on }
 import ./report { Report }
 import ./shape { encloses }
 import ./sketch { Place, at, jumbled, point_near, radians, rectangle, shaken, usual_limits }
@@ -90,15 +90,15 @@ test "a flawless drawing needs no repairs, however fine its arcs and sharp its c
 ) {
   var rng = random.new(seed)
   meant = curved_plate(step, tip, rng.float() * 2.0 * pi)
-  report = inspect(jumbled(meant, edit rng), usual_limits)
+  report = report_on(jumbled(meant, edit rng), usual_limits)
   expect_plate(report, meant)
   expect not report.has_repairs()
 }
 
 test "an arc that leaves a straight side gently isn't taken for a double of it" {
   meant = curved_plate(each(110, 160, 250), each(10, 20, 45), 0.0)
-  expect_plate(inspect(meant, usual_limits), meant)
-  expect_plate(inspect(meant + meant, usual_limits), meant)
+  expect_plate(report_on(meant, usual_limits), meant)
+  expect_plate(report_on(meant + meant, usual_limits), meant)
 }
 
 // Each end is shifted by up to `slop` micrometers each way.
@@ -127,7 +127,7 @@ fn expect_repaired(step: Int, tip: Int, mess: Mess, seed: u64) {
     }
   }
 
-  report = inspect(jumbled(segments, edit rng), usual_limits)
+  report = report_on(jumbled(segments, edit rng), usual_limits)
 
   // The shifts mostly cancel out, and only lengthen the arcs a little.
   expect_plate(report, meant, 0.5)
@@ -163,7 +163,7 @@ fn open_circle(radius: F64, gap: F64, step: F64) -> List<Segment> {
 
 test "a fine circle with a gap isn't joined to its double to make a thin C" {
   twice = open_circle(2.0, 0.09, 0.06) + open_circle(2.05, 0.09, 0.06)
-  report = inspect(rectangle(-20, -20, 20, 20) + twice, usual_limits)
+  report = report_on(rectangle(-20, -20, 20, 20) + twice, usual_limits)
   expect report.parts.map(part => part.is_good()) == [false]
   expect report.errors.map(error => error.code) == [Code.sliver]
 }
@@ -185,7 +185,7 @@ test "a circle that's gaping and doubled is cut once or not at all" (
 
   // It's a hole in the first square, and the outline around the second.
   half: Mm = each(20, 1)
-  report = inspect(jumbled(rectangle(-half, -half, half, half) + twice, edit rng), usual_limits)
+  report = report_on(jumbled(rectangle(-half, -half, half, half) + twice, edit rng), usual_limits)
   for part in report.parts.filter(it => it.is_good()) {
     expect part.shape.holes.size == 1
     expect part.shape.loops().all(chain => encloses(chain, at(0, 0)))

@@ -21,6 +21,8 @@ pub type Segments = List<Segment> where 1 <= it.size <= max_segments
 // the report, because a recheck couldn't work it out again.
 pub data Drawing { name: Name, thickness: Thickness, segments: Segments, rounded: Size = 0 }
 
+pub fn Drawing.is_rounded(self) -> Bool { @rounded > 0 }
+
 // A segment on its way into a part. Its ends may have been moved, or swapped. `segment` is its
 // position in the drawing.
 pub data Edge { segment: Size, from: Point, to: Point }

@@ -4,7 +4,7 @@ import math { tau }
 import random
 import ./drawing { Segment }
 import ./geometry { Length, Line, Mm, Point }
-import ./inspection { inspect }
+import ./inspection { report_on }
 import ./report { Report }
 import ./shop { Limits, Sheet }
 import ./sketch {
@@ -105,7 +105,7 @@ fn expect_tidied(slop: Slop, seed: u64) {
 
   angle = rng.float() * tau
   drawn = jumbled(turned(segments, angle), edit rng)
-  report = inspect(drawn, trimming)
+  report = report_on(drawn, trimming)
   expect report.errors.all(error => error.code == :speck)
   [part] = report.parts else panic("there should be one part")
   expect part.errors == [] and part.shape.holes.size == 2 and part.bends.size == 4
@@ -147,9 +147,10 @@ test "trimming any strokes loses nothing that's needed, and leaves good parts as
 
   segments.append(strokes.first_items(5).map(stroke => stroke.segment()))
   sheet = Sheet { thickness: 2, min_hole_spacing: 0, min_flange_width: 0 }
-  report = inspect(segments, Limits { ..trimming, sheet })
+  report = report_on(segments, Limits { ..trimming, sheet })
   expect_nothing_lost(segments, report, 0.1)
-  for part in inspect(segments, Limits { ..usual_limits, sheet }).parts.filter(it => it.is_good()) {
+  for part in report_on(segments, Limits { ..usual_limits, sheet }).parts
+      .filter(it => it.is_good()) {
     expect report.parts.has(part)
     expect report.trims.all(trim => not part.edges().any(edge => edge.segment == trim.segment))
   }
@@ -204,7 +205,7 @@ test "trimming lines that nearly follow each other loses nothing that's needed" 
   sheet = Sheet { thickness: 2, min_hole_spacing: 0, min_flange_width: 0 }
   expect_nothing_lost(
     segments,
-    inspect(segments, Limits { tolerance, sheet, trim: true }),
+    report_on(segments, Limits { tolerance, sheet, trim: true }),
     tolerance,
   )
 }

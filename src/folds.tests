@@ -4,7 +4,7 @@ import random
 import ./drawing { Segment }
 import ./fault { Code }
 import ./geometry { Coordinate }
-import ./inspection { inspect }
+import ./inspection { report_on }
 import ./shop { Limits, Sheet }
 import ./sketch {
   Step, at, bend, jumbled, line, plate, polygon, rectangle, tab_slot, trimming, turned,
@@ -42,7 +42,7 @@ test "folds are good unless two of them cross, whatever slots they pass through"
 
   for fold in folds { segments.push(fold.piece(from, 100)) }
 
-  [part] = inspect(jumbled(segments, edit rng), any_width).parts else panic("it's one part")
+  [part] = report_on(jumbled(segments, edit rng), any_width).parts else panic("it's one part")
   do_cross = folds.any(a => folds.any(b => a.bottom < b.bottom and a.top > b.top))
   expect part.is_good() != do_cross
   expect part.errors.any(error => error.code == :bends_cross) == do_cross
@@ -75,7 +75,8 @@ test "a row of mitered flanges is good, however narrow the notches between them"
     polygon(teeth + [(160, 60), (0, 60)])
   }
 
-  [part] = inspect(jumbled(cuts + bends, edit rng), usual_limits).parts else panic("it's one part")
+  [part] =
+    report_on(jumbled(cuts + bends, edit rng), usual_limits).parts else panic("it's one part")
   expect part.errors == [] and part.bends.size == 3
 }
 
@@ -96,7 +97,7 @@ test "a bend in any pieces is good just if every joint is within the tolerance o
 
   segments.push(bend(Mm(x), y, 100, 0))
 
-  [part] = inspect(jumbled(segments, edit rng), usual_limits).parts else panic("it's one part")
+  [part] = report_on(jumbled(segments, edit rng), usual_limits).parts else panic("it's one part")
   expect part.is_good() == joints.first_items(9).all(joint => joint.offset.abs() <= 0.1)
 }
 
@@ -105,7 +106,7 @@ const two_slots =
 
 // The drawing has one part, whose only error is that a fold isn't complete.
 fn expect_incomplete(segments: [Segment], limits: Limits) {
-  [part] = inspect(segments, limits).parts else panic("it's one part")
+  [part] = report_on(segments, limits).parts else panic("it's one part")
   expect part.errors.map(error => error.code) == [Code.bend_incomplete]
   expect segments.any(it => it.kind == :bend and [it.from, it.to].has(part.errors[0].at))
 }
@@ -116,12 +117,12 @@ test "a fold through two slots has to be straight from end to end" {
   segments = two_slots + [bend(0, 50, 4, 50), bend(198, y, 202, y), bend(396, 50, 400, 50)]
   if y > 50.1 { return expect_incomplete(segments, limits) }
 
-  [part] = inspect(segments, limits).parts else panic("it's one part")
+  [part] = report_on(segments, limits).parts else panic("it's one part")
   expect part.is_good() and part.bends.size == 3 and part.cut_length() == 1876
 }
 
 test "one bend across two slots is trimmed to a straight fold" {
-  [part] = inspect(two_slots + [bend(0, 50, 400, 50)], trimming).parts else panic("it's one part")
+  [part] = report_on(two_slots + [bend(0, 50, 400, 50)], trimming).parts else panic("it's one part")
   expect part.is_good() and part.bends.size == 3 and part.cut_length() == 1876
 }
 
@@ -167,7 +168,7 @@ test "a fold through any slots is good just if every end is within the tolerance
 
   is_straight = segments.all(it => it.kind == :cut or max(it.from.y.abs(), it.to.y.abs()) <= 0.1)
   drawn = jumbled(if is_slanted { slanted(segments) } else { segments }, edit rng)
-  [part] = inspect(drawn, Limits { ..usual_limits, trim }).parts else panic("it's one part")
+  [part] = report_on(drawn, Limits { ..usual_limits, trim }).parts else panic("it's one part")
   expect part.errors.map(error => error.code)
     == if is_straight { [] } else { [Code.bend_incomplete] }
 }
@@ -184,7 +185,7 @@ test "straight folds side by side are told apart" (seed: u64) {
   var rng = random.new(seed)
   folds = [Mm(42), 50, 58].flat_map(y => across_long_slots(y, y, y))
   [part] =
-    inspect(jumbled(long_slots + folds, edit rng), usual_limits).parts else panic("it's one part")
+    report_on(jumbled(long_slots + folds, edit rng), usual_limits).parts else panic("it's one part")
   expect part.errors == []
 }
 
@@ -192,7 +193,7 @@ test "a fold can't fork at a hole" (seed: u64) {
   var rng = random.new(seed)
   fork = across_long_slots(50, 50, 50) + [bend(0, 42, 4, 42), bend(0, 58, 4, 58)]
   [part] =
-    inspect(jumbled(long_slots + fork, edit rng), usual_limits).parts else panic("it's one part")
+    report_on(jumbled(long_slots + fork, edit rng), usual_limits).parts else panic("it's one part")
   expect not part.is_good() and part.errors.all(error => error.code == :bend_incomplete)
 }
 
@@ -204,20 +205,21 @@ test "a fold across a pierced tab is no ring, with or without another that passe
   tab = tab_slot + rectangle(39, 24, 41, 26) + [bend(40, 15, 40, 24), bend(40, 26, 40, 35)]
   over: List<Segment> = each([], [bend(40, 0, 40, 10), bend(40, 40, 40, 50)])
   drawn = jumbled(plate + tab + over, edit rng)
-  expect inspect(drawn, usual_limits).parts.map(part => part.errors) == [[]]
+  expect report_on(drawn, usual_limits).parts.map(part => part.errors) == [[]]
 }
 
 test "a fold may not cross another where that stops just short of a hole" {
   upright = [bend(50, 0, 50, 19.9), bend(50, 30, 50, 50)]
   segments = plate + rectangle(40, 20, 60, 30) + upright
-  [part] = inspect(segments + [bend(0, 19.95, 100, 19.95)], any_width).parts else panic("it's one")
+  [part] =
+    report_on(segments + [bend(0, 19.95, 100, 19.95)], any_width).parts else panic("it's one")
   expect part.errors.map(error => (error.code, error.at)) == [(Code.bends_cross, at(50, 19.95))]
 }
 
 test "a crooked fold is crossed where it really runs" {
   crooked = [bend(0, 50, 4, 50), bend(198, 54, 202, 54), bend(396, 50, 400, 50)]
   across = [bend(101, 0, 101, 40), bend(101, 65, 101, 100)]
-  [part] = inspect(two_slots + crooked + across, usual_limits).parts else panic("it's one part")
+  [part] = report_on(two_slots + crooked + across, usual_limits).parts else panic("it's one part")
   expect part.errors.map(error => error.code) == [Code.bend_incomplete, Code.bends_cross]
   expect part.errors[1].at == at(101, 52)
 }
@@ -281,13 +283,14 @@ test "dead straight folds are told apart across a very long window" {
   lower = [bend(0, 78, 8, 78), bend(79_996, 78, 80_000, 78)]
   upper = [bend(0, 82, 4, 82), bend(79_992, 82, 80_000, 82)]
   segments = rectangle(0, 0, 80_000, 200) + window + lower + upper
-  expect inspect(segments, any_width).parts.map(part => part.errors) == [[]]
+  expect report_on(segments, any_width).parts.map(part => part.errors) == [[]]
 }
 
 test "the order of the segments doesn't decide which of two equal bends is left over" (seed: u64) {
   var rng = random.new(seed)
   frame = rectangle(0, 0, 2000, 100) + rectangle(4, 20, 1996, 80)
   fork = [bend(0, 42, 4, 42), bend(0, 58, 4, 58), bend(1996, 50, 2000, 50)]
-  [part] = inspect(jumbled(frame + fork, edit rng), usual_limits).parts else panic("it's one part")
+  [part] =
+    report_on(jumbled(frame + fork, edit rng), usual_limits).parts else panic("it's one part")
   expect part.errors.map(error => error.at) == [at(4, 58)]
 }

@@ -7,6 +7,7 @@ import ./fault { Code, Fault, Scrap }
 import ./flanges { bend_faults }
 import ./gaps { close_gaps_near, find_specks }
 import ./geometry { Bounds, Length, Line }
+import ./job { Job }
 import ./loops { Joined, is_sliver, join_cuts }
 import ./overlaps { Sifted, trim_overlaps }
 import ./overruns { Trimmed, pieces_of, place_trimmed }
@@ -20,47 +21,41 @@ import ./spacing { spacing_faults }
 // step does so. No part is accepted on a report that has another version.
 pub const rules_version = 3
 
-// `is_rounded` says whether rounding changed any of the coordinates that the customer wrote.
-pub fn inspect(segments: [Segment], limits: Limits, is_rounded: Bool = false) -> Report {
-  claim audit.passes(result, segments, limits, is_rounded)
-  claim rules.hold(result, segments, limits, is_rounded)
-  claim if not limits.trim { result == untrimmed(segments, limits, is_rounded) }
-  claim keeps_good_parts(result, untrimmed(segments, limits, is_rounded))
+pub fn inspect(job: Job) -> Report {
+  claim audit.passes(result, job)
+  claim rules.hold(result, job)
+  claim if not job.limits.trim { result == untrimmed(job.with_trim(false)) }
+  claim keeps_good_parts(result, untrimmed(job.with_trim(false)))
 
-  plain = untrimmed(segments, limits, is_rounded)
-  if limits.trim and with_trims(segments, limits, is_rounded, plain) is some(report) {
-    return report
-  }
-
-  if not audit.passes(plain, segments, limits, is_rounded) { panic("a report failed its audit") }
+  plain = untrimmed(job.with_trim(false))
+  if job.limits.trim and with_trims(job, plain) is some(report) { return report }
+  if not audit.passes(plain, job) { panic("a report failed its audit") }
   plain
 }
 
-pub proof fn trimming_keeps_good_parts(segments: [Segment], limits: Limits, is_rounded: Bool) {
-  claim if inspect(segments, Limits { ..limits, trim: false }, is_rounded) returns off {
-    if inspect(segments, Limits { ..limits, trim: true }, is_rounded) returns on {
+pub proof fn trimming_keeps_good_parts(job: Job) {
+  claim if inspect(job.with_trim(false)) returns off {
+    if inspect(job.with_trim(true)) returns on {
       every part in off.parts { part.errors.size > 0 or on.parts.has(part) }
     }
   }
 }
 
-fn untrimmed(segments: [Segment], limits: Limits, is_rounded: Bool) -> Report {
-  assemble(segments, Limits { ..limits, trim: false }, is_rounded, Set())
-}
+fn untrimmed(job: Job) -> Report { assemble(job, Set()) }
 
 // The lines of a part that's good as it is are left alone. Returns none in two rare cases, where
 // trimming would do harm: if it spoils such a part by widening a fault's shadow, or if it takes
 // away the only line that covers another which was dropped.
-fn with_trims(segments: [Segment], limits: Limits, is_rounded: Bool, plain: Report) -> Report? {
+fn with_trims(job: Job, plain: Report) -> Report? {
   claim if result is some(report) {
-    audit.passes(report, segments, limits, is_rounded) and keeps_good_parts(report, plain)
+    audit.passes(report, job) and keeps_good_parts(report, plain)
   }
 
   settled = plain.parts.filter(part => part.is_good()).flat_map(part => part.edges())
-  report = assemble(segments, limits, is_rounded, Set.of(settled.map(edge => edge.segment)))
+  report = assemble(job, Set.of(settled.map(edge => edge.segment)))
   if not keeps_good_parts(report, plain) { return none }
-  if audit.passes(report, segments, limits, is_rounded) { return report }
-  if audit.drops_only_spare(report, segments, limits) { panic("a report failed its audit") }
+  if audit.passes(report, job) { return report }
+  if audit.drops_only_spare(report, job.segments, job.limits) { panic("a report failed its audit") }
   none
 }
 
@@ -69,7 +64,8 @@ fn keeps_good_parts(report: Report, plain: Report) -> Bool {
 }
 
 // No segment in `settled` is trimmed.
-fn assemble(segments: [Segment], limits: Limits, is_rounded: Bool, settled: Set<Size>) -> Report {
+fn assemble(job: Job, settled: Set<Size>) -> Report {
+  Job { segments, limits, .. } = job
   tolerance = limits.tolerance
   Sifted { originals, lines } = if limits.trim {
     trim_overlaps(segments, settled, tolerance)
@@ -77,7 +73,7 @@ fn assemble(segments: [Segment], limits: Limits, is_rounded: Bool, settled: Set<
     Sifted { originals: find_originals(segments, tolerance), lines: segments }
   }
 
-  widest_gap = limits.widest_gap(is_rounded)
+  widest_gap = job.widest_gap()
   (cuts, specks) = close_cuts(kept_edges(lines, originals, :cut), segments, limits, widest_gap)
   pieces = close_gaps_near(kept_edges(lines, originals, :bend), segments, widest_gap)
 

@@ -7,16 +7,21 @@ import ./sketch {
   Peg, at, bend, cut, plate, point_near, polygon, rectangle, shaken, trimming, usual_limits,
 }
 
+// The report on a drawing that needed no rounding.
+pub fn report_on(segments: [Segment], limits: Limits) -> Report {
+  inspect(Job { segments, limits, is_rounded: false })
+}
+
 fn codes(faults: [Fault]) -> List<Code> { faults.map(fault => fault.code) }
 
 fn good_parts(segments: [Segment]) -> List<Bool> {
-  inspect(segments, usual_limits).parts.map(part => part.is_good())
+  report_on(segments, usual_limits).parts.map(part => part.is_good())
 }
 
 test "a messy bracket is repaired into one good part" {
   outline = [cut(0, 0, 99.95, 0), cut(100, 50, 100, 0), cut(0, 50, 100, 50), cut(0, 0, 0, 50)]
   extras = [cut(100, 50, 0, 50), cut(7, 7, 7, 7), bend(20, 0, 20, 25), bend(20, 25.05, 20, 50)]
-  report = inspect(outline[..] + extras + rectangle(40, 20, 50, 30), usual_limits)
+  report = report_on(outline[..] + extras + rectangle(40, 20, 50, 30), usual_limits)
 
   [part] = report.parts else panic("there should be one part")
   expect part.is_good() and part.shape.holes.size == 1 and part.bends.size == 1
@@ -30,8 +35,8 @@ test "a messy bracket is repaired into one good part" {
 }
 
 test "a clean drawing has no repairs" {
-  expect not inspect(plate + [bend(20, 0, 20, 50)], usual_limits).has_repairs()
-  expect inspect(plate + plate, usual_limits).has_repairs()
+  expect not report_on(plate + [bend(20, 0, 20, 50)], usual_limits).has_repairs()
+  expect report_on(plate + plate, usual_limits).has_repairs()
 }
 
 test "two flanges in a row may meet at the tip of a notch" {
@@ -51,12 +56,12 @@ test "a tiny rounded corner with three gaps is closed" {
 
 test "a cut length is rounded once" {
   diamond = polygon([(10, 0), (20, 10), (10, 20), (0, 10)])
-  expect inspect(diamond, usual_limits).parts[0].cut_length() == 56.569
+  expect report_on(diamond, usual_limits).parts[0].cut_length() == 56.569
 }
 
 test "the holes of an open outline don't become parts" {
   two_sides = [plate[0], plate[2]]
-  report = inspect(two_sides + rectangle(40, 20, 50, 30), usual_limits)
+  report = report_on(two_sides + rectangle(40, 20, 50, 30), usual_limits)
   expect report.parts.is_empty() and report.fates.all(fate => fate is :faulty(_))
   expect codes(report.errors).last() == Code.among_broken_cuts
 }
@@ -71,7 +76,7 @@ test "a part isn't good without a hole or a bend that's faulty" {
     expect not good_parts(plate + faulty).has(true)
   }
 
-  report = inspect(plate + [bend(20, 0, 20, 40)], usual_limits)
+  report = report_on(plate + [bend(20, 0, 20, 40)], usual_limits)
   expect report.parts[0].errors == [Fault { code: :faulty_segments, at: at(20, 40), segments: [4] }]
 }
 
@@ -89,7 +94,7 @@ test "a hole that's as thin as the tolerance is good if it was drawn closed" {
 }
 
 test "a loop inside a hole spoils the part" {
-  report = inspect(plate + rectangle(30, 10, 60, 40) + rectangle(40, 20, 50, 30), usual_limits)
+  report = report_on(plate + rectangle(30, 10, 60, 40) + rectangle(40, 20, 50, 30), usual_limits)
   expect codes(report.errors) == [Code.inside_hole] and not report.parts[0].is_good()
 }
 
@@ -104,7 +109,7 @@ test "a bad part doesn't spoil another in the same drawing" {
 const elbow = polygon([(0, 0), (120, 0), (120, 30), (30, 30), (30, 120), (0, 120)])
 
 test "a short bend in a nested part is reported at the end that falls short" {
-  report = inspect(rectangle(55, 55, 85, 85) + elbow + [bend(70, 55, 70, 80)], usual_limits)
+  report = report_on(rectangle(55, 55, 85, 85) + elbow + [bend(70, 55, 70, 80)], usual_limits)
   expect report.errors == [Fault { code: :bend_end_off_edge, at: at(70, 80), segments: [10] }]
 }
 
@@ -118,7 +123,7 @@ test "a bend's error is true, and doesn't depend on a part that it doesn't touch
   (fold, square) = (Segment { kind: :bend, from: start, to: end }, rectangle(55, 55, 85, 85))
   cuts = square + rectangle(66, 66, 74, 74)
   reasons = [cuts, cuts + elbow, elbow + cuts].map(
-    drawn => inspect(drawn + [fold], usual_limits).errors.map(error => (error.code, error.at))
+    drawn => report_on(drawn + [fold], usual_limits).errors.map(error => (error.code, error.at))
   )
   expect reasons[1] == reasons[0] and reasons[2] == reasons[0]
 
@@ -134,7 +139,7 @@ test "a bend's error is true, and doesn't depend on a part that it doesn't touch
 }
 
 test "no part is good at a thickness that the shop doesn't list" {
-  report = inspect(plate, Limits { tolerance: 0.1, sheet: none })
+  report = report_on(plate, Limits { tolerance: 0.1, sheet: none })
   expect codes(report.parts[0].errors) == [Code.unknown_thickness]
 }
 
@@ -160,7 +165,7 @@ test "any scribble gets a report that keeps the rules" (
   }
 
   sheet = Sheet { thickness: 1, min_hole_spacing: 1, min_flange_width: 1 }
-  expect inspect(segments, Limits { tolerance, sheet, trim }).fates.size == segments.size
+  expect report_on(segments, Limits { tolerance, sheet, trim }).fates.size == segments.size
 }
 
 // A triangle, or a bend along its first side, on a grid that spans the whole range of coordinates.
@@ -184,7 +189,7 @@ test "any closed figures get a report that keeps the rules" (
   }
 
   sheet = Sheet { thickness: 1, min_hole_spacing: spacing, min_flange_width: flange }
-  expect inspect(segments, Limits { tolerance, sheet, trim }).fates.size == segments.size
+  expect report_on(segments, Limits { tolerance, sheet, trim }).fates.size == segments.size
 }
 
 // A polygon with its corners at random on a circle.
@@ -212,7 +217,7 @@ test "a part is good at the very limits that it's measured to meet" (seed: u64) 
 
   var sheet = Sheet { thickness: 1, min_hole_spacing: 30, min_flange_width: 30 }
   loop {
-    report = inspect(segments, Limits { tolerance: 0.01, sheet })
+    report = report_on(segments, Limits { tolerance: 0.01, sheet })
     expect report.errors == [] and report.parts.size == 1 and report.parts[0].bends.size == 2
     error = report.parts[0].errors.first() else return
     measured = error.measured else panic("only a limit should be broken")
@@ -255,7 +260,7 @@ test "a good part is found however it's turned, shuffled, doubled and left gapin
   }
 
   rng.shuffle(edit segments)
-  report = inspect(segments, usual_limits)
+  report = report_on(segments, usual_limits)
   [part] = report.parts else panic("there should be one part")
   expect part.errors == [] and report.errors == []
   expect part.shape.outline.size == 6 and part.shape.holes.size == 2 and part.bends.size == 3
@@ -296,7 +301,7 @@ test "the rules' version goes up when reports change" {
   var rng = random.new(1), hash = Sha256()
   for _ in 0..300 {
     // Reports had no `trims` when this digest was taken.
-    hash.add("{inspect(sample_drawing(edit rng), usual_limits)}".replace(", trims: []", ""))
+    hash.add("{report_on(sample_drawing(edit rng), usual_limits)}".replace(", trims: []", ""))
   }
 
   expect (rules_version, codec.hex(hash.digest()[..8])) == (3, "eace1c52da73912f")
@@ -315,7 +320,7 @@ test "the rules' version goes up when trimmed reports change" {
     ]
     var segments = sample_drawing(edit rng) + spares
     segments[5].to.x = 50
-    hash.add("{inspect(segments, trimming)}")
+    hash.add("{report_on(segments, trimming)}")
   }
 
   expect (rules_version, codec.hex(hash.digest()[..8])) == (3, "66a927e623ba88b2")

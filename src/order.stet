@@ -4,6 +4,7 @@ import ./audit
 import ./drawing { Drawing, Name }
 import ./geometry { Mm }
 import ./inspection { inspect }
+import ./job { Job }
 import ./report { Report }
 import ./rules
 import ./shop { Limits, Shop }
@@ -22,23 +23,16 @@ pub Checked is Equal
 pub fn Checked.new(take drawing: Drawing, shop: Shop) -> Checked {
   claim result.drawing == old drawing and result.limits == shop.limits_for(result.drawing.thickness)
   claim result.rules_version == inspection.rules_version
-  claim audit.passes(
-    result.report,
-    result.drawing.segments,
-    result.limits,
-    result.drawing.rounded > 0,
-  )
-  claim rules.hold(
-    result.report,
-    result.drawing.segments,
-    result.limits,
-    result.drawing.rounded > 0,
-  )
+  claim audit.passes(result.report, result.job())
+  claim rules.hold(result.report, result.job())
 
   limits = shop.limits_for(drawing.thickness)
-  report = inspect(drawing.segments, limits, drawing.rounded > 0)
+  report = inspect(Job(drawing, limits))
   Checked { drawing, limits, report, rules_version: inspection.rules_version }
 }
+
+// What the report was made from.
+spec fn Checked.job(self) -> Job { Job(@drawing, @limits) }
 
 // Whether the report was made under today's rules and limits.
 pub fn Checked.is_current(self, shop: Shop) -> Bool {
@@ -60,7 +54,7 @@ fn Checked.has_limits_of(self, shop: Shop) -> Bool {
   @limits == shop.limits_for(@drawing.thickness)
 }
 
-fn Checked.has_repairs(self) -> Bool { @drawing.rounded > 0 or @report.has_repairs() }
+fn Checked.has_repairs(self) -> Bool { @drawing.is_rounded() or @report.has_repairs() }
 
 // Positions in the order's drawings, and in that drawing's parts.
 pub data PartId { drawing: Size, part: Size }
@@ -115,7 +109,7 @@ pub fn Order.new(
 
 fn confirm_rounding(drawings: [Checked]) {
   for at, checked in drawings {
-    if checked.drawing.rounded > 0 and checked.limits.tolerance == 0 {
+    if checked.drawing.is_rounded() and checked.limits.tolerance == 0 {
       fail Refusal.rounding_beyond_tolerance(at)
     }
   }
@@ -149,20 +143,14 @@ pub fn Order.is_revision_of(self, earlier: Order) -> Bool {
 pub fn Order.rechecked(self, shop: Shop) -> Order {
   claim fails
     == (@decision is not none
-      or (shop.tolerance == 0 and @drawings.any(checked => checked.drawing.rounded > 0)))
+      or (shop.tolerance == 0 and @drawings.any(checked => checked.drawing.is_rounded())))
   claim if succeeds {
     result.is_sent_as(self) and result.revision == @revision + 1 and result.decision is none
   }
 
   claim if succeeds {
     every checked in result.drawings {
-      checked.is_current(shop)
-        and rules.hold(
-          checked.report,
-          checked.drawing.segments,
-          checked.limits,
-          checked.drawing.rounded > 0,
-        )
+      checked.is_current(shop) and rules.hold(checked.report, checked.job())
     }
   }
 

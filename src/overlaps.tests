@@ -1,5 +1,6 @@
 import ./geometry { Mm }
-import ./inspection { inspect }
+import ./inspection { inspect, report_on }
+import ./job { Job }
 import ./report { Fate, Move, Report }
 import ./shop { Limits }
 import ./sketch { at, bend, circle, cut, plate, polygon, rectangle, trim, trimming, usual_limits }
@@ -9,7 +10,7 @@ fn with_bottom(cuts: [Segment]) -> List<Segment> { cuts + plate[1..] }
 
 // The report, which has to have one good part with this cut length.
 fn good_report(segments: [Segment], cut_length: Mm = 300) -> Report {
-  report = inspect(segments, trimming)
+  report = report_on(segments, trimming)
   expect report.errors == [] and report.parts.map(part => part.is_good()) == [true]
   expect (report.parts[0].cut_length() - cut_length).abs() <= 0.002
   report
@@ -20,7 +21,7 @@ test "the shorter of two overlapping pieces is trimmed back" {
   report = good_report(overlapping)
   expect report.parts[0].cut_length() == 300 and report.fates.all(fate => fate == Fate.used(0))
   expect report.moves == [] and report.trims == [trim(1, 40, 0, 70, 0)]
-  expect inspect(overlapping, usual_limits).parts.is_empty()
+  expect report_on(overlapping, usual_limits).parts.is_empty()
 }
 
 test "of equals the first is kept, and a trim runs the way that its line was drawn" {
@@ -46,19 +47,19 @@ test "a rounded drawing's gaps are closed within less, for cuts, bends and trimm
     with_bottom([cut(0, 0, 70, 0), cut(40, gap, 90, gap), cut(90, gap, 100, 0)]),
     plate + [bend(20, 0, 20, 25 - gap), bend(20, 25, 20, 50)],
   )
-  report = inspect(segments, trimming, is_rounded: true)
+  report = inspect(Job { segments, limits: trimming, is_rounded: true })
   expect report.parts.any(part => part.is_good()) == (gap == 0.099)
 }
 
 test "lines don't overlap if an end is beyond the tolerance, or the ends are within it" {
-  apart = inspect(with_bottom([cut(0, 0, 70, 0), cut(40, each(0.101, 0.3), 100, 0)]), trimming)
+  apart = report_on(with_bottom([cut(0, 0, 70, 0), cut(40, each(0.101, 0.3), 100, 0)]), trimming)
   expect apart.parts == [] and apart.trims == []
   expect good_report(with_bottom([cut(0, 0, 70, 0), cut(69.9, 0, 100, 0)])).trims == []
   expect good_report(with_bottom([cut(0, 0, 70, 0), cut(69.899, 0, 100, 0)])).trims.size == 1
 }
 
 test "cuts that cross at a corner and run well past it aren't trimmed" {
-  report = inspect([cut(0, 0, 105, 0), cut(100, -5, 100, 50)][..] + plate[2..], trimming)
+  report = report_on([cut(0, 0, 105, 0), cut(100, -5, 100, 50)][..] + plate[2..], trimming)
   expect report.parts == [] and report.trims == []
 }
 
@@ -70,7 +71,7 @@ test "cuts that cross at a corner overlap if each ends within the tolerance of t
     cut(100, 50, 0, 50),
     cut(0, 50, 0, left),
   ]
-  report = inspect(crossed, trimming)
+  report = report_on(crossed, trimming)
   expect report.parts.map(part => part.is_good()) == [true]
     and report.trims == [trim(1, 100, -0.09, 100, 0)]
 }
@@ -94,7 +95,7 @@ test "a line that several cover is a duplicate, even if they leave a gap or were
 // second.
 test "a double of a trimmed line is a duplicate, though it barely reaches the next" {
   extra = each(cut(69.92, 0, 99, 0), cut(99, 0, 69.92, 0), cut(69.92, 0, 100.01, 0))
-  report = inspect(with_bottom([cut(0, 0, 70, 0), cut(40, 0.08, 100, 0.08), extra]), trimming)
+  report = report_on(with_bottom([cut(0, 0, 70, 0), cut(40, 0.08, 100, 0.08), extra]), trimming)
   expect report.duplicates == [2] and report.parts.map(part => part.is_good()) == [true]
 }
 
@@ -124,24 +125,24 @@ test "the sides of a thin slit don't overlap, in a loop that's closed as it was 
 
 test "two parts that nearly touch stay as they are, good or not" {
   pair = plate + rectangle(100.05, 20, 200.05, 70)
-  report = inspect(pair, trimming)
+  report = report_on(pair, trimming)
   expect report.parts.map(part => part.is_good()) == [true, true] and report.trims == []
-  expect report == inspect(pair, usual_limits)
-  expect inspect(pair, Limits { ..trimming, sheet: none }).parts.size == 2
+  expect report == report_on(pair, usual_limits)
+  expect report_on(pair, Limits { ..trimming, sheet: none }).parts.size == 2
 }
 
 test "good parts with gaps are left alone, while another is trimmed" {
   pair = with_bottom([cut(0, 0, 99.95, 0)]) + rectangle(100.05, 20, 200.05, 70)
   third = [cut(0, 200, 70, 200), cut(40, 200, 100, 200)][..] + rectangle(0, 200, 100, 250)[1..]
-  report = inspect(pair + third, trimming)
+  report = report_on(pair + third, trimming)
   expect report.parts.map(part => part.is_good()) == [true, true, true]
-  expect report.parts[..2] == inspect(pair + third, usual_limits).parts
+  expect report.parts[..2] == report_on(pair + third, usual_limits).parts
   expect report.trims == [trim(9, 40, 200, 70, 200)]
 }
 
 test "an outline that's drawn twice without touching itself is cut once" {
   twice = circle(at(0, 0), 5, 48) + circle(at(0, 0), 5.05, 64)
-  expect inspect(twice, usual_limits).parts.all(part => not part.is_good())
+  expect report_on(twice, usual_limits).parts.all(part => not part.is_good())
   expect good_report(twice, 31.394).parts[0].shape.holes == []
 }
 
@@ -151,9 +152,9 @@ test "nothing is trimmed if that would spoil a part that's good without it" {
   holes =
     [cut(20, 10, 39.95, 10)][..] + rectangle(20, 10, 40, 30)[1..] + rectangle(40.05, 20, 60, 40)
   crowded = plate + holes
-  expect inspect(crowded, trimming).trims.size == 1
+  expect report_on(crowded, trimming).trims.size == 1
 
   row = crowded + rectangle(200, 0, 300, 50) + [cut(400, 0, 400, 50)]
-  expect inspect(row, trimming) == inspect(row, usual_limits)
-  expect inspect(row, trimming).parts.map(part => part.is_good()) == [false, true]
+  expect report_on(row, trimming) == report_on(row, usual_limits)
+  expect report_on(row, trimming).parts.map(part => part.is_good()) == [false, true]
 }

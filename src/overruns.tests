@@ -1,7 +1,7 @@
 import ./bends { span_of }
 import ./fault { Code }
 import ./geometry { Coordinate, Mm }
-import ./inspection { inspect }
+import ./inspection { report_on }
 import ./report { Fate, Move, Report }
 import ./sketch {
   at, bend, cut, line, plate, polygon, radians, rectangle, trim, trimming, turned, usual_limits,
@@ -11,7 +11,7 @@ const holed = plate + rectangle(15, 20, 25, 30)
 
 // The report, which has to have one good part with this many bends.
 fn good_report(segments: [Segment], bends: Int) -> Report {
-  report = inspect(segments, trimming)
+  report = report_on(segments, trimming)
   expect report.errors == [] and report.parts.size == 1
   expect report.parts[0].errors == [] and report.parts[0].bends.size == bends
   report
@@ -19,8 +19,9 @@ fn good_report(segments: [Segment], bends: Int) -> Report {
 
 // The drawing's errors, once it's known that trimming changes nothing.
 fn untrimmed_errors(segments: [Segment]) -> List<Code> {
-  report = inspect(segments, trimming)
-  expect report == inspect(segments, usual_limits) and report.parts.all(part => not part.is_good())
+  report = report_on(segments, trimming)
+  expect report == report_on(segments, usual_limits)
+    and report.parts.all(part => not part.is_good())
   report.errors.map(error => error.code)
 }
 
@@ -32,7 +33,7 @@ test "a bend loses what's beyond the outline" {
 }
 
 test "what's left of a bend is held to the shop's limits" {
-  report = inspect(plate + [bend(5, -5, 5, 55)], trimming)
+  report = report_on(plate + [bend(5, -5, 5, 55)], trimming)
   [error] = report.parts[0].errors else panic("there should be one error")
   expect report.trims.size == 2 and error.code == :flange_too_narrow and error.measured == 5
 }
@@ -64,7 +65,7 @@ test "a bend isn't trimmed if it stops short, crosses a tip, or has a segment th
 }
 
 test "a bend stays faulty if an overlap's trim leaves one of its segments all off the metal" {
-  report = inspect(plate + [bend(20, -10, 20, 55), bend(20, -5, 20, 58)], trimming)
+  report = report_on(plate + [bend(20, -10, 20, 55), bend(20, -5, 20, 58)], trimming)
   expect report.trims == [trim(5, 20, -5, 20, 55)]
   expect report.fates[4] is :faulty(_) and report.fates[5] is :faulty(_)
   expect report.parts.map(part => part.is_good()) == [false]
@@ -74,7 +75,7 @@ test "a bend isn't trimmed if it reaches the metal of two parts" {
   pair = plate + rectangle(104, 0, 204, 50)
   expect untrimmed_errors(pair + [bend(-5, 25, each(209, 110), 25)]).size == 1
 
-  report = inspect(pair + [bend(-5, 25, 104, 25)], trimming)
+  report = report_on(pair + [bend(-5, 25, 104, 25)], trimming)
   expect report.parts.map(part => (part.is_good(), part.bends.size)) == [(true, 1), (true, 0)]
 }
 
@@ -131,7 +132,7 @@ test "pieces may meet untidily at the edge of a hole that one of them crosses" {
 
 test "trimmed bends may not cross in a hole, and each crossing is reported once" {
   segments = rectangle(0, 0, 200, 200) + rectangle(80, 80, 120, 120) + rectangle(90, 30, 110, 40)
-  report = inspect(segments + [bend(0, 100, 200, 100), bend(100, 0, 100, 200)], trimming)
+  report = report_on(segments + [bend(0, 100, 200, 100), bend(100, 0, 100, 200)], trimming)
   expect report.parts[0].errors.map(error => error.code) == [Code.bends_cross]
 }
 

@@ -3,12 +3,14 @@
 import ./drawing { Chain, Edge, Kind, Segment }
 import ./fault { Code, Fault }
 import ./geometry { Line, Point }
+import ./job { Job }
 import ./plane { square }
 import ./report { Fate, Leg, Move, Part, Report, Trim }
 import ./shape { Shape }
 import ./shop { Limits, Sheet }
 
-pub spec fn hold(report: Report, segments: [Segment], limits: Limits, is_rounded: Bool) -> Bool {
+pub spec fn hold(report: Report, job: Job) -> Bool {
+  Job { segments, limits, is_rounded } = job
   tolerance = limits.tolerance.units
   left = what_is_left(segments, report)
   accounts_for(report, segments, left)

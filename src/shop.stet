@@ -9,12 +9,6 @@ pub data Sheet { thickness: Thickness, min_hole_spacing: Length, min_flange_widt
 // What one drawing is held to. It has no sheet if the shop doesn't list its thickness.
 pub data Limits { tolerance: Length, sheet: Sheet?, trim: Bool = false }
 
-// The widest gap that may be closed. Rounding counts toward the tolerance, and only the rounded
-// drawing is kept, so any of its points may have been moved by 0.0007 mm already.
-pub fn Limits.widest_gap(self, is_rounded: Bool) -> Length {
-  if is_rounded and @tolerance > 0 { @tolerance - 0.001 } else { @tolerance }
-}
-
 pub type Sheets = List<Sheet> where has_one_for_each_thickness(it), "can't list a thickness twice"
 
 // `trim` says whether spare lines may be trimmed.

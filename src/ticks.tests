@@ -3,22 +3,22 @@ import random
 import ./drawing { Kind, Segment }
 import ./fault { Code }
 import ./geometry { Mm }
-import ./inspection { inspect }
+import ./inspection { report_on }
 import ./report { Fate }
 import ./shop { Limits }
 import ./sketch { at, cut, plate, radians, rectangle, trimming, turned, usual_limits }
 
 test "a short cut across a side crosses it" {
-  report = inspect(plate + [cut(50, -0.1, 50, 0.1)], each(usual_limits, trimming))
+  report = report_on(plate + [cut(50, -0.1, 50, 0.1)], each(usual_limits, trimming))
   expect report.fates[4] is :faulty(_) and report.parts == []
   expect report.errors.any(error => error.code == :crossing and error.at == at(50, 0))
 }
 
 test "a cut that crosses a side gently is its duplicate, and a tiny one is a speck" {
-  gentle = inspect(plate + [cut(10, -0.05, 90, 0.05)], each(usual_limits, trimming))
+  gentle = report_on(plate + [cut(10, -0.05, 90, 0.05)], each(usual_limits, trimming))
   expect gentle.fates[4] == Fate.duplicate(0) and gentle.parts.map(part => part.is_good()) == [true]
 
-  tiny = inspect(plate + [cut(50, -0.05, 50, 0.05)], trimming)
+  tiny = report_on(plate + [cut(50, -0.05, 50, 0.05)], trimming)
   expect tiny.errors.map(error => error.code) == [Code.speck]
   expect tiny.parts.map(part => part.is_good()) == [true]
 }
@@ -55,7 +55,7 @@ test "a tick that crosses a line at 30 degrees or more is faulty, and a gentler 
   var rng = random.new(seed)
   angle = F64(rng.below(2)) * rng.float() * 6.3
   segments = turned(ticked(kind, joint, arms, degrees), angle)
-  report = inspect(segments, Limits { ..usual_limits, trim })
+  report = report_on(segments, Limits { ..usual_limits, trim })
   is_good = report.parts.any(part => part.is_good())
   if degrees > 30 {
     expect report.fates.last() is some(:faulty(_)) and not is_good
@@ -67,12 +67,12 @@ test "a tick that crosses a line at 30 degrees or more is faulty, and a gentler 
 test "a tick is no duplicate of either piece of a side, though it's near where they meet" {
   joint: Joint = each(0, 0.01, 0.04, 0.08)
   arm: Arm = each(0.06, 0.09, 0.1)
-  report = inspect(ticked(:cut, joint, (arm, arm), each(45, 90)), each(usual_limits, trimming))
+  report = report_on(ticked(:cut, joint, (arm, arm), each(45, 90)), each(usual_limits, trimming))
   expect report.fates.last() is some(:faulty(_)) and not report.parts.any(part => part.is_good())
 }
 
 test "a tick that's trimmed to nothing at a corner is a duplicate of the side that it runs along" {
   tick = each(cut(99.97, 0.1, 99.97, -0.1), cut(99.97, -0.1, 99.97, 0.1))
-  report = inspect(plate + [tick], trimming)
+  report = report_on(plate + [tick], trimming)
   expect report.fates[4] == Fate.duplicate(1) and report.parts.map(part => part.is_good()) == [true]
 }

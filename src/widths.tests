@@ -4,7 +4,7 @@ import random
 import ./drawing { Segment }
 import ./fault { Fault }
 import ./geometry { Mm, Point }
-import ./inspection { inspect }
+import ./inspection { report_on }
 import ./shop { Limits, Sheet }
 import ./sketch { at, jumbled, polygon }
 
@@ -81,7 +81,7 @@ fn Turn.cuts(self, corners: [Corner]) -> List<Segment> {
 
 fn errors_of(cuts: [Segment], length: Int, turn: Turn, edit rng: random.Rng) -> List<Fault> {
   fold = Segment { kind: :bend, from: turn.of(0, 0), to: turn.of(length, 0) }
-  [part] = inspect(jumbled(cuts + [fold], edit rng), limits).parts else panic("it's one part")
+  [part] = report_on(jumbled(cuts + [fold], edit rng), limits).parts else panic("it's one part")
   part.errors
 }
 

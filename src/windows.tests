@@ -4,7 +4,7 @@ import ./bends { span_of }
 import ./drawing { Segment }
 import ./fault { Code }
 import ./geometry { Coordinate, Line, Mm }
-import ./inspection { inspect }
+import ./inspection { report_on }
 import ./report { Part }
 import ./shop { Limits, Sheet }
 import ./sketch {
@@ -19,7 +19,7 @@ fn frame_with_folds(levels: [Coordinate]) -> List<Segment> {
 }
 
 fn only_part(segments: [Segment], limits: Limits) -> Part {
-  [part] = inspect(segments, limits).parts else panic("it's one part")
+  [part] = report_on(segments, limits).parts else panic("it's one part")
   part
 }
 
@@ -39,13 +39,13 @@ test "a long bezel with a step in it is good" {
   (segments, limits) = (frame_with_folds([90, 105]), each(usual_limits, trimming))
   part = judged(segments, none, limits)
   expect part.bends.size == 4 and part.cut_length() == 8600
-  expect not inspect(segments, limits).has_repairs()
+  expect not report_on(segments, limits).has_repairs()
 }
 
 test "two bends across a long window are trimmed to two folds" {
   segments = frame + [bend(0, 90, 2000, 90), bend(0, 105, 2000, 105)]
   expect judged(segments, none, trimming).bends.size == 4
-  expect inspect(segments, trimming).trims.size == 2
+  expect report_on(segments, trimming).trims.size == 2
 }
 
 test "three or four folds side by side are good" {

@@ -1,0 +1,24 @@
+// Everything that a report depends on.
+import ./drawing { Drawing, Segment }
+import ./geometry { Length }
+import ./shop { Limits }
+
+// `is_rounded` says whether rounding changed any of the coordinates that the customer wrote. It has
+// no default, since a drawing that's taken for exact gets a weaker check.
+pub data Job { segments: [Segment], limits: Limits, is_rounded: Bool }
+
+pub fn Job.new(drawing: Drawing, limits: Limits) -> Job {
+  claim result.segments == drawing.segments and result.limits == limits
+  claim result.is_rounded == (drawing.rounded > 0)
+
+  Job { segments: drawing.segments, limits, is_rounded: drawing.is_rounded() }
+}
+
+pub fn Job.with_trim(self, trim: Bool) -> Job { Job { ..self, limits: Limits { ..@limits, trim } } }
+
+// The widest gap that may be closed. Rounding counts toward the tolerance, and only the rounded
+// drawing is kept, so any of its points may have been moved by 0.0007 mm already.
+pub fn Job.widest_gap(self) -> Length {
+  tolerance = @limits.tolerance
+  if @is_rounded and tolerance > 0 { tolerance - 0.001 } else { tolerance }
+}
