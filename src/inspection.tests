@@ -1,8 +1,11 @@
 import codec
 import random
 import sha256 { Sha256 }
-import ./geometry { Coordinate, Mm, Point }
-import ./shop { Sheet }
+import ./drawing { Kind, Segment }
+import ./fault { Code, Fault }
+import ./geometry { Coordinate, Length, Mm, Point }
+import ./report { Fate, Move }
+import ./shop { Limits, Sheet }
 import ./sketch {
   Peg, at, bend, cut, plate, point_near, polygon, rectangle, shaken, trimming, usual_limits,
 }

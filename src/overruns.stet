@@ -1,14 +1,30 @@
 // Trims the stretches of bends that are off the metal.
-import ./bends { Bend, Placed, Site, span_of, straight_runs }
+import ./bends { Bend, Placed, Site, place_bends, span_of, straight_runs }
 import ./drawing { Chain, Edge, Segment }
 import ./geometry { Length, Line }
+import ./job { Job }
+import ./mending { Mended }
 import ./metal { stretches_on_metal }
 import ./shape { Shape, bounds_of }
 
-// A bend's segment as it was drawn, once overlaps were trimmed, and once its gaps were closed.
-pub data Piece { drawn: Line, kept: Line, closed: Edge }
+// `left` has the stretches of each segment in a trimmed bend, before their gaps were closed.
+pub data Trimmed { placed: Placed, left: Map<Size, List<Line>> }
 
-pub fn pieces_of(closed: [Edge], drawn: [Segment], kept: [Segment]) -> Map<Size, Piece> {
+// Joins the mended bends, and places each on a shape, trimmed if it can be. No segment in `settled`
+// is trimmed, and none at all if that would make more bends than the drawing has segments.
+pub fn trim_overruns(mended: Mended, shapes: [Shape], settled: Set<Size>, job: Job) -> Trimmed {
+  tolerance = job.limits.tolerance
+  runs = straight_runs(mended.bends, tolerance)
+  unsettled = mended.bends.filter(edge => not settled.has(edge.segment))
+  pieces = pieces_of(unsettled, job.segments, mended.sifted.lines)
+  place_trimmed(runs, pieces, shapes, tolerance, most: job.segments.size)
+    else Trimmed { placed: place_bends(runs, shapes, tolerance), left: Map() }
+}
+
+// A bend's segment as it was drawn, once overlaps were trimmed, and once its gaps were closed.
+data Piece { drawn: Line, kept: Line, closed: Edge }
+
+fn pieces_of(closed: [Edge], drawn: [Segment], kept: [Segment]) -> Map<Size, Piece> {
   Map.of(
     closed,
     edge => (
@@ -18,12 +34,9 @@ pub fn pieces_of(closed: [Edge], drawn: [Segment], kept: [Segment]) -> Map<Size,
   )
 }
 
-// `left` has the stretches of each segment in a trimmed bend, before their gaps were closed.
-pub data Trimmed { placed: Placed, left: Map<Size, List<Line>> }
-
-// Places each bend, trimmed if it can be. `pieces` has only the segments that may be trimmed.
-// Returns none if that makes more bends than `most`.
-pub fn place_trimmed(
+// `pieces` has only the segments that may be trimmed. Returns none if there'd be more bends than
+// `most`.
+fn place_trimmed(
   runs: [Chain],
   pieces: Map<Size, Piece>,
   shapes: [Shape],
