@@ -7,12 +7,12 @@ import ./bends { anchored }
 import ./cover { steps_along }
 import ./drawing { Chain, Edge, Kind, Segment }
 import ./fault { Code, Fault }
-import ./folds { find_folds, outer_line, span_across }
+import ./folds { Leg, find_folds, outer_line, span_across }
 import ./geometry { Bounds, Length, Line, Point, Reach }
 import ./job { Job }
 import ./nearby { Nearby }
 import ./plane
-import ./report { Fate, Leg, Move, Part, Report, Trim }
+import ./report { Fate, Move, Part, Report, Trim }
 import ./rules
 import ./shape { Shape, bounds_of, distant_points_are_outside, encloses, sides_are_sealed }
 import ./shop { Limits, Sheet }

@@ -1,22 +1,22 @@
-// Checks that a part's bends can be made. A flange is the metal on one side of a bend.
-import ./bends { Bend, crosses }
+// Checks that each of a part's bends has room for its flanges. A flange is the metal on one side of
+// a bend.
+import ./bends { Bend }
 import ./drawing { Chain, Edge }
 import ./fault { Fault }
-import ./folds { Course, Fold, are_in_line, courses_of, find_folds }
+import ./folds { Folding }
 import ./geometry { Length, Line, Mm, Point, root }
 import ./nearby { Nearby }
 import ./shape { Shape, bounds_of }
 import ./shop { Sheet }
 import ./spacing { Cuts }
 
+// Each bend's errors are listed together, with those of its fold first.
 pub fn bend_faults(shape: Shape, bends: [Bend], sheet: Sheet, tolerance: Length) -> List<Fault> {
   cuts = Cuts(shape)
   holes = Nearby(shape.holes.map(hole => bounds_of(hole)))
   edges = bends.map(bend => bend.as_edge())
   index = Nearby(edges.map(edge => edge.line().bounds()))
-  folds = find_folds(bends, tolerance)
-  crossed = crossed_folds(folds, edges, tolerance)
-  flawed = flawed_folds(folds, edges, tolerance)
+  folding = Folding(bends, tolerance)
 
   var faults = List<Fault>()
   for at, bend in bends {
@@ -31,12 +31,8 @@ pub fn bend_faults(shape: Shape, bends: [Bend], sheet: Sheet, tolerance: Length)
       + neighbors.map(other => edges[other])
 
     found = [
-      crossing(
-        edges[at],
-        neighbors.filter(other => other < at).map(other => edges[other]),
-        tolerance,
-      ) else crossed.get(at),
-      flawed.get(at),
+      folding.crossing(at, neighbors),
+      folding.flaw(at),
       narrow_flange(bend, borders, sheet.min_flange_width, tolerance),
       cuts.crowding([edges[at]], sheet.min_hole_spacing, each => not bend.is_bordered_by(each)),
     ]
@@ -57,66 +53,6 @@ fn is_alongside(hole: Chain, bend: Line) -> Bool {
   }
 
   2 * (last - first) > whole
-}
-
-fn crossing(bend: Edge, others: [Edge], tolerance: Length) -> Fault? {
-  line = bend.line()
-  other = try others.first_where(each => do_cross(line, each.line(), tolerance))
-  Fault {
-    code: :bends_cross,
-    at: line.meeting_point(other.line()),
-    segments: [bend.segment, other.segment],
-  }
-}
-
-fn do_cross(a: Line, b: Line, tolerance: Length) -> Bool {
-  crosses(a, b, tolerance) or crosses(b, a, tolerance)
-}
-
-// Folds that cross in a hole are no more possible than bends that cross on the metal. Only those
-// that share a loop are compared, since a tab stays flat while a fold that passes over it is made.
-// Each fault is listed under the position of the bend that it names first.
-fn crossed_folds(folds: [Fold], bends: [Edge], tolerance: Length) -> Map<Size, Fault> {
-  courses = courses_of(folds, tolerance)
-  var by_loop = Map<Size, List<Size>>()
-  for at, course in courses {
-    for number in course.loops_passed() { by_loop.get_or_insert(number, []).push(at) }
-  }
-
-  var faults = Map<Size, Fault>()
-  for _, passing in by_loop {
-    index = Nearby(passing.map(each => courses[each].line.bounds()))
-    for later in passing {
-      course = courses[later]
-      near = index.overlapping(course.line.bounds()).map(each => passing[each])
-      first = near.filter(each => crosses_earlier(course, courses[each], tolerance)).min()
-      other = courses[first else continue]
-
-      at = course.line.meeting_point(other.line)
-      (a, b) = (course.bend_nearest(at), other.bend_nearest(at))
-      segments: List<Size> = [bends[max(a, b)].segment, bends[min(a, b)].segment]
-      faults[max(a, b)] = Fault { code: :bends_cross, at, segments }
-    }
-  }
-
-  faults
-}
-
-fn crosses_earlier(course: Course, other: Course, tolerance: Length) -> Bool {
-  other.fold < course.fold
-    and do_cross(course.line, other.line, tolerance)
-    and not are_in_line(course.line, other.line, tolerance)
-}
-
-// Each fault is listed under the position of the bend that it names.
-fn flawed_folds(folds: [Fold], bends: [Edge], tolerance: Length) -> Map<Size, Fault> {
-  var faults = Map<Size, Fault>()
-  for (bend, at) in folds.flat_map(fold => fold.flaws(tolerance)) {
-    if faults.has(bend) { continue }
-    faults[bend] = Fault { code: :bend_incomplete, at, segments: [bends[bend].segment] }
-  }
-
-  faults
 }
 
 fn narrow_flange(bend: Bend, borders: [Edge], limit: Length, tolerance: Length) -> Fault? {

@@ -4,19 +4,19 @@ import ./drawing { Segment }
 import ./fault { Code }
 import ./geometry { Coordinate }
 import ./sketch {
-  Peg, at, bend, between, edges_of, line, nearest_mm, plate, polygon, rectangle, shape_of, tab_slot,
+  Peg, at, bend, between, edges_of, line, nearest_mm, plate, polygon, rectangle, shape_of,
   usual_sheet,
 }
 import ./strip { Strip }
 
-fn faults_in(cuts: [Segment], pieces: [Segment]) -> List<Fault> {
+pub fn faults_in(cuts: [Segment], pieces: [Segment]) -> List<Fault> {
   shape = shape_of(cuts)
   placed = place_bends(straight_runs(edges_of(pieces), 0.1), [shape], 0.1)
   expect placed.strays.is_empty()
   bend_faults(shape, placed.bends[0], usual_sheet, 0.1)
 }
 
-fn codes(cuts: [Segment], pieces: [Segment]) -> List<Code> {
+pub fn codes(cuts: [Segment], pieces: [Segment]) -> List<Code> {
   faults_in(cuts, pieces).map(fault => fault.code)
 }
 
@@ -137,35 +137,6 @@ test "a tray's four bends may meet at its corners" {
   expect codes(polygon(corners), rectangle(10, 10, 90, 40)).is_empty()
 }
 
-test "bends may not cross" {
-  expect codes(plate, [bend(50, 0, 50, 50), bend(0, 25, 100, 25)]).has(:bends_cross)
-}
-
-test "bends may not cross in a hole either" {
-  upright = [bend(50, 0, 50, 23), bend(50, 27, 50, 50)]
-  level = [bend(0, 25, 48, 25), bend(52, 25, 100, 25)]
-  faults = faults_in(plate + rectangle(48, 23, 52, 27), upright[..] + level)
-  expect not faults.is_empty()
-  expect faults.all(fault => fault.code == :bends_cross and fault.at == at(50, 25))
-}
-
-// The tab stays flat as the plate is folded, and can then be folded itself.
-test "a fold may pass over a tab, by the slot around it" {
-  fold: List<Segment> = [bend(40, 0, 40, 10), bend(40, 40, 40, 50)]
-  expect codes(plate + tab_slot, fold + [bend(40, 15, 40, 35)]).is_empty()
-  expect codes(plate + tab_slot, fold + [bend(38, 15, 42, 35)]).is_empty()
-
-  pierced = plate + tab_slot + rectangle(39, 24, 41, 26)
-  expect codes(pierced, fold + [bend(38, 15, 39.8, 24), bend(40.2, 26, 42, 35)]).is_empty()
-}
-
-test "a bend may not end in the middle of another, whichever is drawn first" {
-  corner = polygon([(0, 0), (100, 0), (100, 100), (50, 100), (50, 50), (0, 50)])
-  (long, short) = (bend(0, 49.95, 100, 49.95), bend(50, 0, 50, 50))
-  expect codes(corner, [long, short]).has(:bends_cross)
-    and codes(corner, [short, long]).has(:bends_cross)
-}
-
 test "a hole keeps its spacing from a bend" {
   expect codes(plate + rectangle(24, 20, 30, 30), [bend(20, 0, 20, 50)]).is_empty()
   expect codes(plate + rectangle(23.999, 20, 30, 30), [bend(20, 0, 20, 50)])
@@ -176,20 +147,6 @@ test "a joint in a bend doesn't let a hole come up to it, or cut its end off" {
   pieces = [bend(20, 0, 20, 0.05), bend(20, 0.05, 20, 25), bend(20, 25, 20, 50)]
   expect codes(plate, pieces).is_empty()
   expect codes(plate + polygon([(20.05, 25), (30, 20), (30, 30)]), pieces) == [Code.hole_too_close]
-}
-
-test "a bend that reaches a hole has to carry straight on" {
-  (slotted, lower) = (plate + rectangle(40, 20, 60, 30), bend(45, 0, 45, 20))
-  expect codes(slotted, [lower, bend(45, 30, 45, 50)]).is_empty()
-  expect codes(slotted, [lower]) == [Code.bend_incomplete]
-  expect codes(slotted, [lower, bend(55, 30, 55, 50)])
-    == [Code.bend_incomplete, Code.bend_incomplete]
-}
-
-test "a bend that reaches a hole at a slant isn't carried on by one that only points at its start" {
-  slotted = plate + rectangle(30, 20, 70, 30)
-  expect codes(slotted, [bend(45, 0, 55, 20), bend(45, 30, 45, 50)])
-    == [Code.bend_incomplete, Code.bend_incomplete]
 }
 
 test "a tab inside a window ends at the window" {

@@ -1,12 +1,50 @@
-// Joins a part's bends into folds. A fold is all the bends that carry on from one another through
-// holes. The audit takes these as suggestions, and tests each of them.
-import ./bends { Bend }
+// Joins a part's bends into folds, and finds those that aren't straight or that cross. A fold is
+// all the bends that carry on from one another through holes. The audit takes these folds as
+// suggestions, and tests each of them.
+import ./bends { Bend, crosses }
+import ./drawing { Edge }
+import ./fault { Fault }
 import ./geometry { Length, Line, Mm, Point }
-import ./report { Leg }
+import ./nearby { Nearby }
+
+// One of a part's bends, by its position, on the way along a fold. Its line may run either way, and
+// ends on this one of `Shape.loops`.
+pub data Leg { bend: Size, line: Line, reaches: Size }
 
 // `start` is which of `Shape.loops` the first leg starts on. A fold is closed if its last leg leads
 // through a hole back to its first, as on a tab.
 pub data Fold { start: Size, legs: List<Leg>, is_closed: Bool } where legs.size > 0
+
+// What's wrong with a part's folds, by the positions of the bends that are blamed.
+pub type Folding {
+  bends: List<Edge>,
+  tolerance: Length,
+  crossed: Map<Size, Fault>,
+  flawed: Map<Size, Fault>,
+}
+
+pub fn Folding.new(bends: [Bend], tolerance: Length) -> Folding {
+  (folds, edges) = (find_folds(bends, tolerance), bends.map(bend => bend.as_edge()))
+  (crossed, flawed) =
+    (crossed_folds(folds, edges, tolerance), flawed_folds(folds, edges, tolerance))
+  Folding { bends: edges, tolerance, crossed, flawed }
+}
+
+// Where a bend crosses an earlier one, or else where its fold crosses another. `near` has to
+// include every bend that it touches.
+pub fn Folding.crossing(self, at: Size, near: [Size]) -> Fault? {
+  line = @bends[at].line()
+  other = near.first_where(each => each < at and do_cross(line, @bends[each].line(), @tolerance))
+    else return @crossed.get(at)
+  Fault {
+    code: :bends_cross,
+    at: line.meeting_point(@bends[other].line()),
+    segments: [@bends[at].segment, @bends[other].segment],
+  }
+}
+
+// Where a bend's fold stops short or strays.
+pub fn Folding.flaw(self, at: Size) -> Fault? { @flawed.get(at) }
 
 // Each bend is in one fold, which may be crooked, stop at a hole or go round in a ring.
 pub fn find_folds(bends: [Bend], tolerance: Length) -> List<Fold> {
@@ -115,9 +153,20 @@ fn end_farthest_from(point: Point, legs: [Leg]) -> Point {
     else panic("a fold has a leg")
 }
 
+// Each fault is listed under the position of the bend that it names.
+fn flawed_folds(folds: [Fold], bends: [Edge], tolerance: Length) -> Map<Size, Fault> {
+  var faults = Map<Size, Fault>()
+  for (bend, at) in folds.flat_map(fold => fold.flaws(tolerance)) {
+    if faults.has(bend) { continue }
+    faults[bend] = Fault { code: :bend_incomplete, at, segments: [bends[bend].segment] }
+  }
+
+  faults
+}
+
 // Metal only folds along a straight line that divides it. If this fold isn't one, returns the ends
 // where it stops short, or else the one that strays farthest, each with the position of its bend.
-pub fn Fold.flaws(self, tolerance: Length) -> List<(Size, Point)> {
+fn Fold.flaws(self, tolerance: Length) -> List<(Size, Point)> {
   (first, last) = (@legs[0], @legs[@legs.size - 1])
   var flaws = List<(Size, Point)>()
   if not @is_closed and @start != 0 { flaws.push((first.bend, first.line.from)) }
@@ -134,11 +183,50 @@ fn Fold.farthest_stray(self, tolerance: Length) -> (Size, Point)? {
     .max_by(((_, end)) => span.distance(end))
 }
 
+fn do_cross(a: Line, b: Line, tolerance: Length) -> Bool {
+  crosses(a, b, tolerance) or crosses(b, a, tolerance)
+}
+
+// Folds that cross in a hole are no more possible than bends that cross on the metal. Only those
+// that share a loop are compared, since a tab stays flat while a fold that passes over it is made.
+// Each fault is listed under the position of the bend that it names first.
+fn crossed_folds(folds: [Fold], bends: [Edge], tolerance: Length) -> Map<Size, Fault> {
+  courses = courses_of(folds, tolerance)
+  var by_loop = Map<Size, List<Size>>()
+  for at, course in courses {
+    for number in course.loops_passed() { by_loop.get_or_insert(number, []).push(at) }
+  }
+
+  var faults = Map<Size, Fault>()
+  for _, passing in by_loop {
+    index = Nearby(passing.map(each => courses[each].line.bounds()))
+    for later in passing {
+      course = courses[later]
+      near = index.overlapping(course.line.bounds()).map(each => passing[each])
+      first = near.filter(each => crosses_earlier(course, courses[each], tolerance)).min()
+      other = courses[first else continue]
+
+      at = course.line.meeting_point(other.line)
+      (a, b) = (course.bend_nearest(at), other.bend_nearest(at))
+      segments: List<Size> = [bends[max(a, b)].segment, bends[min(a, b)].segment]
+      faults[max(a, b)] = Fault { code: :bends_cross, at, segments }
+    }
+  }
+
+  faults
+}
+
+fn crosses_earlier(course: Course, other: Course, tolerance: Length) -> Bool {
+  other.fold < course.fold
+    and do_cross(course.line, other.line, tolerance)
+    and not are_in_line(course.line, other.line, tolerance)
+}
+
 // Legs of the fold at this position, and the line that they lie along. `start` is as in a Fold.
-pub data Course { fold: Size, start: Size, legs: List<Leg>, line: Line }
+data Course { fold: Size, start: Size, legs: List<Leg>, line: Line }
 
 // A straight fold is one course. A crooked one has no line, so each pair of its bends is one.
-pub fn courses_of(folds: [Fold], tolerance: Length) -> List<Course> {
+fn courses_of(folds: [Fold], tolerance: Length) -> List<Course> {
   var courses = List<Course>()
   for at, fold in folds {
     if fold.farthest_stray(tolerance) is none {
@@ -164,7 +252,7 @@ pub fn courses_of(folds: [Fold], tolerance: Length) -> List<Course> {
 
 // The holes that it passes through, and the outline if it reaches that. A tab's fold doesn't pass
 // through the slot around it, which only its outer ends are on.
-pub fn Course.loops_passed(self) -> Set<Size> {
+fn Course.loops_passed(self) -> Set<Size> {
   var loops = Set<Size>(), start = @start
   for leg in @legs {
     for (end, number) in [(leg.line.from, start), (leg.line.to, leg.reaches)] {
@@ -177,11 +265,11 @@ pub fn Course.loops_passed(self) -> Set<Size> {
   loops
 }
 
-pub fn Course.bend_nearest(self, point: Point) -> Size {
+fn Course.bend_nearest(self, point: Point) -> Size {
   @legs.min_by(leg => leg.line.distance(point))?.bend else panic("a course has a leg")
 }
 
-pub fn are_in_line(a: Line, b: Line, tolerance: Length) -> Bool {
+fn are_in_line(a: Line, b: Line, tolerance: Length) -> Bool {
   // Most pairs are far from it. If a triangle fits in a strip, twice its area is at most the
   // strip's width times its longest side, and no side is longer than the way round by the other
   // two.

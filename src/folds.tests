@@ -1,14 +1,58 @@
-// Whether a part can be folded doesn't depend on how its bends are broken up. These tests start
-// from whole fold lines, whose answer is plain, and then draw them as a customer might.
+// Whether a part can be folded doesn't depend on how its bends are broken up. The generated tests
+// start from whole fold lines, whose answer is plain, and then draw them as a customer might.
 import random
 import ./drawing { Segment }
 import ./fault { Code }
+import ./flanges { codes, faults_in }
 import ./geometry { Coordinate }
 import ./inspection { report_on }
 import ./shop { Limits, Sheet }
 import ./sketch {
   Step, at, bend, jumbled, line, plate, polygon, rectangle, tab_slot, trimming, turned,
   turned_point, usual_limits,
+}
+
+test "bends may not cross" {
+  expect codes(plate, [bend(50, 0, 50, 50), bend(0, 25, 100, 25)]).has(:bends_cross)
+}
+
+test "bends may not cross in a hole either" {
+  upright = [bend(50, 0, 50, 23), bend(50, 27, 50, 50)]
+  level = [bend(0, 25, 48, 25), bend(52, 25, 100, 25)]
+  faults = faults_in(plate + rectangle(48, 23, 52, 27), upright[..] + level)
+  expect not faults.is_empty()
+  expect faults.all(fault => fault.code == :bends_cross and fault.at == at(50, 25))
+}
+
+// The tab stays flat as the plate is folded, and can then be folded itself.
+test "a fold may pass over a tab, by the slot around it" {
+  fold: List<Segment> = [bend(40, 0, 40, 10), bend(40, 40, 40, 50)]
+  expect codes(plate + tab_slot, fold + [bend(40, 15, 40, 35)]).is_empty()
+  expect codes(plate + tab_slot, fold + [bend(38, 15, 42, 35)]).is_empty()
+
+  pierced = plate + tab_slot + rectangle(39, 24, 41, 26)
+  expect codes(pierced, fold + [bend(38, 15, 39.8, 24), bend(40.2, 26, 42, 35)]).is_empty()
+}
+
+test "a bend may not end in the middle of another, whichever is drawn first" {
+  corner = polygon([(0, 0), (100, 0), (100, 100), (50, 100), (50, 50), (0, 50)])
+  (long, short) = (bend(0, 49.95, 100, 49.95), bend(50, 0, 50, 50))
+  expect codes(corner, [long, short]).has(:bends_cross)
+    and codes(corner, [short, long]).has(:bends_cross)
+}
+
+test "a bend that reaches a hole has to carry straight on" {
+  (slotted, lower) = (plate + rectangle(40, 20, 60, 30), bend(45, 0, 45, 20))
+  expect codes(slotted, [lower, bend(45, 30, 45, 50)]).is_empty()
+  expect codes(slotted, [lower]) == [Code.bend_incomplete]
+  expect codes(slotted, [lower, bend(55, 30, 55, 50)])
+    == [Code.bend_incomplete, Code.bend_incomplete]
+}
+
+test "a bend that reaches a hole at a slant isn't carried on by one that only points at its start" {
+  slotted = plate + rectangle(30, 20, 70, 30)
+  expect codes(slotted, [bend(45, 0, 55, 20), bend(45, 30, 45, 50)])
+    == [Code.bend_incomplete, Code.bend_incomplete]
 }
 
 // With no least width or spacing, a part is only rejected if it can't be folded.

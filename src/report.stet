@@ -1,7 +1,7 @@
 // What came of a drawing.
 import ./drawing { Chain, Edge }
 import ./fault { Fault }
-import ./geometry { Line, Mm, Point }
+import ./geometry { Mm, Point }
 import ./loops { perimeter }
 import ./rules
 import ./shape { Shape }
@@ -35,10 +35,6 @@ pub fn Part.cut_length(self) -> Mm {
   for chain in @shape.loops() { micrometers += perimeter(chain) }
   Mm.units(micrometers.round().to_int() else panic("a drawing's size is limited"))
 }
-
-// One of a part's bends, by its position, on the way along a fold. Its line may run either way, and
-// ends on this one of `Shape.loops`.
-pub data Leg { bend: Size, line: Line, reaches: Size }
 
 // Each case holds a position: in the report's parts, the drawing's segments or the report's errors.
 pub type Fate = used(part: Size) | duplicate(of: Size) | faulty(error: Size)

@@ -2,10 +2,11 @@
 // proved to pass only the reports that meet them.
 import ./drawing { Chain, Edge, Kind, Segment }
 import ./fault { Code, Fault }
+import ./folds { Leg }
 import ./geometry { Line, Point }
 import ./job { Job }
 import ./plane { square }
-import ./report { Fate, Leg, Move, Part, Report, Trim }
+import ./report { Fate, Move, Part, Report, Trim }
 import ./shape { Shape }
 import ./shop { Limits, Sheet }
 
