@@ -14,7 +14,7 @@ import ./nearby { Nearby }
 import ./plane
 import ./report { Fate, Move, Part, Report, Trim }
 import ./rules
-import ./shape { Shape, bounds_of, distant_points_are_outside, encloses, sides_are_sealed }
+import ./shape { LoopId, Shape, bounds_of, distant_points_are_outside, encloses, sides_are_sealed }
 import ./shop { Limits, Sheet }
 import ./spacing { Cuts }
 import ./strip { Strip, missing_the_strip_leaves_the_width }

@@ -4,7 +4,7 @@ import ./fault { Fault, Scrap }
 import ./geometry { Length, Line, Point, Reach }
 import ./loops { edges_by_corner }
 import ./nearby { Nearby }
-import ./shape { Shape, bounds_of, encloses }
+import ./shape { LoopId, Shape, bounds_of, encloses }
 import ./spacing { Cuts }
 
 // The line from the start of a run of edges to its end.
@@ -71,15 +71,15 @@ fn stays_near(run: Chain, span: Line, reach: Reach) -> Bool {
   run.all(edge => span.is_near(edge.to, reach))
 }
 
-// A bend that runs across a shape's metal. `anchors` says which of `Shape.loops` each end is on.
-pub data Bend { run: Chain, anchors: (Size, Size) }
+// A bend that runs across a shape's metal. `anchors` says which loop each end is on.
+pub data Bend { run: Chain, anchors: (LoopId, LoopId) }
 
 pub fn Bend.line(self) -> Line { span_of(@run) }
 
 // A bend's flanges end at the outline, and at a hole that it ends on. Any other hole is a hole in a
 // flange, and has to keep its spacing from the bend.
-pub fn Bend.is_bordered_by(self, loop_number: Size) -> Bool {
-  loop_number == 0 or loop_number == @anchors.0 or loop_number == @anchors.1
+pub fn Bend.is_bordered_by(self, id: LoopId) -> Bool {
+  id is :outline or id == @anchors.0 or id == @anchors.1
 }
 
 // An error names a bend by its first piece.
@@ -193,8 +193,8 @@ fn split_at_notches(run: Chain, cuts: [Cuts], index: Nearby, tolerance: Length) 
 
 // A notch is in the outline, or in a hole that the bend ends on. Any other hole has to keep away.
 fn is_at_notch(joint: Point, bend: Line, cuts: Cuts, tolerance: Length) -> Bool {
-  number = loop_at(joint, cuts, tolerance) else return false
-  number == 0 or [bend.from, bend.to].any(end => loop_at(end, cuts, tolerance) == number)
+  id = loop_at(joint, cuts, tolerance) else return false
+  id is :outline or [bend.from, bend.to].any(end => loop_at(end, cuts, tolerance) == id)
 }
 
 // Both ends of a very short bend may be near the same point of an edge.
@@ -228,13 +228,13 @@ pub fn anchored(run: Chain, cuts: Cuts, tolerance: Length) -> Bend {
 }
 
 // The loop that the piece starts on.
-fn anchor(piece: Edge, cuts: Cuts, tolerance: Length) -> Size {
+fn anchor(piece: Edge, cuts: Cuts, tolerance: Length) -> LoopId {
   loop_at(piece.from, cuts, tolerance)
     else fail Fault { code: :bend_end_off_edge, at: piece.from, segments: [piece.segment] }
 }
 
 // The nearest loop, if one is within the tolerance.
-fn loop_at(point: Point, cuts: Cuts, tolerance: Length) -> Size? {
+fn loop_at(point: Point, cuts: Cuts, tolerance: Length) -> LoopId? {
   nearest = try cuts.index.overlapping(point.bounds().grown(tolerance))
     .filter(at => cuts.edges[at].line().is_near(point, tolerance))
     .min_by(at => cuts.edges[at].line().distance(point))

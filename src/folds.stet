@@ -6,14 +6,15 @@ import ./drawing { Edge }
 import ./fault { Fault }
 import ./geometry { Length, Line, Mm, Point }
 import ./nearby { Nearby }
+import ./shape { LoopId }
 
 // One of a part's bends, by its position, on the way along a fold. Its line may run either way, and
-// ends on this one of `Shape.loops`.
-pub data Leg { bend: Size, line: Line, reaches: Size }
+// ends on the loop that it `reaches`.
+pub data Leg { bend: Size, line: Line, reaches: LoopId }
 
-// `start` is which of `Shape.loops` the first leg starts on. A fold is closed if its last leg leads
-// through a hole back to its first, as on a tab.
-pub data Fold { start: Size, legs: List<Leg>, is_closed: Bool } where legs.size > 0
+// `start` is the loop that the first leg starts on. A fold is closed if its last leg leads through
+// a hole back to its first, as on a tab.
+pub data Fold { start: LoopId, legs: List<Leg>, is_closed: Bool } where legs.size > 0
 
 // What's wrong with a part's folds, by the positions of the bends that are blamed.
 pub type Folding {
@@ -79,9 +80,9 @@ pub fn find_folds(bends: [Bend], tolerance: Length) -> List<Fold> {
 
 // For each leg that leads into a hole, the one that carries it on, which leads into that hole too.
 fn pair_up(legs: [Leg], tolerance: Length) -> List<Size?> {
-  var partners = List<Size?>.filled(legs.size, none), arrivals = Map<Size, List<Size>>()
+  var partners = List<Size?>.filled(legs.size, none), arrivals = Map<LoopId, List<Size>>()
   for end, leg in legs {
-    if leg.reaches == 0 { continue }
+    if leg.reaches is :outline { continue }
     if leg.reaches == legs[end ^ 1].reaches {
       // A bend with both ends on one hole is a tab's, and a whole fold by itself.
       partners[end] = end ^ 1
@@ -169,8 +170,8 @@ fn flawed_folds(folds: [Fold], bends: [Edge], tolerance: Length) -> Map<Size, Fa
 fn Fold.flaws(self, tolerance: Length) -> List<(Size, Point)> {
   (first, last) = (@legs[0], @legs[@legs.size - 1])
   var flaws = List<(Size, Point)>()
-  if not @is_closed and @start != 0 { flaws.push((first.bend, first.line.from)) }
-  if not @is_closed and last.reaches != 0 { flaws.push((last.bend, last.line.to)) }
+  if not @is_closed and @start is :hole(_) { flaws.push((first.bend, first.line.from)) }
+  if not @is_closed and last.reaches is :hole(_) { flaws.push((last.bend, last.line.to)) }
   if flaws.is_empty() and @farthest_stray(tolerance) is some(stray) { flaws.push(stray) }
   flaws
 }
@@ -192,9 +193,9 @@ fn do_cross(a: Line, b: Line, tolerance: Length) -> Bool {
 // Each fault is listed under the position of the bend that it names first.
 fn crossed_folds(folds: [Fold], bends: [Edge], tolerance: Length) -> Map<Size, Fault> {
   courses = courses_of(folds, tolerance)
-  var by_loop = Map<Size, List<Size>>()
+  var by_loop = Map<LoopId, List<Size>>()
   for at, course in courses {
-    for number in course.loops_passed() { by_loop.get_or_insert(number, []).push(at) }
+    for id in course.loops_passed() { by_loop.get_or_insert(id, []).push(at) }
   }
 
   var faults = Map<Size, Fault>()
@@ -223,7 +224,7 @@ fn crosses_earlier(course: Course, other: Course, tolerance: Length) -> Bool {
 }
 
 // Legs of the fold at this position, and the line that they lie along. `start` is as in a Fold.
-data Course { fold: Size, start: Size, legs: List<Leg>, line: Line }
+data Course { fold: Size, start: LoopId, legs: List<Leg>, line: Line }
 
 // A straight fold is one course. A crooked one has no line, so each pair of its bends is one.
 fn courses_of(folds: [Fold], tolerance: Length) -> List<Course> {
@@ -252,11 +253,11 @@ fn courses_of(folds: [Fold], tolerance: Length) -> List<Course> {
 
 // The holes that it passes through, and the outline if it reaches that. A tab's fold doesn't pass
 // through the slot around it, which only its outer ends are on.
-fn Course.loops_passed(self) -> Set<Size> {
-  var loops = Set<Size>(), start = @start
+fn Course.loops_passed(self) -> Set<LoopId> {
+  var loops = Set<LoopId>(), start = @start
   for leg in @legs {
-    for (end, number) in [(leg.line.from, start), (leg.line.to, leg.reaches)] {
-      if number == 0 or (end != @line.from and end != @line.to) { loops.add(number) }
+    for (end, id) in [(leg.line.from, start), (leg.line.to, leg.reaches)] {
+      if id is :outline or (end != @line.from and end != @line.to) { loops.add(id) }
     }
 
     start = leg.reaches

@@ -7,7 +7,7 @@ import ./geometry { Line, Point }
 import ./job { Job }
 import ./plane { square }
 import ./report { Fate, Move, Part, Report, Trim }
-import ./shape { Shape }
+import ./shape { LoopId, Shape }
 import ./shop { Limits, Sheet }
 
 pub spec fn hold(report: Report, job: Job) -> Bool {
@@ -350,11 +350,11 @@ pub spec fn share_a_loop(fold: [Leg], line: Line, other: [Leg], other_line: Line
 }
 
 // A fold doesn't go through a hole that only its outer ends are on.
-pub spec fn goes_through(fold: [Leg], line: Line, number: Int) -> Bool {
+pub spec fn goes_through(fold: [Leg], line: Line, id: LoopId) -> Bool {
   any i, leg in fold {
     next = fold[if i == fold.size - 1 { 0 } else { i + 1 }]
-    leg.reaches == number
-      and (number == 0 or is_inner(leg.line.to, line) or is_inner(next.line.from, line))
+    leg.reaches == id
+      and (id is :outline or is_inner(leg.line.to, line) or is_inner(next.line.from, line))
   }
 }
 
@@ -381,9 +381,11 @@ pub spec fn divides(fold: [Leg], part: Part, tolerance: Int) -> Bool {
   }
 }
 
-pub spec fn is_on_loop(point: Point, shape: Shape, number: Int, tolerance: Int) -> Bool {
-  if number == 0 { return is_on(point, shape.outline, tolerance) }
-  shape.holes.get(number - 1) is some(hole) and is_on(point, hole, tolerance)
+pub spec fn is_on_loop(point: Point, shape: Shape, id: LoopId, tolerance: Int) -> Bool {
+  match id {
+    :outline => is_on(point, shape.outline, tolerance)
+    :hole(at) => shape.holes.get(at) is some(hole) and is_on(point, hole, tolerance)
+  }
 }
 
 pub spec fn is_straight(fold: [Leg], tolerance: Int) -> Bool {

@@ -8,6 +8,9 @@ import ./plane
 
 pub data Shape { outline: Chain, holes: List<Chain> = [] }
 
+// One of a shape's loops. A hole is given by its position in `holes`.
+pub type LoopId = outline | hole(Size)
+
 // The outline comes first.
 pub fn Shape.loops(self) -> List<Chain> { [@outline] + @holes }
 

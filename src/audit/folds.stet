@@ -55,11 +55,13 @@ fn divides(fold: [Leg], part: Part, tolerance: Length) -> Bool {
   }
 }
 
-fn is_on_loop(point: Point, shape: Shape, number: Size, tolerance: Length) -> Bool {
-  claim if result { rules.is_on_loop(point, shape, number, tolerance.units) }
+fn is_on_loop(point: Point, shape: Shape, id: LoopId, tolerance: Length) -> Bool {
+  claim if result { rules.is_on_loop(point, shape, id, tolerance.units) }
 
-  if number == 0 { return is_on(point, shape.outline, tolerance) }
-  shape.holes.get(number - 1) is some(hole) and is_on(point, hole, tolerance)
+  match id {
+    :outline => is_on(point, shape.outline, tolerance)
+    :hole(at) => shape.holes.get(at) is some(hole) and is_on(point, hole, tolerance)
+  }
 }
 
 fn is_straight(fold: [Leg], tolerance: Length) -> Bool {
@@ -153,13 +155,13 @@ fn share_a_loop(fold: [Leg], line: Line, other: [Leg], other_line: Line) -> Bool
   )
 }
 
-fn goes_through(fold: [Leg], line: Line, number: Size) -> Bool {
-  claim result == rules.goes_through(fold, line, number)
+fn goes_through(fold: [Leg], line: Line, id: LoopId) -> Bool {
+  claim result == rules.goes_through(fold, line, id)
 
   outer = [line.from, line.to]
   any i, leg in fold {
     next = fold[if i == fold.size - 1 { 0 } else { i + 1 }]
-    leg.reaches == number
-      and (number == 0 or not outer.has(leg.line.to) or not outer.has(next.line.from))
+    leg.reaches == id
+      and (id is :outline or not outer.has(leg.line.to) or not outer.has(next.line.from))
   }
 }
