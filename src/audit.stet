@@ -1,6 +1,10 @@
-// Tests each report before it's saved. The claims show that one which passes meets rules.stet. The
-// audit relies on neither the steps that built the report nor their index, so that a slip in those
-// can't get past.
+// Tests each report before it's saved. The claims show that one which passes meets rules.stet.
+//
+// The audit borrows from the steps that built the report, but only for suggestions: which bends
+// make a fold (bends.stet, folds.stet and `Cuts`), which lines cover a dropped one (cover.stet) and
+// which lines are near another (`Nearby`). It tests each suggestion itself, so a slip in one can
+// make it refuse a sound report, but can't get a bad one past. What it does rely on, such as the
+// tests in geometry.stet and shape.stet, is covered by the proofs.
 part audit/bends, audit/errors, audit/folds, audit/trims, proofs/loops, proofs/rounding
 
 import ./bends { anchored }

@@ -176,7 +176,7 @@ fn split_at_notches(run: Chain, cuts: [Cuts], index: Nearby, tolerance: Length) 
   var runs = List<Chain>(), start = 0
   for at in 1..run.size {
     joint = run[at].from
-    if is_speck(run[start].from, joint, tolerance) or is_speck(joint, whole.to, tolerance) {
+    if is_too_short(run[start].from, joint, tolerance) or is_too_short(joint, whole.to, tolerance) {
       continue
     }
 
@@ -197,8 +197,9 @@ fn is_at_notch(joint: Point, bend: Line, cuts: Cuts, tolerance: Length) -> Bool 
   id is :outline or [bend.from, bend.to].any(end => loop_at(end, cuts, tolerance) == id)
 }
 
-// Both ends of a very short bend may be near the same point of an edge.
-fn is_speck(from: Point, to: Point, tolerance: Length) -> Bool {
+// A bend has to be over twice the tolerance long, or both its ends could be near one point of an
+// edge.
+fn is_too_short(from: Point, to: Point, tolerance: Length) -> Bool {
   from.squared_distance(to) <= (2 * tolerance.units).pow(2)
 }
 
@@ -217,7 +218,7 @@ fn fit(run: Chain, cuts: Cuts, tolerance: Length) -> Bend {
     }
   }
 
-  if is_speck(line.from, line.to, tolerance) { fail off_metal(run) }
+  if is_too_short(line.from, line.to, tolerance) { fail off_metal(run) }
   bend
 }
 

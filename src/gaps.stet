@@ -49,9 +49,14 @@ pub fn close_gaps(edges: [Edge], tolerance: Length) -> List<Edge> {
   List.filled_by(edges.size, at => Edge { ..edges[at], from: moved[2 * at], to: moved[2 * at + 1] })
 }
 
-// A trim's new end is rounded, and so may be off its line already. Its gap stays open if closing
-// that would take it out of reach of the segment as it was drawn.
-pub fn close_gaps_near(edges: [Edge], segments: [Segment], reach: Length) -> List<Edge> {
+// Does what `close_gaps` does, but undoes any move that ends beyond reach of the segment as it was
+// drawn. That only happens to a trim's new end, which is rounded and so may be off its line
+// already.
+pub fn close_gaps_keeping_to_lines(
+  edges: [Edge],
+  segments: [Segment],
+  reach: Length,
+) -> List<Edge> {
   claim result.size == edges.size
   claim every at in 0..edges.size {
     result[at].segment == edges[at].segment

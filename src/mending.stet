@@ -2,7 +2,7 @@
 // and specks.
 import ./doubles { find_originals }
 import ./drawing { Edge, Kind }
-import ./gaps { close_gaps_near, find_specks }
+import ./gaps { close_gaps_keeping_to_lines, find_specks }
 import ./job { Job }
 import ./overlaps { Sifted, trim_overlaps }
 
@@ -34,7 +34,7 @@ fn with_gaps_closed(take sifted: Sifted, job: Job) -> Mended {
 }
 
 fn closed(edges: [Edge], job: Job) -> List<Edge> {
-  close_gaps_near(edges, job.segments, job.widest_gap())
+  close_gaps_keeping_to_lines(edges, job.segments, job.widest_gap())
 }
 
 fn kept_edges(sifted: Sifted, kind: Kind) -> List<Edge> {
