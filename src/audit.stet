@@ -5,7 +5,7 @@
 // which lines are near another (`Nearby`). It tests each suggestion itself, so a slip in one can
 // make it refuse a sound report, but can't get a bad one past. What it does rely on, such as the
 // tests in geometry.stet and shape.stet, is covered by the proofs.
-part audit/bends, audit/errors, audit/folds, audit/trims, proofs/loops, proofs/rounding
+part audit/bends, audit/errors, audit/folds, audit/slack, audit/trims, proofs/loops, proofs/rounding
 
 import ./bends { anchored }
 import ./cover { steps_along }

@@ -1,6 +1,7 @@
 // Decides what one segment may lose to another that's near it. A loop that was drawn closed, with
 // no gap or branch, needs no repair and would be broken by one. So its cuts are given less leeway
 // than the tolerance, or none.
+import ./allowances { middle_error }
 import ./drawing { Chain, Edge, Segment }
 import ./gaps { find_specks }
 import ./geometry { Bounds, Length, Line, Point, Reach }
@@ -141,9 +142,7 @@ fn Loop.is_twin_of(self, other: Loop, tolerance: Length) -> Bool {
 fn Loop.follows(self, other: Loop, tolerance: Length) -> Bool {
   every at, edge in @edges {
     (side, next) = (edge.line(), @edges[(at + 1) % @edges.size].line())
-
-    // The middle is rounded.
-    other.is_near(side.middle(), tolerance + 0.002)
+    other.is_near(side.middle(), tolerance + middle_error)
       and (other.is_near(side.to, tolerance) or other.has_corner_by(side, next, tolerance))
   }
 }

@@ -1,4 +1,5 @@
 // Everything that a report depends on.
+import ./allowances { written_point_error }
 import ./drawing { Drawing, Segment }
 import ./geometry { Length }
 import ./shop { Limits }
@@ -17,8 +18,8 @@ pub fn Job.new(drawing: Drawing, limits: Limits) -> Job {
 pub fn Job.with_trim(self, trim: Bool) -> Job { Job { ..self, limits: Limits { ..@limits, trim } } }
 
 // The widest gap that may be closed. Rounding counts toward the tolerance, and only the rounded
-// drawing is kept, so any of its points may have been moved by 0.0007 mm already.
+// drawing is kept, so any of its points may have been moved already.
 pub fn Job.widest_gap(self) -> Length {
   tolerance = @limits.tolerance
-  if @is_rounded and tolerance > 0 { tolerance - 0.001 } else { tolerance }
+  if @is_rounded and tolerance > 0 { tolerance - written_point_error } else { tolerance }
 }

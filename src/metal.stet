@@ -1,4 +1,5 @@
 // Finds the stretches of a straight line that are on a shape's metal.
+import ./allowances { end_on_edge_error }
 import ./drawing { Edge }
 import ./geometry { Length, Line }
 
@@ -11,7 +12,7 @@ pub fn stretches_on_metal(line: Line, drawn: Line, cuts: [Edge], tolerance: Leng
   whole = Span { first: drawn.along(line.from), last: drawn.along(line.to) }
 
   // An end that's only off the metal because coordinates are rounded is left where it is.
-  rounding: Length = min(tolerance, 0.002)
+  rounding: Length = min(tolerance, end_on_edge_error)
   var stretches = List<Line>()
   for span in whole.without(spans_off_metal(line, drawn, cuts, tolerance)) {
     var from = drawn.point_along(span.first), to = drawn.point_along(span.last)

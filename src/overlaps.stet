@@ -1,4 +1,5 @@
 // Trims back the lines that overlap others, and finds those that have nothing of their own left.
+import ./allowances { trimmed_end_error }
 import ./closed_loops { ClosedLoops }
 import ./cover { steps_along }
 import ./doubles { cuts_across, doubles, is_double, is_steep, longest_first }
@@ -64,7 +65,7 @@ fn Sieve.outcome_of_tick(self, tick: Segment, near: [Kept]) -> Outcome {
   line = tick.line()
   along = near.first_where(
     kept => not is_steep(line, @segments[kept.segment].line())
-      and not line.is_clear_of(kept.line, @tolerance + 0.001)
+      and not line.is_clear_of(kept.line, @tolerance + trimmed_end_error)
   )
   if along is some(kept) { :covered(kept.segment) } else { :kept(tick) }
 }

@@ -18,7 +18,7 @@ fn errors_fit(report: Report, segments: [Segment], tolerance: Length) -> Bool {
     groups[error].push(at)
   }
 
-  slack: Reach = tolerance * 2 + 0.002
+  slack: Reach = tolerance * 2 + error_slack
   every error, group in groups {
     group.is_empty() or is_about(report.errors[error], group, segments, slack)
   }

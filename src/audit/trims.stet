@@ -72,8 +72,8 @@ fn trims_are_in_place(report: Report, segments: [Segment]) -> Bool {
 }
 
 fn lies_on(trim: Trim, line: Line) -> Bool {
-  line.is_near(trim.from, 0.001)
-    and line.is_near(trim.to, 0.001)
+  line.is_near(trim.from, on_line_slack)
+    and line.is_near(trim.to, on_line_slack)
     and 0 <= line.along(trim.from) < line.along(trim.to) <= line.squared_length()
 }
 
@@ -100,7 +100,7 @@ pub fn drops_only_spare(report: Report, segments: [Segment], limits: Limits) -> 
           and extra.kind == original.kind
           and (lies_along(extra, original, leeway(report, segments, left, of, tolerance))
             or (limits.trim
-              and not extra.line().is_clear_of(original.line(), tolerance + 0.003)
+              and not extra.line().is_clear_of(original.line(), tolerance + spare_slack)
               and cover.spares(extra, tolerance)))
       } else {
         true
@@ -176,12 +176,10 @@ fn Cover.spares(self, dropped: Segment, tolerance: Length) -> Bool {
   claim if result { rules.is_spare(dropped, @left, @parts, tolerance.units + 3) }
 
   (lines, index) = if dropped.kind == :cut { @cuts } else { @bends }
-  (line, reach) = (dropped.line(), tolerance + 0.003)
+  (line, reach) = (dropped.line(), tolerance + spare_slack)
   var marks: List<Point> = [line.from]
-
-  // A step's end is rounded, so the search leaves a micrometer for that.
   near = index.overlapping(line.bounds().grown(reach))
-  for step in steps_along(line, lines, near, tolerance + 0.002) {
+  for step in steps_along(line, lines, near, tolerance + search_slack) {
     invariant marks.size > 0 and marks[0] == line.from and every i in 1..marks.size {
       plane.passes_within(line, marks[i], 1)
         and rules.is_spare_step(marks[i - 1], marks[i], dropped.kind, @left, @parts, reach.units)
@@ -194,7 +192,7 @@ fn Cover.spares(self, dropped: Segment, tolerance: Length) -> Bool {
       dropped.kind == :bend and is_off_metal(Edge { segment: 0, from, to: step.to }, @parts)
     }
 
-    if not holds or not line.is_near(step.to, 0.001) { return false }
+    if not holds or not line.is_near(step.to, on_line_slack) { return false }
     marks.push(step.to)
   }
 
