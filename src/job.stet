@@ -15,7 +15,14 @@ pub fn Job.new(drawing: Drawing, limits: Limits) -> Job {
   Job { segments: drawing.segments, limits, is_rounded: drawing.is_rounded() }
 }
 
-pub fn Job.with_trim(self, trim: Bool) -> Job { Job { ..self, limits: Limits { ..@limits, trim } } }
+pub fn Job.with_trim(self, trim: Bool) -> Job {
+  // The proof that trimming keeps good parts is stated with this, and says nothing if it's wrong.
+  claim result.limits.trim == trim
+  claim result.limits.tolerance == @limits.tolerance and result.limits.sheet == @limits.sheet
+  claim result.segments == @segments and result.is_rounded == @is_rounded
+
+  Job { ..self, limits: Limits { ..@limits, trim } }
+}
 
 // The widest gap that may be closed. Rounding counts toward the tolerance, and only the rounded
 // drawing is kept, so any of its points may have been moved already.

@@ -1,5 +1,5 @@
 // What the audit allows for rounding. rules.stet gives its own numbers, in micrometers, so raising
-// one of these fails a proof until that rule is loosened too. Lowering one may refuse sound
+// a number here fails a proof until that rule is loosened too. Lowering one may refuse sound
 // reports, since the steps round by as much as allowances.stet says.
 part of audit
 
