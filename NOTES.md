@@ -98,7 +98,8 @@
   ones.
 - A bend runs along a cut that's at less than 30 degrees to it, between the places where they cross
   or where an end of one is within the tolerance of the other. So one that only crosses a cut is
-  trimmed at the crossing, at any slant. A crumb that's all within the tolerance of one cut goes too.
+  trimmed at the crossing, at any slant. A crumb that's all within the tolerance of one cut goes
+  too.
 - A bend that's sound as it is, and would only lose up to twice the tolerance at each end, isn't
   trimmed. Nor is an end trimmed by 0.002 mm or less, if that's within the tolerance.
 - A cut that has some length, was drawn no longer than the tolerance, and has a loose end once gaps
